@@ -1,0 +1,101 @@
+// What a user declares about a language's comments.
+
+// A pair of block delimiters, such as `/*` and `*/`.
+pub data Block {
+  open: Text,
+  close: Text,
+  nests: Bool = false,
+
+  // Other sequences that mustn't appear in a comment, such as `--` in XML.
+  forbidden: List<Text> = [],
+
+  // The punctuation that's put inside a delimiter to make it harmless, as in `*\/`.
+  escape: Char = '\\',
+}
+
+// The mark that begins and ends a string, in which a comment marker is only text.
+pub data Quote { mark: Text, spans_lines: Bool = false, backslash_escapes: Bool = true }
+
+pub type Syntax {
+  pub readonly line_markers: List<Text>,
+  pub readonly blocks: List<Block>,
+  pub readonly quotes: List<Quote>,
+  pub readonly tab_width: TabWidth,
+}
+
+pub type TabWidth = u8 where it >= 1
+
+pub type BadSyntax =
+  | no_markers
+  | bad_marker(Text)
+  | declared_twice(Text)
+  | cannot_nest(Text)
+  | bad_escape(Char)
+
+BadSyntax is Shown {
+  fn text(self) -> Text {
+    match self {
+      :no_markers => "a syntax needs a line marker or a pair of block delimiters"
+      :bad_marker(marker) => "\"{marker}\" can't be a marker"
+      :declared_twice(marker) => "\"{marker}\" is declared twice"
+      :cannot_nest(open) => "blocks that open with \"{open}\" can't nest, as it also closes them"
+      :bad_escape(escape) => "the escape {escape} has to be punctuation that no delimiter contains"
+    }
+  }
+}
+
+// Declares a syntax. New comments use the first line marker and the first block, and the others
+// are only recognized. tab_width is for lining up the right edge of a box.
+pub fn Syntax.new(
+  take line_markers: List<Text> = [],
+  take blocks: List<Block> = [],
+  take quotes: List<Quote> = [],
+  tab_width: TabWidth = 4,
+) -> Syntax fails BadSyntax {
+  if line_markers.is_empty() and blocks.is_empty() { fail :no_markers }
+
+  var seen = Set<Text>()
+  for opener in line_markers + blocks.map(block => block.open) + quotes.map(quote => quote.mark) {
+    if not is_marker(opener) { fail :bad_marker(opener) }
+    if seen.has(opener) { fail :declared_twice(opener) }
+    seen.add(opener)
+  }
+
+  for block in blocks { check_block(block) }
+  Syntax { line_markers, blocks, quotes, tab_width }
+}
+
+// The sequences that could end a comment, keep it from ending, or make it invalid.
+pub fn Block.hazards(self) -> List<Text> {
+  var hazards: List<Text> = [@close]
+  if @nests { hazards.push(@open) }
+  hazards + @forbidden
+}
+
+// Whitespace around a marker couldn't be told from indentation and padding.
+fn is_marker(marker: Str) -> Bool {
+  not marker.is_empty()
+    and marker == marker.trim()
+    and not marker.has('\n')
+    and not marker.has('\r')
+}
+
+// A hazard of one character is written as its code, such as U+007D, so that code can't be made of
+// hazards or escapes itself.
+fn is_in_codes(character: Char) -> Bool { character is 'U' | '+' | '0'..='9' | 'A'..='F' }
+
+fn check_block(block: Block) fails BadSyntax {
+  if block.nests and block.open.starts_with(block.close) { fail :cannot_nest(block.open) }
+
+  is_punctuation = block.escape is '!'..='/' | ':'..='@' | '['..='`' | '{'..='~'
+  if not is_punctuation or is_in_codes(block.escape) { fail :bad_escape(block.escape) }
+
+  for hazard in block.hazards() {
+    characters = hazard.char_list()
+    if not is_marker(hazard) or (characters is [only] and is_in_codes(only)) {
+      fail :bad_marker(hazard)
+    }
+
+    if characters.has(block.escape) { fail :bad_escape(block.escape) }
+  }
+}
