@@ -1,0 +1,39 @@
+// Some real syntaxes, and a way to write a selection into a text: ‹ is its anchor and › its head.
+
+import commenting { Block, Quote, Selection, Syntax }
+
+pub type Language = c | rust | css | python | haskell | html | lua | pascal | batch | django
+
+pub fn Language.syntax(self) -> Syntax {
+  stars = Block { open: "/*", close: "*/" }
+  double = Quote { mark: `"` }
+  single = Quote { mark: "'" }
+  match self {
+    :c => Syntax.new(["//"], [stars], [double, single])
+    :rust => Syntax.new(
+      ["//", "///"],
+      [Block { ..stars, nests: true }],
+      [Quote { ..double, spans_lines: true }],
+    )
+    :css => Syntax.new(blocks: [stars])
+    :python => Syntax.new(["#"], quotes: [double, Quote { mark: "'''", spans_lines: true }])
+    :haskell => Syntax.new(["--"], [Block { open: `{-`, close: "-}", nests: true }])
+    :html => Syntax.new(blocks: [Block { open: "<!--", close: "-->", forbidden: ["--"] }])
+    :lua => Syntax.new(["--"], [Block { open: "--[[", close: "]]" }], [double])
+    :pascal => Syntax.new(
+      blocks: [Block { open: `{`, close: "}" }, Block { open: "(*", close: "*)" }],
+      quotes: [Quote { ..single, backslash_escapes: false }],
+    )
+    :batch => Syntax.new(["REM", "::"])
+    :django => Syntax.new(blocks: [Block { open: `{% comment %}`, close: `{% endcomment %}` }])
+  }
+}
+
+// A text with no marks is all selected.
+pub fn parse(marked: Str) -> (Text, Selection) {
+  anchor = marked.replace("›", "").bytes.find_bytes("‹")
+  head = marked.replace("‹", "").bytes.find_bytes("›")
+  text = marked.replace("‹", "").replace("›", "")
+  selection = Selection { anchor: anchor else 0, head: head else text.size }
+  (text, selection)
+}
