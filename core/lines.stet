@@ -33,3 +33,38 @@ pub fn start_of(text: Str, at: Int) -> Int {
 
 // Where the line that `at` is on stops, before its line ending.
 pub fn end_of(text: Str, at: Int) -> Int { at + text.bytes[at..].find_in_or_end(breaks) }
+
+// The lines of a span, without their endings. There's always at least one.
+pub fn split(text: Str, span: Span) -> List<Span> {
+  var lines = List<Span>(), start = span.start
+  loop {
+    decreases span.end - start
+
+    end = end_of(text[..span.end], start)
+    lines.push(Span { start, end })
+    if end == span.end { return lines }
+    start = end + if text.bytes[end..span.end].starts_with("\r\n") { 2 } else { 1 }
+  }
+}
+
+pub fn indent_of(line: Str) -> Str { line[..line.bytes.skip(0, spaces)] }
+
+// The indentation that all the nonblank lines begin with. It's compared byte for byte, so tabs and
+// spaces are never traded for each other.
+pub fn common_indent(text: Str, lines: [Span]) -> Str {
+  var common: Str? = none
+  for line in lines {
+    if is_blank(line.of(text)) { continue }
+    indent = indent_of(line.of(text))
+    common = indent.common_prefix(common else indent)
+  }
+
+  common else ""
+}
+
+// The blank space between the start of a line and `at`, or none if anything else is there.
+pub fn indent_before(text: Str, at: Int) -> Str? {
+  before = text[first_start(text)..at]
+  rest = before.trim_end_chars(spaces)
+  if rest.is_empty() or breaks.has(rest[rest.size - 1]) { before[rest.size..] } else { none }
+}

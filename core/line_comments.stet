@@ -1,0 +1,37 @@
+// Adding and removing line markers.
+
+import ./lines { Span }
+import ./splices { Splice }
+import ./tokens { Token }
+
+// Marks each nonblank line of a passage of whole lines. The markers all go in the column of the
+// least indented one.
+pub fn write(marker: Str, text: Str, passage: Span) -> List<Splice> {
+  rows = lines.split(text, passage)
+  indent = lines.common_indent(text, rows)
+  rows
+    .filter(row => not lines.is_blank(row.of(text)))
+    .map(row => splices.insert(row.start + indent.size, "{marker} "))
+}
+
+// Removes one marker from each comment. The space after it goes too, unless some comment has none,
+// since taking it from only the others would change how the lines are indented.
+pub fn remove(text: Str, comments: [Token]) -> List<Splice> {
+  is_padded = comments.all(comment => {
+    body = body_of(text, comment)
+    body.is_empty() or body[0].is_space()
+  })
+
+  comments.map(comment => {
+    body = body_of(text, comment)
+    start = comment.span.start
+    marker_end = start + comment.opener_size
+    if body.is_empty() and lines.indent_before(text, start) is some(indent) {
+      splices.remove(start - indent.size, marker_end)
+    } else {
+      splices.remove(start, marker_end + if is_padded and body.starts_with(" ") { 1 } else { 0 })
+    }
+  })
+}
+
+fn body_of(text: Str, comment: Token) -> Str { comment.span.of(text)[comment.opener_size..] }

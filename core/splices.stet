@@ -1,0 +1,24 @@
+// Changes to a text. One list of them gives both the new text and the new selection.
+
+import ./lines { Span }
+
+// Replaces a span. The splices in a list are in order, and don't overlap.
+pub data Splice { span: Span, text: Text }
+
+pub fn insert(at: Int, take text: Text) -> Splice {
+  Splice { span: Span { start: at, end: at }, text }
+}
+
+pub fn remove(start: Int, end: Int) -> Splice { Splice { span: Span { start, end }, text: "" } }
+
+pub fn apply(text: Str, splices: [Splice]) -> Text {
+  var changed = "", at = 0
+  for splice in splices {
+    changed.add(text[at..splice.span.start])
+    changed.add(splice.text)
+    at = splice.span.end
+  }
+
+  changed.add(text[at..])
+  changed
+}
