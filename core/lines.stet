@@ -68,3 +68,29 @@ pub fn indent_before(text: Str, at: Int) -> Str? {
   rest = before.trim_end_chars(spaces)
   if rest.is_empty() or breaks.has(rest[rest.size - 1]) { before[rest.size..] } else { none }
 }
+
+// Whether there's only blank space before the span on its first line, and after it on its last.
+pub fn stands_alone(text: Str, span: Span) -> Bool {
+  indent_before(text, span.start) is not none and is_last_on_line(text, span.end)
+}
+
+pub fn is_last_on_line(text: Str, at: Int) -> Bool {
+  next = text.bytes.skip(at, spaces)
+  next == text.size or breaks.has(text[next])
+}
+
+pub fn has_break(text: Str) -> Bool { text.bytes.find_in(breaks) is not none }
+
+// The whole lines that a span is on, without the last one's ending.
+pub fn around(text: Str, span: Span) -> Span {
+  Span { start: start_of(text, span.start), end: end_of(text, span.end) }
+}
+
+// The ending for a line that's added next to `at`: that of its own line, or else of the one before.
+pub fn ending_near(text: Str, at: Int) -> Str {
+  after = text[end_of(text, at)..]
+  before = text[..start_of(text, at)]
+  if after.starts_with("\r\n") or (after.is_empty() and before.ends_with("\r\n")) { return "\r\n" }
+  if after.starts_with("\r") or (after.is_empty() and before.ends_with("\r")) { return "\r" }
+  "\n"
+}

@@ -11,6 +11,17 @@ pub fn insert(at: Int, take text: Text) -> Splice {
 
 pub fn remove(start: Int, end: Int) -> Splice { Splice { span: Span { start, end }, text: "" } }
 
+// Replaces only the part of the span that differs, so that a caret in the rest stays where it is.
+pub fn rewrite(text: Str, span: Span, new: Str) -> Splice {
+  before = span.of(text)
+  prefix = before.common_prefix(new).size
+  suffix = before[prefix..].common_suffix(new[prefix..]).size
+  Splice {
+    span: Span { start: span.start + prefix, end: span.end - suffix },
+    text: new[prefix..new.size - suffix],
+  }
+}
+
 pub fn apply(text: Str, splices: [Splice]) -> Text {
   var changed = "", at = 0
   for splice in splices {

@@ -99,6 +99,25 @@ pub fn block_end(block: Block, text: Str, inside: Int) -> Int? {
   none
 }
 
+// Whether an opener that's put after `before` would run into it and be read as something else, as
+// `/*` after `/` is read as `//`.
+pub fn would_merge(syntax: Syntax, before: Str, opener: Str) -> Bool {
+  last = before.bytes.last() else return false
+  if is_word_byte(last) and is_word_byte(opener[0]) { return true }
+
+  for other in openers_of(syntax) {
+    mark = other.mark.bytes
+    for cut in 1..mark.size {
+      if before.bytes.ends_with(mark[..cut])
+          and (opener.bytes.starts_with(mark[cut..]) or mark[cut..].starts_with(opener)) {
+        return true
+      }
+    }
+  }
+
+  false
+}
+
 // A string that can't span lines stops at the end of its line, even if it isn't closed.
 fn string_end(quote: Quote, text: Str, inside: Int) -> Int? {
   var is_escaped = false

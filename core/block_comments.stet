@@ -1,0 +1,84 @@
+// Adding and removing block delimiters.
+
+import ./lines { Span }
+import ./protection { protect, unprotect }
+import ./splices { Splice }
+import ./syntaxes { Block, Syntax }
+import ./tokens
+
+// Puts a passage in a block. If it's several whole lines, the delimiters get lines of their own.
+pub fn write(syntax: Syntax, block: Block, text: Str, passage: Span) -> List<Splice> {
+  if lines.has_break(passage.of(text)) and lines.stands_alone(text, passage) {
+    write_fenced(block, text, lines.around(text, passage))
+  } else {
+    write_inline(syntax, block, text, passage.trimmed(text))
+  }
+}
+
+fn write_fenced(block: Block, text: Str, passage: Span) -> List<Splice> {
+  indent = lines.common_indent(text, lines.split(text, passage))
+  ending = lines.ending_near(text, passage.start)
+  enclose(block, text, passage, "{indent}{block.open}{ending}", "{ending}{indent}{block.close}")
+}
+
+// If the opener needs a space before it, a second space after it records that one was added.
+fn write_inline(syntax: Syntax, block: Block, text: Str, passage: Span) -> List<Splice> {
+  needs_space = tokens.would_merge(syntax, text[..passage.start], block.open)
+  opening = if needs_space { " {block.open}  " } else { "{block.open} " }
+  enclose(block, text, passage, opening, " {block.close}")
+}
+
+fn enclose(block: Block, text: Str, passage: Span, opening: Str, closing: Str) -> List<Splice> {
+  [
+    splices.insert(passage.start, opening),
+    splices.rewrite(text, passage, protect(block, passage.of(text))),
+    splices.insert(passage.end, closing),
+  ]
+}
+
+// Removes a comment's delimiters, along with their padding or their lines.
+pub fn remove(syntax: Syntax, block: Block, text: Str, comment: Span) -> List<Splice> {
+  inside = Span { start: comment.start + block.open.size, end: comment.end - block.close.size }
+  if lines.indent_before(text, comment.start) is some(indent)
+      and lines.is_last_on_line(text, comment.end) {
+    if between_fences(text, inside, indent) is some(body) {
+      return unwrap(block, text, Span { ..comment, start: comment.start - indent.size }, body)
+    }
+  }
+
+  body = without_padding(text, inside)
+  if text[..comment.start].strip_suffix(" ") is some(before)
+      and inside.of(text).starts_with("  ")
+      and body.start < body.end
+      and tokens.would_merge(syntax, before, block.open) {
+    outer = Span { ..comment, start: before.size }
+    return unwrap(block, text, outer, Span { ..body, start: body.start + 1 })
+  }
+
+  unwrap(block, text, comment, body)
+}
+
+// The lines between delimiters that are alone on their lines and equally indented.
+fn between_fences(text: Str, inside: Span, indent: Str) -> Span? {
+  rows = lines.split(text, inside)
+  if rows.size < 3 or not rows[0].is_empty() or rows[rows.size - 1].of(text) != indent {
+    return none
+  }
+
+  Span { start: rows[1].start, end: rows[rows.size - 2].end }
+}
+
+fn without_padding(text: Str, inside: Span) -> Span {
+  rest = inside.of(text).trim_prefix(" ")
+  start = inside.end - rest.size
+  Span { start, end: start + rest.trim_suffix(" ").size }
+}
+
+// Leaves only the body of what's in `outer`.
+fn unwrap(block: Block, text: Str, outer: Span, body: Span) -> List<Splice> {
+  [
+    splices.remove(outer.start, body.start),
+    splices.rewrite(text, body, unprotect(block, body.of(text))),
+    splices.remove(body.end, outer.end),
+  ]
+}
