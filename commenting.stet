@@ -3,6 +3,8 @@
 pub module
 
 import ./core/lines { Span }
+import ./core/passages
+import ./core/selections
 import ./core/syntaxes
 import ./core/tokens
 
@@ -11,19 +13,30 @@ pub type Block = syntaxes.Block
 pub type Quote = syntaxes.Quote
 pub type TabWidth = syntaxes.TabWidth
 pub type BadSyntax = syntaxes.BadSyntax
-
-// Two byte offsets into a text, in either order. If they're equal it's a caret, which stands for
-// its whole line.
-pub data Selection { anchor: Int, head: Int }
+pub type Selection = selections.Selection
+pub type Edit = selections.Edit
+pub type Style = passages.Style
 
 pub type Problem =
   // An end of the selection is outside the text, or inside a character.
   | bad_offset(Int)
+  // The syntax has no markers for this style.
+  | not_declared(Style)
+  // Some of the selection isn't in a comment.
+  | not_commented
+  // The opener at this offset is never closed, so it would take a new block's closer for its own.
+  | unclosed_comment(Int)
+  // The syntax's markers overlap in such a way that the new comment would be misread.
+  | ambiguous
 
 Problem is Shown {
   fn text(self) -> Text {
     match self {
       :bad_offset(at) => "offset {at} is outside the text, or inside a character"
+      :not_declared(style) => "the syntax has no {style.name} comments"
+      :not_commented => "the selection isn't commented"
+      :unclosed_comment(at) => "the comment at offset {at} is never closed"
+      :ambiguous => "the new comment would be misread under this syntax"
     }
   }
 }
@@ -33,19 +46,63 @@ pub fn is_commented(syntax: Syntax, text: Str, selection: Selection) -> Bool fai
   tokens.find(syntax, text).comment_out(text, selected(text, selection))
 }
 
-// What a selection stands for, without the blank space at its edges.
-fn selected(text: Str, selection: Selection) -> Span fails Problem {
-  for at in [selection.anchor, selection.head] {
-    if at < 0 or at > text.size or not text.is_boundary(at) { fail :bad_offset(at) }
-  }
-
-  start = max(min(selection.anchor, selection.head), lines.first_start(text))
-  end = max(max(selection.anchor, selection.head), start)
-  span = if selection.anchor == selection.head {
-    Span { start: lines.start_of(text, start), end: lines.end_of(text, start) }
+// Uncomments the selection if it's commented, and otherwise comments it.
+pub fn toggle(syntax: Syntax, text: Str, selection: Selection, style: Style? = none) -> Edit
+    fails Problem {
+  if is_commented(syntax, text, selection) {
+    uncomment(syntax, text, selection)
   } else {
-    Span { start, end }
+    comment(syntax, text, selection, style)
+  }
+}
+
+// Comments the selection out, even if it's commented already. With no style, whole lines get line
+// markers and anything less gets a block, as far as the syntax has them.
+pub fn comment(syntax: Syntax, text: Str, selection: Selection, style: Style? = none) -> Edit
+    fails Problem {
+  claim if succeeds { restores(syntax, result, text) }
+
+  commented = unchecked_comment(syntax, text, selection, style)
+
+  // A syntax can be declared in which, say, a marker and its padding spell another marker.
+  if not restores(syntax, commented, text) { fail :ambiguous }
+  commented
+}
+
+// Removes one layer of commenting from each comment that the selection touches.
+pub fn uncomment(syntax: Syntax, text: Str, selection: Selection) -> Edit fails Problem {
+  span = selected(text, selection)
+  if span.is_empty() { return Edit { text, selection } }
+
+  found = tokens.find(syntax, text)
+  if not found.comment_out(text, span) { fail :not_commented }
+  changes = passages.switch_on(syntax, text, found.overlapping(span))
+  selections.change(text, selection, passages.whole_tokens(found, span), changes)
+}
+
+fn unchecked_comment(syntax: Syntax, text: Str, selection: Selection, wanted: Style?) -> Edit
+    fails Problem {
+  span = selected(text, selection)
+  if wanted is some(style) and not passages.is_declared(syntax, style) { fail :not_declared(style) }
+  if span.is_empty() { return Edit { text, selection } }
+
+  found = tokens.find(syntax, text)
+  uncut = passages.whole_tokens(found, span)
+  style = wanted else passages.usual_style(syntax, text, uncut)
+  passage = if style == :block { uncut } else { passages.whole_lines(found, text, uncut) }
+  if passages.uses_block(style) and found.unclosed is some(at) and at < passage.start {
+    fail :unclosed_comment(at)
   }
 
-  span.trimmed(text)
+  selections.change(text, selection, passage, passages.switch_off(syntax, style, text, passage))
+}
+
+fn restores(syntax: Syntax, commented: Edit, original: Str) -> Bool {
+  restored = uncomment(syntax, commented.text, commented.selection) catch _ { return false }
+  restored.text == original
+}
+
+fn selected(text: Str, selection: Selection) -> Span fails Problem {
+  if selections.bad_offset(text, selection) is some(at) { fail :bad_offset(at) }
+  selections.span_of(text, selection)
 }

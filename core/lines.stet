@@ -12,6 +12,10 @@ pub fn Span.of(self, text: Str) -> Str { text[@start..@end] }
 
 pub fn Span.is_empty(self) -> Bool { @start == @end }
 
+pub fn Span.union(self, other: Span) -> Span {
+  Span { start: min(@start, other.start), end: max(@end, other.end) }
+}
+
 // The span without the blank space and line endings at its edges.
 pub fn Span.trimmed(self, text: Str) -> Span {
   rest = @of(text).trim_start()

@@ -5,6 +5,9 @@ import ./lines { Span }
 // Replaces a span. The splices in a list are in order, and don't overlap.
 pub data Splice { span: Span, text: Text }
 
+// How many bytes longer it makes the text.
+pub fn Splice.growth(self) -> Int { @text.size - (@span.end - @span.start) }
+
 pub fn insert(at: Int, take text: Text) -> Splice {
   Splice { span: Span { start: at, end: at }, text }
 }

@@ -1,6 +1,6 @@
 // Some real syntaxes, and a way to write a selection into a text: ‹ is its anchor and › its head.
 
-import commenting { Block, Quote, Selection, Syntax }
+import commenting { Block, Edit, Quote, Selection, Style, Syntax }
 
 pub type Language = c | rust | css | python | haskell | html | lua | pascal | batch | django
 
@@ -36,4 +36,25 @@ pub fn parse(marked: Str) -> (Text, Selection) {
   text = marked.replace("‹", "").replace("›", "")
   selection = Selection { anchor: anchor else 0, head: head else text.size }
   (text, selection)
+}
+
+pub fn show(changed: Edit) -> Text {
+  Selection { anchor, head } = changed.selection
+  var marked = changed.text
+  marked.insert(max(anchor, head), if anchor <= head { "›" } else { "‹" })
+  marked.insert(min(anchor, head), if anchor <= head { "‹" } else { "›" })
+  marked
+}
+
+// Also checks that uncommenting gives the text back.
+pub fn commented(language: Language, marked: Str, style: Style? = none) -> Text {
+  (text, selection) = parse(marked)
+  changed = commenting.comment(language.syntax(), text, selection, style)
+  expect commenting.uncomment(language.syntax(), changed.text, changed.selection).text == text
+  show(changed)
+}
+
+pub fn uncommented(language: Language, marked: Str) -> Text {
+  (text, selection) = parse(marked)
+  show(commenting.uncomment(language.syntax(), text, selection))
 }

@@ -1,0 +1,68 @@
+// Switching a passage off or on, in whichever style it takes.
+
+import ./block_comments
+import ./line_comments
+import ./lines { Span }
+import ./splices { Splice }
+import ./syntaxes { Syntax }
+import ./tokens { Token, Tokens }
+
+pub type Style = line | block
+
+pub fn is_declared(syntax: Syntax, style: Style) -> Bool {
+  match style {
+    :line => not syntax.line_markers.is_empty()
+    :block => not syntax.blocks.is_empty()
+  }
+}
+
+pub fn uses_block(style: Style) -> Bool { style == :block }
+
+// Line markers for whole lines and a block for anything less, as far as the syntax has them.
+pub fn usual_style(syntax: Syntax, text: Str, passage: Span) -> Style {
+  wanted: Style = if lines.stands_alone(text, passage) { :line } else { :block }
+  if is_declared(syntax, wanted) { wanted } else if wanted == :line { :block } else { :line }
+}
+
+// Grows a span until it cuts no comment or string in two, since half of one would be left as code.
+pub fn whole_tokens(found: Tokens, span: Span) -> Span {
+  touched = found.overlapping(span)
+  if touched.is_empty() { return span }
+  span.union(touched[0].span).union(touched[touched.size - 1].span)
+}
+
+// The same for whole lines. Each line that's added may cut another token.
+pub fn whole_lines(found: Tokens, text: Str, span: Span) -> Span {
+  var passage = span
+  loop {
+    decreases text.size - (passage.end - passage.start)
+
+    grown = whole_tokens(found, lines.around(text, passage))
+    if grown == passage { return passage }
+    passage = grown
+  }
+}
+
+// Only the block style takes a passage that isn't whole lines.
+pub fn switch_off(syntax: Syntax, style: Style, text: Str, passage: Span) -> List<Splice> {
+  match style {
+    :line => line_comments.write(syntax.line_markers[0], text, passage)
+    :block => block_comments.write(syntax, syntax.blocks[0], text, passage)
+  }
+}
+
+// Removes one layer of commenting from each of the comments.
+pub fn switch_on(syntax: Syntax, text: Str, comments: [Token]) -> List<Splice> {
+  var changes = List<Splice>()
+  for run in comments.chunks_by(comment => comment.kind) {
+    if run[0].kind is :block(index) {
+      for comment in run {
+        changes.append(block_comments.remove(syntax, syntax.blocks[index], text, comment.span))
+      }
+    } else {
+      changes.append(line_comments.remove(text, run))
+    }
+  }
+
+  changes
+}

@@ -1,0 +1,70 @@
+import commenting { Block, Syntax }
+import ./helpers { Language, commented, parse, show, uncommented }
+
+fn toggled(language: Language, marked: Str) -> Text {
+  (text, selection) = parse(marked)
+  show(commenting.toggle(language.syntax(), text, selection))
+}
+
+test "toggling twice gives back the text and the selection" {
+  (language, off, on) = each(
+    (Language.c, "a\n‹  b\n  // c\n›d", "a\n‹  // b\n  // // c\n›d"),
+    (Language.c, "f(›a /* b */‹)", `f(›/* a /* b *\/ */‹)`),
+    (Language.rust, "f(‹a /* b */›)", "f(‹/* a /* b */ */›)"),
+    (Language.css, "‹a\nb›", "‹/*\na\nb\n*/›"),
+    (Language.python, "  a‹›b", "  # a‹›b"),
+    (Language.python, "‹›  a", "‹›  # a"),
+    (Language.python, "‹\u{feff}a›", "‹\u{feff}# a›"),
+    (Language.css, "‹›a", "/* ‹›a */"),
+    (Language.html, "é‹›", "<!-- é‹› -->"),
+    (Language.lua, "a-‹b[c[1]]›", `a-‹ --[[  b[c[1]\] ]]›`),
+    (Language.pascal, `‹a { b }›`, `‹{ a { b U+007D }›`),
+    (Language.django, `‹{% if a %}›`, `‹{% comment %} {% if a %} {% endcomment %}›`),
+  )
+
+  expect toggled(language, off) == on
+  expect toggled(language, on) == off
+}
+
+test "a blank selection is left alone" {
+  marked = each("‹›", "a\n‹›\nb", "a‹ \n ›b")
+  expect toggled(:c, marked) == marked and uncommented(:c, marked) == marked
+}
+
+test "line markers take whole lines" {
+  expect commented(:python, "a‹b\nc›d\ne") == "‹# ab\n# cd›\ne"
+  expect commented(:c, "a‹\nb\n›c", :line) == "a‹\n// b\n›c"
+}
+
+test "a selection grows so as not to cut a comment or a string" {
+  expect commented(:c, "a ‹b /* c› */ d") == `a ‹/* b /* c *\/ */› d`
+  expect commented(:c, `f("a ‹b›")`) == `f(‹/* "a b" */›)`
+  expect commented(:c, "a // ‹b\nc› d") == "a ‹/* // b\nc */› d"
+  expect commented(:c, "a /*\n*/ b /*\n*/ c‹›", :line) == "‹// a /*\n// */ b /*\n// */ c›"
+}
+
+test "uncommenting takes one layer off each comment that's touched" {
+  expect uncommented(:c, "/*\na\n‹›b\n*/") == "‹a\nb›"
+  expect uncommented(:rust, "/* a ‹/* b */› */") == "‹a /* b */›"
+  expect uncommented(:rust, "/// a\n/* b */ /* c */\n// d") == "‹a\nb c\nd›"
+  expect uncommented(:pascal, `(* a *) { b }`) == "‹a b›"
+}
+
+test "code can't be uncommented" { expect uncommented(:c, "// a\nb") fails :not_commented }
+
+test "a style has to be declared" {
+  expect commented(:python, "a", :block) fails :not_declared(:block)
+  expect commented(:css, "a", :line) fails :not_declared(:line)
+}
+
+test "a block can't follow an unclosed one, but can hold it" {
+  expect commented(:c, "a /* b ‹c›") fails :unclosed_comment(2)
+  expect commented(:c, "a /* b\n‹c›") == "a /* b\n‹// c›"
+  expect commented(:rust, "a ‹/* b›") == `a ‹/* /\* b */›`
+}
+
+test "a comment that would be misread is refused" {
+  (text, selection) = parse("a end")
+  syntax = Syntax.new(blocks: [Block { open: "begin", close: "end end" }])
+  expect commenting.comment(syntax, text, selection) fails :ambiguous
+}
