@@ -1,5 +1,6 @@
 // Adding and removing block delimiters.
 
+import ./borders
 import ./lines { Span }
 import ./protection { protect, unprotect }
 import ./splices { Splice }
@@ -36,17 +37,24 @@ fn enclose(block: Block, text: Str, passage: Span, opening: Str, closing: Str) -
   ]
 }
 
-// Removes a comment's delimiters, along with their padding or their lines.
+// Removes a comment's delimiters, along with their padding, their lines and any decoration.
 pub fn remove(syntax: Syntax, block: Block, text: Str, comment: Span) -> List<Splice> {
   inside = Span { start: comment.start + block.open.size, end: comment.end - block.close.size }
   if lines.indent_before(text, comment.start) is some(indent)
-      and lines.is_last_on_line(text, comment.end) {
+      and lines.is_last_on_line(text, comment.end)
+      and lines.has_break(inside.of(text)) {
+    outer = Span { ..comment, start: comment.start - indent.size }
+
+    // This is how write_fenced leaves a passage, so nothing in it may be taken for decoration.
     if between_fences(text, inside, indent) is some(body) {
-      return unwrap(block, text, Span { ..comment, start: comment.start - indent.size }, body)
+      return unwrap(block, text, outer, body)
     }
+
+    unframed = borders.unframe(block.open, indent, inside.of(text))
+    return [Splice { span: outer, text: unprotect(block, unframed) }]
   }
 
-  body = without_padding(text, inside)
+  body = borders.without_margins(text, inside)
   if text[..comment.start].strip_suffix(" ") is some(before)
       and inside.of(text).starts_with("  ")
       and body.start < body.end
@@ -66,12 +74,6 @@ fn between_fences(text: Str, inside: Span, indent: Str) -> Span? {
   }
 
   Span { start: rows[1].start, end: rows[rows.size - 2].end }
-}
-
-fn without_padding(text: Str, inside: Span) -> Span {
-  rest = inside.of(text).trim_prefix(" ")
-  start = inside.end - rest.size
-  Span { start, end: start + rest.trim_suffix(" ").size }
 }
 
 // Leaves only the body of what's in `outer`.

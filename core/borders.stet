@@ -1,0 +1,117 @@
+// Telling a comment's decoration from what it says. A *rule* is a line such as `*****`, a *gutter*
+// is a column of marks down the left, and an *edge* is one down the right. When in doubt, a mark is
+// kept as text, since a stray star is easier to notice than a lost one.
+
+import ./lines { Span }
+
+pub const rule_marks = ascii_set("*-=#~_+/|%;")
+
+// A line of a comment, and the line ending after it.
+pub data Row { text: Text, ending: Text }
+
+pub fn rows_of(text: Str, spans: [Span]) -> List<Row> {
+  List.filled_by(spans.size, i => {
+    next = spans.get(i + 1)?.start else spans[i].end
+    Row { text: spans[i].of(text), ending: text[spans[i].end..next] }
+  })
+}
+
+// The last row's ending is left out, since the comment's own last line has one.
+pub fn join(rows: [Row]) -> Text {
+  var joined = ""
+  for i, row in rows {
+    joined.add(row.text)
+    if i < rows.size - 1 { joined.add(row.ending) }
+  }
+
+  joined
+}
+
+pub fn is_rule(text: Str) -> Bool { text.size >= 3 and text.trim_chars(rule_marks).is_empty() }
+
+// What can be joined to a delimiter as decoration: a rule, or the extra star of `/**`.
+fn is_flourish(text: Str) -> Bool { is_rule(text) or text == "*" or text == "**" }
+
+// The inside of a block, without a space of padding on each side or any flourish beyond that.
+pub fn without_margins(text: Str, inside: Span) -> Span {
+  var rest = inside.of(text)
+  if rest.cut(' ') is (first, some(after)) and (first.is_empty() or is_flourish(first)) {
+    rest = after
+  }
+
+  start = inside.end - rest.size
+  if rest.cut_last(' ') is (before, some(last)) and (last.is_empty() or is_flourish(last)) {
+    rest = before
+  }
+
+  Span { start, end: start + rest.size }
+}
+
+// What a block of several whole lines says, given what's between its delimiters and how its opener
+// is indented.
+pub fn unframe(open: Str, indent: Str, inside: Str) -> Text {
+  var rows = rows_of(inside, lines.split(inside, Span { start: 0, end: inside.size }))
+  top = rows.remove(0)
+  bottom = rows[rows.size - 1].text
+
+  // A rule that's set off by a space is only a border if there's one at the other end too.
+  is_ruled = is_rule(top.text.trim()) and is_rule(bottom.trim().trim_prefix("* "))
+  if is_ruled or lines.is_blank(bottom) or is_flourish(bottom.trim_start()) {
+    rows.truncate(rows.size - 1)
+  } else {
+    rows[rows.size - 1].text = bottom.trim_suffix(" ")
+  }
+
+  if is_ruled { rows.retain(row => not is_rule(row.text.trim())) }
+  if gutter_of(rows, open, indent, is_ruled) is some(gutter) {
+    for edit row in rows { row.text = row.text.strip_prefix(gutter) else "" }
+    edge = gutter.last_bytes(1)
+    has_edge = is_ruled and has_edge_of(rows, edge)
+    for edit row in rows {
+      row.text = unbox(indent, row.text, if has_edge { edge } else { none })
+    }
+  }
+
+  if is_ruled or lines.is_blank(top.text) or is_flourish(top.text.trim_end()) { return join(rows) }
+  (first, after) = top.text.cut(' ')
+  words = if first.is_empty() or is_flourish(first) { after else first } else { top.text }
+  rows.insert(0, Row { ..top, text: "{indent}{words}" })
+  join(rows)
+}
+
+// A gutter hangs under the opener's last mark, as in Javadoc. Between two rules it can be anywhere.
+fn gutter_of(rows: [Row], open: Str, indent: Str, is_ruled: Bool) -> Text? {
+  first = (try rows.first_where(row => not lines.is_blank(row.text))).text
+  margin = lines.indent_of(first)
+  mark = first[margin.size]
+  hangs = mark == open[open.size - 1] and margin == "{indent}{" ".repeat(open.size - 1)}"
+  if not rule_marks.has(mark) or not (hangs or (is_ruled and mark is '*' | '|' | '#')) {
+    return none
+  }
+
+  gutter = first[..margin.size + 1]
+  is_everywhere = rows.all(row => {
+    rest = row.text.strip_prefix(gutter) else return lines.is_blank(row.text)
+    rest.is_empty() or rest[0].is_space()
+  })
+
+  if is_everywhere { gutter } else { none }
+}
+
+pub fn has_edge_of(rows: [Row], edge: Str) -> Bool {
+  rows.all(row => row.text.trim_end().ends_with(" {edge}"))
+}
+
+// The line that a row stands for, given what follows its gutter. Blank space after the edge is the
+// line's own, which is how a box keeps it apart from padding.
+pub fn unbox(indent: Str, row: Str, edge: Str?) -> Text {
+  var words = row, trailing: Str = ""
+  if edge is some(mark) {
+    drawn = row.trim_end()
+    trailing = row[drawn.size..]
+    words = drawn.trim_suffix(mark).trim_end()
+  }
+
+  words = words.trim_prefix(" ")
+  if words.is_empty() { trailing } else { "{indent}{words}{trailing}" }
+}

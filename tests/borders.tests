@@ -1,0 +1,39 @@
+import ./helpers { Language, uncommented }
+
+// The text that's left when all of a comment is uncommented.
+fn plain(language: Language, text: Str) -> Text {
+  uncommented(language, text).replace("‹", "").replace("›", "")
+}
+
+test "a block's decoration goes with its delimiters" {
+  (language, comment) = each(
+    (Language.c, "  /**\n   * a\n   *\n   *   b\n   */"),
+    (Language.c, "  /* a\n   *\n   *   b\n   */"),
+    (Language.c, "  /** a\n   *\n   *   b */"),
+    (Language.c, "  /*\n  a\n\n    b\n   */"),
+    (Language.c, "  /* =====\n   * a\n   *\n   *   b\n   * ===== */"),
+    (Language.c, "  /*******\n  * a    *\n  ********\n  *      *\n  *   b  *\n  *******/"),
+    (Language.c, "  /*-----+\n   | a   |\n   |     |\n   |   b |\n   +-----*/"),
+    (Language.haskell, "  \{-\n   - a\n   -\n   -   b\n   -}"),
+  )
+
+  expect plain(language, comment) == "  a\n\n    b"
+}
+
+test "a banner on one line loses its rules" {
+  expect plain(:c, each("/** a */", "/***** a *****/", "/*--- a ---*/")) == "a"
+}
+
+test "what might be text is kept" {
+  expect plain(:c, "/**p = 1;*/") == "*p = 1;"
+  expect plain(:c, "/*\n *p = 1;\n */") == " *p = 1;"
+  expect plain(:c, "/*\n * a\n b\n */") == " * a\n b"
+  expect plain(:c, "/*\n * a *\n */") == "a *"
+  expect plain(:c, "/* if (a) \{\n  b;\n} */") == "if (a) \{\n  b;\n}"
+  expect plain(:html, "<!-- Title\n===== -->") == "Title\n====="
+  expect plain(:html, "<!-- To do:\n  - a\n  - b\n-->") == "To do:\n  - a\n  - b"
+}
+
+test "an empty block leaves an empty line" {
+  expect plain(:c, each("/*\n*/", "/**\n *\n */", "/****\n****/")) == ""
+}
