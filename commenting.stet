@@ -90,7 +90,7 @@ fn unchecked_comment(syntax: Syntax, text: Str, selection: Selection, wanted: St
   uncut = passages.whole_tokens(found, span)
   style = wanted else passages.usual_style(syntax, text, uncut)
   passage = if style == :block { uncut } else { passages.whole_lines(found, text, uncut) }
-  if passages.uses_block(style) and found.unclosed is some(at) and at < passage.start {
+  if passages.uses_block(syntax, style) and found.unclosed is some(at) and at < passage.start {
     fail :unclosed_comment(at)
   }
 

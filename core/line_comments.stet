@@ -18,12 +18,12 @@ pub fn write(marker: Str, text: Str, passage: Span) -> List<Splice> {
 // since taking it from only the others would change how the lines are indented.
 pub fn remove(text: Str, comments: [Token]) -> List<Splice> {
   is_padded = comments.all(comment => {
-    body = body_of(text, comment)
+    body = comment.body(text)
     body.is_empty() or body[0].is_space()
   })
 
   comments.map(comment => {
-    body = body_of(text, comment)
+    body = comment.body(text)
     start = comment.span.start
     marker_end = start + comment.opener_size
     if body.is_empty() and lines.indent_before(text, start) is some(indent) {
@@ -33,5 +33,3 @@ pub fn remove(text: Str, comments: [Token]) -> List<Splice> {
     }
   })
 }
-
-fn body_of(text: Str, comment: Token) -> Str { comment.span.of(text)[comment.opener_size..] }

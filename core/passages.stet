@@ -1,22 +1,26 @@
 // Switching a passage off or on, in whichever style it takes.
 
 import ./block_comments
+import ./boxes
 import ./line_comments
 import ./lines { Span }
 import ./splices { Splice }
 import ./syntaxes { Syntax }
 import ./tokens { Token, Tokens }
 
-pub type Style = line | block
+pub type Style = line | block | boxed
 
 pub fn is_declared(syntax: Syntax, style: Style) -> Bool {
   match style {
     :line => not syntax.line_markers.is_empty()
     :block => not syntax.blocks.is_empty()
+    :boxed => true
   }
 }
 
-pub fn uses_block(style: Style) -> Bool { style == :block }
+pub fn uses_block(syntax: Syntax, style: Style) -> Bool {
+  style != :line and not syntax.blocks.is_empty()
+}
 
 // Line markers for whole lines and a block for anything less, as far as the syntax has them.
 pub fn usual_style(syntax: Syntax, text: Str, passage: Span) -> Style {
@@ -48,6 +52,9 @@ pub fn switch_off(syntax: Syntax, style: Style, text: Str, passage: Span) -> Lis
   match style {
     :line => line_comments.write(syntax.line_markers[0], text, passage)
     :block => block_comments.write(syntax, syntax.blocks[0], text, passage)
+    :boxed if uses_block(syntax, style) =>
+      boxes.write_block(syntax.blocks[0], syntax.tab_width, text, passage)
+    :boxed => boxes.write_lines(syntax.line_markers[0], syntax.tab_width, text, passage)
   }
 }
 
@@ -60,9 +67,37 @@ pub fn switch_on(syntax: Syntax, text: Str, comments: [Token]) -> List<Splice> {
         changes.append(block_comments.remove(syntax, syntax.blocks[index], text, comment.span))
       }
     } else {
-      changes.append(line_comments.remove(text, run))
+      changes.append(switch_on_lines(text, run))
     }
   }
 
   changes
+}
+
+fn switch_on_lines(text: Str, comments: [Token]) -> List<Splice> {
+  var changes = List<Splice>(), unboxed = List<Token>(), start = 0
+  for end in 1..=comments.size {
+    if end < comments.size and are_stacked(text, comments[end - 1], comments[end]) { continue }
+
+    stack = comments[start..end]
+    start = end
+    if boxes.find_in(text, stack) is some((top, bottom)) {
+      changes.push(boxes.remove_lines(text, stack[top..bottom]))
+      unboxed.extend(stack[..top])
+      unboxed.extend(stack[bottom..])
+    } else {
+      unboxed.extend(stack)
+    }
+  }
+
+  changes.append(line_comments.remove(text, unboxed))
+  changes.sort_by(splice => splice.span.start)
+  changes
+}
+
+// Whether two line comments have consecutive lines to themselves.
+fn are_stacked(text: Str, upper: Token, lower: Token) -> Bool {
+  lines.stands_alone(text, upper.span)
+    and lines.stands_alone(text, lower.span)
+    and lines.split(text, Span { start: upper.span.end, end: lower.span.start }).size == 2
 }

@@ -9,6 +9,9 @@ pub type Kind = line | block(Int) | string(Int)
 // A comment or a string. A nested comment is part of the outermost one.
 pub data Token { span: Span, kind: Kind, opener_size: Int }
 
+// What follows a line comment's marker.
+pub fn Token.body(self, text: Str) -> Str { @span.of(text)[@opener_size..] }
+
 pub data Tokens {
   // In the order of the text.
   all: List<Token>,
