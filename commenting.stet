@@ -4,9 +4,10 @@ pub module
 
 import ./core/lines { Span }
 import ./core/passages
+import ./core/restyling
 import ./core/selections
 import ./core/syntaxes
-import ./core/tokens
+import ./core/tokens { Tokens }
 
 pub type Syntax = syntaxes.Syntax
 pub type Block = syntaxes.Block
@@ -22,8 +23,10 @@ pub type Problem =
   | bad_offset(Int)
   // The syntax has no markers for this style.
   | not_declared(Style)
-  // Some of the selection isn't in a comment.
+  // Some of the selection isn't in a comment, or for restyle, none of it is.
   | not_commented
+  // The comment at this offset can't take the style, because of what else is on its line.
+  | shares_line(Int)
   // The opener at this offset is never closed, so it would take a new block's closer for its own.
   | unclosed_comment(Int)
   // The syntax's markers overlap in such a way that the new comment would be misread.
@@ -35,6 +38,7 @@ Problem is Shown {
       :bad_offset(at) => "offset {at} is outside the text, or inside a character"
       :not_declared(style) => "the syntax has no {style.name} comments"
       :not_commented => "the selection isn't commented"
+      :shares_line(at) => "the comment at offset {at} shares its line, so it can't take that style"
       :unclosed_comment(at) => "the comment at offset {at} is never closed"
       :ambiguous => "the new comment would be misread under this syntax"
     }
@@ -80,6 +84,29 @@ pub fn uncomment(syntax: Syntax, text: Str, selection: Selection) -> Edit fails 
   selections.change(text, selection, passages.whole_tokens(found, span), changes)
 }
 
+// Converts the comments that the selection touches, and leaves any code between them alone. One
+// that can't take the style because it shares its line stays as it is, unless they all do.
+pub fn restyle(syntax: Syntax, text: Str, selection: Selection, style: Style) -> Edit
+    fails Problem {
+  claim if succeeds { has_same_code(syntax, text, result.text) }
+
+  span = selected(text, selection)
+  if not passages.is_declared(syntax, style) { fail :not_declared(style) }
+  if span.is_empty() { fail :not_commented }
+
+  found = tokens.find(syntax, text)
+  candidates = if selection.anchor == selection.head { found.all } else { found.overlapping(span) }
+  touched = restyling.paragraphs(text, candidates).filter(each => each.span.overlaps(span))
+  first = touched.first() else fail :not_commented
+  chosen = touched.filter(each => each.can_take(text, style))
+  last = chosen.last() else fail :shares_line(first.span.start)
+  check_closable(syntax, style, found, last.span)
+
+  restyled = restyling.convert(syntax, style, text, selection, chosen)
+  if not has_same_code(syntax, text, restyled.text) { fail :ambiguous }
+  restyled
+}
+
 fn unchecked_comment(syntax: Syntax, text: Str, selection: Selection, wanted: Style?) -> Edit
     fails Problem {
   span = selected(text, selection)
@@ -90,11 +117,18 @@ fn unchecked_comment(syntax: Syntax, text: Str, selection: Selection, wanted: St
   uncut = passages.whole_tokens(found, span)
   style = wanted else passages.usual_style(syntax, text, uncut)
   passage = if style == :block { uncut } else { passages.whole_lines(found, text, uncut) }
+  check_closable(syntax, style, found, passage)
+  selections.change(text, selection, passage, passages.switch_off(syntax, style, text, passage))
+}
+
+fn check_closable(syntax: Syntax, style: Style, found: Tokens, passage: Span) fails Problem {
   if passages.uses_block(syntax, style) and found.unclosed is some(at) and at < passage.start {
     fail :unclosed_comment(at)
   }
+}
 
-  selections.change(text, selection, passage, passages.switch_off(syntax, style, text, passage))
+fn has_same_code(syntax: Syntax, before: Str, after: Str) -> Bool {
+  restyling.code_of(syntax, before) == restyling.code_of(syntax, after)
 }
 
 fn restores(syntax: Syntax, commented: Edit, original: Str) -> Bool {

@@ -6,12 +6,24 @@ import ./tokens { Token }
 
 // Marks each nonblank line of a passage of whole lines. The markers all go in the column of the
 // least indented one.
-pub fn write(marker: Str, text: Str, passage: Span) -> List<Splice> {
+pub fn write(
+  marker: Str,
+  text: Str,
+  passage: Span,
+  marks_empty_lines: Bool = false,
+) -> List<Splice> {
   rows = lines.split(text, passage)
   indent = lines.common_indent(text, rows)
-  rows
-    .filter(row => not lines.is_blank(row.of(text)))
-    .map(row => splices.insert(row.start + indent.size, "{marker} "))
+  var changes = List<Splice>()
+  for row in rows {
+    if not lines.is_blank(row.of(text)) {
+      changes.push(splices.insert(row.start + indent.size, "{marker} "))
+    } else if marks_empty_lines and row.is_empty() {
+      changes.push(splices.insert(row.start, "{indent}{marker}"))
+    }
+  }
+
+  changes
 }
 
 // Removes one marker from each comment. The space after it goes too, unless some comment has none,

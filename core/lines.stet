@@ -12,6 +12,8 @@ pub fn Span.of(self, text: Str) -> Str { text[@start..@end] }
 
 pub fn Span.is_empty(self) -> Bool { @start == @end }
 
+pub fn Span.overlaps(self, other: Span) -> Bool { @start < other.end and other.start < @end }
+
 pub fn Span.union(self, other: Span) -> Span {
   Span { start: min(@start, other.start), end: max(@end, other.end) }
 }

@@ -75,12 +75,8 @@ pub fn switch_on(syntax: Syntax, text: Str, comments: [Token]) -> List<Splice> {
 }
 
 fn switch_on_lines(text: Str, comments: [Token]) -> List<Splice> {
-  var changes = List<Splice>(), unboxed = List<Token>(), start = 0
-  for end in 1..=comments.size {
-    if end < comments.size and are_stacked(text, comments[end - 1], comments[end]) { continue }
-
-    stack = comments[start..end]
-    start = end
+  var changes = List<Splice>(), unboxed = List<Token>()
+  for stack in stacks(text, comments) {
     if boxes.find_in(text, stack) is some((top, bottom)) {
       changes.push(boxes.remove_lines(text, stack[top..bottom]))
       unboxed.extend(stack[..top])
@@ -95,9 +91,21 @@ fn switch_on_lines(text: Str, comments: [Token]) -> List<Splice> {
   changes
 }
 
-// Whether two line comments have consecutive lines to themselves.
+// Groups the comments that have consecutive lines to themselves.
+pub fn stacks(text: Str, comments: [Token]) -> List<List<Token>> {
+  var groups = List<List<Token>>()
+  for i, comment in comments {
+    if i == 0 or not are_stacked(text, comments[i - 1], comment) { groups.push([]) }
+    groups[groups.size - 1].push(comment)
+  }
+
+  groups
+}
+
 fn are_stacked(text: Str, upper: Token, lower: Token) -> Bool {
+  gap = Span { start: upper.span.end, end: lower.span.start }
   lines.stands_alone(text, upper.span)
     and lines.stands_alone(text, lower.span)
-    and lines.split(text, Span { start: upper.span.end, end: lower.span.start }).size == 2
+    and lines.is_blank(gap.of(text))
+    and lines.split(text, gap).size == 2
 }

@@ -31,8 +31,7 @@ pub fn span_of(text: Str, selection: Selection) -> Span {
 // that the opposite call undoes them. A caret stays a caret if its line is enough for that.
 pub fn change(text: Str, selection: Selection, passage: Span, changes: [Splice]) -> Edit {
   changed = splices.apply(text, changes)
-  var covered = passage.trimmed(text)
-  for splice in changes { covered = covered.union(splice.span) }
+  covered = splices.extent(passage.trimmed(text), changes)
 
   is_one_line =
     not lines.has_break(covered.of(text)) and not changes.any(each => lines.has_break(each.text))

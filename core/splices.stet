@@ -25,14 +25,26 @@ pub fn rewrite(text: Str, span: Span, new: Str) -> Splice {
   }
 }
 
+// The smallest span that has both `span` and all that's changed.
+pub fn extent(span: Span, splices: [Splice]) -> Span {
+  var covered = span
+  for splice in splices { covered = covered.union(splice.span) }
+  covered
+}
+
 pub fn apply(text: Str, splices: [Splice]) -> Text {
-  var changed = "", at = 0
+  apply_within(text, Span { start: 0, end: text.size }, splices)
+}
+
+// What a span becomes, if all the splices are inside it.
+pub fn apply_within(text: Str, span: Span, splices: [Splice]) -> Text {
+  var changed = "", at = span.start
   for splice in splices {
     changed.add(text[at..splice.span.start])
     changed.add(splice.text)
     at = splice.span.end
   }
 
-  changed.add(text[at..])
+  changed.add(text[at..span.end])
   changed
 }

@@ -1,0 +1,111 @@
+// Converting comments to another style, by switching them on and then off again. What they say is
+// never scanned in between, since prose needn't have balanced quotes.
+
+import ./borders
+import ./boxes
+import ./line_comments
+import ./lines { Span }
+import ./passages { Style }
+import ./selections { Edit, Selection }
+import ./splices { Splice }
+import ./syntaxes { Syntax }
+import ./tokens { Token }
+
+// Comments on consecutive lines of their own, which a reader takes for one. A comment that shares
+// its line is a paragraph by itself.
+pub data Paragraph { span: Span, comments: List<Token> }
+
+pub fn paragraphs(text: Str, found: [Token]) -> List<Paragraph> {
+  comments = found.filter(token => token.kind is not :string(_))
+  passages.stacks(text, comments).map(stack => {
+    Paragraph { span: stack[0].span.union(stack[stack.size - 1].span), comments: stack }
+  })
+}
+
+// A line marker would take in the rest of its line, and a box needs lines of its own.
+pub fn Paragraph.can_take(self, text: Str, style: Style) -> Bool {
+  match style {
+    :line => lines.is_last_on_line(text, @span.end)
+    :block => true
+    :boxed => lines.stands_alone(text, @span)
+  }
+}
+
+// Such a paragraph is left alone, so that a `///` or a `/**` keeps its meaning. A box is always
+// redrawn, which lines up its edge after an edit.
+fn Paragraph.has_style(self, text: Str, style: Style) -> Bool {
+  match style {
+    :line => @comments.all(each => each.kind == :line) and boxes.find_in(text, @comments) is none
+    :block => @comments.all(each => {
+      top = text[
+        each.span.start + each.opener_size..lines.end_of(text[..each.span.end], each.span.start)
+      ]
+      each.kind is :block(_) and not borders.is_rule(top.trim())
+    })
+    :boxed => false
+  }
+}
+
+pub fn convert(
+  syntax: Syntax,
+  style: Style,
+  text: Str,
+  selection: Selection,
+  chosen: [Paragraph],
+) -> Edit {
+  // Each bare passage is a span of the text that the removals leave.
+  var removals = List<Splice>(), bare = List<(Span, Bool)>(), shift = 0
+  for paragraph in chosen {
+    if paragraph.has_style(text, style) { continue }
+    changes = passages.switch_on(syntax, text, paragraph.comments)
+    span = splices.extent(paragraph.span, changes)
+    said = splices.apply_within(text, span, changes)
+    if lines.is_blank(said) { continue }
+
+    start = span.start + shift
+    bare.push((Span { start, end: start + said.size }, lines.stands_alone(text, paragraph.span)))
+    shift += said.size - (span.end - span.start)
+    removals.append(changes)
+  }
+
+  if bare.is_empty() { return Edit { text, selection } }
+  plain_span = bare[0].0.union(bare[bare.size - 1].0)
+  span = Span { ..plain_span, end: plain_span.end - shift }
+  plain = selections.change(text, selection, span, removals)
+
+  var additions = List<Splice>()
+  for (passage, stands_alone) in bare {
+    additions.append(rewrite(syntax, style, plain.text, passage, stands_alone))
+  }
+
+  selections.change(plain.text, plain.selection, plain_span, additions)
+}
+
+fn rewrite(
+  syntax: Syntax,
+  style: Style,
+  text: Str,
+  said: Span,
+  stands_alone: Bool,
+) -> List<Splice> {
+  passage = if stands_alone { lines.around(text, said) } else { said.trimmed(text) }
+  if style != :line { return passages.switch_off(syntax, style, text, passage) }
+
+  // Marking the empty lines keeps the comment in one paragraph.
+  marker = syntax.line_markers[0]
+  var changes = line_comments.write(marker, text, passage, marks_empty_lines: true)
+  if not stands_alone and tokens.would_merge(syntax, text[..passage.start], marker) {
+    changes.insert(0, splices.insert(passage.start, " "))
+  }
+
+  changes
+}
+
+// All that's outside the comments, without its blank space.
+pub fn code_of(syntax: Syntax, text: Str) -> Text {
+  comments = tokens.find(syntax, text).all.filter(token => token.kind is not :string(_))
+  removals = comments.map(comment => splices.remove(comment.span.start, comment.span.end))
+  var code = ""
+  for word in splices.apply(text, removals).words() { code.add(word) }
+  code
+}

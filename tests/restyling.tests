@@ -1,0 +1,61 @@
+import commenting { Block, Style, Syntax }
+import ./helpers { Language, parse, show }
+
+fn restyled(language: Language, marked: Str, style: Style) -> Text {
+  (text, selection) = parse(marked)
+  show(commenting.restyle(language.syntax(), text, selection, style))
+}
+
+fn sample(style: Style) -> Str {
+  match style {
+    :line => "‹  // don't */\n  //\n  //   b›"
+    :block => "‹  /*\n  don't *\\/\n\n    b\n  */›"
+    :boxed =>
+      "‹  /*************\n   * don't *\\/ *\n   *           *\n   *   b       *\n   *************/›"
+  }
+}
+
+test "each style converts to each other" {
+  from = each(Style.all)
+  to = each(Style.all)
+  expect restyled(:c, sample(from), to) == sample(to)
+}
+
+test "each paragraph is converted by itself, and code is left alone" {
+  expect restyled(:c, "// a\n// b\n\n// c\nf(\"// d\") // e", :block)
+    == "‹/*\na\nb\n*/\n\n/* c */\nf(\"// d\") /* e */›"
+}
+
+test "a caret converts its whole paragraph" {
+  expect restyled(:python, "#####\n# a‹› #\n#####\nb", :line) == "‹# a›\nb"
+  expect restyled(:c, "// a‹›b", :block) == "/* a‹›b */"
+}
+
+test "a comment that has the style already, or says nothing, is left alone" {
+  expect restyled(:rust, "/// a\n\n/**\n * b\n */\n\n/**/", :line) == "‹/// a\n\n// b\n\n/**/›"
+  expect restyled(:c, "/**\n * a\n */", :block) == "‹/**\n * a\n */›"
+}
+
+test "a box is redrawn to fit" {
+  expect restyled(:python, "#####\n# longer #\n#####", :boxed)
+    == "‹##########\n# longer #\n##########›"
+}
+
+test "code is never swallowed" {
+  expect restyled(:c, "f(/* a */ b) /* c */", :line) == "‹f(/* a */ b) // c›"
+  expect restyled(:c, "a/ /*  b */", :line) == "‹a/ // b›"
+  expect restyled(:c, "f(/* a */ b)", :line) fails :shares_line(2)
+  expect restyled(:c, "a // b", :boxed) fails :shares_line(2)
+  expect restyled(:c, "a /*\n‹// b›", :block) fails :unclosed_comment(2)
+}
+
+test "there has to be a comment, and a way to write the style" {
+  expect restyled(:c, each("a", "", `"// a"`), :block) fails :not_commented
+  expect restyled(:python, "# a", :block) fails :not_declared(:block)
+}
+
+test "a conversion that would be misread is refused" {
+  (text, selection) = parse("# a end")
+  syntax = Syntax.new(["#"], [Block { open: "begin", close: "end end" }])
+  expect commenting.restyle(syntax, text, selection, :block) fails :ambiguous
+}
