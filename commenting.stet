@@ -27,8 +27,8 @@ pub type Problem =
   | not_commented
   // The comment at this offset can't take the style, because of what else is on its line.
   | shares_line(Int)
-  // The opener at this offset is never closed, so it would take a new block's closer for its own.
-  | unclosed_comment(Int)
+  // The block or string at this offset is never closed, and a new block after it might close it.
+  | unclosed(Int)
   // The syntax's markers overlap in such a way that the new comment would be misread.
   | ambiguous
 
@@ -39,7 +39,7 @@ Problem is Shown {
       :not_declared(style) => "the syntax has no {style.name} comments"
       :not_commented => "the selection isn't commented"
       :shares_line(at) => "the comment at offset {at} shares its line, so it can't take that style"
-      :unclosed_comment(at) => "the comment at offset {at} is never closed"
+      :unclosed(at) => "the comment or string at offset {at} is never closed"
       :ambiguous => "the new comment would be misread under this syntax"
     }
   }
@@ -118,12 +118,17 @@ fn unchecked_comment(syntax: Syntax, text: Str, selection: Selection, wanted: St
   style = wanted else passages.usual_style(syntax, text, uncut)
   passage = if style == :block { uncut } else { passages.whole_lines(found, text, uncut) }
   check_closable(syntax, style, found, passage)
+  if style == :block
+      and tokens.would_change_next(syntax, text, passage.end, syntax.blocks[0].close) {
+    fail :ambiguous
+  }
+
   selections.change(text, selection, passage, passages.switch_off(syntax, style, text, passage))
 }
 
 fn check_closable(syntax: Syntax, style: Style, found: Tokens, passage: Span) fails Problem {
   if passages.uses_block(syntax, style) and found.unclosed is some(at) and at < passage.start {
-    fail :unclosed_comment(at)
+    fail :unclosed(at)
   }
 }
 

@@ -34,7 +34,7 @@ pub fn first_start(text: Str) -> Int {
 
 pub fn start_of(text: Str, at: Int) -> Int {
   last_break = text.bytes[..at].find_last_where(byte => breaks.has(byte))
-  if last_break is some(found) { found + 1 } else { first_start(text) }
+  if last_break is some(found) { found + 1 } else { first_start(text[..at]) }
 }
 
 // Where the line that `at` is on stops, before its line ending.
@@ -70,7 +70,7 @@ pub fn common_indent(text: Str, lines: [Span]) -> Str {
 
 // The blank space between the start of a line and `at`, or none if anything else is there.
 pub fn indent_before(text: Str, at: Int) -> Str? {
-  before = text[first_start(text)..at]
+  before = text[first_start(text[..at])..at]
   rest = before.trim_end_chars(spaces)
   if rest.is_empty() or breaks.has(rest[rest.size - 1]) { before[rest.size..] } else { none }
 }

@@ -16,8 +16,8 @@ pub data Tokens {
   // In the order of the text.
   all: List<Token>,
 
-  // The first block opener that nothing closes. It isn't taken for a comment, or one half-typed
-  // `/*` would make all the rest of the text count as commented.
+  // The first opener or quote that nothing closes. It's passed over, or one half-typed `/*` would
+  // make all the rest of the text count as commented.
   unclosed: Int?,
 }
 
@@ -52,7 +52,7 @@ pub fn find(syntax: Syntax, text: Str) -> Tokens {
       at = max(at, end)
     } else {
       opener.is_unclosed = true
-      if opener.kind is :block(_) and found.unclosed is none { found.unclosed = start }
+      if found.unclosed is none { found.unclosed = start }
     }
   }
 
@@ -119,6 +119,14 @@ pub fn would_merge(syntax: Syntax, before: Str, opener: Str) -> Bool {
   }
 
   false
+}
+
+// Whether a closer that's put at `at` would change how a marker there is read, by splitting it from
+// a word or by joining it to one.
+pub fn would_change_next(syntax: Syntax, text: Str, at: Int, closer: Str) -> Bool {
+  is_word_byte(text[at - 1]) != is_word_byte(closer[closer.size - 1])
+    and openers_of(syntax)
+      .any(each => is_word_byte(each.mark[0]) and text[at..].starts_with(each.mark))
 }
 
 // A string that can't span lines stops at the end of its line, even if it isn't closed.

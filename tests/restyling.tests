@@ -46,7 +46,7 @@ test "code is never swallowed" {
   expect restyled(:c, "a/ /*  b */", :line) == "‹a/ // b›"
   expect restyled(:c, "f(/* a */ b)", :line) fails :shares_line(2)
   expect restyled(:c, "a // b", :boxed) fails :shares_line(2)
-  expect restyled(:c, "a /*\n‹// b›", :block) fails :unclosed_comment(2)
+  expect restyled(:c, "a /*\n‹// b›", :block) fails :unclosed(2)
 }
 
 test "there has to be a comment, and a way to write the style" {
@@ -58,4 +58,8 @@ test "a conversion that would be misread is refused" {
   (text, selection) = parse("# a end")
   syntax = Syntax.new(["#"], [Block { open: "begin", close: "end end" }])
   expect commenting.restyle(syntax, text, selection, :block) fails :ambiguous
+}
+
+test "a byte order mark in a comment stays in it" {
+  expect restyled(:c, "// \u{feff}a", :block) == "‹/* \u{feff}a */›"
 }

@@ -58,7 +58,8 @@ test "a style has to be declared" {
 }
 
 test "a block can't follow an unclosed one, but can hold it" {
-  expect commented(:c, "a /* b ‹c›") fails :unclosed_comment(2)
+  expect commented(:c, "a /* b ‹c›") fails :unclosed(2)
+  expect commented(:rust, `"‹a \›"`) fails :unclosed(0)
   expect commented(:c, "a /* b\n‹c›") == "a /* b\n‹// c›"
   expect commented(:rust, "a ‹/* b›") == `a ‹/* /\* b */›`
 }
@@ -66,5 +67,11 @@ test "a block can't follow an unclosed one, but can hold it" {
 test "a comment that would be misread is refused" {
   (text, selection) = parse("a end")
   syntax = Syntax.new(blocks: [Block { open: "begin", close: "end end" }])
+  expect commenting.comment(syntax, text, selection) fails :ambiguous
+}
+
+test "a closer isn't put where it would turn the rest of a word into a marker" {
+  (text, selection) = parse("‹THEO›REM a")
+  syntax = Syntax.new(["REM"], [Block { open: "/*", close: "*/" }])
   expect commenting.comment(syntax, text, selection) fails :ambiguous
 }

@@ -1,0 +1,92 @@
+// A slow, plain reader of comments, which calls none of the package's code. It stands in for a
+// compiler that's given the text.
+
+import commenting { Block, Quote, Syntax }
+
+pub data Reading {
+  // For each byte, where the comment that it's in starts.
+  comment_at: List<Int?>,
+
+  // Whether a block, or a string that can span lines, is never closed. A compiler would refuse
+  // that.
+  is_broken: Bool,
+}
+
+pub fn read_comments(syntax: Syntax, text: [u8]) -> Reading {
+  var comment_at = List<Int?>()
+  while comment_at.size < text.size {
+    at = comment_at.size
+    marks = syntax.line_markers + syntax.blocks.map(b => b.open) + syntax.quotes.map(q => q.mark)
+    opener = marks.filter(mark => is_token(text, at, mark)).max_by(mark => mark.size) else {
+      comment_at.push(none)
+      continue
+    }
+
+    rest = text[at + opener.size..]
+    quote = syntax.quotes.first_where(each => each.mark == opener)
+    size = if syntax.blocks.first_where(each => each.open == opener) is some(block) {
+      block_size(block, rest)
+    } else if quote is some(found) {
+      string_size(found, rest)
+    } else {
+      some(rest.find_where(is_break) else rest.size)
+    }
+
+    rest_size = size else return Reading { comment_at, is_broken: true }
+    comment_at.grow_by(opener.size + rest_size, if quote is none { at } else { none })
+  }
+
+  Reading { comment_at, is_broken: false }
+}
+
+// Whether every nonblank byte in a range is in a comment, and there's at least one.
+pub fn Reading.comments_out(self, text: [u8], start: Int, end: Int) -> Bool {
+  nonblank = List.filled_by(end - start, i => start + i).filter(at => not text[at].is_space())
+  not nonblank.is_empty() and nonblank.all(at => @comment_at[at] is not none)
+}
+
+// The nonblank bytes in a range that aren't in a comment.
+pub fn Reading.code(self, text: [u8], start: Int, end: Int) -> List<u8> {
+  List
+    .filled_by(end - start, i => start + i)
+    .filter(at => @comment_at[at] is none and not text[at].is_space())
+    .map(at => text[at])
+}
+
+pub fn is_break(byte: u8) -> Bool { byte == '\n' or byte == '\r' }
+
+fn is_token(text: [u8], at: Int, mark: Str) -> Bool {
+  text[at..].starts_with(mark)
+    and not (is_word(text, at - 1) and is_word(text, at))
+    and not (is_word(text, at + mark.size - 1) and is_word(text, at + mark.size))
+}
+
+fn is_word(text: [u8], at: Int) -> Bool {
+  text.get(at) is some(byte) and byte is 'a'..='z' | 'A'..='Z' | '0'..='9' | '_'
+}
+
+fn block_size(block: Block, rest: [u8]) -> Int? {
+  var at = 0
+  while not rest[at..].starts_with(block.close) {
+    if at == rest.size { return none }
+    if block.nests and rest[at..].starts_with(block.open) {
+      at += block.open.size
+      at += try block_size(block, rest[at..])
+    } else {
+      at += 1
+    }
+  }
+
+  at + block.close.size
+}
+
+fn string_size(quote: Quote, rest: [u8]) -> Int? {
+  for at in 0..rest.size {
+    if is_break(rest[at]) and not quote.spans_lines { return at }
+    backslashes = at - rest[..at].trim_end_chars(ascii_set(`\`)).size
+    is_escaped = quote.backslash_escapes and backslashes % 2 == 1
+    if rest[at..].starts_with(quote.mark) and not is_escaped { return at + quote.mark.size }
+  }
+
+  if quote.spans_lines { none } else { rest.size }
+}

@@ -1,0 +1,211 @@
+// The rules in NOTES.md, tried on texts that are mostly markers, halves of markers and borders.
+
+import commenting { Block, Selection, Style, Syntax }
+import random { Rng }
+import ./helpers { Language }
+import ./model { is_break, read_comments }
+
+const texts_per_seed = 40
+
+const fillers: List<Text> = [
+  "a",
+  "b c",
+  "é",
+  "日",
+  " ",
+  "  ",
+  "\t",
+  "\n",
+  "\n",
+  "\n",
+  "\n  ",
+  "\r\n",
+  "\r",
+  `\`,
+  "*",
+  " * ",
+  "*****",
+  "-----",
+  "#####",
+  "U+007D",
+  "\u{feff}",
+]
+
+fn random_text(edit rng: Rng, syntax: Syntax) -> Text {
+  var marks = syntax.line_markers + syntax.quotes.map(quote => quote.mark)
+  for block in syntax.blocks { marks.extend([block.open, block.close, block.close]) }
+
+  var text = ""
+  for _ in 0..rng.below(20) {
+    mark = marks[rng.below(marks.size)]
+    cut = rng.below(mark.size)
+    match rng.below(8) {
+      0 | 1 => text.add(mark)
+      2 => text.add(if rng.below(2) == 0 { mark[..cut] } else { mark[cut..] })
+      else => text.add(fillers[rng.below(fillers.size)])
+    }
+  }
+
+  text
+}
+
+fn random_selection(edit rng: Rng, text: Str) -> Selection {
+  anchor = text.first_bytes(rng.below(text.size + 1)).size
+  match rng.below(4) {
+    0 => Selection { anchor, head: anchor }
+    1 => Selection { anchor: 0, head: text.size }
+    else => Selection { anchor, head: text.first_bytes(rng.below(text.size + 1)).size }
+  }
+}
+
+fn styles_of(syntax: Syntax) -> List<Style> {
+  var styles: List<Style> = [:boxed]
+  if not syntax.line_markers.is_empty() { styles.push(:line) }
+  if not syntax.blocks.is_empty() { styles.push(:block) }
+  styles
+}
+
+// The bytes that a selection stands for.
+fn range_of(text: Str, selection: Selection) -> (Int, Int) {
+  var start = min(selection.anchor, selection.head), end = max(selection.anchor, selection.head)
+  if start == end {
+    while start > 0 and not is_break(text[start - 1]) { start -= 1 }
+    while end < text.size and not is_break(text[end]) { end += 1 }
+  }
+
+  if start == 0 and text.starts_with("\u{feff}") { start = 3 }
+  (start, max(start, end))
+}
+
+test "a selection is commented exactly when every nonblank line of it is" (seed: u64) {
+  syntax = each(Language.all).syntax()
+  var rng = random.new(seed)
+  for _ in 0..texts_per_seed {
+    text = random_text(edit rng, syntax)
+    selection = random_selection(edit rng, text)
+    reading = read_comments(syntax, text)
+    if reading.is_broken { continue }
+
+    (start, end) = range_of(text, selection)
+    expect commenting.is_commented(syntax, text, selection)
+      == reading.comments_out(text, start, end)
+  }
+}
+
+test "commenting switches off the selection and no more, and can be undone" (seed: u64) {
+  syntax = each(Language.all).syntax()
+  var rng = random.new(seed)
+  for _ in 0..texts_per_seed {
+    text = random_text(edit rng, syntax)
+    selection = random_selection(edit rng, text)
+    for style in styles_of(syntax) { check_comment(syntax, text, selection, style) }
+  }
+}
+
+fn check_comment(syntax: Syntax, text: Str, selection: Selection, style: Style) {
+  before = read_comments(syntax, text)
+  off = commenting.comment(syntax, text, selection, style) catch problem {
+    expect problem is :unclosed(_) and before.is_broken and style != :line
+    return
+  }
+
+  expect commenting.uncomment(syntax, off.text, off.selection).text == text
+  (first, last) = range_of(text, selection)
+  if text[first..last].trim().is_empty() {
+    expect off.text == text
+    return
+  }
+
+  // The new selection has all of the old one, and nothing outside it has changed.
+  (start, end) = range_of(off.text, off.selection)
+  tail = off.text[end..]
+  expect text.starts_with(off.text[..start]) and text.ends_with(tail)
+  expect text[min(first, start)..start].trim().is_empty()
+  expect text[text.size - tail.size..max(last, text.size - tail.size)].trim().is_empty()
+  if before.is_broken { return }
+
+  after = read_comments(syntax, off.text)
+  expect not after.is_broken and after.comments_out(off.text, start, end)
+  expect after.code(off.text, 0, start) == before.code(text, 0, start)
+  expect after.code(off.text, end, off.text.size)
+    == before.code(text, text.size - tail.size, text.size)
+
+  // A new block is one comment from its opener to its closer.
+  if style != :line and not syntax.blocks.is_empty() {
+    comments = List
+      .filled_by(end - start, i => start + i)
+      .filter(at => not off.text[at].is_space())
+      .map(at => after.comment_at[at])
+    expect comments.all(comment => comment == comments[0])
+  }
+}
+
+test "restyling leaves the code alone" (seed: u64) {
+  syntax = each(Language.all).syntax()
+  var rng = random.new(seed)
+  for _ in 0..texts_per_seed {
+    text = random_text(edit rng, syntax)
+    selection = random_selection(edit rng, text)
+    before = read_comments(syntax, text)
+    for style in styles_of(syntax) {
+      changed = commenting.restyle(syntax, text, selection, style) catch problem {
+        expect problem is :not_commented | :shares_line(_) or before.is_broken
+        continue
+      }
+
+      if before.is_broken { continue }
+      after = read_comments(syntax, changed.text)
+      expect after.code(changed.text, 0, changed.text.size) == before.code(text, 0, text.size)
+    }
+  }
+}
+
+test "a passage that was commented out comes back after any restyling" (seed: u64) {
+  syntax = each(Language.all).syntax()
+  styles = styles_of(syntax)
+  var rng = random.new(seed)
+  for _ in 0..texts_per_seed {
+    text = "a{random_text(edit rng, syntax)}b"
+    all = Selection { anchor: 0, head: text.size }
+    var off = commenting.comment(syntax, text, all, styles[rng.below(styles.size)])
+    for _ in 0..3 {
+      off = commenting.restyle(syntax, off.text, off.selection, styles[rng.below(styles.size)])
+      expect commenting.uncomment(syntax, off.text, off.selection).text == text
+    }
+  }
+}
+
+fn random_mark(edit rng: Rng) -> Text {
+  parts: List<Text> = ["*", "/", "-", "a", "«", "* *"]
+  List.filled_by(1 + rng.below(3), _ => parts[rng.below(parts.size)]).join("")
+}
+
+test "under a made-up syntax, a call keeps the rules or is refused" (seed: u64) {
+  var rng = random.new(seed)
+  for _ in 0..texts_per_seed {
+    block = Block {
+      open: random_mark(edit rng),
+      close: random_mark(edit rng),
+      nests: rng.below(2) == 0,
+    }
+
+    syntax = Syntax.new([random_mark(edit rng)], [block]) catch _ { continue }
+    var text = ""
+    for _ in 0..rng.below(8) {
+      text.add(random_mark(edit rng) + fillers[rng.below(fillers.size)])
+    }
+
+    selection = random_selection(edit rng, text)
+    for style in Style.all {
+      _ = commenting.restyle(syntax, text, selection, style) catch _ {}
+      if is_accepted(syntax, text, selection, style) {
+        check_comment(syntax, text, selection, style)
+      }
+    }
+  }
+}
+
+fn is_accepted(syntax: Syntax, text: Str, selection: Selection, style: Style) -> Bool {
+  _ = commenting.comment(syntax, text, selection, style) catch _ { return false }
+  true
+}
