@@ -15,3 +15,31 @@
 3. Nothing in my selection can close the new comment early.
 4. Commenting switches off all that I selected, and leaves the lines around it alone.
 5. Changing a comment's style changes neither what it says nor the code around it.
+
+## Other rules that a user would notice
+- A line ends with LF, CR LF or CR, and nothing else. Added lines use the ending that's next to them.
+- Blank means spaces, tabs, form feeds and line endings. A byte order mark stays first in the file.
+- Commenting or uncommenting a blank selection changes nothing, and it doesn't count as commented.
+- Line markers and boxes take whole lines. Markers go in the column of the least indented line, with
+  a space after them, and blank lines get none.
+- Commenting grows to take in any comment or string that the selection cuts.
+- The new selection covers the old one and all that changed, and keeps its direction. A caret stays a
+  caret when one line changes and none is added.
+- A block of several whole lines has its delimiters on lines of their own. Any other is inline.
+- An opener that would run into the text before it gets a space first, as in `a/ /*  b */`. The second
+  space inside tells uncommenting to take it out again.
+- A closer in a new block gets a backslash, as in `*\/`, and so does an opener if blocks nest.
+  Comments that nest properly are left as they are. A delimiter of one character is written as its
+  code, such as `U+007D`. Uncommenting undoes these in hand-written comments too.
+- Uncommenting leaves the space after the markers if any of the lines has none, to keep their
+  indentation in step.
+- A block or a string that's never closed is read as plain text, and no block can be put after it.
+  A string that can't span lines ends with its line.
+- A marker that's a word, such as `REM`, has to be a whole word, in the case that was declared.
+- A box keeps a line's trailing space after its right edge.
+- A box of line comments is uncommented as a box only if both its borders are selected. A border has
+  no space after its marker, so `# -----` is text.
+- Restyling treats comments on consecutive lines as one, and a caret converts all of them. It leaves
+  alone a comment that's empty or has the style already, but redraws a box.
+- A comment that shares its line can't be boxed, and becomes a line comment only if it's last there.
+  Restyling passes over those, and fails if there are no others.
