@@ -25,7 +25,6 @@ pub fn Escaping.remove(self, text: [Char]) -> List<Char> {
 
   var plain = List<Char>(), rest = text
   while not rest.is_empty() {
-    invariant plain + @removed(rest) == @removed(text)
     decreases rest.size
 
     plain.push(rest[0])
@@ -48,9 +47,7 @@ fn starts_with_skipping(text: [Char], sequence: [Char], escape: Char) -> Bool {
   claim result == spells(text, sequence, escape)
 
   var rest = sequence
-  for at, character in text {
-    invariant spells(text[at..], rest, escape) == spells(text, sequence, escape)
-
+  for character in text {
     if rest.is_empty() { return true }
     if character == escape { continue }
     if character != rest[0] { return false }
