@@ -5,14 +5,15 @@ const pascal = Block { open: `{`, close: "}" }
 const braces = Block { open: `{`, close: "}", nests: true }
 
 test protect {
-  c, "a /* b */"    => `a /* b *\/`
-  rust, "a /* b */" => "a /* b */"
-  rust, "a /* b"    => `a /\* b`
-  rust, "*/ /*"     => `*\/ /\*`
-  rust, "/*/"       => `/\*\/`
-  xml, "<!-- a -->" => `<!-\- a -\->`
-  pascal, `{ a }`   => `{ a U+007D`
-  pascal, "U+007D"  => `U\+007D`
+  c, "a /* b */"                                  => `a /* b *\/`
+  rust, "a /* b */"                               => "a /* b */"
+  rust, "a /* b"                                  => `a /\* b`
+  rust, "*/ /*"                                   => `*\/ /\*`
+  rust, "/*/"                                     => `/\*\/`
+  Block { ..rust, forbidden: ["--"] }, "/* -- */" => `/\* -\- *\/`
+  xml, "<!-- a -->"                               => `<!-\- a -\->`
+  pascal, `{ a }`                                 => `{ a U+007D`
+  pascal, "U+007D"                                => `U\+007D`
 }
 
 type Piece = open | close | first_half | second_half | escape | code | space

@@ -8,6 +8,7 @@ fn plain(language: Language, text: Str) -> Text {
 test "a block's decoration goes with its delimiters" {
   (language, comment) = each(
     (Language.c, "  /**\n   * a\n   *\n   *   b\n   */"),
+    (Language.c, "  /**\n   * a\n\n   *   b\n   */"),
     (Language.c, "  /* a\n   *\n   *   b\n   */"),
     (Language.c, "  /** a\n   *\n   *   b */"),
     (Language.c, "  /*\n  a\n\n    b\n   */"),

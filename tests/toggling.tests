@@ -75,3 +75,8 @@ test "a closer isn't put where it would turn the rest of a word into a marker" {
   syntax = Syntax.new(["REM"], [Block { open: "/*", close: "*/" }])
   expect commenting.comment(syntax, text, selection) fails :ambiguous
 }
+
+test "a failure says what's wrong" {
+  expect "{commenting.Problem.not_declared(:block)}" == "the syntax has no block comments"
+  expect "{commenting.BadSyntax.declared_twice("#")}" == `"#" is declared twice`
+}
