@@ -9,6 +9,8 @@ import ./tokens
 
 // Puts a passage in a block. If it's several whole lines, the delimiters get lines of their own.
 pub fn write(syntax: Syntax, block: Block, text: Str, passage: Span) -> List<Splice> {
+  require passage.fits(text)
+
   if lines.has_break(passage.of(text)) and lines.stands_alone(text, passage) {
     write_fenced(block, text, lines.around(text, passage))
   } else {
@@ -39,6 +41,9 @@ fn enclose(block: Block, text: Str, passage: Span, opening: Str, closing: Str) -
 
 // Removes a comment's delimiters, along with their padding, their lines and any decoration.
 pub fn remove(syntax: Syntax, block: Block, text: Str, comment: Span) -> List<Splice> {
+  require comment.fits(text)
+  require comment.of(text).starts_with(block.open), comment.of(text).ends_with(block.close)
+
   inside = Span { start: comment.start + block.open.size, end: comment.end - block.close.size }
   if lines.indent_before(text, comment.start) is some(indent)
       and lines.is_last_on_line(text, comment.end)

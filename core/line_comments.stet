@@ -12,6 +12,8 @@ pub fn write(
   passage: Span,
   marks_empty_lines: Bool = false,
 ) -> List<Splice> {
+  require passage.fits(text)
+
   rows = lines.split(text, passage)
   indent = lines.common_indent(text, rows)
   var changes = List<Splice>()
@@ -29,6 +31,8 @@ pub fn write(
 // Removes one marker from each comment. The space after it goes too, unless some comment has none,
 // since taking it from only the others would change how the lines are indented.
 pub fn remove(text: Str, comments: [Token]) -> List<Splice> {
+  require comments.all(comment => comment.fits(text))
+
   is_padded = comments.all(comment => {
     body = comment.body(text)
     body.is_empty() or body[0].is_space()

@@ -10,6 +10,9 @@ const byte_order_mark = "\u{feff}"
 
 pub fn Span.of(self, text: Str) -> Str { text[@start..@end] }
 
+// Whether the span is a range of whole characters in the text.
+pub fn Span.fits(self, text: Str) -> Bool { text.slice(@start, @end) is not none }
+
 pub fn Span.is_empty(self) -> Bool { @start == @end }
 
 pub fn Span.overlaps(self, other: Span) -> Bool { @start < other.end and other.start < @end }

@@ -33,6 +33,8 @@ pub fn extent(span: Span, splices: [Splice]) -> Span {
 }
 
 pub fn apply(text: Str, splices: [Splice]) -> Text {
+  require splices.all(splice => splice.span.fits(text))
+
   apply_within(text, Span { start: 0, end: text.size }, splices)
 }
 

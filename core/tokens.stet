@@ -9,6 +9,10 @@ pub type Kind = line | block(Int) | string(Int)
 // A comment or a string. A nested comment is part of the outermost one.
 pub data Token { span: Span, kind: Kind, opener_size: Int }
 
+pub fn Token.fits(self, text: Str) -> Bool {
+  @span.fits(text) and @span.of(text).slice(0, @opener_size) is not none
+}
+
 // What follows a line comment's marker.
 pub fn Token.body(self, text: Str) -> Str { @span.of(text)[@opener_size..] }
 
