@@ -1,7 +1,7 @@
 // A slow, plain reader of comments, which calls none of the package's code. It stands in for a
 // compiler that's given the text.
 
-import commenting { Block, Quote, Syntax }
+import commenting { Block, Quote, Selection, Syntax }
 
 pub data Reading {
   // For each byte, where the comment that it's in starts.
@@ -51,6 +51,18 @@ pub fn Reading.code(self, text: [u8], start: Int, end: Int) -> List<u8> {
     .filled_by(end - start, i => start + i)
     .filter(at => @comment_at[at] is none and not text[at].is_space())
     .map(at => text[at])
+}
+
+// The bytes that a selection stands for.
+pub fn range_of(text: Str, selection: Selection) -> (Int, Int) {
+  var start = min(selection.anchor, selection.head), end = max(selection.anchor, selection.head)
+  if start == end {
+    while start > 0 and not is_break(text[start - 1]) { start -= 1 }
+    while end < text.size and not is_break(text[end]) { end += 1 }
+  }
+
+  if start == 0 and text.starts_with("\u{feff}") { start = 3 }
+  (start, max(start, end))
 }
 
 pub fn is_break(byte: u8) -> Bool { byte == '\n' or byte == '\r' }

@@ -1,81 +1,10 @@
-// The rules in NOTES.md, tried on texts that are mostly markers, halves of markers and borders.
+// The rules in NOTES.md, tried on generated texts.
 
 import commenting { Block, Selection, Style, Syntax }
 import random { Rng }
 import ./helpers { Language }
-import ./model { is_break, read_comments }
-
-const texts_per_seed = 40
-
-const fillers: List<Text> = [
-  "a",
-  "b c",
-  "é",
-  "日",
-  " ",
-  "  ",
-  "\t",
-  "\n",
-  "\n",
-  "\n",
-  "\n  ",
-  "\r\n",
-  "\r",
-  `\`,
-  "*",
-  " * ",
-  "*****",
-  "-----",
-  "#####",
-  "U+007D",
-  "\u{feff}",
-]
-
-fn random_text(edit rng: Rng, syntax: Syntax) -> Text {
-  var marks = syntax.line_markers + syntax.quotes.map(quote => quote.mark)
-  for block in syntax.blocks { marks.extend([block.open, block.close, block.close]) }
-
-  var text = ""
-  for _ in 0..rng.below(20) {
-    mark = marks[rng.below(marks.size)]
-    cut = rng.below(mark.size)
-    match rng.below(8) {
-      0 | 1 => text.add(mark)
-      2 => text.add(if rng.below(2) == 0 { mark[..cut] } else { mark[cut..] })
-      else => text.add(fillers[rng.below(fillers.size)])
-    }
-  }
-
-  text
-}
-
-fn random_selection(edit rng: Rng, text: Str) -> Selection {
-  anchor = text.first_bytes(rng.below(text.size + 1)).size
-  match rng.below(4) {
-    0 => Selection { anchor, head: anchor }
-    1 => Selection { anchor: 0, head: text.size }
-    else => Selection { anchor, head: text.first_bytes(rng.below(text.size + 1)).size }
-  }
-}
-
-fn styles_of(syntax: Syntax) -> List<Style> {
-  var styles: List<Style> = [:boxed]
-  if not syntax.line_markers.is_empty() { styles.push(:line) }
-  if not syntax.blocks.is_empty() { styles.push(:block) }
-  styles
-}
-
-// The bytes that a selection stands for.
-fn range_of(text: Str, selection: Selection) -> (Int, Int) {
-  var start = min(selection.anchor, selection.head), end = max(selection.anchor, selection.head)
-  if start == end {
-    while start > 0 and not is_break(text[start - 1]) { start -= 1 }
-    while end < text.size and not is_break(text[end]) { end += 1 }
-  }
-
-  if start == 0 and text.starts_with("\u{feff}") { start = 3 }
-  (start, max(start, end))
-}
+import ./model { range_of, read_comments }
+import ./samples { fillers, random_selection, random_text, styles_of, texts_per_seed }
 
 test "a selection is commented exactly when every nonblank line of it is" (seed: u64) {
   syntax = each(Language.all).syntax()

@@ -1,0 +1,102 @@
+// Generated texts and selections.
+
+import commenting { Selection, Style, Syntax }
+import random { Rng }
+
+pub const texts_per_seed = 80
+
+pub const fillers: List<Text> = [
+  "a",
+  "b c",
+  "é",
+  "日",
+  " ",
+  "  ",
+  "\t",
+  "\n",
+  "\n",
+  "\n",
+  "\n  ",
+  "\r\n",
+  "\r",
+  `\`,
+  "*",
+  " * ",
+  "*****",
+  "-----",
+  "#####",
+  "U+007D",
+  "\u{feff}",
+]
+
+pub fn random_text(edit rng: Rng, syntax: Syntax) -> Text {
+  if rng.below(2) == 0 { random_jumble(edit rng, syntax) } else { random_program(edit rng, syntax) }
+}
+
+// Mostly markers, halves of markers and borders.
+fn random_jumble(edit rng: Rng, syntax: Syntax) -> Text {
+  var marks = syntax.line_markers + syntax.quotes.map(quote => quote.mark)
+  for block in syntax.blocks { marks.extend([block.open, block.close, block.close]) }
+
+  var text = ""
+  for _ in 0..rng.below(20) {
+    mark = marks[rng.below(marks.size)]
+    cut = rng.below(mark.size)
+    match rng.below(8) {
+      0 | 1 => text.add(mark)
+      2 => text.add(if rng.below(2) == 0 { mark[..cut] } else { mark[cut..] })
+      else => text.add(fillers[rng.below(fillers.size)])
+    }
+  }
+
+  text
+}
+
+// Indented lines of code and whole comments, which a jumble seldom has.
+fn random_program(edit rng: Rng, syntax: Syntax) -> Text {
+  ending = pick(edit rng, ["\n", "\n", "\r\n", "\r"])
+  var lines = List<Text>()
+  for _ in 0..=rng.below(4) {
+    var line = pick(edit rng, ["", "", " ", "    ", "\t", "\t ", "\u{c}"])
+    for _ in 0..rng.below(3) {
+      if rng.below(2) == 0 and rng.choice(syntax.blocks) is some(block) {
+        said = List.filled_by(1 + rng.below(3), _ => random_remark(edit rng))
+        line.add("{block.open}{said.join(ending)}{block.close}")
+      } else {
+        line.add(pick(edit rng, ["a", "b  c", "é", "f(x)", "a/", "a-"]))
+      }
+
+      line.add(pick(edit rng, ["", " "]))
+    }
+
+    if rng.below(3) == 0 and rng.choice(syntax.line_markers) is some(marker) {
+      line.add("{marker}{random_remark(edit rng)}")
+    }
+
+    lines.push(line)
+  }
+
+  lines.join(ending)
+}
+
+fn random_remark(edit rng: Rng) -> Text {
+  pick(edit rng, ["", " ", "x", " x ", "   y z", " * x", " * x *", "****", "** ", " ==== "])
+}
+
+pub fn pick(edit rng: Rng, choices: [Text]) -> Text { choices[rng.below(choices.size)] }
+
+pub fn random_selection(edit rng: Rng, text: Str) -> Selection {
+  anchor = text.first_bytes(rng.below(text.size + 1)).size
+  match rng.below(4) {
+    0 => Selection { anchor, head: anchor }
+    1 => Selection { anchor: 0, head: text.size }
+    else => Selection { anchor, head: text.first_bytes(rng.below(text.size + 1)).size }
+  }
+}
+
+pub fn styles_of(syntax: Syntax) -> List<Style> {
+  var styles: List<Style> = [:boxed]
+  if not syntax.line_markers.is_empty() { styles.push(:line) }
+  if not syntax.blocks.is_empty() { styles.push(:block) }
+  styles
+}
