@@ -14,7 +14,8 @@
 2. My selection counts as commented only if every nonblank line of it is.
 3. Nothing in my selection can close the new comment early.
 4. Commenting switches off all that I selected, and leaves the lines around it alone.
-5. Changing a comment's style changes neither what it says nor the code around it.
+5. Changing a comment's style changes neither what it says nor the code around it. No words or lines
+   of code are joined or split, and none is indented differently.
 
 ## Other rules that a user would notice
 - A line ends with LF, CR LF or CR, and nothing else. Added lines use the ending that's next to them.
@@ -42,4 +43,5 @@
 - Restyling treats comments on consecutive lines as one, and a caret converts all of them. It leaves
   alone a comment that's empty or has the style already, but redraws a box.
 - A comment that shares its line can't be boxed, and becomes a line comment only if it's last there.
-  Restyling passes over those, and fails if there are no others.
+  Restyling passes over those, and fails if there are no others. A block that shares its line
+  has the block style already, however it's decorated.

@@ -2,6 +2,7 @@
 
 pub module
 
+import ./core/code
 import ./core/lines { Span }
 import ./core/passages
 import ./core/restyling
@@ -88,7 +89,7 @@ pub fn uncomment(syntax: Syntax, text: Str, selection: Selection) -> Edit fails 
 // that can't take the style because it shares its line stays as it is, unless they all do.
 pub fn restyle(syntax: Syntax, text: Str, selection: Selection, style: Style) -> Edit
     fails Problem {
-  claim if succeeds { has_same_code(syntax, text, result.text) }
+  claim if succeeds { code.is_same(syntax, text, result.text) }
 
   span = selected(text, selection)
   if not passages.is_declared(syntax, style) { fail :not_declared(style) }
@@ -103,7 +104,7 @@ pub fn restyle(syntax: Syntax, text: Str, selection: Selection, style: Style) ->
   check_closable(syntax, style, found, last.span)
 
   restyled = restyling.convert(syntax, style, text, selection, chosen)
-  if not has_same_code(syntax, text, restyled.text) { fail :ambiguous }
+  if not code.is_same(syntax, text, restyled.text) { fail :ambiguous }
   restyled
 }
 
@@ -130,10 +131,6 @@ fn check_closable(syntax: Syntax, style: Style, found: Tokens, passage: Span) fa
   if passages.uses_block(syntax, style) and found.unclosed is some(at) and at < passage.start {
     fail :unclosed(at)
   }
-}
-
-fn has_same_code(syntax: Syntax, before: Str, after: Str) -> Bool {
-  restyling.code_of(syntax, before) == restyling.code_of(syntax, after)
 }
 
 fn restores(syntax: Syntax, commented: Edit, original: Str) -> Bool {

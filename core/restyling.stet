@@ -32,7 +32,8 @@ pub fn Paragraph.can_take(self, text: Str, style: Style) -> Bool {
 }
 
 // Such a paragraph is left alone, so that a `///` or a `/**` keeps its meaning. A box is always
-// redrawn, which lines up its edge after an edit.
+// redrawn, which lines up its edge after an edit. A block that shares its line isn't a box, and
+// rewriting it could move a line ending out of it and into the code.
 fn Paragraph.has_style(self, text: Str, style: Style) -> Bool {
   match style {
     :line => @comments.all(each => each.kind == :line) and boxes.find_in(text, @comments) is none
@@ -40,7 +41,8 @@ fn Paragraph.has_style(self, text: Str, style: Style) -> Bool {
       top = text[
         each.span.start + each.opener_size..lines.end_of(text[..each.span.end], each.span.start)
       ]
-      each.kind is :block(_) and not borders.is_rule(top.trim())
+      each.kind is :block(_)
+        and not (lines.stands_alone(text, each.span) and borders.is_rule(top.trim()))
     })
     :boxed => false
   }
@@ -99,13 +101,4 @@ fn rewrite(
   }
 
   changes
-}
-
-// All that's outside the comments, without its blank space.
-pub fn code_of(syntax: Syntax, text: Str) -> Text {
-  comments = tokens.find(syntax, text).all.filter(token => token.kind is not :string(_))
-  removals = comments.map(comment => splices.remove(comment.span.start, comment.span.end))
-  var code = ""
-  for word in splices.apply(text, removals).words() { code.add(word) }
-  code
 }

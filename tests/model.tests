@@ -7,13 +7,16 @@ pub data Reading {
   // For each byte, where the comment that it's in starts.
   comment_at: List<Int?>,
 
+  // Each string, with its quotes.
+  strings: List<Text>,
+
   // Whether a block, or a string that can span lines, is never closed. A compiler would refuse
   // that.
   is_broken: Bool,
 }
 
 pub fn read_comments(syntax: Syntax, text: [u8]) -> Reading {
-  var comment_at = List<Int?>()
+  var comment_at = List<Int?>(), strings = List<Text>()
   while comment_at.size < text.size {
     at = comment_at.size
     marks = syntax.line_markers + syntax.blocks.map(b => b.open) + syntax.quotes.map(q => q.mark)
@@ -32,11 +35,15 @@ pub fn read_comments(syntax: Syntax, text: [u8]) -> Reading {
       some(rest.find_where(is_break) else rest.size)
     }
 
-    rest_size = size else return Reading { comment_at, is_broken: true }
+    rest_size = size else return Reading { comment_at, strings, is_broken: true }
+    if quote is not none {
+      strings.push(text[at..at + opener.size + rest_size].utf8_lossy())
+    }
+
     comment_at.grow_by(opener.size + rest_size, if quote is none { at } else { none })
   }
 
-  Reading { comment_at, is_broken: false }
+  Reading { comment_at, strings, is_broken: false }
 }
 
 // Whether every nonblank byte in a range is in a comment, and there's at least one.
@@ -51,6 +58,21 @@ pub fn Reading.code(self, text: [u8], start: Int, end: Int) -> List<u8> {
     .filled_by(end - start, i => start + i)
     .filter(at => @comment_at[at] is none and not text[at].is_space())
     .map(at => text[at])
+}
+
+// Each line that has code, exactly as it is from its start to the last of that code.
+pub fn Reading.lines_of_code(self, text: [u8]) -> List<Text> {
+  var lines = List<Text>(), start = 0, end = 0
+  for at in 0..=text.size {
+    if at == text.size or is_break(text[at]) {
+      if start < end { lines.push(text[start..end].utf8_lossy()) }
+      start = at + 1
+    } else if @comment_at[at] is none and not text[at].is_space() {
+      end = at + 1
+    }
+  }
+
+  lines
 }
 
 // The bytes that a selection stands for.

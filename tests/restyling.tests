@@ -49,6 +49,11 @@ test "code is never swallowed" {
   expect restyled(:c, "a /*\n‹// b›", :block) fails :unclosed(2)
 }
 
+test "a block that shares its line isn't a box, so its line endings stay in it" {
+  marked = each("‹a /****\n x\n */ b›", "‹/****\n x\n*/ b›", "‹ /******/f(x)›")
+  expect restyled(:c, marked, :block) == marked
+}
+
 test "there has to be a comment, and a way to write the style" {
   expect restyled(:c, each("a", "", `"// a"`), :block) fails :not_commented
   expect restyled(:python, "# a", :block) fails :not_declared(:block)

@@ -4,7 +4,7 @@ import commenting { Block, Selection, Style, Syntax }
 import random { Rng }
 import ./helpers { Language }
 import ./model { range_of, read_comments }
-import ./samples { fillers, random_selection, random_text, styles_of, texts_per_seed }
+import ./samples { fillers, random_selection, random_text, remarks_in, styles_of, texts_per_seed }
 
 test "a selection is commented exactly when every nonblank line of it is" (seed: u64) {
   syntax = each(Language.all).syntax()
@@ -69,7 +69,7 @@ fn check_comment(syntax: Syntax, text: Str, selection: Selection, style: Style) 
   }
 }
 
-test "restyling leaves the code alone" (seed: u64) {
+test "restyling changes neither the code nor what the comments say" (seed: u64) {
   syntax = each(Language.all).syntax()
   var rng = random.new(seed)
   for _ in 0..texts_per_seed {
@@ -85,6 +85,9 @@ test "restyling leaves the code alone" (seed: u64) {
       if before.is_broken { continue }
       after = read_comments(syntax, changed.text)
       expect after.code(changed.text, 0, changed.text.size) == before.code(text, 0, text.size)
+      expect after.lines_of_code(changed.text) == before.lines_of_code(text)
+      expect after.strings == before.strings and not after.is_broken
+      expect remarks_in(changed.text) == remarks_in(text)
     }
   }
 }

@@ -83,6 +83,12 @@ fn random_remark(edit rng: Rng) -> Text {
   pick(edit rng, ["", " ", "x", " x ", "   y z", " * x", " * x *", "****", "** ", " ==== "])
 }
 
+// The words that random_remark wrote, in order. No marker or code has their letters.
+pub fn remarks_in(text: Str) -> List<Text> {
+  words = text.bytes.split_where(byte => byte is not 'x'..='z')
+  words.filter(word => not word.is_empty()).map(word => word.utf8_lossy())
+}
+
 pub fn pick(edit rng: Rng, choices: [Text]) -> Text { choices[rng.below(choices.size)] }
 
 pub fn random_selection(edit rng: Rng, text: Str) -> Selection {

@@ -1,0 +1,42 @@
+// Comparing the code of two texts, whatever their comments are.
+
+import ./lines { Span }
+import ./syntaxes { Syntax }
+import ./tokens
+
+// The code between two comments, without the blank space at its edges. Its lead is all that's
+// before it, back to the previous code or to a line ending, which is included.
+data Stretch { lead: Str, code: Str }
+
+// Two texts may differ only in the comments that end a line, and in the blank space next to those.
+// So their words, their lines of code and their indentation are all the same.
+pub fn is_same(syntax: Syntax, before: Str, after: Str) -> Bool {
+  stretches(syntax, before) == stretches(syntax, after)
+}
+
+fn stretches(syntax: Syntax, text: Str) -> List<Stretch> {
+  var found = List<Stretch>(), previous_end = 0
+  for between in between_comments(syntax, text) {
+    code = between.trimmed(text)
+    if code.is_empty() { continue }
+
+    gap = text[previous_end..code.start]
+    last_break = gap.bytes.find_last_where(byte => byte is '\n' | '\r')
+    found.push(Stretch { lead: gap[(last_break else 0)..], code: code.of(text) })
+    previous_end = code.end
+  }
+
+  found
+}
+
+fn between_comments(syntax: Syntax, text: Str) -> List<Span> {
+  var spans = List<Span>(), start = 0
+  for token in tokens.find(syntax, text).all {
+    if token.kind is :string(_) { continue }
+    spans.push(Span { start, end: token.span.start })
+    start = token.span.end
+  }
+
+  spans.push(Span { start, end: text.size })
+  spans
+}
