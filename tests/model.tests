@@ -7,6 +7,9 @@ pub data Reading {
   // For each byte, where the comment that it's in starts.
   comment_at: List<Int?>,
 
+  // For each byte, where the comment or string that it's in starts.
+  token_at: List<Int?>,
+
   // Each string, with its quotes.
   strings: List<Text>,
 
@@ -16,12 +19,13 @@ pub data Reading {
 }
 
 pub fn read_comments(syntax: Syntax, text: [u8]) -> Reading {
-  var comment_at = List<Int?>(), strings = List<Text>()
+  var comment_at = List<Int?>(), token_at = List<Int?>(), strings = List<Text>()
   while comment_at.size < text.size {
     at = comment_at.size
     marks = syntax.line_markers + syntax.blocks.map(b => b.open) + syntax.quotes.map(q => q.mark)
     opener = marks.filter(mark => is_token(text, at, mark)).max_by(mark => mark.size) else {
       comment_at.push(none)
+      token_at.push(none)
       continue
     }
 
@@ -35,15 +39,16 @@ pub fn read_comments(syntax: Syntax, text: [u8]) -> Reading {
       some(rest.find_where(is_break) else rest.size)
     }
 
-    rest_size = size else return Reading { comment_at, strings, is_broken: true }
+    rest_size = size else return Reading { comment_at, token_at, strings, is_broken: true }
     if quote is not none {
       strings.push(text[at..at + opener.size + rest_size].utf8_lossy())
     }
 
+    token_at.grow_by(opener.size + rest_size, at)
     comment_at.grow_by(opener.size + rest_size, if quote is none { at } else { none })
   }
 
-  Reading { comment_at, strings, is_broken: false }
+  Reading { comment_at, token_at, strings, is_broken: false }
 }
 
 // Whether every nonblank byte in a range is in a comment, and there's at least one.
@@ -85,6 +90,29 @@ pub fn range_of(text: Str, selection: Selection) -> (Int, Int) {
 
   if start == 0 and text.starts_with("\u{feff}") { start = 3 }
   (start, max(start, end))
+}
+
+// What a selection that isn't blank grows to, a byte at a time, so as not to cut a comment or a
+// string, or if `takes_lines` is true, a line.
+pub fn Reading.passage(self, text: Str, selection: Selection, takes_lines: Bool) -> (Int, Int) {
+  var (start, end) = range_of(text, selection)
+  while text[start].is_space() { start += 1 }
+  while text[end - 1].is_space() { end -= 1 }
+
+  first = if text.starts_with("\u{feff}") { 3 } else { 0 }
+  while start > first and (@cuts(start) or (takes_lines and not is_break(text[start - 1]))) {
+    start -= 1
+  }
+
+  while end < text.size and (@cuts(end) or (takes_lines and not is_break(text[end]))) { end += 1 }
+  (start, end)
+}
+
+fn Reading.cuts(self, at: Int) -> Bool { @token_at[at] is some(start) and start < at }
+
+pub fn is_blank(text: Str, selection: Selection) -> Bool {
+  (start, end) = range_of(text, selection)
+  text[start..end].trim().is_empty()
 }
 
 pub fn is_break(byte: u8) -> Bool { byte == '\n' or byte == '\r' }

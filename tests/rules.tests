@@ -27,11 +27,12 @@ test "commenting switches off the selection and no more, and can be undone" (see
   for _ in 0..texts_per_seed {
     text = random_text(edit rng, syntax)
     selection = random_selection(edit rng, text)
+    check_comment(syntax, text, selection, none)
     for style in styles_of(syntax) { check_comment(syntax, text, selection, style) }
   }
 }
 
-fn check_comment(syntax: Syntax, text: Str, selection: Selection, style: Style) {
+fn check_comment(syntax: Syntax, text: Str, selection: Selection, style: Style?) {
   before = read_comments(syntax, text)
   off = commenting.comment(syntax, text, selection, style) catch problem {
     expect problem is :unclosed(_) and before.is_broken and style != :line
@@ -45,7 +46,8 @@ fn check_comment(syntax: Syntax, text: Str, selection: Selection, style: Style) 
     return
   }
 
-  // The new selection has all of the old one, and nothing outside it has changed.
+  // The new selection has the old one's direction and all of it, and nothing outside has changed.
+  expect (off.selection.head < off.selection.anchor) == (selection.head < selection.anchor)
   (start, end) = range_of(off.text, off.selection)
   tail = off.text[end..]
   expect text.starts_with(off.text[..start]) and text.ends_with(tail)
@@ -60,7 +62,7 @@ fn check_comment(syntax: Syntax, text: Str, selection: Selection, style: Style) 
     == before.code(text, text.size - tail.size, text.size)
 
   // A new block is one comment from its opener to its closer.
-  if style != :line and not syntax.blocks.is_empty() {
+  if style is some(:block | :boxed) and not syntax.blocks.is_empty() {
     comments = List
       .filled_by(end - start, i => start + i)
       .filter(at => not off.text[at].is_space())

@@ -26,6 +26,10 @@ test "toggling twice gives back the text and the selection" {
   expect toggled(language, on) == off
 }
 
+test "a caret between two escapes goes to the first" {
+  expect toggled(:css, "/* a */ b‹› /* c */") == `/* /* a *‹›\/ b /* c *\/ */`
+}
+
 test "a blank selection is left alone" {
   marked = each("‹›", "a\n‹›\nb", "a‹ \n ›b")
   expect toggled(:c, marked) == marked and uncommented(:c, marked) == marked

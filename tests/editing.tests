@@ -1,0 +1,138 @@
+// What an editor does most, tried on generated texts: toggling, with no style and often at a caret.
+
+import commenting { Edit, Selection, Style, Syntax }
+import random
+import ./helpers { Language }
+import ./model { is_blank, is_break, range_of, read_comments }
+import ./samples { random_selection, random_text, remarks_in, styles_of, texts_per_seed }
+
+// Checks texts that a compiler could read, each with a selection that isn't blank.
+fn check_samples<E>(syntax: Syntax, seed: u64, check: fn(Str, Selection) fails E) {
+  var rng = random.new(seed)
+  for _ in 0..texts_per_seed {
+    text = random_text(edit rng, syntax)
+    selection = random_selection(edit rng, text)
+    if read_comments(syntax, text).is_broken or is_blank(text, selection) { continue }
+    check(text, selection)
+  }
+}
+
+test "toggling switches code off and back on, and switches a comment on" (seed: u64) {
+  syntax = each(Language.all).syntax()
+  check_samples(syntax, seed, (text, selection) => {
+    (start, end) = range_of(text, selection)
+    is_commented = read_comments(syntax, text).comments_out(text, start, end)
+    for style in styles_of(syntax).map(style => some(style)) + [none] {
+      toggled = commenting.toggle(syntax, text, selection, style)
+      if is_commented {
+        expect toggled == commenting.uncomment(syntax, text, selection)
+      } else {
+        expect toggled == commenting.comment(syntax, text, selection, style)
+        expect commenting.toggle(syntax, toggled.text, toggled.selection, style).text == text
+      }
+    }
+  })
+}
+
+test "uncommenting keeps what a comment says, and leaves other lines alone" (seed: u64) {
+  syntax = each(Language.all).syntax()
+  check_samples(syntax, seed, (text, selection) => {
+    reading = read_comments(syntax, text)
+    (first, last) = range_of(text, selection)
+    if not reading.comments_out(text, first, last) {
+      expect commenting.uncomment(syntax, text, selection) fails :not_commented
+      return
+    }
+
+    on = commenting.uncomment(syntax, text, selection)
+    (start, end) = reading.passage(text, selection, takes_lines: true)
+    expect on.text.starts_with(text[..start]) and on.text[start..].ends_with(text[end..])
+
+    // Words may meet, since half of one can be commented out: `a/* b */` is `ab`.
+    expect on.text != text and remarks_in(on.text).join("") == remarks_in(text).join("")
+  })
+}
+
+test "with no style, whole lines get line markers and anything less gets a block" (seed: u64) {
+  syntax = each(Language.all).syntax()
+  check_samples(syntax, seed, (text, selection) => {
+    reading = read_comments(syntax, text)
+    (start, end) = reading.passage(text, selection, takes_lines: false)
+    (first, last) = reading.passage(text, selection, takes_lines: true)
+    is_whole_lines = text[first..last].trim() == text[start..end].trim()
+    gets_markers = syntax.blocks.is_empty() or (is_whole_lines and syntax.line_markers.size > 0)
+    expect commenting.comment(syntax, text, selection)
+      == commenting.comment(syntax, text, selection, if gets_markers { :line } else { :block })
+  })
+}
+
+test "each nonblank line gets a marker, in the column of the least indented one" (seed: u64) {
+  syntax = each(Language.all).syntax()
+  marker = syntax.line_markers.first() else return
+  check_samples(syntax, seed, (text, selection) => {
+    (start, end) = read_comments(syntax, text).passage(text, selection, takes_lines: true)
+    expect commenting.comment(syntax, text, selection, :line).text
+      == "{text[..start]}{with_markers(marker, text[start..end])}{text[end..]}"
+  })
+}
+
+fn with_markers(marker: Str, passage: Str) -> Text {
+  lines = passage.split_in(ascii_set("\r\n"))
+  nonblank = lines.filter(line => not line.trim().is_empty())
+  var column = 0
+  while nonblank.all(line => line[column].is_space() and line[column] == nonblank[0][column]) {
+    column += 1
+  }
+
+  var marked = "", rest = passage
+  for line in lines {
+    marked.add(
+      if line.trim().is_empty() { line } else { "{line[..column]}{marker} {line[column..]}" }
+    )
+    rest = rest[line.size..]
+    if rest.next_char() is some(ending) { marked.push_char(ending) }
+  }
+
+  marked
+}
+
+test "a caret stays with its character, as long as only its line changes" (seed: u64) {
+  syntax = each(Language.all).syntax()
+  check_samples(syntax, seed, (sample, selection) => {
+    at = selection.head
+    text = "{sample[..at]}@{sample[at..]}"
+    if read_comments(syntax, text).is_broken { return }
+
+    for side in 0..=1 {
+      caret = Selection { anchor: at + side, head: at + side }
+      off = commenting.comment(syntax, text, caret)
+      check_caret(syntax, Edit { text, selection: caret }, off)
+      check_caret(syntax, Edit { text, selection: caret }, commenting.toggle(syntax, text, caret))
+    }
+  })
+}
+
+// The caret was next to the text's only `@`.
+fn check_caret(syntax: Syntax, before: Edit, after: Edit) {
+  reading = read_comments(syntax, before.text)
+  (start, end) = reading.passage(before.text, before.selection, takes_lines: true)
+  is_caret = after.selection.anchor == after.selection.head
+  expect is_caret == not before.text.bytes[start..end].any(is_break)
+  if not is_caret { return }
+
+  (left, right) = before.text[start..end].cut('@')
+  if may_be_escaped(syntax, left) and may_be_escaped(syntax, right else "") {
+    expect start <= after.selection.head and past_landmark(after) <= past_landmark(before)
+  } else {
+    expect past_landmark(after) == past_landmark(before)
+  }
+}
+
+fn past_landmark(step: Edit) -> Int { step.selection.head - step.text.cut('@').0.size }
+
+fn may_be_escaped(syntax: Syntax, part: Str) -> Bool {
+  syntax.blocks.any(block => {
+    marks = block.forbidden + [block.open, block.close, "{block.escape}", "U+"]
+    marks.any(mark => part.contains(mark))
+  })
+}
