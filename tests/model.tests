@@ -108,6 +108,21 @@ pub fn Reading.passage(self, text: Str, selection: Selection, takes_lines: Bool)
   (start, end)
 }
 
+// The start and end of each comment that a selection touches, apart from its blank edges.
+pub fn Reading.comments_in(self, text: Str, selection: Selection) -> List<(Int, Int)> {
+  (start, end) = range_of(text, selection)
+  var comments = List<(Int, Int)>()
+  for at in end - text[start..end].trim_start().size..start + text[start..end].trim_end().size {
+    if at >= @comment_at.size { break }
+    first = @comment_at[at] else continue
+    if comments.last()?.0 != first {
+      comments.push((first, first + @comment_at.count(each => each == first)))
+    }
+  }
+
+  comments
+}
+
 fn Reading.cuts(self, at: Int) -> Bool { @token_at[at] is some(start) and start < at }
 
 pub fn is_blank(text: Str, selection: Selection) -> Bool {
@@ -123,7 +138,7 @@ fn is_token(text: [u8], at: Int, mark: Str) -> Bool {
     and not (is_word(text, at + mark.size - 1) and is_word(text, at + mark.size))
 }
 
-fn is_word(text: [u8], at: Int) -> Bool {
+pub fn is_word(text: [u8], at: Int) -> Bool {
   text.get(at) is some(byte) and byte is 'a'..='z' | 'A'..='Z' | '0'..='9' | '_'
 }
 

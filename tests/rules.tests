@@ -2,9 +2,12 @@
 
 import commenting { Block, Selection, Style, Syntax }
 import random { Rng }
+import ./clashes
 import ./helpers { Language }
 import ./model { range_of, read_comments }
-import ./samples { fillers, random_selection, random_text, remarks_in, styles_of, texts_per_seed }
+import ./samples {
+  random_marks, random_selection, random_syntax, random_text, remarks_in, styles_of, texts_per_seed,
+}
 
 test "a selection is commented exactly when every nonblank line of it is" (seed: u64) {
   syntax = each(Language.all).syntax()
@@ -32,10 +35,17 @@ test "commenting switches off the selection and no more, and can be undone" (see
   }
 }
 
-fn check_comment(syntax: Syntax, text: Str, selection: Selection, style: Style?) {
+fn check_comment(
+  syntax: Syntax,
+  text: Str,
+  selection: Selection,
+  style: Style?,
+  may_refuse: Bool = false,
+) {
   before = read_comments(syntax, text)
   off = commenting.comment(syntax, text, selection, style) catch problem {
-    expect problem is :unclosed(_) and before.is_broken and style != :line
+    expect (problem is :unclosed(_) and before.is_broken and style != :line)
+      or (problem is :ambiguous and may_refuse)
     return
   }
 
@@ -77,20 +87,50 @@ test "restyling changes neither the code nor what the comments say" (seed: u64) 
   for _ in 0..texts_per_seed {
     text = random_text(edit rng, syntax)
     selection = random_selection(edit rng, text)
-    before = read_comments(syntax, text)
-    for style in styles_of(syntax) {
-      changed = commenting.restyle(syntax, text, selection, style) catch problem {
-        expect problem is :not_commented | :shares_line(_) or before.is_broken
-        continue
-      }
+    for style in styles_of(syntax) { check_restyle(syntax, text, selection, style) }
+  }
+}
 
-      if before.is_broken { continue }
-      after = read_comments(syntax, changed.text)
-      expect after.code(changed.text, 0, changed.text.size) == before.code(text, 0, text.size)
-      expect after.lines_of_code(changed.text) == before.lines_of_code(text)
-      expect after.strings == before.strings and not after.is_broken
-      expect remarks_in(changed.text) == remarks_in(text)
+fn check_restyle(
+  syntax: Syntax,
+  text: Str,
+  selection: Selection,
+  style: Style,
+  may_refuse: Bool = false,
+) {
+  before = read_comments(syntax, text)
+  touched = before.comments_in(text, selection)
+  is_possible = touched.any(((start, end)) => can_take(style, text[..start], text[end..]))
+  changed = commenting.restyle(syntax, text, selection, style) catch problem {
+    expect match problem {
+      :not_commented => touched.is_empty()
+      :shares_line(at) => not is_possible and (before.is_broken or touched[0].0 == at)
+      :unclosed(_) => before.is_broken and style != :line
+      :ambiguous => before.is_broken or may_refuse
+      :bad_offset(_) | :not_declared(_) => false
     }
+
+    return
+  }
+
+  if before.is_broken { return }
+  after = read_comments(syntax, changed.text)
+  expect is_possible and not after.is_broken
+  expect after.code(changed.text, 0, changed.text.size) == before.code(text, 0, text.size)
+  expect after.lines_of_code(changed.text) == before.lines_of_code(text)
+  expect after.strings == before.strings
+  expect remarks_in(changed.text) == remarks_in(text)
+}
+
+// Whether a comment between these texts could have the style.
+fn can_take(style: Style, before: Str, after: Str) -> Bool {
+  breaks = ascii_set("\r\n")
+  is_first = before.trim_prefix("\u{feff}").split_in(breaks).last()?.trim() == ""
+  is_last = after.cut_in(breaks).0.trim() == ""
+  match style {
+    :line => is_last
+    :block => true
+    :boxed => is_first and is_last
   }
 }
 
@@ -109,37 +149,16 @@ test "a passage that was commented out comes back after any restyling" (seed: u6
   }
 }
 
-fn random_mark(edit rng: Rng) -> Text {
-  parts: List<Text> = ["*", "/", "-", "a", "«", "* *"]
-  List.filled_by(1 + rng.below(3), _ => parts[rng.below(parts.size)]).join("")
-}
-
-test "under a made-up syntax, a call keeps the rules or is refused" (seed: u64) {
+test "under a made-up syntax, a call keeps the rules, and is refused only for a clash" (seed: u64) {
   var rng = random.new(seed)
   for _ in 0..texts_per_seed {
-    block = Block {
-      open: random_mark(edit rng),
-      close: random_mark(edit rng),
-      nests: rng.below(2) == 0,
-    }
-
-    syntax = Syntax.new([random_mark(edit rng)], [block]) catch _ { continue }
-    var text = ""
-    for _ in 0..rng.below(8) {
-      text.add(random_mark(edit rng) + fillers[rng.below(fillers.size)])
-    }
-
+    syntax = random_syntax(edit rng) catch _ { continue }
+    text = if rng.below(2) == 0 { random_marks(edit rng) } else { random_text(edit rng, syntax) }
     selection = random_selection(edit rng, text)
-    for style in Style.all {
-      _ = commenting.restyle(syntax, text, selection, style) catch _ {}
-      if is_accepted(syntax, text, selection, style) {
-        check_comment(syntax, text, selection, style)
-      }
+    for style in styles_of(syntax) {
+      may_refuse = clashes.has_any(syntax, text, selection, style)
+      check_comment(syntax, text, selection, style, may_refuse)
+      check_restyle(syntax, text, selection, style, may_refuse)
     }
   }
-}
-
-fn is_accepted(syntax: Syntax, text: Str, selection: Selection, style: Style) -> Bool {
-  _ = commenting.comment(syntax, text, selection, style) catch _ { return false }
-  true
 }

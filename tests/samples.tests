@@ -1,11 +1,11 @@
 // Generated texts and selections.
 
-import commenting { Selection, Style, Syntax }
+import commenting { Block, Selection, Style, Syntax }
 import random { Rng }
 
 pub const texts_per_seed = 80
 
-pub const fillers: List<Text> = [
+const fillers: List<Text> = [
   "a",
   "b c",
   "é",
@@ -41,7 +41,7 @@ fn random_jumble(edit rng: Rng, syntax: Syntax) -> Text {
   var text = ""
   for _ in 0..rng.below(20) {
     mark = marks[rng.below(marks.size)]
-    cut = rng.below(mark.size)
+    cut = mark.first_bytes(rng.below(mark.size)).size
     match rng.below(8) {
       0 | 1 => text.add(mark)
       2 => text.add(if rng.below(2) == 0 { mark[..cut] } else { mark[cut..] })
@@ -89,7 +89,7 @@ pub fn remarks_in(text: Str) -> List<Text> {
   words.filter(word => not word.is_empty()).map(word => word.utf8_lossy())
 }
 
-pub fn pick(edit rng: Rng, choices: [Text]) -> Text { choices[rng.below(choices.size)] }
+fn pick(edit rng: Rng, choices: [Text]) -> Text { choices[rng.below(choices.size)] }
 
 pub fn random_selection(edit rng: Rng, text: Str) -> Selection {
   anchor = text.first_bytes(rng.below(text.size + 1)).size
@@ -105,4 +105,29 @@ pub fn styles_of(syntax: Syntax) -> List<Style> {
   if not syntax.line_markers.is_empty() { styles.push(:line) }
   if not syntax.blocks.is_empty() { styles.push(:block) }
   styles
+}
+
+// A syntax whose marks often overlap each other, their padding or a border.
+pub fn random_syntax(edit rng: Rng) -> Syntax {
+  marker = random_mark(edit rng)
+  block = Block {
+    open: random_mark(edit rng),
+    close: random_mark(edit rng),
+    nests: rng.below(2) == 0,
+  }
+
+  match rng.below(6) {
+    0 => Syntax.new([marker])
+    1 => Syntax.new(blocks: [block])
+    else => Syntax.new([marker], [block])
+  }
+}
+
+pub fn random_marks(edit rng: Rng) -> Text {
+  List.filled_by(rng.below(8), _ => random_mark(edit rng) + pick(edit rng, fillers)).join("")
+}
+
+fn random_mark(edit rng: Rng) -> Text {
+  parts: List<Text> = ["*", "/", "-", "a", "«", "* *", "- /"]
+  List.filled_by(1 + rng.below(3), _ => pick(edit rng, parts)).join("")
 }
