@@ -41,7 +41,19 @@ pub fn start_of(text: Str, at: Int) -> Int {
 }
 
 // Where the line that `at` is on stops, before its line ending.
-pub fn end_of(text: Str, at: Int) -> Int { at + text.bytes[at..].find_in_or_end(breaks) }
+pub fn end_of(text: Str, at: Int) -> Int {
+  claim is_rest_of_line(text, at, result) and text.is_boundary(result)
+
+  at + text.bytes[at..].find_in_or_end(breaks)
+}
+
+pub spec fn is_rest_of_line(text: [u8], start: Int, end: Int) -> Bool {
+  0 <= start <= end <= text.size
+    and (end == text.size or is_break(text[end]))
+    and every at in start..end { not is_break(text[at]) }
+}
+
+pub spec fn is_break(byte: u8) -> Bool { byte == '\n' or byte == '\r' }
 
 // The lines of a span, without their endings. There's always at least one.
 pub fn split(text: Str, span: Span) -> List<Span> {

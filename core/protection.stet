@@ -2,7 +2,7 @@
 
 import ./escaping { Escaping }
 import ./syntaxes { Block }
-import ./tokens
+import ./nesting
 
 // Returns a text that can't close the block or keep it open. Comments that nest properly in the
 // block are harmless, and are left as they are.
@@ -30,7 +30,7 @@ fn nests_properly(block: Block, text: Str) -> Bool {
   if block.forbidden.any(sequence => text.contains(sequence)) { return false }
 
   closed = "{text} {block.close}"
-  tokens.block_end(block, closed, 0) == closed.size
+  nesting.block_end(block, closed, 0) == closed.size
 }
 
 fn sequences_of(block: Block) -> List<Text> {

@@ -37,5 +37,5 @@ test "protection can be undone, and the block ends where it should" (pieces: Lis
   safe = protect(block, text)
   expect unprotect(block, safe) == text
   inside = "{safe} {block.close}"
-  expect tokens.block_end(block, "{inside} {block.close}", 0) == inside.size
+  expect nesting.block_end(block, "{inside} {block.close}", 0) == inside.size
 }

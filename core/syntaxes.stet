@@ -22,6 +22,20 @@ pub type Syntax {
   pub readonly quotes: List<Quote>,
   pub readonly tab_width: TabWidth,
 }
+  claim @line_markers.size > 0 or @blocks.size > 0
+  claim every marker in @line_markers { is_mark(marker) }
+  claim every block in @blocks { block.is_valid() }
+  claim every quote in @quotes { is_mark(quote.mark) }
+
+// It's on one line, and has no blank space at either end.
+pub spec fn is_mark(mark: [u8]) -> Bool {
+  mark.size > 0
+    and not mark[0].is_space()
+    and not mark[mark.size - 1].is_space()
+    and every byte in mark { byte != '\n' and byte != '\r' }
+}
+
+pub spec fn Block.is_valid(self) -> Bool { is_mark(@open) and is_mark(@close) }
 
 pub type TabWidth = u8 where it >= 1
 
@@ -55,12 +69,9 @@ pub fn Syntax.new(
   if line_markers.is_empty() and blocks.is_empty() { fail :no_markers }
 
   var seen = Set<Text>()
-  for opener in line_markers + blocks.map(block => block.open) + quotes.map(quote => quote.mark) {
-    if not is_marker(opener) { fail :bad_marker(opener) }
-    if seen.has(opener) { fail :declared_twice(opener) }
-    seen.add(opener)
-  }
-
+  for marker in line_markers { check_opener(edit seen, marker) }
+  for block in blocks { check_opener(edit seen, block.open) }
+  for quote in quotes { check_opener(edit seen, quote.mark) }
   for block in blocks { check_block(block) }
   Syntax { line_markers, blocks, quotes, tab_width }
 }
@@ -74,6 +85,8 @@ pub fn Block.hazards(self) -> List<Text> {
 
 // Whitespace around a marker couldn't be told from indentation and padding.
 fn is_marker(marker: Str) -> Bool {
+  claim if result { is_mark(marker) }
+
   not marker.is_empty()
     and marker == marker.trim()
     and not marker.has('\n')
@@ -84,7 +97,17 @@ fn is_marker(marker: Str) -> Bool {
 // hazards or escapes itself.
 fn is_in_codes(character: Char) -> Bool { character is 'U' | '+' | '0'..='9' | 'A'..='F' }
 
+fn check_opener(edit seen: Set<Text>, opener: Str) fails BadSyntax {
+  claim if succeeds { is_mark(opener) }
+
+  if not is_marker(opener) { fail :bad_marker(opener) }
+  if seen.has(opener) { fail :declared_twice(opener) }
+  seen.add(opener)
+}
+
 fn check_block(block: Block) fails BadSyntax {
+  claim if succeeds and is_mark(block.open) { block.is_valid() }
+
   if block.nests and block.open.starts_with(block.close) { fail :cannot_nest(block.open) }
 
   is_punctuation = block.escape is '!'..='/' | ':'..='@' | '['..='`' | '{'..='~'

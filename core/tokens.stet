@@ -1,6 +1,7 @@
 // Finding the comments and strings in a text.
 
 import ./lines { Span }
+import ./nesting
 import ./syntaxes { Block, Quote, Syntax }
 
 // A block and a string hold the position of their declaration in the syntax.
@@ -11,6 +12,37 @@ pub data Token { span: Span, kind: Kind, opener_size: Int }
 
 pub fn Token.fits(self, text: Str) -> Bool {
   @span.fits(text) and @span.of(text).slice(0, @opener_size) is not none
+}
+
+// The token is really there: a line comment is a declared marker and the rest of its line, and a
+// block runs from a declared opener to where it closes.
+pub spec fn Token.is_in(self, syntax: Syntax, text: Str) -> Bool {
+  start = @span.start
+  end = @span.end
+  0 <= start < start + @opener_size <= end <= text.size
+    and text.is_boundary(start)
+    and text.is_boundary(start + @opener_size)
+    and text.is_boundary(end)
+    and not text[start].is_space()
+    and match @kind {
+      :line => (any marker in syntax.line_markers {
+        marker.size == @opener_size and appears_at(text, marker, start)
+      }) and lines.is_rest_of_line(text, start, end)
+      :block(index) => syntax.blocks.get(index) is some(block)
+        and block.open.size == @opener_size
+        and appears_at(text, block.open, start)
+        and nesting.unread(block, text.bytes[start + @opener_size..], 1) == text.size - end
+        and start + @opener_size + block.close.size <= end
+        and appears_at(text, block.close, end - block.close.size)
+      :string(_) => true
+    }
+}
+
+// The tokens are all really there, in order, and apart.
+pub spec fn are_in(syntax: Syntax, text: Str, tokens: [Token]) -> Bool {
+  (every token in tokens { token.is_in(syntax, text) }) and every j in 0..tokens.size {
+    every i in 0..j { tokens[i].span.end <= tokens[j].span.start }
+  }
 }
 
 // What follows a line comment's marker.
@@ -28,12 +60,26 @@ pub data Tokens {
 // Once an opener is unclosed, the later ones like it are all inside it, and aren't looked for.
 data Opener { mark: Text, kind: Kind, is_unclosed: Bool = false }
 
+spec fn is_declared(syntax: Syntax, mark: Text, kind: Kind) -> Bool {
+  syntaxes.is_mark(mark) and match kind {
+    :line => syntax.line_markers.has(mark)
+    :block(index) => syntax.blocks.get(index) is some(block) and block.open == mark
+    :string(index) => syntax.quotes.get(index) is some(quote) and quote.mark == mark
+  }
+}
+
 pub fn find(syntax: Syntax, text: Str) -> Tokens {
+  claim are_in(syntax, text, result.all)
+
   var openers = openers_of(syntax), can_open = [false; 256]
   for opener in openers { can_open[opener.mark[0]] = true }
 
   var found = Tokens { all: [], unclosed: none }, at = 0
   while at < text.size {
+    invariant 0 <= at <= text.size
+    invariant every each in openers { is_declared(syntax, each.mark, each.kind) }
+    invariant are_in(syntax, text, found.all)
+    invariant every token in found.all { token.span.end <= at }
     decreases text.size - at
 
     start = at
@@ -42,25 +88,33 @@ pub fn find(syntax: Syntax, text: Str) -> Tokens {
     index =
       openers.find_where(each => not each.is_unclosed and opens_at(each, text, start)) else continue
 
-    edit opener = openers[index]
-    inside = start + opener.mark.size
-    token_end = match opener.kind {
-      :line => some(lines.end_of(text, inside))
-      :block(block) => block_end(syntax.blocks[block], text, inside)
-      :string(quote) => string_end(syntax.quotes[quote], text, inside)
-    }
-
-    if token_end is some(end) {
-      span = Span { start, end }
-      found.all.push(Token { span, kind: opener.kind, opener_size: opener.mark.size })
-      at = max(at, end)
+    if token_at(syntax, text, openers[index], start) is some(token) {
+      found.all.push(token)
+      at = token.span.end
     } else {
-      opener.is_unclosed = true
+      openers[index].is_unclosed = true
       if found.unclosed is none { found.unclosed = start }
     }
   }
 
   found
+}
+
+// The token that an opener begins, or none if it's never closed.
+fn token_at(syntax: Syntax, text: Str, opener: Opener, start: Int) -> Token? {
+  proved require is_declared(syntax, opener.mark, opener.kind), appears_at(text, opener.mark, start)
+
+  claim if result is some(token) { token.is_in(syntax, text) and token.span.start == start }
+
+  proof utf8_match(text, opener.mark, start)
+  inside = start + opener.mark.size
+  end = match opener.kind {
+    :line => lines.end_of(text, inside)
+    :block(block) => try nesting.block_end(syntax.blocks[block], text, inside)
+    :string(quote) => try string_end(syntax.quotes[quote], text, inside)
+  }
+
+  Token { span: Span { start, end }, kind: opener.kind, opener_size: opener.mark.size }
 }
 
 // The tokens that have a byte in the span.
@@ -81,29 +135,6 @@ pub fn Tokens.comment_out(self, text: Str, span: Span) -> Bool {
   }
 
   at >= span.end or lines.is_blank(text[at..span.end])
-}
-
-// Where a block comment ends, given where its opener ends.
-pub fn block_end(block: Block, text: Str, inside: Int) -> Int? {
-  if not block.nests {
-    return inside + (try text.bytes[inside..].find_bytes(block.close)) + block.close.size
-  }
-
-  var depth = 1, at = inside
-  while at < text.size {
-    if text.bytes[at..].starts_with(block.close) {
-      at += block.close.size
-      depth -= 1
-      if depth == 0 { return at }
-    } else if text.bytes[at..].starts_with(block.open) {
-      at += block.open.size
-      depth += 1
-    } else {
-      at += 1
-    }
-  }
-
-  none
 }
 
 // Whether an opener that's put after `before` would run into it and be read as something else, as
@@ -135,6 +166,10 @@ pub fn would_change_next(syntax: Syntax, text: Str, at: Int, closer: Str) -> Boo
 
 // A string that can't span lines stops at the end of its line, even if it isn't closed.
 fn string_end(quote: Quote, text: Str, inside: Int) -> Int? {
+  proved require quote.mark.size > 0, 0 <= inside <= text.size
+
+  claim if result is some(end) { inside <= end <= text.size and text.is_boundary(end) }
+
   var is_escaped = false
   for at in inside..text.size {
     if text[at] is '\n' | '\r' and not quote.spans_lines { return at }
@@ -147,6 +182,8 @@ fn string_end(quote: Quote, text: Str, inside: Int) -> Int? {
 
 // The longest come first, so that Lua's `--[[` isn't taken for `--`.
 fn openers_of(syntax: Syntax) -> List<Opener> {
+  claim every opener in result { is_declared(syntax, opener.mark, opener.kind) }
+
   var openers = syntax.line_markers.map(mark => Opener { mark, kind: :line })
   for i, block in syntax.blocks { openers.push(Opener { mark: block.open, kind: :block(i) }) }
   for i, quote in syntax.quotes { openers.push(Opener { mark: quote.mark, kind: :string(i) }) }
