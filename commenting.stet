@@ -3,12 +3,20 @@
 pub module
 
 import ./core/code
-import ./core/lines { Span }
+import ./core/lines
 import ./core/passages
 import ./core/restyling
 import ./core/selections
 import ./core/syntaxes
-import ./core/tokens { Tokens }
+import ./core/tokens
+
+pub type Kind = tokens.Kind
+
+pub type Span = lines.Span
+
+pub type Token = tokens.Token
+
+pub type Tokens = tokens.Tokens
 
 pub type Syntax = syntaxes.Syntax
 pub type Block = syntaxes.Block
@@ -48,6 +56,21 @@ Problem is Shown {
 
 // Whether all that's selected, apart from blank space, is in comments. A blank selection isn't.
 pub fn is_commented(syntax: Syntax, text: Str, selection: Selection) -> Bool fails Problem {
+  claim fails == not selection.fits(text)
+  claim if succeeds {
+    result == is_all_comments(tokens.find(syntax, text), text, selection)
+  }
+
+  // Whatever the reader finds, no byte counts as commented unless it follows a line marker on its
+  // line, or is in a block that's opened before it and isn't closed until after it.
+  claim if succeeds and result {
+    every at in 0..text.size {
+      if selection.has_ink_at(text, at) {
+        any token: Token { token.is_in(syntax, text) and token.comments_out(at) }
+      }
+    }
+  }
+
   tokens.find(syntax, text).comment_out(text, selected(text, selection))
 }
 
@@ -106,6 +129,12 @@ pub fn restyle(syntax: Syntax, text: Str, selection: Selection, style: Style) ->
   restyled = restyling.convert(syntax, style, text, selection, chosen)
   if not code.is_same(syntax, text, restyled.text) { fail :ambiguous }
   restyled
+}
+
+pub spec fn is_all_comments(found: Tokens, text: Str, selection: Selection) -> Bool {
+  not selection.is_blank(text) and every at in 0..text.size {
+    if selection.has_ink_at(text, at) { found.has_comment_at(at) }
+  }
 }
 
 fn unchecked_comment(syntax: Syntax, text: Str, selection: Selection, wanted: Style?) -> Edit

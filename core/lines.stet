@@ -13,6 +13,17 @@ pub fn Span.of(self, text: Str) -> Str { text[@start..@end] }
 // Whether the span is a range of whole characters in the text.
 pub fn Span.fits(self, text: Str) -> Bool { text.slice(@start, @end) is not none }
 
+pub spec fn Span.has(self, at: Int) -> Bool { @start <= at < @end }
+
+pub spec fn Span.is_trimmed(self, text: [u8]) -> Bool {
+  @start == @end or (has_ink_at(text, @start) and has_ink_at(text, @end - 1))
+}
+
+// Ink is any byte that isn't blank.
+pub spec fn has_ink_at(text: [u8], at: Int) -> Bool {
+  0 <= at < text.size and not text[at].is_space()
+}
+
 pub fn Span.is_empty(self) -> Bool { @start == @end }
 
 pub fn Span.overlaps(self, other: Span) -> Bool { @start < other.end and other.start < @end }
@@ -23,12 +34,24 @@ pub fn Span.union(self, other: Span) -> Span {
 
 // The span without the blank space and line endings at its edges.
 pub fn Span.trimmed(self, text: Str) -> Span {
+  claim if @fits(text) {
+    result.fits(text)
+      and result.is_trimmed(text)
+      and @start <= result.start
+      and result.end <= @end
+      and every at in @start..@end { result.has(at) or text[at].is_space() }
+  }
+
   rest = @of(text).trim_start()
   start = @end - rest.size
   Span { start, end: start + rest.trim_end().size }
 }
 
-pub fn is_blank(text: Str) -> Bool { text.trim_start().is_empty() }
+pub fn is_blank(text: Str) -> Bool {
+  claim result == every byte in text.bytes { byte.is_space() }
+
+  text.trim_start().is_empty()
+}
 
 // A byte order mark isn't part of the first line, since it only works at the very start of a file.
 pub fn first_start(text: Str) -> Int {
@@ -36,6 +59,11 @@ pub fn first_start(text: Str) -> Int {
 }
 
 pub fn start_of(text: Str, at: Int) -> Int {
+  claim 0 <= result <= at and text.is_boundary(result)
+  claim every before in result..at { not is_break(text[before]) }
+  claim if first_start(text) <= at { first_start(text) <= result }
+  claim result == 0 or result == first_start(text) or is_break(text[result - 1])
+
   last_break = text.bytes[..at].find_last_where(byte => breaks.has(byte))
   if last_break is some(found) { found + 1 } else { first_start(text[..at]) }
 }

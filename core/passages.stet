@@ -30,6 +30,8 @@ pub fn usual_style(syntax: Syntax, text: Str, passage: Span) -> Style {
 
 // Grows a span until it cuts no comment or string in two, since half of one would be left as code.
 pub fn whole_tokens(found: Tokens, span: Span) -> Span {
+  proved require tokens.are_apart(found.all)
+
   touched = found.overlapping(span)
   if touched.is_empty() { return span }
   span.union(touched[0].span).union(touched[touched.size - 1].span)
@@ -37,6 +39,8 @@ pub fn whole_tokens(found: Tokens, span: Span) -> Span {
 
 // The same for whole lines. Each line that's added may cut another token.
 pub fn whole_lines(found: Tokens, text: Str, span: Span) -> Span {
+  proved require tokens.are_apart(found.all)
+
   var passage = span
   loop {
     decreases text.size - (passage.end - passage.start)

@@ -7,11 +7,31 @@ import ./splices { Splice }
 // its whole line.
 pub data Selection { anchor: Int, head: Int }
 
+// Both ends are in the text, and between characters.
+pub spec fn Selection.fits(self, text: [u8]) -> Bool {
+  text.is_boundary(@anchor) and text.is_boundary(@head)
+}
+
+// Whether the byte at `at` is selected, and is neither blank nor part of a byte order mark.
+pub spec fn Selection.has_ink_at(self, text: [u8], at: Int) -> Bool {
+  first = if appears_at(text, "\u{feff}", 0) { 3 } else { 0 }
+  if at < first or at >= text.size or text[at].is_space() { return false }
+  if @anchor != @head { return min(@anchor, @head) <= at < max(@anchor, @head) }
+  0 <= @head <= text.size
+    and every between in min(at, @head)..max(at, @head) { not lines.is_break(text[between]) }
+}
+
+pub spec fn Selection.is_blank(self, text: [u8]) -> Bool {
+  every at in 0..text.size { not @has_ink_at(text, at) }
+}
+
 // A changed text, and the selection in it.
 pub data Edit { text: Text, selection: Selection }
 
 // An end that's outside the text or inside a character, if there is one.
 pub fn bad_offset(text: Str, selection: Selection) -> Int? {
+  claim (result is none) == selection.fits(text)
+
   for at in [selection.anchor, selection.head] {
     if at < 0 or at > text.size or not text.is_boundary(at) { return at }
   }
@@ -21,6 +41,15 @@ pub fn bad_offset(text: Str, selection: Selection) -> Int? {
 
 // What a selection stands for, without the blank space at its edges.
 pub fn span_of(text: Str, selection: Selection) -> Span {
+  proved require selection.fits(text)
+
+  claim result.fits(text) and result.is_trimmed(text) and lines.first_start(text) <= result.start
+  claim every at in 0..text.size {
+    selection.has_ink_at(text, at) == (result.has(at) and not text[at].is_space())
+  }
+
+  claim result.is_empty() == selection.is_blank(text)
+
   start = max(min(selection.anchor, selection.head), lines.first_start(text))
   end = max(max(selection.anchor, selection.head), start)
   span = Span { start, end }

@@ -38,11 +38,21 @@ pub spec fn Token.is_in(self, syntax: Syntax, text: Str) -> Bool {
     }
 }
 
-// The tokens are all really there, in order, and apart.
 pub spec fn are_in(syntax: Syntax, text: Str, tokens: [Token]) -> Bool {
-  (every token in tokens { token.is_in(syntax, text) }) and every j in 0..tokens.size {
+  are_apart(tokens) and every token in tokens { token.is_in(syntax, text) }
+}
+
+// They're in order, and none is empty or overlaps another.
+pub spec fn are_apart(tokens: [Token]) -> Bool {
+  (every token in tokens { token.span.start < token.span.end }) and every j in 0..tokens.size {
     every i in 0..j { tokens[i].span.end <= tokens[j].span.start }
   }
+}
+
+pub spec fn Token.comments_out(self, at: Int) -> Bool { @kind is not :string(_) and @span.has(at) }
+
+pub spec fn Tokens.has_comment_at(self, at: Int) -> Bool {
+  any token in @all { token.comments_out(at) }
 }
 
 // What follows a line comment's marker.
@@ -119,21 +129,60 @@ fn token_at(syntax: Syntax, text: Str, opener: Opener, start: Int) -> Token? {
 
 // The tokens that have a byte in the span.
 pub fn Tokens.overlapping(self, span: Span) -> [Token] {
+  proved require are_apart(@all)
+
+  claim are_apart(result)
+  claim every token in result { @all.has(token) and token.span.overlaps(span) }
+  claim every token in @all {
+    if token.span.overlaps(span) { result.has(token) }
+  }
+
   rest = @all[@all.partition_point(token => token.span.end <= span.start)..]
   rest[..rest.partition_point(token => token.span.start < span.end)]
 }
 
 // Whether the span has something other than blank space, and all of that is in comments.
 pub fn Tokens.comment_out(self, text: Str, span: Span) -> Bool {
+  proved require span.fits(text), span.is_trimmed(text)
+  proved require are_apart(@all),
+    every token in @all {
+      token.span.fits(text) and lines.has_ink_at(text, token.span.start)
+    }
+
+  claim if result {
+    not span.is_empty()
+      and every at in span.start..span.end { text[at].is_space() or @has_comment_at(at) }
+  }
+
+  claim if not result and not span.is_empty() {
+    any at in span.start..span.end { not text[at].is_space() and not @has_comment_at(at) }
+  }
+
+  claim if result {
+    every token in @overlapping(span) { token.kind is not :string(_) }
+  }
+
   if lines.is_blank(span.of(text)) { return false }
 
+  touched = @overlapping(span)
   var at = span.start
-  for token in @overlapping(span) {
+  for i, token in touched {
+    invariant at == if i == 0 { span.start } else { touched[i - 1].span.end }
+    invariant every earlier in 0..i { touched[earlier].kind is not :string(_) }
+    invariant every done in span.start..min(at, span.end) {
+      text[done].is_space() or @has_comment_at(done)
+    }
+
+    spec first = max(span.start, token.span.start)
+    prove span.has(first) and not text[first].is_space()
+    prove if token.kind is :string(_) { not @has_comment_at(first) }
+    prove every gap in at..token.span.start { not @has_comment_at(gap) }
     if token.kind is :string(_) { return false }
     if at < token.span.start and not lines.is_blank(text[at..token.span.start]) { return false }
     at = token.span.end
   }
 
+  prove every gap in at..span.end { not @has_comment_at(gap) }
   at >= span.end or lines.is_blank(text[at..span.end])
 }
 
