@@ -73,7 +73,7 @@ pub proof fn no_sequence_is_left(escaping: Escaping, text: [Char], sequence: Lis
   never_appears(escaping, text, sequence, at)
 }
 
-spec fn appears(text: [Char], sequence: [Char], at: Int) -> Bool {
+pub spec fn appears(text: [Char], sequence: [Char], at: Int) -> Bool {
   0 <= at and at + sequence.size <= text.size and text[at..at + sequence.size] == sequence
 }
 

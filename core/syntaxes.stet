@@ -1,5 +1,7 @@
 // What a user declares about a language's comments.
 
+import ./spelling { is_in_codes }
+
 // A pair of block delimiters, such as `/*` and `*/`.
 pub data Block {
   open: Text,
@@ -93,10 +95,6 @@ fn is_marker(marker: Str) -> Bool {
     and not marker.has('\r')
 }
 
-// A hazard of one character is written as its code, such as U+007D, so that code can't be made of
-// hazards or escapes itself.
-fn is_in_codes(character: Char) -> Bool { character is 'U' | '+' | '0'..='9' | 'A'..='F' }
-
 fn check_opener(edit seen: Set<Text>, opener: Str) fails BadSyntax {
   claim if succeeds { is_mark(opener) }
 
@@ -105,6 +103,8 @@ fn check_opener(edit seen: Set<Text>, opener: Str) fails BadSyntax {
   seen.add(opener)
 }
 
+// A hazard of one character is written as its code, such as U+007D, so that code can't be made of
+// hazards or escapes itself.
 fn check_block(block: Block) fails BadSyntax {
   claim if succeeds and is_mark(block.open) { block.is_valid() }
 
