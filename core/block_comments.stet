@@ -9,6 +9,7 @@ import ./tokens
 
 // Puts a passage in a block. If it's several whole lines, the delimiters get lines of their own.
 pub fn write(syntax: Syntax, block: Block, text: Str, passage: Span) -> List<Splice> {
+  proved require block.is_valid()
   require passage.fits(text)
 
   if lines.has_break(passage.of(text)) and lines.stands_alone(text, passage) {
@@ -19,6 +20,8 @@ pub fn write(syntax: Syntax, block: Block, text: Str, passage: Span) -> List<Spl
 }
 
 fn write_fenced(block: Block, text: Str, passage: Span) -> List<Splice> {
+  proved require block.is_valid()
+
   indent = lines.common_indent(text, lines.split(text, passage))
   ending = lines.ending_near(text, passage.start)
   enclose(block, text, passage, "{indent}{block.open}{ending}", "{ending}{indent}{block.close}")
@@ -26,12 +29,16 @@ fn write_fenced(block: Block, text: Str, passage: Span) -> List<Splice> {
 
 // If the opener needs a space before it, a second space after it records that one was added.
 fn write_inline(syntax: Syntax, block: Block, text: Str, passage: Span) -> List<Splice> {
+  proved require block.is_valid()
+
   needs_space = tokens.would_merge(syntax, text[..passage.start], block.open)
   opening = if needs_space { " {block.open}  " } else { "{block.open} " }
   enclose(block, text, passage, opening, " {block.close}")
 }
 
 fn enclose(block: Block, text: Str, passage: Span, opening: Str, closing: Str) -> List<Splice> {
+  proved require block.is_valid()
+
   [
     splices.insert(passage.start, opening),
     splices.rewrite(text, passage, protect(block, passage.of(text))),

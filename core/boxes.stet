@@ -15,6 +15,8 @@ const shortest_rule = 4
 data Frame { top: Text, bottom: Text, corner: Text, fill: Text, gutter: Text, edge: Text }
 
 pub fn write_block(block: Block, tab_width: TabWidth, text: Str, passage: Span) -> List<Splice> {
+  proved require block.is_valid()
+
   frame = Frame {
     top: block.open,
     bottom: " ",

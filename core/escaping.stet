@@ -91,13 +91,13 @@ spec fn Escaping.begins_sequence(self, text: [Char]) -> Bool {
     and any sequence in @sequences { spells(text, sequence, @escape) }
 }
 
-spec fn Escaping.added(self, text: [Char]) -> [Char] {
+pub spec fn Escaping.added(self, text: [Char]) -> [Char] {
   if text.size == 0 { return [] }
   if @begins_sequence(text) { return [text[0], @escape] + @added(text[1..]) }
   [text[0]] + @added(text[1..])
 }
 
-spec fn Escaping.removed(self, text: [Char]) -> [Char] {
+pub spec fn Escaping.removed(self, text: [Char]) -> [Char] {
   if text.size == 0 { return [] }
   is_escaped = text.size > 1 and text[1] == @escape and @begins_sequence(text)
   [text[0]] + @removed(text[if is_escaped { 2 } else { 1 }..])
@@ -124,7 +124,7 @@ proof fn beginning_is_kept(escaping: Escaping, text: [Char]) {
   }
 }
 
-proof fn round_trip(escaping: Escaping, text: [Char]) {
+pub proof fn round_trip(escaping: Escaping, text: [Char]) {
   claim escaping.removed(escaping.added(text)) == text
 
   if text.size > 0 {
@@ -141,7 +141,7 @@ proof fn appearing_is_spelling(text: [Char], sequence: [Char], escape: Char) {
   if sequence.size > 0 { appearing_is_spelling(text[1..], sequence[1..], escape) }
 }
 
-proof fn never_appears(escaping: Escaping, text: [Char], sequence: List<Char>, at: Int) {
+pub proof fn never_appears(escaping: Escaping, text: [Char], sequence: List<Char>, at: Int) {
   require escaping.sequences.has(sequence), sequence.size >= 2, not sequence.has(escaping.escape)
 
   claim not appears(escaping.added(text), sequence, at)

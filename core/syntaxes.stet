@@ -37,7 +37,25 @@ pub spec fn is_mark(mark: [u8]) -> Bool {
     and every byte in mark { byte != '\n' and byte != '\r' }
 }
 
-pub spec fn Block.is_valid(self) -> Bool { is_mark(@open) and is_mark(@close) }
+pub spec fn Block.is_valid(self) -> Bool {
+  is_mark(@open) and is_mark(@close) and @can_be_protected()
+}
+
+// Neither an escape nor a code can make a new hazard.
+pub spec fn Block.can_be_protected(self) -> Bool {
+  opaque
+
+  not is_in_codes(@escape) and every hazard in @hazard_list() {
+    characters = hazard.chars.remaining()
+    hazard.size > 0
+      and not characters.has(@escape)
+      and not (characters.size == 1 and is_in_codes(characters[0]))
+  }
+}
+
+pub spec fn Block.hazard_list(self) -> [Text] {
+  if @nests { [@close, @open] + @forbidden } else { [@close] + @forbidden }
+}
 
 pub type TabWidth = u8 where it >= 1
 
@@ -80,6 +98,8 @@ pub fn Syntax.new(
 
 // The sequences that could end a comment, keep it from ending, or make it invalid.
 pub fn Block.hazards(self) -> List<Text> {
+  claim result == @hazard_list()
+
   var hazards: List<Text> = [@close]
   if @nests { hazards.push(@open) }
   hazards + @forbidden
