@@ -47,8 +47,12 @@ pub fn Span.trimmed(self, text: Str) -> Span {
   Span { start, end: start + rest.trim_end().size }
 }
 
+pub spec fn all_blank(text: [u8]) -> Bool {
+  every byte in text { byte.is_space() }
+}
+
 pub fn is_blank(text: Str) -> Bool {
-  claim result == every byte in text.bytes { byte.is_space() }
+  claim result == all_blank(text)
 
   text.trim_start().is_empty()
 }

@@ -2,6 +2,7 @@
 
 part proofs/protection
 
+import ./closing
 import ./escaping { Escaping, appears }
 import ./nesting
 import ./spelling { Spelling }
@@ -13,6 +14,7 @@ pub fn protect(block: Block, text: Str) -> Text {
   proved require block.is_valid()
 
   claim if nests_properly(block, text) { result == text } else { has_no_hazard(block, result) }
+  claim if closing.can_be_padded(block) { closing.is_balanced(block, result) }
 
   if nests_properly(block, text) { return text }
 
@@ -25,6 +27,9 @@ pub fn protect(block: Block, text: Str) -> Text {
   characters = sequences.add(coded)
   safe = text_of(characters)
   proof no_hazard_is_left(block, sequences, spellings, unlike_codes, safe)
+  prove block.hazard_list()[0] == block.close
+    and (not block.nests or block.hazard_list()[1] == block.open)
+  proof closing.plain_text_is_ignored(block, safe, 0, 1)
   safe
 }
 
@@ -60,6 +65,12 @@ pub spec fn has_no_hazard(block: Block, text: [u8]) -> Bool {
 }
 
 fn nests_properly(block: Block, text: Str) -> Bool {
+  claim if result and block.is_valid() and closing.can_be_padded(block) {
+    closing.is_balanced(block, text)
+  } by {
+    closing.closed_text_is_balanced(block, text)
+  }
+
   if not block.nests or not text.contains(block.open) { return false }
   if block.forbidden.any(sequence => text.contains(sequence)) { return false }
 

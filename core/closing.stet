@@ -1,0 +1,221 @@
+// What it means for a new block not to close early, and why it doesn't. None of this runs.
+
+import ./lines { Span, all_blank }
+import ./nesting { begins, unread }
+import ./syntaxes { Block }
+
+// `changed` is `text` with one block comment in place of the passage.
+pub spec fn is_one_block(block: Block, text: [u8], passage: Span, changed: [u8]) -> Bool {
+  if not 0 <= passage.start <= passage.end <= text.size { return false }
+  after = text[passage.end..]
+  end = changed.size - after.size
+  passage.start <= end
+    and changed[..passage.start] == text[..passage.start]
+    and changed[end..] == after
+    and is_whole_block(block, changed[passage.start..end], after)
+}
+
+// After any blank space, the comment opens a block, which closes at its very end and no sooner.
+pub spec fn is_whole_block(block: Block, comment: [u8], after: [u8]) -> Bool {
+  any margin in 0..comment.size {
+    all_blank(comment[..margin])
+      and appears_at(comment, block.open, margin)
+      and unread(block, comment[margin + block.open.size..] + after, 1) == after.size
+  }
+}
+
+// The padding before a closer can't be part of a delimiter, as it could be of `end end`.
+pub spec fn can_be_padded(block: Block) -> Bool {
+  not has_blank_before(block.close, block.close)
+    and not (block.nests and has_blank_before(block.open, block.close))
+}
+
+spec fn has_blank_before(mark: [u8], closer: [u8]) -> Bool {
+  any at in 1..mark.size { mark[at - 1].is_space() and closer.first() == mark[at] }
+}
+
+// How many blocks are open after a text, if `depth` were before it. Once it's 0, it stays 0.
+pub spec fn depth_after(block: Block, text: [u8], depth: Int) -> Int {
+  decreases text.size
+
+  if depth <= 0 or text.size == 0 { return depth }
+  if begins(text, block.close) {
+    return depth_after(block, text[block.close.size..], depth - 1)
+  }
+
+  if block.nests and begins(text, block.open) {
+    return depth_after(block, text[block.open.size..], depth + 1)
+  }
+
+  depth_after(block, text[1..], depth)
+}
+
+// The text neither closes a block that it's in, nor leaves another open.
+pub spec fn is_balanced(block: Block, text: [u8]) -> Bool { depth_after(block, text, 1) == 1 }
+
+// No delimiter lies across the cut.
+pub spec fn is_clean_cut(block: Block, text: [u8], cut: Int) -> Bool {
+  not crosses(block.close, text, cut) and not (block.nests and crosses(block.open, text, cut))
+}
+
+pub spec fn crosses(mark: [u8], text: [u8], cut: Int) -> Bool {
+  any at in 0..cut { cut < at + mark.size and appears_at(text, mark, at) }
+}
+
+// A balanced text that's padded with blank space makes a whole block.
+pub proof fn padded_block_is_whole(
+  block: Block,
+  margin: [u8],
+  left: [u8],
+  body: [u8],
+  right: [u8],
+  after: [u8],
+) {
+  require block.is_valid(), can_be_padded(block), is_balanced(block, body)
+  require all_blank(margin), all_blank(left), all_blank(right), right.size > 0
+
+  claim is_whole_block(block, margin + block.open + (left + body + right) + block.close, after)
+
+  blanks_are_ignored(block, left, body, right, 1)
+  padding_cuts_cleanly(block, left + body + right, after)
+  block_is_whole(block, margin, left + body + right, after)
+}
+
+pub proof fn block_is_whole(block: Block, margin: [u8], inside: [u8], after: [u8]) {
+  require block.is_valid(), all_blank(margin), is_balanced(block, inside)
+  require is_clean_cut(block, inside + (block.close.bytes + after), inside.size)
+
+  spec comment = margin + block.open + inside + block.close
+
+  claim is_whole_block(block, comment, after)
+
+  rest = block.close.bytes + after
+  reads_in_two_parts(block, inside, rest, 1)
+  prove begins(rest, block.close) and unread(block, rest, 1) == after.size
+  prove comment[..margin.size] == margin and appears_at(comment, block.open, margin.size)
+  prove comment[margin.size + block.open.size..] + after == inside + rest
+}
+
+// If a padded closer ends the block, the text before it was balanced.
+pub proof fn closed_text_is_balanced(block: Block, text: [u8]) {
+  require block.is_valid(), can_be_padded(block), unread(block, text + [' '] + block.close, 1) == 0
+
+  claim is_balanced(block, text)
+
+  blanks_are_ignored(block, [], text, [' '], 1)
+  padding_cuts_cleanly(block, text + [' '], [])
+  reads_in_two_parts(block, text + [' '], block.close, 1)
+  prove begins(block.close, block.close)
+}
+
+pub proof fn reads_in_two_parts(block: Block, first: [u8], second: [u8], depth: Int) {
+  require is_clean_cut(block, first + second, first.size)
+  decreases first.size
+
+  spec text = first + second
+  spec between = depth_after(block, first, depth)
+
+  claim depth_after(block, text, depth) == depth_after(block, second, between)
+  claim if between > 0 { unread(block, text, depth) == unread(block, second, between) }
+  claim if between <= 0 {
+    unread(block, text, depth) is some(left) and left >= second.size
+  }
+
+  if depth <= 0 or first.size == 0 { return }
+  closes = begins(text, block.close)
+  opens = block.nests and begins(text, block.open)
+  prove closes == begins(first, block.close)
+  prove opens == (block.nests and begins(first, block.open))
+  step = if closes { block.close.size } else if opens { block.open.size } else { 1 }
+  prove text[step..] == first[step..] + second
+  crossing_shifts(block.close, text, first.size, step)
+  crossing_shifts(block.open, text, first.size, step)
+  next = if closes { depth - 1 } else if opens { depth + 1 } else { depth }
+  reads_in_two_parts(block, first[step..], second, next)
+}
+
+proof fn crossing_shifts(mark: [u8], text: [u8], cut: Int, step: Int) {
+  require 0 <= step <= cut <= text.size
+
+  claim if crosses(mark, text[step..], cut - step) { crosses(mark, text, cut) }
+
+  prove every at in 0..cut - step {
+    if appears_at(text[step..], mark, at) { appears_at(text, mark, at + step) }
+  }
+}
+
+pub proof fn plain_text_is_ignored(block: Block, text: [u8], from: Int, depth: Int) {
+  require not text.contains(block.close), not (block.nests and text.contains(block.open))
+  require 0 <= from <= text.size
+  decreases text.size - from
+
+  claim depth_after(block, text[from..], depth) == depth
+
+  if from < text.size {
+    prove if begins(text[from..], block.close) { appears_at(text, block.close, from) }
+    prove if begins(text[from..], block.open) { appears_at(text, block.open, from) }
+    plain_text_is_ignored(block, text, from + 1, depth)
+  }
+}
+
+// Text on each side changes nothing, if every delimiter is wholly in the middle.
+pub proof fn sides_are_ignored(block: Block, left: [u8], middle: [u8], right: [u8], depth: Int) {
+  require keeps_out_of(block.close, left, middle, right)
+  require not block.nests or keeps_out_of(block.open, left, middle, right)
+
+  claim depth_after(block, left + middle + right, depth) == depth_after(block, middle, depth)
+
+  reads_in_two_parts(block, left + middle, right, depth)
+  reads_in_two_parts(block, left, middle, depth)
+  plain_text_is_ignored(block, left, 0, depth)
+  plain_text_is_ignored(block, right, 0, depth_after(block, middle, depth))
+}
+
+pub spec fn keeps_out_of(mark: [u8], left: [u8], middle: [u8], right: [u8]) -> Bool {
+  not left.contains(mark)
+    and not right.contains(mark)
+    and not crosses(mark, left + middle, left.size)
+    and not crosses(mark, left + middle + right, left.size + middle.size)
+}
+
+pub proof fn blanks_are_ignored(block: Block, left: [u8], middle: [u8], right: [u8], depth: Int) {
+  require block.is_valid(), all_blank(left), all_blank(right)
+
+  claim depth_after(block, left + middle + right, depth) == depth_after(block, middle, depth)
+
+  mark_keeps_out_of_blanks(block.close, left, middle, right)
+  mark_keeps_out_of_blanks(block.open, left, middle, right)
+  sides_are_ignored(block, left, middle, right, depth)
+}
+
+proof fn mark_keeps_out_of_blanks(mark: [u8], left: [u8], middle: [u8], right: [u8]) {
+  require syntaxes.is_mark(mark), all_blank(left), all_blank(right)
+
+  claim keeps_out_of(mark, left, middle, right)
+}
+
+proof fn padding_cuts_cleanly(block: Block, inside: [u8], after: [u8]) {
+  require block.close.size > 0,
+    can_be_padded(block),
+    inside.size > 0,
+    inside[inside.size - 1].is_space()
+
+  spec text = inside + (block.close.bytes + after)
+
+  claim is_clean_cut(block, text, inside.size)
+
+  crossing_has_blank(block.close, block.close, text, inside.size)
+  crossing_has_blank(block.open, block.close, text, inside.size)
+}
+
+proof fn crossing_has_blank(mark: [u8], closer: [u8], text: [u8], cut: Int) {
+  require 0 < cut < text.size, text[cut - 1].is_space(), closer.first() == text[cut]
+
+  claim if crosses(mark, text, cut) { has_blank_before(mark, closer) }
+
+  prove every at in 0..cut {
+    if cut < at + mark.size and appears_at(text, mark, at) {
+      mark[cut - at - 1].is_space() and closer.first() == mark[cut - at]
+    }
+  }
+}
