@@ -2,6 +2,7 @@
 
 pub module
 
+import ./core/closing
 import ./core/code
 import ./core/lines
 import ./core/passages
@@ -90,6 +91,11 @@ pub fn comment(syntax: Syntax, text: Str, selection: Selection, style: Style? = 
     fails Problem {
   claim if succeeds { restores(syntax, result, text) }
 
+  // Nothing in the selection closes a new block early, or keeps it open.
+  claim if succeeds {
+    closes_at_its_end(syntax, text, selection, style, result.text)
+  }
+
   commented = unchecked_comment(syntax, text, selection, style)
 
   // A syntax can be declared in which, say, a marker and its padding spell another marker.
@@ -137,8 +143,27 @@ pub spec fn is_all_comments(found: Tokens, text: Str, selection: Selection) -> B
   }
 }
 
+pub spec fn closes_at_its_end(
+  syntax: Syntax,
+  text: Str,
+  selection: Selection,
+  wanted: Style?,
+  changed: Str,
+) -> Bool {
+  if not selection.fits(text) or selection.is_blank(text) { return true }
+  block = syntax.blocks.first() else return true
+  span = selections.span_of(text, selection)
+  style = wanted
+    else passages.usual_style(syntax, text, passages.whole_tokens(tokens.find(syntax, text), span))
+  not passages.is_sure_to_close(block, style) or closing.encloses(block, text, span, changed)
+}
+
 fn unchecked_comment(syntax: Syntax, text: Str, selection: Selection, wanted: Style?) -> Edit
     fails Problem {
+  claim if succeeds {
+    closes_at_its_end(syntax, text, selection, wanted, result.text)
+  }
+
   span = selected(text, selection)
   if wanted is some(style) and not passages.is_declared(syntax, style) { fail :not_declared(style) }
   if span.is_empty() { return Edit { text, selection } }

@@ -1,7 +1,8 @@
 // Adding and removing block delimiters.
 
 import ./borders
-import ./lines { Span }
+import ./closing
+import ./lines { Span, all_blank }
 import ./protection { protect, unprotect }
 import ./splices { Splice }
 import ./syntaxes { Block, Syntax }
@@ -11,6 +12,10 @@ import ./tokens
 pub fn write(syntax: Syntax, block: Block, text: Str, passage: Span) -> List<Splice> {
   proved require block.is_valid()
   require passage.fits(text)
+
+  claim if closing.can_be_padded(block) {
+    closing.encloses(block, text, passage, splices.applied(text, result))
+  }
 
   if lines.has_break(passage.of(text)) and lines.stands_alone(text, passage) {
     write_fenced(block, text, lines.around(text, passage))
@@ -22,28 +27,58 @@ pub fn write(syntax: Syntax, block: Block, text: Str, passage: Span) -> List<Spl
 fn write_fenced(block: Block, text: Str, passage: Span) -> List<Splice> {
   proved require block.is_valid()
 
+  claim makes_one_block(block, text, passage, result)
+
   indent = lines.common_indent(text, lines.split(text, passage))
   ending = lines.ending_near(text, passage.start)
-  enclose(block, text, passage, "{indent}{block.open}{ending}", "{ending}{indent}{block.close}")
+  enclose(block, text, passage, Padding { margin: indent, left: ending, right: "{ending}{indent}" })
 }
 
 // If the opener needs a space before it, a second space after it records that one was added.
 fn write_inline(syntax: Syntax, block: Block, text: Str, passage: Span) -> List<Splice> {
   proved require block.is_valid()
 
+  claim makes_one_block(block, text, passage, result)
+
   needs_space = tokens.would_merge(syntax, text[..passage.start], block.open)
-  opening = if needs_space { " {block.open}  " } else { "{block.open} " }
-  enclose(block, text, passage, opening, " {block.close}")
+  (margin, left) = if needs_space { (" ", "  ") } else { ("", " ") }
+  enclose(block, text, passage, Padding { margin, left, right: " " })
 }
 
-fn enclose(block: Block, text: Str, passage: Span, opening: Str, closing: Str) -> List<Splice> {
-  proved require block.is_valid()
+// The blank space before an opener, after it, and before the closer.
+data Padding { margin: Text, left: Text, right: Text }
 
-  [
-    splices.insert(passage.start, opening),
-    splices.rewrite(text, passage, protect(block, passage.of(text))),
-    splices.insert(passage.end, closing),
+fn enclose(block: Block, text: Str, passage: Span, padding: Padding) -> List<Splice> {
+  proved require block.is_valid(), padding.right.size > 0
+  proved require all_blank(padding.margin), all_blank(padding.left), all_blank(padding.right)
+
+  claim makes_one_block(block, text, passage, result)
+
+  Padding { margin, left, right } = padding
+  body = protect(block, passage.of(text))
+  changes: List<Splice> = [
+    splices.insert(passage.start, "{margin}{block.open}{left}"),
+    splices.rewrite(text, passage, body),
+    splices.insert(passage.end, "{right}{block.close}"),
   ]
+
+  prove if closing.can_be_padded(block) { makes_one_block(block, text, passage, changes) } by {
+    comment = margin.bytes + block.open + (left.bytes + body + right) + block.close
+    splices.three_replace_a_span(text, changes, passage, body)
+    prove changes[0].text.bytes + body + changes[2].text == comment
+    closing.padded_block_is_whole(block, margin, left, body, right, text.bytes[passage.end..])
+    closing.replacing_gives_one_block(block, text, passage, comment)
+  }
+
+  changes
+}
+
+spec fn makes_one_block(block: Block, text: Str, passage: Span, changes: [Splice]) -> Bool {
+  if closing.can_be_padded(block) {
+    closing.is_one_block(block, text, passage, splices.applied(text, changes))
+  } else {
+    true
+  }
 }
 
 // Removes a comment's delimiters, along with their padding, their lines and any decoration.

@@ -4,8 +4,17 @@ import ./lines { Span, all_blank }
 import ./nesting { begins, unread }
 import ./syntaxes { Block }
 
+// One block comment has taken the place of all the span's ink, and maybe more.
+pub spec fn encloses(block: Block, text: [u8], span: Span, changed: [u8]) -> Bool {
+  any passage: Span {
+    passage.has_ink_of(span, text) and is_one_block(block, text, passage, changed)
+  }
+}
+
 // `changed` is `text` with one block comment in place of the passage.
 pub spec fn is_one_block(block: Block, text: [u8], passage: Span, changed: [u8]) -> Bool {
+  opaque
+
   if not 0 <= passage.start <= passage.end <= text.size { return false }
   after = text[passage.end..]
   end = changed.size - after.size
@@ -60,6 +69,17 @@ pub spec fn is_clean_cut(block: Block, text: [u8], cut: Int) -> Bool {
 
 pub spec fn crosses(mark: [u8], text: [u8], cut: Int) -> Bool {
   any at in 0..cut { cut < at + mark.size and appears_at(text, mark, at) }
+}
+
+pub proof fn replacing_gives_one_block(block: Block, text: [u8], passage: Span, comment: [u8]) {
+  require 0 <= passage.start <= passage.end <= text.size
+  require is_whole_block(block, comment, text[passage.end..])
+
+  spec changed = text[..passage.start] + comment + text[passage.end..]
+
+  claim is_one_block(block, text, passage, changed)
+
+  prove changed[passage.start..passage.start + comment.size] == comment
 }
 
 // A balanced text that's padded with blank space makes a whole block.

@@ -15,6 +15,12 @@ pub fn Span.fits(self, text: Str) -> Bool { text.slice(@start, @end) is not none
 
 pub spec fn Span.has(self, at: Int) -> Bool { @start <= at < @end }
 
+pub spec fn Span.covers(self, other: Span) -> Bool { @start <= other.start and other.end <= @end }
+
+pub spec fn Span.has_ink_of(self, other: Span, text: [u8]) -> Bool {
+  every at in other.start..other.end { @has(at) or not has_ink_at(text, at) }
+}
+
 pub spec fn Span.is_trimmed(self, text: [u8]) -> Bool {
   @start == @end or (has_ink_at(text, @start) and has_ink_at(text, @end - 1))
 }
@@ -85,6 +91,10 @@ pub spec fn is_rest_of_line(text: [u8], start: Int, end: Int) -> Bool {
     and every at in start..end { not is_break(text[at]) }
 }
 
+pub spec fn is_ending(text: [u8]) -> Bool {
+  text.size > 0 and every byte in text { is_break(byte) }
+}
+
 pub spec fn is_break(byte: u8) -> Bool { byte == '\n' or byte == '\r' }
 
 // The lines of a span, without their endings. There's always at least one.
@@ -105,8 +115,12 @@ pub fn indent_of(line: Str) -> Str { line[..line.bytes.skip(0, spaces)] }
 // The indentation that all the nonblank lines begin with. It's compared byte for byte, so tabs and
 // spaces are never traded for each other.
 pub fn common_indent(text: Str, lines: [Span]) -> Str {
+  claim all_blank(result)
+
   var common: Str? = none
   for line in lines {
+    invariant if common is some(found) { all_blank(found) }
+
     if is_blank(line.of(text)) { continue }
     indent = indent_of(line.of(text))
     common = indent.common_prefix(common else indent)
@@ -141,6 +155,8 @@ pub fn around(text: Str, span: Span) -> Span {
 
 // The ending for a line that's added next to `at`: that of its own line, or else of the one before.
 pub fn ending_near(text: Str, at: Int) -> Str {
+  claim is_ending(result)
+
   after = text[end_of(text, at)..]
   before = text[..start_of(text, at)]
   if after.starts_with("\r\n") or (after.is_empty() and before.ends_with("\r\n")) { return "\r\n" }

@@ -2,10 +2,11 @@
 
 import ./block_comments
 import ./boxes
+import ./closing
 import ./line_comments
 import ./lines { Span }
 import ./splices { Splice }
-import ./syntaxes { Syntax }
+import ./syntaxes { Block, Syntax }
 import ./tokens { Token, Tokens }
 
 pub type Style = line | block | boxed
@@ -22,6 +23,11 @@ pub fn uses_block(syntax: Syntax, style: Style) -> Bool {
   style != :line and not syntax.blocks.is_empty()
 }
 
+// The style writes this block, and adds nothing that could be part of one of its delimiters.
+pub spec fn is_sure_to_close(block: Block, style: Style) -> Bool {
+  style == :block and closing.can_be_padded(block)
+}
+
 // Line markers for whole lines and a block for anything less, as far as the syntax has them.
 pub fn usual_style(syntax: Syntax, text: Str, passage: Span) -> Style {
   wanted: Style = if lines.stands_alone(text, passage) { :line } else { :block }
@@ -32,6 +38,8 @@ pub fn usual_style(syntax: Syntax, text: Str, passage: Span) -> Style {
 pub fn whole_tokens(found: Tokens, span: Span) -> Span {
   proved require tokens.are_apart(found.all)
 
+  claim result.covers(span)
+
   touched = found.overlapping(span)
   if touched.is_empty() { return span }
   span.union(touched[0].span).union(touched[touched.size - 1].span)
@@ -40,6 +48,8 @@ pub fn whole_tokens(found: Tokens, span: Span) -> Span {
 // The same for whole lines. Each line that's added may cut another token.
 pub fn whole_lines(found: Tokens, text: Str, span: Span) -> Span {
   proved require tokens.are_apart(found.all)
+
+  claim result.covers(span)
 
   var passage = span
   loop {
@@ -53,6 +63,10 @@ pub fn whole_lines(found: Tokens, text: Str, span: Span) -> Span {
 
 // Only the block style takes a passage that isn't whole lines.
 pub fn switch_off(syntax: Syntax, style: Style, text: Str, passage: Span) -> List<Splice> {
+  claim if syntax.blocks.first() is some(block) and is_sure_to_close(block, style) {
+    closing.encloses(block, text, passage, splices.applied(text, result))
+  }
+
   match style {
     :line => line_comments.write(syntax.line_markers[0], text, passage)
     :block => block_comments.write(syntax, syntax.blocks[0], text, passage)

@@ -16,6 +16,8 @@ pub fn remove(start: Int, end: Int) -> Splice { Splice { span: Span { start, end
 
 // Replaces only the part of the span that differs, so that a caret in the rest stays where it is.
 pub fn rewrite(text: Str, span: Span, new: Str) -> Splice {
+  claim result.rewrites(text, span, new)
+
   before = span.of(text)
   prefix = before.common_prefix(new).size
   suffix = before[prefix..].common_suffix(new[prefix..]).size
@@ -35,13 +37,21 @@ pub fn extent(span: Span, splices: [Splice]) -> Span {
 pub fn apply(text: Str, splices: [Splice]) -> Text {
   require splices.all(splice => splice.span.fits(text))
 
+  claim result == applied(text, splices)
+
   apply_within(text, Span { start: 0, end: text.size }, splices)
 }
 
 // What a span becomes, if all the splices are inside it.
 pub fn apply_within(text: Str, span: Span, splices: [Splice]) -> Text {
+  claim result
+    == written(text, span.start, splices) + part_of(text, reached(span.start, splices), span.end)
+
   var changed = "", at = span.start
-  for splice in splices {
+  for i, splice in splices {
+    invariant changed == written(text, span.start, splices[..i])
+    invariant at == reached(span.start, splices[..i])
+
     changed.add(text[at..splice.span.start])
     changed.add(splice.text)
     at = splice.span.end
@@ -49,4 +59,47 @@ pub fn apply_within(text: Str, span: Span, splices: [Splice]) -> Text {
 
   changed.add(text[at..span.end])
   changed
+}
+
+pub spec fn applied(text: [u8], splices: [Splice]) -> [u8] {
+  written(text, 0, splices) + part_of(text, reached(0, splices), text.size)
+}
+
+// The new text from `start` to the end of the last splice.
+pub spec fn written(text: [u8], start: Int, splices: [Splice]) -> [u8] {
+  last = splices.last() else return []
+  earlier = splices[..splices.size - 1]
+  written(text, start, earlier)
+    + part_of(text, reached(start, earlier), last.span.start)
+    + last.text
+}
+
+pub spec fn reached(start: Int, splices: [Splice]) -> Int { splices.last()?.span.end else start }
+
+pub spec fn part_of(text: [u8], start: Int, end: Int) -> [u8] {
+  if 0 <= start <= end <= text.size { text[start..end] } else { [] }
+}
+
+// The splice is inside the span, and turns it into `new`.
+pub spec fn Splice.rewrites(self, text: [u8], span: Span, new: [u8]) -> Bool {
+  0 <= span.start <= @span.start <= @span.end <= span.end <= text.size
+    and text[span.start..@span.start] + @text + text[@span.end..span.end] == new
+}
+
+// What three splices do, if the middle one rewrites all that's between the others.
+pub proof fn three_replace_a_span(text: [u8], splices: [Splice], middle: Span, new: [u8]) {
+  require splices.size == 3, splices[1].rewrites(text, middle, new)
+  require 0 <= splices[0].span.start <= splices[0].span.end == middle.start
+  require middle.end == splices[2].span.start <= splices[2].span.end <= text.size
+
+  claim applied(text, splices)
+    == text[..splices[0].span.start]
+      + (splices[0].text.bytes + new + splices[2].text)
+      + text[splices[2].span.end..]
+
+  prove written(text, 0, splices[..1]) == text[..splices[0].span.start] + splices[0].text
+  prove written(text, 0, splices[..2])
+    == written(text, 0, splices[..1]) + text[middle.start..splices[1].span.start] + splices[1].text
+  prove written(text, 0, splices)
+    == written(text, 0, splices[..2]) + text[splices[1].span.end..middle.end] + splices[2].text
 }
