@@ -2,7 +2,7 @@
 // is a column of marks down the left, and an *edge* is one down the right. When in doubt, a mark is
 // kept as text, since a stray star is easier to notice than a lost one.
 
-import ./lines { Span }
+import ./lines { Span, part_of }
 
 pub const rule_marks = ascii_set("*-=#~_+/|%;")
 
@@ -10,21 +10,63 @@ pub const rule_marks = ascii_set("*-=#~_+/|%;")
 pub data Row { text: Text, ending: Text }
 
 pub fn rows_of(text: Str, spans: [Span]) -> List<Row> {
-  List.filled_by(spans.size, i => {
+  proved require lines.are_lines_of(text, Span { start: 0, end: text.size }, spans)
+
+  claim are_rows_of(text, spans, result) and have_endings(result) and joined(result) == text
+
+  rows = List.filled_by(spans.size, i => {
     next = spans.get(i + 1)?.start else spans[i].end
     Row { text: spans[i].of(text), ending: text[spans[i].end..next] }
   })
+
+  proof rows_rejoin(text, spans, rows, 0)
+  rows
+}
+
+spec fn are_rows_of(text: [u8], spans: [Span], rows: [Row]) -> Bool {
+  rows.size == spans.size
+    and (every i, row in rows { row.text == part_of(text, spans[i].start, spans[i].end) })
+    and every i in 1..rows.size {
+      rows[i - 1].ending == part_of(text, spans[i - 1].end, spans[i].start)
+    }
+}
+
+pub spec fn have_endings(rows: [Row]) -> Bool {
+  every i in 1..rows.size { lines.is_ending(rows[i - 1].ending) }
+}
+
+proof fn rows_rejoin(text: Str, spans: [Span], rows: [Row], from: Int) {
+  require lines.are_lines_of(text, Span { start: 0, end: text.size }, spans)
+  require are_rows_of(text, spans, rows), 0 <= from < rows.size
+  decreases rows.size - from
+
+  claim joined(rows[from..]) == text.bytes[spans[from].start..]
+
+  if from + 1 < rows.size { rows_rejoin(text, spans, rows, from + 1) }
 }
 
 // The last row's ending is left out, since the comment's own last line has one.
 pub fn join(rows: [Row]) -> Text {
-  var joined = ""
+  claim result == joined(rows)
+
+  var text = ""
   for i, row in rows {
-    joined.add(row.text)
-    if i < rows.size - 1 { joined.add(row.ending) }
+    invariant text.bytes + joined(rows[i..]) == joined(rows)
+
+    text.add(row.text)
+    if i < rows.size - 1 { text.add(row.ending) }
   }
 
-  joined
+  text
+}
+
+pub spec fn joined(rows: [Row]) -> [u8] {
+  if rows.size == 0 { return [] }
+  if rows.size == 1 {
+    rows[0].text.bytes
+  } else {
+    rows[0].text.bytes + rows[0].ending + joined(rows[1..])
+  }
 }
 
 pub fn is_rule(text: Str) -> Bool { text.size >= 3 and text.trim_chars(rule_marks).is_empty() }

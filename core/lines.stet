@@ -53,6 +53,10 @@ pub fn Span.trimmed(self, text: Str) -> Span {
   Span { start, end: start + rest.trim_end().size }
 }
 
+pub spec fn part_of(text: [u8], start: Int, end: Int) -> [u8] {
+  if 0 <= start <= end <= text.size { text[start..end] } else { [] }
+}
+
 pub spec fn all_blank(text: [u8]) -> Bool {
   every byte in text { byte.is_space() }
 }
@@ -99,8 +103,21 @@ pub spec fn is_break(byte: u8) -> Bool { byte == '\n' or byte == '\r' }
 
 // The lines of a span, without their endings. There's always at least one.
 pub fn split(text: Str, span: Span) -> List<Span> {
+  claim if span.fits(text) { are_lines_of(text, span, result) }
+
   var lines = List<Span>(), start = span.start
   loop {
+    invariant if span.fits(text) {
+      span.start <= start <= span.end
+        and text.is_boundary(start)
+        and are_lines(text, Span { start: span.start, end: start }, lines)
+        and if lines.last() is some(last) {
+          is_ending_at(text, last.end, start)
+        } else {
+          start == span.start
+        }
+    }
+
     decreases span.end - start
 
     end = end_of(text[..span.end], start)
@@ -108,6 +125,31 @@ pub fn split(text: Str, span: Span) -> List<Span> {
     if end == span.end { return lines }
     start = end + if text.bytes[end..span.end].starts_with("\r\n") { 2 } else { 1 }
   }
+}
+
+pub spec fn are_lines_of(text: Str, span: Span, lines: [Span]) -> Bool {
+  lines.size > 0 and lines[lines.size - 1].end == span.end and are_lines(text, span, lines)
+}
+
+// They're the span's first lines, in order.
+spec fn are_lines(text: Str, span: Span, lines: [Span]) -> Bool {
+  (lines.size == 0 or lines[0].start == span.start)
+    and (every line in lines {
+      line.fits(text) and span.covers(line) and is_one_line(text, line)
+    })
+    and (every i in 1..lines.size { is_ending_at(text, lines[i - 1].end, lines[i].start) })
+    and every j in 0..lines.size {
+      every i in 0..j { lines[i].end < lines[j].start }
+    }
+}
+
+pub spec fn is_one_line(text: [u8], span: Span) -> Bool {
+  0 <= span.start <= span.end <= text.size
+    and every at in span.start..span.end { not is_break(text[at]) }
+}
+
+pub spec fn is_ending_at(text: [u8], start: Int, end: Int) -> Bool {
+  0 <= start < end <= text.size and every at in start..end { is_break(text[at]) }
 }
 
 pub fn indent_of(line: Str) -> Str { line[..line.bytes.skip(0, spaces)] }

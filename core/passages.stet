@@ -3,6 +3,7 @@
 import ./block_comments
 import ./boxes
 import ./closing
+import ./framing
 import ./line_comments
 import ./lines { Span }
 import ./splices { Splice }
@@ -25,7 +26,26 @@ pub fn uses_block(syntax: Syntax, style: Style) -> Bool {
 
 // The style writes this block, and adds nothing that could be part of one of its delimiters.
 pub spec fn is_sure_to_close(block: Block, style: Style) -> Bool {
-  style == :block and closing.can_be_padded(block)
+  match style {
+    :line => false
+    :block => closing.can_be_padded(block)
+    :boxed => closing.can_be_padded(block) and framing.can_be_boxed(block)
+  }
+}
+
+// Real languages' delimiters meet that condition, even those that have spaces.
+pub proof fn usual_blocks_are_sure_to_close(block: Block) {
+  spec is_usual = is_usual_mark(block.close)
+    and (not block.nests or (is_usual_mark(block.open) and block.open[0] != '*'))
+  spec is_django = block.close == `{% endcomment %}` and not block.nests
+
+  claim if is_usual or is_django {
+    is_sure_to_close(block, :block) and is_sure_to_close(block, :boxed)
+  }
+}
+
+spec fn is_usual_mark(mark: [u8]) -> Bool {
+  (any byte in mark { byte != '*' }) and every byte in mark { not byte.is_space() }
 }
 
 // Line markers for whole lines and a block for anything less, as far as the syntax has them.

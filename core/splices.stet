@@ -1,6 +1,6 @@
 // Changes to a text. One list of them gives both the new text and the new selection.
 
-import ./lines { Span }
+import ./lines { Span, part_of }
 
 // Replaces a span. The splices in a list are in order, and don't overlap.
 pub data Splice { span: Span, text: Text }
@@ -75,10 +75,6 @@ pub spec fn written(text: [u8], start: Int, splices: [Splice]) -> [u8] {
 }
 
 pub spec fn reached(start: Int, splices: [Splice]) -> Int { splices.last()?.span.end else start }
-
-pub spec fn part_of(text: [u8], start: Int, end: Int) -> [u8] {
-  if 0 <= start <= end <= text.size { text[start..end] } else { [] }
-}
 
 // The splice is inside the span, and turns it into `new`.
 pub spec fn Splice.rewrites(self, text: [u8], span: Span, new: [u8]) -> Bool {
