@@ -126,9 +126,11 @@ pub fn restyle(syntax: Syntax, text: Str, selection: Selection, style: Style) ->
 
   found = tokens.find(syntax, text)
   candidates = if selection.anchor == selection.head { found.all } else { found.overlapping(span) }
-  touched = restyling.paragraphs(text, candidates).filter(each => each.span.overlaps(span))
+  prove tokens.are_in(syntax, text, candidates)
+  touched = restyling.paragraphs_in(text, candidates, span)
+  prove every each in touched { tokens.are_in(syntax, text, each.comments) }
   first = touched.first() else fail :not_commented
-  chosen = touched.filter(each => each.can_take(text, style))
+  chosen = restyling.able_to_take(text, style, touched)
   last = chosen.last() else fail :shares_line(first.span.start)
   check_closable(syntax, style, found, last.span)
 

@@ -83,9 +83,18 @@ spec fn makes_one_block(block: Block, text: Str, passage: Span, changes: [Splice
 
 // Removes a comment's delimiters, along with their padding, their lines and any decoration.
 pub fn remove(syntax: Syntax, block: Block, text: Str, comment: Span) -> List<Splice> {
-  require comment.fits(text)
-  require comment.of(text).starts_with(block.open), comment.of(text).ends_with(block.close)
+  proved require block.is_valid(), comment.start + block.open.size + block.close.size <= comment.end
+  proved require appears_at(text, block.open, comment.start)
+  proved require appears_at(text, block.close, comment.end - block.close.size)
 
+  claim splices.are_within(
+    text,
+    Span { ..comment, start: lines.spaces_start(text, comment.start) },
+    result,
+  )
+
+  proof utf8_match(text, block.open, comment.start)
+  proof utf8_match(text, block.close, comment.end - block.close.size)
   inside = Span { start: comment.start + block.open.size, end: comment.end - block.close.size }
   if lines.indent_before(text, comment.start) is some(indent)
       and lines.is_last_on_line(text, comment.end)
@@ -115,6 +124,10 @@ pub fn remove(syntax: Syntax, block: Block, text: Str, comment: Span) -> List<Sp
 
 // The lines between delimiters that are alone on their lines and equally indented.
 fn between_fences(text: Str, inside: Span, indent: Str) -> Span? {
+  proved require inside.fits(text)
+
+  claim if result is some(body) { body.fits(text) and inside.covers(body) }
+
   rows = lines.split(text, inside)
   if rows.size < 3 or not rows[0].is_empty() or rows[rows.size - 1].of(text) != indent {
     return none
@@ -125,6 +138,10 @@ fn between_fences(text: Str, inside: Span, indent: Str) -> Span? {
 
 // Leaves only the body of what's in `outer`.
 fn unwrap(block: Block, text: Str, outer: Span, body: Span) -> List<Splice> {
+  proved require outer.fits(text), body.fits(text), outer.covers(body)
+
+  claim splices.are_within(text, outer, result)
+
   [
     splices.remove(outer.start, body.start),
     splices.rewrite(text, body, unprotect(block, body.of(text))),

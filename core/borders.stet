@@ -76,6 +76,10 @@ fn is_flourish(text: Str) -> Bool { is_rule(text) or text == "*" or text == "**"
 
 // The inside of a block, without a space of padding on each side or any flourish beyond that.
 pub fn without_margins(text: Str, inside: Span) -> Span {
+  proved require inside.fits(text)
+
+  claim result.fits(text) and inside.covers(result)
+
   var rest = inside.of(text)
   if rest.cut(' ') is (first, some(after)) and (first.is_empty() or is_flourish(first)) {
     rest = after

@@ -164,6 +164,10 @@ fn width_of(text: Str, tab_width: TabWidth) -> Int {
 // Which of these line comments, on consecutive lines, make a box: from the first border to the
 // last.
 pub fn find_in(text: Str, comments: [Token]) -> (Int, Int)? {
+  proved require every comment in comments { comment.fits(text) }
+
+  claim if result is some((top, bottom)) { 0 <= top < bottom <= comments.size }
+
   first = try comments.find_where(comment => is_border(text, comment))
   last = try comments.find_last_where(comment => is_border(text, comment))
   if comments[first..last].all(comment => is_border(text, comment)) {
@@ -182,6 +186,10 @@ fn is_border(text: Str, comment: Token) -> Bool {
 
 // Replaces a box of line comments with what it says. Any borders inside it go too.
 pub fn remove_lines(text: Str, box: [Token]) -> Splice {
+  proved require box.size > 0, every comment in box { comment.fits(text) }
+
+  claim result.span == tokens.reach_of(text, box)
+
   var said = List<Row>()
   for section in box.chunks_by(comment => is_border(text, comment)) {
     if is_border(text, section[0]) { continue }
@@ -208,5 +216,5 @@ fn edge_of(rows: [Row], marker: Str) -> Text? {
 }
 
 fn indent_of(text: Str, comment: Token) -> Str {
-  text[lines.start_of(text, comment.span.start)..comment.span.start]
+  text[lines.margin_start(text, comment.span.start)..comment.span.start]
 }

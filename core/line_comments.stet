@@ -31,7 +31,14 @@ pub fn write(
 // Removes one marker from each comment. The space after it goes too, unless some comment has none,
 // since taking it from only the others would change how the lines are indented.
 pub fn remove(text: Str, comments: [Token]) -> List<Splice> {
-  require comments.all(comment => comment.fits(text))
+  proved require every comment in comments { comment.fits(text) }
+
+  claim result.size == comments.size
+  claim every i, splice in result {
+    splice.span.fits(text)
+      and not splice.span.is_empty()
+      and comments[i].reach(text).covers(splice.span)
+  }
 
   is_padded = comments.all(comment => {
     body = comment.body(text)

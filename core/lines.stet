@@ -171,8 +171,33 @@ pub fn common_indent(text: Str, lines: [Span]) -> Str {
   common else ""
 }
 
+// Where the spaces just before `at` begin.
+pub fn margin_start(text: Str, at: Int) -> Int {
+  claim result == spaces_start(text, at)
+
+  text.bytes[..at].trim_end_chars(spaces).size
+}
+
+pub spec fn spaces_start(text: Str, at: Int) -> Int {
+  claim result <= at
+  claim if text.is_boundary(at) {
+    text.is_boundary(result)
+      and are_spaces(text, result, at)
+      and not are_spaces(text, result - 1, result)
+  }
+
+  if 0 <= at <= text.size { text.bytes[..at].skip_back(spaces) } else { at }
+}
+
+pub spec fn are_spaces(text: [u8], start: Int, end: Int) -> Bool {
+  0 <= start <= end <= text.size
+    and every at in start..end { text[at].is_space() and not is_break(text[at]) }
+}
+
 // The blank space between the start of a line and `at`, or none if anything else is there.
 pub fn indent_before(text: Str, at: Int) -> Str? {
+  claim if result is some(indent) { at - indent.size == spaces_start(text, at) }
+
   before = text[first_start(text[..at])..at]
   rest = before.trim_end_chars(spaces)
   if rest.is_empty() or breaks.has(rest[rest.size - 1]) { before[rest.size..] } else { none }

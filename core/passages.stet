@@ -98,12 +98,24 @@ pub fn switch_off(syntax: Syntax, style: Style, text: Str, passage: Span) -> Lis
 
 // Removes one layer of commenting from each of the comments.
 pub fn switch_on(syntax: Syntax, text: Str, comments: [Token]) -> List<Splice> {
+  proved require tokens.are_comments(text, comments),
+    every comment in comments { comment.is_in(syntax, text) }
+
+  spec reach = tokens.reach_of(text, comments)
+
+  claim splices.are_within(text, reach, result)
+
+  proof tokens.reaches_are_apart(text, comments)
+  runs = group(comments, (upper, lower) => upper.kind == :line and lower.kind == :line)
   var changes = List<Splice>()
-  for run in comments.chunks_by(comment => comment.kind) {
+  for i, run in runs {
+    invariant splices.are_within(text, reach, changes)
+    invariant every splice in changes {
+      i > 0 and splice.span.end <= tokens.reach_of(text, runs[i - 1]).end
+    }
+
     if run[0].kind is :block(index) {
-      for comment in run {
-        changes.append(block_comments.remove(syntax, syntax.blocks[index], text, comment.span))
-      }
+      changes.append(block_comments.remove(syntax, syntax.blocks[index], text, run[0].span))
     } else {
       changes.append(switch_on_lines(text, run))
     }
@@ -113,8 +125,26 @@ pub fn switch_on(syntax: Syntax, text: Str, comments: [Token]) -> List<Splice> {
 }
 
 fn switch_on_lines(text: Str, comments: [Token]) -> List<Splice> {
+  proved require tokens.are_comments(text, comments)
+
+  spec reach = tokens.reach_of(text, comments)
+
+  claim splices.are_within(text, reach, result)
+
+  proof tokens.reaches_are_apart(text, comments)
+  groups = stacks(text, comments)
   var changes = List<Splice>(), unboxed = List<Token>()
-  for stack in stacks(text, comments) {
+  for i, stack in groups {
+    spec done = if i == 0 { 0 } else { tokens.reach_of(text, groups[i - 1]).end }
+
+    invariant splices.are_scattered(text, reach, changes) and tokens.are_apart(unboxed)
+    invariant every splice in changes { splice.span.end <= done }
+    invariant every comment in unboxed { comments.has(comment) and comment.span.end <= done }
+    invariant every splice in changes {
+      every comment in unboxed { not splice.span.overlaps(comment.reach(text)) }
+    }
+
+    prove every comment in stack { done <= comment.reach(text).start }
     if boxes.find_in(text, stack) is some((top, bottom)) {
       changes.push(boxes.remove_lines(text, stack[top..bottom]))
       unboxed.extend(stack[..top])
@@ -125,19 +155,49 @@ fn switch_on_lines(text: Str, comments: [Token]) -> List<Splice> {
   }
 
   changes.append(line_comments.remove(text, unboxed))
-  changes.sort_by(splice => splice.span.start)
-  changes
+  splices.in_order(changes)
 }
 
 // Groups the comments that have consecutive lines to themselves.
-pub fn stacks(text: Str, comments: [Token]) -> List<List<Token>> {
-  var groups = List<List<Token>>()
-  for i, comment in comments {
-    if i == 0 or not are_stacked(text, comments[i - 1], comment) { groups.push([]) }
-    groups[groups.size - 1].push(comment)
+pub fn stacks(text: Str, comments: [Token]) -> List<[Token]> {
+  proved require tokens.are_comments(text, comments)
+
+  claim are_groups_of(comments, result)
+
+  group(comments, (upper, lower) => are_stacked(text, upper, lower))
+}
+
+// Splits the comments wherever two neighbors don't belong together.
+inline fn group(comments: [Token], belong_together: fn(Token, Token) -> Bool) -> List<[Token]> {
+  proved require tokens.are_apart(comments)
+
+  claim are_groups_of(comments, result)
+
+  var groups = List<[Token]>(), start = 0
+  for last in 0..comments.size {
+    invariant 0 <= start <= last and are_groups_of(comments, groups)
+    invariant every each in groups {
+      start > 0 and each[each.size - 1].span.end <= comments[start - 1].span.end
+    }
+
+    if last + 1 == comments.size or not belong_together(comments[last], comments[last + 1]) {
+      groups.push(comments[start..last + 1])
+      start = last + 1
+    }
   }
 
   groups
+}
+
+pub spec fn are_groups_of(comments: [Token], groups: [[Token]]) -> Bool {
+  (every each in groups {
+    each.size > 0 and tokens.are_apart(each) and every comment in each { comments.has(comment) }
+  })
+    and every j in 0..groups.size {
+      every i in 0..j {
+        groups[i][groups[i].size - 1].span.end <= groups[j][0].span.start
+      }
+    }
 }
 
 fn are_stacked(text: Str, upper: Token, lower: Token) -> Bool {

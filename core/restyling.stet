@@ -15,7 +15,48 @@ import ./tokens { Token }
 // its line is a paragraph by itself.
 pub data Paragraph { span: Span, comments: List<Token> }
 
-pub fn paragraphs(text: Str, found: [Token]) -> List<Paragraph> {
+pub spec fn Paragraph.fits(self, text: Str) -> Bool {
+  @comments.size > 0
+    and tokens.are_comments(text, @comments)
+    and @span.start == @comments[0].span.start
+    and @span.end == @comments[@comments.size - 1].span.end
+    and @span.fits(text)
+}
+
+pub spec fn are_in_order(all: [Paragraph]) -> Bool {
+  every j in 0..all.size {
+    every i in 0..j { all[i].span.end <= all[j].span.start }
+  }
+}
+
+// The paragraphs that have a byte in the span.
+pub fn paragraphs_in(text: Str, found: [Token], span: Span) -> List<Paragraph> {
+  proved require tokens.are_apart(found), every token in found { token.fits(text) }
+
+  claim are_made_of(text, found, result)
+
+  paragraphs(text, found).filter(each => each.span.overlaps(span))
+}
+
+pub fn able_to_take(text: Str, style: Style, all: [Paragraph]) -> List<Paragraph> {
+  proved require are_in_order(all), every each in all { each.span.fits(text) }
+
+  claim are_in_order(result) and every each in result { all.has(each) }
+
+  all.filter(each => each.can_take(text, style))
+}
+
+spec fn are_made_of(text: Str, found: [Token], all: [Paragraph]) -> Bool {
+  are_in_order(all) and every each in all {
+    each.fits(text) and every comment in each.comments { found.has(comment) }
+  }
+}
+
+fn paragraphs(text: Str, found: [Token]) -> List<Paragraph> {
+  proved require tokens.are_apart(found), every token in found { token.fits(text) }
+
+  claim are_made_of(text, found, result)
+
   comments = found.filter(token => token.kind is not :string(_))
   passages.stacks(text, comments).map(stack => {
     Paragraph { span: stack[0].span.union(stack[stack.size - 1].span), comments: stack }
@@ -24,6 +65,8 @@ pub fn paragraphs(text: Str, found: [Token]) -> List<Paragraph> {
 
 // A line marker would take in the rest of its line, and a box needs lines of its own.
 pub fn Paragraph.can_take(self, text: Str, style: Style) -> Bool {
+  proved require @span.fits(text)
+
   match style {
     :line => lines.is_last_on_line(text, @span.end)
     :block => true
@@ -35,6 +78,8 @@ pub fn Paragraph.can_take(self, text: Str, style: Style) -> Bool {
 // redrawn, which lines up its edge after an edit. A block that shares its line isn't a box, and
 // rewriting it could move a line ending out of it and into the code.
 fn Paragraph.has_style(self, text: Str, style: Style) -> Bool {
+  proved require @fits(text)
+
   match style {
     :line => @comments.all(each => each.kind == :line) and boxes.find_in(text, @comments) is none
     :block => @comments.all(each => {
@@ -55,6 +100,11 @@ pub fn convert(
   selection: Selection,
   chosen: [Paragraph],
 ) -> Edit {
+  proved require are_in_order(chosen)
+  proved require every paragraph in chosen {
+    paragraph.fits(text) and tokens.are_in(syntax, text, paragraph.comments)
+  }
+
   // Each bare passage is a span of the text that the removals leave.
   var removals = List<Splice>(), bare = List<(Span, Bool)>(), shift = 0
   for paragraph in chosen {

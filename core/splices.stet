@@ -5,6 +5,39 @@ import ./lines { Span, part_of }
 // Replaces a span. The splices in a list are in order, and don't overlap.
 pub data Splice { span: Span, text: Text }
 
+// The splices are in order, don't overlap, and replace whole characters inside the span.
+pub spec fn are_within(text: Str, span: Span, splices: [Splice]) -> Bool {
+  (every splice in splices { splice.span.fits(text) and span.covers(splice.span) })
+    and every j in 0..splices.size {
+      every i in 0..j { splices[i].span.end <= splices[j].span.start }
+    }
+}
+
+// The same, but in any order, and with none empty.
+pub spec fn are_scattered(text: Str, span: Span, splices: [Splice]) -> Bool {
+  (every splice in splices { splice.span.fits(text) and span.covers(splice.span) })
+    and are_disjoint(splices)
+}
+
+pub spec fn are_disjoint(splices: [Splice]) -> Bool {
+  every j, splice in splices {
+    splice.span.start < splice.span.end
+      and every i in 0..j { not splices[i].span.overlaps(splice.span) }
+  }
+}
+
+pub fn in_order(take splices: List<Splice>) -> List<Splice> {
+  proved require are_disjoint(splices)
+
+  claim is_permutation(result, old splices)
+  claim every j in 0..result.size {
+    every i in 0..j { result[i].span.end <= result[j].span.start }
+  }
+
+  splices.sort_by(splice => splice.span.start)
+  splices
+}
+
 // How many bytes longer it makes the text.
 pub fn Splice.growth(self) -> Int { @text.size - (@span.end - @span.start) }
 
@@ -16,7 +49,7 @@ pub fn remove(start: Int, end: Int) -> Splice { Splice { span: Span { start, end
 
 // Replaces only the part of the span that differs, so that a caret in the rest stays where it is.
 pub fn rewrite(text: Str, span: Span, new: Str) -> Splice {
-  claim result.rewrites(text, span, new)
+  claim result.rewrites(text, span, new) and result.span.fits(text)
 
   before = span.of(text)
   prefix = before.common_prefix(new).size

@@ -10,36 +10,66 @@ pub type Kind = line | block(Int) | string(Int)
 // A comment or a string. A nested comment is part of the outermost one.
 pub data Token { span: Span, kind: Kind, opener_size: Int }
 
-pub fn Token.fits(self, text: Str) -> Bool {
-  @span.fits(text) and @span.of(text).slice(0, @opener_size) is not none
-}
-
-// The token is really there: a line comment is a declared marker and the rest of its line, and a
-// block runs from a declared opener to where it closes.
-pub spec fn Token.is_in(self, syntax: Syntax, text: Str) -> Bool {
-  start = @span.start
-  end = @span.end
+// Its parts are whole characters, and it takes in no blank space that could belong to another.
+pub spec fn Token.fits(self, text: Str) -> Bool {
+  Span { start, end } = @span
   0 <= start < start + @opener_size <= end <= text.size
     and text.is_boundary(start)
     and text.is_boundary(start + @opener_size)
     and text.is_boundary(end)
     and not text[start].is_space()
-    and match @kind {
-      :line => (any marker in syntax.line_markers {
-        marker.size == @opener_size and appears_at(text, marker, start)
-      }) and lines.is_rest_of_line(text, start, end)
-      :block(index) => syntax.blocks.get(index) is some(block)
-        and block.open.size == @opener_size
-        and appears_at(text, block.open, start)
-        and nesting.unread(block, text.bytes[start + @opener_size..], 1) == text.size - end
-        and start + @opener_size + block.close.size <= end
-        and appears_at(text, block.close, end - block.close.size)
-      :string(_) => true
-    }
+    and (@kind is :string(_)
+      or end == text.size
+      or lines.is_break(text[end])
+      or not text[end - 1].is_space())
+}
+
+// The token is really there: a line comment is a declared marker and the rest of its line, and a
+// block runs from a declared opener to where it closes.
+pub spec fn Token.is_in(self, syntax: Syntax, text: Str) -> Bool {
+  Span { start, end } = @span
+  @fits(text) and match @kind {
+    :line => (any marker in syntax.line_markers {
+      marker.size == @opener_size and appears_at(text, marker, start)
+    }) and lines.is_rest_of_line(text, start, end)
+    :block(index) => syntax.blocks.get(index) is some(block)
+      and block.open.size == @opener_size
+      and appears_at(text, block.open, start)
+      and nesting.unread(block, text.bytes[start + @opener_size..], 1) == text.size - end
+      and start + @opener_size + block.close.size <= end
+      and appears_at(text, block.close, end - block.close.size)
+    :string(_) => true
+  }
 }
 
 pub spec fn are_in(syntax: Syntax, text: Str, tokens: [Token]) -> Bool {
   are_apart(tokens) and every token in tokens { token.is_in(syntax, text) }
+}
+
+pub spec fn are_comments(text: Str, tokens: [Token]) -> Bool {
+  are_apart(tokens) and every token in tokens { token.fits(text) and token.kind is not :string(_) }
+}
+
+// All that uncommenting may change: the comment, and the spaces before it.
+pub spec fn Token.reach(self, text: Str) -> Span {
+  Span { start: lines.spaces_start(text, @span.start), end: @span.end }
+}
+
+pub spec fn reach_of(text: Str, comments: [Token]) -> Span {
+  if comments.size == 0 { return Span { start: 0, end: 0 } }
+  Span { start: comments[0].reach(text).start, end: comments[comments.size - 1].span.end }
+}
+
+pub proof fn reaches_are_apart(text: Str, comments: [Token]) {
+  require are_comments(text, comments)
+
+  claim every upper in comments {
+    every lower in comments {
+      if upper.span.end <= lower.span.start { upper.span.end <= lower.reach(text).start }
+    }
+  }
+
+  claim every comment in comments { reach_of(text, comments).covers(comment.reach(text)) }
 }
 
 // They're in order, and none is empty or overlaps another.
