@@ -10,9 +10,9 @@ import ./tokens
 
 // Puts a passage in a block. If it's several whole lines, the delimiters get lines of their own.
 pub fn write(syntax: Syntax, block: Block, text: Str, passage: Span) -> List<Splice> {
-  proved require block.is_valid()
-  require passage.fits(text)
+  proved require block.is_valid(), passage.fits(text)
 
+  claim splices.are_within(text, passage.room(text), result)
   claim if closing.can_be_padded(block) {
     closing.encloses(block, text, passage, splices.applied(text, result))
   }
@@ -25,9 +25,9 @@ pub fn write(syntax: Syntax, block: Block, text: Str, passage: Span) -> List<Spl
 }
 
 fn write_fenced(block: Block, text: Str, passage: Span) -> List<Splice> {
-  proved require block.is_valid()
+  proved require block.is_valid(), passage.fits(text)
 
-  claim makes_one_block(block, text, passage, result)
+  claim makes_one_block(block, text, passage, result) and splices.are_within(text, passage, result)
 
   indent = lines.common_indent(text, lines.split(text, passage))
   ending = lines.ending_near(text, passage.start)
@@ -36,9 +36,9 @@ fn write_fenced(block: Block, text: Str, passage: Span) -> List<Splice> {
 
 // If the opener needs a space before it, a second space after it records that one was added.
 fn write_inline(syntax: Syntax, block: Block, text: Str, passage: Span) -> List<Splice> {
-  proved require block.is_valid()
+  proved require block.is_valid(), passage.fits(text)
 
-  claim makes_one_block(block, text, passage, result)
+  claim makes_one_block(block, text, passage, result) and splices.are_within(text, passage, result)
 
   needs_space = tokens.would_merge(syntax, text[..passage.start], block.open)
   (margin, left) = if needs_space { (" ", "  ") } else { ("", " ") }
@@ -49,10 +49,10 @@ fn write_inline(syntax: Syntax, block: Block, text: Str, passage: Span) -> List<
 data Padding { margin: Text, left: Text, right: Text }
 
 fn enclose(block: Block, text: Str, passage: Span, padding: Padding) -> List<Splice> {
-  proved require block.is_valid(), padding.right.size > 0
+  proved require block.is_valid(), passage.fits(text), padding.right.size > 0
   proved require all_blank(padding.margin), all_blank(padding.left), all_blank(padding.right)
 
-  claim makes_one_block(block, text, passage, result)
+  claim makes_one_block(block, text, passage, result) and splices.are_within(text, passage, result)
 
   Padding { margin, left, right } = padding
   body = protect(block, passage.of(text))

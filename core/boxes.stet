@@ -27,8 +27,9 @@ spec fn Frame.is_stars_in(self, block: Block) -> Bool {
 spec fn Frame.has_starry_sides(self) -> Bool { all_filler(@gutter) and all_filler(@edge) }
 
 pub fn write_block(block: Block, tab_width: TabWidth, text: Str, passage: Span) -> List<Splice> {
-  proved require block.is_valid()
+  proved require block.is_valid(), passage.fits(text)
 
+  claim splices.are_within(text, passage, result)
   claim if closing.can_be_padded(block) and framing.can_be_boxed(block) {
     closing.is_one_block(block, text, passage, splices.applied(text, result))
   }
@@ -47,6 +48,10 @@ pub fn write_block(block: Block, tab_width: TabWidth, text: Str, passage: Span) 
 
 // A marker such as `#` makes the whole box. One such as `REM` gets stars.
 pub fn write_lines(marker: Str, tab_width: TabWidth, text: Str, passage: Span) -> List<Splice> {
+  proved require marker.size > 0, passage.fits(text)
+
+  claim splices.are_within(text, passage, result)
+
   is_drawable = borders.rule_marks.has(marker[marker.size - 1])
   (fill, edge) = if is_drawable { (marker.last_bytes(1), marker) } else { ("*", "*") }
   frame = Frame { top: marker, bottom: marker, corner: "", fill, gutter: marker, edge }
@@ -55,8 +60,9 @@ pub fn write_lines(marker: Str, tab_width: TabWidth, text: Str, passage: Span) -
 
 // Replaces a passage with a box that holds `body`.
 fn draw(frame: Frame, tab_width: TabWidth, text: Str, passage: Span, body: Str) -> List<Splice> {
-  proved require 0 <= passage.start <= passage.end <= text.size
+  proved require passage.fits(text)
 
+  claim splices.are_within(text, passage, result)
   claim every block: Block {
     if suits(frame, block, body) {
       closing.is_one_block(block, text, passage, splices.applied(text, result))

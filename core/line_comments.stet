@@ -12,12 +12,17 @@ pub fn write(
   passage: Span,
   marks_empty_lines: Bool = false,
 ) -> List<Splice> {
-  require passage.fits(text)
+  proved require passage.fits(text)
+
+  claim splices.are_within(text, passage, result)
 
   rows = lines.split(text, passage)
   indent = lines.common_indent(text, rows)
   var changes = List<Splice>()
-  for row in rows {
+  for i, row in rows {
+    invariant splices.are_within(text, passage, changes)
+    invariant every splice in changes { i > 0 and splice.span.end <= rows[i - 1].end }
+
     if not lines.is_blank(row.of(text)) {
       changes.push(splices.insert(row.start + indent.size, "{marker} "))
     } else if marks_empty_lines and row.is_empty() {

@@ -11,11 +11,17 @@ const byte_order_mark = "\u{feff}"
 pub fn Span.of(self, text: Str) -> Str { text[@start..@end] }
 
 // Whether the span is a range of whole characters in the text.
-pub fn Span.fits(self, text: Str) -> Bool { text.slice(@start, @end) is not none }
+pub spec fn Span.fits(self, text: [u8]) -> Bool {
+  @start <= @end and text.is_boundary(@start) and text.is_boundary(@end)
+}
 
 pub spec fn Span.has(self, at: Int) -> Bool { @start <= at < @end }
 
 pub spec fn Span.covers(self, other: Span) -> Bool { @start <= other.start and other.end <= @end }
+
+pub spec fn Span.has_ink(self, text: [u8]) -> Bool {
+  any at in @start..@end { has_ink_at(text, at) }
+}
 
 pub spec fn Span.has_ink_of(self, other: Span, text: [u8]) -> Bool {
   every at in other.start..other.end { @has(at) or not has_ink_at(text, at) }
@@ -158,10 +164,15 @@ pub fn indent_of(line: Str) -> Str { line[..line.bytes.skip(0, spaces)] }
 // spaces are never traded for each other.
 pub fn common_indent(text: Str, lines: [Span]) -> Str {
   claim all_blank(result)
+  claim every line in lines { is_indented_by(text, line, result) }
 
   var common: Str? = none
-  for line in lines {
-    invariant if common is some(found) { all_blank(found) }
+  for i, line in lines {
+    invariant if common is some(found) {
+      all_blank(found) and every done in lines[..i] { is_indented_by(text, done, found) }
+    } else {
+      every done in lines[..i] { not done.has_ink(text) }
+    }
 
     if is_blank(line.of(text)) { continue }
     indent = indent_of(line.of(text))
@@ -169,6 +180,11 @@ pub fn common_indent(text: Str, lines: [Span]) -> Str {
   }
 
   common else ""
+}
+
+pub spec fn is_indented_by(text: [u8], line: Span, indent: [u8]) -> Bool {
+  not line.has_ink(text)
+    or (line.start + indent.size <= line.end and appears_at(text, indent, line.start))
 }
 
 // Where the spaces just before `at` begin.
@@ -189,6 +205,33 @@ pub spec fn spaces_start(text: Str, at: Int) -> Int {
   if 0 <= at <= text.size { text.bytes[..at].skip_back(spaces) } else { at }
 }
 
+// All that commenting a passage may change: it, the spaces before it, and any that end its line.
+pub spec fn Span.room(self, text: Str) -> Span {
+  end = if ends_its_line(text, @end) { spaces_end(text, @end) } else { @end }
+  Span { start: spaces_start(text, @start), end }
+}
+
+pub spec fn starts_its_line(text: Str, at: Int) -> Bool {
+  margin = spaces_start(text, at)
+  margin == 0 or margin == first_start(text) or has_break_at(text, margin - 1)
+}
+
+pub spec fn ends_its_line(text: Str, at: Int) -> Bool { is_line_end(text, spaces_end(text, at)) }
+
+pub spec fn spaces_end(text: Str, at: Int) -> Int {
+  if 0 <= at <= text.size { text.bytes.skip(at, spaces) } else { at }
+}
+
+pub spec fn is_line_end(text: [u8], at: Int) -> Bool { at == text.size or has_break_at(text, at) }
+
+pub spec fn has_break_at(text: [u8], at: Int) -> Bool { 0 <= at < text.size and is_break(text[at]) }
+
+pub spec fn has_break_in(text: [u8], start: Int, end: Int) -> Bool {
+  any at in start..end { has_break_at(text, at) }
+}
+
+pub spec fn all_of(text: Str) -> Span { Span { start: 0, end: text.size } }
+
 pub spec fn are_spaces(text: [u8], start: Int, end: Int) -> Bool {
   0 <= start <= end <= text.size
     and every at in start..end { text[at].is_space() and not is_break(text[at]) }
@@ -196,6 +239,8 @@ pub spec fn are_spaces(text: [u8], start: Int, end: Int) -> Bool {
 
 // The blank space between the start of a line and `at`, or none if anything else is there.
 pub fn indent_before(text: Str, at: Int) -> Str? {
+  claim (result is not none) == starts_its_line(text, at)
+
   claim if result is some(indent) { at - indent.size == spaces_start(text, at) }
 
   before = text[first_start(text[..at])..at]
@@ -209,6 +254,8 @@ pub fn stands_alone(text: Str, span: Span) -> Bool {
 }
 
 pub fn is_last_on_line(text: Str, at: Int) -> Bool {
+  claim result == ends_its_line(text, at)
+
   next = text.bytes.skip(at, spaces)
   next == text.size or breaks.has(text[next])
 }

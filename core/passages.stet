@@ -59,6 +59,8 @@ pub fn whole_tokens(found: Tokens, span: Span) -> Span {
   proved require tokens.are_apart(found.all)
 
   claim result.covers(span)
+  claim result.start == span.start or any token in found.all { token.span.start == result.start }
+  claim result.end == span.end or any token in found.all { token.span.end == result.end }
 
   touched = found.overlapping(span)
   if touched.is_empty() { return span }
@@ -67,12 +69,15 @@ pub fn whole_tokens(found: Tokens, span: Span) -> Span {
 
 // The same for whole lines. Each line that's added may cut another token.
 pub fn whole_lines(found: Tokens, text: Str, span: Span) -> Span {
-  proved require tokens.are_apart(found.all)
+  proved require span.fits(text),
+    tokens.are_apart(found.all),
+    every token in found.all { token.fits(text) }
 
-  claim result.covers(span)
+  claim result.covers(span) and result.fits(text)
 
   var passage = span
   loop {
+    invariant passage.covers(span) and passage.fits(text)
     decreases text.size - (passage.end - passage.start)
 
     grown = whole_tokens(found, lines.around(text, passage))
@@ -83,6 +88,10 @@ pub fn whole_lines(found: Tokens, text: Str, span: Span) -> Span {
 
 // Only the block style takes a passage that isn't whole lines.
 pub fn switch_off(syntax: Syntax, style: Style, text: Str, passage: Span) -> List<Splice> {
+  proved require is_declared(syntax, style), passage.fits(text)
+
+  claim splices.are_within(text, passage.room(text), result)
+
   claim if syntax.blocks.first() is some(block) and is_sure_to_close(block, style) {
     closing.encloses(block, text, passage, splices.applied(text, result))
   }

@@ -1,6 +1,8 @@
 // Converting comments to another style, by switching them on and then off again. What they say is
 // never scanned in between, since prose needn't have balanced quotes.
 
+part proofs/restyling
+
 import ./borders
 import ./boxes
 import ./line_comments
@@ -21,6 +23,10 @@ pub spec fn Paragraph.fits(self, text: Str) -> Bool {
     and @span.start == @comments[0].span.start
     and @span.end == @comments[@comments.size - 1].span.end
     and @span.fits(text)
+}
+
+pub spec fn Paragraph.is_in(self, syntax: Syntax, text: Str) -> Bool {
+  @fits(text) and tokens.are_in(syntax, text, @comments)
 }
 
 pub spec fn are_in_order(all: [Paragraph]) -> Bool {
@@ -100,47 +106,123 @@ pub fn convert(
   selection: Selection,
   chosen: [Paragraph],
 ) -> Edit {
-  proved require are_in_order(chosen)
-  proved require every paragraph in chosen {
-    paragraph.fits(text) and tokens.are_in(syntax, text, paragraph.comments)
-  }
+  proved require passages.is_declared(syntax, style)
+  proved require are_in_order(chosen), every each in chosen { each.is_in(syntax, text) }
 
-  // Each bare passage is a span of the text that the removals leave.
-  var removals = List<Splice>(), bare = List<(Span, Bool)>(), shift = 0
-  for paragraph in chosen {
-    if paragraph.has_style(text, style) { continue }
-    changes = passages.switch_on(syntax, text, paragraph.comments)
-    span = splices.extent(paragraph.span, changes)
-    said = splices.apply_within(text, span, changes)
-    if lines.is_blank(said) { continue }
+  stripped = strip(syntax, style, text, chosen)
+  if stripped.bare.is_empty() { return Edit { text, selection } }
 
-    start = span.start + shift
-    bare.push((Span { start, end: start + said.size }, lines.stands_alone(text, paragraph.span)))
-    shift += said.size - (span.end - span.start)
-    removals.append(changes)
-  }
-
-  if bare.is_empty() { return Edit { text, selection } }
-  plain_span = bare[0].0.union(bare[bare.size - 1].0)
-  span = Span { ..plain_span, end: plain_span.end - shift }
+  Stripped { removals, bare, span } = stripped
   plain = selections.change(text, selection, span, removals)
+  proof rest_is_kept(text, stripped)
+  plain_span = Span { ..span, end: bare[bare.size - 1].span.end }
+  additions = rewrite_all(syntax, style, plain.text, bare)
+  selections.change(plain.text, plain.selection, plain_span, additions)
+}
 
-  var additions = List<Splice>()
-  for (passage, stands_alone) in bare {
-    additions.append(rewrite(syntax, style, plain.text, passage, stands_alone))
+// What a paragraph says, as a span of the text that the removals leave.
+data Bare { span: Span, stands_alone: Bool }
+
+// Some uncommented paragraphs, and the span of the original text from the first to the last.
+data Stripped { removals: List<Splice>, bare: List<Bare>, span: Span }
+
+fn strip(syntax: Syntax, style: Style, text: Str, chosen: [Paragraph]) -> Stripped {
+  proved require are_in_order(chosen), every each in chosen { each.is_in(syntax, text) }
+
+  claim result.fits(text)
+
+  var stripped = Stripped { removals: [], bare: [], span: Span { start: 0, end: 0 } }
+  for i, paragraph in chosen {
+    invariant stripped.fits(text)
+    invariant every later in i..chosen.size { stripped.span.end <= chosen[later].span.start }
+
+    if paragraph.has_style(text, style) { continue }
+    stripped.add(text, paragraph.span, passages.switch_on(syntax, text, paragraph.comments))
   }
 
-  selections.change(plain.text, plain.selection, plain_span, additions)
+  stripped
+}
+
+// Adds the next paragraph, unless it says nothing.
+fn Stripped.add(edit self, text: Str, paragraph: Span, take changes: List<Splice>) {
+  proved require @fits(text), @span.end <= paragraph.start < paragraph.end, paragraph.fits(text)
+  proved require lines.has_ink_at(text, paragraph.start),
+    tokens.can_end_comment(text, paragraph.end)
+  proved require splices.are_within(
+    text,
+    Span { ..paragraph, start: lines.spaces_start(text, paragraph.start) },
+    changes,
+  )
+
+  claim @fits(text)
+
+  span = splices.extent(paragraph, changes)
+  said = splices.apply_within(text, span, changes)
+  if lines.is_blank(said) { return }
+
+  stands_alone = lines.stands_alone(text, paragraph)
+  prove @span.end <= span.start
+  prove if @bare.last() is some(last) and (last.stands_alone or stands_alone) {
+    lines.has_break_in(text, @span.end, span.start)
+  } by {
+    lines_part_comments(text, @span.end, paragraph.start)
+  }
+
+  start = @plain_end() + (span.start - @span.end)
+  end = Size.of(start + said.size) else panic("an uncommented text fits in memory")
+  next = Bare { span: Span { start, end }, stands_alone }
+  proof one_more_is_stripped(text, self, span, changes, said, next)
+  if @bare.is_empty() { @span.start = span.start }
+  @span.end = span.end
+  @bare.push(next)
+  @removals.append(changes)
+}
+
+fn Stripped.plain_end(self) -> Int { @bare.last()?.span.end else 0 }
+
+fn rewrite_all(syntax: Syntax, style: Style, text: Str, bare: [Bare]) -> List<Splice> {
+  proved require passages.is_declared(syntax, style), are_parted(text, bare)
+
+  claim splices.are_within(text, lines.all_of(text), result)
+
+  spec var previous = Span { start: 0, end: 0 }
+  var additions = List<Splice>()
+  for i, said in bare {
+    invariant splices.are_within(text, lines.all_of(text), additions)
+    invariant i == 0 or bare[i - 1].has_passage(text, previous)
+    invariant every splice in additions { i > 0 and splice.span.end <= previous.room(text).end }
+
+    passage = said.passage(text)
+    prove if i > 0 { previous.room(text).end <= passage.room(text).start } by {
+      rooms_are_apart(text, bare[i - 1], previous, said, passage)
+    }
+
+    additions.append(rewrite(syntax, style, text, passage, said.stands_alone))
+    spec previous = passage
+  }
+
+  additions
+}
+
+fn Bare.passage(self, text: Str) -> Span {
+  proved require @span.fits(text), @span.has_ink(text)
+
+  claim @has_passage(text, result)
+
+  if @stands_alone { lines.around(text, @span) } else { @span.trimmed(text) }
 }
 
 fn rewrite(
   syntax: Syntax,
   style: Style,
   text: Str,
-  said: Span,
+  passage: Span,
   stands_alone: Bool,
 ) -> List<Splice> {
-  passage = if stands_alone { lines.around(text, said) } else { said.trimmed(text) }
+  proved require passages.is_declared(syntax, style), passage.fits(text)
+
+  claim splices.are_within(text, passage.room(text), result)
+
   if style != :line { return passages.switch_off(syntax, style, text, passage) }
 
   // Marking the empty lines keeps the comment in one paragraph.

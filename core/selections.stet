@@ -59,6 +59,8 @@ pub fn span_of(text: Str, selection: Selection) -> Span {
 // Makes the changes to a passage. The new selection covers the old one and all that changed, so
 // that the opposite call undoes them. A caret stays a caret if its line is enough for that.
 pub fn change(text: Str, selection: Selection, passage: Span, changes: [Splice]) -> Edit {
+  proved require passage.fits(text), splices.are_within(text, lines.all_of(text), changes)
+
   claim result.text == splices.applied(text, changes)
 
   changed = splices.apply(text, changes)

@@ -1,5 +1,7 @@
 // Changes to a text. One list of them gives both the new text and the new selection.
 
+part proofs/splices
+
 import ./lines { Span, part_of }
 
 // Replaces a span. The splices in a list are in order, and don't overlap.
@@ -62,13 +64,17 @@ pub fn rewrite(text: Str, span: Span, new: Str) -> Splice {
 
 // The smallest span that has both `span` and all that's changed.
 pub fn extent(span: Span, splices: [Splice]) -> Span {
+  claim result.covers(span) and every splice in splices { result.covers(splice.span) }
+  claim result.start == span.start or any splice in splices { splice.span.start == result.start }
+  claim result.end == span.end or any splice in splices { splice.span.end == result.end }
+
   var covered = span
   for splice in splices { covered = covered.union(splice.span) }
   covered
 }
 
 pub fn apply(text: Str, splices: [Splice]) -> Text {
-  require splices.all(splice => splice.span.fits(text))
+  proved require are_within(text, lines.all_of(text), splices)
 
   claim result == applied(text, splices)
 
@@ -77,8 +83,9 @@ pub fn apply(text: Str, splices: [Splice]) -> Text {
 
 // What a span becomes, if all the splices are inside it.
 pub fn apply_within(text: Str, span: Span, splices: [Splice]) -> Text {
-  claim result
-    == written(text, span.start, splices) + part_of(text, reached(span.start, splices), span.end)
+  proved require span.fits(text), are_within(text, span, splices)
+
+  claim result == applied_between(text, span.start, span.end, splices)
 
   var changed = "", at = span.start
   for i, splice in splices {
@@ -95,7 +102,11 @@ pub fn apply_within(text: Str, span: Span, splices: [Splice]) -> Text {
 }
 
 pub spec fn applied(text: [u8], splices: [Splice]) -> [u8] {
-  written(text, 0, splices) + part_of(text, reached(0, splices), text.size)
+  applied_between(text, 0, text.size, splices)
+}
+
+pub spec fn applied_between(text: [u8], start: Int, end: Int, splices: [Splice]) -> [u8] {
+  written(text, start, splices) + part_of(text, reached(start, splices), end)
 }
 
 // The new text from `start` to the end of the last splice.
@@ -113,22 +124,4 @@ pub spec fn reached(start: Int, splices: [Splice]) -> Int { splices.last()?.span
 pub spec fn Splice.rewrites(self, text: [u8], span: Span, new: [u8]) -> Bool {
   0 <= span.start <= @span.start <= @span.end <= span.end <= text.size
     and text[span.start..@span.start] + @text + text[@span.end..span.end] == new
-}
-
-// What three splices do, if the middle one rewrites all that's between the others.
-pub proof fn three_replace_a_span(text: [u8], splices: [Splice], middle: Span, new: [u8]) {
-  require splices.size == 3, splices[1].rewrites(text, middle, new)
-  require 0 <= splices[0].span.start <= splices[0].span.end == middle.start
-  require middle.end == splices[2].span.start <= splices[2].span.end <= text.size
-
-  claim applied(text, splices)
-    == text[..splices[0].span.start]
-      + (splices[0].text.bytes + new + splices[2].text)
-      + text[splices[2].span.end..]
-
-  prove written(text, 0, splices[..1]) == text[..splices[0].span.start] + splices[0].text
-  prove written(text, 0, splices[..2])
-    == written(text, 0, splices[..1]) + text[middle.start..splices[1].span.start] + splices[1].text
-  prove written(text, 0, splices)
-    == written(text, 0, splices[..2]) + text[splices[1].span.end..middle.end] + splices[2].text
 }

@@ -18,10 +18,11 @@ pub spec fn Token.fits(self, text: Str) -> Bool {
     and text.is_boundary(start + @opener_size)
     and text.is_boundary(end)
     and not text[start].is_space()
-    and (@kind is :string(_)
-      or end == text.size
-      or lines.is_break(text[end])
-      or not text[end - 1].is_space())
+    and (@kind is :string(_) or can_end_comment(text, end))
+}
+
+pub spec fn can_end_comment(text: Str, at: Int) -> Bool {
+  lines.is_line_end(text, at) or (lines.has_ink_at(text, at - 1) and at > lines.first_start(text))
 }
 
 // The token is really there: a line comment is a declared marker and the rest of its line, and a

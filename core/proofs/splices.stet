@@ -1,0 +1,54 @@
+part of splices
+
+// What three splices do, if the middle one rewrites all that's between the others.
+pub proof fn three_replace_a_span(text: [u8], splices: [Splice], middle: Span, new: [u8]) {
+  require splices.size == 3, splices[1].rewrites(text, middle, new)
+  require 0 <= splices[0].span.start <= splices[0].span.end == middle.start
+  require middle.end == splices[2].span.start <= splices[2].span.end <= text.size
+
+  claim applied(text, splices)
+    == text[..splices[0].span.start]
+      + (splices[0].text.bytes + new + splices[2].text)
+      + text[splices[2].span.end..]
+
+  prove written(text, 0, splices[..1]) == text[..splices[0].span.start] + splices[0].text
+  prove written(text, 0, splices[..2])
+    == written(text, 0, splices[..1]) + text[middle.start..splices[1].span.start] + splices[1].text
+  prove written(text, 0, splices)
+    == written(text, 0, splices[..2]) + text[splices[1].span.end..middle.end] + splices[2].text
+}
+
+pub proof fn applies_in_two_parts(
+  text: Str,
+  span: Span,
+  cut: Int,
+  first: [Splice],
+  second: [Splice],
+) {
+  require 0 <= span.start <= cut <= span.end <= text.size
+  require are_within(text, Span { ..span, end: cut }, first),
+    are_within(text, Span { ..span, start: cut }, second)
+  decreases second.size
+
+  claim applied_between(text, span.start, span.end, first + second)
+    == applied_between(text, span.start, cut, first) + applied_between(text, cut, span.end, second)
+
+  last = second.last() else return
+  earlier = second[..second.size - 1]
+  prove (first + second)[..first.size + earlier.size] == first + earlier
+  applies_in_two_parts(text, Span { ..span, end: last.span.start }, cut, first, earlier)
+}
+
+pub proof fn gives_whole_characters(text: Str, span: Span, splices: [Splice]) {
+  require span.fits(text), are_within(text, span, splices)
+  decreases splices.size
+
+  claim is_utf8(applied_between(text, span.start, span.end, splices))
+
+  utf8_part(text, reached(span.start, splices), span.end)
+  last = splices.last() else return
+  earlier = splices[..splices.size - 1]
+  gives_whole_characters(text, Span { ..span, end: last.span.start }, earlier)
+  utf8_join(applied_between(text, span.start, last.span.start, earlier), last.text)
+  utf8_join(written(text, span.start, splices), text.bytes[last.span.end..span.end])
+}
