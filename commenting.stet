@@ -78,6 +78,8 @@ pub fn is_commented(syntax: Syntax, text: Str, selection: Selection) -> Bool fai
 // Uncomments the selection if it's commented, and otherwise comments it.
 pub fn toggle(syntax: Syntax, text: Str, selection: Selection, style: Style? = none) -> Edit
     fails Problem {
+  claim if succeeds { result.selection.fits(result.text) }
+
   if is_commented(syntax, text, selection) {
     uncomment(syntax, text, selection)
   } else {
@@ -89,6 +91,7 @@ pub fn toggle(syntax: Syntax, text: Str, selection: Selection, style: Style? = n
 // markers and anything less gets a block, as far as the syntax has them.
 pub fn comment(syntax: Syntax, text: Str, selection: Selection, style: Style? = none) -> Edit
     fails Problem {
+  claim if succeeds { result.selection.fits(result.text) }
   claim if succeeds { restores(syntax, result, text) }
 
   // Nothing in the selection closes a new block early, or keeps it open.
@@ -105,6 +108,8 @@ pub fn comment(syntax: Syntax, text: Str, selection: Selection, style: Style? = 
 
 // Removes one layer of commenting from each comment that the selection touches.
 pub fn uncomment(syntax: Syntax, text: Str, selection: Selection) -> Edit fails Problem {
+  claim if succeeds { result.selection.fits(result.text) }
+
   span = selected(text, selection)
   if span.is_empty() { return Edit { text, selection } }
 
@@ -118,6 +123,7 @@ pub fn uncomment(syntax: Syntax, text: Str, selection: Selection) -> Edit fails 
 // that can't take the style because it shares its line stays as it is, unless they all do.
 pub fn restyle(syntax: Syntax, text: Str, selection: Selection, style: Style) -> Edit
     fails Problem {
+  claim if succeeds { result.selection.fits(result.text) }
   claim if succeeds { code.is_same(syntax, text, result.text) }
 
   span = selected(text, selection)

@@ -106,8 +106,10 @@ pub fn convert(
   selection: Selection,
   chosen: [Paragraph],
 ) -> Edit {
-  proved require passages.is_declared(syntax, style)
+  proved require passages.is_declared(syntax, style), selection.fits(text)
   proved require are_in_order(chosen), every each in chosen { each.is_in(syntax, text) }
+
+  claim result.selection.fits(result.text)
 
   stripped = strip(syntax, style, text, chosen)
   if stripped.bare.is_empty() { return Edit { text, selection } }

@@ -59,9 +59,10 @@ pub fn span_of(text: Str, selection: Selection) -> Span {
 // Makes the changes to a passage. The new selection covers the old one and all that changed, so
 // that the opposite call undoes them. A caret stays a caret if its line is enough for that.
 pub fn change(text: Str, selection: Selection, passage: Span, changes: [Splice]) -> Edit {
-  proved require passage.fits(text), splices.are_within(text, lines.all_of(text), changes)
+  proved require selection.fits(text), passage.fits(text)
+  proved require splices.are_within(text, lines.all_of(text), changes)
 
-  claim result.text == splices.applied(text, changes)
+  claim result.text == splices.applied(text, changes) and result.selection.fits(result.text)
 
   changed = splices.apply(text, changes)
   covered = splices.extent(passage.trimmed(text), changes)
@@ -69,27 +70,43 @@ pub fn change(text: Str, selection: Selection, passage: Span, changes: [Splice])
   is_one_line =
     not lines.has_break(covered.of(text)) and not changes.any(each => lines.has_break(each.text))
   if selection.anchor == selection.head and is_one_line {
-    caret = moved_caret(selection.head, passage.trimmed(text).end, changes)
+    caret = moved_caret(text, selection.head, passage.trimmed(text).end, changes)
     return Edit { text: changed, selection: Selection { anchor: caret, head: caret } }
   }
 
   start = min(covered.start, min(selection.anchor, selection.head))
-  end = max(covered.end, max(selection.anchor, selection.head)) + changed.size - text.size
+  old_end = max(covered.end, max(selection.anchor, selection.head))
+  end = old_end + changed.size - text.size
+  proof splices.keeps_both_sides(text, Span { start, end: old_end }, changes)
+  proof splices.gives_whole_characters(text, Span { start, end: old_end }, changes)
   is_backward = selection.head < selection.anchor
   (anchor, head) = if is_backward { (end, start) } else { (start, end) }
   Edit { text: changed, selection: Selection { anchor, head } }
 }
 
 // A caret stays with the passage, so it goes after an opener and before a closer.
-fn moved_caret(caret: Int, passage_end: Int, changes: [Splice]) -> Int {
+fn moved_caret(text: Str, caret: Int, passage_end: Int, changes: [Splice]) -> Int {
+  proved require text.is_boundary(caret), splices.are_within(text, lines.all_of(text), changes)
+  proved require splices.applied(text, changes).size <= 1 << 56
+
+  claim splices.applied(text, changes).is_boundary(result)
+
   var shift = 0
-  for splice in changes {
+  for i, splice in changes {
+    spec reached = splices.reached(0, changes[..i])
+
+    invariant 0 <= reached <= caret
+      and reached + shift == splices.written(text, 0, changes[..i]).size
+
+    proof splices.keeps_a_boundary(text, changes, i, min(caret, splice.span.start))
     if caret < splice.span.end or caret == splice.span.start == passage_end {
       return min(caret, splice.span.start) + shift
     }
 
+    proof splices.keeps_a_boundary(text, changes, i + 1, splice.span.end)
     shift += splice.growth()
   }
 
+  proof splices.keeps_a_boundary(text, changes, changes.size, caret)
   caret + shift
 }

@@ -52,3 +52,31 @@ pub proof fn gives_whole_characters(text: Str, span: Span, splices: [Splice]) {
   utf8_join(applied_between(text, span.start, last.span.start, earlier), last.text)
   utf8_join(written(text, span.start, splices), text.bytes[last.span.end..span.end])
 }
+
+// A place between characters, after the first `count` splices, is between characters afterward too.
+pub proof fn keeps_a_boundary(text: Str, splices: [Splice], count: Int, at: Int) {
+  require are_within(text, lines.all_of(text), splices),
+    0 <= count <= splices.size,
+    text.is_boundary(at)
+  require reached(0, splices[..count]) <= at,
+    count == splices.size or at <= splices[count].span.start
+
+  claim applied(text, splices).is_boundary(applied_between(text, 0, at, splices[..count]).size)
+
+  prove splices[..count] + splices[count..] == splices
+
+  applies_in_two_parts(text, lines.all_of(text), at, splices[..count], splices[count..])
+  gives_whole_characters(text, Span { start: at, end: text.size }, splices[count..])
+}
+
+pub proof fn keeps_both_sides(text: Str, span: Span, splices: [Splice]) {
+  require span.fits(text), are_within(text, span, splices)
+
+  claim applied(text, splices)
+    == text.bytes[..span.start]
+      + applied_between(text, span.start, span.end, splices)
+      + text.bytes[span.end..]
+
+  applies_in_two_parts(text, lines.all_of(text), span.end, splices, [])
+  applies_in_two_parts(text, Span { start: 0, end: span.end }, span.start, [], splices)
+}
