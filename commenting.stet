@@ -2,6 +2,9 @@
 
 pub module
 
+// A panic would stop the editor that made the call.
+must only panic explicitly
+
 import ./core/closing
 import ./core/code
 import ./core/lines

@@ -96,6 +96,8 @@ pub fn without_margins(text: Str, inside: Span) -> Span {
 // What a block of several whole lines says, given what's between its delimiters and how its opener
 // is indented.
 pub fn unframe(open: Str, indent: Str, inside: Str) -> Text {
+  proved require open.size > 0, lines.has_break(inside)
+
   var rows = rows_of(inside, lines.split(inside, Span { start: 0, end: inside.size }))
   top = rows.remove(0)
   bottom = rows[rows.size - 1].text
@@ -127,6 +129,8 @@ pub fn unframe(open: Str, indent: Str, inside: Str) -> Text {
 
 // A gutter hangs under the opener's last mark, as in Javadoc. Between two rules it can be anywhere.
 fn gutter_of(rows: [Row], open: Str, indent: Str, is_ruled: Bool) -> Text? {
+  proved require open.size > 0
+
   first = (try rows.first_where(row => not lines.is_blank(row.text))).text
   margin = lines.indent_of(first)
   mark = first[margin.size]

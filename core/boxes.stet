@@ -156,11 +156,11 @@ fn repeated(fill: Str, count: Int) -> Text {
 }
 
 // How many columns the start of a line takes on a screen.
-fn width_of(text: Str, tab_width: TabWidth) -> Int {
-  var width = 0, is_first = true
+fn width_of(text: Str, tab_width: TabWidth) -> Size {
+  var width: Size = 0, is_first = true
   for part in text.split('\t') {
-    if not is_first { width += tab_width - width % tab_width }
-    width += unicode.display_width(part)
+    tab = if is_first { 0 } else { tab_width - width % tab_width }
+    width = Size.of(width + tab + unicode.display_width(part)) else panic("a box fits in memory")
     is_first = false
   }
 
@@ -185,6 +185,8 @@ pub fn find_in(text: Str, comments: [Token]) -> (Int, Int)? {
 
 // A border has no space after its marker, so a line of dashes that was commented out isn't one.
 fn is_border(text: Str, comment: Token) -> Bool {
+  proved require comment.fits(text)
+
   drawn = comment.span.of(text).trim_end()
   rule_start = drawn.trim_end_chars(borders.rule_marks).size
   rule_start <= comment.opener_size < drawn.size and drawn.size - rule_start >= shortest_rule
@@ -204,7 +206,7 @@ pub fn remove_lines(text: Str, box: [Token]) -> Splice {
       Row { text: comment.body(text), ending: lines.ending_near(text, comment.span.end) }
     })
 
-    edge = edge_of(rows, section[0].span.of(text)[..section[0].opener_size])
+    edge = edge_of(rows, section[0].opener(text))
     for i, edit row in rows {
       row.text = borders.unbox(indent_of(text, section[i]), row.text, edge)
     }
@@ -222,5 +224,7 @@ fn edge_of(rows: [Row], marker: Str) -> Text? {
 }
 
 fn indent_of(text: Str, comment: Token) -> Str {
+  proved require comment.fits(text)
+
   text[lines.margin_start(text, comment.span.start)..comment.span.start]
 }

@@ -16,7 +16,10 @@ pub fn is_same(syntax: Syntax, before: Str, after: Str) -> Bool {
 
 fn stretches(syntax: Syntax, text: Str) -> List<Stretch> {
   var found = List<Stretch>(), previous_end = 0
-  for between in between_comments(syntax, text) {
+  spans = between_comments(syntax, text)
+  for i, between in spans {
+    invariant text.is_boundary(previous_end) and (i == spans.size or previous_end <= spans[i].start)
+
     code = between.trimmed(text)
     if code.is_empty() { continue }
 
@@ -30,8 +33,14 @@ fn stretches(syntax: Syntax, text: Str) -> List<Stretch> {
 }
 
 fn between_comments(syntax: Syntax, text: Str) -> List<Span> {
+  claim are_in_order(text, result)
+
   var spans = List<Span>(), start = 0
-  for token in tokens.find(syntax, text).all {
+  found = tokens.find(syntax, text).all
+  for i, token in found {
+    invariant are_in_order(text, spans + [Span { start, end: start }])
+    invariant every later in i..found.size { start <= found[later].span.start }
+
     if token.kind is :string(_) { continue }
     spans.push(Span { start, end: token.span.start })
     start = token.span.end
@@ -39,4 +48,9 @@ fn between_comments(syntax: Syntax, text: Str) -> List<Span> {
 
   spans.push(Span { start, end: text.size })
   spans
+}
+
+spec fn are_in_order(text: Str, spans: [Span]) -> Bool {
+  (every span in spans { span.fits(text) })
+    and every i in 1..spans.size { spans[i - 1].end <= spans[i].start }
 }

@@ -8,7 +8,11 @@ const spaces = ascii_set(" \t\u{c}")
 const breaks = ascii_set("\r\n")
 const byte_order_mark = "\u{feff}"
 
-pub fn Span.of(self, text: Str) -> Str { text[@start..@end] }
+pub fn Span.of(self, text: Str) -> Str {
+  proved require @fits(text)
+
+  text[@start..@end]
+}
 
 // Whether the span is a range of whole characters in the text.
 pub spec fn Span.fits(self, text: [u8]) -> Bool {
@@ -46,13 +50,10 @@ pub fn Span.union(self, other: Span) -> Span {
 
 // The span without the blank space and line endings at its edges.
 pub fn Span.trimmed(self, text: Str) -> Span {
-  claim if @fits(text) {
-    result.fits(text)
-      and result.is_trimmed(text)
-      and @start <= result.start
-      and result.end <= @end
-      and every at in @start..@end { result.has(at) or text[at].is_space() }
-  }
+  proved require @fits(text)
+
+  claim result.fits(text) and result.is_trimmed(text) and @covers(result)
+  claim every at in @start..@end { result.has(at) or text[at].is_space() }
 
   rest = @of(text).trim_start()
   start = @end - rest.size
@@ -79,6 +80,8 @@ pub fn first_start(text: Str) -> Int {
 }
 
 pub fn start_of(text: Str, at: Int) -> Int {
+  proved require text.is_boundary(at)
+
   claim 0 <= result <= at and text.is_boundary(result)
   claim every before in result..at { not is_break(text[before]) }
   claim if first_start(text) <= at { first_start(text) <= result }
@@ -90,6 +93,8 @@ pub fn start_of(text: Str, at: Int) -> Int {
 
 // Where the line that `at` is on stops, before its line ending.
 pub fn end_of(text: Str, at: Int) -> Int {
+  proved require text.is_boundary(at)
+
   claim is_rest_of_line(text, at, result) and text.is_boundary(result)
 
   at + text.bytes[at..].find_in_or_end(breaks)
@@ -109,19 +114,18 @@ pub spec fn is_break(byte: u8) -> Bool { byte == '\n' or byte == '\r' }
 
 // The lines of a span, without their endings. There's always at least one.
 pub fn split(text: Str, span: Span) -> List<Span> {
-  claim if span.fits(text) { are_lines_of(text, span, result) }
+  proved require span.fits(text)
+
+  claim are_lines_of(text, span, result)
 
   var lines = List<Span>(), start = span.start
   loop {
-    invariant if span.fits(text) {
-      span.start <= start <= span.end
-        and text.is_boundary(start)
-        and are_lines(text, Span { start: span.start, end: start }, lines)
-        and if lines.last() is some(last) {
-          is_ending_at(text, last.end, start)
-        } else {
-          start == span.start
-        }
+    invariant span.start <= start <= span.end and text.is_boundary(start)
+    invariant are_lines(text, Span { start: span.start, end: start }, lines)
+    invariant if lines.last() is some(last) {
+      is_ending_at(text, last.end, start)
+    } else {
+      start == span.start
     }
 
     decreases span.end - start
@@ -163,6 +167,8 @@ pub fn indent_of(line: Str) -> Str { line[..line.bytes.skip(0, spaces)] }
 // The indentation that all the nonblank lines begin with. It's compared byte for byte, so tabs and
 // spaces are never traded for each other.
 pub fn common_indent(text: Str, lines: [Span]) -> Str {
+  proved require every line in lines { line.fits(text) }
+
   claim all_blank(result)
   claim every line in lines { is_indented_by(text, line, result) }
 
@@ -189,6 +195,8 @@ pub spec fn is_indented_by(text: [u8], line: Span, indent: [u8]) -> Bool {
 
 // Where the spaces just before `at` begin.
 pub fn margin_start(text: Str, at: Int) -> Int {
+  proved require text.is_boundary(at)
+
   claim result == spaces_start(text, at)
 
   text.bytes[..at].trim_end_chars(spaces).size
@@ -239,6 +247,8 @@ pub spec fn are_spaces(text: [u8], start: Int, end: Int) -> Bool {
 
 // The blank space between the start of a line and `at`, or none if anything else is there.
 pub fn indent_before(text: Str, at: Int) -> Str? {
+  proved require text.is_boundary(at)
+
   claim (result is not none) == starts_its_line(text, at)
 
   claim if result is some(indent) { at - indent.size == spaces_start(text, at) }
@@ -250,10 +260,14 @@ pub fn indent_before(text: Str, at: Int) -> Str? {
 
 // Whether there's only blank space before the span on its first line, and after it on its last.
 pub fn stands_alone(text: Str, span: Span) -> Bool {
+  proved require span.fits(text)
+
   indent_before(text, span.start) is not none and is_last_on_line(text, span.end)
 }
 
 pub fn is_last_on_line(text: Str, at: Int) -> Bool {
+  proved require text.is_boundary(at)
+
   claim result == ends_its_line(text, at)
 
   next = text.bytes.skip(at, spaces)
@@ -264,11 +278,15 @@ pub fn has_break(text: Str) -> Bool { text.bytes.find_in(breaks) is not none }
 
 // The whole lines that a span is on, without the last one's ending.
 pub fn around(text: Str, span: Span) -> Span {
+  proved require span.fits(text)
+
   Span { start: start_of(text, span.start), end: end_of(text, span.end) }
 }
 
 // The ending for a line that's added next to `at`: that of its own line, or else of the one before.
 pub fn ending_near(text: Str, at: Int) -> Str {
+  proved require text.is_boundary(at)
+
   claim is_ending(result)
 
   after = text[end_of(text, at)..]

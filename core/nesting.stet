@@ -21,7 +21,7 @@ pub spec fn begins(text: [u8], mark: [u8]) -> Bool { mark.size > 0 and appears_a
 
 // Where a block comment ends, given where its opener ends.
 pub fn block_end(block: Block, text: Str, inside: Int) -> Int? {
-  require block.close.size > 0, block.open.size > 0, 0 <= inside <= text.size
+  proved require block.close.size > 0, block.open.size > 0, 0 <= inside <= text.size
 
   claim (result is none) == (unread(block, text.bytes[inside..], 1) is none)
   claim if result is some(end) {

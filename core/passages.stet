@@ -50,6 +50,8 @@ spec fn is_usual_mark(mark: [u8]) -> Bool {
 
 // Line markers for whole lines and a block for anything less, as far as the syntax has them.
 pub fn usual_style(syntax: Syntax, text: Str, passage: Span) -> Style {
+  proved require passage.fits(text)
+
   wanted: Style = if lines.stands_alone(text, passage) { :line } else { :block }
   if is_declared(syntax, wanted) { wanted } else if wanted == :line { :block } else { :line }
 }
@@ -115,7 +117,7 @@ pub fn switch_on(syntax: Syntax, text: Str, comments: [Token]) -> List<Splice> {
   claim splices.are_within(text, reach, result)
 
   proof tokens.reaches_are_apart(text, comments)
-  runs = group(comments, (upper, lower) => upper.kind == :line and lower.kind == :line)
+  runs = group(text, comments, :line_comments)
   var changes = List<Splice>()
   for i, run in runs {
     invariant splices.are_within(text, reach, changes)
@@ -173,12 +175,14 @@ pub fn stacks(text: Str, comments: [Token]) -> List<[Token]> {
 
   claim are_groups_of(comments, result)
 
-  group(comments, (upper, lower) => are_stacked(text, upper, lower))
+  group(text, comments, :stacked)
 }
 
-// Splits the comments wherever two neighbors don't belong together.
-inline fn group(comments: [Token], belong_together: fn(Token, Token) -> Bool) -> List<[Token]> {
-  proved require tokens.are_apart(comments)
+// Which neighbors go in one group. Any other comment is a group by itself.
+type Neighbors = line_comments | stacked
+
+fn group(text: Str, comments: [Token], neighbors: Neighbors) -> List<[Token]> {
+  proved require tokens.are_comments(text, comments)
 
   claim are_groups_of(comments, result)
 
@@ -189,7 +193,12 @@ inline fn group(comments: [Token], belong_together: fn(Token, Token) -> Bool) ->
       start > 0 and each[each.size - 1].span.end <= comments[start - 1].span.end
     }
 
-    if last + 1 == comments.size or not belong_together(comments[last], comments[last + 1]) {
+    goes_on = comments.get(last + 1) is some(next) and match neighbors {
+      :line_comments => comments[last].kind == :line and next.kind == :line
+      :stacked => are_stacked(text, comments[last], next)
+    }
+
+    if not goes_on {
       groups.push(comments[start..last + 1])
       start = last + 1
     }
@@ -210,6 +219,8 @@ pub spec fn are_groups_of(comments: [Token], groups: [[Token]]) -> Bool {
 }
 
 fn are_stacked(text: Str, upper: Token, lower: Token) -> Bool {
+  proved require upper.fits(text), lower.fits(text), upper.span.end <= lower.span.start
+
   gap = Span { start: upper.span.end, end: lower.span.start }
   lines.stands_alone(text, upper.span)
     and lines.stands_alone(text, lower.span)

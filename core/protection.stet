@@ -65,9 +65,9 @@ pub spec fn has_no_hazard(block: Block, text: [u8]) -> Bool {
 }
 
 fn nests_properly(block: Block, text: Str) -> Bool {
-  claim if result and block.is_valid() and closing.can_be_padded(block) {
-    closing.is_balanced(block, text)
-  } by {
+  proved require block.is_valid()
+
+  claim if result and closing.can_be_padded(block) { closing.is_balanced(block, text) } by {
     closing.closed_text_is_balanced(block, text)
   }
 

@@ -89,9 +89,8 @@ fn Paragraph.has_style(self, text: Str, style: Style) -> Bool {
   match style {
     :line => @comments.all(each => each.kind == :line) and boxes.find_in(text, @comments) is none
     :block => @comments.all(each => {
-      top = text[
-        each.span.start + each.opener_size..lines.end_of(text[..each.span.end], each.span.start)
-      ]
+      body = each.body(text)
+      top = body[..lines.end_of(body, 0)]
       each.kind is :block(_)
         and not (lines.stands_alone(text, each.span) and borders.is_rule(top.trim()))
     })

@@ -41,7 +41,11 @@ pub fn in_order(take splices: List<Splice>) -> List<Splice> {
 }
 
 // How many bytes longer it makes the text.
-pub fn Splice.growth(self) -> Int { @text.size - (@span.end - @span.start) }
+pub fn Splice.growth(self) -> Int {
+  proved require 0 <= @span.start <= @span.end
+
+  @text.size - (@span.end - @span.start)
+}
 
 pub fn insert(at: Int, take text: Text) -> Splice {
   Splice { span: Span { start: at, end: at }, text }
@@ -51,6 +55,8 @@ pub fn remove(start: Int, end: Int) -> Splice { Splice { span: Span { start, end
 
 // Replaces only the part of the span that differs, so that a caret in the rest stays where it is.
 pub fn rewrite(text: Str, span: Span, new: Str) -> Splice {
+  proved require span.fits(text)
+
   claim result.rewrites(text, span, new) and result.span.fits(text)
 
   before = span.of(text)

@@ -86,8 +86,18 @@ pub spec fn Tokens.has_comment_at(self, at: Int) -> Bool {
   any token in @all { token.comments_out(at) }
 }
 
-// What follows a line comment's marker.
-pub fn Token.body(self, text: Str) -> Str { @span.of(text)[@opener_size..] }
+pub fn Token.opener(self, text: Str) -> Str {
+  proved require @fits(text)
+
+  @span.of(text)[..@opener_size]
+}
+
+// What follows a comment's marker or opener.
+pub fn Token.body(self, text: Str) -> Str {
+  proved require @fits(text)
+
+  @span.of(text)[@opener_size..]
+}
 
 pub data Tokens {
   // In the order of the text.
@@ -220,6 +230,8 @@ pub fn Tokens.comment_out(self, text: Str, span: Span) -> Bool {
 // Whether an opener that's put after `before` would run into it and be read as something else, as
 // `/*` after `/` is read as `//`.
 pub fn would_merge(syntax: Syntax, before: Str, opener: Str) -> Bool {
+  proved require opener.size > 0
+
   last = before.bytes.last() else return false
   if is_word_byte(last) and is_word_byte(opener[0]) { return true }
 
@@ -239,6 +251,8 @@ pub fn would_merge(syntax: Syntax, before: Str, opener: Str) -> Bool {
 // Whether a closer that's put at `at` would change how a marker there is read, by splitting it from
 // a word or by joining it to one.
 pub fn would_change_next(syntax: Syntax, text: Str, at: Int, closer: Str) -> Bool {
+  proved require at > 0, text.is_boundary(at), closer.size > 0
+
   is_word_byte(text[at - 1]) != is_word_byte(closer[closer.size - 1])
     and openers_of(syntax)
       .any(each => is_word_byte(each.mark[0]) and text[at..].starts_with(each.mark))
@@ -273,6 +287,8 @@ fn openers_of(syntax: Syntax) -> List<Opener> {
 
 // A marker that's a word has to be a whole one, so REMOVE doesn't begin a REM comment.
 fn opens_at(opener: Opener, text: Str, at: Int) -> Bool {
+  proved require 0 <= at <= text.size
+
   text.bytes[at..].starts_with(opener.mark)
     and not is_inside_word(text, at)
     and not is_inside_word(text, at + opener.mark.size)
