@@ -60,6 +60,8 @@ Problem is Shown {
 
 // Whether all that's selected, apart from blank space, is in comments. A blank selection isn't.
 pub fn is_commented(syntax: Syntax, text: Str, selection: Selection) -> Bool fails Problem {
+  claim terminates
+  claim never panics
   claim fails == not selection.fits(text)
   claim if succeeds {
     result == is_all_comments(tokens.find(syntax, text), text, selection)
@@ -81,7 +83,18 @@ pub fn is_commented(syntax: Syntax, text: Str, selection: Selection) -> Bool fai
 // Uncomments the selection if it's commented, and otherwise comments it.
 pub fn toggle(syntax: Syntax, text: Str, selection: Selection, style: Style? = none) -> Edit
     fails Problem {
+  claim terminates
   claim if succeeds { result.selection.fits(result.text) }
+
+  // It never uncomments a selection that has code in it.
+  claim if succeeds {
+    result
+      == if is_all_comments(tokens.find(syntax, text), text, selection) {
+        uncomment(syntax, text, selection)
+      } else {
+        comment(syntax, text, selection, style)
+      }
+  }
 
   if is_commented(syntax, text, selection) {
     uncomment(syntax, text, selection)
@@ -94,8 +107,20 @@ pub fn toggle(syntax: Syntax, text: Str, selection: Selection, style: Style? = n
 // markers and anything less gets a block, as far as the syntax has them.
 pub fn comment(syntax: Syntax, text: Str, selection: Selection, style: Style? = none) -> Edit
     fails Problem {
+  claim terminates
   claim if succeeds { result.selection.fits(result.text) }
   claim if succeeds { restores(syntax, result, text) }
+
+  // It's refused for no other reasons than these, and :ambiguous.
+  spec is_allowed =
+    style is none or (style is some(wanted) and passages.is_declared(syntax, wanted))
+  claim (fails :bad_offset(_)) == not selection.fits(text)
+  claim (fails :not_declared(_)) == (selection.fits(text) and not is_allowed)
+  claim if fails :unclosed(at) { style != :line and tokens.find(syntax, text).unclosed == at }
+  claim not (fails :not_commented) and not (fails :shares_line(_))
+  claim if selection.fits(text) and is_allowed and selection.is_blank(text) {
+    succeeds and result.text == text and result.selection == selection
+  }
 
   // Nothing in the selection closes a new block early, or keeps it open.
   claim if succeeds {
@@ -111,7 +136,11 @@ pub fn comment(syntax: Syntax, text: Str, selection: Selection, style: Style? = 
 
 // Removes one layer of commenting from each comment that the selection touches.
 pub fn uncomment(syntax: Syntax, text: Str, selection: Selection) -> Edit fails Problem {
+  claim terminates
   claim if succeeds { result.selection.fits(result.text) }
+  claim succeeds
+    == (selection.fits(text)
+      and (selection.is_blank(text) or is_commented(syntax, text, selection)))
 
   span = selected(text, selection)
   if span.is_empty() { return Edit { text, selection } }
@@ -126,6 +155,7 @@ pub fn uncomment(syntax: Syntax, text: Str, selection: Selection) -> Edit fails 
 // that can't take the style because it shares its line stays as it is, unless they all do.
 pub fn restyle(syntax: Syntax, text: Str, selection: Selection, style: Style) -> Edit
     fails Problem {
+  claim terminates
   claim if succeeds { result.selection.fits(result.text) }
   claim if succeeds { code.is_same(syntax, text, result.text) }
 
