@@ -100,6 +100,14 @@ pub fn end_of(text: Str, at: Int) -> Int {
   at + text.bytes[at..].find_in_or_end(breaks)
 }
 
+pub spec fn line_end(text: [u8], at: Int) -> Int {
+  decreases text.size - at
+
+  claim if 0 <= at <= text.size { is_rest_of_line(text, at, result) }
+
+  if at >= text.size or has_break_at(text, at) { at } else { line_end(text, at + 1) }
+}
+
 pub spec fn is_rest_of_line(text: [u8], start: Int, end: Int) -> Bool {
   0 <= start <= end <= text.size
     and (end == text.size or is_break(text[end]))

@@ -28,6 +28,18 @@ pub type Syntax {
   claim every marker in @line_markers { is_mark(marker) }
   claim every block in @blocks { block.is_valid() }
   claim every quote in @quotes { is_mark(quote.mark) }
+  claim have_one_meaning(@line_markers, @blocks, @quotes)
+
+pub spec fn have_one_meaning(markers: [Text], blocks: [Block], quotes: [Quote]) -> Bool {
+  (every i, block in blocks {
+    not markers.has(block.open) and every earlier in 0..i { blocks[earlier].open != block.open }
+  })
+    and every i, quote in quotes {
+      not markers.has(quote.mark)
+        and (every block in blocks { block.open != quote.mark })
+        and every earlier in 0..i { quotes[earlier].mark != quote.mark }
+    }
+}
 
 // It's on one line, and has no blank space at either end.
 pub spec fn is_mark(mark: [u8]) -> Bool {
@@ -88,10 +100,7 @@ pub fn Syntax.new(
 ) -> Syntax fails BadSyntax {
   if line_markers.is_empty() and blocks.is_empty() { fail :no_markers }
 
-  var seen = Set<Text>()
-  for marker in line_markers { check_opener(edit seen, marker) }
-  for block in blocks { check_opener(edit seen, block.open) }
-  for quote in quotes { check_opener(edit seen, quote.mark) }
+  check_openers(line_markers, blocks, quotes)
   for block in blocks { check_block(block) }
   Syntax { line_markers, blocks, quotes, tab_width }
 }
@@ -115,12 +124,29 @@ fn is_marker(marker: Str) -> Bool {
     and not marker.has('\r')
 }
 
-fn check_opener(edit seen: Set<Text>, opener: Str) fails BadSyntax {
-  claim if succeeds { is_mark(opener) }
+fn check_openers(markers: [Text], blocks: [Block], quotes: [Quote]) fails BadSyntax {
+  claim if succeeds {
+    have_one_meaning(markers, blocks, quotes)
+      and (every marker in markers { is_mark(marker) })
+      and (every block in blocks { is_mark(block.open) })
+      and every quote in quotes { is_mark(quote.mark) }
+  }
 
-  if not is_marker(opener) { fail :bad_marker(opener) }
-  if seen.has(opener) { fail :declared_twice(opener) }
-  seen.add(opener)
+  openers = markers + blocks.map(block => block.open) + quotes.map(quote => quote.mark)
+  var seen = Set<Text>()
+  for count, opener in openers {
+    invariant every j in 0..count {
+      is_mark(openers[j]) and seen.has(openers[j]) and every i in 0..j { openers[i] != openers[j] }
+    }
+
+    if not is_marker(opener) { fail :bad_marker(opener) }
+    if seen.has(opener) { fail :declared_twice(opener) }
+    seen.add(opener)
+  }
+
+  prove every i, marker in markers { openers[i] == marker }
+  prove every i, block in blocks { openers[markers.size + i] == block.open }
+  prove every i, quote in quotes { openers[markers.size + blocks.size + i] == quote.mark }
 }
 
 // A hazard of one character is written as its code, such as U+007D, so that code can't be made of

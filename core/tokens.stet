@@ -1,7 +1,10 @@
 // Finding the comments and strings in a text.
 
+part proofs/tokens
+
 import ./lines { Span }
 import ./nesting
+import ./reading
 import ./syntaxes { Block, Quote, Syntax }
 
 // A block and a string hold the position of their declaration in the syntax.
@@ -82,6 +85,10 @@ pub spec fn are_apart(tokens: [Token]) -> Bool {
 
 pub spec fn Token.comments_out(self, at: Int) -> Bool { @kind is not :string(_) and @span.has(at) }
 
+pub spec fn Tokens.has_token_at(self, at: Int) -> Bool {
+  any token in @all { token.span.has(at) }
+}
+
 pub spec fn Tokens.has_comment_at(self, at: Int) -> Bool {
   any token in @all { token.comments_out(at) }
 }
@@ -108,42 +115,43 @@ pub data Tokens {
   unclosed: Int?,
 }
 
-// Once an opener is unclosed, the later ones like it are all inside it, and aren't looked for.
-data Opener { mark: Text, kind: Kind, is_unclosed: Bool = false }
-
-spec fn is_declared(syntax: Syntax, mark: Text, kind: Kind) -> Bool {
-  syntaxes.is_mark(mark) and match kind {
-    :line => syntax.line_markers.has(mark)
-    :block(index) => syntax.blocks.get(index) is some(block) and block.open == mark
-    :string(index) => syntax.quotes.get(index) is some(quote) and quote.mark == mark
-  }
-}
+data Opener { mark: Text, kind: Kind }
 
 pub fn find(syntax: Syntax, text: Str) -> Tokens {
   claim are_in(syntax, text, result.all)
+  claim reading.is_reading(syntax, text, result, text.size)
 
-  var openers = openers_of(syntax), can_open = [false; 256]
-  for opener in openers { can_open[opener.mark[0]] = true }
+  openers = openers_of(syntax)
+  can_open = first_bytes_of(openers)
 
+  // Once an opener is unclosed, the later ones like it are all inside it, and aren't looked for.
+  var wanted = copy openers
   var found = Tokens { all: [], unclosed: none }, at = 0
   while at < text.size {
     invariant 0 <= at <= text.size
-    invariant every each in openers { is_declared(syntax, each.mark, each.kind) }
+    invariant every each in wanted { is_declared(syntax, each.mark, each.kind) }
+    invariant found.unclosed is not none or wanted == openers
     invariant are_in(syntax, text, found.all)
     invariant every token in found.all { token.span.end <= at }
+    invariant reading.is_reading(syntax, text, found, at)
     decreases text.size - at
 
     start = at
     at += 1
+    proof first_opener_is_longest(syntax, text, openers, start)
+    prove can_open[text[start]] or reading.opener_size(syntax, text, start) == 0
     if not can_open[text[start]] { continue }
-    index =
-      openers.find_where(each => not each.is_unclosed and opens_at(each, text, start)) else continue
+    index = wanted.find_where(each => opens_at(each, text, start)) else continue
 
-    if token_at(syntax, text, openers[index], start) is some(token) {
+    prove if found.unclosed is none {
+      is_first_at(text, openers, index, start) and is_longest(syntax, text, wanted[index], start)
+    }
+
+    if token_at(syntax, text, wanted[index], start) is some(token) {
       found.all.push(token)
       at = token.span.end
     } else {
-      openers[index].is_unclosed = true
+      _ = wanted.remove(index)
       if found.unclosed is none { found.unclosed = start }
     }
   }
@@ -151,11 +159,29 @@ pub fn find(syntax: Syntax, text: Str) -> Tokens {
   found
 }
 
+// Whether any opener starts with each byte.
+fn first_bytes_of(openers: [Opener]) -> [Bool; 256] {
+  proved require every opener in openers { opener.mark.size > 0 }
+
+  claim every opener in openers { result[opener.mark[0]] }
+
+  var can_open = [false; 256]
+  for opener in openers { can_open[opener.mark[0]] = true }
+  can_open
+}
+
 // The token that an opener begins, or none if it's never closed.
 fn token_at(syntax: Syntax, text: Str, opener: Opener, start: Int) -> Token? {
   proved require is_declared(syntax, opener.mark, opener.kind), appears_at(text, opener.mark, start)
 
   claim if result is some(token) { token.is_in(syntax, text) and token.span.start == start }
+  claim if is_longest(syntax, text, opener, start) {
+    if result is some(token) {
+      reading.is_read(syntax, text, token)
+    } else {
+      reading.is_unclosed(syntax, text, start)
+    }
+  }
 
   proof utf8_match(text, opener.mark, start)
   inside = start + opener.mark.size
@@ -263,9 +289,13 @@ fn string_end(quote: Quote, text: Str, inside: Int) -> Int? {
   proved require quote.mark.size > 0, 0 <= inside <= text.size
 
   claim if result is some(end) { inside <= end <= text.size and text.is_boundary(end) }
+  claim result == reading.quote_end(quote, text, inside, false)
 
   var is_escaped = false
   for at in inside..text.size {
+    invariant reading.quote_end(quote, text, at, is_escaped)
+      == reading.quote_end(quote, text, inside, false)
+
     if text[at] is '\n' | '\r' and not quote.spans_lines { return at }
     if not is_escaped and text.bytes[at..].starts_with(quote.mark) { return at + quote.mark.size }
     is_escaped = quote.backslash_escapes and text[at] == '\\' and not is_escaped
@@ -276,7 +306,7 @@ fn string_end(quote: Quote, text: Str, inside: Int) -> Int? {
 
 // The longest come first, so that Lua's `--[[` isn't taken for `--`.
 fn openers_of(syntax: Syntax) -> List<Opener> {
-  claim every opener in result { is_declared(syntax, opener.mark, opener.kind) }
+  claim are_openers_of(syntax, result)
 
   var openers = syntax.line_markers.map(mark => Opener { mark, kind: :line })
   for i, block in syntax.blocks { openers.push(Opener { mark: block.open, kind: :block(i) }) }
@@ -288,6 +318,8 @@ fn openers_of(syntax: Syntax) -> List<Opener> {
 // A marker that's a word has to be a whole one, so REMOVE doesn't begin a REM comment.
 fn opens_at(opener: Opener, text: Str, at: Int) -> Bool {
   proved require 0 <= at <= text.size
+
+  claim result == is_whole_at(text, opener.mark, at)
 
   text.bytes[at..].starts_with(opener.mark)
     and not is_inside_word(text, at)

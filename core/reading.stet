@@ -1,0 +1,97 @@
+// What it means to read a text correctly, from left to right. None of this runs.
+
+import ./lines { part_of }
+import ./nesting { unread }
+import ./syntaxes { Quote, Syntax }
+import ./tokens { Kind, Token, Tokens }
+
+// `found` has exactly the comments and strings that begin before `end`, or before the first that's
+// never closed.
+pub spec fn is_reading(syntax: Syntax, text: [u8], found: Tokens, end: Int) -> Bool {
+  limit = found.unclosed else end
+  (every token in found.all { token.span.start >= limit or is_read(syntax, text, token) })
+    and (every at in 0..limit { opener_size(syntax, text, at) == 0 or found.has_token_at(at) })
+    and (found.unclosed is none
+      or (0 <= limit < end and is_unclosed(syntax, text, limit) and not found.has_token_at(limit)))
+}
+
+pub spec fn is_read(syntax: Syntax, text: [u8], token: Token) -> Bool {
+  token.opener_size == opener_size(syntax, text, token.span.start)
+    and kind_at(syntax, text, token.span.start) == token.kind
+    and token_end(syntax, text, token.span.start) == token.span.end
+}
+
+pub spec fn is_unclosed(syntax: Syntax, text: [u8], at: Int) -> Bool {
+  opener_size(syntax, text, at) > 0 and token_end(syntax, text, at) is none
+}
+
+// The size of the longest opener at a place, or 0 if there's none.
+pub spec fn opener_size(syntax: Syntax, text: [u8], at: Int) -> Int {
+  opaque
+
+  claim result == 0 or is_opener(syntax, text, at, result)
+  claim every size in result + 1..=text.size { not is_opener(syntax, text, at, size) }
+
+  longest(syntax, text, at, text.size)
+}
+
+spec fn longest(syntax: Syntax, text: [u8], at: Int, most: Int) -> Int {
+  claim result == 0 or is_opener(syntax, text, at, result)
+  claim every size in result + 1..=most { not is_opener(syntax, text, at, size) }
+
+  if most <= 0 { return 0 }
+  if is_opener(syntax, text, at, most) { most } else { longest(syntax, text, at, most - 1) }
+}
+
+pub spec fn is_opener(syntax: Syntax, text: [u8], at: Int, size: Int) -> Bool {
+  0 <= at < at + size <= text.size
+    and kind_of(syntax, text[at..at + size]) is not none
+    and not splits_word(text, at)
+    and not splits_word(text, at + size)
+}
+
+pub spec fn splits_word(text: [u8], at: Int) -> Bool {
+  0 < at < text.size and is_in_words(text[at - 1]) and is_in_words(text[at])
+}
+
+spec fn is_in_words(byte: u8) -> Bool { byte is 'a'..='z' | 'A'..='Z' | '0'..='9' | '_' }
+
+pub spec fn kind_of(syntax: Syntax, mark: [u8]) -> Kind? {
+  if any marker in syntax.line_markers { marker == mark } { return :line }
+  if syntax.blocks.find_where(block => block.open == mark) is some(index) { return :block(index) }
+  :string(try syntax.quotes.find_where(quote => quote.mark == mark))
+}
+
+pub spec fn kind_at(syntax: Syntax, text: [u8], at: Int) -> Kind? {
+  kind_of(syntax, part_of(text, at, at + opener_size(syntax, text, at)))
+}
+
+pub spec fn token_end(syntax: Syntax, text: [u8], at: Int) -> Int? {
+  opaque
+
+  end_of_kind(syntax, try kind_at(syntax, text, at), text, at + opener_size(syntax, text, at))
+}
+
+pub spec fn end_of_kind(syntax: Syntax, kind: Kind, text: [u8], inside: Int) -> Int? {
+  match kind {
+    :line => lines.line_end(text, inside)
+    :block(index) =>
+      text.size - (try unread(try syntax.blocks.get(index), part_of(text, inside, text.size), 1))
+    :string(index) => quote_end(try syntax.quotes.get(index), text, inside, false)
+  }
+}
+
+pub spec fn quote_end(quote: Quote, text: [u8], at: Int, is_escaped: Bool) -> Int? {
+  decreases text.size - at
+
+  claim if result is some(end) { end >= min(at, text.size) }
+
+  if at < 0 or at >= text.size {
+    return if quote.spans_lines { none } else { text.size }
+  }
+
+  if lines.is_break(text[at]) and not quote.spans_lines { return at }
+  if is_escaped { return quote_end(quote, text, at + 1, false) }
+  if appears_at(text, quote.mark, at) { return at + quote.mark.size }
+  quote_end(quote, text, at + 1, quote.backslash_escapes and text[at] == '\\')
+}
