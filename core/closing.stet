@@ -138,7 +138,7 @@ pub proof fn reads_in_two_parts(block: Block, first: [u8], second: [u8], depth: 
   claim depth_after(block, text, depth) == depth_after(block, second, between)
   claim if between > 0 { unread(block, text, depth) == unread(block, second, between) }
   claim if between <= 0 {
-    unread(block, text, depth) is some(left) and left >= second.size
+    unread(block, first, depth) is some(left) and unread(block, text, depth) == left + second.size
   }
 
   if depth <= 0 or first.size == 0 { return }
@@ -237,5 +237,15 @@ proof fn crossing_has_blank(mark: [u8], closer: [u8], text: [u8], cut: Int) {
     if cut < at + mark.size and appears_at(text, mark, at) {
       mark[cut - at - 1].is_space() and closer.first() == mark[cut - at]
     }
+  }
+}
+
+pub proof fn no_mark_crosses_a_break(mark: [u8], text: [u8], cut: Int) {
+  require syntaxes.is_mark(mark), lines.has_break_at(text, cut)
+
+  claim not crosses(mark, text, cut) and not crosses(mark, text, cut + 1)
+
+  prove every at in 0..=cut {
+    if cut < at + mark.size { mark[cut - at] != text[cut] }
   }
 }

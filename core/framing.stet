@@ -203,20 +203,10 @@ proof fn reads_by_lines(block: Block, line: [u8], ending: [u8], rest: [u8], dept
 
   claim depth_after(block, line + ending + rest, depth) == depth_after(block, rest, between)
 
-  no_mark_crosses_a_break(block.close, line + (ending + rest), line.size)
-  no_mark_crosses_a_break(block.open, line + (ending + rest), line.size)
+  closing.no_mark_crosses_a_break(block.close, line + (ending + rest), line.size)
+  closing.no_mark_crosses_a_break(block.open, line + (ending + rest), line.size)
   closing.reads_in_two_parts(block, line, ending + rest, depth)
   closing.blanks_are_ignored(block, ending, rest, [], between)
-}
-
-proof fn no_mark_crosses_a_break(mark: [u8], text: [u8], cut: Int) {
-  require is_mark(mark), 0 <= cut < text.size, lines.is_break(text[cut])
-
-  claim not crosses(mark, text, cut)
-
-  prove every at in 0..cut {
-    if cut < at + mark.size { mark[cut - at] != text[cut] }
-  }
 }
 
 // The bottom rule runs from a line ending at `start` to the closer at `cut`.
@@ -229,8 +219,8 @@ proof fn rule_cuts_cleanly(block: Block, text: [u8], start: Int, cut: Int) {
 
   claim closing.is_clean_cut(block, text, cut)
 
-  no_mark_crosses_a_break(block.close, text, start)
-  no_mark_crosses_a_break(block.open, text, start)
+  closing.no_mark_crosses_a_break(block.close, text, start)
+  closing.no_mark_crosses_a_break(block.open, text, start)
   prove every at in start..cut { not appears_at(text, block.close, at) } by {
     if appears_at(text, block.close, at) {
       early_closer_is_filler(block.close, text, at, cut, block.close.size)

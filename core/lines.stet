@@ -238,6 +238,14 @@ pub spec fn spaces_end(text: Str, at: Int) -> Int {
   if 0 <= at <= text.size { text.bytes.skip(at, spaces) } else { at }
 }
 
+pub spec fn Span.is_whole_lines(self, text: Str) -> Bool {
+  @fits(text) and is_line_start(text, @start) and is_line_end(text, @end)
+}
+
+pub spec fn is_line_start(text: Str, at: Int) -> Bool {
+  at == first_start(text) or has_break_at(text, at - 1)
+}
+
 pub spec fn is_line_end(text: [u8], at: Int) -> Bool { at == text.size or has_break_at(text, at) }
 
 pub spec fn has_break_at(text: [u8], at: Int) -> Bool { 0 <= at < text.size and is_break(text[at]) }

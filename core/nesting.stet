@@ -7,6 +7,8 @@ import ./syntaxes { Block }
 pub spec fn unread(block: Block, text: [u8], depth: Int) -> Int? {
   decreases text.size
 
+  claim if result is some(left) { left >= 0 and (depth <= 0 or left < text.size) }
+
   if depth <= 0 { return text.size }
   if text.size == 0 { return none }
   if begins(text, block.close) { return unread(block, text[block.close.size..], depth - 1) }

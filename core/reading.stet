@@ -1,5 +1,8 @@
 // What it means to read a text correctly, from left to right. None of this runs.
 
+part proofs/reading
+
+import ./closing
 import ./lines { part_of }
 import ./nesting { unread }
 import ./syntaxes { Quote, Syntax }
@@ -84,7 +87,7 @@ pub spec fn end_of_kind(syntax: Syntax, kind: Kind, text: [u8], inside: Int) -> 
 pub spec fn quote_end(quote: Quote, text: [u8], at: Int, is_escaped: Bool) -> Int? {
   decreases text.size - at
 
-  claim if result is some(end) { end >= min(at, text.size) }
+  claim if result is some(end) { not quote.spans_lines or end >= at + quote.mark.size }
 
   if at < 0 or at >= text.size {
     return if quote.spans_lines { none } else { text.size }

@@ -85,6 +85,11 @@ pub spec fn are_apart(tokens: [Token]) -> Bool {
 
 pub spec fn Token.comments_out(self, at: Int) -> Bool { @kind is not :string(_) and @span.has(at) }
 
+// The place isn't inside a token, and nothing before it is unclosed.
+pub spec fn Tokens.is_clear_at(self, at: Int) -> Bool {
+  (@unclosed else at) >= at and every token in @all { not token.span.start < at < token.span.end }
+}
+
 pub spec fn Tokens.has_token_at(self, at: Int) -> Bool {
   any token in @all { token.span.has(at) }
 }

@@ -1,0 +1,173 @@
+// Changing a text from the start of a line on doesn't change how the lines before it are read.
+
+part of reading
+
+pub spec fn is_found_in(syntax: Syntax, text: Str, found: Tokens) -> Bool {
+  tokens.are_in(syntax, text, found.all) and is_reading(syntax, text, found, text.size)
+}
+
+pub spec fn has_opener_that_begins(syntax: Syntax, start: [u8]) -> Bool {
+  (any marker in syntax.line_markers { appears_at(marker, start, 0) })
+    or (any block in syntax.blocks { appears_at(block.open, start, 0) })
+    or any quote in syntax.quotes { appears_at(quote.mark, start, 0) }
+}
+
+// The texts are the same up to `cut`, which is where a line starts.
+pub spec fn share_lines(syntax: Syntax, text: Str, other: Str, cut: Int) -> Bool {
+  0 <= cut < min(text.size, other.size)
+    and text.bytes[..cut] == other.bytes[..cut]
+    and lines.is_line_start(text, cut)
+    and lines.is_line_start(other, cut)
+    and not has_opener_that_begins(syntax, "\u{feff}")
+}
+
+pub proof fn earlier_lines_read_alike(
+  syntax: Syntax,
+  text: Str,
+  found: Tokens,
+  other: Str,
+  other_found: Tokens,
+  cut: Int,
+  at: Int,
+) {
+  require is_found_in(syntax, text, found), is_found_in(syntax, other, other_found)
+  require share_lines(syntax, text, other, cut), found.is_clear_at(cut)
+  require 0 <= at <= cut, found.is_clear_at(at), other_found.is_clear_at(at)
+  decreases cut - at
+
+  claim other_found.is_clear_at(cut)
+
+  if at == cut { return }
+  opener_is_shared(syntax, text, other, cut, at)
+  opener_is_shared(syntax, other, text, cut, at)
+  reading_goes_on(syntax, text, found, at)
+  reading_goes_on(syntax, other, other_found, at)
+  if opener_size(syntax, text, at) == 0 {
+    earlier_lines_read_alike(syntax, text, found, other, other_found, cut, at + 1)
+  } else if token_end(syntax, text, at) is some(end) {
+    end_is_shared(syntax, text, other, cut, at)
+    earlier_lines_read_alike(syntax, text, found, other, other_found, cut, end)
+  }
+}
+
+// One step of a reading, from a place that it's known to reach.
+pub proof fn reading_goes_on(syntax: Syntax, text: Str, found: Tokens, at: Int) {
+  require is_found_in(syntax, text, found), 0 <= at < text.size, found.is_clear_at(at)
+
+  claim if opener_size(syntax, text, at) == 0 {
+    found.is_clear_at(at + 1) and not found.has_token_at(at)
+  } else if token_end(syntax, text, at) is some(end) {
+    found.is_clear_at(end) and any token in found.all {
+      token.span.start == at and token.span.end == end and is_read(syntax, text, token)
+    }
+  } else {
+    found.unclosed == at
+  }
+}
+
+// An opener's bytes are those of a declared mark.
+pub proof fn opener_is_a_mark(syntax: Syntax, text: Str, at: Int, start: [u8]) {
+  require opener_size(syntax, text, at) > 0
+
+  spec mark = text.bytes[at..at + opener_size(syntax, text, at)]
+
+  claim syntaxes.is_mark(mark) and is_utf8(mark) and appears_at(text, mark, at)
+  claim if appears_at(mark, start, 0) { has_opener_that_begins(syntax, start) }
+}
+
+proof fn opener_is_shared(syntax: Syntax, text: Str, other: Str, cut: Int, at: Int) {
+  require share_lines(syntax, text, other, cut), 0 <= at < cut
+
+  spec size = opener_size(syntax, text, at)
+
+  claim size <= opener_size(syntax, other, at)
+  claim size == 0 or (at + size < cut and lines.has_break_at(text, cut - 1))
+
+  if size == 0 { return }
+  mark = text.bytes[at..at + size]
+  opener_is_a_mark(syntax, text, at, "\u{feff}")
+  utf8_match(text, mark, at)
+  prove lines.has_break_at(text, cut - 1)
+  closing.no_mark_crosses_a_break(mark, text, cut - 1)
+  prove at + size < cut
+  prove other.bytes[at..at + size] == mark and is_opener(syntax, other, at, size)
+}
+
+proof fn end_is_shared(syntax: Syntax, text: Str, other: Str, cut: Int, at: Int) {
+  require share_lines(syntax, text, other, cut), lines.has_break_at(text, cut - 1)
+  require 0 <= at < at + opener_size(syntax, text, at) < cut
+  require opener_size(syntax, other, at) == opener_size(syntax, text, at)
+  require token_end(syntax, text, at) is some(end) and end <= cut
+
+  claim token_end(syntax, other, at) == token_end(syntax, text, at)
+
+  inside = at + opener_size(syntax, text, at)
+  prove text.bytes[at..inside] == other.bytes[at..inside]
+  kind = kind_at(syntax, text, at) else return
+  prove kind_at(syntax, other, at) == kind
+  match kind {
+    :line => {}
+    :block(index) => block_end_is_shared(
+      syntax.blocks[index],
+      text.bytes[inside..],
+      other.bytes[inside..],
+      cut - inside,
+    )
+    :string(index) => quote_end_is_shared(syntax.quotes[index], text, other, cut, inside, false)
+  }
+
+  prove end_of_kind(syntax, kind, other, inside) == end_of_kind(syntax, kind, text, inside)
+}
+
+proof fn block_end_is_shared(block: syntaxes.Block, text: [u8], other: [u8], cut: Int) {
+  require block.is_valid(), 0 < cut <= min(text.size, other.size), text[..cut] == other[..cut]
+  require lines.has_break_at(text, cut - 1)
+
+  claim if unread(block, text, 1) is some(left) and text.size - left <= cut {
+    unread(block, other, 1) == other.size - (text.size - left)
+  }
+
+  reads_lines_apart(block, text, cut)
+  reads_lines_apart(block, other, cut)
+}
+
+proof fn reads_lines_apart(block: syntaxes.Block, text: [u8], cut: Int) {
+  require block.is_valid(), lines.has_break_at(text, cut - 1)
+
+  claim if closing.depth_after(block, text[..cut], 1) <= 0 {
+    unread(block, text[..cut], 1) is some(left) and unread(block, text, 1) == left + text.size - cut
+  } else {
+    (unread(block, text, 1) else -1) < text.size - cut
+  }
+
+  prove text[..cut] + text[cut..] == text
+
+  closing.no_mark_crosses_a_break(block.open, text, cut - 1)
+  closing.no_mark_crosses_a_break(block.close, text, cut - 1)
+  closing.reads_in_two_parts(block, text[..cut], text[cut..], 1)
+}
+
+proof fn quote_end_is_shared(
+  quote: Quote,
+  text: [u8],
+  other: [u8],
+  cut: Int,
+  at: Int,
+  is_escaped: Bool,
+) {
+  require syntaxes.is_mark(quote.mark), 0 <= at < cut < min(text.size, other.size)
+  require text[..cut] == other[..cut], lines.has_break_at(text, cut - 1)
+  decreases cut - at
+
+  claim if quote_end(quote, text, at, is_escaped) is some(end) and end <= cut {
+    quote_end(quote, other, at, is_escaped) == end
+  }
+
+  closing.no_mark_crosses_a_break(quote.mark, text, cut - 1)
+  closing.no_mark_crosses_a_break(quote.mark, other, cut - 1)
+  prove appears_at(text, quote.mark, at) == appears_at(other, quote.mark, at)
+  if at + 1 < cut {
+    quote_end_is_shared(quote, text, other, cut, at + 1, false)
+    quote_end_is_shared(quote, text, other, cut, at + 1, true)
+  }
+}
