@@ -1,5 +1,7 @@
 // What a selection stands for, and where it goes when the text changes.
 
+part proofs/selections
+
 import ./lines { Span }
 import ./splices { Splice }
 
@@ -23,6 +25,20 @@ pub spec fn Selection.has_ink_at(self, text: [u8], at: Int) -> Bool {
 
 pub spec fn Selection.is_blank(self, text: [u8]) -> Bool {
   every at in 0..text.size { not @has_ink_at(text, at) }
+}
+
+// All the ink that's selected is in the passage, and there is some.
+pub spec fn Selection.is_in(self, text: Str, passage: Span) -> Bool {
+  not @is_blank(text) and every at in 0..text.size {
+    if @has_ink_at(text, at) { passage.has(at) }
+  }
+}
+
+// The ink that's selected is just the passage's.
+pub spec fn Selection.stands_for(self, text: Str, passage: Span) -> Bool {
+  every at in 0..text.size {
+    @has_ink_at(text, at) == (passage.has(at) and lines.has_ink_at(text, at))
+  }
 }
 
 // A changed text, and the selection in it.
@@ -64,6 +80,12 @@ pub fn change(text: Str, selection: Selection, passage: Span, changes: [Splice])
 
   claim result.text == splices.applied(text, changes) and result.selection.fits(result.text)
 
+  // If whole lines grow, the new selection stands for those lines and no others.
+  claim if lines_grow(text, selection, passage, result.text)
+      and splices.are_within(text, passage, changes) {
+    result.selection.stands_for(result.text, grown(text, passage, result.text))
+  }
+
   changed = splices.apply(text, changes)
   covered = splices.extent(passage.trimmed(text), changes)
 
@@ -71,7 +93,9 @@ pub fn change(text: Str, selection: Selection, passage: Span, changes: [Splice])
     not lines.has_break(covered.of(text)) and not changes.any(each => lines.has_break(each.text))
   if selection.anchor == selection.head and is_one_line {
     caret = moved_caret(text, selection.head, passage.trimmed(text).end, changes)
-    return Edit { text: changed, selection: Selection { anchor: caret, head: caret } }
+    moved = Selection { anchor: caret, head: caret }
+    proof caret_follows(text, selection, passage, covered, changes, changed, moved)
+    return Edit { text: changed, selection: moved }
   }
 
   start = min(covered.start, min(selection.anchor, selection.head))
@@ -81,7 +105,9 @@ pub fn change(text: Str, selection: Selection, passage: Span, changes: [Splice])
   proof splices.gives_whole_characters(text, Span { start, end: old_end }, changes)
   is_backward = selection.head < selection.anchor
   (anchor, head) = if is_backward { (end, start) } else { (start, end) }
-  Edit { text: changed, selection: Selection { anchor, head } }
+  moved = Selection { anchor, head }
+  proof range_follows(text, selection, passage, covered, changes, changed, moved)
+  Edit { text: changed, selection: moved }
 }
 
 // A caret stays with the passage, so it goes after an opener and before a closer.
@@ -90,6 +116,9 @@ fn moved_caret(text: Str, caret: Int, passage_end: Int, changes: [Splice]) -> In
   proved require splices.applied(text, changes).size <= 1 << 56
 
   claim splices.applied(text, changes).is_boundary(result)
+  claim result >= min(caret, changes.first()?.span.start else caret)
+  claim result - splices.applied(text, changes).size
+    <= max(caret, splices.reached(0, changes)) - text.size
 
   var shift = 0
   for i, splice in changes {

@@ -61,9 +61,22 @@ pub proof fn keeps_a_boundary(text: Str, splices: [Splice], count: Int, at: Int)
   require reached(0, splices[..count]) <= at,
     count == splices.size or at <= splices[count].span.start
 
-  claim applied(text, splices).is_boundary(applied_between(text, 0, at, splices[..count]).size)
+  spec moved = applied_between(text, 0, at, splices[..count]).size
+
+  claim applied(text, splices).is_boundary(moved)
+  claim moved >= min(at, splices.first()?.span.start else at)
+  claim applied(text, splices).size - moved >= text.size - max(at, reached(0, splices))
 
   prove splices[..count] + splices[count..] == splices
+  if count > 0 {
+    applies_in_two_parts(
+      text,
+      Span { start: 0, end: at },
+      splices[0].span.start,
+      [],
+      splices[..count],
+    )
+  }
 
   applies_in_two_parts(text, lines.all_of(text), at, splices[..count], splices[count..])
   gives_whole_characters(text, Span { start: at, end: text.size }, splices[count..])
