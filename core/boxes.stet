@@ -173,6 +173,7 @@ pub fn find_in(text: Str, comments: [Token]) -> (Int, Int)? {
   proved require every comment in comments { comment.fits(text) }
 
   claim if result is some((top, bottom)) { 0 <= top < bottom <= comments.size }
+  claim if tokens.are_padded_lines(text, comments) { result is none }
 
   first = try comments.find_where(comment => is_border(text, comment))
   last = try comments.find_last_where(comment => is_border(text, comment))
@@ -186,6 +187,8 @@ pub fn find_in(text: Str, comments: [Token]) -> (Int, Int)? {
 // A border has no space after its marker, so a line of dashes that was commented out isn't one.
 fn is_border(text: Str, comment: Token) -> Bool {
   proved require comment.fits(text)
+
+  claim if comment.is_padded_line(text) { not result }
 
   drawn = comment.span.of(text).trim_end()
   rule_start = drawn.trim_end_chars(borders.rule_marks).size

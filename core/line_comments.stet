@@ -15,6 +15,7 @@ pub fn write(
   proved require passage.fits(text)
 
   claim splices.are_within(text, passage, result)
+  claim marks_empty_lines or marks_each_line(marker, text, passage, result)
 
   rows = lines.split(text, passage)
   indent = lines.common_indent(text, rows)
@@ -22,6 +23,9 @@ pub fn write(
   for i, row in rows {
     invariant splices.are_within(text, passage, changes)
     invariant every splice in changes { i > 0 and splice.span.end <= rows[i - 1].end }
+    invariant marks_empty_lines
+      or i == 0
+      or marks_each_line(marker, text, Span { ..passage, end: rows[i - 1].end }, changes)
 
     if not lines.is_blank(row.of(text)) {
       changes.push(splices.insert(row.start + indent.size, "{marker} "))
@@ -31,6 +35,21 @@ pub fn write(
   }
 
   changes
+}
+
+// The changes only insert the marker and a space, at most once on a line, and before all its ink.
+pub spec fn marks_each_line(marker: Str, text: Str, passage: Span, changes: [Splice]) -> Bool {
+  (every splice in changes {
+    splice.span.is_empty() and splice.text == marker.bytes + [' ']
+  })
+    and (every i in 1..changes.size {
+      lines.has_break_in(text, changes[i - 1].span.start, changes[i].span.start)
+    })
+    and every at in passage.start..passage.end {
+      not lines.has_ink_at(text, at) or any splice in changes {
+        splice.span.start <= at and not lines.has_break_in(text, splice.span.start, at)
+      }
+    }
 }
 
 // Removes one marker from each comment. The space after it goes too, unless some comment has none,
@@ -43,6 +62,10 @@ pub fn remove(text: Str, comments: [Token]) -> List<Splice> {
     splice.span.fits(text)
       and not splice.span.is_empty()
       and comments[i].reach(text).covers(splice.span)
+  }
+
+  claim if tokens.are_padded_lines(text, comments) {
+    every i, splice in result { unmarks(splice, comments[i]) }
   }
 
   is_padded = comments.all(comment => {
@@ -60,4 +83,20 @@ pub fn remove(text: Str, comments: [Token]) -> List<Splice> {
       splices.remove(start, marker_end + if is_padded and body.starts_with(" ") { 1 } else { 0 })
     }
   })
+}
+
+// The changes remove the marker and one space from each comment, and do nothing else.
+pub spec fn unmark_all(changes: [Splice], comments: [Token]) -> Bool {
+  (every splice in changes {
+    any comment in comments { unmarks(splice, comment) }
+  })
+    and every comment in comments {
+      any splice in changes { unmarks(splice, comment) }
+    }
+}
+
+pub spec fn unmarks(splice: Splice, comment: Token) -> Bool {
+  splice.text.size == 0
+    and splice.span.start == comment.span.start
+    and splice.span.end == comment.span.start + comment.opener_size + 1
 }

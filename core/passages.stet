@@ -4,7 +4,7 @@ import ./block_comments
 import ./boxes
 import ./closing
 import ./framing
-import ./line_comments
+import ./line_comments { unmark_all, unmarks }
 import ./lines { Span }
 import ./splices { Splice }
 import ./syntaxes { Block, Syntax }
@@ -113,8 +113,10 @@ pub fn switch_on(syntax: Syntax, text: Str, comments: [Token]) -> List<Splice> {
     every comment in comments { comment.is_in(syntax, text) }
 
   spec reach = tokens.reach_of(text, comments)
+  spec is_plain = tokens.are_padded_lines(text, comments)
 
   claim splices.are_within(text, reach, result)
+  claim if is_plain { unmark_all(result, comments) }
 
   proof tokens.reaches_are_apart(text, comments)
   runs = group(text, comments, :line_comments)
@@ -123,6 +125,20 @@ pub fn switch_on(syntax: Syntax, text: Str, comments: [Token]) -> List<Splice> {
     invariant splices.are_within(text, reach, changes)
     invariant every splice in changes {
       i > 0 and splice.span.end <= tokens.reach_of(text, runs[i - 1]).end
+    }
+
+    invariant if is_plain {
+      every splice in changes {
+        any comment in comments { unmarks(splice, comment) }
+      }
+    }
+
+    invariant if is_plain {
+      every done in 0..i {
+        every comment in runs[done] {
+          any splice in changes { unmarks(splice, comment) }
+        }
+      }
     }
 
     if run[0].kind is :block(index) {
@@ -139,8 +155,10 @@ fn switch_on_lines(text: Str, comments: [Token]) -> List<Splice> {
   proved require tokens.are_comments(text, comments)
 
   spec reach = tokens.reach_of(text, comments)
+  spec is_plain = tokens.are_padded_lines(text, comments)
 
   claim splices.are_within(text, reach, result)
+  claim if is_plain { unmark_all(result, comments) }
 
   proof tokens.reaches_are_apart(text, comments)
   groups = stacks(text, comments)
@@ -153,6 +171,12 @@ fn switch_on_lines(text: Str, comments: [Token]) -> List<Splice> {
     invariant every comment in unboxed { comments.has(comment) and comment.span.end <= done }
     invariant every splice in changes {
       every comment in unboxed { not splice.span.overlaps(comment.reach(text)) }
+    }
+
+    invariant if is_plain {
+      changes.size == 0 and every earlier in 0..i {
+        every comment in groups[earlier] { unboxed.has(comment) }
+      }
     }
 
     prove every comment in stack { done <= comment.reach(text).start }
@@ -174,6 +198,9 @@ pub fn stacks(text: Str, comments: [Token]) -> List<[Token]> {
   proved require tokens.are_comments(text, comments)
 
   claim are_groups_of(comments, result)
+  claim every comment in comments {
+    any each in result { each.has(comment) }
+  }
 
   group(text, comments, :stacked)
 }
@@ -185,10 +212,18 @@ fn group(text: Str, comments: [Token], neighbors: Neighbors) -> List<[Token]> {
   proved require tokens.are_comments(text, comments)
 
   claim are_groups_of(comments, result)
+  claim every comment in comments {
+    any each in result { each.has(comment) }
+  }
 
   var groups = List<[Token]>(), start = 0
   for last in 0..comments.size {
     invariant 0 <= start <= last and are_groups_of(comments, groups)
+    invariant last < comments.size or start == last
+    invariant every done in 0..start {
+      any each in groups { each.has(comments[done]) }
+    }
+
     invariant every each in groups {
       start > 0 and each[each.size - 1].span.end <= comments[start - 1].span.end
     }

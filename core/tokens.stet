@@ -83,6 +83,17 @@ pub spec fn are_apart(tokens: [Token]) -> Bool {
   }
 }
 
+// A line comment as we write them, with a space after its marker.
+pub spec fn Token.is_padded_line(self, text: Str) -> Bool {
+  @kind == :line
+    and @span.start + @opener_size < @span.end
+    and appears_at(text, " ", @span.start + @opener_size)
+}
+
+pub spec fn are_padded_lines(text: Str, tokens: [Token]) -> Bool {
+  every token in tokens { token.is_padded_line(text) }
+}
+
 pub spec fn Token.comments_out(self, at: Int) -> Bool { @kind is not :string(_) and @span.has(at) }
 
 // The place isn't inside a token, and nothing before it is unclosed.
