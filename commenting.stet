@@ -5,11 +5,17 @@ pub module
 // A panic would stop the editor that made the call.
 must only panic explicitly
 
+part core/proofs/commenting
+
 import ./core/closing
 import ./core/code
 import ./core/lines
 import ./core/passages
 import ./core/restyling
+import ./core/line_comments
+import ./core/reading
+import ./core/round_trip
+import ./core/splices { Splice }
 import ./core/selections
 import ./core/syntaxes
 import ./core/tokens
@@ -111,6 +117,14 @@ pub fn comment(syntax: Syntax, text: Str, selection: Selection, style: Style? = 
   claim if succeeds { result.selection.fits(result.text) }
   claim if succeeds { restores(syntax, result, text) }
 
+  spec chosen = style_for(syntax, text, selection, style)
+  spec gets_markers = chosen == :line
+    and round_trip.has_plain_marker(syntax)
+    and tokens.find(syntax, text).unclosed is none
+
+  // Line markers are never refused, and so can always be taken off again.
+  claim if gets_markers { succeeds }
+
   // It's refused for no other reasons than these, and :ambiguous.
   spec is_allowed =
     style is none or (style is some(wanted) and passages.is_declared(syntax, wanted))
@@ -123,8 +137,8 @@ pub fn comment(syntax: Syntax, text: Str, selection: Selection, style: Style? = 
   }
 
   // Nothing in the selection closes a new block early, or keeps it open.
-  claim if succeeds {
-    closes_at_its_end(syntax, text, selection, style, result.text)
+  claim if succeeds and not selection.is_blank(text) and passages.is_sure_to_close(syntax, chosen) {
+    is_in_one_block(syntax.blocks[0], text, selection, result.text)
   }
 
   commented = unchecked_comment(syntax, text, selection, style)
@@ -184,25 +198,34 @@ pub spec fn is_all_comments(found: Tokens, text: Str, selection: Selection) -> B
   }
 }
 
-pub spec fn closes_at_its_end(
-  syntax: Syntax,
-  text: Str,
-  selection: Selection,
-  wanted: Style?,
-  changed: Str,
-) -> Bool {
-  if not selection.fits(text) or selection.is_blank(text) { return true }
-  block = syntax.blocks.first() else return true
-  span = selections.span_of(text, selection)
-  style = wanted
+// One block comment has taken the place of all that was selected, and the rest is unchanged.
+pub spec fn is_in_one_block(block: Block, text: Str, selection: Selection, changed: Str) -> Bool {
+  any passage: Span {
+    selection.is_in(text, passage) and closing.is_one_block(block, text, passage, changed)
+  }
+}
+
+// The style that `comment` uses. Only claims call this.
+fn style_for(syntax: Syntax, text: Str, selection: Selection, wanted: Style?) -> Style? {
+  span = selected(text, selection) catch _ { return none }
+  wanted
     else passages.usual_style(syntax, text, passages.whole_tokens(tokens.find(syntax, text), span))
-  not passages.is_sure_to_close(block, style) or closing.encloses(block, text, span, changed)
 }
 
 fn unchecked_comment(syntax: Syntax, text: Str, selection: Selection, wanted: Style?) -> Edit
     fails Problem {
-  claim if succeeds {
-    closes_at_its_end(syntax, text, selection, wanted, result.text)
+  spec chosen = style_for(syntax, text, selection, wanted)
+  spec gets_markers = chosen == :line
+    and round_trip.has_plain_marker(syntax)
+    and tokens.find(syntax, text).unclosed is none
+
+  claim if gets_markers { succeeds }
+  claim if gets_markers and succeeds and restores(syntax, result, text) returns is_restored {
+    is_restored
+  }
+
+  claim if succeeds and not selection.is_blank(text) and passages.is_sure_to_close(syntax, chosen) {
+    is_in_one_block(syntax.blocks[0], text, selection, result.text)
   }
 
   span = selected(text, selection)
@@ -219,7 +242,16 @@ fn unchecked_comment(syntax: Syntax, text: Str, selection: Selection, wanted: St
     fail :ambiguous
   }
 
-  selections.change(text, selection, passage, passages.switch_off(syntax, style, text, passage))
+  changes = passages.switch_off(syntax, style, text, passage)
+  commented = selections.change(text, selection, passage, changes)
+  prove if gets_markers and restores(syntax, commented, text) returns is_restored {
+    is_restored
+  } by {
+    no_token_is_in_byte_order_mark(syntax, text, found)
+    markers_are_undone(syntax, text, found, selection, passage, changes, commented)
+  }
+
+  commented
 }
 
 fn check_closable(syntax: Syntax, style: Style, found: Tokens, passage: Span) fails Problem {

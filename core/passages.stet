@@ -24,9 +24,10 @@ pub fn uses_block(syntax: Syntax, style: Style) -> Bool {
   style != :line and not syntax.blocks.is_empty()
 }
 
-// The style writes this block, and adds nothing that could be part of one of its delimiters.
-pub spec fn is_sure_to_close(block: Block, style: Style) -> Bool {
-  match style {
+// The style writes a block, and adds nothing that could be part of one of its delimiters.
+pub spec fn is_sure_to_close(syntax: Syntax, style: Style?) -> Bool {
+  block = syntax.blocks.first() else return false
+  match style else :line {
     :line => false
     :block => closing.can_be_padded(block)
     :boxed => closing.can_be_padded(block) and framing.can_be_boxed(block)
@@ -34,13 +35,15 @@ pub spec fn is_sure_to_close(block: Block, style: Style) -> Bool {
 }
 
 // Real languages' delimiters meet that condition, even those that have spaces.
-pub proof fn usual_blocks_are_sure_to_close(block: Block) {
+pub proof fn usual_blocks_are_sure_to_close(syntax: Syntax, block: Block) {
+  require syntax.blocks.first() == block
+
   spec is_usual = is_usual_mark(block.close)
     and (not block.nests or (is_usual_mark(block.open) and block.open[0] != '*'))
   spec is_django = block.close == `{% endcomment %}` and not block.nests
 
   claim if is_usual or is_django {
-    is_sure_to_close(block, :block) and is_sure_to_close(block, :boxed)
+    is_sure_to_close(syntax, :block) and is_sure_to_close(syntax, :boxed)
   }
 }
 
@@ -61,6 +64,10 @@ pub fn whole_tokens(found: Tokens, span: Span) -> Span {
   proved require tokens.are_apart(found.all)
 
   claim result.covers(span)
+  claim every token in found.all {
+    if token.span.overlaps(span) { result.covers(token.span) }
+  }
+
   claim result.start == span.start or any token in found.all { token.span.start == result.start }
   claim result.end == span.end or any token in found.all { token.span.end == result.end }
 
@@ -75,11 +82,20 @@ pub fn whole_lines(found: Tokens, text: Str, span: Span) -> Span {
     tokens.are_apart(found.all),
     every token in found.all { token.fits(text) }
 
+  spec first = lines.first_start(text)
+  spec is_past_first = first <= span.start
+    and every token in found.all { first <= token.span.start }
+
   claim result.covers(span) and result.fits(text)
+  claim if is_past_first { result.is_whole_lines(text) }
+  claim every token in found.all {
+    if token.span.overlaps(result) { result.covers(token.span) }
+  }
 
   var passage = span
   loop {
     invariant passage.covers(span) and passage.fits(text)
+    invariant not is_past_first or first <= passage.start
     decreases text.size - (passage.end - passage.start)
 
     grown = whole_tokens(found, lines.around(text, passage))
@@ -93,9 +109,13 @@ pub fn switch_off(syntax: Syntax, style: Style, text: Str, passage: Span) -> Lis
   proved require is_declared(syntax, style), passage.fits(text)
 
   claim splices.are_within(text, passage.room(text), result)
+  claim if style == :line {
+    splices.are_within(text, passage, result)
+      and line_comments.marks_each_line(syntax.line_markers[0], text, passage, result)
+  }
 
-  claim if syntax.blocks.first() is some(block) and is_sure_to_close(block, style) {
-    closing.encloses(block, text, passage, splices.applied(text, result))
+  claim if is_sure_to_close(syntax, style) {
+    closing.encloses(syntax.blocks[0], text, passage, splices.applied(text, result))
   }
 
   match style {
