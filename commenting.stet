@@ -9,24 +9,16 @@ part core/proofs/commenting
 
 import ./core/closing
 import ./core/code
-import ./core/lines
-import ./core/passages
-import ./core/restyling
 import ./core/line_comments
+import ./core/lines { Span }
+import ./core/passages
 import ./core/reading
+import ./core/restyling
 import ./core/round_trip
-import ./core/splices { Splice }
 import ./core/selections
+import ./core/splices { Splice }
 import ./core/syntaxes
-import ./core/tokens
-
-pub type Kind = tokens.Kind
-
-pub type Span = lines.Span
-
-pub type Token = tokens.Token
-
-pub type Tokens = tokens.Tokens
+import ./core/tokens { Token, Tokens }
 
 pub type Syntax = syntaxes.Syntax
 pub type Block = syntaxes.Block
@@ -70,7 +62,7 @@ pub fn is_commented(syntax: Syntax, text: Str, selection: Selection) -> Bool fai
   claim never panics
   claim fails == not selection.fits(text)
   claim if succeeds {
-    result == is_all_comments(tokens.find(syntax, text), text, selection)
+    result == reading.is_all_comments(tokens.find(syntax, text), text, selection)
   }
 
   // Whatever the reader finds, no byte counts as commented unless it follows a line marker on its
@@ -92,14 +84,12 @@ pub fn toggle(syntax: Syntax, text: Str, selection: Selection, style: Style? = n
   claim terminates
   claim if succeeds { result.selection.fits(result.text) }
 
-  // It never uncomments a selection that has code in it.
-  claim if succeeds {
-    result
-      == if is_all_comments(tokens.find(syntax, text), text, selection) {
-        uncomment(syntax, text, selection)
-      } else {
-        comment(syntax, text, selection, style)
-      }
+  // It never uncomments a selection that has code in it, and is refused only if `comment` is.
+  claim if selection.fits(text) and is_commented(syntax, text, selection) {
+    succeeds and result == uncomment(syntax, text, selection)
+  } else {
+    succeeds == (comment(syntax, text, selection, style) succeeds)
+      and (fails or result == comment(syntax, text, selection, style))
   }
 
   if is_commented(syntax, text, selection) {
@@ -115,6 +105,8 @@ pub fn comment(syntax: Syntax, text: Str, selection: Selection, style: Style? = 
     fails Problem {
   claim terminates
   claim if succeeds { result.selection.fits(result.text) }
+
+  // This one holds because of the check below. The next says when that check is sure to pass.
   claim if succeeds { restores(syntax, result, text) }
 
   spec chosen = style_for(syntax, text, selection, style)
@@ -122,7 +114,7 @@ pub fn comment(syntax: Syntax, text: Str, selection: Selection, style: Style? = 
     and round_trip.has_plain_marker(syntax)
     and tokens.find(syntax, text).unclosed is none
 
-  // Line markers are never refused, and so can always be taken off again.
+  // Line markers aren't refused. That blocks and boxes aren't is only tested.
   claim if gets_markers { succeeds }
 
   // It's refused for no other reasons than these, and :ambiguous.
@@ -138,7 +130,7 @@ pub fn comment(syntax: Syntax, text: Str, selection: Selection, style: Style? = 
 
   // Nothing in the selection closes a new block early, or keeps it open.
   claim if succeeds and not selection.is_blank(text) and passages.is_sure_to_close(syntax, chosen) {
-    is_in_one_block(syntax.blocks[0], text, selection, result.text)
+    closing.is_in_one_block(syntax.blocks[0], text, selection, result.text)
   }
 
   commented = unchecked_comment(syntax, text, selection, style)
@@ -171,6 +163,8 @@ pub fn restyle(syntax: Syntax, text: Str, selection: Selection, style: Style) ->
     fails Problem {
   claim terminates
   claim if succeeds { result.selection.fits(result.text) }
+
+  // This holds because of the check below. That the check passes is only tested.
   claim if succeeds { code.is_same(syntax, text, result.text) }
 
   span = selected(text, selection)
@@ -190,19 +184,6 @@ pub fn restyle(syntax: Syntax, text: Str, selection: Selection, style: Style) ->
   restyled = restyling.convert(syntax, style, text, selection, chosen)
   if not code.is_same(syntax, text, restyled.text) { fail :ambiguous }
   restyled
-}
-
-pub spec fn is_all_comments(found: Tokens, text: Str, selection: Selection) -> Bool {
-  not selection.is_blank(text) and every at in 0..text.size {
-    if selection.has_ink_at(text, at) { found.has_comment_at(at) }
-  }
-}
-
-// One block comment has taken the place of all that was selected, and the rest is unchanged.
-pub spec fn is_in_one_block(block: Block, text: Str, selection: Selection, changed: Str) -> Bool {
-  any passage: Span {
-    selection.is_in(text, passage) and closing.is_one_block(block, text, passage, changed)
-  }
 }
 
 // The style that `comment` uses. Only claims call this.
@@ -225,7 +206,7 @@ fn unchecked_comment(syntax: Syntax, text: Str, selection: Selection, wanted: St
   }
 
   claim if succeeds and not selection.is_blank(text) and passages.is_sure_to_close(syntax, chosen) {
-    is_in_one_block(syntax.blocks[0], text, selection, result.text)
+    closing.is_in_one_block(syntax.blocks[0], text, selection, result.text)
   }
 
   span = selected(text, selection)

@@ -2,9 +2,17 @@
 
 import ./lines { Span, all_blank }
 import ./nesting { begins, unread }
+import ./selections { Selection }
 import ./syntaxes { Block }
 
-// One block comment has taken the place of all the span's ink, and maybe more.
+// One block comment has taken the place of all that was selected, and the rest is unchanged.
+pub spec fn is_in_one_block(block: Block, text: Str, selection: Selection, changed: Str) -> Bool {
+  any passage: Span {
+    selections.is_in(selection, text, passage) and is_one_block(block, text, passage, changed)
+  }
+}
+
+// The same for a span.
 pub spec fn encloses(block: Block, text: [u8], span: Span, changed: [u8]) -> Bool {
   any passage: Span {
     passage.has_ink_of(span, text) and is_one_block(block, text, passage, changed)

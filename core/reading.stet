@@ -5,6 +5,7 @@ part proofs/reading
 import ./closing
 import ./lines { part_of }
 import ./nesting { unread }
+import ./selections { Selection }
 import ./syntaxes { Quote, Syntax }
 import ./tokens { Kind, Token, Tokens }
 
@@ -16,6 +17,13 @@ pub spec fn is_reading(syntax: Syntax, text: [u8], found: Tokens, end: Int) -> B
     and (every at in 0..limit { opener_size(syntax, text, at) == 0 or found.has_token_at(at) })
     and (found.unclosed is none
       or (0 <= limit < end and is_unclosed(syntax, text, limit) and not found.has_token_at(limit)))
+}
+
+// Something is selected, and all of it that isn't blank is in the comments that were found.
+pub spec fn is_all_comments(found: Tokens, text: Str, selection: Selection) -> Bool {
+  not selection.is_blank(text) and every at in 0..text.size {
+    if selection.has_ink_at(text, at) { found.has_comment_at(at) }
+  }
 }
 
 pub spec fn is_read(syntax: Syntax, text: [u8], token: Token) -> Bool {

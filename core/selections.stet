@@ -28,16 +28,16 @@ pub spec fn Selection.is_blank(self, text: [u8]) -> Bool {
 }
 
 // All the ink that's selected is in the passage, and there is some.
-pub spec fn Selection.is_in(self, text: Str, passage: Span) -> Bool {
-  not @is_blank(text) and every at in 0..text.size {
-    if @has_ink_at(text, at) { passage.has(at) }
+pub spec fn is_in(selection: Selection, text: Str, passage: Span) -> Bool {
+  not selection.is_blank(text) and every at in 0..text.size {
+    if selection.has_ink_at(text, at) { passage.has(at) }
   }
 }
 
 // The ink that's selected is just the passage's.
-pub spec fn Selection.stands_for(self, text: Str, passage: Span) -> Bool {
+pub spec fn stands_for(selection: Selection, text: Str, passage: Span) -> Bool {
   every at in 0..text.size {
-    @has_ink_at(text, at) == (passage.has(at) and lines.has_ink_at(text, at))
+    selection.has_ink_at(text, at) == (passage.has(at) and lines.has_ink_at(text, at))
   }
 }
 
@@ -83,7 +83,7 @@ pub fn change(text: Str, selection: Selection, passage: Span, changes: [Splice])
   // If whole lines grow, the new selection stands for those lines and no others.
   claim if lines_grow(text, selection, passage, result.text)
       and splices.are_within(text, passage, changes) {
-    result.selection.stands_for(result.text, grown(text, passage, result.text))
+    stands_for(result.selection, result.text, grown(text, passage, result.text))
   }
 
   changed = splices.apply(text, changes)

@@ -24,7 +24,7 @@ proof fn markers_are_undone(
   require round_trip.has_plain_marker(syntax), reading.is_found_in(syntax, text, found)
   require passage.is_whole_lines(text), found.is_clear_at(passage.start)
   require selection.fits(text),
-    selection.is_in(text, passage),
+    selections.is_in(selection, text, passage),
     splices.are_within(text, passage, changes)
   require line_comments.marks_each_line(syntax.line_markers[0], text, passage, changes)
   require commented == selections.change(text, selection, passage, changes)
@@ -46,7 +46,8 @@ proof fn uncommenting_unmarks(syntax: Syntax, commented: Edit, passage: Span, or
   spec marked = commented.text
 
   require syntax.line_markers.size > 0, 0 <= passage.start <= min(original.size, marked.size)
-  require commented.selection.fits(marked), commented.selection.stands_for(marked, passage)
+  require commented.selection.fits(marked),
+    selections.stands_for(commented.selection, marked, passage)
   require not commented.selection.is_blank(marked)
   require marked.bytes[..passage.start] == original.bytes[..passage.start]
   require round_trip.unmarked(syntax.line_markers[0], marked, passage.start, passage.end)
@@ -66,7 +67,7 @@ proof fn uncommenting_unmarks(syntax: Syntax, commented: Edit, passage: Span, or
       and found.overlapping(span) returns comments {
     prove passage.covers(span) and span.has_ink_of(passage, marked)
     prove every each in comments { passage.has(each.span.start) and each.is_padded_line(marked) }
-    prove is_all_comments(found, marked, commented.selection)
+    prove reading.is_all_comments(found, marked, commented.selection)
     if passages.switch_on(syntax, marked, comments) returns removals {
       round_trip.removals_unmark(syntax, marked, comments, removals, passage.start, passage.end)
       splices.applies_in_two_parts(marked, lines.all_of(marked), passage.start, [], removals)

@@ -2,7 +2,7 @@ part of selections
 
 pub spec fn lines_grow(text: Str, selection: Selection, passage: Span, changed: Str) -> Bool {
   passage.is_whole_lines(text)
-    and selection.is_in(text, passage)
+    and is_in(selection, text, passage)
     and changed.size > text.size
     and lines.first_start(changed) == lines.first_start(text)
 }
@@ -42,7 +42,7 @@ proof fn sides_are_kept(text: Str, covered: Span, changes: [Splice], changed: St
 
 proof fn caret_is_in_its_lines(text: Str, selection: Selection, passage: Span, covered: Span) {
   require selection.anchor == selection.head,
-    selection.is_in(text, passage),
+    is_in(selection, text, passage),
     passage.is_whole_lines(text)
   require covered.has_ink_of(passage, text)
 
@@ -66,7 +66,7 @@ proof fn range_follows(
 
   claim if lines_grow(text, selection, passage, changed)
       and is_change_of(text, passage, covered, changes, changed) {
-    moved.stands_for(changed, grown(text, passage, changed))
+    stands_for(moved, changed, grown(text, passage, changed))
   } by {
     growth = changed.size - text.size
     sides_are_kept(text, covered, changes, changed)
@@ -101,7 +101,7 @@ proof fn caret_follows(
 
   claim if lines_grow(text, selection, passage, changed)
       and is_change_of(text, passage, covered, changes, changed) {
-    moved.stands_for(changed, grown(text, passage, changed))
+    stands_for(moved, changed, grown(text, passage, changed))
   } by {
     growth = changed.size - text.size
     sides_are_kept(text, covered, changes, changed)
