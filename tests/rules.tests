@@ -143,10 +143,21 @@ test "a passage that was commented out comes back after any restyling" (seed: u6
     all = Selection { anchor: 0, head: text.size }
     var off = commenting.comment(syntax, text, all, styles[rng.below(styles.size)])
     for _ in 0..3 {
-      off = commenting.restyle(syntax, off.text, off.selection, styles[rng.below(styles.size)])
+      style = styles[rng.below(styles.size)]
+      off = commenting.restyle(syntax, off.text, off.selection, style)
       expect commenting.uncomment(syntax, off.text, off.selection).text == text
+
+      // It really has the new style. A blank line may split it into comments that are each
+      // converted.
+      if not has_blank_line(text) {
+        expect off.text == commenting.comment(syntax, text, all, style).text
+      }
     }
   }
+}
+
+fn has_blank_line(text: Str) -> Bool {
+  text.replace("\r\n", "\n").split_in(ascii_set("\r\n")).any(line => line.trim() == "")
 }
 
 test "under a made-up syntax, a call keeps the rules, and is refused only for a clash" (seed: u64) {
