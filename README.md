@@ -60,22 +60,54 @@ New comments use the first line marker and the first block. The others are only 
 The package knows only what's declared. It doesn't know about regular expression literals, heredocs,
 delimiters that have to start a line, or a backslash that continues a line comment in C.
 
+## When a call is ambiguous
+`comment` and `restyle` fail with `:ambiguous` when the result would be misread. The known causes are:
+- A block or a string in the text is never closed, and the change would close it.
+- A block would cut a word next to a marker that's a word, as after `THEO` in `THEOREM`.
+- A marker has a space in it that padding could supply, as the closer `end end` does.
+- A box's stars could spell a marker, as with the closer `**` or a second opener `/**`.
+
 ## How sure it is
-**Proved,** for any text and any delimiters of two or more characters: once escapes are added, none of
-those delimiters is left, and removing the escapes gives back the text. Deciding when to escape, and
-replacing delimiters of one character, are only tested.
+**Proved,** for every text, selection and syntax, unless a limit is given. The claims are in
+commenting.stet, and on `find` and `protect` in core/.
+- **A selection counts as commented** exactly when it isn't blank, and all of it that isn't blank is
+  in the comments that were found. Each of those starts with a declared marker, and ends where its
+  line or block does. They're the ones that reading from left to right gives, as far as the first
+  block or string that's never closed. Which are found after that is only tested.
+- **Nothing in the selection closes a new block early,** or keeps it open. One block takes the place
+  of all that was selected, and the text on each side is unchanged. That covers nested comments,
+  delimiters of one character, padding and boxes, in what `comment` and `toggle` return.
+  - It holds for delimiters that have no spaces, and for Django's. For a box, they mustn't be all
+    stars, and an opener that nests mustn't start with one. `is_sure_to_close` has the exact condition.
+  - It counts from the new opener. That this is read as an opener, and doesn't run into what's next
+    to it, is left to the check below.
+- **Line markers aren't refused, and uncommenting gives back the exact text.** That's for a text
+  whose blocks and strings are closed, and a syntax in which no opener or quote begins with a byte
+  order mark, or with the first line marker and a space.
+- **Escapes can be undone exactly,** unless a block has two delimiters or forbidden sequences of one
+  character, and the code of one begins the other's, as U+1F60 begins U+1F600.
+- **Refusals.** `uncomment` accepts every valid selection that's commented or blank, and no other.
+  `toggle` is refused only if `comment` is. Apart from `:ambiguous`, `comment` fails only for a bad
+  offset, a style that isn't declared, or something unclosed.
+- **A new selection** is always in the new text, and between characters.
+- **Every call ends, and no index, range or sum in this package can panic.** Two panics are written
+  out, for a box or a text of more than 2^56 columns or bytes. Running out of memory isn't covered,
+  and nor is a panic inside Stet's own libraries.
 
 **Checked on every call,** which fails with `:ambiguous` if the check does:
-- Uncommenting what `comment` returns gives back the exact text.
-- `restyle` leaves all that's outside comments the same, apart from blank space.
+- Uncommenting a new block or box gives back the exact text.
+- `restyle` changes only comments that end a line, and blank space next to them. It joins or splits
+  no words or lines of code, and changes no string and no code's indentation.
 
-Both checks use the package's own reader of comments, which is only tested.
+That these checks pass isn't proved, and nor is anything else about the text that `restyle` writes.
 
 **Tested** on generated texts in ten real syntaxes, against a separate plain reader:
-- A selection counts as commented exactly when every nonblank line of it is.
-- A new comment holds all of the selection, doesn't close early, and leaves the rest alone.
-- A passage that was commented out comes back exactly after any restyling.
-- Neither check above refuses a call on a text whose blocks and strings are closed.
+- The rules above, and that neither check refuses a text whose blocks and strings are closed.
+- Under made-up syntaxes, a call is `:ambiguous` only for the causes listed above.
+- Toggling code off and on again gives back the text.
+- The style that's used when none is given, the markers' column, and where a caret goes.
+- Restyling keeps what comments say and gives them the new style, and is refused only when it should
+  be. A passage that was commented out comes back exactly after any restyling.
 
-Marker columns, borders and new selections are tested by examples. Each call reads the whole text,
-and takes well under a second on 4 MB.
+How a box looks, and which hand-written borders are removed, are tested by examples. Each call reads
+the whole text, and takes well under a second on 4 MB.
