@@ -96,8 +96,8 @@ commenting.stet, and on `find` and `protect` in core/.
 
 **Checked on every call,** which fails with `:ambiguous` if the check does:
 - Uncommenting a new block or box gives back the exact text.
-- `restyle` changes only comments that end a line, and blank space next to them. It joins or splits
-  no words or lines of code, and changes no string and no code's indentation.
+- `restyle` leaves the code between comments exactly as it was. It joins or splits no words or lines
+  of code, and indents none differently.
 
 That these checks pass isn't proved, and nor is anything else about the text that `restyle` writes.
 

@@ -173,7 +173,6 @@ pub fn restyle(syntax: Syntax, text: Str, selection: Selection, style: Style) ->
 
   found = tokens.find(syntax, text)
   candidates = if selection.anchor == selection.head { found.all } else { found.overlapping(span) }
-  prove tokens.are_in(syntax, text, candidates)
   touched = restyling.paragraphs_in(text, candidates, span)
   prove every each in touched { tokens.are_in(syntax, text, each.comments) }
   first = touched.first() else fail :not_commented

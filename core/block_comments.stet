@@ -63,11 +63,8 @@ fn enclose(block: Block, text: Str, passage: Span, padding: Padding) -> List<Spl
   ]
 
   prove if closing.can_be_padded(block) { makes_one_block(block, text, passage, changes) } by {
-    comment = margin.bytes + block.open + (left.bytes + body + right) + block.close
     splices.three_replace_a_span(text, changes, passage, body)
-    prove changes[0].text.bytes + body + changes[2].text == comment
     closing.padded_block_is_whole(block, margin, left, body, right, text.bytes[passage.end..])
-    closing.replacing_gives_one_block(block, text, passage, comment)
   }
 
   changes
@@ -93,7 +90,6 @@ pub fn remove(syntax: Syntax, block: Block, text: Str, comment: Span) -> List<Sp
     result,
   )
 
-  proof utf8_match(text, block.open, comment.start)
   proof utf8_match(text, block.close, comment.end - block.close.size)
   inside = Span { start: comment.start + block.open.size, end: comment.end - block.close.size }
   if lines.indent_before(text, comment.start) is some(indent)

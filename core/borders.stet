@@ -51,8 +51,6 @@ pub fn join(rows: [Row]) -> Text {
 
   var text = ""
   for i, row in rows {
-    invariant text.bytes + joined(rows[i..]) == joined(rows)
-
     text.add(row.text)
     if i < rows.size - 1 { text.add(row.ending) }
   }

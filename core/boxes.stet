@@ -129,11 +129,6 @@ fn left_part(frame: Frame, indent: Str, line: Str) -> Text {
   claim if frame.has_starry_sides() { framing.begins_row(result, line) }
 
   words = line.trim_end().trim_prefix(indent)
-  proof framing.gutter_begins_a_row(
-    indent.bytes + frame.gutter + [' '],
-    line,
-    line.trim_end().size - words.size,
-  )
   "{indent}{frame.gutter} {words}"
 }
 

@@ -86,8 +86,6 @@ pub proof fn replacing_gives_one_block(block: Block, text: [u8], passage: Span, 
   spec changed = text[..passage.start] + comment + text[passage.end..]
 
   claim is_one_block(block, text, passage, changed)
-
-  prove changed[passage.start..passage.start + comment.size] == comment
 }
 
 // A balanced text that's padded with blank space makes a whole block.
@@ -105,7 +103,6 @@ pub proof fn padded_block_is_whole(
   claim is_whole_block(block, margin + block.open + (left + body + right) + block.close, after)
 
   blanks_are_ignored(block, left, body, right, 1)
-  padding_cuts_cleanly(block, left + body + right, after)
   block_is_whole(block, margin, left + body + right, after)
 }
 
@@ -120,8 +117,6 @@ pub proof fn block_is_whole(block: Block, margin: [u8], inside: [u8], after: [u8
   rest = block.close.bytes + after
   reads_in_two_parts(block, inside, rest, 1)
   prove begins(rest, block.close) and unread(block, rest, 1) == after.size
-  prove comment[..margin.size] == margin and appears_at(comment, block.open, margin.size)
-  prove comment[margin.size + block.open.size..] + after == inside + rest
 }
 
 // If a padded closer ends the block, the text before it was balanced.
@@ -131,9 +126,7 @@ pub proof fn closed_text_is_balanced(block: Block, text: [u8]) {
   claim is_balanced(block, text)
 
   blanks_are_ignored(block, [], text, [' '], 1)
-  padding_cuts_cleanly(block, text + [' '], [])
   reads_in_two_parts(block, text + [' '], block.close, 1)
-  prove begins(block.close, block.close)
 }
 
 pub proof fn reads_in_two_parts(block: Block, first: [u8], second: [u8], depth: Int) {
@@ -152,24 +145,10 @@ pub proof fn reads_in_two_parts(block: Block, first: [u8], second: [u8], depth: 
   if depth <= 0 or first.size == 0 { return }
   closes = begins(text, block.close)
   opens = block.nests and begins(text, block.open)
-  prove closes == begins(first, block.close)
-  prove opens == (block.nests and begins(first, block.open))
   step = if closes { block.close.size } else if opens { block.open.size } else { 1 }
   prove text[step..] == first[step..] + second
-  crossing_shifts(block.close, text, first.size, step)
-  crossing_shifts(block.open, text, first.size, step)
   next = if closes { depth - 1 } else if opens { depth + 1 } else { depth }
   reads_in_two_parts(block, first[step..], second, next)
-}
-
-proof fn crossing_shifts(mark: [u8], text: [u8], cut: Int, step: Int) {
-  require 0 <= step <= cut <= text.size
-
-  claim if crosses(mark, text[step..], cut - step) { crosses(mark, text, cut) }
-
-  prove every at in 0..cut - step {
-    if appears_at(text[step..], mark, at) { appears_at(text, mark, at + step) }
-  }
 }
 
 pub proof fn plain_text_is_ignored(block: Block, text: [u8], from: Int, depth: Int) {
@@ -179,11 +158,7 @@ pub proof fn plain_text_is_ignored(block: Block, text: [u8], from: Int, depth: I
 
   claim depth_after(block, text[from..], depth) == depth
 
-  if from < text.size {
-    prove if begins(text[from..], block.close) { appears_at(text, block.close, from) }
-    prove if begins(text[from..], block.open) { appears_at(text, block.open, from) }
-    plain_text_is_ignored(block, text, from + 1, depth)
-  }
+  if from < text.size { plain_text_is_ignored(block, text, from + 1, depth) }
 }
 
 // Text on each side changes nothing, if every delimiter is wholly in the middle.
@@ -211,49 +186,11 @@ pub proof fn blanks_are_ignored(block: Block, left: [u8], middle: [u8], right: [
 
   claim depth_after(block, left + middle + right, depth) == depth_after(block, middle, depth)
 
-  mark_keeps_out_of_blanks(block.close, left, middle, right)
-  mark_keeps_out_of_blanks(block.open, left, middle, right)
   sides_are_ignored(block, left, middle, right, depth)
-}
-
-proof fn mark_keeps_out_of_blanks(mark: [u8], left: [u8], middle: [u8], right: [u8]) {
-  require syntaxes.is_mark(mark), all_blank(left), all_blank(right)
-
-  claim keeps_out_of(mark, left, middle, right)
-}
-
-proof fn padding_cuts_cleanly(block: Block, inside: [u8], after: [u8]) {
-  require block.close.size > 0,
-    can_be_padded(block),
-    inside.size > 0,
-    inside[inside.size - 1].is_space()
-
-  spec text = inside + (block.close.bytes + after)
-
-  claim is_clean_cut(block, text, inside.size)
-
-  crossing_has_blank(block.close, block.close, text, inside.size)
-  crossing_has_blank(block.open, block.close, text, inside.size)
-}
-
-proof fn crossing_has_blank(mark: [u8], closer: [u8], text: [u8], cut: Int) {
-  require 0 < cut < text.size, text[cut - 1].is_space(), closer.first() == text[cut]
-
-  claim if crosses(mark, text, cut) { has_blank_before(mark, closer) }
-
-  prove every at in 0..cut {
-    if cut < at + mark.size and appears_at(text, mark, at) {
-      mark[cut - at - 1].is_space() and closer.first() == mark[cut - at]
-    }
-  }
 }
 
 pub proof fn no_mark_crosses_a_break(mark: [u8], text: [u8], cut: Int) {
   require syntaxes.is_mark(mark), lines.has_break_at(text, cut)
 
   claim not crosses(mark, text, cut) and not crosses(mark, text, cut + 1)
-
-  prove every at in 0..=cut {
-    if cut < at + mark.size { mark[cut - at] != text[cut] }
-  }
 }

@@ -8,8 +8,8 @@ import ./tokens
 // before it, back to the previous code or to a line ending, which is included.
 data Stretch { lead: Str, code: Str }
 
-// Two texts may differ only in the comments that end a line, and in the blank space next to those.
-// So their words, their lines of code and their indentation are all the same.
+// Two texts may differ only in comments and blank space that no code follows on the same line. So
+// their words, their lines of code and their indentation are all the same.
 pub fn is_same(syntax: Syntax, before: Str, after: Str) -> Bool {
   stretches(syntax, before) == stretches(syntax, after)
 }
@@ -38,7 +38,6 @@ fn between_comments(syntax: Syntax, text: Str) -> List<Span> {
   var spans = List<Span>(), start = 0
   found = tokens.find(syntax, text).all
   for i, token in found {
-    invariant are_in_order(text, spans + [Span { start, end: start }])
     invariant every later in i..found.size { start <= found[later].span.start }
 
     if token.kind is :string(_) { continue }

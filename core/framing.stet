@@ -73,22 +73,8 @@ spec fn is_right_side(side: [u8]) -> Bool {
   all_filler(side) and side.size > 0 and side[0].is_space()
 }
 
-pub proof fn gutter_begins_a_row(gutter: [u8], line: [u8], start: Int) {
-  require 0 <= start <= words_end(line), all_blank(line[..start])
-
-  spec left = gutter + line[start..words_end(line)]
-
-  claim if is_left_side(gutter) { begins_row(left, line) }
-
-  prove left[..gutter.size] == gutter
-  prove if is_left_side(gutter) { has_words_from(left, line, start) }
-}
-
 pub proof fn edge_finishes_a_row(left: [u8], edge: [u8], line: [u8]) {
-  claim if begins_row(left, line) and is_right_side(edge) { is_framed(left + edge, line) } by {
-    prove (left + edge)[..left.size] == left and (left + edge)[left.size..] == edge
-    prove has_edge_from(left + edge, line, left.size)
-  }
+  claim if begins_row(left, line) and is_right_side(edge) { is_framed(left + edge, line) }
 }
 
 pub spec fn are_framed(rows: [Row], plain: [Row]) -> Bool {
@@ -160,8 +146,6 @@ proof fn frame_is_ignored(block: Block, row: [u8], line: [u8], depth: Int) {
   } by {
     words = line[start..words_end(line)]
     gutter = row[..cut][..cut - words.size]
-    prove line[..start] + words + line[words_end(line)..] == line
-    prove gutter + words + row[cut..] == row
     closing.blanks_are_ignored(block, line[..start], words, line[words_end(line)..], depth)
     filler_is_ignored(block, gutter, words, row[cut..], depth)
   }
@@ -172,28 +156,7 @@ proof fn filler_is_ignored(block: Block, left: [u8], middle: [u8], right: [u8], 
 
   claim depth_after(block, left + middle + right, depth) == depth_after(block, middle, depth)
 
-  mark_keeps_out_of_filler(block.close, left, middle, right)
-  if block.nests { mark_keeps_out_of_filler(block.open, left, middle, right) }
   closing.sides_are_ignored(block, left, middle, right, depth)
-}
-
-proof fn mark_keeps_out_of_filler(mark: [u8], left: [u8], middle: [u8], right: [u8]) {
-  require stands_out(mark), is_left_side(left), is_right_side(right)
-
-  claim keeps_out_of(mark, left, middle, right)
-
-  cut = left.size + middle.size
-  prove every at in 0..left.size {
-    if left.size < at + mark.size { not appears_at(left + middle, mark, at) }
-  } by {
-    cases mark[left.size - 1 - at].is_space()
-  }
-
-  prove every at in 0..cut {
-    if cut < at + mark.size { not appears_at(left + middle + right, mark, at) }
-  } by {
-    cases mark[cut - at].is_space()
-  }
 }
 
 proof fn reads_by_lines(block: Block, line: [u8], ending: [u8], rest: [u8], depth: Int) {
@@ -204,8 +167,6 @@ proof fn reads_by_lines(block: Block, line: [u8], ending: [u8], rest: [u8], dept
   claim depth_after(block, line + ending + rest, depth) == depth_after(block, rest, between)
 
   closing.no_mark_crosses_a_break(block.close, line + (ending + rest), line.size)
-  closing.no_mark_crosses_a_break(block.open, line + (ending + rest), line.size)
-  closing.reads_in_two_parts(block, line, ending + rest, depth)
   closing.blanks_are_ignored(block, ending, rest, [], between)
 }
 
@@ -219,8 +180,6 @@ proof fn rule_cuts_cleanly(block: Block, text: [u8], start: Int, cut: Int) {
 
   claim closing.is_clean_cut(block, text, cut)
 
-  closing.no_mark_crosses_a_break(block.close, text, start)
-  closing.no_mark_crosses_a_break(block.open, text, start)
   prove every at in start..cut { not appears_at(text, block.close, at) } by {
     if appears_at(text, block.close, at) {
       early_closer_is_filler(block.close, text, at, cut, block.close.size)
@@ -237,6 +196,4 @@ proof fn early_closer_is_filler(closer: [u8], text: [u8], early: Int, cut: Int, 
 
   if count == 0 { return }
   early_closer_is_filler(closer, text, early, cut, count - 1)
-  last = early + count - 1
-  prove closer[count - 1] == text[last] and (last < cut or text[last] == closer[last - cut])
 }

@@ -70,12 +70,5 @@ proof fn first_closer_ends_it(block: Block, text: [u8], at: Int) {
     unread(block, text, 1) == text.size - at - block.close.size
   }
 
-  if at > 0 {
-    prove every earlier in 0..at - 1 {
-      not appears_at(text, block.close, earlier + 1)
-        and not appears_at(text[1..], block.close, earlier)
-    }
-
-    first_closer_ends_it(block, text[1..], at - 1)
-  }
+  if at > 0 { first_closer_ends_it(block, text[1..], at - 1) }
 }

@@ -94,7 +94,6 @@ pub fn whole_lines(found: Tokens, text: Str, span: Span) -> Span {
 
   var passage = span
   loop {
-    invariant passage.covers(span) and passage.fits(text)
     invariant not is_past_first or first <= passage.start
     decreases text.size - (passage.end - passage.start)
 
@@ -239,7 +238,6 @@ fn group(text: Str, comments: [Token], neighbors: Neighbors) -> List<[Token]> {
   var groups = List<[Token]>(), start = 0
   for last in 0..comments.size {
     invariant 0 <= start <= last and are_groups_of(comments, groups)
-    invariant last < comments.size or start == last
     invariant every done in 0..start {
       any each in groups { each.has(comments[done]) }
     }

@@ -27,8 +27,6 @@ pub fn protect(block: Block, text: Str) -> Text {
   characters = sequences.add(coded)
   safe = text_of(characters)
   proof no_hazard_is_left(block, sequences, spellings, unlike_codes, safe)
-  prove block.hazard_list()[0] == block.close
-    and (not block.nests or block.hazard_list()[1] == block.open)
   proof closing.plain_text_is_ignored(block, safe, 0, 1)
   safe
 }

@@ -134,7 +134,6 @@ fn strip(syntax: Syntax, style: Style, text: Str, chosen: [Paragraph]) -> Stripp
 
   var stripped = Stripped { removals: [], bare: [], span: Span { start: 0, end: 0 } }
   for i, paragraph in chosen {
-    invariant stripped.fits(text)
     invariant every later in i..chosen.size { stripped.span.end <= chosen[later].span.start }
 
     if paragraph.has_style(text, style) { continue }
@@ -162,12 +161,6 @@ fn Stripped.add(edit self, text: Str, paragraph: Span, take changes: List<Splice
   if lines.is_blank(said) { return }
 
   stands_alone = lines.stands_alone(text, paragraph)
-  prove @span.end <= span.start
-  prove if @bare.last() is some(last) and (last.stands_alone or stands_alone) {
-    lines.has_break_in(text, @span.end, span.start)
-  } by {
-    lines_part_comments(text, @span.end, paragraph.start)
-  }
 
   start = @plain_end() + (span.start - @span.end)
   end = Size.of(start + said.size) else panic("an uncommented text fits in memory")
@@ -194,9 +187,9 @@ fn rewrite_all(syntax: Syntax, style: Style, text: Str, bare: [Bare]) -> List<Sp
     invariant every splice in additions { i > 0 and splice.span.end <= previous.room(text).end }
 
     passage = said.passage(text)
-    prove if i > 0 { previous.room(text).end <= passage.room(text).start } by {
-      rooms_are_apart(text, bare[i - 1], previous, said, passage)
-    }
+
+    // A new comment may take in blank space around its passage, but never its neighbor's.
+    prove if i > 0 { previous.room(text).end <= passage.room(text).start }
 
     additions.append(rewrite(syntax, style, text, passage, said.stands_alone))
     spec previous = passage

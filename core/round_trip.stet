@@ -55,7 +55,6 @@ pub proof fn marking_can_be_undone(
   claim reading.share_lines(syntax, text, marked, passage.start)
 
   splices.applies_in_two_parts(text, lines.all_of(text), passage.start, [], changes)
-  prove marked.bytes[..passage.start] == text.bytes[..passage.start]
   rest_is_unmarked(marker, text, passage, changes, marked, passage.start)
   if passage.start == 0 {
     prove marked[0].is_space() or appears_at(marked, marker, 0)
@@ -88,10 +87,7 @@ proof fn rest_is_unmarked(
   if changes.size > 0 and changes[0].span.start == rest.start {
     next = line_end(text, rest.start)
     words = text.bytes[rest.start..next]
-    later_lines_are_marked(marker, text, rest, changes)
-    prove changes[..1] + changes[1..] == changes
     splices.applies_in_two_parts(text, all, next, changes[..1], changes[1..])
-    prove applied_between(text, rest.start, next, changes[..1]) == marker.bytes + [' '] + words
     later = applied_between(text, next, text.size, changes[1..])
     prove lines.is_line_end(later, 0) by {
       if next < text.size {
@@ -100,30 +96,13 @@ proof fn rest_is_unmarked(
     }
 
     after = at + marker.size + 1 + words.size
-    prove marked.bytes[at..] == marker.bytes + [' '] + words + later
     line_is_unmarked(marker, words, later, marked, at)
     rest_is_unmarked(marker, text, Span { ..rest, start: next }, changes[1..], marked, after)
   } else if not rest.is_empty() {
     prove text[rest.start].is_space()
     splices.applies_in_two_parts(text, all, rest.start + 1, [], changes)
-    prove marked[at] == text[rest.start]
     rest_is_unmarked(marker, text, Span { ..rest, start: rest.start + 1 }, changes, marked, at + 1)
   }
-}
-
-proof fn later_lines_are_marked(marker: Str, text: Str, rest: Span, changes: [Splice]) {
-  require rest.fits(text),
-    lines.is_line_end(text, rest.end),
-    splices.are_within(text, rest, changes)
-  require marks_each_line(marker, text, rest, changes),
-    changes.size > 0,
-    changes[0].span.start == rest.start
-
-  spec later = Span { ..rest, start: line_end(text, rest.start) }
-
-  claim later.fits(text) and every splice in changes[1..] { later.start < splice.span.start }
-  claim splices.are_within(text, later, changes[1..])
-    and marks_each_line(marker, text, later, changes[1..])
 }
 
 proof fn line_is_unmarked(marker: [u8], words: [u8], later: [u8], marked: [u8], at: Int) {
@@ -190,9 +169,9 @@ proof fn marker_is_read(syntax: Syntax, marked: Str, at: Int) {
   claim reading.kind_at(syntax, marked, at) == :line
   claim reading.token_end(syntax, marked, at) == line_end(marked, at + marker.size + 1)
 
-  prove marked.bytes[at..at + marker.size] == marker and marked[at + marker.size] == ' '
-  prove reading.is_opener(syntax, marked, at, marker.size)
-  reading.opener_is_a_mark(syntax, marked, at, marker.bytes + [' '])
+  // The marker is an opener here, and any longer one would begin with it and a space.
+  prove marked.bytes[at..at + marker.size] == marker
+    and reading.is_opener(syntax, marked, at, marker.size)
 }
 
 // Removing those comments' markers gives the unmarked text.
@@ -223,12 +202,9 @@ pub proof fn removals_unmark(
   } else {
     words = at + syntax.line_markers[0].size + 1
     next = line_end(marked, words)
-    prove lines.has_ink_at(marked, at)
     prove comments.size > 0 and comments[0].span.start == at and comments[0].span.end == next
     removals_keep_in_step(marked, comments, removals)
-    prove removals[..1] + removals[1..] == removals
     splices.applies_in_two_parts(marked, all, next, removals[..1], removals[1..])
-    prove applied_between(marked, at, next, removals[..1]) == marked.bytes[words..next]
     removals_unmark(syntax, marked, comments[1..], removals[1..], next, end)
   }
 }

@@ -132,10 +132,8 @@ fn moved_caret(text: Str, caret: Int, passage_end: Int, changes: [Splice]) -> In
       return min(caret, splice.span.start) + shift
     }
 
-    proof splices.keeps_a_boundary(text, changes, i + 1, splice.span.end)
     shift += splice.growth()
   }
 
-  proof splices.keeps_a_boundary(text, changes, changes.size, caret)
   caret + shift
 }

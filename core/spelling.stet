@@ -76,24 +76,10 @@ pub proof fn reads_back(spellings: [Spelling], text: [Char]) {
   claim unspelled(spellings, spelled(spellings, text)) == text
 
   if text.size == 0 { return }
-  prove every each in spellings {
-    every at in 0..text.size - 1 {
-      not appears(text, each.code, at + 1) and not appears(text[1..], each.code, at)
-    }
-  }
 
   reads_back(spellings, text[1..])
   coded = spelled(spellings, text)
-  if spellings.find_where(each => each.character == text[0]) is some(index) {
-    prove appears(coded, spellings[index].code, 0)
-    prove every each in spellings {
-      if appears(coded, each.code, 0) {
-        (each.code.is_prefix_of(spellings[index].code)
-            or spellings[index].code.is_prefix_of(each.code))
-          and each == spellings[index]
-      }
-    }
-  } else {
+  if spellings.find_where(each => each.character == text[0]) is none {
     prove every each in spellings { not appears(coded, each.code, 0) } by {
       no_code_is_completed(spellings, text[1..], each.code[1..])
       prove not appears(text, each.code, 0)

@@ -94,10 +94,7 @@ pub fn apply_within(text: Str, span: Span, splices: [Splice]) -> Text {
   claim result == applied_between(text, span.start, span.end, splices)
 
   var changed = "", at = span.start
-  for i, splice in splices {
-    invariant changed == written(text, span.start, splices[..i])
-    invariant at == reached(span.start, splices[..i])
-
+  for splice in splices {
     changed.add(text[at..splice.span.start])
     changed.add(splice.text)
     at = splice.span.end

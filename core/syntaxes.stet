@@ -143,10 +143,6 @@ fn check_openers(markers: [Text], blocks: [Block], quotes: [Quote]) fails BadSyn
     if seen.has(opener) { fail :declared_twice(opener) }
     seen.add(opener)
   }
-
-  prove every i, marker in markers { openers[i] == marker }
-  prove every i, block in blocks { openers[markers.size + i] == block.open }
-  prove every i, quote in quotes { openers[markers.size + blocks.size + i] == quote.mark }
 }
 
 // A hazard of one character is written as its code, such as U+007D, so that code can't be made of

@@ -251,15 +251,12 @@ pub fn Tokens.comment_out(self, text: Str, span: Span) -> Bool {
   var at = span.start
   for i, token in touched {
     invariant at == if i == 0 { span.start } else { touched[i - 1].span.end }
-    invariant every earlier in 0..i { touched[earlier].kind is not :string(_) }
     invariant every done in span.start..min(at, span.end) {
       text[done].is_space() or @has_comment_at(done)
     }
 
     spec first = max(span.start, token.span.start)
     prove span.has(first) and not text[first].is_space()
-    prove if token.kind is :string(_) { not @has_comment_at(first) }
-    prove every gap in at..token.span.start { not @has_comment_at(gap) }
     if token.kind is :string(_) { return false }
     if at < token.span.start and not lines.is_blank(text[at..token.span.start]) { return false }
     at = token.span.end

@@ -6,10 +6,6 @@ proof fn no_token_is_in_byte_order_mark(syntax: Syntax, text: Str, found: Tokens
     found.unclosed is none
 
   claim every token in found.all { lines.first_start(text) <= token.span.start }
-
-  if reading.opener_size(syntax, text, 0) > 0 {
-    reading.opener_is_a_mark(syntax, text, 0, "\u{feff}")
-  }
 }
 
 proof fn markers_are_undone(
@@ -65,7 +61,6 @@ proof fn uncommenting_unmarks(syntax: Syntax, commented: Edit, passage: Span, or
   if tokens.find(syntax, marked) returns found
       and selections.span_of(marked, commented.selection) returns span
       and found.overlapping(span) returns comments {
-    prove passage.covers(span) and span.has_ink_of(passage, marked)
     prove every each in comments { passage.has(each.span.start) and each.is_padded_line(marked) }
     prove reading.is_all_comments(found, marked, commented.selection)
     if passages.switch_on(syntax, marked, comments) returns removals {

@@ -27,7 +27,6 @@ proof fn no_hazard_is_left(
   claim has_no_hazard(block, safe)
 
   prove every hazard in block.hazard_list() { not safe.contains(hazard) } by {
-    unfold block.can_be_protected()
     prove hazard.size > 0
     prove hazard.chars.remaining().size > 0
     hazard_is_gone(sequences, spellings, text, hazard.chars.remaining())
@@ -58,6 +57,7 @@ proof fn hazard_is_gone(
       escaping.never_appears(sequences, coded, hazard, at)
     }
   } else {
+    // Its code took its place, and escaping can't bring it back.
     spelling.no_character_is_left(spellings, text, hazard[0])
     only_escapes_are_added(sequences, coded, hazard[0])
   }
@@ -85,12 +85,9 @@ proof fn match_is_of_characters(text: Str, part: Str) {
   utf8_match(text, part, at)
   utf8_chars_cut(text, at)
   utf8_chars_cut(text.bytes[at..], part.size)
-  prove text.bytes[at..][..part.size] == part.bytes
   before = utf8_chars(text.bytes[..at])
   after = utf8_chars(text.bytes[at..][part.size..])
   characters_are_code_points(text)
-  characters_are_code_points(part)
-  prove utf8_chars(text) == before + utf8_chars(part) + after
   code_points_match(text.chars.remaining(), part.chars.remaining(), before, after)
 }
 
@@ -102,10 +99,6 @@ proof fn code_points_match(text: [Char], part: [Char], before: [Int], after: [In
   require text.map(c => Int(u32(c))) == before + part.map(c => Int(u32(c))) + after
 
   claim appears(text, part, before.size)
-
-  prove every i in 0..part.size { text[before.size + i] == part[i] } by {
-    prove text.map(c => Int(u32(c)))[before.size + i] == part.map(c => Int(u32(c)))[i]
-  }
 }
 
 proof fn each_step_is_undone(
@@ -132,5 +125,4 @@ proof fn each_step_is_undone(
 
   escaping.round_trip(sequences, coded)
   spelling.reads_back(spellings, unlike_codes)
-  escaping.round_trip(codes, text)
 }

@@ -41,7 +41,6 @@ pub proof fn earlier_lines_read_alike(
   opener_is_shared(syntax, text, other, cut, at)
   opener_is_shared(syntax, other, text, cut, at)
   reading_goes_on(syntax, text, found, at)
-  reading_goes_on(syntax, other, other_found, at)
   if opener_size(syntax, text, at) == 0 {
     earlier_lines_read_alike(syntax, text, found, other, other_found, cut, at + 1)
   } else if token_end(syntax, text, at) is some(end) {
@@ -87,10 +86,6 @@ proof fn opener_is_shared(syntax: Syntax, text: Str, other: Str, cut: Int, at: I
   mark = text.bytes[at..at + size]
   opener_is_a_mark(syntax, text, at, "\u{feff}")
   utf8_match(text, mark, at)
-  prove lines.has_break_at(text, cut - 1)
-  closing.no_mark_crosses_a_break(mark, text, cut - 1)
-  prove at + size < cut
-  prove other.bytes[at..at + size] == mark and is_opener(syntax, other, at, size)
 }
 
 proof fn end_is_shared(syntax: Syntax, text: Str, other: Str, cut: Int, at: Int) {
@@ -140,10 +135,6 @@ proof fn reads_lines_apart(block: syntaxes.Block, text: [u8], cut: Int) {
     (unread(block, text, 1) else -1) < text.size - cut
   }
 
-  prove text[..cut] + text[cut..] == text
-
-  closing.no_mark_crosses_a_break(block.open, text, cut - 1)
-  closing.no_mark_crosses_a_break(block.close, text, cut - 1)
   closing.reads_in_two_parts(block, text[..cut], text[cut..], 1)
 }
 
@@ -163,9 +154,6 @@ proof fn quote_end_is_shared(
     quote_end(quote, other, at, is_escaped) == end
   }
 
-  closing.no_mark_crosses_a_break(quote.mark, text, cut - 1)
-  closing.no_mark_crosses_a_break(quote.mark, other, cut - 1)
-  prove appears_at(text, quote.mark, at) == appears_at(other, quote.mark, at)
   if at + 1 < cut {
     quote_end_is_shared(quote, text, other, cut, at + 1, false)
     quote_end_is_shared(quote, text, other, cut, at + 1, true)

@@ -44,33 +44,10 @@ spec fn Bare.has_passage(self, text: Str, passage: Span) -> Bool {
     }
 }
 
-proof fn rooms_are_apart(text: Str, upper: Bare, first: Span, lower: Bare, second: Span) {
-  require upper.is_parted_from(text, lower),
-    upper.has_passage(text, first),
-    lower.has_passage(text, second)
-
-  claim first.room(text).end <= second.room(text).start
-}
-
-// One comment ends at `end`, and another begins at `start`.
-proof fn lines_part_comments(text: Str, end: Int, start: Int) {
-  require 0 < end <= start, tokens.can_end_comment(text, end)
-  require lines.has_ink_at(text, start), text.is_boundary(start)
-
-  claim if lines.ends_its_line(text, end) or lines.starts_its_line(text, start) {
-    lines.has_break_in(text, end, lines.spaces_start(text, start))
-  }
-}
-
 proof fn stay_parted(plain: [u8], more: [u8], bare: [Bare]) {
   require are_parted(plain, bare), more.is_boundary(0)
 
   claim are_parted(plain + more, bare)
-
-  prove every at in 0..plain.size {
-    lines.has_break_at(plain + more, at) == lines.has_break_at(plain, at)
-      and lines.has_ink_at(plain + more, at) == lines.has_ink_at(plain, at)
-  }
 }
 
 proof fn one_more_is_stripped(
@@ -126,6 +103,5 @@ proof fn rest_is_kept(text: Str, stripped: Stripped) {
 
   claim are_parted(splices.applied(text, stripped.removals), stripped.bare)
 
-  splices.applies_in_two_parts(text, lines.all_of(text), stripped.span.end, stripped.removals, [])
   stay_parted(stripped.plain(text), text.bytes[stripped.span.end..], stripped.bare)
 }

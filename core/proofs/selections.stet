@@ -40,17 +40,6 @@ proof fn sides_are_kept(text: Str, covered: Span, changes: [Splice], changed: St
   splices.keeps_both_sides(text, covered, changes)
 }
 
-proof fn caret_is_in_its_lines(text: Str, selection: Selection, passage: Span, covered: Span) {
-  require selection.anchor == selection.head,
-    is_in(selection, text, passage),
-    passage.is_whole_lines(text)
-  require covered.has_ink_of(passage, text)
-
-  claim passage.start <= max(selection.head, lines.first_start(text)) <= passage.end
-  claim not lines.has_break_in(text, selection.head, covered.start)
-  claim not lines.has_break_in(text, covered.end, selection.head)
-}
-
 proof fn range_follows(
   text: Str,
   selection: Selection,
@@ -68,19 +57,7 @@ proof fn range_follows(
       and is_change_of(text, passage, covered, changes, changed) {
     stands_for(moved, changed, grown(text, passage, changed))
   } by {
-    growth = changed.size - text.size
     sides_are_kept(text, covered, changes, changed)
-    if selection.anchor == selection.head {
-      caret_is_in_its_lines(text, selection, passage, covered)
-    }
-
-    prove every at in 0..passage.start {
-      not selection.has_ink_at(text, at) and not moved.has_ink_at(changed, at)
-    }
-
-    prove every at in passage.end + growth..changed.size {
-      not selection.has_ink_at(text, at - growth) and not moved.has_ink_at(changed, at)
-    }
   }
 }
 
@@ -105,19 +82,10 @@ proof fn caret_follows(
   } by {
     growth = changed.size - text.size
     sides_are_kept(text, covered, changes, changed)
-    caret_is_in_its_lines(text, selection, passage, covered)
     prove not lines.has_break_in(changed, covered.start, covered.end + growth) by {
       splices.keeps_both_sides(text, covered, changes)
       no_break_is_added(text, covered, changes)
     }
-
-    prove not lines.has_break_in(
-      changed,
-      min(moved.head, covered.start),
-      max(moved.head, covered.end + growth),
-    )
-    prove lines.is_line_start(changed, passage.start)
-      and lines.is_line_end(changed, passage.end + growth)
   }
 }
 

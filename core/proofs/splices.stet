@@ -10,12 +10,6 @@ pub proof fn three_replace_a_span(text: [u8], splices: [Splice], middle: Span, n
     == text[..splices[0].span.start]
       + (splices[0].text.bytes + new + splices[2].text)
       + text[splices[2].span.end..]
-
-  prove written(text, 0, splices[..1]) == text[..splices[0].span.start] + splices[0].text
-  prove written(text, 0, splices[..2])
-    == written(text, 0, splices[..1]) + text[middle.start..splices[1].span.start] + splices[1].text
-  prove written(text, 0, splices)
-    == written(text, 0, splices[..2]) + text[splices[1].span.end..middle.end] + splices[2].text
 }
 
 pub proof fn applies_in_two_parts(
@@ -35,7 +29,6 @@ pub proof fn applies_in_two_parts(
 
   last = second.last() else return
   earlier = second[..second.size - 1]
-  prove (first + second)[..first.size + earlier.size] == first + earlier
   applies_in_two_parts(text, Span { ..span, end: last.span.start }, cut, first, earlier)
 }
 
@@ -45,12 +38,10 @@ pub proof fn gives_whole_characters(text: Str, span: Span, splices: [Splice]) {
 
   claim is_utf8(applied_between(text, span.start, span.end, splices))
 
-  utf8_part(text, reached(span.start, splices), span.end)
   last = splices.last() else return
   earlier = splices[..splices.size - 1]
   gives_whole_characters(text, Span { ..span, end: last.span.start }, earlier)
   utf8_join(applied_between(text, span.start, last.span.start, earlier), last.text)
-  utf8_join(written(text, span.start, splices), text.bytes[last.span.end..span.end])
 }
 
 // A place between characters, after the first `count` splices, is between characters afterward too.
@@ -67,7 +58,6 @@ pub proof fn keeps_a_boundary(text: Str, splices: [Splice], count: Int, at: Int)
   claim moved >= min(at, splices.first()?.span.start else at)
   claim applied(text, splices).size - moved >= text.size - max(at, reached(0, splices))
 
-  prove splices[..count] + splices[count..] == splices
   if count > 0 {
     applies_in_two_parts(
       text,
@@ -77,9 +67,6 @@ pub proof fn keeps_a_boundary(text: Str, splices: [Splice], count: Int, at: Int)
       splices[..count],
     )
   }
-
-  applies_in_two_parts(text, lines.all_of(text), at, splices[..count], splices[count..])
-  gives_whole_characters(text, Span { start: at, end: text.size }, splices[count..])
 }
 
 pub proof fn keeps_both_sides(text: Str, span: Span, splices: [Splice]) {
@@ -90,6 +77,5 @@ pub proof fn keeps_both_sides(text: Str, span: Span, splices: [Splice]) {
       + applied_between(text, span.start, span.end, splices)
       + text.bytes[span.end..]
 
-  applies_in_two_parts(text, lines.all_of(text), span.end, splices, [])
   applies_in_two_parts(text, Span { start: 0, end: span.end }, span.start, [], splices)
 }

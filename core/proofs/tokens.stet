@@ -49,16 +49,10 @@ proof fn first_opener_is_longest(syntax: Syntax, text: [u8], openers: [Opener], 
     if is_first_at(text, openers, index, at) { is_longest(syntax, text, openers[index], at) }
   }
 
-  prove size == 0 or has_mark(openers, text[at..at + size])
-  prove size == 0 or any opener in openers {
-    opener.mark.size == size and is_whole_at(text, opener.mark, at)
-  }
-
   prove every index in 0..openers.size {
     if is_first_at(text, openers, index, at) { is_longest(syntax, text, openers[index], at) }
   } by {
     Opener { mark, kind } = openers[index]
     prove text[at..at + mark.size] == mark and reading.kind_of(syntax, mark) == kind
-    prove reading.is_opener(syntax, text, at, mark.size)
   }
 }
