@@ -11,6 +11,7 @@ import ./tokens
 // Puts a passage in a block. If it's several whole lines, the delimiters get lines of their own.
 pub fn write(syntax: Syntax, block: Block, text: Str, passage: Span) -> List<Splice> {
   proved require block.is_valid(), passage.fits(text)
+  require passage.belongs_to(text)
 
   claim splices.are_within(text, passage.room(text), result)
   claim if closing.can_be_padded(block) {
@@ -83,6 +84,9 @@ pub fn remove(syntax: Syntax, block: Block, text: Str, comment: Span) -> List<Sp
   proved require block.is_valid(), comment.start + block.open.size + block.close.size <= comment.end
   proved require appears_at(text, block.open, comment.start)
   proved require appears_at(text, block.close, comment.end - block.close.size)
+  require text.slice(comment.start, comment.end) is some(whole)
+    and whole.starts_with(block.open)
+    and whole.ends_with(block.close)
 
   claim splices.are_within(
     text,

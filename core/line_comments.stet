@@ -13,6 +13,7 @@ pub fn write(
   marks_empty_lines: Bool = false,
 ) -> List<Splice> {
   proved require passage.fits(text)
+  require passage.belongs_to(text)
 
   claim splices.are_within(text, passage, result)
   claim marks_empty_lines or marks_each_line(marker, text, passage, result)
@@ -54,8 +55,10 @@ pub spec fn marks_each_line(marker: Str, text: Str, passage: Span, changes: [Spl
 
 // Removes one marker from each comment. The space after it goes too, unless some comment has none,
 // since taking it from only the others would change how the lines are indented.
+// allow(slow-guard): it goes through the comments anyway.
 pub fn remove(text: Str, comments: [Token]) -> List<Splice> {
   proved require every comment in comments { comment.fits(text) }
+  require comments.all(comment => comment.belongs_to(text))
 
   claim result.size == comments.size
   claim every i, splice in result {

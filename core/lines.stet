@@ -19,6 +19,9 @@ pub spec fn Span.fits(self, text: [u8]) -> Bool {
   @start <= @end and text.is_boundary(@start) and text.is_boundary(@end)
 }
 
+// The same, for a `require` that runs. Tests aren't proved, and may pair a span with another text.
+pub fn Span.belongs_to(self, text: Str) -> Bool { text.slice(@start, @end) is not none }
+
 pub spec fn Span.has(self, at: Int) -> Bool { @start <= at < @end }
 
 pub spec fn Span.covers(self, other: Span) -> Bool { @start <= other.start and other.end <= @end }

@@ -79,8 +79,10 @@ pub fn extent(span: Span, splices: [Splice]) -> Span {
   covered
 }
 
+// allow(slow-guard): it goes through the splices anyway.
 pub fn apply(text: Str, splices: [Splice]) -> Text {
   proved require are_within(text, lines.all_of(text), splices)
+  require splices.all(splice => splice.span.belongs_to(text))
 
   claim result == applied(text, splices)
 

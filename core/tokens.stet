@@ -109,6 +109,10 @@ pub spec fn Tokens.has_comment_at(self, at: Int) -> Bool {
   any token in @all { token.comments_out(at) }
 }
 
+pub fn Token.belongs_to(self, text: Str) -> Bool {
+  text.slice(@span.start, @span.end) is some(whole) and whole.is_boundary(@opener_size)
+}
+
 pub fn Token.opener(self, text: Str) -> Str {
   proved require @fits(text)
 
