@@ -50,3 +50,8 @@ test "text that looks like a border isn't lost" {
   expect commented(:python, "#####\n# a #\n#####", each(:line, :boxed)) succeeds
   expect commented(:c, "*****\n * a *\n*****", each(:block, :boxed)) succeeds
 }
+
+test "lines between borders keep their indentation in step" {
+  expect uncommented(:python, "#-----\n#if a:\n#    b\n#-----") == "‹if a:\n    b›"
+  expect uncommented(:python, "#if a:\n#-----\n#    b\n#-----") == "‹if a:\n    b›"
+}
