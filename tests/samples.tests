@@ -89,7 +89,7 @@ pub fn remarks_in(text: Str) -> List<Text> {
   words.filter(word => not word.is_empty()).map(word => word.utf8_lossy())
 }
 
-fn pick(edit rng: Rng, choices: [Text]) -> Text { choices[rng.below(choices.size)] }
+pub fn pick(edit rng: Rng, choices: [Text]) -> Text { choices[rng.below(choices.size)] }
 
 pub fn random_selection(edit rng: Rng, text: Str) -> Selection {
   anchor = text.first_bytes(rng.below(text.size + 1)).size

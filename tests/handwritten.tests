@@ -1,0 +1,61 @@
+// Code that a person or another editor commented out has to come back as it was, too.
+
+import commenting { Selection, Syntax }
+import random { Rng }
+import ./helpers { Language }
+import ./samples { pick, texts_per_seed }
+
+const statements: List<Text> = ["a", "if b:", "f(x, y)", "é = 1"]
+
+// The first line isn't indented, so it shows whether the markers have a space after them.
+fn random_code(edit rng: Rng) -> List<Text> {
+  List.filled_by(1 + rng.below(4), i => {
+    indent = if i == 0 { "" } else { pick(edit rng, ["", " ", "    ", "\t"]) }
+    indent + pick(edit rng, statements)
+  })
+}
+
+// Puts a border above and below some of the rows, and perhaps more between them.
+fn with_borders(edit rng: Rng, rows: [Text], border: Str) -> List<Text> {
+  top = rng.below(rows.size)
+  bottom = top + rng.below(rows.size - top)
+  var bordered = List<Text>()
+  for i, row in rows {
+    if i == top or rng.below(4) == 0 { bordered.push(border) }
+    bordered.push(row)
+    if i == bottom { bordered.push(border) }
+  }
+
+  bordered
+}
+
+fn check_comes_back(edit rng: Rng, syntax: Syntax, rows: [Text], code: [Text]) {
+  margin = pick(edit rng, ["", "  ", "\t"])
+  ending = pick(edit rng, ["\n", "\r\n"])
+  text = rows.map(row => "{margin}{row}").join(ending)
+  expect commenting.uncomment(syntax, text, Selection { anchor: 0, head: text.size }).text
+    == code.map(line => "{margin}{line}").join(ending)
+}
+
+test "code comes back from line comments, whatever borders are among them" (seed: u64) {
+  syntax = each(Language.all).syntax()
+  marker = syntax.line_markers.first() else return
+  var rng = random.new(seed)
+  for _ in 0..texts_per_seed {
+    var code = random_code(edit rng)
+    space = pick(edit rng, ["", " "])
+
+    // A marker that's a word can't do without its space.
+    if space.is_empty() and marker[0].is_letter() { continue }
+    var rows = code.map(line => "{marker}{space}{line}")
+    if rng.below(3) > 0 {
+      rows = with_borders(edit rng, rows, marker + pick(edit rng, ["-", "=", "#"]).repeat(8))
+    } else if syntax.blocks.first() is some(block) {
+      at = 1 + rng.below(rows.size)
+      rows.insert(at, "{block.open} c {block.close}")
+      code.insert(at, "c")
+    }
+
+    check_comes_back(edit rng, syntax, rows, code)
+  }
+}
