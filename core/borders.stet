@@ -114,7 +114,7 @@ pub fn unframe(open: Str, indent: Str, inside: Str) -> Text {
     edge = gutter.last_bytes(1)
     has_edge = is_ruled and has_edge_of(rows, edge)
     for edit row in rows {
-      row.text = unbox(indent, row.text, if has_edge { edge } else { none })
+      row.text = unbox(indent, row.text.trim_prefix(" "), if has_edge { edge } else { none })
     }
   }
 
@@ -150,8 +150,8 @@ pub fn has_edge_of(rows: [Row], edge: Str) -> Bool {
   rows.all(row => row.text.trim_end().ends_with(" {edge}"))
 }
 
-// The line that a row stands for, given what follows its gutter. Blank space after the edge is the
-// line's own, which is how a box keeps it apart from padding.
+// The line that a row stands for, given what follows its gutter and the space after that. Blank
+// space after the edge is the line's own, which is how a box keeps it apart from padding.
 pub fn unbox(indent: Str, row: Str, edge: Str?) -> Text {
   var words = row, trailing: Str = ""
   if edge is some(mark) {
@@ -160,6 +160,5 @@ pub fn unbox(indent: Str, row: Str, edge: Str?) -> Text {
     words = drawn.trim_suffix(mark).trim_end()
   }
 
-  words = words.trim_prefix(" ")
   if words.is_empty() { trailing } else { "{indent}{words}{trailing}" }
 }

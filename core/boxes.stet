@@ -179,6 +179,16 @@ pub fn find_in(text: Str, comments: [Token]) -> (Int, Int)? {
   }
 }
 
+// Those of the comments that say something. A border that isn't part of a box is text.
+pub fn without_borders(text: Str, stack: [Token]) -> List<Token> {
+  proved require every comment in stack { comment.fits(text) }
+
+  claim every comment in result { stack.has(comment) }
+
+  has_box = find_in(text, stack) is not none
+  stack.filter(comment => not (has_box and is_border(text, comment)))
+}
+
 // A border has no space after its marker, so a line of dashes that was commented out isn't one.
 fn is_border(text: Str, comment: Token) -> Bool {
   proved require comment.fits(text)
@@ -191,7 +201,7 @@ fn is_border(text: Str, comment: Token) -> Bool {
 }
 
 // Replaces a box of line comments with what it says. Any borders inside it go too.
-pub fn remove_lines(text: Str, box: [Token]) -> Splice {
+pub fn remove_lines(text: Str, box: [Token], is_padded: Bool) -> Splice {
   proved require box.size > 0, every comment in box { comment.fits(text) }
 
   claim result.span == tokens.reach_of(text, box)
@@ -206,7 +216,8 @@ pub fn remove_lines(text: Str, box: [Token]) -> Splice {
 
     edge = edge_of(rows, section[0].opener(text))
     for i, edit row in rows {
-      row.text = borders.unbox(indent_of(text, section[i]), row.text, edge)
+      words = if is_padded { row.text.trim_prefix(" ") } else { row.text[..] }
+      row.text = borders.unbox(indent_of(text, section[i]), words, edge)
     }
 
     said.append(rows)

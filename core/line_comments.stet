@@ -53,28 +53,33 @@ pub spec fn marks_each_line(marker: Str, text: Str, passage: Span, changes: [Spl
     }
 }
 
-// Removes one marker from each comment. The space after it goes too, unless some comment has none,
-// since taking it from only the others would change how the lines are indented.
+// Whether each line marker is followed by a space, or by nothing. If one isn't, the others keep
+// their spaces, since taking them would change how the lines are indented.
+pub fn are_padded(text: Str, comments: [Token]) -> Bool {
+  proved require every comment in comments { comment.fits(text) }
+
+  claim if tokens.are_padded_lines(text, comments) { result }
+
+  comments.all(comment => {
+    body = comment.body(text)
+    comment.kind != :line or body.is_empty() or body[0].is_space()
+  })
+}
+
+// Removes one marker from each comment, and the space after it if they're padded.
 // allow(slow-guard): it goes through the comments anyway.
-pub fn remove(text: Str, comments: [Token]) -> List<Splice> {
+pub fn remove(text: Str, comments: [Token], is_padded: Bool) -> List<Splice> {
   proved require every comment in comments { comment.fits(text) }
   require comments.all(comment => comment.belongs_to(text))
 
   claim result.size == comments.size
   claim every i, splice in result {
-    splice.span.fits(text)
-      and not splice.span.is_empty()
-      and comments[i].reach(text).covers(splice.span)
+    splice.span.fits(text) and comments[i].reach(text).covers(splice.span)
   }
 
-  claim if tokens.are_padded_lines(text, comments) {
+  claim if is_padded and tokens.are_padded_lines(text, comments) {
     every i, splice in result { unmarks(splice, comments[i]) }
   }
-
-  is_padded = comments.all(comment => {
-    body = comment.body(text)
-    body.is_empty() or body[0].is_space()
-  })
 
   comments.map(comment => {
     body = comment.body(text)

@@ -5,7 +5,8 @@ fn marked(text: Str) -> Text {
 }
 
 fn unmarked(text: Str) -> Text {
-  splices.apply(text, remove(text, tokens.find(Syntax.new(["#"]), text).all))
+  comments = tokens.find(Syntax.new(["#"]), text).all
+  splices.apply(text, remove(text, comments, are_padded(text, comments)))
 }
 
 test marked {

@@ -138,7 +138,8 @@ pub fn switch_on(syntax: Syntax, text: Str, comments: [Token]) -> List<Splice> {
   claim if is_plain { unmark_all(result, comments) }
 
   proof tokens.reaches_are_apart(text, comments)
-  runs = group(text, comments, :line_comments)
+  runs = group(text, comments, :stacked_lines)
+  is_padded = runs.all(run => line_comments.are_padded(text, boxes.without_borders(text, run)))
   var changes = List<Splice>()
   for i, run in runs {
     invariant splices.are_within(text, reach, changes)
@@ -163,53 +164,25 @@ pub fn switch_on(syntax: Syntax, text: Str, comments: [Token]) -> List<Splice> {
     if run[0].kind is :block(index) {
       changes.append(block_comments.remove(syntax, syntax.blocks[index], text, run[0].span))
     } else {
-      changes.append(switch_on_lines(text, run))
+      changes.append(switch_on_lines(text, run, is_padded))
     }
   }
 
   changes
 }
 
-fn switch_on_lines(text: Str, comments: [Token]) -> List<Splice> {
-  proved require tokens.are_comments(text, comments)
+fn switch_on_lines(text: Str, stack: [Token], is_padded: Bool) -> List<Splice> {
+  proved require tokens.are_comments(text, stack)
 
-  spec reach = tokens.reach_of(text, comments)
-  spec is_plain = tokens.are_padded_lines(text, comments)
+  claim splices.are_within(text, tokens.reach_of(text, stack), result)
+  claim if is_padded and tokens.are_padded_lines(text, stack) { unmark_all(result, stack) }
 
-  claim splices.are_within(text, reach, result)
-  claim if is_plain { unmark_all(result, comments) }
-
-  proof tokens.reaches_are_apart(text, comments)
-  groups = stacks(text, comments)
-  var changes = List<Splice>(), unboxed = List<Token>()
-  for i, stack in groups {
-    spec done = if i == 0 { 0 } else { tokens.reach_of(text, groups[i - 1]).end }
-
-    invariant splices.are_scattered(text, reach, changes) and tokens.are_apart(unboxed)
-    invariant every splice in changes { splice.span.end <= done }
-    invariant every comment in unboxed { comments.has(comment) and comment.span.end <= done }
-    invariant every splice in changes {
-      every comment in unboxed { not splice.span.overlaps(comment.reach(text)) }
-    }
-
-    invariant if is_plain {
-      changes.size == 0 and every earlier in 0..i {
-        every comment in groups[earlier] { unboxed.has(comment) }
-      }
-    }
-
-    prove every comment in stack { done <= comment.reach(text).start }
-    if boxes.find_in(text, stack) is some((top, bottom)) {
-      changes.push(boxes.remove_lines(text, stack[top..bottom]))
-      unboxed.extend(stack[..top])
-      unboxed.extend(stack[bottom..])
-    } else {
-      unboxed.extend(stack)
-    }
-  }
-
-  changes.append(line_comments.remove(text, unboxed))
-  splices.in_order(changes)
+  proof tokens.reaches_are_apart(text, stack)
+  (top, bottom) =
+    boxes.find_in(text, stack) else return line_comments.remove(text, stack, is_padded)
+  var changes = line_comments.remove(text, stack[..top], is_padded)
+  changes.push(boxes.remove_lines(text, stack[top..bottom], is_padded))
+  changes + line_comments.remove(text, stack[bottom..], is_padded)
 }
 
 // Groups the comments that have consecutive lines to themselves.
@@ -225,7 +198,7 @@ pub fn stacks(text: Str, comments: [Token]) -> List<[Token]> {
 }
 
 // Which neighbors go in one group. Any other comment is a group by itself.
-type Neighbors = line_comments | stacked
+type Neighbors = stacked | stacked_lines
 
 fn group(text: Str, comments: [Token], neighbors: Neighbors) -> List<[Token]> {
   proved require tokens.are_comments(text, comments)
@@ -246,10 +219,9 @@ fn group(text: Str, comments: [Token], neighbors: Neighbors) -> List<[Token]> {
       start > 0 and each[each.size - 1].span.end <= comments[start - 1].span.end
     }
 
-    goes_on = comments.get(last + 1) is some(next) and match neighbors {
-      :line_comments => comments[last].kind == :line and next.kind == :line
-      :stacked => are_stacked(text, comments[last], next)
-    }
+    goes_on = comments.get(last + 1) is some(next)
+      and (neighbors == :stacked or (comments[last].kind == :line and next.kind == :line))
+      and are_stacked(text, comments[last], next)
 
     if not goes_on {
       groups.push(comments[start..last + 1])

@@ -15,31 +15,6 @@ pub spec fn are_within(text: Str, span: Span, splices: [Splice]) -> Bool {
     }
 }
 
-// The same, but in any order, and with none empty.
-pub spec fn are_scattered(text: Str, span: Span, splices: [Splice]) -> Bool {
-  (every splice in splices { splice.span.fits(text) and span.covers(splice.span) })
-    and are_disjoint(splices)
-}
-
-pub spec fn are_disjoint(splices: [Splice]) -> Bool {
-  every j, splice in splices {
-    splice.span.start < splice.span.end
-      and every i in 0..j { not splices[i].span.overlaps(splice.span) }
-  }
-}
-
-pub fn in_order(take splices: List<Splice>) -> List<Splice> {
-  proved require are_disjoint(splices)
-
-  claim is_permutation(result, old splices)
-  claim every j in 0..result.size {
-    every i in 0..j { result[i].span.end <= result[j].span.start }
-  }
-
-  splices.sort_by(splice => splice.span.start)
-  splices
-}
-
 // How many bytes longer it makes the text.
 pub fn Splice.growth(self) -> Int {
   proved require 0 <= @span.start <= @span.end
