@@ -35,6 +35,17 @@ test "what might be text is kept" {
   expect plain(:html, "<!-- To do:\n  - a\n  - b\n-->") == "To do:\n  - a\n  - b"
 }
 
+test "a star that ends the code isn't decoration" {
+  expect plain(:python, "#-----\n# from a import *\n#-----") == "from a import *"
+  expect plain(:c, "/*-----\n * select *\n *-----*/") == "select *"
+  expect plain(:c, each("/*char **/", "/* char **/")) == "char *"
+}
+
+test "a star that matches the rest of the decoration is" {
+  expect plain(:python, "#*****\n# a  *\n#*****") == "a"
+  expect plain(:c, each("/*-----*\n * a   *\n *-----*/", "/** a **/", "/*** a ***/")) == "a"
+}
+
 test "an empty block leaves an empty line" {
   expect plain(:c, each("/*\n*/", "/**\n *\n */", "/****\n****/")) == ""
 }
