@@ -5,7 +5,7 @@ import random { Rng }
 import ./helpers { Language }
 import ./samples { pick, texts_per_seed }
 
-const statements: List<Text> = ["a", "if b:", "f(x, y)", "é = 1"]
+const statements: List<Text> = ["a", "if b:", "f(x, y)", "é = 1", "import *", "char **", "a*"]
 
 // The first line isn't indented, so it shows whether the markers have a space after them.
 fn random_code(edit rng: Rng) -> List<Text> {
@@ -57,5 +57,26 @@ test "code comes back from line comments, whatever borders are among them" (seed
     }
 
     check_comes_back(edit rng, syntax, rows, code)
+  }
+}
+
+test "code comes back from a block that isn't drawn in stars" (seed: u64) {
+  syntax = each(Language.all).syntax()
+  block = syntax.blocks.first() else return
+  var rng = random.new(seed)
+  for _ in 0..texts_per_seed {
+    code = random_code(edit rng)
+    rule = pick(edit rng, ["-----", "====="])
+    ruled = [block.open + rule] + code.map(line => " * {line}") + [" *{rule}{block.close}"]
+    check_comes_back(edit rng, syntax, ruled, code)
+
+    left = pick(edit rng, ["", " "])
+    right = pick(edit rng, ["", " "])
+    check_comes_back(
+      edit rng,
+      syntax,
+      ["{block.open}{left}{code[0]}{right}{block.close}"],
+      code[..1],
+    )
   }
 }
