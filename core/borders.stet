@@ -78,13 +78,16 @@ pub fn without_margins(text: Str, inside: Span) -> Span {
 
   claim result.fits(text) and inside.covers(result)
 
-  var rest = inside.of(text)
+  var rest = inside.of(text), has_flourish = false
   if rest.cut(' ') is (first, some(after)) and (first.is_empty() or is_flourish(first)) {
     rest = after
+    has_flourish = not first.is_empty()
   }
 
+  // The star in `/*char **/` is code, since the opener has none to match it.
   start = inside.end - rest.size
-  if rest.cut_last(' ') is (before, some(last)) and (last.is_empty() or is_flourish(last)) {
+  if rest.cut_last(' ') is (before, some(last))
+      and (last.is_empty() or is_rule(last) or (has_flourish and is_flourish(last))) {
     rest = before
   }
 
@@ -112,7 +115,7 @@ pub fn unframe(open: Str, indent: Str, inside: Str) -> Text {
   if gutter_of(rows, open, indent, is_ruled) is some(gutter) {
     for edit row in rows { row.text = row.text.strip_prefix(gutter) else "" }
     edge = gutter.last_bytes(1)
-    has_edge = is_ruled and has_edge_of(rows, edge)
+    has_edge = is_ruled and has_edge_of(rows, top.text, edge)
     for edit row in rows {
       row.text = unbox(indent, row.text.trim_prefix(" "), if has_edge { edge } else { none })
     }
@@ -146,7 +149,10 @@ fn gutter_of(rows: [Row], open: Str, indent: Str, is_ruled: Bool) -> Text? {
   if is_everywhere { gutter } else { none }
 }
 
-pub fn has_edge_of(rows: [Row], edge: Str) -> Bool {
+// Code often ends in a star, as `import *` does, so that's only an edge under a star in the top
+// rule.
+pub fn has_edge_of(rows: [Row], top: Str, edge: Str) -> Bool {
+  if edge == "*" and not top.trim_end().ends_with("*") { return false }
   rows.all(row => row.text.trim_end().ends_with(" {edge}"))
 }
 

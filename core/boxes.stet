@@ -214,7 +214,7 @@ pub fn remove_lines(text: Str, box: [Token], is_padded: Bool) -> Splice {
       Row { text: comment.body(text), ending: lines.ending_near(text, comment.span.end) }
     })
 
-    edge = edge_of(rows, section[0].opener(text))
+    edge = edge_of(rows, box[0].span.of(text), section[0].opener(text))
     for i, edit row in rows {
       words = if is_padded { row.text.trim_prefix(" ") } else { row.text[..] }
       row.text = borders.unbox(indent_of(text, section[i]), words, edge)
@@ -227,9 +227,9 @@ pub fn remove_lines(text: Str, box: [Token], is_padded: Bool) -> Splice {
   Splice { span: Span { start, end: box[box.size - 1].span.end }, text: borders.join(said) }
 }
 
-fn edge_of(rows: [Row], marker: Str) -> Text? {
+fn edge_of(rows: [Row], top: Str, marker: Str) -> Text? {
   edges: List<Text> = [marker, "*", "|"]
-  try edges.first_where(edge => borders.has_edge_of(rows, edge))
+  try edges.first_where(edge => borders.has_edge_of(rows, top, edge))
 }
 
 fn indent_of(text: Str, comment: Token) -> Str {
