@@ -45,6 +45,12 @@ test "a box of line comments is uncommented whole if both borders are selected" 
   expect uncommented(:python, "#----\n# a") == "‹----\n a›"
 }
 
+test "so is a box that has a block on each line" {
+  expect uncommented(:c, "/*********/\n/* one   */\n/*   two */\n/*********/") == "‹one\n  two›"
+  expect uncommented(:c, "/*****/\n‹/* a */›\n/*****/") == "/*****/\n‹a›\n/*****/"
+  expect uncommented(:c, "/* --- */\n/* a */\n/* --- */") == "‹---\na\n---›"
+}
+
 test "text that looks like a border isn't lost" {
   expect commented(:python, "-----\na\n-----") == "‹# -----\n# a\n# -----›"
   expect commented(:python, "#####\n# a #\n#####", each(:line, :boxed)) succeeds

@@ -41,6 +41,16 @@ test "a box is redrawn to fit" {
     == "‹##########\n# longer #\n##########›"
 }
 
+test "a box that has a block on each line is converted like any other" {
+  box = "  /**************/\n  /* don't *\\/  */\n  /*            */\n  /*   b        */\n  /**************/"
+  style = each(Style.all)
+  expect restyled(:c, box, style) == sample(style)
+}
+
+test "a divider is a block already" {
+  expect restyled(:c, "/*********/", :block) == "‹/*********/›"
+}
+
 test "code is never swallowed" {
   expect restyled(:c, "f(/* a */ b) /* c */", :line) == "‹f(/* a */ b) // c›"
   expect restyled(:c, "a/ /*  b */", :line) == "‹a/ // b›"
