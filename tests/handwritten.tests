@@ -3,7 +3,7 @@
 import commenting { Selection, Syntax }
 import random { Rng }
 import ./helpers { Language }
-import ./samples { pick, texts_per_seed }
+import ./samples { pick, styles_of, texts_per_seed }
 
 const statements: List<Text> = ["a", "if b:", "f(x, y)", "é = 1", "import *", "char **", "a*"]
 
@@ -29,12 +29,18 @@ fn with_borders(edit rng: Rng, rows: [Text], border: Str) -> List<Text> {
   bordered
 }
 
+// The rows give the code when they're uncommented, either at once or after any restyling.
 fn check_comes_back(edit rng: Rng, syntax: Syntax, rows: [Text], code: [Text]) {
   margin = pick(edit rng, ["", "  ", "\t"])
   ending = pick(edit rng, ["\n", "\r\n"])
   text = rows.map(row => "{margin}{row}").join(ending)
-  expect commenting.uncomment(syntax, text, Selection { anchor: 0, head: text.size }).text
-    == code.map(line => "{margin}{line}").join(ending)
+  plain = code.map(line => "{margin}{line}").join(ending)
+  all = Selection { anchor: 0, head: text.size }
+  expect commenting.uncomment(syntax, text, all).text == plain
+  for style in styles_of(syntax) {
+    restyled = commenting.restyle(syntax, text, all, style)
+    expect commenting.uncomment(syntax, restyled.text, restyled.selection).text == plain
+  }
 }
 
 test "code comes back from line comments, whatever borders are among them" (seed: u64) {
@@ -78,5 +84,20 @@ test "code comes back from a block that isn't drawn in stars" (seed: u64) {
       ["{block.open}{left}{code[0]}{right}{block.close}"],
       code[..1],
     )
+  }
+}
+
+test "code comes back from a block on each line, whatever borders are among them" (seed: u64) {
+  syntax = each(Language.all).syntax()
+  block = syntax.blocks.first() else return
+  var rng = random.new(seed)
+  for _ in 0..texts_per_seed {
+    code = random_code(edit rng)
+    border = block.open + pick(edit rng, ["*", "=", "#"]).repeat(8) + block.close
+    rows = code.map(line => "{block.open} {line} {block.close}")
+    check_comes_back(edit rng, syntax, with_borders(edit rng, rows, border), code)
+
+    filled_out = code.map(line => "{block.open} {line.pad_end(16)} {block.close}")
+    check_comes_back(edit rng, syntax, [border] + filled_out + [border], code)
   }
 }
