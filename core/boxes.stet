@@ -5,9 +5,9 @@ import ./borders { Row }
 import ./closing
 import ./framing { all_filler }
 import ./lines { Span }
-import ./protection { protect }
+import ./protection { protect, unprotect }
 import ./splices { Splice }
-import ./syntaxes { Block, TabWidth }
+import ./syntaxes { Block, Syntax, TabWidth }
 import ./tokens { Token }
 
 // A shorter border of line markers could be an empty comment, such as `///`.
@@ -162,17 +162,17 @@ fn width_of(text: Str, tab_width: TabWidth) -> Size {
   width
 }
 
-// Which of these line comments, on consecutive lines, make a box: from the first border to the
-// last.
-pub fn find_in(text: Str, comments: [Token]) -> (Int, Int)? {
-  proved require every comment in comments { comment.fits(text) }
+// Which of these comments, each on the line below the last, make a box: from the first border to
+// the last.
+pub fn find_in(syntax: Syntax, text: Str, stack: [Token]) -> (Int, Int)? {
+  proved require every comment in stack { comment.is_in(syntax, text) }
 
-  claim if result is some((top, bottom)) { 0 <= top < bottom <= comments.size }
-  claim if tokens.are_padded_lines(text, comments) { result is none }
+  claim if result is some((top, bottom)) { 0 <= top < bottom <= stack.size }
+  claim if tokens.are_padded_lines(text, stack) { result is none }
 
-  first = try comments.find_where(comment => is_border(text, comment))
-  last = try comments.find_last_where(comment => is_border(text, comment))
-  if comments[first..last].all(comment => is_border(text, comment)) {
+  first = try stack.find_where(comment => is_border(syntax, text, comment))
+  last = try stack.find_last_where(comment => is_border(syntax, text, comment))
+  if stack[first..last].all(comment => is_border(syntax, text, comment)) {
     none
   } else {
     (first, last + 1)
@@ -180,35 +180,39 @@ pub fn find_in(text: Str, comments: [Token]) -> (Int, Int)? {
 }
 
 // Those of the comments that say something. A border that isn't part of a box is text.
-pub fn without_borders(text: Str, stack: [Token]) -> List<Token> {
-  proved require every comment in stack { comment.fits(text) }
+pub fn without_borders(syntax: Syntax, text: Str, stack: [Token]) -> List<Token> {
+  proved require every comment in stack { comment.is_in(syntax, text) }
 
   claim every comment in result { stack.has(comment) }
 
-  has_box = find_in(text, stack) is not none
-  stack.filter(comment => not (has_box and is_border(text, comment)))
+  has_box = find_in(syntax, text, stack) is not none
+  stack.filter(comment => not (has_box and is_border(syntax, text, comment)))
 }
 
 // A border has no space after its marker, so a line of dashes that was commented out isn't one.
-fn is_border(text: Str, comment: Token) -> Bool {
-  proved require comment.fits(text)
+fn is_border(syntax: Syntax, text: Str, comment: Token) -> Bool {
+  proved require comment.is_in(syntax, text)
 
   claim if comment.is_padded_line(text) { not result }
+
+  if comment.kind is :block(index) {
+    return borders.is_rule(inside_of(syntax.blocks[index], text, comment).of(text))
+  }
 
   drawn = comment.span.of(text).trim_end()
   rule_start = drawn.trim_end_chars(borders.rule_marks).size
   rule_start <= comment.opener_size < drawn.size and drawn.size - rule_start >= shortest_rule
 }
 
-// Replaces a box of line comments with what it says. Any borders inside it go too.
-pub fn remove_lines(text: Str, box: [Token], is_padded: Bool) -> Splice {
-  proved require box.size > 0, every comment in box { comment.fits(text) }
+// Replaces a box of several comments with what it says. Any borders inside it go too.
+pub fn remove(syntax: Syntax, text: Str, box: [Token], is_padded: Bool) -> Splice {
+  proved require box.size > 0, every comment in box { comment.is_in(syntax, text) }
 
   claim result.span == tokens.reach_of(text, box)
 
   var said = List<Row>()
-  for section in box.chunks_by(comment => is_border(text, comment)) {
-    if is_border(text, section[0]) { continue }
+  for section in box.chunks_by(comment => is_border(syntax, text, comment)) {
+    if is_border(syntax, text, section[0]) { continue }
 
     var rows = section.map(comment => {
       Row { text: comment.body(text), ending: lines.ending_near(text, comment.span.end) }
@@ -216,8 +220,7 @@ pub fn remove_lines(text: Str, box: [Token], is_padded: Bool) -> Splice {
 
     edge = edge_of(rows, box[0].span.of(text), section[0].opener(text))
     for i, edit row in rows {
-      words = if is_padded { row.text.trim_prefix(" ") } else { row.text[..] }
-      row.text = borders.unbox(indent_of(text, section[i]), words, edge)
+      row.text = line_in(syntax, text, section[i], edge, is_padded)
     }
 
     said.append(rows)
@@ -225,6 +228,33 @@ pub fn remove_lines(text: Str, box: [Token], is_padded: Bool) -> Splice {
 
   start = box[0].span.start - indent_of(text, box[0]).size
   Splice { span: Span { start, end: box[box.size - 1].span.end }, text: borders.join(said) }
+}
+
+// The line that a row of a box stands for. If the row is a block, its closer is the edge.
+fn line_in(syntax: Syntax, text: Str, row: Token, edge: Str?, is_padded: Bool) -> Text {
+  proved require row.is_in(syntax, text)
+
+  indent = indent_of(text, row)
+  if row.kind is :block(index) {
+    block = syntax.blocks[index]
+    words = borders.without_margins(text, inside_of(block, text, row)).of(text)
+    return borders.unbox(indent, unprotect(block, words.trim_end()), none)
+  }
+
+  body = row.body(text)
+  borders.unbox(indent, if is_padded { body.trim_prefix(" ") } else { body }, edge)
+}
+
+// What's between a block's delimiters.
+fn inside_of(block: Block, text: Str, comment: Token) -> Span {
+  spec end = comment.span.end - block.close.size
+  proved require comment.fits(text), block.is_valid()
+  proved require comment.span.start + comment.opener_size <= end, appears_at(text, block.close, end)
+
+  claim result.fits(text)
+
+  proof utf8_match(text, block.close, end)
+  Span { start: comment.span.start + comment.opener_size, end: comment.span.end - block.close.size }
 }
 
 fn edge_of(rows: [Row], top: Str, marker: Str) -> Text? {

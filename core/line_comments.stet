@@ -66,31 +66,22 @@ pub fn are_padded(text: Str, comments: [Token]) -> Bool {
   })
 }
 
-// Removes one marker from each comment, and the space after it if they're padded.
-// allow(slow-guard): it goes through the comments anyway.
-pub fn remove(text: Str, comments: [Token], is_padded: Bool) -> List<Splice> {
-  proved require every comment in comments { comment.fits(text) }
-  require comments.all(comment => comment.belongs_to(text))
+// Removes a comment's marker, and the space after it if the markers are padded.
+pub fn remove(text: Str, comment: Token, is_padded: Bool) -> Splice {
+  proved require comment.fits(text)
+  require comment.belongs_to(text)
 
-  claim result.size == comments.size
-  claim every i, splice in result {
-    splice.span.fits(text) and comments[i].reach(text).covers(splice.span)
+  claim result.span.fits(text) and comment.reach(text).covers(result.span)
+  claim if is_padded and comment.is_padded_line(text) { unmarks(result, comment) }
+
+  body = comment.body(text)
+  start = comment.span.start
+  marker_end = start + comment.opener_size
+  if body.is_empty() and lines.indent_before(text, start) is some(indent) {
+    splices.remove(start - indent.size, marker_end)
+  } else {
+    splices.remove(start, marker_end + if is_padded and body.starts_with(" ") { 1 } else { 0 })
   }
-
-  claim if is_padded and tokens.are_padded_lines(text, comments) {
-    every i, splice in result { unmarks(splice, comments[i]) }
-  }
-
-  comments.map(comment => {
-    body = comment.body(text)
-    start = comment.span.start
-    marker_end = start + comment.opener_size
-    if body.is_empty() and lines.indent_before(text, start) is some(indent) {
-      splices.remove(start - indent.size, marker_end)
-    } else {
-      splices.remove(start, marker_end + if is_padded and body.starts_with(" ") { 1 } else { 0 })
-    }
-  })
 }
 
 // The changes remove the marker and one space from each comment, and do nothing else.

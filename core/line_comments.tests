@@ -6,7 +6,8 @@ fn marked(text: Str) -> Text {
 
 fn unmarked(text: Str) -> Text {
   comments = tokens.find(Syntax.new(["#"]), text).all
-  splices.apply(text, remove(text, comments, are_padded(text, comments)))
+  is_padded = are_padded(text, comments)
+  splices.apply(text, comments.map(comment => remove(text, comment, is_padded)))
 }
 
 test marked {

@@ -138,8 +138,9 @@ pub fn switch_on(syntax: Syntax, text: Str, comments: [Token]) -> List<Splice> {
   claim if is_plain { unmark_all(result, comments) }
 
   proof tokens.reaches_are_apart(text, comments)
-  runs = group(text, comments, :stacked_lines)
-  is_padded = runs.all(run => line_comments.are_padded(text, boxes.without_borders(text, run)))
+  runs = group(text, comments, :alike)
+  is_padded =
+    runs.all(run => line_comments.are_padded(text, boxes.without_borders(syntax, text, run)))
   var changes = List<Splice>()
   for i, run in runs {
     invariant splices.are_within(text, reach, changes)
@@ -161,28 +162,62 @@ pub fn switch_on(syntax: Syntax, text: Str, comments: [Token]) -> List<Splice> {
       }
     }
 
-    if run[0].kind is :block(index) {
-      changes.append(block_comments.remove(syntax, syntax.blocks[index], text, run[0].span))
-    } else {
-      changes.append(switch_on_lines(text, run, is_padded))
-    }
+    changes.append(switch_on_stack(syntax, text, run, is_padded))
   }
 
   changes
 }
 
-fn switch_on_lines(text: Str, stack: [Token], is_padded: Bool) -> List<Splice> {
-  proved require tokens.are_comments(text, stack)
+// A box comes off as a whole, and the comments above and below it one by one.
+fn switch_on_stack(syntax: Syntax, text: Str, stack: [Token], is_padded: Bool) -> List<Splice> {
+  proved require tokens.are_comments(text, stack), tokens.are_in(syntax, text, stack)
 
   claim splices.are_within(text, tokens.reach_of(text, stack), result)
   claim if is_padded and tokens.are_padded_lines(text, stack) { unmark_all(result, stack) }
 
   proof tokens.reaches_are_apart(text, stack)
   (top, bottom) =
-    boxes.find_in(text, stack) else return line_comments.remove(text, stack, is_padded)
-  var changes = line_comments.remove(text, stack[..top], is_padded)
-  changes.push(boxes.remove_lines(text, stack[top..bottom], is_padded))
-  changes + line_comments.remove(text, stack[bottom..], is_padded)
+    boxes.find_in(syntax, text, stack) else return switch_on_each(syntax, text, stack, is_padded)
+  above = switch_on_each(syntax, text, stack[..top], is_padded)
+  box = boxes.remove(syntax, text, stack[top..bottom], is_padded)
+  below = switch_on_each(syntax, text, stack[bottom..], is_padded)
+  proof splices.stay_in_order(text, tokens.reach_of(text, stack), above, box, below)
+  above + [box] + below
+}
+
+fn switch_on_each(syntax: Syntax, text: Str, comments: [Token], is_padded: Bool) -> List<Splice> {
+  proved require tokens.are_comments(text, comments), tokens.are_in(syntax, text, comments)
+
+  spec is_plain = is_padded and tokens.are_padded_lines(text, comments)
+
+  claim splices.are_within(text, tokens.reach_of(text, comments), result)
+  claim comments.size > 0 or result.size == 0
+  claim if is_plain { unmark_all(result, comments) }
+
+  proof tokens.reaches_are_apart(text, comments)
+  var changes = List<Splice>()
+  for i, comment in comments {
+    invariant splices.are_within(text, tokens.reach_of(text, comments), changes)
+    invariant every splice in changes { i > 0 and splice.span.end <= comments[i - 1].span.end }
+    invariant if is_plain {
+      changes.size == i and every done in 0..i { unmarks(changes[done], comments[done]) }
+    }
+
+    if comment.kind is :block(index) {
+      changes.append(block_comments.remove(syntax, syntax.blocks[index], text, comment.span))
+    } else {
+      changes.push(line_comments.remove(text, comment, is_padded))
+    }
+  }
+
+  changes
+}
+
+// Whether some of the comments make a box, with one of them for each of its lines.
+pub fn has_box(syntax: Syntax, text: Str, comments: [Token]) -> Bool {
+  proved require tokens.are_comments(text, comments), tokens.are_in(syntax, text, comments)
+
+  group(text, comments, :alike).any(run => boxes.find_in(syntax, text, run) is not none)
 }
 
 // Groups the comments that have consecutive lines to themselves.
@@ -194,11 +229,11 @@ pub fn stacks(text: Str, comments: [Token]) -> List<[Token]> {
     any each in result { each.has(comment) }
   }
 
-  group(text, comments, :stacked)
+  group(text, comments, :all)
 }
 
-// Which neighbors go in one group. Any other comment is a group by itself.
-type Neighbors = stacked | stacked_lines
+// Which comments on consecutive lines go in one group. Any other is a group by itself.
+type Neighbors = all | alike
 
 fn group(text: Str, comments: [Token], neighbors: Neighbors) -> List<[Token]> {
   proved require tokens.are_comments(text, comments)
@@ -220,7 +255,7 @@ fn group(text: Str, comments: [Token], neighbors: Neighbors) -> List<[Token]> {
     }
 
     goes_on = comments.get(last + 1) is some(next)
-      and (neighbors == :stacked or (comments[last].kind == :line and next.kind == :line))
+      and (neighbors == :all or are_alike(text, comments[last], next))
       and are_stacked(text, comments[last], next)
 
     if not goes_on {
@@ -241,6 +276,15 @@ pub spec fn are_groups_of(comments: [Token], groups: [[Token]]) -> Bool {
         groups[i][groups[i].size - 1].span.end <= groups[j][0].span.start
       }
     }
+}
+
+// They could be two lines of one box.
+fn are_alike(text: Str, upper: Token, lower: Token) -> Bool {
+  proved require upper.fits(text), lower.fits(text)
+
+  upper.kind == lower.kind
+    and not lines.has_break(upper.span.of(text))
+    and not lines.has_break(lower.span.of(text))
 }
 
 fn are_stacked(text: Str, upper: Token, lower: Token) -> Bool {

@@ -4,7 +4,6 @@
 part proofs/restyling
 
 import ./borders
-import ./boxes
 import ./line_comments
 import ./lines { Span }
 import ./passages { Style }
@@ -83,16 +82,17 @@ pub fn Paragraph.can_take(self, text: Str, style: Style) -> Bool {
 // Such a paragraph is left alone, so that a `///` or a `/**` keeps its meaning. A box is always
 // redrawn, which lines up its edge after an edit. A block that shares its line isn't a box, and
 // rewriting it could move a line ending out of it and into the code.
-fn Paragraph.has_style(self, text: Str, style: Style) -> Bool {
-  proved require @fits(text)
+fn Paragraph.has_style(self, syntax: Syntax, text: Str, style: Style) -> Bool {
+  proved require @is_in(syntax, text)
 
+  if passages.has_box(syntax, text, @comments) { return false }
   match style {
-    :line => @comments.all(each => each.kind == :line) and boxes.find_in(text, @comments) is none
+    :line => @comments.all(each => each.kind == :line)
     :block => @comments.all(each => {
       body = each.body(text)
       top = body[..lines.end_of(body, 0)]
-      each.kind is :block(_)
-        and not (lines.stands_alone(text, each.span) and borders.is_rule(top.trim()))
+      is_ruled = lines.has_break(body) and borders.is_rule(top.trim())
+      each.kind is :block(_) and not (is_ruled and lines.stands_alone(text, each.span))
     })
     :boxed => false
   }
@@ -136,7 +136,7 @@ fn strip(syntax: Syntax, style: Style, text: Str, chosen: [Paragraph]) -> Stripp
   for i, paragraph in chosen {
     invariant every later in i..chosen.size { stripped.span.end <= chosen[later].span.start }
 
-    if paragraph.has_style(text, style) { continue }
+    if paragraph.has_style(syntax, text, style) { continue }
     stripped.add(text, paragraph.span, passages.switch_on(syntax, text, paragraph.comments))
   }
 

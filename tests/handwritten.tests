@@ -3,7 +3,9 @@
 import commenting { Selection, Syntax }
 import random { Rng }
 import ./helpers { Language }
-import ./samples { pick, styles_of, texts_per_seed }
+import ./samples { pick, styles_of }
+
+const passages_per_seed = 10
 
 const statements: List<Text> = ["a", "if b:", "f(x, y)", "é = 1", "import *", "char **", "a*"]
 
@@ -47,7 +49,7 @@ test "code comes back from line comments, whatever borders are among them" (seed
   syntax = each(Language.all).syntax()
   marker = syntax.line_markers.first() else return
   var rng = random.new(seed)
-  for _ in 0..texts_per_seed {
+  for _ in 0..passages_per_seed {
     var code = random_code(edit rng)
     space = pick(edit rng, ["", " "])
 
@@ -70,7 +72,7 @@ test "code comes back from a block that isn't drawn in stars" (seed: u64) {
   syntax = each(Language.all).syntax()
   block = syntax.blocks.first() else return
   var rng = random.new(seed)
-  for _ in 0..texts_per_seed {
+  for _ in 0..passages_per_seed {
     code = random_code(edit rng)
     rule = pick(edit rng, ["-----", "====="])
     ruled = [block.open + rule] + code.map(line => " * {line}") + [" *{rule}{block.close}"]
@@ -91,7 +93,7 @@ test "code comes back from a block on each line, whatever borders are among them
   syntax = each(Language.all).syntax()
   block = syntax.blocks.first() else return
   var rng = random.new(seed)
-  for _ in 0..texts_per_seed {
+  for _ in 0..passages_per_seed {
     code = random_code(edit rng)
     border = block.open + pick(edit rng, ["*", "=", "#"]).repeat(8) + block.close
     rows = code.map(line => "{block.open} {line} {block.close}")
