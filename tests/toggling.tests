@@ -74,6 +74,14 @@ test "a comment that would be misread is refused" {
   expect commenting.comment(syntax, text, selection) fails :ambiguous
 }
 
+test "a box isn't drawn if its stars would be forbidden" {
+  syntax = Syntax.new(["#"], [Block { open: "<#", close: "#>", forbidden: [each("**", "a *")] }])
+  (text, selection) = parse("# a")
+  expect commenting.comment(syntax, text, selection, :boxed) fails :ambiguous
+  expect commenting.restyle(syntax, text, selection, :boxed) fails :ambiguous
+  expect commenting.restyle(syntax, text, selection, :block).text == "<# a #>"
+}
+
 test "a closer isn't put where it would turn the rest of a word into a marker" {
   (text, selection) = parse("‹THEO›REM a")
   syntax = Syntax.new(["REM"], [Block { open: "/*", close: "*/" }])
