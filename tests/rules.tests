@@ -173,3 +173,31 @@ test "under a made-up syntax, a call keeps the rules, and is refused only for a 
     }
   }
 }
+
+test "a new block holds nothing that's forbidden, however it came to be written" (seed: u64) {
+  var rng = random.new(seed)
+  for _ in 0..texts_per_seed {
+    syntax = random_syntax(edit rng) catch _ { continue }
+    block = syntax.blocks.first() else continue
+    text = "b{random_marks(edit rng)}b".replace("\r", "").replace("\n", "\nb")
+    all = Selection { anchor: 0, head: text.size }
+    for first in styles_of(syntax) {
+      // The test above says when a call may be refused.
+      off = commenting.comment(syntax, text, all, first) catch :ambiguous { continue }
+      if first != :line { check_inside(block, off.text) }
+      for second in [Style.block, :boxed] {
+        restyled = commenting.restyle(syntax, off.text, off.selection, second) catch :ambiguous {
+          continue
+        }
+
+        check_inside(block, restyled.text)
+      }
+    }
+  }
+}
+
+fn check_inside(block: Block, comment: Str) {
+  expect comment.starts_with(block.open) and comment.ends_with(block.close)
+  inside = comment[block.open.size..comment.size - block.close.size]
+  expect not block.forbidden.any(sequence => inside.contains(sequence))
+}

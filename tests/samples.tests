@@ -114,6 +114,7 @@ pub fn random_syntax(edit rng: Rng) -> Syntax {
     open: random_mark(edit rng),
     close: random_mark(edit rng),
     nests: rng.below(2) == 0,
+    forbidden: List.filled_by(rng.below(2), _ => random_mark(edit rng)),
   }
 
   match rng.below(6) {
