@@ -65,7 +65,8 @@ delimiters that have to start a line, or a backslash that continues a line comme
 - A block or a string in the text is never closed, and the change would close it.
 - A block would cut a word next to a marker that's a word, as after `THEO` in `THEOREM`.
 - A marker has a space in it that padding could supply, as the closer `end end` does.
-- A box's stars could spell a marker, as with the closer `**` or a second opener `/**`.
+- A box's stars could spell a marker or a forbidden sequence, as with the closer `**` or a second
+  opener `/**`.
 
 ## How sure it is
 **Proved,** for every text, selection and syntax, unless a limit is given. The claims are in

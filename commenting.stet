@@ -7,6 +7,7 @@ must only panic explicitly
 
 part core/proofs/commenting
 
+import ./core/boxes
 import ./core/closing
 import ./core/code
 import ./core/line_comments
@@ -178,7 +179,7 @@ pub fn restyle(syntax: Syntax, text: Str, selection: Selection, style: Style) ->
   first = touched.first() else fail :not_commented
   chosen = restyling.able_to_take(text, style, touched)
   last = chosen.last() else fail :shares_line(first.span.start)
-  check_closable(syntax, style, found, last.span)
+  check_writable(syntax, style, found, last.span)
 
   restyled = restyling.convert(syntax, style, text, selection, chosen)
   if not code.is_same(syntax, text, restyled.text) { fail :ambiguous }
@@ -216,7 +217,7 @@ fn unchecked_comment(syntax: Syntax, text: Str, selection: Selection, wanted: St
   uncut = passages.whole_tokens(found, span)
   style = wanted else passages.usual_style(syntax, text, uncut)
   passage = if style == :block { uncut } else { passages.whole_lines(found, text, uncut) }
-  check_closable(syntax, style, found, passage)
+  check_writable(syntax, style, found, passage)
   if style == :block
       and tokens.would_change_next(syntax, text, passage.end, syntax.blocks[0].close) {
     fail :ambiguous
@@ -234,9 +235,13 @@ fn unchecked_comment(syntax: Syntax, text: Str, selection: Selection, wanted: St
   commented
 }
 
-fn check_closable(syntax: Syntax, style: Style, found: Tokens, passage: Span) fails Problem {
+fn check_writable(syntax: Syntax, style: Style, found: Tokens, passage: Span) fails Problem {
   if passages.uses_block(syntax, style) and found.unclosed is some(at) and at < passage.start {
     fail :unclosed(at)
+  }
+
+  if style == :boxed and syntax.blocks.first() is some(block) and boxes.could_be_forbidden(block) {
+    fail :ambiguous
   }
 }
 

@@ -26,6 +26,14 @@ spec fn Frame.is_stars_in(self, block: Block) -> Bool {
 
 spec fn Frame.has_starry_sides(self) -> Bool { all_filler(@gutter) and all_filler(@edge) }
 
+// Whether a rule, or a gutter or an edge and its padding, could be part of a forbidden sequence.
+pub fn could_be_forbidden(block: Block) -> Bool {
+  block.forbidden.any(sequence => {
+    rest = sequence.trim_chars("*")
+    rest.is_empty() or rest != rest.trim()
+  })
+}
+
 pub fn write_block(block: Block, tab_width: TabWidth, text: Str, passage: Span) -> List<Splice> {
   proved require block.is_valid(), passage.fits(text)
 

@@ -36,7 +36,8 @@ fn pads_to(marker: Str, opener: Str) -> Bool {
 }
 
 fn looks_like_box(block: Block) -> Bool {
-  (block.nests and block.open.starts_with("*")) or delimiters_of(block).any(mark => {
+  marks = delimiters_of(block) + block.forbidden
+  (block.nests and block.open.starts_with("*")) or marks.any(mark => {
     mark.trim_chars("*").is_empty() or mark.contains("* ") or mark.contains(" *")
   })
 }
