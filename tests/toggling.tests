@@ -1,4 +1,4 @@
-import commenting { Block, Syntax }
+import commenting { Block, Selection, Syntax }
 import ./helpers { Language, commented, parse, show, uncommented }
 
 fn toggled(language: Language, marked: Str) -> Text {
@@ -86,6 +86,13 @@ test "a closer isn't put where it would turn the rest of a word into a marker" {
   (text, selection) = parse("‹THEO›REM a")
   syntax = Syntax.new(["REM"], [Block { open: "/*", close: "*/" }])
   expect commenting.comment(syntax, text, selection) fails :ambiguous
+}
+
+test "a closer that's a word has to be whole, and isn't joined to the next one" {
+  tex = Syntax.new(["%"], [Block { open: `\iffalse`, close: `\fi`, escape: '~' }])
+  (text, selection) = parse(`‹\iffalse› a \fill b \fi`)
+  expect commenting.uncomment(tex, text, selection).text == `a \fill b`
+  expect commenting.comment(tex, "f(ll)", Selection { anchor: 0, head: 2 }) fails :ambiguous
 }
 
 test "a failure says what's wrong" {
