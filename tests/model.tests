@@ -144,9 +144,9 @@ pub fn is_word(text: [u8], at: Int) -> Bool {
 
 fn block_size(block: Block, rest: [u8]) -> Int? {
   var at = 0
-  while not rest[at..].starts_with(block.close) {
+  while not is_token(rest, at, block.close) {
     if at == rest.size { return none }
-    if block.nests and rest[at..].starts_with(block.open) {
+    if block.nests and is_token(rest, at, block.open) {
       at += block.open.size
       at += try block_size(block, rest[at..])
     } else {

@@ -14,14 +14,16 @@ test "a selection is commented exactly when every nonblank line of it is" (seed:
   var rng = random.new(seed)
   for _ in 0..texts_per_seed {
     text = random_text(edit rng, syntax)
-    selection = random_selection(edit rng, text)
-    reading = read_comments(syntax, text)
-    if reading.is_broken { continue }
-
-    (start, end) = range_of(text, selection)
-    expect commenting.is_commented(syntax, text, selection)
-      == reading.comments_out(text, start, end)
+    check_is_commented(syntax, text, random_selection(edit rng, text))
   }
+}
+
+fn check_is_commented(syntax: Syntax, text: Str, selection: Selection) {
+  reading = read_comments(syntax, text)
+  if reading.is_broken { return }
+
+  (start, end) = range_of(text, selection)
+  expect commenting.is_commented(syntax, text, selection) == reading.comments_out(text, start, end)
 }
 
 test "commenting switches off the selection and no more, and can be undone" (seed: u64) {
@@ -166,6 +168,7 @@ test "under a made-up syntax, a call keeps the rules, and is refused only for a 
     syntax = random_syntax(edit rng) catch _ { continue }
     text = if rng.below(2) == 0 { random_marks(edit rng) } else { random_text(edit rng, syntax) }
     selection = random_selection(edit rng, text)
+    check_is_commented(syntax, text, selection)
     for style in styles_of(syntax) {
       may_refuse = clashes.has_any(syntax, text, selection, style)
       check_comment(syntax, text, selection, style, may_refuse)
