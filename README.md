@@ -64,6 +64,7 @@ delimiters that have to start a line, or a backslash that continues a line comme
 `comment` and `restyle` fail with `:ambiguous` when the result would be misread. The known causes are:
 - A block or a string in the text is never closed, and the change would close it.
 - A block would cut a word next to a marker that's a word, as after `THEO` in `THEOREM`.
+- A closer that's a word, such as `\fi`, would run into a word after the selection.
 - A marker has a space in it that padding could supply, as the closer `end end` does.
 - A box's stars could spell a marker or a forbidden sequence, as with the closer `**` or a second
   opener `/**`.

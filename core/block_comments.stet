@@ -14,7 +14,7 @@ pub fn write(syntax: Syntax, block: Block, text: Str, passage: Span) -> List<Spl
   require passage.belongs_to(text)
 
   claim splices.are_within(text, passage.room(text), result)
-  claim if closing.can_be_padded(block) {
+  claim if closing.can_enclose(block, text, passage) {
     closing.encloses(block, text, passage, splices.applied(text, result))
   }
 
@@ -63,7 +63,9 @@ fn enclose(block: Block, text: Str, passage: Span, padding: Padding) -> List<Spl
     splices.insert(passage.end, "{right}{block.close}"),
   ]
 
-  prove if closing.can_be_padded(block) { makes_one_block(block, text, passage, changes) } by {
+  prove if closing.can_enclose(block, text, passage) {
+    makes_one_block(block, text, passage, changes)
+  } by {
     splices.three_replace_a_span(text, changes, passage, body)
     closing.padded_block_is_whole(block, margin, left, body, right, text.bytes[passage.end..])
   }
@@ -72,7 +74,7 @@ fn enclose(block: Block, text: Str, passage: Span, padding: Padding) -> List<Spl
 }
 
 spec fn makes_one_block(block: Block, text: Str, passage: Span, changes: [Splice]) -> Bool {
-  if closing.can_be_padded(block) {
+  if closing.can_enclose(block, text, passage) {
     closing.is_one_block(block, text, passage, splices.applied(text, changes))
   } else {
     true

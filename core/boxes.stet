@@ -38,7 +38,7 @@ pub fn write_block(block: Block, tab_width: TabWidth, text: Str, passage: Span) 
   proved require block.is_valid(), passage.fits(text)
 
   claim splices.are_within(text, passage, result)
-  claim if closing.can_be_padded(block) and framing.can_be_boxed(block) {
+  claim if closing.can_enclose(block, text, passage) and framing.can_be_boxed(block) {
     closing.is_one_block(block, text, passage, splices.applied(text, result))
   }
 
@@ -72,7 +72,7 @@ fn draw(frame: Frame, tab_width: TabWidth, text: Str, passage: Span, body: Str) 
 
   claim splices.are_within(text, passage, result)
   claim every block: Block {
-    if suits(frame, block, body) {
+    if suits(frame, block, body) and closing.can_enclose(block, text, passage) {
       closing.is_one_block(block, text, passage, splices.applied(text, result))
     }
   }
@@ -101,7 +101,9 @@ fn draw(frame: Frame, tab_width: TabWidth, text: Str, passage: Span, body: Str) 
   box = "{indent}{frame.top}{top_rule}{borders.join(rows)}{bottom_rule}{frame.corner}"
   spec changed = text.bytes[..passage.start] + box + text.bytes[passage.end..]
   prove every block: Block {
-    if suits(frame, block, body) { closing.is_one_block(block, text, passage, changed) }
+    if suits(frame, block, body) and closing.can_enclose(block, text, passage) {
+      closing.is_one_block(block, text, passage, changed)
+    }
   } by {
     prove box
       == indent.bytes

@@ -1,9 +1,11 @@
 // What it means for a new block not to close early, and why it doesn't. None of this runs.
 
 import ./lines { Span, all_blank }
-import ./nesting { begins, unread }
+import ./nesting { begins, runs_on, unread }
+import ./reading { splits_word }
 import ./selections { Selection }
 import ./syntaxes { Block }
+import ./words
 
 // One block comment has taken the place of all that was selected, and the rest is unchanged.
 pub spec fn is_in_one_block(block: Block, text: Str, selection: Selection, changed: Str) -> Bool {
@@ -47,6 +49,11 @@ pub spec fn can_be_padded(block: Block) -> Bool {
     and not (block.nests and has_blank_before(block.open, block.close))
 }
 
+// A block can be padded, and can end with the passage.
+pub spec fn can_enclose(block: Block, text: [u8], passage: Span) -> Bool {
+  can_be_padded(block) and not runs_on(block.close, lines.part_of(text, passage.end, text.size))
+}
+
 spec fn has_blank_before(mark: [u8], closer: [u8]) -> Bool {
   any at in 1..mark.size { mark[at - 1].is_space() and closer.first() == mark[at] }
 }
@@ -64,15 +71,17 @@ pub spec fn depth_after(block: Block, text: [u8], depth: Int) -> Int {
     return depth_after(block, text[block.open.size..], depth + 1)
   }
 
-  depth_after(block, text[1..], depth)
+  depth_after(block, text[words.step(text)..], depth)
 }
 
 // The text neither closes a block that it's in, nor leaves another open.
 pub spec fn is_balanced(block: Block, text: [u8]) -> Bool { depth_after(block, text, 1) == 1 }
 
-// No delimiter lies across the cut.
+// No word or delimiter lies across the cut.
 pub spec fn is_clean_cut(block: Block, text: [u8], cut: Int) -> Bool {
-  not crosses(block.close, text, cut) and not (block.nests and crosses(block.open, text, cut))
+  not splits_word(text, cut)
+    and not crosses(block.close, text, cut)
+    and not (block.nests and crosses(block.open, text, cut))
 }
 
 pub spec fn crosses(mark: [u8], text: [u8], cut: Int) -> Bool {
@@ -99,6 +108,7 @@ pub proof fn padded_block_is_whole(
 ) {
   require block.is_valid(), can_be_padded(block), is_balanced(block, body)
   require all_blank(margin), all_blank(left), all_blank(right), right.size > 0
+  require not runs_on(block.close, after)
 
   claim is_whole_block(block, margin + block.open + (left + body + right) + block.close, after)
 
@@ -107,7 +117,10 @@ pub proof fn padded_block_is_whole(
 }
 
 pub proof fn block_is_whole(block: Block, margin: [u8], inside: [u8], after: [u8]) {
-  require block.is_valid(), all_blank(margin), is_balanced(block, inside)
+  require block.is_valid(),
+    all_blank(margin),
+    is_balanced(block, inside),
+    not runs_on(block.close, after)
   require is_clean_cut(block, inside + (block.close.bytes + after), inside.size)
 
   spec comment = margin + block.open + inside + block.close
@@ -145,7 +158,8 @@ pub proof fn reads_in_two_parts(block: Block, first: [u8], second: [u8], depth: 
   if depth <= 0 or first.size == 0 { return }
   closes = begins(text, block.close)
   opens = block.nests and begins(text, block.open)
-  step = if closes { block.close.size } else if opens { block.open.size } else { 1 }
+  step = if closes { block.close.size } else if opens { block.open.size } else { words.step(text) }
+  prove words.step(text) == words.step(first)
   prove text[step..] == first[step..] + second
   next = if closes { depth - 1 } else if opens { depth + 1 } else { depth }
   reads_in_two_parts(block, first[step..], second, next)
@@ -158,13 +172,16 @@ pub proof fn plain_text_is_ignored(block: Block, text: [u8], from: Int, depth: I
 
   claim depth_after(block, text[from..], depth) == depth
 
-  if from < text.size { plain_text_is_ignored(block, text, from + 1, depth) }
+  if from < text.size {
+    plain_text_is_ignored(block, text, from + words.step(text[from..]), depth)
+  }
 }
 
 // Text on each side changes nothing, if every delimiter is wholly in the middle.
 pub proof fn sides_are_ignored(block: Block, left: [u8], middle: [u8], right: [u8], depth: Int) {
   require keeps_out_of(block.close, left, middle, right)
   require not block.nests or keeps_out_of(block.open, left, middle, right)
+  require left.size == 0 or left[left.size - 1].is_space(), right.size == 0 or right[0].is_space()
 
   claim depth_after(block, left + middle + right, depth) == depth_after(block, middle, depth)
 

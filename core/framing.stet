@@ -3,6 +3,7 @@
 import ./borders { Row, have_endings, joined }
 import ./closing { crosses, depth_after, is_balanced, keeps_out_of }
 import ./lines { all_blank, is_ending }
+import ./nesting
 import ./syntaxes { Block, is_mark }
 
 const blanks = ascii_set(" \t\n\r\u{c}")
@@ -99,6 +100,7 @@ pub proof fn box_is_whole(
     is_left_side(top),
     is_right_side(bottom)
   require are_framed(rows, plain), have_endings(plain), is_balanced(block, joined(plain))
+  require not nesting.runs_on(block.close, after)
 
   spec inside = top + joined(rows) + bottom
 

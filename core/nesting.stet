@@ -1,6 +1,8 @@
 // Where a block comment ends.
 
+import ./reading { splits_word }
 import ./syntaxes { Block }
+import ./words
 
 // How many bytes of a text are left once the `depth` blocks that are open at its start have closed,
 // or none if they never do. This is what it means for a block to end, in every claim.
@@ -16,10 +18,15 @@ pub spec fn unread(block: Block, text: [u8], depth: Int) -> Int? {
     return unread(block, text[block.open.size..], depth + 1)
   }
 
-  unread(block, text[1..], depth)
+  unread(block, text[words.step(text)..], depth)
 }
 
-pub spec fn begins(text: [u8], mark: [u8]) -> Bool { mark.size > 0 and appears_at(text, mark, 0) }
+pub spec fn begins(text: [u8], mark: [u8]) -> Bool {
+  mark.size > 0 and appears_at(text, mark, 0) and not splits_word(text, mark.size)
+}
+
+// The closer would be only the start of a word, if this came after it.
+pub spec fn runs_on(closer: [u8], after: [u8]) -> Bool { splits_word(closer + after, closer.size) }
 
 // Where a block comment ends, given where its opener ends.
 pub fn block_end(block: Block, text: Str, inside: Int) -> Int? {
@@ -33,42 +40,27 @@ pub fn block_end(block: Block, text: Str, inside: Int) -> Int? {
       and text.is_boundary(end)
   }
 
-  if not block.nests {
-    found = text.bytes[inside..].find_bytes(block.close)
-    proof first_closer_ends_it(block, text.bytes[inside..], found else (text.size - inside))
-    proof utf8_match(text, block.close, inside + (found else 0))
-    return inside + (try found) + block.close.size
-  }
-
   var depth = 1, at = inside
   while at < text.size {
     invariant inside <= at <= text.size and 1 <= depth <= at + 1
     invariant unread(block, text.bytes[at..], depth) == unread(block, text.bytes[inside..], 1)
     decreases text.size - at
 
-    if text.bytes[at..].starts_with(block.close) {
+    if starts_with_whole(text.bytes[at..], block.close) {
       at += block.close.size
       depth -= 1
       if depth == 0 { return at }
-    } else if text.bytes[at..].starts_with(block.open) {
+    } else if block.nests and starts_with_whole(text.bytes[at..], block.open) {
       at += block.open.size
       depth += 1
     } else {
-      at += 1
+      at += words.first_size(text.bytes[at..])
     }
   }
 
   none
 }
 
-proof fn first_closer_ends_it(block: Block, text: [u8], at: Int) {
-  require not block.nests, block.close.size > 0, 0 <= at <= text.size
-  require every earlier in 0..at { not appears_at(text, block.close, earlier) }
-
-  claim if at == text.size { unread(block, text, 1) is none }
-  claim if appears_at(text, block.close, at) {
-    unread(block, text, 1) == text.size - at - block.close.size
-  }
-
-  if at > 0 { first_closer_ends_it(block, text[1..], at - 1) }
+fn starts_with_whole(text: [u8], mark: [u8]) -> Bool {
+  text.starts_with(mark) and not words.is_inside_word(text, mark.size)
 }

@@ -113,7 +113,8 @@ pub fn switch_off(syntax: Syntax, style: Style, text: Str, passage: Span) -> Lis
       and line_comments.marks_each_line(syntax.line_markers[0], text, passage, result)
   }
 
-  claim if is_sure_to_close(syntax, style) {
+  claim if is_sure_to_close(syntax, style)
+      and closing.can_enclose(syntax.blocks[0], text, passage) {
     closing.encloses(syntax.blocks[0], text, passage, splices.applied(text, result))
   }
 

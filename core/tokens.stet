@@ -6,6 +6,7 @@ import ./lines { Span }
 import ./nesting
 import ./reading
 import ./syntaxes { Block, Quote, Syntax }
+import ./words { is_inside_word, is_word_byte }
 
 // A block and a string hold the position of their declaration in the syntax.
 pub type Kind = line | block(Int) | string(Int)
@@ -291,14 +292,15 @@ pub fn would_merge(syntax: Syntax, before: Str, opener: Str) -> Bool {
   false
 }
 
-// Whether a closer that's put at `at` would change how a marker there is read, by splitting it from
-// a word or by joining it to one.
+// Whether a closer that's put at `at` would run into a word there, or split a marker from the rest
+// of its word.
 pub fn would_change_next(syntax: Syntax, text: Str, at: Int, closer: Str) -> Bool {
   proved require at > 0, text.is_boundary(at), closer.size > 0
 
-  is_word_byte(text[at - 1]) != is_word_byte(closer[closer.size - 1])
-    and openers_of(syntax)
-      .any(each => is_word_byte(each.mark[0]) and text[at..].starts_with(each.mark))
+  claim result or not nesting.runs_on(closer, text.bytes[at..])
+
+  if is_word_byte(closer[closer.size - 1]) { return at < text.size and is_word_byte(text[at]) }
+  is_inside_word(text, at) and openers_of(syntax).any(each => text[at..].starts_with(each.mark))
 }
 
 // A string that can't span lines stops at the end of its line, even if it isn't closed.
@@ -332,7 +334,6 @@ fn openers_of(syntax: Syntax) -> List<Opener> {
   openers
 }
 
-// A marker that's a word has to be a whole one, so REMOVE doesn't begin a REM comment.
 fn opens_at(opener: Opener, text: Str, at: Int) -> Bool {
   proved require 0 <= at <= text.size
 
@@ -342,9 +343,3 @@ fn opens_at(opener: Opener, text: Str, at: Int) -> Bool {
     and not is_inside_word(text, at)
     and not is_inside_word(text, at + opener.mark.size)
 }
-
-fn is_inside_word(text: Str, at: Int) -> Bool {
-  0 < at < text.size and is_word_byte(text[at - 1]) and is_word_byte(text[at])
-}
-
-fn is_word_byte(byte: u8) -> Bool { byte.is_letter() or byte.is_digit() or byte == '_' }

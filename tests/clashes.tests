@@ -24,9 +24,10 @@ pub fn has_any(syntax: Syntax, text: Str, selection: Selection, style: Style) ->
 
   (start, end) = reading.passage(text, selection, takes_lines: false)
   delimiters_of(block).any(mark => mark.contains(" {block.close.first_chars(1)}"))
+    or (is_word(block.close, block.close.size - 1) and is_word(text, end))
     or openers.any(opener => {
       (is_word(text, start - 1) and is_word(text, start) and text[..start].ends_with(opener))
-        or (is_word(text, end) and text[end..].starts_with(opener))
+        or (is_word(text, end - 1) and is_word(text, end) and text[end..].starts_with(opener))
     })
 }
 
