@@ -26,8 +26,14 @@ test "toggling twice gives back the text and the selection" {
   expect toggled(language, on) == off
 }
 
-test "a caret between two escapes goes to the first" {
-  expect toggled(:css, "/* a */ b‹› /* c */") == `/* /* a *‹›\/ b /* c *\/ */`
+test "a caret between two escapes stays with its character" {
+  (language, off, on) = each(
+    (Language.css, "/* a */ b‹› /* c */", `/* /* a *\/ b‹› /* c *\/ */`),
+    (Language.pascal, `{ a } b‹› { c }`, `{ { a U+007D b‹› { c U+007D }`),
+  )
+
+  expect toggled(language, off) == on
+  expect toggled(language, on) == off
 }
 
 test "a blank selection is left alone" {
