@@ -118,21 +118,7 @@ fn check_caret(syntax: Syntax, before: Edit, after: Edit) {
   (start, end) = reading.passage(before.text, before.selection, takes_lines: true)
   is_caret = after.selection.anchor == after.selection.head
   expect is_caret == not before.text.bytes[start..end].any(is_break)
-  if not is_caret { return }
-
-  (left, right) = before.text[start..end].cut('@')
-  if may_be_escaped(syntax, left) and may_be_escaped(syntax, right else "") {
-    expect start <= after.selection.head and past_landmark(after) <= past_landmark(before)
-  } else {
-    expect past_landmark(after) == past_landmark(before)
-  }
+  if is_caret { expect past_landmark(after) == past_landmark(before) }
 }
 
 fn past_landmark(step: Edit) -> Int { step.selection.head - step.text.cut('@').0.size }
-
-fn may_be_escaped(syntax: Syntax, part: Str) -> Bool {
-  syntax.blocks.any(block => {
-    marks = block.forbidden + [block.open, block.close, "{block.escape}", "U+"]
-    marks.any(mark => part.contains(mark))
-  })
-}
