@@ -25,8 +25,7 @@
   a space after them, and blank lines get none.
 - Commenting grows to take in any comment or string that the selection cuts.
 - The new selection covers the old one and all that changed, and keeps its direction. A caret stays a
-  caret when one line changes and none is added. It stays with its character, except that one between
-  two new or removed escapes goes to the first of them.
+  caret when one line changes and none is added. It stays with its character.
 - A block of several whole lines has its delimiters on lines of their own. Any other is inline.
 - An opener that would run into the text before it gets a space first, as in `a/ /*  b */`. The second
   space inside tells uncommenting to take it out again.

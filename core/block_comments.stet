@@ -2,6 +2,7 @@
 
 import ./borders
 import ./closing
+import ./differences
 import ./lines { Span, all_blank }
 import ./protection { protect, unprotect }
 import ./splices { Splice }
@@ -57,16 +58,15 @@ fn enclose(block: Block, text: Str, passage: Span, padding: Padding) -> List<Spl
 
   Padding { margin, left, right } = padding
   body = protect(block, passage.of(text))
-  changes: List<Splice> = [
-    splices.insert(passage.start, "{margin}{block.open}{left}"),
-    splices.rewrite(text, passage, body),
-    splices.insert(passage.end, "{right}{block.close}"),
-  ]
+  opening = splices.insert(passage.start, "{margin}{block.open}{left}")
+  escapes = differences.rewrite(text, passage, body)
+  ending = splices.insert(passage.end, "{right}{block.close}")
+  proof splices.surround_a_span(text, passage, opening, escapes, ending)
+  changes = [opening] + escapes + [ending]
 
   prove if closing.can_enclose(block, text, passage) {
     makes_one_block(block, text, passage, changes)
   } by {
-    splices.three_replace_a_span(text, changes, passage, body)
     closing.padded_block_is_whole(block, margin, left, body, right, text.bytes[passage.end..])
   }
 
@@ -144,9 +144,9 @@ fn unwrap(block: Block, text: Str, outer: Span, body: Span) -> List<Splice> {
 
   claim splices.are_within(text, outer, result)
 
-  [
-    splices.remove(outer.start, body.start),
-    splices.rewrite(text, body, unprotect(block, body.of(text))),
-    splices.remove(body.end, outer.end),
-  ]
+  opening = splices.remove(outer.start, body.start)
+  escapes = differences.rewrite(text, body, unprotect(block, body.of(text)))
+  ending = splices.remove(body.end, outer.end)
+  proof splices.surround_a_span(text, body, opening, escapes, ending)
+  [opening] + escapes + [ending]
 }

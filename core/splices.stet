@@ -28,21 +28,6 @@ pub fn insert(at: Int, take text: Text) -> Splice {
 
 pub fn remove(start: Int, end: Int) -> Splice { Splice { span: Span { start, end }, text: "" } }
 
-// Replaces only the part of the span that differs, so that a caret in the rest stays where it is.
-pub fn rewrite(text: Str, span: Span, new: Str) -> Splice {
-  proved require span.fits(text)
-
-  claim result.rewrites(text, span, new) and result.span.fits(text)
-
-  before = span.of(text)
-  prefix = before.common_prefix(new).size
-  suffix = before[prefix..].common_suffix(new[prefix..]).size
-  Splice {
-    span: Span { start: span.start + prefix, end: span.end - suffix },
-    text: new[prefix..new.size - suffix],
-  }
-}
-
 // The smallest span that has both `span` and all that's changed.
 pub fn extent(span: Span, splices: [Splice]) -> Span {
   claim result.covers(span) and every splice in splices { result.covers(splice.span) }
@@ -99,9 +84,3 @@ pub spec fn written(text: [u8], start: Int, splices: [Splice]) -> [u8] {
 }
 
 pub spec fn reached(start: Int, splices: [Splice]) -> Int { splices.last()?.span.end else start }
-
-// The splice is inside the span, and turns it into `new`.
-pub spec fn Splice.rewrites(self, text: [u8], span: Span, new: [u8]) -> Bool {
-  0 <= span.start <= @span.start <= @span.end <= span.end <= text.size
-    and text[span.start..@span.start] + @text + text[@span.end..span.end] == new
-}

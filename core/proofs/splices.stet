@@ -1,15 +1,20 @@
 part of splices
 
-// What three splices do, if the middle one rewrites all that's between the others.
-pub proof fn three_replace_a_span(text: [u8], splices: [Splice], middle: Span, new: [u8]) {
-  require splices.size == 3, splices[1].rewrites(text, middle, new)
-  require 0 <= splices[0].span.start <= splices[0].span.end == middle.start
-  require middle.end == splices[2].span.start <= splices[2].span.end <= text.size
+// What some changes to a span do, with another at each end of it.
+pub proof fn surround_a_span(text: Str, span: Span, first: Splice, middle: [Splice], last: Splice) {
+  require span.fits(text), are_within(text, span, middle)
+  require first.span.fits(text), first.span.end == span.start
+  require last.span.fits(text), last.span.start == span.end
 
-  claim applied(text, splices)
-    == text[..splices[0].span.start]
-      + (splices[0].text.bytes + new + splices[2].text)
-      + text[splices[2].span.end..]
+  spec all = [first] + middle + [last]
+
+  claim are_within(text, Span { start: first.span.start, end: last.span.end }, all)
+  claim applied(text, all)
+    == text.bytes[..first.span.start]
+      + (first.text.bytes + applied_between(text, span.start, span.end, middle) + last.text)
+      + text.bytes[last.span.end..]
+
+  applies_in_two_parts(text, Span { start: 0, end: span.end }, span.start, [first], middle)
 }
 
 pub proof fn stay_in_order(
