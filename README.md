@@ -83,9 +83,9 @@ commenting.stet, and on `find` and `protect` in core/.
     stars, and an opener that nests mustn't start with one. `is_sure_to_close` has the exact condition.
   - It counts from the new opener. That this is read as an opener, and doesn't run into what's next
     to it, is left to the check below.
-- **Line markers aren't refused, and uncommenting gives back the exact text.** That's for a text
-  whose blocks and strings are closed, and a syntax in which no opener or quote begins with a byte
-  order mark, or with the first line marker and a space.
+- **Line markers aren't refused, they switch off all that's selected, and uncommenting gives back the
+  exact text.** That's for a text whose blocks and strings are closed, and a syntax in which no opener
+  or quote begins with a byte order mark, or with the first line marker and a space.
 - **Escapes can be undone exactly,** unless a block has two delimiters or forbidden sequences of one
   character, and the code of one begins the other's, as U+1F60 begins U+1F600.
 - **Refusals.** `uncomment` accepts every valid selection that's commented or blank, and no other.

@@ -118,6 +118,12 @@ pub fn comment(syntax: Syntax, text: Str, selection: Selection, style: Style? = 
   // Line markers aren't refused. That blocks and boxes aren't is only tested.
   claim if gets_markers { succeeds }
 
+  // They switch off all that's selected, so doing nothing isn't a way to meet the claims above.
+  claim if gets_markers and succeeds and not selection.is_blank(text) {
+    selections.is_followed(text, selection, result)
+      and is_commented(syntax, result.text, result.selection)
+  }
+
   // It's refused for no other reasons than these, and :ambiguous.
   spec is_allowed =
     style is none or (style is some(wanted) and passages.is_declared(syntax, wanted))
@@ -201,6 +207,10 @@ fn unchecked_comment(syntax: Syntax, text: Str, selection: Selection, wanted: St
     and tokens.find(syntax, text).unclosed is none
 
   claim if gets_markers { succeeds }
+  claim if gets_markers and succeeds and not selection.is_blank(text) {
+    selections.is_followed(text, selection, result) and not result.selection.is_blank(result.text)
+  }
+
   claim if gets_markers and succeeds and restores(syntax, result, text) returns is_restored {
     is_restored
   }
@@ -225,8 +235,10 @@ fn unchecked_comment(syntax: Syntax, text: Str, selection: Selection, wanted: St
 
   changes = passages.switch_off(syntax, style, text, passage)
   commented = selections.change(text, selection, passage, changes)
-  prove if gets_markers and restores(syntax, commented, text) returns is_restored {
-    is_restored
+  prove if gets_markers {
+    selections.is_followed(text, selection, commented)
+      and not commented.selection.is_blank(commented.text)
+      and if restores(syntax, commented, text) returns is_restored { is_restored }
   } by {
     no_token_is_in_byte_order_mark(syntax, text, found)
     markers_are_undone(syntax, text, found, selection, passage, changes, commented)

@@ -44,6 +44,14 @@ pub spec fn stands_for(selection: Selection, text: Str, passage: Span) -> Bool {
 // A changed text, and the selection in it.
 pub data Edit { text: Text, selection: Selection }
 
+// The new selection stands for what has become of a passage that held all of the old one.
+pub spec fn is_followed(text: Str, selection: Selection, changed: Edit) -> Bool {
+  any passage: Span {
+    is_in(selection, text, passage)
+      and stands_for(changed.selection, changed.text, grown(text, passage, changed.text))
+  }
+}
+
 // An end that's outside the text or inside a character, if there is one.
 pub fn bad_offset(text: Str, selection: Selection) -> Int? {
   claim (result is none) == selection.fits(text)

@@ -25,6 +25,8 @@ proof fn markers_are_undone(
   require line_comments.marks_each_line(syntax.line_markers[0], text, passage, changes)
   require commented == selections.change(text, selection, passage, changes)
 
+  claim selections.is_followed(text, selection, commented)
+  claim not commented.selection.is_blank(commented.text)
   claim if restores(syntax, commented, text) returns is_restored { is_restored }
 
   marked = commented.text
