@@ -14,6 +14,8 @@ fn main() {
     ("unclosed openers", "// a\n" + "/* a\n".repeat(count)),
     ("chained blocks", "/* a\n*/ b ".repeat(count) + "// c"),
     ("borders", "//////\n".repeat(count) + "// a\n".repeat(count)),
+    ("boxes of blocks", "/*****/\n/* a */\n".repeat(count)),
+    ("closers", "// " + "*/".repeat(count)),
     ("escapes", "// *{`\`.repeat(count * 10)}/"),
   ]
 

@@ -96,6 +96,20 @@ fn with_markers(marker: Str, passage: Str) -> Text {
   marked
 }
 
+test "a block or a box takes what the selection grows to, and no more" (seed: u64) {
+  syntax = each(Language.all).syntax()
+  check_samples(syntax, seed, (text, selection) => {
+    for style in styles_of(syntax).filter(style => style != :line) {
+      before = read_comments(syntax, text)
+      (start, end) = before.passage(text, selection, takes_lines: style == :boxed)
+      off = commenting.comment(syntax, text, selection, style).text
+      expect off.starts_with(text[..start].trim_end()) and off.ends_with(text[end..].trim_start())
+      expect read_comments(syntax, off).code(off, 0, off.size)
+        == before.code(text, 0, start) + before.code(text, end, text.size)
+    }
+  })
+}
+
 test "a caret stays with its character, as long as only its line changes" (seed: u64) {
   syntax = each(Language.all).syntax()
   check_samples(syntax, seed, (sample, selection) => {
