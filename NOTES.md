@@ -7,6 +7,20 @@
   uncommenting one line of a block comment switches the whole block on, and doesn't split it.
 - **The spec doesn't mention strings,** but `"src/*.c"` looks like the start of a comment. So a
   syntax may also declare its quotes.
+- **Should a syntax be able to say that a backslash continues a line?** It can't now. In C, commenting
+  `#define A \` also switches off the next line, and so does restyling `/* C:\ */` to a line comment.
+  In C or Python, the second line of a string that's continued that way is read as code or a comment.
+- **Should it be able to declare other rules of a language?** There's no way to say that Ruby's
+  `=begin` has to start its line, that U+2028 or `?>` ends a line comment in JavaScript or PHP, or what
+  a regular expression or a heredoc is. So a new comment can be wrong in those, with no warning.
+- **Should `/**/` be an empty comment if `/**` is declared too?** The longest opener wins, so the code
+  after it counts as commented. README.md says not to declare it.
+- **Should uncommenting part of a box of line comments take its edge off?** Only the selected comments
+  are looked at, so a caret on `# a #` gives `a #`. It could switch the whole box on, as for a block.
+- **Should a box have a greatest width?** It has none, so boxing a large file that has one very long
+  line can use up the memory. Long lines could stick out, or the call could be refused.
+- **Should an escape in a hand-written comment be left alone?** It can't be told from one of ours, so
+  `/* a*\/b */` becomes `a*/b`. Telling them apart would take a flag in each comment that we escape.
 
 ## Rules that must always hold
 1. If I comment a passage and then uncomment it, I get back exactly the text that I had, with the
@@ -28,18 +42,24 @@
   caret when one line changes and none is added. It stays with its character.
 - A block of several whole lines has its delimiters on lines of their own. Any other is inline.
 - An opener that would run into the text before it gets a space first, as in `a/ /*  b */`. The second
-  space inside tells uncommenting to take it out again.
+  space inside tells uncommenting to take it out again, if the text before it still calls for it. A line
+  marker gets such a space too when a block is restyled, and there it stays.
 - A closer in a new block gets a backslash, as in `*\/`, and so does an opener if blocks nest.
   Comments that nest properly are left as they are. A delimiter of one character is written as its
   code, such as `U+007D`. Uncommenting undoes these in hand-written comments too.
-- Uncommenting leaves the space after the markers if any of the lines has none, to keep their
-  indentation in step.
+- Uncommenting leaves the space after the line markers if any of the lines has none, to keep their
+  indentation in step. That goes for lines in a box too.
 - A block or a string that's never closed is read as plain text, and no block can be put after it.
-  A string that can't span lines ends with its line.
-- A marker that's a word, such as `REM`, has to be a whole word, in the case that was declared.
+  Nor is a later opener of the same kind a comment. A string that can't span lines ends with its line.
+- A marker or a delimiter that's a word, such as `REM` or `\fi`, has to be a whole word, in the case
+  that was declared.
 - A box keeps a line's trailing space after its right edge.
-- A box of line comments is uncommented as a box only if both its borders are selected. A border has
-  no space after its marker, so `# -----` is text.
+- A box of line comments, or of a block on each line, is uncommented as a box only if both its borders
+  are selected. A border has no space after its marker, so `# -----` and `/* ----- */` are text.
+- A mark that ends every line of a box is its edge, if it's the line marker or the gutter's mark, or `|`
+  after a line marker. A star is one only if the top rule ends in a star. A star or two before a closer
+  is decoration only if the opener has some too.
+- A block that shares its line keeps any gutter, edge or top rule as text when it's uncommented.
 - Restyling treats comments on consecutive lines as one, and a caret converts all of them. It leaves
   alone a comment that's empty or has the style already, but redraws a box.
 - A comment that shares its line can't be boxed, and becomes a line comment only if it's last there.

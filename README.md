@@ -32,7 +32,7 @@ Each takes a syntax, a text and a selection. All but the first return the new `t
 |-|-|
 | `is_commented` | Says whether all that's selected, apart from blank space, is in comments. |
 | `comment` | Comments the selection out. It takes an optional style. Without one, whole lines get line markers and part of a line gets a block. |
-| `uncomment` | Removes one layer of commenting, with any border, from each comment that's touched. |
+| `uncomment` | Removes one layer of commenting from each comment that's touched, with any border that it can tell from text. |
 | `toggle` | Uncomments a commented selection, and comments any other. It takes an optional style. |
 | `restyle` | Converts the comments in the selection to a style, and leaves the code between them alone. |
 
@@ -49,7 +49,8 @@ do its job fails with a `Problem`, such as `:not_commented`. commenting.stet lis
 
 ## Declaring a syntax
 New comments use the first line marker and the first block. The others are only recognized, so list
-`///` after `//`, or uncommenting it leaves a slash.
+`///` after `//`, or uncommenting it leaves a slash. But don't list `/**` after `/*`. Its star comes
+off anyway, and the longest opener wins, so `/**/` would open a block and not close it.
 
 - `Block { open, close }` also takes `nests: true`, `forbidden` for other sequences that a comment
   mustn't hold (`["--"]` in XML), and `escape` for when a delimiter has a backslash in it.
@@ -58,7 +59,7 @@ New comments use the first line marker and the first block. The others are only 
 - `tab_width`, 4 by default, lines up the right edge of a box.
 
 The package knows only what's declared. It doesn't know about regular expression literals, heredocs,
-delimiters that have to start a line, or a backslash that continues a line comment in C.
+delimiters that have to start a line, or a backslash that continues a line comment or a string.
 
 ## When a call is ambiguous
 `comment` and `restyle` fail with `:ambiguous` when the result would be misread. The known causes are:
@@ -68,6 +69,8 @@ delimiters that have to start a line, or a backslash that continues a line comme
 - A marker has a space in it that padding could supply, as the closer `end end` does.
 - A box's stars could spell a marker or a forbidden sequence, as with the closer `**` or a second
   opener `/**`.
+- Two of a block's delimiters or forbidden sequences are single characters, and the code of one begins
+  the other's, as U+1F60 begins U+1F600.
 
 ## How sure it is
 **Proved,** for every text, selection and syntax, unless a limit is given. The claims are in
@@ -75,19 +78,19 @@ commenting.stet, and on `find` and `protect` in core/.
 - **A selection counts as commented** exactly when it isn't blank, and all of it that isn't blank is
   in the comments that were found. Each of those starts with a declared marker, and ends where its
   line or block does. They're the ones that reading from left to right gives, as far as the first
-  block or string that's never closed. Which are found after that is only tested.
+  block or string that's never closed. Which are found after that is only tested, by examples.
 - **Nothing in the selection closes a new block early,** or keeps it open. One block takes the place
   of all that was selected, and the text on each side is unchanged. That covers nested comments,
   delimiters of one character, padding and boxes, in what `comment` and `toggle` return.
   - It holds for delimiters that have no spaces, and for Django's. For a box, they mustn't be all
     stars, and an opener that nests mustn't start with one. `is_sure_to_close` has the exact condition.
+  - The block may take more than was selected. How much more is only tested, as it is for line markers.
   - It counts from the new opener. That this is read as an opener, and doesn't run into what's next
     to it, is left to the check below.
 - **Line markers aren't refused, they switch off all that's selected, and uncommenting gives back the
   exact text.** That's for a text whose blocks and strings are closed, and a syntax in which no opener
   or quote begins with a byte order mark, or with the first line marker and a space.
-- **Escapes can be undone exactly,** unless a block has two delimiters or forbidden sequences of one
-  character, and the code of one begins the other's, as U+1F60 begins U+1F600.
+- **Escapes can be undone exactly,** unless one code begins another, as above.
 - **Refusals.** `uncomment` accepts every valid selection that's commented or blank, and no other.
   `toggle` is refused only if `comment` is. Apart from `:ambiguous`, `comment` fails only for a bad
   offset, a style that isn't declared, or something unclosed.
@@ -97,19 +100,25 @@ commenting.stet, and on `find` and `protect` in core/.
   and nor is a panic inside Stet's own libraries.
 
 **Checked on every call,** which fails with `:ambiguous` if the check does:
-- Uncommenting a new block or box gives back the exact text.
+- Uncommenting a new block or box, with the selection that was returned, gives back the exact text.
 - `restyle` leaves the code between comments exactly as it was. It joins or splits no words or lines
   of code, and indents none differently.
 
-That these checks pass isn't proved, and nor is anything else about the text that `restyle` writes.
+That these checks pass isn't proved, and nor is anything else about the text that `restyle` writes, or
+that `uncomment` makes of a hand-written comment.
 
 **Tested** on generated texts in ten real syntaxes, against a separate plain reader:
 - The rules above, and that neither check refuses a text whose blocks and strings are closed.
-- Under made-up syntaxes, a call is `:ambiguous` only for the causes listed above.
+- Under made-up syntaxes, a call is `:ambiguous` only for the causes listed above, and no new block
+  holds a forbidden sequence.
 - Toggling code off and on again gives back the text.
-- The style that's used when none is given, the markers' column, and where a caret goes.
+- The style that's used when none is given, the markers' column, how far a block reaches, and where a
+  caret goes.
 - Restyling keeps what comments say and gives them the new style, and is refused only when it should
-  be. A passage that was commented out comes back exactly after any restyling.
+  be. Whole lines that were commented out, with no comment next to them, come back exactly after any
+  restyling.
+- Code that was commented out by hand comes back, with its indentation, from among borders.
 
-How a box looks, and which hand-written borders are removed, are tested by examples. Each call reads
-the whole text, and takes well under a second on 4 MB.
+How a box looks, and which other hand-written borders are removed, are tested by examples. Each call
+reads the whole text, and takes up to about a second on 4 MB. But a box pads every line to the widest,
+so one line of 20 KB above 10,000 short ones makes a box of 200 MB.
