@@ -147,6 +147,5 @@ fn unwrap(block: Block, text: Str, outer: Span, body: Span) -> List<Splice> {
   opening = splices.remove(outer.start, body.start)
   escapes = differences.rewrite(text, body, unprotect(block, body.of(text)))
   ending = splices.remove(body.end, outer.end)
-  proof splices.surround_a_span(text, body, opening, escapes, ending)
   [opening] + escapes + [ending]
 }

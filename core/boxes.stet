@@ -263,7 +263,6 @@ fn inside_of(block: Block, text: Str, comment: Token) -> Span {
 
   claim result.fits(text)
 
-  proof utf8_match(text, block.close, end)
   Span { start: comment.span.start + comment.opener_size, end: comment.span.end - block.close.size }
 }
 

@@ -127,9 +127,7 @@ pub proof fn block_is_whole(block: Block, margin: [u8], inside: [u8], after: [u8
 
   claim is_whole_block(block, comment, after)
 
-  rest = block.close.bytes + after
-  reads_in_two_parts(block, inside, rest, 1)
-  prove begins(rest, block.close) and unread(block, rest, 1) == after.size
+  reads_in_two_parts(block, inside, block.close.bytes + after, 1)
 }
 
 // If a padded closer ends the block, the text before it was balanced.

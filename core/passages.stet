@@ -198,11 +198,7 @@ fn switch_on_each(syntax: Syntax, text: Str, comments: [Token], is_padded: Bool)
   proof tokens.reaches_are_apart(text, comments)
   var changes = List<Splice>()
   for i, comment in comments {
-    invariant splices.are_within(text, tokens.reach_of(text, comments), changes)
     invariant every splice in changes { i > 0 and splice.span.end <= comments[i - 1].span.end }
-    invariant if is_plain {
-      changes.size == i and every done in 0..i { unmarks(changes[done], comments[done]) }
-    }
 
     if comment.kind is :block(index) {
       changes.append(block_comments.remove(syntax, syntax.blocks[index], text, comment.span))

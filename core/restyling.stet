@@ -182,7 +182,6 @@ fn rewrite_all(syntax: Syntax, style: Style, text: Str, bare: [Bare]) -> List<Sp
   spec var previous = Span { start: 0, end: 0 }
   var additions = List<Splice>()
   for i, said in bare {
-    invariant splices.are_within(text, lines.all_of(text), additions)
     invariant i == 0 or bare[i - 1].has_passage(text, previous)
     invariant every splice in additions { i > 0 and splice.span.end <= previous.room(text).end }
 

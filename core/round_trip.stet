@@ -99,7 +99,6 @@ proof fn rest_is_unmarked(
     line_is_unmarked(marker, words, later, marked, at)
     rest_is_unmarked(marker, text, Span { ..rest, start: next }, changes[1..], marked, after)
   } else if not rest.is_empty() {
-    prove text[rest.start].is_space()
     splices.applies_in_two_parts(text, all, rest.start + 1, [], changes)
     rest_is_unmarked(marker, text, Span { ..rest, start: rest.start + 1 }, changes, marked, at + 1)
   }

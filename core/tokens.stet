@@ -152,15 +152,15 @@ pub fn find(syntax: Syntax, text: Str) -> Tokens {
     invariant 0 <= at <= text.size
     invariant every each in wanted { is_declared(syntax, each.mark, each.kind) }
     invariant found.unclosed is not none or wanted == openers
-    invariant are_in(syntax, text, found.all)
     invariant every token in found.all { token.span.end <= at }
+
+    // What's been found is the correct reading of the text so far.
     invariant reading.is_reading(syntax, text, found, at)
     decreases text.size - at
 
     start = at
     at += 1
     proof first_opener_is_longest(syntax, text, openers, start)
-    prove can_open[text[start]] or reading.opener_size(syntax, text, start) == 0
     if not can_open[text[start]] { continue }
     index = wanted.find_where(each => opens_at(each, text, start)) else continue
 

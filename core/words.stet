@@ -17,7 +17,6 @@ pub fn first_size(text: [u8]) -> Int {
 
   var size = 1
   while is_inside_word(text, size) {
-    invariant 1 <= size <= step(text)
     decreases text.size - size
 
     size += 1

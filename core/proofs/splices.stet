@@ -13,8 +13,6 @@ pub proof fn surround_a_span(text: Str, span: Span, first: Splice, middle: [Spli
     == text.bytes[..first.span.start]
       + (first.text.bytes + applied_between(text, span.start, span.end, middle) + last.text)
       + text.bytes[last.span.end..]
-
-  applies_in_two_parts(text, Span { start: 0, end: span.end }, span.start, [first], middle)
 }
 
 pub proof fn stay_in_order(
@@ -95,6 +93,4 @@ pub proof fn keeps_both_sides(text: Str, span: Span, splices: [Splice]) {
     == text.bytes[..span.start]
       + applied_between(text, span.start, span.end, splices)
       + text.bytes[span.end..]
-
-  applies_in_two_parts(text, Span { start: 0, end: span.end }, span.start, [], splices)
 }
