@@ -55,8 +55,10 @@ pub spec fn marks_each_line(marker: Str, text: Str, passage: Span, changes: [Spl
 
 // Whether each line marker is followed by a space, or by nothing. If one isn't, the others keep
 // their spaces, since taking them would change how the lines are indented.
+// allow(slow-guard): it goes through the comments anyway.
 pub fn are_padded(text: Str, comments: [Token]) -> Bool {
   proved require every comment in comments { comment.fits(text) }
+  require comments.all(comment => comment.belongs_to(text))
 
   claim if tokens.are_padded_lines(text, comments) { result }
 
