@@ -46,6 +46,17 @@ test "a star that matches the rest of the decoration is" {
   expect plain(:c, each("/*-----*\n * a   *\n *-----*/", "/** a **/", "/*** a ***/")) == "a"
 }
 
+test "a bar that ends every line is text, unless the top rule has a corner for it" {
+  expect plain(:python, "#-----\n# cat a |\n# sort |\n#-----") == "cat a |\nsort |"
+  expect plain(:python, "#-----\n# cat a |\n#-----+") == "cat a |"
+  corner = each("+", "|", "+ ")
+  expect plain(:python, "#-----{corner}\n# a   |\n# bcd |\n#-----{corner}") == "a\nbcd"
+}
+
+test "a bar that matches a block's gutter is its edge" {
+  expect plain(:c, "/*------\n | a   |\n | bcd |\n ------*/") == "a\nbcd"
+}
+
 test "an empty block leaves an empty line" {
   expect plain(:c, each("/*\n*/", "/**\n *\n */", "/****\n****/")) == ""
 }

@@ -40,7 +40,7 @@ test "a box keeps trailing space and line endings" {
 }
 
 test "a box of line comments is uncommented whole if both borders are selected" {
-  expect uncommented(:c, "// a\n//------\n// b\n//------\n// c |\n//------") == "‹a\nb\nc›"
+  expect uncommented(:c, "// a\n//------\n// b\n//------\n// c |\n//------") == "‹a\nb\nc |›"
   expect uncommented(:python, "#####\n‹# a›\n#####") == "#####\n‹a›\n#####"
   expect uncommented(:python, "#----\n# a") == "‹----\n a›"
 }

@@ -47,6 +47,11 @@ test "a box that has a block on each line is converted like any other" {
   expect restyled(:c, box, style) == sample(style)
 }
 
+test "a table between dividers keeps its right side" {
+  expect restyled(:python, "#-----\n# | a | b |\n# | c | d |\n#-----", :line)
+    == "‹# | a | b |\n# | c | d |›"
+}
+
 test "a divider is a block already" {
   expect restyled(:c, "/*********/", :block) == "‹/*********/›"
 }
