@@ -9,6 +9,8 @@ const passages_per_seed = 10
 
 const statements: List<Text> = ["a", "if b:", "f(x, y)", "é = 1", "import *", "char **", "a*"]
 
+const punctuation = `!"#$%&'()*+,-./:;<=>?@[\]^_{|}~`
+
 // The first line isn't indented, so it shows whether the markers have a space after them.
 fn random_code(edit rng: Rng) -> List<Text> {
   List.filled_by(1 + rng.below(4), i => {
@@ -65,6 +67,33 @@ test "code comes back from line comments, whatever borders are among them" (seed
     }
 
     check_comes_back(edit rng, syntax, rows, code)
+  }
+}
+
+// A mark that's in a comment's own markers could be its edge, or its end.
+fn random_operator(edit rng: Rng, syntax: Syntax) -> Char {
+  marks = syntax.line_markers + syntax.blocks.map(block => block.open + block.close)
+  operators = punctuation.char_list().filter(each => not marks.join("").contains("{each}"))
+  operators[rng.below(operators.size)]
+}
+
+test "an operator that ends every line comes back from between plain dividers" (seed: u64) {
+  syntax = each(Language.all).syntax()
+  var rng = random.new(seed)
+  for _ in 0..passages_per_seed {
+    operator = random_operator(edit rng, syntax)
+    code = random_code(edit rng).map(line => "{line} {operator}")
+    rule = pick(edit rng, ["-", "=", "#", "~", "_"]).repeat(8)
+    for marker in syntax.line_markers {
+      rows = code.map(line => "{marker} {line}")
+      check_comes_back(edit rng, syntax, with_borders(edit rng, rows, marker + rule), code)
+    }
+
+    for block in syntax.blocks {
+      rows = code.map(line => "{block.open} {line} {block.close}")
+      border = block.open + rule + block.close
+      check_comes_back(edit rng, syntax, with_borders(edit rng, rows, border), code)
+    }
   }
 }
 
