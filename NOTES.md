@@ -30,6 +30,8 @@
 4. Commenting switches off all that I selected, and leaves the lines around it alone.
 5. Changing a comment's style changes neither what it says nor the code around it. No words or lines
    of code are joined or split, and none is indented differently.
+6. Uncommenting and restyling drop nothing that I wrote but markers, padding, escapes and the borders
+   that are described below.
 
 ## Other rules that a user would notice
 - A line ends with LF, CR LF or CR, and nothing else. Added lines use the ending that's next to them.
@@ -56,9 +58,13 @@
 - A box keeps a line's trailing space after its right edge.
 - A box of line comments, or of a block on each line, is uncommented as a box only if both its borders
   are selected. A border has no space after its marker, so `# -----` and `/* ----- */` are text.
-- A mark that ends every line of a box is its edge, if it's the line marker or the gutter's mark, or `|`
-  after a line marker. A star is one only if the top rule ends in a star. A star or two before a closer
-  is decoration only if the opener has some too.
+- A border is a rule, a gutter or an edge. A rule is a row of the marks `*-=#~_+/|%;`, next to a
+  delimiter or a marker, or on a line of its own in a box. A gutter is one of those marks down the left
+  of a block, under the opener's last mark and the same as it, or `*`, `|` or `#` between two rules.
+- A mark that ends every line of a box is its edge, if it's the line marker or the gutter's mark, or
+  `*` or `|` after a line marker. A star is one only if the top rule ends in a star. In a box of line
+  comments, `|` is one only if the top rule ends in `+` or `|`. A star or two before a closer is
+  decoration only if the opener has some too.
 - A block that shares its line keeps any gutter, edge or top rule as text when it's uncommented.
 - Restyling treats comments on consecutive lines as one, and a caret converts all of them. It leaves
   alone a comment that's empty or has the style already, but redraws a box.

@@ -266,9 +266,12 @@ fn inside_of(block: Block, text: Str, comment: Token) -> Span {
   Span { start: comment.span.start + comment.opener_size, end: comment.span.end - block.close.size }
 }
 
+// A pipeline or a table has a bar at the end of each line, so that's only an edge under a corner.
 fn edge_of(rows: [Row], top: Str, marker: Str) -> Text? {
+  has_corner = top.trim_end().bytes.last() is some('+' | '|')
   edges: List<Text> = [marker, "*", "|"]
-  try edges.first_where(edge => borders.has_edge_of(rows, top, edge))
+  possible = edges.filter(edge => edge != "|" or has_corner)
+  try possible.first_where(edge => borders.has_edge_of(rows, top, edge))
 }
 
 fn indent_of(text: Str, comment: Token) -> Str {

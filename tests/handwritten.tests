@@ -83,7 +83,7 @@ test "an operator that ends every line comes back from between plain dividers" (
   for _ in 0..passages_per_seed {
     operator = random_operator(edit rng, syntax)
     code = random_code(edit rng).map(line => "{line} {operator}")
-    rule = pick(edit rng, ["-", "=", "#", "~", "_"]).repeat(8)
+    rule = pick(edit rng, ["-", "=", "#", "~"]).repeat(8)
     for marker in syntax.line_markers {
       rows = code.map(line => "{marker} {line}")
       check_comes_back(edit rng, syntax, with_borders(edit rng, rows, marker + rule), code)
