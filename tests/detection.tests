@@ -54,6 +54,17 @@ test "a marker in a string is only text" {
   expect is_commented(:c, "don't\n‹// a›")
 }
 
+test "a backslash continues a string, unless it's escaped itself or the quote has no escapes" {
+  ending = each("\n", "\r\n", "\r")
+  expect not is_commented(:python, "s = \"a\\{ending}‹# b\"›")
+  expect not is_commented(:python, "s = \"a\\\\\\{ending}\\{ending}‹# b›")
+  expect is_commented(:python, "s = \"a\\{ending}b\" ‹# c›")
+  expect is_commented(:python, "s = \"a\\\\{ending}‹# b›")
+  expect is_commented(:python, "s = \"a\\ {ending}‹# b›")
+  expect is_commented(:python, "s = \"a\\{ending}{ending}‹# b›")
+  expect is_commented(:pascal, "s = 'a\\{ending}‹\{ b }›")
+}
+
 test "the longest marker wins, and a word has to be whole" {
   expect is_commented(:lua, "--[[ a\nb ]]")
   expect is_commented(:batch, "REM a\nREM\n::b")

@@ -53,6 +53,13 @@ test "a selection grows so as not to cut a comment or a string" {
   expect commented(:c, "a /*\n*/ b /*\n*/ c‹›", :line) == "‹// a /*\n// */ b /*\n// */ c›"
 }
 
+test "a continued string is switched off whole" {
+  off = "‹# s = \"a\\\n# # b\"›"
+  expect toggled(:python, "s = \"a\\\n‹# b\"›") == off
+  expect toggled(:python, off) == "‹s = \"a\\\n# b\"›"
+  expect commented(:c, "f(‹\"a›\\\r\nb\")") == "f(‹/* \"a\\\r\nb\" */›)"
+}
+
 test "uncommenting takes one layer off each comment that's touched" {
   expect uncommented(:c, "/*\na\n‹›b\n*/") == "‹a\nb›"
   expect uncommented(:rust, "/* a ‹/* b */› */") == "‹a /* b */›"
