@@ -158,11 +158,12 @@ fn block_size(block: Block, rest: [u8]) -> Int? {
 }
 
 fn string_size(quote: Quote, rest: [u8]) -> Int? {
-  for at in 0..rest.size {
+  var at = 0
+  while at < rest.size {
     if is_break(rest[at]) and not quote.spans_lines { return at }
-    backslashes = at - rest[..at].trim_end_chars(ascii_set(`\`)).size
-    is_escaped = quote.backslash_escapes and backslashes % 2 == 1
-    if rest[at..].starts_with(quote.mark) and not is_escaped { return at + quote.mark.size }
+    if rest[at..].starts_with(quote.mark) { return at + quote.mark.size }
+    is_escape = quote.backslash_escapes and rest[at] == '\\'
+    at += if not is_escape { 1 } else if rest[at + 1..].starts_with("\r\n") { 3 } else { 2 }
   }
 
   if quote.spans_lines { none } else { rest.size }

@@ -6,7 +6,8 @@ import ./clashes
 import ./helpers { Language }
 import ./model { range_of, read_comments }
 import ./samples {
-  random_marks, random_selection, random_syntax, random_text, remarks_in, styles_of, texts_per_seed,
+  random_marks, random_selection, random_string, random_syntax, random_text, remarks_in, styles_of,
+  texts_per_seed,
 }
 
 test "a selection is commented exactly when every nonblank line of it is" (seed: u64) {
@@ -24,6 +25,21 @@ fn check_is_commented(syntax: Syntax, text: Str, selection: Selection) {
 
   (start, end) = range_of(text, selection)
   expect commenting.is_commented(syntax, text, selection) == reading.comments_out(text, start, end)
+}
+
+// The string is known to be one from how it was made, so no reader has a say in this.
+test "nothing in a string is taken for a comment, and what follows it is" (seed: u64) {
+  syntax = each(Language.all).syntax()
+  var rng = random.new(seed)
+  for quote in syntax.quotes {
+    string = random_string(edit rng, syntax, quote)
+    block = syntax.blocks.first()
+    text = "{string} {block?.open else syntax.line_markers[0]} x {block?.close else ""}"
+    for at in 0..text.size {
+      expect commenting.is_commented(syntax, text, Selection { anchor: at, head: at + 1 })
+        == (at > string.size and not text[at].is_space())
+    }
+  }
 }
 
 test "commenting switches off the selection and no more, and can be undone" (seed: u64) {

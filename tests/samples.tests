@@ -1,6 +1,6 @@
 // Generated texts and selections.
 
-import commenting { Block, Selection, Style, Syntax }
+import commenting { Block, Quote, Selection, Style, Syntax }
 import random { Rng }
 
 pub const texts_per_seed = 80
@@ -62,6 +62,8 @@ fn random_program(edit rng: Rng, syntax: Syntax) -> Text {
       if rng.below(2) == 0 and rng.choice(syntax.blocks) is some(block) {
         said = List.filled_by(1 + rng.below(3), _ => random_remark(edit rng))
         line.add("{block.open}{said.join(ending)}{block.close}")
+      } else if rng.below(4) == 0 and rng.choice(syntax.quotes) is some(quote) {
+        line.add(random_string(edit rng, syntax, quote))
       } else {
         line.add(pick(edit rng, ["a", "b  c", "é", "f(x)", "a/", "a-"]))
       }
@@ -77,6 +79,19 @@ fn random_program(edit rng: Rng, syntax: Syntax) -> Text {
   }
 
   lines.join(ending)
+}
+
+// A closed string, which holds comment markers, and any escapes and line endings that it may.
+pub fn random_string(edit rng: Rng, syntax: Syntax, quote: Quote) -> Text {
+  var parts = syntax.line_markers + syntax.blocks.map(block => block.open) + ["a", " ", `\\`]
+  parts.push(if quote.backslash_escapes { "\\{quote.mark}a" } else { `\` })
+  for ending in ["\n", "\r\n", "\r"] {
+    if quote.spans_lines { parts.push(ending) }
+    if quote.backslash_escapes { parts.push("\\{ending}") }
+  }
+
+  inside = List.filled_by(rng.below(6), _ => pick(edit rng, parts)).join("")
+  "{quote.mark}{inside}{quote.mark}"
 }
 
 fn random_remark(edit rng: Rng) -> Text {
