@@ -9,7 +9,6 @@
   syntax may also declare its quotes.
 - **Should a syntax be able to say that a backslash continues a line?** It can't now. In C, commenting
   `#define A \` also switches off the next line, and so does restyling `/* C:\ */` to a line comment.
-  In C or Python, the second line of a string that's continued that way is read as code or a comment.
 - **Should it be able to declare other rules of a language?** There's no way to say that Ruby's
   `=begin` has to start its line, that U+2028 or `?>` ends a line comment in JavaScript or PHP, or what
   a regular expression or a heredoc is. So a new comment can be wrong in those, with no warning.
@@ -53,6 +52,8 @@
   indentation in step. That goes for lines in a box too.
 - A block or a string that's never closed is read as plain text, and no block can be put after it.
   Nor is a later opener of the same kind a comment. A string that can't span lines ends with its line.
+- If a quote has backslash escapes, a backslash escapes a line ending too, and the string goes on in the
+  next line. A backslash that's itself escaped, or has a space after it, continues no string.
 - A marker or a delimiter that's a word, such as `REM` or `\fi`, has to be a whole word, in the case
   that was declared.
 - A box keeps a line's trailing space after its right edge.

@@ -55,11 +55,12 @@ off anyway, and the longest opener wins, so `/**/` would open a block and not cl
 - `Block { open, close }` also takes `nests: true`, `forbidden` for other sequences that a comment
   mustn't hold (`["--"]` in XML), and `escape` for when a delimiter has a backslash in it.
 - `Quote { mark }` also takes `spans_lines: true` and `backslash_escapes: false`. Declare your quotes,
-  or the `/*` in `"src/*.c"` is taken for a comment.
+  or the `/*` in `"src/*.c"` is taken for a comment. Backslash escapes cover line endings too, so a
+  string that's continued that way goes on in the next line.
 - `tab_width`, 4 by default, lines up the right edge of a box.
 
 The package knows only what's declared. It doesn't know about regular expression literals, heredocs,
-delimiters that have to start a line, or a backslash that continues a line comment or a string.
+delimiters that have to start a line, or a backslash that continues a line comment.
 
 ## When a call is ambiguous
 `comment` and `restyle` fail with `:ambiguous` when the result would be misread. The known causes are:

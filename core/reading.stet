@@ -101,8 +101,11 @@ pub spec fn quote_end(quote: Quote, text: [u8], at: Int, is_escaped: Bool) -> In
     return if quote.spans_lines { none } else { text.size }
   }
 
+  if is_escaped {
+    return quote_end(quote, text, at + 1, appears_at(text, "\r\n", at))
+  }
+
   if lines.is_break(text[at]) and not quote.spans_lines { return at }
-  if is_escaped { return quote_end(quote, text, at + 1, false) }
   if appears_at(text, quote.mark, at) { return at + quote.mark.size }
   quote_end(quote, text, at + 1, quote.backslash_escapes and text[at] == '\\')
 }

@@ -303,7 +303,8 @@ pub fn would_change_next(syntax: Syntax, text: Str, at: Int, closer: Str) -> Boo
   is_inside_word(text, at) and openers_of(syntax).any(each => text[at..].starts_with(each.mark))
 }
 
-// A string that can't span lines stops at the end of its line, even if it isn't closed.
+// A string that can't span lines stops at a line ending that isn't escaped, even if it isn't
+// closed.
 fn string_end(quote: Quote, text: Str, inside: Int) -> Int? {
   proved require quote.mark.size > 0, 0 <= inside <= text.size
 
@@ -315,9 +316,15 @@ fn string_end(quote: Quote, text: Str, inside: Int) -> Int? {
     invariant reading.quote_end(quote, text, at, is_escaped)
       == reading.quote_end(quote, text, inside, false)
 
+    if is_escaped {
+      // One backslash escapes both bytes of CR LF.
+      is_escaped = text.bytes[at..].starts_with("\r\n")
+      continue
+    }
+
     if text[at] is '\n' | '\r' and not quote.spans_lines { return at }
-    if not is_escaped and text.bytes[at..].starts_with(quote.mark) { return at + quote.mark.size }
-    is_escaped = quote.backslash_escapes and text[at] == '\\' and not is_escaped
+    if text.bytes[at..].starts_with(quote.mark) { return at + quote.mark.size }
+    is_escaped = quote.backslash_escapes and text[at] == '\\'
   }
 
   if quote.spans_lines { none } else { text.size }

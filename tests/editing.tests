@@ -131,7 +131,9 @@ fn check_caret(syntax: Syntax, before: Edit, after: Edit) {
   reading = read_comments(syntax, before.text)
   (start, end) = reading.passage(before.text, before.selection, takes_lines: true)
   is_caret = after.selection.anchor == after.selection.head
-  expect is_caret == not before.text.bytes[start..end].any(is_break)
+
+  // An unclosed string may be continued into a blank line, which doesn't change.
+  expect is_caret == not before.text.bytes[start..end].trim_end().any(is_break)
   if is_caret { expect past_landmark(after) == past_landmark(before) }
 }
 
