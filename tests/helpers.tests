@@ -29,6 +29,12 @@ pub fn Language.syntax(self) -> Syntax {
   }
 }
 
+// C's syntax, with `/**` as a second block.
+pub fn with_doc_blocks(nests: Bool = false) -> Syntax {
+  stars = Block { open: "/*", close: "*/", nests }
+  Syntax.new(["//"], [stars, Block { ..stars, open: "/**" }], [Quote { mark: `"` }])
+}
+
 // A text with no marks is all selected.
 pub fn parse(marked: Str) -> (Text, Selection) {
   anchor = marked.replace("›", "").bytes.find_bytes("‹")
