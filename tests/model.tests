@@ -29,10 +29,16 @@ pub fn read_comments(syntax: Syntax, text: [u8]) -> Reading {
       continue
     }
 
+    if empty_comment_size(syntax, text, at, opener) is some(size) {
+      token_at.grow_by(size, at)
+      comment_at.grow_by(size, at)
+      continue
+    }
+
     rest = text[at + opener.size..]
     quote = syntax.quotes.first_where(each => each.mark == opener)
     size = if syntax.blocks.first_where(each => each.open == opener) is some(block) {
-      block_size(block, rest)
+      block_size(syntax, block, rest)
     } else if quote is some(found) {
       string_size(found, rest)
     } else {
@@ -142,13 +148,23 @@ pub fn is_word(text: [u8], at: Int) -> Bool {
   text.get(at) is some(byte) and byte is 'a'..='z' | 'A'..='Z' | '0'..='9' | '_'
 }
 
-fn block_size(block: Block, rest: [u8]) -> Int? {
+// The size of an empty comment here that's longer than the opener, and so wins over it.
+fn empty_comment_size(syntax: Syntax, text: [u8], at: Int, opener: Str) -> Int? {
+  syntax.blocks
+    .filter(each => is_token(text, at, each.open) and is_token(text, at + each.open.size, each.close))
+    .map(each => each.open.size + each.close.size)
+    .filter(size => size > opener.size)
+    .max()
+}
+
+fn block_size(syntax: Syntax, block: Block, rest: [u8]) -> Int? {
   var at = 0
   while not is_token(rest, at, block.close) {
     if at == rest.size { return none }
     if block.nests and is_token(rest, at, block.open) {
-      at += block.open.size
-      at += try block_size(block, rest[at..])
+      inside = rest[at + block.open.size..]
+      at += empty_comment_size(syntax, rest, at, block.open)
+        else (block.open.size + (try block_size(syntax, block, inside)))
     } else {
       at += 1
     }

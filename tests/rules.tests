@@ -3,11 +3,11 @@
 import commenting { Block, Selection, Style, Syntax }
 import random { Rng }
 import ./clashes
-import ./helpers { Language }
+import ./helpers { Language, with_doc_blocks }
 import ./model { range_of, read_comments }
 import ./samples {
-  random_marks, random_selection, random_string, random_syntax, random_text, remarks_in, styles_of,
-  texts_per_seed,
+  random_marks, random_rivals, random_selection, random_string, random_syntax, random_text,
+  remarks_in, styles_of, texts_per_seed,
 }
 
 test "a selection is commented exactly when every nonblank line of it is" (seed: u64) {
@@ -191,6 +191,40 @@ test "under a made-up syntax, a call keeps the rules, and is refused only for a 
       check_restyle(syntax, text, selection, style, may_refuse)
     }
   }
+}
+
+test "an empty comment is read as one, whatever opener begins like it" (seed: u64) {
+  var rng = random.new(seed)
+  for _ in 0..texts_per_seed {
+    syntax = random_rivals(edit rng) catch _ { continue }
+    text = with_empty_comment(edit rng, syntax)
+    for at in 0..text.size {
+      if not text.is_boundary(at) { continue }
+      head = at + text[at..].first_chars(1).size
+      check_is_commented(syntax, text, Selection { anchor: at, head })
+    }
+  }
+}
+
+test "every call keeps the rules when `/**` is declared" (seed: u64) {
+  syntax = with_doc_blocks()
+  var rng = random.new(seed)
+  for _ in 0..texts_per_seed {
+    text = with_empty_comment(edit rng, syntax)
+    selection = random_selection(edit rng, text)
+    check_is_commented(syntax, text, selection)
+    for style in Style.all {
+      check_comment(syntax, text, selection, style)
+      check_restyle(syntax, text, selection, style)
+    }
+  }
+}
+
+fn with_empty_comment(edit rng: Rng, syntax: Syntax) -> Text {
+  var text = random_text(edit rng, syntax)
+  block = syntax.blocks[rng.below(syntax.blocks.size)]
+  text.insert(random_selection(edit rng, text).head, block.open + block.close)
+  text
 }
 
 test "a new block holds nothing that's forbidden, however it came to be written" (seed: u64) {
