@@ -12,8 +12,6 @@
 - **Should it be able to declare other rules of a language?** There's no way to say that Ruby's
   `=begin` has to start its line, that U+2028 or `?>` ends a line comment in JavaScript or PHP, or what
   a regular expression or a heredoc is. So a new comment can be wrong in those, with no warning.
-- **Should `/**/` be an empty comment if `/**` is declared too?** The longest opener wins, so the code
-  after it counts as commented. README.md says not to declare it.
 - **Should uncommenting part of a box of line comments take its edge off?** Only the selected comments
   are looked at, so a caret on `# a #` gives `a #`. It could switch the whole box on, as for a block.
 - **Should a box have a greatest width?** It has none, so boxing a large file that has one very long
@@ -54,6 +52,8 @@
   Nor is a later opener of the same kind a comment. A string that can't span lines ends with its line.
 - If a quote has backslash escapes, a backslash escapes a line ending too, and the string goes on in the
   next line. A backslash that's itself escaped, or has a space after it, continues no string.
+- An empty comment wins over a shorter opener inside a block that nests, too. Nothing else of another
+  kind of block counts there.
 - A marker or a delimiter that's a word, such as `REM` or `\fi`, has to be a whole word, in the case
   that was declared.
 - A box keeps a line's trailing space after its right edge.

@@ -49,8 +49,9 @@ do its job fails with a `Problem`, such as `:not_commented`. commenting.stet lis
 
 ## Declaring a syntax
 New comments use the first line marker and the first block. The others are only recognized, so list
-`///` after `//`, or uncommenting it leaves a slash. But don't list `/**` after `/*`. Its star comes
-off anyway, and the longest opener wins, so `/**/` would open a block and not close it.
+`///` after `//`, or uncommenting it leaves a slash. The longest opener wins, except that an empty
+comment wins over any opener that's shorter than it. So `/**/` is a whole comment, even if `/**` is
+listed.
 
 - `Block { open, close }` also takes `nests: true`, `forbidden` for other sequences that a comment
   mustn't hold (`["--"]` in XML), and `escape` for when a delimiter has a backslash in it.

@@ -4,7 +4,7 @@ part proofs/reading
 
 import ./closing
 import ./lines { part_of }
-import ./nesting { unread }
+import ./nesting { unread, unread_among }
 import ./selections { Selection }
 import ./syntaxes { Quote, Syntax }
 import ./tokens { Kind, Token, Tokens }
@@ -36,22 +36,48 @@ pub spec fn is_unclosed(syntax: Syntax, text: [u8], at: Int) -> Bool {
   opener_size(syntax, text, at) > 0 and token_end(syntax, text, at) is none
 }
 
-// The size of the longest opener at a place, or 0 if there's none.
+// The size of the opener that's read at a place, or 0 if there's none.
 pub spec fn opener_size(syntax: Syntax, text: [u8], at: Int) -> Int {
   opaque
 
   claim result == 0 or is_opener(syntax, text, at, result)
-  claim every size in result + 1..=text.size { not is_opener(syntax, text, at, size) }
+  claim every size in 1..=text.size {
+    if is_opener(syntax, text, at, size) { not wins_over(syntax, text, at, size, result) }
+  }
 
-  longest(syntax, text, at, text.size)
+  strongest(syntax, text, at, text.size)
 }
 
-spec fn longest(syntax: Syntax, text: [u8], at: Int, most: Int) -> Int {
-  claim result == 0 or is_opener(syntax, text, at, result)
-  claim every size in result + 1..=most { not is_opener(syntax, text, at, size) }
+spec fn strongest(syntax: Syntax, text: [u8], at: Int, most: Int) -> Int {
+  claim result == 0 or (result <= most and is_opener(syntax, text, at, result))
+  claim every size in 1..=most {
+    if is_opener(syntax, text, at, size) { not wins_over(syntax, text, at, size, result) }
+  }
 
   if most <= 0 { return 0 }
-  if is_opener(syntax, text, at, most) { most } else { longest(syntax, text, at, most - 1) }
+  best = strongest(syntax, text, at, most - 1)
+  if is_opener(syntax, text, at, most) and wins_over(syntax, text, at, most, best) {
+    most
+  } else {
+    best
+  }
+}
+
+// The longer opener wins, but one that's followed at once by its closer wins over any that's
+// shorter than the two together.
+pub spec fn wins_over(syntax: Syntax, text: [u8], at: Int, size: Int, other: Int) -> Bool {
+  lead = strength(syntax, text, at, size) - strength(syntax, text, at, other)
+  lead > 0 or (lead == 0 and size > other)
+}
+
+pub spec fn strength(syntax: Syntax, text: [u8], at: Int, size: Int) -> Int {
+  if kind_of(syntax, part_of(text, at, at + size)) is some(:block(index))
+      and syntax.blocks.get(index) is some(block)
+      and nesting.begins_empty(part_of(text, at, text.size), block) {
+    return size + block.close.size
+  }
+
+  size
 }
 
 pub spec fn is_opener(syntax: Syntax, text: [u8], at: Int, size: Int) -> Bool {
@@ -86,8 +112,10 @@ pub spec fn token_end(syntax: Syntax, text: [u8], at: Int) -> Int? {
 pub spec fn end_of_kind(syntax: Syntax, kind: Kind, text: [u8], inside: Int) -> Int? {
   match kind {
     :line => lines.line_end(text, inside)
-    :block(index) =>
-      text.size - (try unread(try syntax.blocks.get(index), part_of(text, inside, text.size), 1))
+    :block(index) => {
+      block = try syntax.blocks.get(index)
+      text.size - (try unread_among(syntax.blocks, block, part_of(text, inside, text.size), 1))
+    }
     :string(index) => quote_end(try syntax.quotes.get(index), text, inside, false)
   }
 }

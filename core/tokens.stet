@@ -40,7 +40,8 @@ pub spec fn Token.is_in(self, syntax: Syntax, text: Str) -> Bool {
     :block(index) => syntax.blocks.get(index) is some(block)
       and block.open.size == @opener_size
       and appears_at(text, block.open, start)
-      and nesting.unread(block, text.bytes[start + @opener_size..], 1) == text.size - end
+      and nesting.unread_among(syntax.blocks, block, text.bytes[start + @opener_size..], 1)
+        == text.size - end
       and start + @opener_size + block.close.size <= end
       and appears_at(text, block.close, end - block.close.size)
     :string(_) => true
@@ -160,14 +161,9 @@ pub fn find(syntax: Syntax, text: Str) -> Tokens {
 
     start = at
     at += 1
-    proof first_opener_is_longest(syntax, text, openers, start)
+    proof opener_is_listed(syntax, text, openers, start)
     if not can_open[text[start]] { continue }
-    index = wanted.find_where(each => opens_at(each, text, start)) else continue
-
-    prove if found.unclosed is none {
-      is_first_at(text, openers, index, start) and is_longest(syntax, text, wanted[index], start)
-    }
-
+    index = winner_at(syntax, wanted, text, start) else continue
     if token_at(syntax, text, wanted[index], start) is some(token) {
       found.all.push(token)
       at = token.span.end
@@ -191,12 +187,53 @@ fn first_bytes_of(openers: [Opener]) -> [Bool; 256] {
   can_open
 }
 
+// Which opener is read at a place. An empty comment counts as one opener, so that `/**/` wins over
+// `/**`. The longest wins, and of those that tie, the first.
+fn winner_at(syntax: Syntax, openers: [Opener], text: Str, at: Int) -> Int? {
+  proved require 0 <= at < text.size
+  proved require every each in openers { is_declared(syntax, each.mark, each.kind) }
+
+  claim if result is some(index) {
+    0 <= index < openers.size and appears_at(text, openers[index].mark, at)
+  }
+
+  claim if are_openers_of(syntax, openers) {
+    if result is some(index) {
+      wins_at(syntax, text, openers[index], at)
+    } else {
+      reading.opener_size(syntax, text, at) == 0
+    }
+  }
+
+  var winner: Int? = none, longest = 0
+  for i, opener in openers {
+    invariant is_ahead(syntax, text, openers[..i], at, winner, longest)
+
+    size = size_at(syntax, opener, text, at)
+    if size > longest { (winner, longest) = (i, size) }
+  }
+
+  proof leader_wins(syntax, text, openers, at, winner, longest)
+  winner
+}
+
+// How long an opener is at a place, with its closer if that comes at once, or 0 if it isn't there.
+fn size_at(syntax: Syntax, opener: Opener, text: Str, at: Int) -> Int {
+  proved require 0 <= at < text.size, is_declared(syntax, opener.mark, opener.kind)
+
+  claim result == strength_of(syntax, text, opener, at)
+
+  if not opens_at(opener, text, at) { return 0 }
+  :block(index) = opener.kind else return opener.mark.size
+  nesting.empty_size(syntax.blocks[index], text.bytes[at..]) else opener.mark.size
+}
+
 // The token that an opener begins, or none if it's never closed.
 fn token_at(syntax: Syntax, text: Str, opener: Opener, start: Int) -> Token? {
   proved require is_declared(syntax, opener.mark, opener.kind), appears_at(text, opener.mark, start)
 
   claim if result is some(token) { token.is_in(syntax, text) and token.span.start == start }
-  claim if is_longest(syntax, text, opener, start) {
+  claim if wins_at(syntax, text, opener, start) {
     if result is some(token) {
       reading.is_read(syntax, text, token)
     } else {
@@ -208,7 +245,7 @@ fn token_at(syntax: Syntax, text: Str, opener: Opener, start: Int) -> Token? {
   inside = start + opener.mark.size
   end = match opener.kind {
     :line => lines.end_of(text, inside)
-    :block(block) => try nesting.block_end(syntax.blocks[block], text, inside)
+    :block(block) => try nesting.block_end(syntax.blocks[block], text, inside, syntax.blocks)
     :string(quote) => try string_end(syntax.quotes[quote], text, inside)
   }
 
@@ -330,7 +367,7 @@ fn string_end(quote: Quote, text: Str, inside: Int) -> Int? {
   if quote.spans_lines { none } else { text.size }
 }
 
-// The longest come first, so that Lua's `--[[` isn't taken for `--`.
+// The longest come first, so that one wins over an empty comment that's just as long.
 fn openers_of(syntax: Syntax) -> List<Opener> {
   claim are_openers_of(syntax, result)
 

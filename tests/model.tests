@@ -151,7 +151,9 @@ pub fn is_word(text: [u8], at: Int) -> Bool {
 // The size of an empty comment here that's longer than the opener, and so wins over it.
 fn empty_comment_size(syntax: Syntax, text: [u8], at: Int, opener: Str) -> Int? {
   syntax.blocks
-    .filter(each => is_token(text, at, each.open) and is_token(text, at + each.open.size, each.close))
+    .filter(
+      each => is_token(text, at, each.open) and is_token(text, at + each.open.size, each.close)
+    )
     .map(each => each.open.size + each.close.size)
     .filter(size => size > opener.size)
     .max()

@@ -141,7 +141,12 @@ pub fn random_syntax(edit rng: Rng) -> Syntax {
 
 // A syntax with a second opener, of any kind, that runs some way into the block's empty comment.
 pub fn random_rivals(edit rng: Rng) -> Syntax {
-  block = Block { open: random_mark(edit rng), close: random_mark(edit rng), nests: rng.below(2) == 0 }
+  block = Block {
+    open: random_mark(edit rng),
+    close: random_mark(edit rng),
+    nests: rng.below(2) == 0,
+  }
+
   rival = block.open + "{block.close}*".first_chars(1 + rng.below(4))
   close = pick(edit rng, [block.close, random_mark(edit rng)])
   match rng.below(4) {

@@ -28,31 +28,70 @@ spec fn is_whole_at(text: [u8], mark: [u8], at: Int) -> Bool {
     and not reading.splits_word(text, at + mark.size)
 }
 
-spec fn is_first_at(text: [u8], openers: [Opener], index: Int, at: Int) -> Bool {
-  0 <= index < openers.size
-    and is_whole_at(text, openers[index].mark, at)
-    and every earlier in 0..index { not is_whole_at(text, openers[earlier].mark, at) }
+spec fn strength_of(syntax: Syntax, text: [u8], opener: Opener, at: Int) -> Int {
+  if is_whole_at(text, opener.mark, at) {
+    reading.strength(syntax, text, at, opener.mark.size)
+  } else {
+    0
+  }
 }
 
-spec fn is_longest(syntax: Syntax, text: [u8], opener: Opener, at: Int) -> Bool {
+// The leader is the first of the strongest openers, or none if no opener is there.
+spec fn is_ahead(
+  syntax: Syntax,
+  text: [u8],
+  openers: [Opener],
+  at: Int,
+  leader: Int?,
+  lead: Int,
+) -> Bool {
+  (every opener in openers { strength_of(syntax, text, opener, at) <= lead })
+    and if leader is some(index) {
+      0 <= index < openers.size
+        and 0 < lead == strength_of(syntax, text, openers[index], at)
+        and every earlier in 0..index { strength_of(syntax, text, openers[earlier], at) < lead }
+    } else {
+      lead == 0
+    }
+}
+
+spec fn wins_at(syntax: Syntax, text: [u8], opener: Opener, at: Int) -> Bool {
   reading.opener_size(syntax, text, at) == opener.mark.size
     and reading.kind_at(syntax, text, at) == opener.kind
 }
 
-proof fn first_opener_is_longest(syntax: Syntax, text: [u8], openers: [Opener], at: Int) {
+proof fn opener_is_listed(syntax: Syntax, text: [u8], openers: [Opener], at: Int) {
   require are_openers_of(syntax, openers)
 
   spec size = reading.opener_size(syntax, text, at)
 
-  claim size == 0 or any opener in openers { is_whole_at(text, opener.mark, at) }
-  claim every index in 0..openers.size {
-    if is_first_at(text, openers, index, at) { is_longest(syntax, text, openers[index], at) }
+  claim size == 0 or any opener in openers {
+    opener.mark.size == size and is_whole_at(text, opener.mark, at)
+  }
+}
+
+proof fn leader_wins(
+  syntax: Syntax,
+  text: [u8],
+  openers: [Opener],
+  at: Int,
+  leader: Int?,
+  lead: Int,
+) {
+  require is_ahead(syntax, text, openers, at, leader, lead)
+
+  claim if are_openers_of(syntax, openers) {
+    if leader is some(index) {
+      wins_at(syntax, text, openers[index], at)
+    } else {
+      reading.opener_size(syntax, text, at) == 0
+    }
   }
 
-  prove every index in 0..openers.size {
-    if is_first_at(text, openers, index, at) { is_longest(syntax, text, openers[index], at) }
-  } by {
-    Opener { mark, kind } = openers[index]
-    prove text[at..at + mark.size] == mark and reading.kind_of(syntax, mark) == kind
-  }
+  if not are_openers_of(syntax, openers) { return }
+  opener_is_listed(syntax, text, openers, at)
+  index = leader else return
+  Opener { mark, kind } = openers[index]
+  prove text[at..at + mark.size] == mark and reading.kind_of(syntax, mark) == kind
+  prove reading.is_opener(syntax, text, at, mark.size)
 }
