@@ -43,6 +43,9 @@ pub type Problem =
   | unclosed(Int)
   // The syntax's markers overlap in such a way that the new comment would be misread.
   | ambiguous
+  // The backslash at this offset would start or stop continuing a line comment, or continue one
+  // into the new comment, and so switch code off or on.
+  | continues_line(Int)
 
 Problem is Shown {
   fn text(self) -> Text {
@@ -53,6 +56,7 @@ Problem is Shown {
       :shares_line(at) => "the comment at offset {at} shares its line, so it can't take that style"
       :unclosed(at) => "the comment or string at offset {at} is never closed"
       :ambiguous => "the new comment would be misread under this syntax"
+      :continues_line(at) => "the backslash at offset {at} would switch other code off or on"
     }
   }
 }

@@ -29,6 +29,12 @@ pub fn Language.syntax(self) -> Syntax {
   }
 }
 
+// The same syntax, but a backslash continues a line comment.
+pub fn continued(language: Language) -> Syntax {
+  plain = language.syntax()
+  Syntax.new(plain.line_markers, plain.blocks, plain.quotes, backslash_continues: true)
+}
+
 // C's syntax, with `/**` as a second block.
 pub fn with_doc_blocks(nests: Bool = false) -> Syntax {
   stars = Block { open: "/*", close: "*/", nests }

@@ -110,5 +110,7 @@ test "a closer that's a word has to be whole, and isn't joined to the next one" 
 
 test "a failure says what's wrong" {
   expect "{commenting.Problem.not_declared(:block)}" == "the syntax has no block comments"
+  expect "{commenting.Problem.continues_line(5)}"
+    == "the backslash at offset 5 would switch other code off or on"
   expect "{commenting.BadSyntax.declared_twice("#")}" == `"#" is declared twice`
 }
