@@ -18,7 +18,8 @@ pub data Reading {
   is_broken: Bool,
 }
 
-pub fn read_comments(syntax: Syntax, text: [u8]) -> Reading {
+// If `continues` is true, a line comment that ends in a backslash takes in the next line.
+pub fn read_comments(syntax: Syntax, text: [u8], continues: Bool = false) -> Reading {
   var comment_at = List<Int?>(), token_at = List<Int?>(), strings = List<Text>()
   while comment_at.size < text.size {
     at = comment_at.size
@@ -42,7 +43,7 @@ pub fn read_comments(syntax: Syntax, text: [u8]) -> Reading {
     } else if quote is some(found) {
       string_size(found, rest)
     } else {
-      some(rest.find_where(is_break) else rest.size)
+      some(line_size(rest, continues))
     }
 
     rest_size = size else return Reading { comment_at, token_at, strings, is_broken: true }
@@ -173,6 +174,13 @@ fn block_size(syntax: Syntax, block: Block, rest: [u8]) -> Int? {
   }
 
   at + block.close.size
+}
+
+fn line_size(rest: [u8], continues: Bool) -> Int {
+  size = rest.find_where(is_break) else return rest.size
+  if not continues or not rest[..size].trim_end().ends_with(`\`) { return size }
+  next = size + if rest[size..].starts_with("\r\n") { 2 } else { 1 }
+  next + line_size(rest[next..], continues)
 }
 
 fn string_size(quote: Quote, rest: [u8]) -> Int? {

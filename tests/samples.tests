@@ -81,6 +81,26 @@ fn random_program(edit rng: Rng, syntax: Syntax) -> Text {
   lines.join(ending)
 }
 
+// Lines of code and comments, in which half the lines and half the remarks end in a backslash.
+pub fn random_continued(edit rng: Rng, syntax: Syntax) -> Text {
+  ending = pick(edit rng, ["\n", "\r\n", "\r"])
+  lines = List.filled_by(1 + rng.below(6), _ => {
+    var line = pick(edit rng, ["", "", " ", "a ", `"b" `])
+    if rng.below(3) == 0 and rng.choice(syntax.blocks) is some(block) {
+      said = List.filled_by(1 + rng.below(2), _ => " x{random_tail(edit rng)}")
+      line.add("{block.open}{said.join(ending)} {block.close}")
+      if rng.below(2) == 0 { return line }
+    }
+
+    if rng.below(2) == 0 { line.add("{syntax.line_markers[0]} y") }
+    line + random_tail(edit rng)
+  })
+
+  lines.join(ending)
+}
+
+fn random_tail(edit rng: Rng) -> Text { pick(edit rng, ["", "", "", `\`, ` \\`, "\\ \t"]) }
+
 // A closed string, which holds comment markers, and any escapes and line endings that it may.
 pub fn random_string(edit rng: Rng, syntax: Syntax, quote: Quote) -> Text {
   var parts = syntax.line_markers + syntax.blocks.map(block => block.open) + ["a", " ", `\\`]
