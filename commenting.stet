@@ -7,6 +7,7 @@ must only panic explicitly
 
 part core/proofs/commenting
 
+import ./core/backslashes
 import ./core/boxes
 import ./core/closing
 import ./core/code
@@ -119,8 +120,9 @@ pub fn comment(syntax: Syntax, text: Str, selection: Selection, style: Style? = 
     and round_trip.has_plain_marker(syntax)
     and tokens.find(syntax, text).unclosed is none
 
-  // Line markers aren't refused. That blocks and boxes aren't is only tested.
-  claim if gets_markers { succeeds }
+  // Line markers aren't refused, unless a backslash can continue them. That blocks and boxes aren't
+  // is only tested.
+  claim if gets_markers and not syntax.backslash_continues { succeeds }
 
   // They switch off all that's selected, so doing nothing isn't a way to meet the claims above.
   claim if gets_markers and succeeds and not selection.is_blank(text) {
@@ -134,6 +136,7 @@ pub fn comment(syntax: Syntax, text: Str, selection: Selection, style: Style? = 
   claim (fails :bad_offset(_)) == not selection.fits(text)
   claim (fails :not_declared(_)) == (selection.fits(text) and not is_allowed)
   claim if fails :unclosed(at) { style != :line and tokens.find(syntax, text).unclosed == at }
+  claim if fails :continues_line(at) { syntax.backslash_continues and text.get(at) == '\\' }
   claim not (fails :not_commented) and not (fails :shares_line(_))
   claim if selection.fits(text) and is_allowed and selection.is_blank(text) {
     succeeds and result.text == text and result.selection == selection
@@ -210,7 +213,7 @@ fn unchecked_comment(syntax: Syntax, text: Str, selection: Selection, wanted: St
     and round_trip.has_plain_marker(syntax)
     and tokens.find(syntax, text).unclosed is none
 
-  claim if gets_markers { succeeds }
+  claim if gets_markers and not syntax.backslash_continues { succeeds }
   claim if gets_markers and succeeds and not selection.is_blank(text) {
     selections.is_followed(text, selection, result) and not result.selection.is_blank(result.text)
   }
@@ -248,7 +251,19 @@ fn unchecked_comment(syntax: Syntax, text: Str, selection: Selection, wanted: St
     markers_are_undone(syntax, text, found, selection, passage, changes, commented)
   }
 
+  if syntax.backslash_continues {
+    check_backslashes(syntax, text, splices.extent(passage, changes), commented.text)
+  }
+
   commented
+}
+
+fn check_backslashes(syntax: Syntax, text: Str, passage: Span, commented: Str) fails Problem {
+  proved require passage.fits(text)
+
+  switched = backslashes.first_switched(syntax, text, passage, commented) else return
+  at = backslashes.cause_of(syntax, text, passage, switched) else fail :ambiguous
+  fail :continues_line(at)
 }
 
 fn check_writable(syntax: Syntax, style: Style, found: Tokens, passage: Span) fails Problem {

@@ -103,6 +103,42 @@ pub fn end_of(text: Str, at: Int) -> Int {
   at + text.bytes[at..].find_in_or_end(breaks)
 }
 
+// The same, but a line that ends in a backslash goes on in the next.
+pub fn continued_end(text: Str, at: Int) -> Int {
+  proved require text.is_boundary(at)
+
+  claim at <= result and is_line_end(text, result) and text.is_boundary(result)
+
+  var end = end_of(text, at)
+  while end < text.size and final_backslash(text, end) is not none {
+    invariant at <= end and is_line_end(text, end) and text.is_boundary(end)
+    decreases text.size - end
+
+    end = end_of(text, next_start(text, end))
+  }
+
+  end
+}
+
+// The backslash that's just before the end of a line, apart from blank space, if there is one.
+pub fn final_backslash(text: Str, end: Int) -> Int? {
+  proved require text.is_boundary(end)
+
+  claim if result is some(at) { 0 <= at < end and text[at] == '\\' }
+
+  last = margin_start(text, end) - 1
+  if last >= 0 and text[last] == '\\' { last } else { none }
+}
+
+// Where the next line starts, given where one stops.
+pub fn next_start(text: Str, end: Int) -> Int {
+  proved require has_break_at(text, end)
+
+  claim end < result and text.is_boundary(result)
+
+  end + if text.bytes[end..].starts_with("\r\n") { 2 } else { 1 }
+}
+
 pub spec fn line_end(text: [u8], at: Int) -> Int {
   decreases text.size - at
 

@@ -139,9 +139,12 @@ pub data Tokens {
 
 data Opener { mark: Text, kind: Kind }
 
-pub fn find(syntax: Syntax, text: Str) -> Tokens {
-  claim are_in(syntax, text, result.all)
-  claim reading.is_reading(syntax, text, result, text.size)
+// If `continues` is true, a line comment that ends in a backslash takes in the next line. That's
+// only for finding out what a change would do, since everything else ignores such backslashes.
+pub fn find(syntax: Syntax, text: Str, continues: Bool = false) -> Tokens {
+  claim are_apart(result.all) and every token in result.all { token.fits(text) }
+  claim continues or are_in(syntax, text, result.all)
+  claim continues or reading.is_reading(syntax, text, result, text.size)
 
   openers = openers_of(syntax)
   can_open = first_bytes_of(openers)
@@ -156,7 +159,7 @@ pub fn find(syntax: Syntax, text: Str) -> Tokens {
     invariant every token in found.all { token.span.end <= at }
 
     // What's been found is the correct reading of the text so far.
-    invariant reading.is_reading(syntax, text, found, at)
+    invariant continues or reading.is_reading(syntax, text, found, at)
     decreases text.size - at
 
     start = at
@@ -164,7 +167,7 @@ pub fn find(syntax: Syntax, text: Str) -> Tokens {
     proof opener_is_listed(syntax, text, openers, start)
     if not can_open[text[start]] { continue }
     index = winner_at(syntax, wanted, text, start) else continue
-    if token_at(syntax, text, wanted[index], start) is some(token) {
+    if token_at(syntax, text, wanted[index], start, continues) is some(token) {
       found.all.push(token)
       at = token.span.end
     } else {
@@ -229,11 +232,14 @@ fn size_at(syntax: Syntax, opener: Opener, text: Str, at: Int) -> Int {
 }
 
 // The token that an opener begins, or none if it's never closed.
-fn token_at(syntax: Syntax, text: Str, opener: Opener, start: Int) -> Token? {
+fn token_at(syntax: Syntax, text: Str, opener: Opener, start: Int, continues: Bool) -> Token? {
   proved require is_declared(syntax, opener.mark, opener.kind), appears_at(text, opener.mark, start)
 
-  claim if result is some(token) { token.is_in(syntax, text) and token.span.start == start }
-  claim if wins_at(syntax, text, opener, start) {
+  claim if result is some(token) {
+    token.fits(text) and token.span.start == start and (continues or token.is_in(syntax, text))
+  }
+
+  claim if not continues and wins_at(syntax, text, opener, start) {
     if result is some(token) {
       reading.is_read(syntax, text, token)
     } else {
@@ -244,6 +250,7 @@ fn token_at(syntax: Syntax, text: Str, opener: Opener, start: Int) -> Token? {
   proof utf8_match(text, opener.mark, start)
   inside = start + opener.mark.size
   end = match opener.kind {
+    :line if continues => lines.continued_end(text, inside)
     :line => lines.end_of(text, inside)
     :block(block) => try nesting.block_end(syntax.blocks[block], text, inside, syntax.blocks)
     :string(quote) => try string_end(syntax.quotes[quote], text, inside)
