@@ -7,8 +7,6 @@
   uncommenting one line of a block comment switches the whole block on, and doesn't split it.
 - **The spec doesn't mention strings,** but `"src/*.c"` looks like the start of a comment. So a
   syntax may also declare its quotes.
-- **Should a syntax be able to say that a backslash continues a line?** It can't now. In C, commenting
-  `#define A \` also switches off the next line, and so does restyling `/* C:\ */` to a line comment.
 - **Should it be able to declare other rules of a language?** There's no way to say that Ruby's
   `=begin` has to start its line, that U+2028 or `?>` ends a line comment in JavaScript or PHP, or what
   a regular expression or a heredoc is. So a new comment can be wrong in those, with no warning.
@@ -21,7 +19,7 @@
 
 ## Rules that must always hold
 1. If I comment a passage and then uncomment it, I get back exactly the text that I had, with the
-   comments that were already in it.
+   comments, continued lines and continued strings that were already in it.
 2. My selection counts as commented only if every nonblank line of it is.
 3. Nothing in my selection can close the new comment early.
 4. Commenting switches off all that I selected, and leaves the lines around it alone.
@@ -29,6 +27,8 @@
    of code are joined or split, and none is indented differently.
 6. Uncommenting and restyling drop nothing that I wrote but markers, padding, escapes and the borders
    that are described below.
+7. If my syntax says that a backslash continues a line comment, commenting switches no code outside the
+   new comment off or on, and restyling switches none at all.
 
 ## Other rules that a user would notice
 - A line ends with LF, CR LF or CR, and nothing else. Added lines use the ending that's next to them.
@@ -72,3 +72,8 @@
 - A comment that shares its line can't be boxed, and becomes a line comment only if it's last there.
   Restyling passes over those, and fails if there are no others. A block that shares its line
   has the block style already, however it's decorated.
+- If converting all the selected comments would have a backslash switch code, each is judged as if it
+  were the only one converted. One that's empty or has the style already keeps the call from failing.
+  If some share their lines and a backslash is in the way of the rest, the problem is the backslash.
+- A backslash continues a line comment even after another backslash. It may take in a line of block
+  comments, if they end there. A new block can't start in a line that's taken in and end after it.

@@ -15,7 +15,7 @@ import ./core/line_comments
 import ./core/lines { Span }
 import ./core/passages
 import ./core/reading
-import ./core/restyling
+import ./core/restyling { Paragraph }
 import ./core/round_trip
 import ./core/selections
 import ./core/splices { Splice }
@@ -172,14 +172,16 @@ pub fn uncomment(syntax: Syntax, text: Str, selection: Selection) -> Edit fails 
 }
 
 // Converts the comments that the selection touches, and leaves any code between them alone. One
-// that can't take the style because it shares its line stays as it is, unless they all do.
+// that can't take the style stays as it is, unless none can. That's one that shares its line, or
+// whose conversion would have a backslash switch code off or on.
 pub fn restyle(syntax: Syntax, text: Str, selection: Selection, style: Style) -> Edit
     fails Problem {
   claim terminates
   claim if succeeds { result.selection.fits(result.text) }
 
-  // This holds because of the check below. That the check passes is only tested.
+  // This holds because of the checks below. That they pass is only tested.
   claim if succeeds { code.is_same(syntax, text, result.text) }
+  claim if fails :continues_line(at) { syntax.backslash_continues and text.get(at) == '\\' }
 
   span = selected(text, selection)
   if not passages.is_declared(syntax, style) { fail :not_declared(style) }
@@ -195,8 +197,41 @@ pub fn restyle(syntax: Syntax, text: Str, selection: Selection, style: Style) ->
   check_writable(syntax, style, found, last.span)
 
   restyled = restyling.convert(syntax, style, text, selection, chosen)
-  if not code.is_same(syntax, text, restyled.text) { fail :ambiguous }
-  restyled
+  if code.is_same(syntax, text, restyled.text) { return restyled }
+  if not syntax.backslash_continues { fail :ambiguous }
+
+  harmless = without_backslashes(syntax, style, text, found, chosen)
+  partly = restyling.convert(syntax, style, text, selection, harmless)
+  if not code.is_same(syntax, text, partly.text) { fail :ambiguous }
+  partly
+}
+
+// The paragraphs that have no backslash in the way of their conversion. There has to be one.
+fn without_backslashes(
+  syntax: Syntax,
+  style: Style,
+  text: Str,
+  found: Tokens,
+  all: [Paragraph],
+) -> List<Paragraph> fails Problem {
+  proved require tokens.are_in(syntax, text, found.all)
+  proved require restyling.are_in_order(all), every each in all { each.is_in(syntax, text) }
+
+  claim if succeeds {
+    restyling.are_in_order(result) and every each in result { all.has(each) }
+  }
+
+  claim if fails problem { problem is :continues_line(at) and text.get(at) == '\\' }
+
+  continued = backslashes.read(syntax, text)
+  harmless =
+    all.filter(each => each.backslash_in_way(syntax, style, text, found, continued) is none)
+  if harmless.is_empty()
+      and all.first()?.backslash_in_way(syntax, style, text, found, continued) is some(at) {
+    fail :continues_line(at)
+  }
+
+  harmless
 }
 
 // The style that `comment` uses. Only claims call this.

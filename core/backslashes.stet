@@ -34,6 +34,52 @@ pub fn Continued.last_before(self, at: Int) -> Int? {
   @backslashes[..@backslashes.partition_point(each => each < at)].last()
 }
 
+// Whether a line comment that began before a place goes on past it.
+pub fn Continued.takes_in(self, at: Int) -> Bool {
+  proved require tokens.are_apart(@found.all)
+
+  @found.overlapping(Span { start: at, end: at }).any(token => token.kind == :line)
+}
+
+// Whether a compiler also takes all of some comments for comments, and not for part of another,
+// unless that's a line comment from an earlier line.
+pub fn Continued.agrees_on(self, text: Str, comments: Span) -> Bool {
+  proved require @fits(text), comments.fits(text)
+
+  if not @found.comment_out(text, comments.trimmed(text)) { return false }
+  line_start = lines.start_of(text, comments.start)
+  @found.overlapping(comments).all(token => {
+    Span { start, end } = token.span
+    if token.kind == :line {
+      start < line_start or comments.start <= start
+    } else {
+      comments.start <= start and end <= comments.end
+    }
+  })
+}
+
+// Whether the code is the same whether or not the line after `end` is taken in. It is if that line
+// has only comments, and no block among them would go on past what's taken in.
+pub fn can_take_next(found: Tokens, text: Str, end: Int) -> Bool {
+  proved require tokens.are_apart(found.all), every token in found.all { token.fits(text) }
+  proved require lines.is_line_end(text, end)
+
+  if end == text.size { return true }
+  var at = lines.next_start(text, end)
+  while not lines.is_last_on_line(text, at) {
+    invariant text.is_boundary(at)
+    decreases text.size - at
+
+    start = at + lines.indent_of(text[at..]).size
+    next = found.overlapping(Span { start, end: start + 1 }).first() else return false
+    comment = next.span.of(text)
+    if next.kind is :string(_) or lines.continued_end(comment, 0) < comment.size { return false }
+    at = next.span.end
+  }
+
+  true
+}
+
 // Whether a byte is in a comment as we read it, and as a compiler does.
 data Status { is_comment: Bool, is_off: Bool }
 

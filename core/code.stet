@@ -9,14 +9,20 @@ import ./tokens
 data Stretch { lead: Str, code: Str }
 
 // Two texts may differ only in comments and blank space that no code follows on the same line. So
-// their words, their lines of code and their indentation are all the same.
+// their words, their lines of code and their indentation are all the same. If backslashes continue
+// line comments, that has to hold whether they're heeded or not.
 pub fn is_same(syntax: Syntax, before: Str, after: Str) -> Bool {
-  stretches(syntax, before) == stretches(syntax, after)
+  reads_same(syntax, before, after, continues: false)
+    and (not syntax.backslash_continues or reads_same(syntax, before, after, continues: true))
 }
 
-fn stretches(syntax: Syntax, text: Str) -> List<Stretch> {
+fn reads_same(syntax: Syntax, before: Str, after: Str, continues: Bool) -> Bool {
+  stretches(syntax, before, continues) == stretches(syntax, after, continues)
+}
+
+fn stretches(syntax: Syntax, text: Str, continues: Bool) -> List<Stretch> {
   var found = List<Stretch>(), previous_end = 0
-  spans = between_comments(syntax, text)
+  spans = between_comments(syntax, text, continues)
   for i, between in spans {
     invariant text.is_boundary(previous_end) and (i == spans.size or previous_end <= spans[i].start)
 
@@ -32,11 +38,11 @@ fn stretches(syntax: Syntax, text: Str) -> List<Stretch> {
   found
 }
 
-fn between_comments(syntax: Syntax, text: Str) -> List<Span> {
+fn between_comments(syntax: Syntax, text: Str, continues: Bool) -> List<Span> {
   claim are_in_order(text, result)
 
   var spans = List<Span>(), start = 0
-  found = tokens.find(syntax, text).all
+  found = tokens.find(syntax, text, continues).all
   for i, token in found {
     invariant every later in i..found.size { start <= found[later].span.start }
 

@@ -3,6 +3,7 @@
 
 part proofs/restyling
 
+import ./backslashes { Continued }
 import ./borders
 import ./line_comments
 import ./lines { Span }
@@ -10,7 +11,7 @@ import ./passages { Style }
 import ./selections { Edit, Selection }
 import ./splices { Splice }
 import ./syntaxes { Syntax }
-import ./tokens { Token }
+import ./tokens { Token, Tokens }
 
 // Comments on consecutive lines of their own, which a reader takes for one. A comment that shares
 // its line is a paragraph by itself.
@@ -96,6 +97,43 @@ fn Paragraph.has_style(self, syntax: Syntax, text: Str, style: Style) -> Bool {
     })
     :boxed => false
   }
+}
+
+// The backslash that would switch code off or on, if this paragraph alone were converted.
+pub fn Paragraph.backslash_in_way(
+  self,
+  syntax: Syntax,
+  style: Style,
+  text: Str,
+  found: Tokens,
+  continued: Continued,
+) -> Int? {
+  proved require @is_in(syntax, text), tokens.are_in(syntax, text, found.all), continued.fits(text)
+
+  claim if result is some(at) { text.get(at) == '\\' }
+
+  if @has_style(syntax, text, style) { return none }
+  changes = passages.switch_on(syntax, text, @comments)
+  said = splices.apply_within(text, splices.extent(@span, changes), changes)
+  if lines.is_blank(said) { return none }
+
+  // An earlier backslash has taken in an opener, so a compiler reads this paragraph differently.
+  if not continued.agrees_on(text, @span) { return continued.last_before(@span.end) }
+
+  // It would do the same to a new block of several lines.
+  is_tall = passages.uses_block(syntax, style) and (style == :boxed or lines.has_break(said))
+  if is_tall and continued.takes_in(@span.start) { return continued.last_before(@span.start) }
+
+  // A paragraph that changes style is last on its line.
+  end = lines.end_of(text, @span.end)
+  will_continue = style == :line and lines.final_backslash(said, said.size) is not none
+  if will_continue == continued.takes_in(end) or backslashes.can_take_next(found, text, end) {
+    return none
+  }
+
+  last = @comments[@comments.size - 1]
+  closer_size = if last.kind is :block(index) { syntax.blocks[index].close.size } else { 0 }
+  text.bytes[..last.span.end - closer_size].find_last('\\')
 }
 
 pub fn convert(

@@ -67,6 +67,11 @@ test "or on" {
   expect restyled("a // b \\\n‹// c\n// d›", :block) fails :continues_line(7)
 }
 
+test "or that a compiler reads differently, since an opener was taken in" {
+  expect restyled("// a \\\n/* b\nc */", :line) fails :continues_line(5)
+  expect restyled("// a \\\n/* b\nc */‹// d›", :block) fails :continues_line(5)
+}
+
 test "a comment that has the style already isn't a reason to fail" {
   text = each("// a \\\nint x;", "/* C:\\ */\nint x;\n// b")
   expect restyled(text, :line) == text
