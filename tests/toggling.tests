@@ -60,6 +60,11 @@ test "a continued string is switched off whole" {
   expect commented(:c, "f(‹\"a›\\\r\nb\")") == "f(‹/* \"a\\\r\nb\" */›)"
 }
 
+test "a block leaves out the blank line that an unclosed string is continued into" {
+  expect commented(:c, "‹\"a›\\\nb\\\r", :block) == "‹/*\n\"a\\\nb\\\n*/›\r"
+  expect commented(:c, "‹\"a›\\\n\nb", :block) == "‹/* \"a\\ */›\n\nb"
+}
+
 test "uncommenting takes one layer off each comment that's touched" {
   expect uncommented(:c, "/*\na\n‹›b\n*/") == "‹a\nb›"
   expect uncommented(:rust, "/* a ‹/* b */› */") == "‹a /* b */›"
