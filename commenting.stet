@@ -268,7 +268,12 @@ fn unchecked_comment(syntax: Syntax, text: Str, selection: Selection, wanted: St
   found = tokens.find(syntax, text)
   uncut = passages.whole_tokens(found, span)
   style = wanted else passages.usual_style(syntax, text, uncut)
-  passage = if style == :block { uncut } else { passages.whole_lines(found, text, uncut) }
+  passage = if style == :block {
+    uncut.trimmed(text)
+  } else {
+    passages.whole_lines(found, text, uncut)
+  }
+
   check_writable(syntax, style, found, passage)
   if style == :block
       and tokens.would_change_next(syntax, text, passage.end, syntax.blocks[0].close) {
