@@ -5,8 +5,17 @@ import commenting { Block, Quote, Selection, Style, Syntax }
 const count = 100_000
 
 fn main() {
-  syntax =
-    Syntax.new(["//"], [Block { open: "/*", close: "*/", nests: true }], [Quote { mark: `"` }])
+  try_round_trips()
+  try_backslashes()
+}
+
+fn c_like(backslash_continues: Bool) -> Syntax {
+  stars = Block { open: "/*", close: "*/", nests: true }
+  Syntax.new(["//"], [stars], [Quote { mark: `"` }], backslash_continues: backslash_continues)
+}
+
+fn try_round_trips() {
+  syntax = c_like(backslash_continues: false)
   samples: List<(Text, Text)> = [
     ("ordinary code", "  total += price(\"a\"); /* why */ // note\n".repeat(count)),
     ("one long line", "a /* b */ ".repeat(count)),
@@ -16,6 +25,8 @@ fn main() {
     ("borders", "//////\n".repeat(count) + "// a\n".repeat(count)),
     ("boxes of blocks", "/*****/\n/* a */\n".repeat(count)),
     ("closers", "// " + "*/".repeat(count)),
+    ("a continued string", "// a\n\"" + "// b\\\n".repeat(count) + "\""),
+    ("empty comments", "// a\n" + "/**/ a ".repeat(count)),
     ("escapes", "// *{`\`.repeat(count * 10)}/"),
   ]
 
@@ -35,5 +46,30 @@ fn main() {
     _ = commenting.restyle(syntax, text, all, :block)
     _ = commenting.toggle(syntax, text, Selection { anchor: text.size / 2, head: text.size / 2 })
     Console.print("{name}: {text.size} bytes, 24 calls in {Clock.monotonic() - started}")
+  }
+}
+
+// Each text has many comments to pass over, and one at its end to convert.
+fn try_backslashes() {
+  syntax = c_like(backslash_continues: true)
+  samples: List<(Text, Text, Style)> = [
+    ("paths", "  total += price(\"a\"); /* C:\\temp\\ */\n".repeat(count), :line),
+    ("one continued comment", "a // b \\\n".repeat(count), :block),
+    ("openers that are taken in", "// a \\\n/* b\nc */\n\n".repeat(count), :boxed),
+  ]
+
+  for (name, hazards, style) in samples {
+    started = Clock.monotonic()
+    text = "{hazards}d\n\n{if style == :line { "/* e */" } else { "// e" }}"
+    all = Selection { anchor: 0, head: text.size }
+    restyled = commenting.restyle(syntax, text, all, style).text
+    if restyled == text or not restyled.starts_with(hazards) { panic("{name} weren't passed over") }
+
+    off = commenting.toggle(syntax, text, all)
+    if commenting.toggle(syntax, off.text, off.selection).text != text {
+      panic("{name} didn't come back")
+    }
+
+    Console.print("{name}: {text.size} bytes, 3 calls in {Clock.monotonic() - started}")
   }
 }
