@@ -88,6 +88,7 @@ pub fn whole_lines(found: Tokens, text: Str, span: Span) -> Span {
 
   claim result.covers(span) and result.fits(text)
   claim if is_past_first { result.is_whole_lines(text) }
+  claim if lines.has_ink_at(text, span.start) { not lines.has_break_at(text, result.start) }
   claim every token in found.all {
     if token.span.overlaps(result) { result.covers(token.span) }
   }
@@ -95,6 +96,7 @@ pub fn whole_lines(found: Tokens, text: Str, span: Span) -> Span {
   var passage = span
   loop {
     invariant not is_past_first or first <= passage.start
+    invariant not lines.has_ink_at(text, span.start) or not lines.has_break_at(text, passage.start)
     decreases text.size - (passage.end - passage.start)
 
     grown = whole_tokens(found, lines.around(text, passage))

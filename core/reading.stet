@@ -2,12 +2,12 @@
 
 part proofs/reading
 
-import ./closing
 import ./lines { part_of }
-import ./nesting { unread, unread_among }
+import ./nesting { unread_among }
 import ./selections { Selection }
 import ./syntaxes { Quote, Syntax }
 import ./tokens { Kind, Token, Tokens }
+import ./words
 
 // `found` has exactly the comments and strings that begin before `end`, or before the first that's
 // never closed.
@@ -124,6 +124,11 @@ pub spec fn quote_end(quote: Quote, text: [u8], at: Int, is_escaped: Bool) -> In
   decreases text.size - at
 
   claim if result is some(end) { not quote.spans_lines or end >= at + quote.mark.size }
+  claim if result is some(end) and 0 <= at < text.size and not lines.is_break(text[at]) {
+    quote.mark.size == 0 or end > at
+  }
+
+  claim if result is some(end) and 0 <= at <= text.size { end >= at }
 
   if at < 0 or at >= text.size {
     return if quote.spans_lines { none } else { text.size }

@@ -8,11 +8,15 @@ import ./splices { Splice, applied_between }
 import ./syntaxes { Syntax, is_mark }
 import ./tokens { Token, Tokens }
 
-// No opener begins with a byte order mark, or with the first line marker and a space.
+// No opener begins with a byte order mark, and no opener or empty comment begins with the first
+// line marker and a space.
 pub spec fn has_plain_marker(syntax: Syntax) -> Bool {
   syntax.line_markers.size > 0
     and not reading.has_opener_that_begins(syntax, syntax.line_markers[0].bytes + [' '])
     and not reading.has_opener_that_begins(syntax, "\u{feff}")
+    and every block in syntax.blocks {
+      not appears_at(block.open.bytes + block.close, syntax.line_markers[0].bytes + [' '], 0)
+    }
 }
 
 // The text from `at` on, without the marker and space that begin each nonblank line before `end`.
@@ -44,6 +48,7 @@ pub proof fn marking_can_be_undone(
   marked: Str,
 ) {
   require has_plain_marker(syntax), passage.is_whole_lines(text), passage.has_ink(text)
+  require not lines.has_break_at(text, passage.start)
   require splices.are_within(text, passage, changes), marked == splices.applied(text, changes)
   require marks_each_line(syntax.line_markers[0], text, passage, changes)
 

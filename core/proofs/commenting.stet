@@ -19,6 +19,7 @@ proof fn markers_are_undone(
 ) {
   require round_trip.has_plain_marker(syntax), reading.is_found_in(syntax, text, found)
   require passage.is_whole_lines(text), found.is_clear_at(passage.start)
+  require not lines.has_break_at(text, passage.start)
   require selection.fits(text),
     selections.is_in(selection, text, passage),
     splices.are_within(text, passage, changes)

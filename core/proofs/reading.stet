@@ -32,6 +32,7 @@ pub proof fn earlier_lines_read_alike(
 ) {
   require is_found_in(syntax, text, found), is_found_in(syntax, other, other_found)
   require share_lines(syntax, text, other, cut), found.is_clear_at(cut)
+  require not lines.has_break_at(text, cut)
   require 0 <= at <= cut, found.is_clear_at(at), other_found.is_clear_at(at)
   decreases cut - at
 
@@ -39,7 +40,6 @@ pub proof fn earlier_lines_read_alike(
 
   if at == cut { return }
   opener_is_shared(syntax, text, other, cut, at)
-  opener_is_shared(syntax, other, text, cut, at)
   reading_goes_on(syntax, text, found, at)
   if opener_size(syntax, text, at) == 0 {
     earlier_lines_read_alike(syntax, text, found, other, other_found, cut, at + 1)
@@ -79,13 +79,73 @@ proof fn opener_is_shared(syntax: Syntax, text: Str, other: Str, cut: Int, at: I
 
   spec size = opener_size(syntax, text, at)
 
-  claim size <= opener_size(syntax, other, at)
+  claim size == opener_size(syntax, other, at)
   claim size == 0 or (at + size < cut and lines.has_break_at(text, cut - 1))
+
+  rival = opener_size(syntax, other, at)
+  winner_is_a_rival(syntax, text, other, cut, at)
+  winner_is_a_rival(syntax, other, text, cut, at)
+  prove size == 0 or not wins_over(syntax, other, at, size, rival)
+  prove rival == 0 or not wins_over(syntax, text, at, rival, size)
+}
+
+// The opener that's read in one text is in the other too, and is as strong there.
+proof fn winner_is_a_rival(syntax: Syntax, text: Str, other: Str, cut: Int, at: Int) {
+  require share_lines(syntax, text, other, cut), 0 <= at < cut
+
+  spec size = opener_size(syntax, text, at)
+
+  claim size == 0 or (at + size < cut and lines.has_break_at(text, cut - 1))
+  claim size == 0 or is_opener(syntax, other, at, size)
+  claim strength(syntax, other, at, size) == strength(syntax, text, at, size) >= size
+  claim size > 0 or strength(syntax, text, at, size) == 0
 
   if size == 0 { return }
   mark = text.bytes[at..at + size]
   opener_is_a_mark(syntax, text, at, "\u{feff}")
   utf8_match(text, mark, at)
+  prove at + size < cut and lines.has_break_at(text, cut - 1)
+  prove other.bytes[at..at + size] == mark
+  if kind_of(syntax, mark) is some(:block(index)) {
+    empty_is_shared(syntax.blocks[index], text.bytes[at..], other.bytes[at..], cut - at)
+  }
+}
+
+// The bytes are the same up to `cut`, which is just after a line ending.
+spec fn share_start(text: [u8], other: [u8], cut: Int) -> Bool {
+  0 < cut <= min(text.size, other.size)
+    and text[..cut] == other[..cut]
+    and lines.has_break_at(text, cut - 1)
+}
+
+proof fn mark_is_shared(mark: [u8], text: [u8], other: [u8], cut: Int) {
+  require syntaxes.is_mark(mark), share_start(text, other, cut)
+
+  claim nesting.begins(text, mark) == nesting.begins(other, mark)
+  claim if nesting.begins(text, mark) { mark.size < cut }
+}
+
+proof fn empty_is_shared(block: syntaxes.Block, text: [u8], other: [u8], cut: Int) {
+  require block.is_valid(), share_start(text, other, cut)
+
+  claim nesting.begins_empty(text, block) == nesting.begins_empty(other, block)
+  claim if nesting.begins_empty(text, block) { block.open.size + block.close.size < cut }
+
+  mark_is_shared(block.open, text, other, cut)
+  if nesting.begins(text, block.open) {
+    size = block.open.size
+    mark_is_shared(block.close, text[size..], other[size..], cut - size)
+  }
+}
+
+proof fn longest_empty_is_shared(blocks: [syntaxes.Block], text: [u8], other: [u8], cut: Int) {
+  require share_start(text, other, cut), every block in blocks { block.is_valid() }
+
+  claim nesting.longest_empty(blocks, other) == nesting.longest_empty(blocks, text) < cut
+
+  last = blocks.last() else return
+  empty_is_shared(last, text, other, cut)
+  longest_empty_is_shared(blocks[..blocks.size - 1], text, other, cut)
 }
 
 proof fn end_is_shared(syntax: Syntax, text: Str, other: Str, cut: Int, at: Int) {
@@ -93,6 +153,7 @@ proof fn end_is_shared(syntax: Syntax, text: Str, other: Str, cut: Int, at: Int)
   require 0 <= at < at + opener_size(syntax, text, at) < cut
   require opener_size(syntax, other, at) == opener_size(syntax, text, at)
   require token_end(syntax, text, at) is some(end) and end <= cut
+  require not lines.has_break_at(text, cut)
 
   claim token_end(syntax, other, at) == token_end(syntax, text, at)
 
@@ -103,10 +164,12 @@ proof fn end_is_shared(syntax: Syntax, text: Str, other: Str, cut: Int, at: Int)
   match kind {
     :line => {}
     :block(index) => block_end_is_shared(
+      syntax.blocks,
       syntax.blocks[index],
       text.bytes[inside..],
       other.bytes[inside..],
       cut - inside,
+      1,
     )
     :string(index) => quote_end_is_shared(syntax.quotes[index], text, other, cut, inside, false)
   }
@@ -114,28 +177,46 @@ proof fn end_is_shared(syntax: Syntax, text: Str, other: Str, cut: Int, at: Int)
   prove end_of_kind(syntax, kind, other, inside) == end_of_kind(syntax, kind, text, inside)
 }
 
-proof fn block_end_is_shared(block: syntaxes.Block, text: [u8], other: [u8], cut: Int) {
-  require block.is_valid(), 0 < cut <= min(text.size, other.size), text[..cut] == other[..cut]
-  require lines.has_break_at(text, cut - 1)
+proof fn block_end_is_shared(
+  declared: [syntaxes.Block],
+  block: syntaxes.Block,
+  text: [u8],
+  other: [u8],
+  cut: Int,
+  depth: Int,
+) {
+  require block.is_valid(),
+    share_start(text, other, cut),
+    every each in declared { each.is_valid() }
+  decreases cut
 
-  claim if unread(block, text, 1) is some(left) and text.size - left <= cut {
-    unread(block, other, 1) == other.size - (text.size - left)
+  claim if unread_among(declared, block, text, depth) is some(left) and text.size - left <= cut {
+    unread_among(declared, block, other, depth) == other.size - (text.size - left)
   }
 
-  reads_lines_apart(block, text, cut)
-  reads_lines_apart(block, other, cut)
-}
-
-proof fn reads_lines_apart(block: syntaxes.Block, text: [u8], cut: Int) {
-  require block.is_valid(), lines.has_break_at(text, cut - 1)
-
-  claim if closing.depth_after(block, text[..cut], 1) <= 0 {
-    unread(block, text[..cut], 1) is some(left) and unread(block, text, 1) == left + text.size - cut
+  if depth <= 0 { return }
+  mark_is_shared(block.close, text, other, cut)
+  mark_is_shared(block.open, text, other, cut)
+  longest_empty_is_shared(declared, text, other, cut)
+  prove words.step(text) == words.step(other) <= cut
+  empty = nesting.longest_empty(declared, text)
+  (step, next) = if nesting.begins(text, block.close) {
+    (block.close.size, depth - 1)
+  } else if not (block.nests and nesting.begins(text, block.open)) {
+    (words.step(text), depth)
+  } else if empty > block.open.size {
+    (empty, depth)
   } else {
-    (unread(block, text, 1) else -1) < text.size - cut
+    (block.open.size, depth + 1)
   }
 
-  closing.reads_in_two_parts(block, text[..cut], text[cut..], 1)
+  prove unread_among(declared, block, text, depth)
+    == unread_among(declared, block, text[step..], next)
+  prove unread_among(declared, block, other, depth)
+    == unread_among(declared, block, other[step..], next)
+  if step < cut {
+    block_end_is_shared(declared, block, text[step..], other[step..], cut - step, next)
+  }
 }
 
 proof fn quote_end_is_shared(
@@ -147,7 +228,7 @@ proof fn quote_end_is_shared(
   is_escaped: Bool,
 ) {
   require syntaxes.is_mark(quote.mark), 0 <= at < cut < min(text.size, other.size)
-  require text[..cut] == other[..cut], lines.has_break_at(text, cut - 1)
+  require share_start(text, other, cut), not lines.has_break_at(text, cut)
   decreases cut - at
 
   claim if quote_end(quote, text, at, is_escaped) is some(end) and end <= cut {
