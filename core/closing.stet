@@ -1,7 +1,7 @@
 // What it means for a new block not to close early, and why it doesn't. None of this runs.
 
 import ./lines { Span, all_blank }
-import ./nesting { begins, runs_on, unread }
+import ./nesting { begins, runs_on, unread, unread_among }
 import ./reading { splits_word }
 import ./selections { Selection }
 import ./syntaxes { Block }
@@ -41,6 +41,66 @@ pub spec fn is_whole_block(block: Block, comment: [u8], after: [u8]) -> Bool {
       and appears_at(comment, block.open, margin)
       and unread(block, comment[margin + block.open.size..] + after, 1) == after.size
   }
+}
+
+// Those count only the block's own delimiters. The other blocks' empty comments make no difference
+// unless it nests, and even then they don't if they're like `/***/` in a `/*`.
+pub proof fn own_delimiters_decide(declared: [Block], block: Block, text: [u8], depth: Int) {
+  require block.is_valid(), not block.nests or every other in declared { is_neutral(block, other) }
+  decreases text.size
+
+  claim unread_among(declared, block, text, depth) == unread(block, text, depth)
+
+  if depth <= 0 or text.size == 0 { return }
+  empty = nesting.longest_empty(declared, text)
+  if begins(text, block.close) {
+    own_delimiters_decide(declared, block, text[block.close.size..], depth - 1)
+  } else if not (block.nests and begins(text, block.open)) {
+    own_delimiters_decide(declared, block, text[words.step(text)..], depth)
+  } else if empty <= block.open.size {
+    own_delimiters_decide(declared, block, text[block.open.size..], depth + 1)
+  } else {
+    own_delimiters_decide(declared, block, text[empty..], depth)
+    prove every other in declared {
+      if nesting.begins_empty(text, other) and other.open.size + other.close.size == empty {
+        unread(block, text[block.open.size..], depth + 1) == unread(block, text[empty..], depth)
+      }
+    } by {
+      prove text[..empty] == other.open.bytes + other.close
+      empty_is_closed(block, other, text, block.open.size, depth)
+    }
+  }
+}
+
+// If the other's empty comment begins with the block's opener, it has no more of the block's
+// delimiters until the closer that ends it.
+spec fn is_neutral(block: Block, other: Block) -> Bool {
+  empty = other.open.bytes + other.close
+  if block.open.size == 0 or not appears_at(empty, block.open, 0) { return true }
+  other.close == block.close
+    and block.open.size <= other.open.size
+    and every at in block.open.size..other.open.size {
+      not appears_at(empty, block.close, at) and empty[at] != block.open[0]
+    }
+}
+
+proof fn empty_is_closed(block: Block, other: Block, text: [u8], at: Int, depth: Int) {
+  require block.is_valid(), is_neutral(block, other), depth > 0
+  require nesting.begins_empty(text, other),
+    appears_at(other.open.bytes + other.close, block.open, 0)
+  require block.open.size <= at <= other.open.size
+  decreases other.open.size - at
+
+  spec end = other.open.size + other.close.size
+
+  claim unread(block, text[at..], depth + 1) == unread(block, text[end..], depth)
+
+  if at == other.open.size { return }
+  prove text[..end] == other.open.bytes + other.close
+  prove not appears_at(other.open.bytes + other.close, block.close, at)
+  prove not begins(text[at..], block.close) and not begins(text[at..], block.open)
+  prove at + words.step(text[at..]) <= other.open.size
+  empty_is_closed(block, other, text, at + words.step(text[at..]), depth)
 }
 
 // The padding before a closer can't be part of a delimiter, as it could be of `end end`.

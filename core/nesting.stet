@@ -35,6 +35,9 @@ pub spec fn unread(block: Block, text: [u8], depth: Int) -> Int? {
 // The size of the longest empty comment that a text begins with, or 0 if there's none.
 pub spec fn longest_empty(blocks: [Block], text: [u8]) -> Int {
   claim 0 <= result <= text.size
+  claim result == 0 or any block in blocks {
+    begins_empty(text, block) and block.open.size + block.close.size == result
+  }
 
   last = blocks.last() else return 0
   size = if begins_empty(text, last) { last.open.size + last.close.size } else { 0 }
