@@ -1,6 +1,6 @@
 // A backslash that continues a line comment.
 
-import commenting { Style, Syntax }
+import commenting { Block, Style, Syntax }
 import ./helpers { Language, continued, parse }
 
 fn toggled(syntax: Syntax, marked: Str, style: Style? = none) -> Text {
@@ -26,7 +26,7 @@ test "a new comment isn't allowed to take in the next line" {
   expect toggled(continued(:c), "a‹›\\\\\nb") fails :continues_line(2)
 }
 
-test "unless the syntax doesn't declare that it would" {
+test "a syntax that doesn't declare the backslash gets no refusal" {
   expect toggled(Language.c.syntax(), "‹#define A \\›\n  1\n") == "// #define A \\\n  1\n"
 }
 
@@ -37,7 +37,7 @@ test "it may take in its own lines, a blank line or another comment" {
   expect toggled(c, "‹a \\›{next}") == "// a \\{next}"
 }
 
-test "but not the start of a longer block" {
+test "it may not take in the start of a longer block" {
   expect commented("‹a \\›\n/* b\nc */", :line) fails :continues_line(2)
 }
 
@@ -53,6 +53,11 @@ test "a new block's opener isn't put in a line that's taken in, unless its close
   expect commented("// a \\\n‹b› c", :block) == "// a \\\n/* b */ c"
 }
 
+test "an unclosed block neither hides a backslash nor gets one blamed" {
+  expect commented("/* a\n‹b \\›\nc", :line) fails :continues_line(7)
+  expect toggled(continued(:rust), "// a \\\n\n‹/* b›\n/* c */") == "// a \\\n\n// /* b\n/* c */"
+}
+
 test "restyling passes over a comment that would switch code off" {
   expect restyled("/* C:\\ */\nint x;\n/* b */", :line) == "/* C:\\ */\nint x;\n// b"
   expect restyled("‹/* C:\\ */›\nint x;\n/* b */", :line) fails :continues_line(5)
@@ -61,13 +66,20 @@ test "restyling passes over a comment that would switch code off" {
   expect restyled("/* C:\\ */\n\nint x;", :line) == "// C:\\\n\nint x;"
 }
 
-test "or on" {
+test "a backslash in a closer isn't the one that's reported" {
+  block = Block { open: `\iffalse`, close: `\fi`, escape: '~' }
+  syntax = Syntax.new(["%"], [block], backslash_continues: true)
+  (text, selection) = parse("\\iffalse a \\ \\fi\nb")
+  expect commenting.restyle(syntax, text, selection, :line) fails :continues_line(11)
+}
+
+test "restyling passes over a comment that would switch code on" {
   expect restyled("‹// a \\›\nint x;", each(:block, :boxed)) fails :continues_line(5)
   expect restyled("// a \\\nint x;\n// b", :block) == "// a \\\nint x;\n/* b */"
   expect restyled("a // b \\\n‹// c\n// d›", :block) fails :continues_line(7)
 }
 
-test "or that a compiler reads differently, since an opener was taken in" {
+test "restyling passes over one that a compiler reads differently, since an opener was taken in" {
   expect restyled("// a \\\n/* b\nc */", :line) fails :continues_line(5)
   expect restyled("// a \\\n/* b\nc */‹// d›", :block) fails :continues_line(5)
 }
