@@ -124,9 +124,10 @@ pub fn Paragraph.backslash_in_way(
   is_tall = passages.uses_block(syntax, style) and (style == :boxed or lines.has_break(said))
   if is_tall and continued.takes_in(@span.start) { return continued.last_before(@span.start) }
 
-  // A paragraph that changes style is last on its line.
+  // A paragraph that changes style is last on its line. If it ends in CR, that would join an LF.
   end = lines.end_of(text, @span.end)
-  will_continue = style == :line and lines.final_backslash(said, said.size) is not none
+  words = if text[@span.end..].starts_with("\n") { said.trim_suffix("\r") } else { said[..] }
+  will_continue = style == :line and lines.final_backslash(words, words.size) is not none
   if will_continue == continued.takes_in(end) or backslashes.can_take_next(found, text, end) {
     return none
   }

@@ -66,6 +66,11 @@ test "restyling passes over a comment that would switch code off" {
   expect restyled("/* C:\\ */\n\nint x;", :line) == "// C:\\\n\nint x;"
 }
 
+test "a blank line between CR and LF is no protection, since it goes with the closer" {
+  expect restyled("a /* b \\\n*/\nc", :line) == "a // b \\\n\nc"
+  expect restyled("a /* b \\\r*/\nc", :line) fails :continues_line(7)
+}
+
 test "a backslash in a closer isn't the one that's reported" {
   block = Block { open: `\iffalse`, close: `\fi`, escape: '~' }
   syntax = Syntax.new(["%"], [block], backslash_continues: true)
