@@ -1,21 +1,8 @@
 # Notes
 
 ## Open questions about the spec
-- **Is a line "commented" if only the selected part of it is?** I took it that only the selected
-  part counts, or a comment on part of a line could never be toggled off. A caret selects its line.
-- **What if a selection cuts through a comment?** I have it grow to the whole comment. So
-  uncommenting one line of a block comment switches the whole block on, and doesn't split it.
-- **The spec doesn't mention strings,** but `"src/*.c"` looks like the start of a comment. So a
-  syntax may also declare its quotes.
-- **Should it be able to declare other rules of a language?** There's no way to say that Ruby's
-  `=begin` has to start its line, that U+2028 or `?>` ends a line comment in JavaScript or PHP, or what
-  a regular expression or a heredoc is. So a new comment can be wrong in those, with no warning.
-- **Should uncommenting part of a box of line comments take its edge off?** Only the selected comments
-  are looked at, so a caret on `# a #` gives `a #`. It could switch the whole box on, as for a block.
-- **Should a box have a greatest width?** It has none, so boxing a large file that has one very long
-  line can use up the memory. Long lines could stick out, or the call could be refused.
-- **Should an escape in a hand-written comment be left alone?** It can't be told from one of ours, so
-  `/* a*\/b */` becomes `a*/b`. Telling them apart would take a flag in each comment that we escape.
+- **Should a declared `/**` lose its decoration as an undeclared one does?** It doesn't, as README.md's
+  limits say, so uncommenting Javadoc then leaves ` * a`. It could be taken for `/*` and a star.
 
 ## Rules that must always hold
 1. If I comment a passage and then uncomment it, I get back exactly the text that I had, with the
@@ -45,13 +32,12 @@
   marker gets such a space too when a block is restyled, and there it stays.
 - A closer in a new block gets a backslash, as in `*\/`, and so does an opener if blocks nest.
   Comments that nest properly are left as they are. A delimiter of one character is written as its
-  code, such as `U+007D`. Uncommenting undoes these in hand-written comments too.
+  code, such as `U+007D`.
 - Uncommenting leaves the space after the line markers if any of the lines has none, to keep their
   indentation in step. That goes for lines in a box too.
 - A block or a string that's never closed is read as plain text, and no block can be put after it.
   Nor is a later opener of the same kind a comment. A string that can't span lines ends with its line.
-- If a quote has backslash escapes, a backslash escapes a line ending too, and the string goes on in the
-  next line. A backslash that's itself escaped, or has a space after it, continues no string.
+- A backslash that's itself escaped, or has a space after it, continues no string.
 - An empty comment wins over a shorter opener inside a block that nests, too. Nothing else of another
   kind of block counts there.
 - A marker or a delimiter that's a word, such as `REM` or `\fi`, has to be a whole word, in the case

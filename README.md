@@ -59,9 +59,32 @@ listed.
   or the `/*` in `"src/*.c"` is taken for a comment. Backslash escapes cover line endings too, so a
   string that's continued that way goes on in the next line.
 - `tab_width`, 4 by default, lines up the right edge of a box.
+- `backslash_continues: true` says that a line comment which ends in a backslash, with or without blank
+  space after it, takes in the next line, as in C.
 
-The package knows only what's declared. It doesn't know about regular expression literals, heredocs,
-delimiters that have to start a line, or a backslash that continues a line comment.
+## Backslashes
+Under `backslash_continues`, commenting out `#define A \` alone would switch off the line below it too,
+and putting `// a \` in a block would switch that line on.
+- `comment` and `toggle` then fail with `:continues_line`, which gives the backslash's offset in the text
+  that you passed. They do the same if a new block would begin in a line that's taken in and end after it.
+- `restyle` passes over such a comment, and fails with `:continues_line` if there's no other.
+- Taking in a blank line or another line comment is harmless, and is allowed.
+
+## Limits
+- What counts as commented, and uncommenting, ignore `backslash_continues`. A line that's taken in doesn't
+  count as commented, and uncommenting `// a \` switches that line on with no warning.
+- Only the selected part of a line counts, so `f(/* a */)` is commented if just the block is selected.
+- The package knows only what's declared, and that includes quotes. There's no way to declare regular
+  expression literals, heredocs, line endings other than LF, CR LF and CR, or delimiters that have to start
+  a line. A comment can be misread or misplaced near those, with no warning.
+- A box has no greatest width, and pads every line to the widest. One line of 20 KB above 10,000 short ones
+  makes a box of 200 MB.
+- An escape in a hand-written comment is undone like one of ours, so `/* a*\/b */` becomes `a*/b`.
+- Two touching comments that are undone in the order they were made may leave extra spaces.
+- Uncommenting part of a block switches the whole block on. In a box that has a comment on each line, only
+  the selected ones are looked at, so a caret on `# a #` gives `a #`.
+- Decoration is told by the opener that was read. If `/**` is listed, its star is no longer decoration, so
+  uncommenting keeps a Javadoc gutter, the last star of `/** a **/`, and stars above a row of `/* */`.
 
 ## When a call is ambiguous
 `comment` and `restyle` fail with `:ambiguous` when the result would be misread. The known causes are:
@@ -69,18 +92,21 @@ delimiters that have to start a line, or a backslash that continues a line comme
 - A block would cut a word next to a marker that's a word, as after `THEO` in `THEOREM`.
 - A closer that's a word, such as `\fi`, would run into a word after the selection.
 - A marker has a space in it that padding could supply, as the closer `end end` does.
-- A box's stars could spell a marker or a forbidden sequence, as with the closer `**` or a second
-  opener `/**`.
+- A box's stars could spell a marker, an empty comment or a forbidden sequence, as with the closer `**`,
+  or a second opener `/**` that nests differently.
+- The first block nests, and the selection has another's empty comment that looks like an opener and a
+  stray closer to match it, as `/**/ a */` does in a `/**`.
 - Two of a block's delimiters or forbidden sequences are single characters, and the code of one begins
   the other's, as U+1F60 begins U+1F600.
 
 ## How sure it is
 **Proved,** for every text, selection and syntax, unless a limit is given. The claims are in
-commenting.stet, and on `find` and `protect` in core/.
+commenting.stet, and on `find`, `protect` and `own_delimiters_decide` in core/.
 - **A selection counts as commented** exactly when it isn't blank, and all of it that isn't blank is
   in the comments that were found. Each of those starts with a declared marker, and ends where its
-  line or block does. They're the ones that reading from left to right gives, as far as the first
-  block or string that's never closed. Which are found after that is only tested, by examples.
+  line or block does. They're the ones that reading from left to right gives, with empty comments
+  and continued strings, as far as the first block or string that's never closed. Which are found after
+  that is only tested, by examples.
 - **Nothing in the selection closes a new block early,** or keeps it open. One block takes the place
   of all that was selected, and the text on each side is unchanged. That covers nested comments,
   delimiters of one character, padding and boxes, in what `comment` and `toggle` return.
@@ -89,28 +115,35 @@ commenting.stet, and on `find` and `protect` in core/.
   - The block may take more than was selected. How much more is only tested, as it is for line markers.
   - It counts from the new opener. That this is read as an opener, and doesn't run into what's next
     to it, is left to the check below.
+  - It counts the block's own delimiters. That's how the block is read, unless it nests and another's
+    empty comment could look like its opener, as `/**/` does in a `/**`. `is_neutral` has the exact
+    condition. That case, and a backslash that takes in the new opener, are left to the checks below.
 - **Line markers aren't refused, they switch off all that's selected, and uncommenting gives back the
   exact text.** That's for a text whose blocks and strings are closed, and a syntax in which no opener
-  or quote begins with a byte order mark, or with the first line marker and a space.
+  or quote begins with a byte order mark, and none of those and no empty comment begins with the first
+  line marker and a space. Under `backslash_continues` they may be refused, and the rest still holds.
 - **Escapes can be undone exactly,** unless one code begins another, as above.
 - **Refusals.** `uncomment` accepts every valid selection that's commented or blank, and no other.
   `toggle` is refused only if `comment` is. Apart from `:ambiguous`, `comment` fails only for a bad
-  offset, a style that isn't declared, or something unclosed.
+  offset, a style that isn't declared, something unclosed, or `:continues_line`. That's only given under
+  `backslash_continues`, by `restyle` too, and there's a backslash at its offset.
 - **A new selection** is always in the new text, and between characters.
 - **Every call ends, and no index, range or sum in this package can panic.** Two panics are written
   out, for a box or a text of more than 2^56 columns or bytes. Running out of memory isn't covered,
   and nor is a panic inside Stet's own libraries.
 
-**Checked on every call,** which fails with `:ambiguous` if the check does:
+**Checked on every call,** which fails with `:ambiguous` or `:continues_line` if the check does:
 - Uncommenting a new block or box, with the selection that was returned, gives back the exact text.
 - `restyle` leaves the code between comments exactly as it was. It joins or splits no words or lines
   of code, and indents none differently.
+- Under `backslash_continues`, no backslash has `comment` switch code outside the new comment off or on,
+  or has `restyle` switch any. The reading that heeds backslashes, which this uses, is only tested.
 
 That these checks pass isn't proved, and nor is anything else about the text that `restyle` writes, or
 that `uncomment` makes of a hand-written comment.
 
 **Tested** on generated texts in ten real syntaxes, against a separate plain reader:
-- The rules above, and that neither check refuses a text whose blocks and strings are closed.
+- The rules above, and that the first two checks refuse no text whose blocks and strings are closed.
 - Under made-up syntaxes, a call is `:ambiguous` only for the causes listed above, and no new block
   holds a forbidden sequence.
 - Toggling code off and on again gives back the text.
@@ -119,8 +152,11 @@ that `uncomment` makes of a hand-written comment.
 - Restyling keeps what comments say and gives them the new style, and is refused only when it should
   be. Whole lines that were commented out, with no comment next to them, come back exactly after any
   restyling.
-- Code that was commented out by hand comes back, with its indentation, from among borders.
+- Code that was commented out by hand comes back, with its indentation and any operator that ends its
+  lines, from among borders.
+- Nothing in a string counts as commented, and an empty comment is read as one under rival openers.
+- In four of the syntaxes, `backslash_continues` changes what a call does just when code would be
+  switched off or on.
 
-How a box looks, and which other hand-written borders are removed, are tested by examples. Each call
-reads the whole text, and takes up to about a second on 4 MB. But a box pads every line to the widest,
-so one line of 20 KB above 10,000 short ones makes a box of 200 MB.
+How a box looks, which other hand-written borders are removed, and which backslash a refusal gives, are
+tested by examples. Each call reads the whole text, and takes up to about a second on 4 MB.
