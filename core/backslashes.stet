@@ -67,7 +67,6 @@ pub fn can_take_next(found: Tokens, text: Str, end: Int) -> Bool {
   if end == text.size { return true }
   var at = lines.next_start(text, end)
   while not lines.is_last_on_line(text, at) {
-    invariant text.is_boundary(at)
     decreases text.size - at
 
     start = at + lines.indent_of(text[at..]).size

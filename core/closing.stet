@@ -66,7 +66,6 @@ pub proof fn own_delimiters_decide(declared: [Block], block: Block, text: [u8], 
         unread(block, text[block.open.size..], depth + 1) == unread(block, text[empty..], depth)
       }
     } by {
-      prove text[..empty] == other.open.bytes + other.close
       empty_is_closed(block, other, text, block.open.size, depth)
     }
   }
@@ -96,10 +95,6 @@ proof fn empty_is_closed(block: Block, other: Block, text: [u8], at: Int, depth:
   claim unread(block, text[at..], depth + 1) == unread(block, text[end..], depth)
 
   if at == other.open.size { return }
-  prove text[..end] == other.open.bytes + other.close
-  prove not appears_at(other.open.bytes + other.close, block.close, at)
-  prove not begins(text[at..], block.close) and not begins(text[at..], block.open)
-  prove at + words.step(text[at..]) <= other.open.size
   empty_is_closed(block, other, text, at + words.step(text[at..]), depth)
 }
 

@@ -111,7 +111,6 @@ pub fn continued_end(text: Str, at: Int) -> Int {
 
   var end = end_of(text, at)
   while end < text.size and final_backslash(text, end) is not none {
-    invariant at <= end and is_line_end(text, end) and text.is_boundary(end)
     decreases text.size - end
 
     end = end_of(text, next_start(text, end))

@@ -97,11 +97,7 @@ fn longest_empty_size(blocks: [Block], text: [u8]) -> Int {
   claim result == longest_empty(blocks, text)
 
   var longest = 0
-  for i, block in blocks {
-    invariant longest == longest_empty(blocks[..i], text)
-
-    longest = max(longest, empty_size(block, text) else 0)
-  }
+  for block in blocks { longest = max(longest, empty_size(block, text) else 0) }
 
   longest
 }

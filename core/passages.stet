@@ -96,7 +96,6 @@ pub fn whole_lines(found: Tokens, text: Str, span: Span) -> Span {
   var passage = span
   loop {
     invariant not is_past_first or first <= passage.start
-    invariant not lines.has_ink_at(text, span.start) or not lines.has_break_at(text, passage.start)
     decreases text.size - (passage.end - passage.start)
 
     grown = whole_tokens(found, lines.around(text, passage))

@@ -210,8 +210,6 @@ fn winner_at(syntax: Syntax, openers: [Opener], text: Str, at: Int) -> Int? {
 
   var winner: Int? = none, longest = 0
   for i, opener in openers {
-    invariant is_ahead(syntax, text, openers[..i], at, winner, longest)
-
     size = size_at(syntax, opener, text, at)
     if size > longest { (winner, longest) = (i, size) }
   }

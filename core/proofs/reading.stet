@@ -82,11 +82,8 @@ proof fn opener_is_shared(syntax: Syntax, text: Str, other: Str, cut: Int, at: I
   claim size == opener_size(syntax, other, at)
   claim size == 0 or (at + size < cut and lines.has_break_at(text, cut - 1))
 
-  rival = opener_size(syntax, other, at)
   winner_is_a_rival(syntax, text, other, cut, at)
   winner_is_a_rival(syntax, other, text, cut, at)
-  prove size == 0 or not wins_over(syntax, other, at, size, rival)
-  prove rival == 0 or not wins_over(syntax, text, at, rival, size)
 }
 
 // The opener that's read in one text is in the other too, and is as strong there.
@@ -103,9 +100,6 @@ proof fn winner_is_a_rival(syntax: Syntax, text: Str, other: Str, cut: Int, at: 
   if size == 0 { return }
   mark = text.bytes[at..at + size]
   opener_is_a_mark(syntax, text, at, "\u{feff}")
-  utf8_match(text, mark, at)
-  prove at + size < cut and lines.has_break_at(text, cut - 1)
-  prove other.bytes[at..at + size] == mark
   if kind_of(syntax, mark) is some(:block(index)) {
     empty_is_shared(syntax.blocks[index], text.bytes[at..], other.bytes[at..], cut - at)
   }
@@ -130,12 +124,6 @@ proof fn empty_is_shared(block: syntaxes.Block, text: [u8], other: [u8], cut: In
 
   claim nesting.begins_empty(text, block) == nesting.begins_empty(other, block)
   claim if nesting.begins_empty(text, block) { block.open.size + block.close.size < cut }
-
-  mark_is_shared(block.open, text, other, cut)
-  if nesting.begins(text, block.open) {
-    size = block.open.size
-    mark_is_shared(block.close, text[size..], other[size..], cut - size)
-  }
 }
 
 proof fn longest_empty_is_shared(blocks: [syntaxes.Block], text: [u8], other: [u8], cut: Int) {
@@ -158,9 +146,7 @@ proof fn end_is_shared(syntax: Syntax, text: Str, other: Str, cut: Int, at: Int)
   claim token_end(syntax, other, at) == token_end(syntax, text, at)
 
   inside = at + opener_size(syntax, text, at)
-  prove text.bytes[at..inside] == other.bytes[at..inside]
   kind = kind_at(syntax, text, at) else return
-  prove kind_at(syntax, other, at) == kind
   match kind {
     :line => {}
     :block(index) => block_end_is_shared(
@@ -173,8 +159,6 @@ proof fn end_is_shared(syntax: Syntax, text: Str, other: Str, cut: Int, at: Int)
     )
     :string(index) => quote_end_is_shared(syntax.quotes[index], text, other, cut, inside, false)
   }
-
-  prove end_of_kind(syntax, kind, other, inside) == end_of_kind(syntax, kind, text, inside)
 }
 
 proof fn block_end_is_shared(
@@ -210,10 +194,6 @@ proof fn block_end_is_shared(
     (block.open.size, depth + 1)
   }
 
-  prove unread_among(declared, block, text, depth)
-    == unread_among(declared, block, text[step..], next)
-  prove unread_among(declared, block, other, depth)
-    == unread_among(declared, block, other[step..], next)
   if step < cut {
     block_end_is_shared(declared, block, text[step..], other[step..], cut - step, next)
   }
