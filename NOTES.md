@@ -1,12 +1,14 @@
 # Notes
 
 ## Open questions about the spec
-- **Should a declared `/**` lose its decoration as an undeclared one does?** It doesn't, as README.md's
-  limits say, so uncommenting Javadoc then leaves ` * a`. It could be taken for `/*` and a star.
+- **Is a rule with words after it a top rule?** It's taken for one, since uncommenting takes it off. So a
+  block from `/***** Title` to a line of `*****/` splits into boxes. A piece that shares its line with code
+  is plain even then, as a box would take that code in.
 
 ## Rules that must always hold
 1. If I comment a passage and then uncomment it, I get back exactly the text that I had, with the
-   comments, continued lines and continued strings that were already in it.
+   comments, continued lines and continued strings that were already in it. That's so with or without
+   the option to split.
 2. My selection counts as commented only if every nonblank line of it is.
 3. Nothing in my selection can close the new comment early.
 4. Commenting switches off all that I selected, and leaves the lines around it alone.
@@ -16,6 +18,9 @@
    that are described below.
 7. If my syntax says that a backslash continues a line comment, commenting switches no code outside the
    new comment off or on, and restyling switches none at all.
+8. Splitting a block switches on the lines that are taken, and none of its others.
+9. Uncommenting each piece of a split block gives exactly the text that the call would have given without
+   the option. The lower piece goes first, since the upper one may hold an opener that's never closed.
 
 ## Other rules that a user would notice
 - A line ends with LF, CR LF or CR, and nothing else. Added lines use the ending that's next to them.
@@ -24,8 +29,8 @@
 - Line markers and boxes take whole lines. Markers go in the column of the least indented line, with
   a space after them, and blank lines get none.
 - Commenting grows to take in any comment or string that the selection cuts.
-- The new selection covers the old one and all that changed, and keeps its direction. A caret stays a
-  caret when one line changes and none is added. It stays with its character.
+- Unless a block is split, the new selection covers the old one and all that changed, and keeps its
+  direction. A caret stays a caret when one line changes and none is added. It stays with its character.
 - A block of several whole lines has its delimiters on lines of their own. Any other is inline.
 - An opener that would run into the text before it gets a space first, as in `a/ /*  b */`. The second
   space inside tells uncommenting to take it out again, if the text before it still calls for it. A line
@@ -35,8 +40,9 @@
   code, such as `U+007D`.
 - Uncommenting leaves the space after the line markers if any of the lines has none, to keep their
   indentation in step. That goes for lines in a box too.
-- A block or a string that's never closed is read as plain text, and no block can be put after it.
-  Nor is a later opener of the same kind a comment. A string that can't span lines ends with its line.
+- A block or a string that's never closed is read as plain text, and no block can be put after it,
+  though one that's there already can be split. Nor is a later opener of the same kind a comment. A string
+  that can't span lines ends with its line.
 - A backslash that's itself escaped, or has a space after it, continues no string.
 - An empty comment wins over a shorter opener inside a block that nests, too. Nothing else of another
   kind of block counts there.
@@ -47,7 +53,8 @@
   are selected. A border has no space after its marker, so `# -----` and `/* ----- */` are text.
 - A border is a rule, a gutter or an edge. A rule is a row of the marks `*-=#~_+/|%;`, next to a
   delimiter or a marker, or on a line of its own in a box. A gutter is one of those marks down the left
-  of a block, under the opener's last mark and the same as it, or `*`, `|` or `#` between two rules.
+  of a block, under the opener's last mark and the same as it, or a star under any star of the declared
+  opener, or `*`, `|` or `#` between two rules.
 - A mark that ends every line of a box is its edge, if it's the line marker or the gutter's mark, or
   `*` or `|` after a line marker. A star is one only if the top rule ends in a star. In a box of line
   comments, `|` is one only if the top rule ends in `+` or `|`. A star or two before a closer is
@@ -63,3 +70,9 @@
   If some share their lines and a backslash is in the way of the rest, the problem is the backslash.
 - A backslash continues a line comment even after another backslash. It may take in a line of block
   comments, if they end there. A new block can't start in a line that's taken in and end after it.
+- In splitting, blank space at a selection's ends doesn't count, so `/*` and its line ending are a
+  selection on the opener's line. Code beside a delimiter doesn't make its line a text line.
+- After a split, a caret whose character is gone, such as one on a gutter, goes to where that was.
+- A block or a string that's left open into a piece has the call refused even if nothing ever closes it.
+  If two blocks are split, the offset is that of the first whose piece would be misread.
+- A backslash may take in a piece if it takes in all of it, since its lines stay off.
