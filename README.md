@@ -84,7 +84,8 @@ and putting `// a \` in a block would switch that line on.
 - Uncommenting part of a block switches the whole block on. In a box that has a comment on each line, only
   the selected ones are looked at, so a caret on `# a #` gives `a #`.
 - Decoration is told by the opener that was read. If `/**` is listed, its star is no longer decoration, so
-  uncommenting keeps a Javadoc gutter, the last star of `/** a **/`, and stars above a row of `/* */`.
+  uncommenting keeps the last star of `/** a **/`, and stars above a row of `/* */`.
+- In a ruled block, bars down both sides are a border, so a table there loses its outer bars.
 
 ## When a call is ambiguous
 `comment` and `restyle` fail with `:ambiguous` when the result would be misread. The known causes are:

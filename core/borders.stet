@@ -128,14 +128,14 @@ pub fn unframe(open: Str, indent: Str, inside: Str) -> Text {
   join(rows)
 }
 
-// A gutter hangs under the opener's last mark, as in Javadoc. Between two rules it can be anywhere.
+// A gutter hangs under the opener, as in Javadoc. Between two rules it can be anywhere.
 fn gutter_of(rows: [Row], open: Str, indent: Str, is_ruled: Bool) -> Text? {
   proved require open.size > 0
 
   first = (try rows.first_where(row => not lines.is_blank(row.text))).text
   margin = lines.indent_of(first)
   mark = first[margin.size]
-  hangs = mark == open[open.size - 1] and margin == "{indent}{" ".repeat(open.size - 1)}"
+  hangs = margin.strip_prefix(indent) is some(offset) and hangs_under(open, offset, mark)
   if not rule_marks.has(mark) or not (hangs or (is_ruled and mark is '*' | '|' | '#')) {
     return none
   }
@@ -147,6 +147,16 @@ fn gutter_of(rows: [Row], open: Str, indent: Str, is_ruled: Bool) -> Text? {
   })
 
   if is_everywhere { gutter } else { none }
+}
+
+// Whether a mark that's this much further in than an opener is under its like. That has to be the
+// opener's last mark, unless it's a star.
+fn hangs_under(open: Str, offset: Str, mark: u8) -> Bool {
+  proved require open.size > 0
+
+  is_under_last = mark == open[open.size - 1] and offset.size == open.size - 1
+  is_under_star = mark == '*' and open.char_list().get(offset.size) == '*'
+  offset.trim_chars(" ").is_empty() and (is_under_last or is_under_star)
 }
 
 // Code often ends in a star, as `import *` does, so that's only an edge under a star in the top

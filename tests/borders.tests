@@ -1,4 +1,5 @@
-import ./helpers { Language, uncommented }
+import commenting { Block, Syntax }
+import ./helpers { Language, parse, uncommented }
 
 // The text that's left when all of a comment is uncommented.
 fn plain(language: Language, text: Str) -> Text {
@@ -59,4 +60,32 @@ test "a bar that matches a block's gutter is its edge" {
 
 test "an empty block leaves an empty line" {
   expect plain(:c, each("/*\n*/", "/**\n *\n */", "/****\n****/")) == ""
+}
+
+fn with_opener(open: Str) -> Syntax {
+  Syntax.new(["//"], [Block { open: "/*", close: "*/" }, Block { open, close: "*/" }])
+}
+
+test "a gutter of stars may hang under any star of the opener" {
+  (open, gutter) = each(("/**", " *"), ("/**", "  *"), ("/*!", " *"), ("«*!", " *"))
+  indent = each("", "  ", "\t")
+  (text, all) = parse("{indent}{open}\n{indent}{gutter} a\n{indent}{gutter} b\n{indent} */")
+  syntax = with_opener(open)
+  expect commenting.uncomment(syntax, text, all).text == "{indent}a\n{indent}b"
+  expect commenting.restyle(syntax, text, all, :line).text == "{indent}// a\n{indent}// b"
+}
+
+test "other stars are still text under such an opener" {
+  (open, comment, said) = each(
+    ("/*!", "/*!\n  * a\n */", "  * a"),
+    ("/**", "/**\n* a\n */", "* a"),
+    ("/**", "/**\n   * a\n */", "   * a"),
+    ("/**", "/**\n\t* a\n */", "\t* a"),
+    ("/**", "/**\n - a\n */", " - a"),
+    ("/**", "/**\n * a\n*/", " * a"),
+    ("/**", "/** a **/", "a *"),
+  )
+
+  (text, all) = parse(comment)
+  expect commenting.uncomment(with_opener(open), text, all).text == said
 }
