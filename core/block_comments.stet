@@ -96,6 +96,24 @@ pub fn remove(syntax: Syntax, block: Block, text: Str, comment: Span) -> List<Sp
     result,
   )
 
+  Contents { outer, parts, .. } = contents_of(syntax, block, text, comment)
+  if parts is [body] { return unwrap(block, text, outer, body) }
+  [Splice { span: outer, text: unprotect(block, lines.join(text, parts)) }]
+}
+
+// Uncommenting a block replaces `outer` with these parts of it, and undoes their escapes. `inside`
+// is all that's between its delimiters.
+pub data Contents { outer: Span, inside: Span, parts: List<Span> }
+
+pub fn contents_of(syntax: Syntax, block: Block, text: Str, comment: Span) -> Contents {
+  proved require block.is_valid(), comment.start + block.open.size + block.close.size <= comment.end
+  proved require appears_at(text, block.open, comment.start)
+  proved require appears_at(text, block.close, comment.end - block.close.size)
+
+  claim result.outer.fits(text) and result.inside.fits(text)
+  claim Span { ..comment, start: lines.spaces_start(text, comment.start) }.covers(result.outer)
+  claim lines.are_parts_of(text, result.outer, result.parts)
+
   proof utf8_match(text, block.close, comment.end - block.close.size)
   inside = Span { start: comment.start + block.open.size, end: comment.end - block.close.size }
   if lines.indent_before(text, comment.start) is some(indent)
@@ -105,11 +123,11 @@ pub fn remove(syntax: Syntax, block: Block, text: Str, comment: Span) -> List<Sp
 
     // This is how write_fenced leaves a passage, so nothing in it may be taken for decoration.
     if between_fences(text, inside, indent) is some(body) {
-      return unwrap(block, text, outer, body)
+      return Contents { outer, inside, parts: [body] }
     }
 
-    unframed = borders.unframe(block.open, indent, inside.of(text))
-    return [Splice { span: outer, text: unprotect(block, unframed) }]
+    parts = borders.unframe(block.open, text, Span { ..outer, end: comment.start }, inside)
+    return Contents { outer, inside, parts }
   }
 
   body = borders.without_margins(text, inside)
@@ -118,10 +136,10 @@ pub fn remove(syntax: Syntax, block: Block, text: Str, comment: Span) -> List<Sp
       and body.start < body.end
       and tokens.would_merge(syntax, before, block.open) {
     outer = Span { ..comment, start: before.size }
-    return unwrap(block, text, outer, Span { ..body, start: body.start + 1 })
+    return Contents { outer, inside, parts: [Span { ..body, start: body.start + 1 }] }
   }
 
-  unwrap(block, text, comment, body)
+  Contents { outer: comment, inside, parts: [body] }
 }
 
 // The lines between delimiters that are alone on their lines and equally indented.

@@ -2,7 +2,7 @@
 // is a column of marks down the left, and an *edge* is one down the right. When in doubt, a mark is
 // kept as text, since a stray star is easier to notice than a lost one.
 
-import ./lines { Span, part_of }
+import ./lines { Span, are_parts_of, part_of }
 
 pub const rule_marks = ascii_set("*-=#~_+/|%;")
 
@@ -94,45 +94,89 @@ pub fn without_margins(text: Str, inside: Span) -> Span {
   Span { start, end: start + rest.size }
 }
 
-// What a block of several whole lines says, given what's between its delimiters and how its opener
-// is indented.
-pub fn unframe(open: Str, indent: Str, inside: Str) -> Text {
-  proved require open.size > 0, lines.has_break(inside)
+// The parts of the text that make up what a block of several whole lines says, given its opener's
+// indentation and what's between its delimiters.
+pub fn unframe(open: Str, text: Str, indent: Span, inside: Span) -> List<Span> {
+  proved require open.size > 0, indent.fits(text), inside.fits(text), indent.end <= inside.start
+  proved require lines.has_break(inside.of(text))
 
-  var rows = rows_of(inside, lines.split(inside, Span { start: 0, end: inside.size }))
+  claim are_parts_of(text, indent.union(inside), result)
+
+  var rows = lines.split(text, inside)
   top = rows.remove(0)
-  bottom = rows[rows.size - 1].text
+  heading = top.of(text)
+  last = rows.remove(rows.size - 1)
+  bottom = last.of(text)
 
   // A rule that's set off by a space is only a border if there's one at the other end too.
-  is_ruled = is_rule(top.text.trim()) and is_rule(bottom.trim().trim_prefix("* "))
-  if is_ruled or lines.is_blank(bottom) or is_flourish(bottom.trim_start()) {
-    rows.truncate(rows.size - 1)
-  } else {
-    rows[rows.size - 1].text = bottom.trim_suffix(" ")
+  is_ruled = are_rules(heading, bottom)
+  if not (is_ruled or lines.is_blank(bottom) or is_flourish(bottom.trim_start())) {
+    rows.push(Span { ..last, end: last.start + bottom.trim_suffix(" ").size })
   }
 
-  if is_ruled { rows.retain(row => not is_rule(row.text.trim())) }
-  if gutter_of(rows, open, indent, is_ruled) is some(gutter) {
-    for edit row in rows { row.text = row.text.strip_prefix(gutter) else "" }
-    edge = gutter.last_bytes(1)
-    has_edge = is_ruled and has_edge_of(rows, top.text, edge)
-    for edit row in rows {
-      row.text = unbox(indent, row.text.trim_prefix(" "), if has_edge { edge } else { none })
+  if is_ruled { rows.retain(row => not is_rule(row.of(text).trim())) }
+  drawn = rows.map(row => row.of(text))
+  gutter = gutter_of(drawn, open, indent.of(text), is_ruled)
+  edge = if is_ruled and gutter is some(left) { edge_facing(left, drawn, heading) } else { none }
+
+  var parts = List<Span>()
+  if not (is_ruled or lines.is_blank(heading) or is_flourish(heading.trim_end())) {
+    parts.extend([indent, title_in(text, top), lines.ending_at(text[..inside.end], top.end)])
+  }
+
+  for row in rows {
+    if gutter is some(left) {
+      parts.extend(between_sides(text, row, indent, left, edge))
+    } else {
+      parts.push(row)
     }
+
+    parts.push(lines.ending_at(text[..inside.end], row.end))
   }
 
-  if is_ruled or lines.is_blank(top.text) or is_flourish(top.text.trim_end()) { return join(rows) }
-  (first, after) = top.text.cut(' ')
-  words = if first.is_empty() or is_flourish(first) { after else first } else { top.text }
-  rows.insert(0, Row { ..top, text: "{indent}{words}" })
-  join(rows)
+  // The comment's own last line has an ending.
+  _ = parts.pop()
+  parts
+}
+
+fn are_rules(top: Str, bottom: Str) -> Bool {
+  is_rule(top.trim()) and is_rule(bottom.trim().trim_prefix("* "))
+}
+
+// The words on an opener's line, without the flourish or the padding before them.
+fn title_in(text: Str, top: Span) -> Span {
+  proved require top.fits(text)
+
+  claim result.fits(text) and top.covers(result)
+
+  (first, after) = top.of(text).cut(' ')
+  words = if first.is_empty() or is_flourish(first) { after else first } else { top.of(text) }
+  Span { ..top, start: top.end - words.size }
+}
+
+// The indentation, the words and the trailing space of the line that a row stands for.
+fn between_sides(text: Str, row: Span, indent: Span, gutter: Str, edge: Str?) -> List<Span> {
+  proved require row.fits(text), indent.fits(text)
+
+  claim are_parts_of(text, indent.union(row), result)
+
+  rest = (row.of(text).strip_prefix(gutter) else "").trim_prefix(" ")
+  (words, after) = cut_edge(rest, edge)
+  trailing = Span { ..row, start: row.end - after.size }
+  if words.is_empty() { return [trailing] }
+
+  // The row's own indentation is used if it can be, so that a caret there keeps its place.
+  is_indented = row.of(text).starts_with(indent.of(text))
+  margin = if is_indented { Span { ..row, end: row.start + indent.of(text).size } } else { indent }
+  start = row.end - rest.size
+  [margin, Span { start, end: start + words.size }, trailing]
 }
 
 // A gutter hangs under the opener, as in Javadoc. Between two rules it can be anywhere.
-fn gutter_of(rows: [Row], open: Str, indent: Str, is_ruled: Bool) -> Text? {
+fn gutter_of(rows: [Str], open: Str, indent: Str, is_ruled: Bool) -> Text? {
   proved require open.size > 0
 
-  first = (try rows.first_where(row => not lines.is_blank(row.text))).text
+  first = try rows.first_where(row => not lines.is_blank(row))
   margin = lines.indent_of(first)
   mark = first[margin.size]
   hangs = margin.strip_prefix(indent) is some(offset) and hangs_under(open, offset, mark)
@@ -142,7 +186,7 @@ fn gutter_of(rows: [Row], open: Str, indent: Str, is_ruled: Bool) -> Text? {
 
   gutter = first[..margin.size + 1]
   is_everywhere = rows.all(row => {
-    rest = row.text.strip_prefix(gutter) else return lines.is_blank(row.text)
+    rest = row.strip_prefix(gutter) else return lines.is_blank(row)
     rest.is_empty() or rest[0].is_space()
   })
 
@@ -159,22 +203,31 @@ fn hangs_under(open: Str, offset: Str, mark: u8) -> Bool {
   offset.trim_chars(" ").is_empty() and (is_under_last or is_under_star)
 }
 
-// Code often ends in a star, as `import *` does, so that's only an edge under a star in the top
-// rule.
-pub fn has_edge_of(rows: [Row], top: Str, edge: Str) -> Bool {
-  if edge == "*" and not top.trim_end().ends_with("*") { return false }
-  rows.all(row => row.text.trim_end().ends_with(" {edge}"))
+// A block's edge has to be its gutter's mark.
+fn edge_facing(gutter: Str, rows: [Str], top: Str) -> Text? {
+  edge = gutter.last_bytes(1)
+  if has_edge_of(rows.map(row => row.trim_prefix(gutter)), top, edge) { edge } else { none }
 }
 
-// The line that a row stands for, given what follows its gutter and the space after that. Blank
-// space after the edge is the line's own, which is how a box keeps it apart from padding.
-pub fn unbox(indent: Str, row: Str, edge: Str?) -> Text {
-  var words = row, trailing: Str = ""
-  if edge is some(mark) {
-    drawn = row.trim_end()
-    trailing = row[drawn.size..]
-    words = drawn.trim_suffix(mark).trim_end()
-  }
+// Code often ends in a star, as `import *` does, so that's only an edge under a star in the top
+// rule.
+pub fn has_edge_of(rows: [Str], top: Str, edge: Str) -> Bool {
+  if edge == "*" and not top.trim_end().ends_with("*") { return false }
+  rows.all(row => row.trim_end().ends_with(" {edge}"))
+}
 
+// The line that a row stands for, given what follows its gutter and the space after that.
+pub fn unbox(indent: Str, row: Str, edge: Str?) -> Text {
+  (words, trailing) = cut_edge(row, edge)
   if words.is_empty() { trailing } else { "{indent}{words}{trailing}" }
+}
+
+// What's before a row's padding and edge, and what's after them. Blank space after the edge is the
+// line's own, which is how a box keeps it apart from padding.
+fn cut_edge(row: Str, edge: Str?) -> (Str, Str) {
+  claim row.is_boundary(result.0.size) and row.is_boundary(row.size - result.1.size)
+
+  mark = edge else return (row, "")
+  drawn = row.trim_end()
+  (drawn.trim_suffix(mark).trim_end(), row[drawn.size..])
 }

@@ -228,7 +228,7 @@ pub fn remove(syntax: Syntax, text: Str, box: [Token], is_padded: Bool) -> Splic
       Row { text: comment.body(text), ending: lines.ending_near(text, comment.span.end) }
     })
 
-    edge = edge_of(rows, box[0].span.of(text), section[0].opener(text))
+    edge = edge_of(rows.map(row => row.text[..]), box[0].span.of(text), section[0].opener(text))
     for i, edit row in rows {
       row.text = line_in(syntax, text, section[i], edge, is_padded)
     }
@@ -267,7 +267,7 @@ fn inside_of(block: Block, text: Str, comment: Token) -> Span {
 }
 
 // A pipeline or a table has a bar at the end of each line, so that's only an edge under a corner.
-fn edge_of(rows: [Row], top: Str, marker: Str) -> Text? {
+fn edge_of(rows: [Str], top: Str, marker: Str) -> Text? {
   has_corner = top.trim_end().bytes.last() is some('+' | '|')
   edges: List<Text> = [marker, "*", "|"]
   possible = edges.filter(edge => edge != "|" or has_corner)

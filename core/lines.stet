@@ -67,6 +67,18 @@ pub spec fn part_of(text: [u8], start: Int, end: Int) -> [u8] {
   if 0 <= start <= end <= text.size { text[start..end] } else { [] }
 }
 
+pub spec fn are_parts_of(text: Str, whole: Span, parts: [Span]) -> Bool {
+  every part in parts { part.fits(text) and whole.covers(part) }
+}
+
+pub fn join(text: Str, parts: [Span]) -> Text {
+  proved require every part in parts { part.fits(text) }
+
+  var joined = ""
+  for part in parts { joined.add(part.of(text)) }
+  joined
+}
+
 pub spec fn all_blank(text: [u8]) -> Bool {
   every byte in text { byte.is_space() }
 }
@@ -136,6 +148,16 @@ pub fn next_start(text: Str, end: Int) -> Int {
   claim end < result and text.is_boundary(result)
 
   end + if text.bytes[end..].starts_with("\r\n") { 2 } else { 1 }
+}
+
+// The line ending that starts at `end`. It's empty if none does.
+pub fn ending_at(text: Str, end: Int) -> Span {
+  proved require text.is_boundary(end)
+
+  claim result.fits(text) and result.start == end
+
+  has_ending = end < text.size and breaks.has(text[end])
+  Span { start: end, end: if has_ending { next_start(text, end) } else { end } }
 }
 
 pub spec fn line_end(text: [u8], at: Int) -> Int {
