@@ -19,6 +19,7 @@ import ./core/restyling { Paragraph }
 import ./core/round_trip
 import ./core/selections
 import ./core/splices { Splice }
+import ./core/splitting
 import ./core/syntaxes
 import ./core/tokens { Token, Tokens }
 
@@ -47,6 +48,8 @@ pub type Problem =
   // The backslash at this offset would start or stop continuing a line comment, or continue one
   // into the new comment, and so switch code off or on.
   | continues_line(Int)
+  // The block that opens at this offset can't be split there, since a piece would be misread.
+  | cannot_split(Int)
 
 Problem is Shown {
   fn text(self) -> Text {
@@ -58,6 +61,7 @@ Problem is Shown {
       :unclosed(at) => "the comment or string at offset {at} is never closed"
       :ambiguous => "the new comment would be misread under this syntax"
       :continues_line(at) => "the backslash at offset {at} would switch other code off or on"
+      :cannot_split(at) => "a piece of the block at offset {at} would be misread"
     }
   }
 }
@@ -84,22 +88,31 @@ pub fn is_commented(syntax: Syntax, text: Str, selection: Selection) -> Bool fai
   tokens.find(syntax, text).comment_out(text, selected(text, selection))
 }
 
-// Uncomments the selection if it's commented, and otherwise comments it.
-pub fn toggle(syntax: Syntax, text: Str, selection: Selection, style: Style? = none) -> Edit
-    fails Problem {
+// Uncomments the selection if it's commented, and otherwise comments it. The style is only for
+// commenting, and `split` only for uncommenting.
+pub fn toggle(
+  syntax: Syntax,
+  text: Str,
+  selection: Selection,
+  style: Style? = none,
+  split: Bool = false,
+) -> Edit fails Problem {
   claim terminates
   claim if succeeds { result.selection.fits(result.text) }
 
-  // It never uncomments a selection that has code in it, and is refused only if `comment` is.
+  // It never uncomments a selection that has code in it, and is refused only if the call that it
+  // stands for is.
   claim if selection.fits(text) and is_commented(syntax, text, selection) {
-    succeeds and result == uncomment(syntax, text, selection)
+    succeeds == (uncomment(syntax, text, selection, split) succeeds)
+      and (fails or result == uncomment(syntax, text, selection, split))
+      and (succeeds or split)
   } else {
     succeeds == (comment(syntax, text, selection, style) succeeds)
       and (fails or result == comment(syntax, text, selection, style))
   }
 
   if is_commented(syntax, text, selection) {
-    uncomment(syntax, text, selection)
+    uncomment(syntax, text, selection, split)
   } else {
     comment(syntax, text, selection, style)
   }
@@ -154,11 +167,13 @@ pub fn comment(syntax: Syntax, text: Str, selection: Selection, style: Style? = 
   commented
 }
 
-// Removes one layer of commenting from each comment that the selection touches.
-pub fn uncomment(syntax: Syntax, text: Str, selection: Selection) -> Edit fails Problem {
+// Removes one layer of commenting from each comment that the selection touches. With `split`, only
+// the selected lines of a block are switched on, and those above and below them stay off.
+pub fn uncomment(syntax: Syntax, text: Str, selection: Selection, split: Bool = false) -> Edit
+    fails Problem {
   claim terminates
   claim if succeeds { result.selection.fits(result.text) }
-  claim succeeds
+  claim (succeeds or (split and (fails :cannot_split(_))))
     == (selection.fits(text)
       and (selection.is_blank(text) or is_commented(syntax, text, selection)))
 
@@ -167,6 +182,12 @@ pub fn uncomment(syntax: Syntax, text: Str, selection: Selection) -> Edit fails 
 
   found = tokens.find(syntax, text)
   if not found.comment_out(text, span) { fail :not_commented }
+  if split {
+    return splitting.uncomment(syntax, text, found, selection, span) catch misread {
+      fail :cannot_split(misread.opener)
+    }
+  }
+
   changes = passages.switch_on(syntax, text, found.overlapping(span))
   selections.change(text, selection, passages.whole_tokens(found, span), changes)
 }

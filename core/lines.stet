@@ -51,6 +51,10 @@ pub fn Span.union(self, other: Span) -> Span {
   Span { start: min(@start, other.start), end: max(@end, other.end) }
 }
 
+pub fn between(one: Int, other: Int) -> Span {
+  Span { start: min(one, other), end: max(one, other) }
+}
+
 // The span without the blank space and line endings at its edges.
 pub fn Span.trimmed(self, text: Str) -> Span {
   proved require @fits(text)
@@ -77,6 +81,17 @@ pub fn join(text: Str, parts: [Span]) -> Text {
   var joined = ""
   for part in parts { joined.add(part.of(text)) }
   joined
+}
+
+// How much of the joined parts comes before an offset of the text that they're from.
+pub fn size_before(parts: [Span], at: Int) -> Int {
+  var size = 0
+  for part in parts {
+    if at < part.end { return size + max(at - part.start, 0) }
+    size += part.end - part.start
+  }
+
+  size
 }
 
 pub spec fn all_blank(text: [u8]) -> Bool {

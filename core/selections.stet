@@ -14,6 +14,17 @@ pub spec fn Selection.fits(self, text: [u8]) -> Bool {
   text.is_boundary(@anchor) and text.is_boundary(@head)
 }
 
+// A selection of the span that has the same direction.
+pub fn moved_to(selection: Selection, span: Span) -> Selection {
+  (anchor, head) = if selection.head < selection.anchor {
+    (span.end, span.start)
+  } else {
+    (span.start, span.end)
+  }
+
+  Selection { anchor, head }
+}
+
 // Whether the byte at `at` is selected, and is neither blank nor part of a byte order mark.
 pub spec fn Selection.has_ink_at(self, text: [u8], at: Int) -> Bool {
   first = if appears_at(text, "\u{feff}", 0) { 3 } else { 0 }
@@ -111,15 +122,13 @@ pub fn change(text: Str, selection: Selection, passage: Span, changes: [Splice])
   end = old_end + changed.size - text.size
   proof splices.keeps_both_sides(text, Span { start, end: old_end }, changes)
   proof splices.gives_whole_characters(text, Span { start, end: old_end }, changes)
-  is_backward = selection.head < selection.anchor
-  (anchor, head) = if is_backward { (end, start) } else { (start, end) }
-  moved = Selection { anchor, head }
+  moved = moved_to(selection, Span { start, end })
   proof range_follows(text, selection, passage, covered, changes, changed, moved)
   Edit { text: changed, selection: moved }
 }
 
 // A caret stays with the passage, so it goes after an opener and before a closer.
-fn moved_caret(text: Str, caret: Int, passage_end: Int, changes: [Splice]) -> Int {
+pub fn moved_caret(text: Str, caret: Int, passage_end: Int, changes: [Splice]) -> Int {
   proved require text.is_boundary(caret), splices.are_within(text, lines.all_of(text), changes)
   proved require splices.applied(text, changes).size <= 1 << 56
 

@@ -125,7 +125,7 @@ fn check_restyle(
       :shares_line(at) => not is_possible and (before.is_broken or touched[0].0 == at)
       :unclosed(_) => before.is_broken and style != :line
       :ambiguous => before.is_broken or may_refuse
-      :bad_offset(_) | :not_declared(_) | :continues_line(_) => false
+      :bad_offset(_) | :not_declared(_) | :continues_line(_) | :cannot_split(_) => false
     }
 
     return

@@ -117,5 +117,7 @@ test "a failure says what's wrong" {
   expect "{commenting.Problem.not_declared(:block)}" == "the syntax has no block comments"
   expect "{commenting.Problem.continues_line(5)}"
     == "the backslash at offset 5 would switch other code off or on"
+  expect "{commenting.Problem.cannot_split(2)}"
+    == "a piece of the block at offset 2 would be misread"
   expect "{commenting.BadSyntax.declared_twice("#")}" == `"#" is declared twice`
 }

@@ -1,0 +1,75 @@
+// Which lines of a block a selection takes, and what's left above and below them.
+
+import ./block_comments
+import ./differences
+import ./lines { Span }
+import ./passages
+import ./protection { unprotect }
+import ./selections
+import ./splices { Splice }
+import ./syntaxes { Block, Syntax }
+import ./tokens { Token }
+
+// Some of a block's uncommented text, which is to stay off.
+pub data Piece { text: Text = "", old_opener: Int = 0 }
+
+pub fn Piece.is_blank(self) -> Bool { lines.is_blank(@text) }
+
+pub data Cut { above: Piece = Piece {}, below: Piece = Piece {} }
+
+// Only a block that's partly outside the selection can be split, or left as it is.
+pub fn can_be_cut(comment: Token, selected: Span) -> Bool {
+  comment.kind is :block(_)
+    and (comment.span.start < selected.start or selected.end < comment.span.end)
+}
+
+// What's left of a comment that the selection touches. Both pieces are blank if it comes off whole,
+// and there's no cut if it stays as it is.
+pub fn cut(syntax: Syntax, text: Str, comment: Token, selected: Span) -> Cut? {
+  :block(index) = comment.kind else return Cut {}
+  if not can_be_cut(comment, selected) { return Cut {} }
+
+  block = syntax.blocks[index]
+  contents = block_comments.contents_of(syntax, block, text, comment.span)
+  said = Said.of(block, text, contents.parts)
+  rows = lines.around(text, selected)
+  words = lines.between(said.place_of(rows.start), said.place_of(rows.end)).trimmed(said.text)
+  if words.is_empty() {
+    comes_off = lines.is_blank(said.text) or is_delimiter_line(text, comment.span, rows)
+    return if comes_off { Cut {} } else { none }
+  }
+
+  taken = whole_lines(syntax, said.text, words)
+  old_opener = comment.span.start
+  Cut {
+    above: Piece { text: said.text[..taken.start], old_opener },
+    below: Piece { text: said.text[taken.end..], old_opener },
+  }
+}
+
+// Whether some lines of a block are just its first, or just its last.
+fn is_delimiter_line(text: Str, block: Span, rows: Span) -> Bool {
+  not lines.has_break(rows.of(text)) and (rows.start <= block.start or block.end <= rows.end)
+}
+
+// The lines that some words are on, and those of any comment or string that they'd cut. A byte
+// order mark inside a block is part of its line.
+fn whole_lines(syntax: Syntax, said: Str, words: Span) -> Span {
+  grown = passages.whole_lines(tokens.find(syntax, said), said, words)
+  if grown.start == lines.first_start(said) { Span { ..grown, start: 0 } } else { grown }
+}
+
+// What a block says. Its `parts` are joined into `kept`, and `escapes` turn that into `text`.
+data Said { parts: List<Span>, kept: Text, escapes: List<Splice>, text: Text }
+
+fn Said.of(block: Block, source: Str, parts: [Span]) -> Said {
+  kept = lines.join(source, parts)
+  text = unprotect(block, kept)
+  escapes = differences.rewrite(kept, Span { start: 0, end: kept.size }, text)
+  Said { parts, kept, escapes, text }
+}
+
+// Where an offset of the commented text ends up.
+fn Said.place_of(self, at: Int) -> Int {
+  selections.moved_caret(@kept, lines.size_before(@parts, at), @kept.size, @escapes)
+}

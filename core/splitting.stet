@@ -1,0 +1,100 @@
+// Switching on only the selected lines of a block. The whole block is uncommented, and what's above
+// and below those lines is then commented out again, as two *pieces*.
+
+import ./lines { Span }
+import ./passages { Style }
+import ./pieces { Piece }
+import ./selections { Edit, Selection }
+import ./splices
+import ./syntaxes { Syntax }
+import ./tokens { Token, Tokens }
+
+// A piece of the block that opens at this offset would be misread.
+pub data Misread { opener: Int }
+
+// Uncomments the selection, which stands for `span` and is all in comments.
+pub fn uncomment(syntax: Syntax, text: Str, found: Tokens, selection: Selection, span: Span) -> Edit
+    fails Misread {
+  var removed = List<Token>(), above = Piece {}, below = Piece {}
+  for comment in found.overlapping(span) {
+    cut = pieces.cut(syntax, text, comment, span) else continue
+    if removed.is_empty() { above = cut.above }
+    below = cut.below
+    removed.push(comment)
+  }
+
+  if removed.is_empty() { return Edit { text, selection } }
+  passage = removed[0].span.union(removed[removed.size - 1].span)
+  changes = passages.switch_on(syntax, text, removed)
+  if above.is_blank() and below.is_blank() {
+    return selections.change(text, selection, passage, changes)
+  }
+
+  changed = splices.extent(passage, changes)
+  said = splices.apply_within(text, changed, changes)
+  split = Split {
+    upper: switch_off(syntax, text[..changed.start], above, ""),
+    taken: said.trim_prefix(above.text).trim_suffix(below.text),
+    lower: switch_off(syntax, "", below, text[changed.end..]),
+  }
+
+  if split.first_misread(syntax, found.unclosed) is some(opener) { fail Misread { opener } }
+  split.selected(selection)
+}
+
+// The new text, in three parts.
+data Split { upper: Side, taken: Text, lower: Side }
+
+// All that's on one side of the taken lines. It's `plain` with its piece uncommented, and in `text`
+// that's the `comment`, unless it's blank.
+data Side { plain: Text, text: Text, comment: Span?, old_opener: Int }
+
+fn switch_off(syntax: Syntax, before: Str, piece: Piece, after: Str) -> Side {
+  plain = "{before}{piece.text}{after}"
+  old_opener = piece.old_opener
+  if piece.is_blank() {
+    return Side { plain, text: plain, comment: none, old_opener }
+  }
+
+  words = Span { start: before.size, end: plain.size - after.size }.trimmed(plain)
+  changes = passages.switch_off(syntax, :block, plain, words)
+  off = selections.change(plain, Selection { anchor: words.start, head: words.end }, words, changes)
+  comment = lines.between(off.selection.anchor, off.selection.head).trimmed(off.text)
+  Side { plain, text: off.text, comment, old_opener }
+}
+
+fn Split.text(self) -> Text { "{@upper.text}{@taken}{@lower.text}" }
+
+// The old opener of the first piece that would be misread, given what the old text left unclosed.
+fn Split.first_misread(self, syntax: Syntax, old_unclosed: Int?) -> Int? {
+  text = @text()
+  found = tokens.find(syntax, text)
+  lower_start = text.size - @lower.text.size
+  if not @upper.is_read_at(syntax, text, found, 0) { return @upper.old_opener }
+  if not @lower.is_read_at(syntax, text, found, lower_start) { return @lower.old_opener }
+
+  // We pass over an opener that's never closed, but a compiler would read on into the piece. Only
+  // the first is reported, so one that was there already could hide one in the taken lines.
+  unclosed = try found.unclosed
+  is_left_open = @lower.comment is not none
+    and unclosed < lower_start
+    and (unclosed != old_unclosed or tokens.find(syntax, @taken).unclosed is not none)
+  if is_left_open { @lower.old_opener } else { none }
+}
+
+// Whether the piece is read as one block that uncommenting undoes, if this side begins at `start`.
+fn Side.is_read_at(self, syntax: Syntax, text: Str, found: Tokens, start: Int) -> Bool {
+  comment = @comment else return true
+  span = Span { start: start + comment.start, end: start + comment.end }
+  [token] = found.overlapping(span) else return false
+  if token.span != span or token.kind is not :block(_) { return false }
+
+  restored = splices.apply(text, passages.switch_on(syntax, text, [token]))
+  restored == "{text[..start]}{@plain}{text[start + @text.size..]}"
+}
+
+fn Split.selected(self, selection: Selection) -> Edit {
+  text = @text()
+  on = Span { start: @upper.text.size, end: text.size - @lower.text.size }.trimmed(text)
+  Edit { text, selection: selections.moved_to(selection, on) }
+}

@@ -1,0 +1,127 @@
+// Switching on only the selected lines of a block.
+
+import commenting { Block, Quote, Syntax }
+import ./helpers { Language, parse, show, with_doc_blocks }
+
+fn blocks_only(nests: Bool = false) -> Syntax {
+  quotes = [Quote { mark: `"` }, Quote { mark: "'" }]
+  Syntax.new(blocks: [Block { open: "/*", close: "*/", nests }], quotes: quotes)
+}
+
+fn split_under(syntax: Syntax, marked: Str) -> Text {
+  (text, selection) = parse(marked)
+  show(commenting.toggle(syntax, text, selection, split: true))
+}
+
+fn split(marked: Str) -> Text { split_under(blocks_only(), marked) }
+
+fn split_in(language: Language, marked: Str) -> Text { split_under(language.syntax(), marked) }
+
+test "the lines above and below stay off" {
+  ending = each("\n", "\r\n", "\r")
+  expect split("p \{\n  /*\n  a;\n  b;\n  ‹c›;\n  d;\n  */\n}".replace("\n", ending))
+    == "p \{\n  /*\n  a;\n  b;\n  */\n  ‹c;›\n  /* d; */\n}".replace("\n", ending)
+}
+
+test "a block isn't split unless that's asked for" {
+  (text, selection) = parse("p \{\n  /*\n  a;\n  b;\n  ‹›c;\n  d;\n  */\n}")
+  whole = "p \{\n  a;\n  b;\n  c;\n  d;\n}"
+  expect commenting.toggle(blocks_only(), text, selection).text == whole
+  expect commenting.uncomment(blocks_only(), text, selection).text == whole
+}
+
+test "a block comes off whole if all its text lines are taken" {
+  expect split(each("/*\n‹a\nb›\n*/", "/* ‹a\nb› */", "/‹* a\nb *›/")) == "‹a\nb›"
+  expect split("/*\n\n‹›a\n\n*/") == "‹\na\n›"
+  expect split("/**\n *‹›\n */") == "‹›"
+}
+
+test "so it does from a delimiter's line that has no text" {
+  expect split("p \{\n  /*‹›\n  a;\n  b;\n  c;\n  d;\n  */\n}")
+    == "p \{\n‹  a;\n  b;\n  c;\n  d;›\n}"
+  expect split(each("‹/*\n›a\nb\n*/", "/*\na\nb\n‹›*/", "/****‹›\n * a\n * b\n ***/")) == "‹a\nb›"
+  expect split("f(‹/*›\na\nb */)") == "f(‹\na\nb›)"
+  expect split("‹/*› a\nb */") == "‹a›\n/* b */"
+  expect split("/* a\nb ‹*/›") == "/* a */\n‹b›"
+}
+
+test "a gutter is enough to take a line, but blank space isn't" {
+  expect split("/**\n * a\n ‹*› b\n */") == "/* a */\n‹b›"
+  expect split("/**\n * a‹\n * b\n ›* c\n */") == "/* a */\n‹b›\n/* c */"
+}
+
+test "a block with no line taken stays as it is" {
+  marked = each("/**\n * a\n *‹›\n * b\n */", "‹/**\n *›\n * b\n */", "/*\na\n‹*/\n/*›\nb\n*/")
+  expect split(marked) == marked
+  expect split_in(:c, "‹// c\n/*›\nd\ne\n*/") == "‹c\n/*›\nd\ne\n*/"
+}
+
+test "blank lines stay outside a piece" {
+  expect split("/* ‹it›'s\n\n   b;\n   c; */") == "‹it's›\n\n   /*\n   b;\n   c;\n   */"
+  expect split("/*\n\na\n \n‹b›\n\n*/") == "\n/* a */\n \n‹b›\n"
+}
+
+test "code that shares a line with the block stays as it is" {
+  expect split("f(/* a,\n  ‹b›,\n  c, */ d)") == "f(/* a, */\n  ‹b,›\n  /* c, */ d)"
+  expect split_in(:c, "a/ /*  b\n‹c›\nd\ne */f") == "a/ /*  b */\n‹c›\n/* d\ne */f"
+}
+
+test "a comment or a string inside the block isn't cut" {
+  expect split("/*\na\n/* b\n‹›c *\\/\nd /* e *\\/\n*/")
+    == "/* a */\n‹/* b\nc */›\n/* d /* e *\\/ */"
+  expect split_under(blocks_only(nests: true), "/*\na\n/* b\n‹›c */\nd /* e */\n*/")
+    == "/* a */\n‹/* b\nc */›\n/* d /* e */ */"
+  expect split("/*\n‹›'a\\\nb' /* c\nd *\\/\ne\n*/") == "‹'a\\\nb' /* c\nd */›\n/* e */"
+  expect split("/*\n  ‹›'a\\\nb'\n*/") == "‹  'a\\\nb'›"
+}
+
+test "each selected block is judged by itself" {
+  expect split_in(:c, "/* a\n‹b */\n// c\n/* d›\ne */") == "/* a */\n‹b\nc\nd›\n/* e */"
+  expect split("/* a\nb */ ‹›/*\nc\nd */") == "/* a */\n‹b \nc\nd›"
+}
+
+test "line comments, and boxes with a comment on each line, come off as ever" {
+  expect split_in(:python, "#####\n# ‹a› #\n# b #\n#####") == "#####\n‹a #›\n# b #\n#####"
+  expect split("/*****/\n/* ‹a› */\n/* b */\n/*****/") == "/*****/\n‹a›\n/* b */\n/*****/"
+  expect split("/***‹**/\n/* a */\n/*****/\n/* b›\nc */") == "‹a\nb›\n/* c */"
+}
+
+test "the selection keeps its direction" {
+  expect split("/*\na\n  b›c\nd‹e \nf\n*/") == "/* a */\n  ›bc\nde‹ \n/* f */"
+}
+
+test "a piece gets the first declared block, and its escapes" {
+  expect split_in(:pascal, "(*\n‹a›\nb \{ c }\n*)") == "‹a›\n\{ b \{ c U+007D }"
+  expect split_under(with_doc_blocks(), "/**\n * a\n * ‹b›\n */") == "/* a */\n‹b›"
+  expect split_under(with_doc_blocks(), "/**\n * a\n * b\n */") == "‹a\nb›"
+}
+
+test "a byte order mark in a block stays with its line" {
+  expect split("/*\n\u{feff}a\n‹b›\n*/") == "/* \u{feff}a */\n‹b›"
+  expect split("x\n/*\n\u{feff}'a\\\n‹b›'\nc\n*/") == "x\n‹\u{feff}'a\\\nb'›\n/* c */"
+  expect split("\u{feff}/*\na\n‹b›\n*/") == "\u{feff}/* a */\n‹b›"
+}
+
+test "a line can't leave a block or a string open into the piece below" {
+  expect split("x\n/*\n‹›a /* b\nc\n*/") fails :cannot_split(2)
+  expect split("x\n/*\na /* b\n‹c›\n*/") == "x\n/* a /* b */\n‹c›"
+  expect split("/*\na\n‹b› /* c\n*/") == "/* a */\n‹b /* c›"
+  expect split_in(:c, "‹// /* a\n/* b›\nc */") fails :cannot_split(8)
+}
+
+test "that's so even if nothing closes it" {
+  expect split_in(:rust, "x\n/*\n‹a› {each(`"`, `/\*`)} b\nc\n*/") fails :cannot_split(2)
+  expect split_in(:pascal, "\{\n‹a› (* b\nc\n}") fails :cannot_split(0)
+}
+
+test "something unclosed before the block neither stops a split nor hides a fault" {
+  quotes = [`"`, "'''"].map(mark => Quote { mark, spans_lines: true })
+  syntax = Syntax.new(blocks: blocks_only().blocks, quotes: quotes)
+  expect split_under(syntax, "\"\n/*\n‹a›\nb\n*/") == "\"\n‹a›\n/* b */"
+  expect split_under(syntax, "\"\n/*\n‹a› '''\nb\n*/") fails :cannot_split(2)
+}
+
+test "a piece that commenting would refuse is refused" {
+  syntax = Syntax.new(blocks: [Block { open: "begin", close: "end end" }])
+  expect split_under(syntax, " begin a end\n‹b› end end") fails :cannot_split(1)
+}
