@@ -143,6 +143,18 @@ fn are_rules(top: Str, bottom: Str) -> Bool {
   is_rule(top.trim()) and is_rule(bottom.trim().trim_prefix("* "))
 }
 
+// Whether a block has a rule taken off its first line and another off its last, if only these parts
+// of it are kept.
+pub fn loses_rules(text: Str, inside: Span, kept: [Span]) -> Bool {
+  proved require inside.fits(text), every part in kept { part.fits(text) }
+
+  first = kept.first_where(part => part.start >= inside.start) else return false
+  last = kept[kept.size - 1]
+  top = lines.between(inside.start, min(lines.end_of(text, inside.start), first.start))
+  bottom = lines.between(max(lines.start_of(text, inside.end), last.end), inside.end)
+  are_rules(top.of(text), bottom.of(text))
+}
+
 // The words on an opener's line, without the flourish or the padding before them.
 fn title_in(text: Str, top: Span) -> Span {
   proved require top.fits(text)

@@ -1,6 +1,7 @@
 // Which lines of a block a selection takes, and what's left above and below them.
 
 import ./block_comments
+import ./borders
 import ./differences
 import ./lines { Span }
 import ./passages
@@ -11,7 +12,7 @@ import ./syntaxes { Block, Syntax }
 import ./tokens { Token }
 
 // Some of a block's uncommented text, which is to stay off.
-pub data Piece { text: Text = "", old_opener: Int = 0 }
+pub data Piece { text: Text = "", old_opener: Int = 0, was_ruled: Bool = false }
 
 pub fn Piece.is_blank(self) -> Bool { lines.is_blank(@text) }
 
@@ -41,9 +42,10 @@ pub fn cut(syntax: Syntax, text: Str, comment: Token, selected: Span) -> Cut? {
 
   taken = whole_lines(syntax, said.text, words)
   old_opener = comment.span.start
+  was_ruled = borders.loses_rules(text, contents.inside, contents.parts)
   Cut {
-    above: Piece { text: said.text[..taken.start], old_opener },
-    below: Piece { text: said.text[taken.end..], old_opener },
+    above: Piece { text: said.text[..taken.start], old_opener, was_ruled },
+    below: Piece { text: said.text[taken.end..], old_opener, was_ruled },
   }
 }
 

@@ -1,8 +1,9 @@
 // Switching on only the selected lines of a block. The whole block is uncommented, and what's above
 // and below those lines is then commented out again, as two *pieces*.
 
+import ./boxes
 import ./lines { Span }
-import ./passages { Style }
+import ./passages
 import ./pieces { Piece }
 import ./selections { Edit, Selection }
 import ./splices
@@ -49,7 +50,7 @@ data Split { upper: Side, taken: Text, lower: Side }
 // that's the `comment`, unless it's blank.
 data Side { plain: Text, text: Text, comment: Span?, old_opener: Int }
 
-fn switch_off(syntax: Syntax, before: Str, piece: Piece, after: Str) -> Side {
+fn switch_off(syntax: Syntax, before: Str, piece: Piece, after: Str) -> Side fails Misread {
   plain = "{before}{piece.text}{after}"
   old_opener = piece.old_opener
   if piece.is_blank() {
@@ -57,7 +58,15 @@ fn switch_off(syntax: Syntax, before: Str, piece: Piece, after: Str) -> Side {
   }
 
   words = Span { start: before.size, end: plain.size - after.size }.trimmed(plain)
-  changes = passages.switch_off(syntax, :block, plain, words)
+
+  // A box takes whole lines, so it would take in any code that shares one.
+  changes = if piece.was_ruled and lines.stands_alone(plain, words) {
+    if boxes.could_be_forbidden(syntax.blocks[0]) { fail Misread { opener: old_opener } }
+    passages.switch_off(syntax, :boxed, plain, lines.around(plain, words))
+  } else {
+    passages.switch_off(syntax, :block, plain, words)
+  }
+
   off = selections.change(plain, Selection { anchor: words.start, head: words.end }, words, changes)
   comment = lines.between(off.selection.anchor, off.selection.head).trimmed(off.text)
   Side { plain, text: off.text, comment, old_opener }

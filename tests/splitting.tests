@@ -125,3 +125,37 @@ test "a piece that commenting would refuse is refused" {
   syntax = Syntax.new(blocks: [Block { open: "begin", close: "end end" }])
   expect split_under(syntax, " begin a end\n‹b› end end") fails :cannot_split(1)
 }
+
+test "the pieces of a box are boxes" {
+  expect split("/*******\n * a   *\n * ‹b›cd *\n *     *\n * e   *\n *******/")
+    == "/*****\n * a *\n *****/\n‹bcd›\n\n/*****\n * e *\n *****/"
+
+  unchanged = "/*******\n * a   *\n * bcd *\n * ‹›    *\n * e   *\n *******/"
+  expect split(unchanged) == unchanged
+}
+
+test "so are those of any block that loses a rule at each end" {
+  marked = each(
+    "/* =====\n * a\n * ‹b›\n * ===== */",
+    "/*---+\n | a |\n +---+\n | ‹b› |\n +---*/",
+    "/*---\na\n‹b›\n---*/",
+    "/**** a\n * ‹b›\n ****/",
+  )
+
+  expect split(marked) == "/*****\n * a *\n *****/\n‹b›"
+}
+
+test "one rule isn't enough, and nor are rules that are text" {
+  expect split(each("/*****\n * a\n * ‹b›\n */", "/**\n * a\n * ‹b›\n *****/")) == "/* a */\n‹b›"
+  expect split("/*\n---\n‹a›\n---\n*/") == "/* --- */\n‹a›\n/* --- */"
+  expect split("x /*---\n‹a›\nb\n ---*/") == "x /* --- */\n‹a›\n/* b */\n"
+}
+
+test "a piece that shares its line isn't boxed" {
+  expect split("f(/*--- a\n‹b›\nc ---*/ d)") == "f(/* a */\n‹b›\n/* c */ d)"
+}
+
+test "a piece isn't boxed in stars that are forbidden" {
+  syntax = Syntax.new(blocks: [Block { open: "<#", close: "#>", forbidden: ["**"] }])
+  expect split_under(syntax, "<#---\na\n‹b›\n---#>") fails :cannot_split(0)
+}
