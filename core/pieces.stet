@@ -16,7 +16,8 @@ pub data Piece { text: Text = "", old_opener: Int = 0, was_ruled: Bool = false }
 
 pub fn Piece.is_blank(self) -> Bool { lines.is_blank(@text) }
 
-pub data Cut { above: Piece = Piece {}, below: Piece = Piece {} }
+// `caret` is where the selection's head ends up in the block's uncommented text.
+pub data Cut { above: Piece = Piece {}, below: Piece = Piece {}, caret: Int = 0 }
 
 // Only a block that's partly outside the selection can be split, or left as it is.
 pub fn can_be_cut(comment: Token, selected: Span) -> Bool {
@@ -26,7 +27,7 @@ pub fn can_be_cut(comment: Token, selected: Span) -> Bool {
 
 // What's left of a comment that the selection touches. Both pieces are blank if it comes off whole,
 // and there's no cut if it stays as it is.
-pub fn cut(syntax: Syntax, text: Str, comment: Token, selected: Span) -> Cut? {
+pub fn cut(syntax: Syntax, text: Str, comment: Token, selected: Span, head: Int) -> Cut? {
   :block(index) = comment.kind else return Cut {}
   if not can_be_cut(comment, selected) { return Cut {} }
 
@@ -46,6 +47,7 @@ pub fn cut(syntax: Syntax, text: Str, comment: Token, selected: Span) -> Cut? {
   Cut {
     above: Piece { text: said.text[..taken.start], old_opener, was_ruled },
     below: Piece { text: said.text[taken.end..], old_opener, was_ruled },
+    caret: said.place_of(head),
   }
 }
 

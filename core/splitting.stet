@@ -16,11 +16,12 @@ pub data Misread { opener: Int }
 // Uncomments the selection, which stands for `span` and is all in comments.
 pub fn uncomment(syntax: Syntax, text: Str, found: Tokens, selection: Selection, span: Span) -> Edit
     fails Misread {
-  var removed = List<Token>(), above = Piece {}, below = Piece {}
+  var removed = List<Token>(), above = Piece {}, below = Piece {}, caret_in_block = 0
   for comment in found.overlapping(span) {
-    cut = pieces.cut(syntax, text, comment, span) else continue
+    cut = pieces.cut(syntax, text, comment, span, selection.head) else continue
     if removed.is_empty() { above = cut.above }
     below = cut.below
+    caret_in_block = cut.caret
     removed.push(comment)
   }
 
@@ -40,7 +41,16 @@ pub fn uncomment(syntax: Syntax, text: Str, found: Tokens, selection: Selection,
   }
 
   if split.first_misread(syntax, found.unclosed) is some(opener) { fail Misread { opener } }
-  split.selected(selection)
+
+  // A block with a frame is replaced all at once, so the changes can't place a caret inside it. It
+  // shares its lines with no other comment.
+  plain_caret = if removed.size == 1 and changed.start <= selection.head < changed.end {
+    changed.start + caret_in_block
+  } else {
+    selections.moved_caret(text, selection.head, passage.end, changes)
+  }
+
+  split.selected(selection, plain_caret)
 }
 
 // The new text, in three parts.
@@ -102,8 +112,16 @@ fn Side.is_read_at(self, syntax: Syntax, text: Str, found: Tokens, start: Int) -
   restored == "{text[..start]}{@plain}{text[start + @text.size..]}"
 }
 
-fn Split.selected(self, selection: Selection) -> Edit {
+// Selects what was switched on, given where a caret would be if the pieces were uncommented too.
+fn Split.selected(self, selection: Selection, plain_caret: Int) -> Edit {
   text = @text()
   on = Span { start: @upper.text.size, end: text.size - @lower.text.size }.trimmed(text)
-  Edit { text, selection: selections.moved_to(selection, on) }
+  if selection.anchor != selection.head or lines.has_break(on.of(text)) {
+    return Edit { text, selection: selections.moved_to(selection, on) }
+  }
+
+  line = lines.around(text, on)
+  column = plain_caret + @upper.text.size - @upper.plain.size - line.start
+  caret = line.start + line.of(text).first_bytes(column).size
+  Edit { text, selection: Selection { anchor: caret, head: caret } }
 }

@@ -19,8 +19,8 @@ fn split_in(language: Language, marked: Str) -> Text { split_under(language.synt
 
 test "the lines above and below stay off" {
   ending = each("\n", "\r\n", "\r")
-  expect split("p \{\n  /*\n  a;\n  b;\n  ‹c›;\n  d;\n  */\n}".replace("\n", ending))
-    == "p \{\n  /*\n  a;\n  b;\n  */\n  ‹c;›\n  /* d; */\n}".replace("\n", ending)
+  expect split("p \{\n  /*\n  a;\n  b;\n  ‹›c;\n  d;\n  */\n}".replace("\n", ending))
+    == "p \{\n  /*\n  a;\n  b;\n  */\n  ‹›c;\n  /* d; */\n}".replace("\n", ending)
 }
 
 test "a block isn't split unless that's asked for" {
@@ -62,7 +62,7 @@ test "blank lines stay outside a piece" {
 }
 
 test "code that shares a line with the block stays as it is" {
-  expect split("f(/* a,\n  ‹b›,\n  c, */ d)") == "f(/* a, */\n  ‹b,›\n  /* c, */ d)"
+  expect split("f(/* a,\n  ‹›b,\n  c, */ d)") == "f(/* a, */\n  ‹›b,\n  /* c, */ d)"
   expect split_in(:c, "a/ /*  b\n‹c›\nd\ne */f") == "a/ /*  b */\n‹c›\n/* d\ne */f"
 }
 
@@ -92,7 +92,7 @@ test "the selection keeps its direction" {
 
 test "a piece gets the first declared block, and its escapes" {
   expect split_in(:pascal, "(*\n‹a›\nb \{ c }\n*)") == "‹a›\n\{ b \{ c U+007D }"
-  expect split_under(with_doc_blocks(), "/**\n * a\n * ‹b›\n */") == "/* a */\n‹b›"
+  expect split_under(with_doc_blocks(), "/**\n * a\n * ‹›b\n */") == "/* a */\n‹›b"
   expect split_under(with_doc_blocks(), "/**\n * a\n * b\n */") == "‹a\nb›"
 }
 
@@ -104,7 +104,7 @@ test "a byte order mark in a block stays with its line" {
 
 test "a line can't leave a block or a string open into the piece below" {
   expect split("x\n/*\n‹›a /* b\nc\n*/") fails :cannot_split(2)
-  expect split("x\n/*\na /* b\n‹c›\n*/") == "x\n/* a /* b */\n‹c›"
+  expect split("x\n/*\na /* b\n‹›c\n*/") == "x\n/* a /* b */\n‹›c"
   expect split("/*\na\n‹b› /* c\n*/") == "/* a */\n‹b /* c›"
   expect split_in(:c, "‹// /* a\n/* b›\nc */") fails :cannot_split(8)
 }
@@ -127,8 +127,8 @@ test "a piece that commenting would refuse is refused" {
 }
 
 test "the pieces of a box are boxes" {
-  expect split("/*******\n * a   *\n * ‹b›cd *\n *     *\n * e   *\n *******/")
-    == "/*****\n * a *\n *****/\n‹bcd›\n\n/*****\n * e *\n *****/"
+  expect split("/*******\n * a   *\n * ‹›bcd *\n *     *\n * e   *\n *******/")
+    == "/*****\n * a *\n *****/\n‹›bcd\n\n/*****\n * e *\n *****/"
 
   unchanged = "/*******\n * a   *\n * bcd *\n * ‹›    *\n * e   *\n *******/"
   expect split(unchanged) == unchanged
@@ -158,4 +158,32 @@ test "a piece that shares its line isn't boxed" {
 test "a piece isn't boxed in stars that are forbidden" {
   syntax = Syntax.new(blocks: [Block { open: "<#", close: "#>", forbidden: ["**"] }])
   expect split_under(syntax, "<#---\na\n‹b›\n---#>") fails :cannot_split(0)
+}
+
+test "commenting the line again doesn't rejoin the pieces" {
+  expect split("p \{\n  /*\n  a;\n  b;\n  */\n  ‹›c;\n  /* d; */\n}")
+    == "p \{\n  /*\n  a;\n  b;\n  */\n  /* ‹›c; */\n  /* d; */\n}"
+}
+
+test "a caret stays with its character, or goes to where that was" {
+  (row, line) = each(
+    (` ‹›  *   *\/ é  * `, ` ‹›   */ é `),
+    (`   ‹›*   *\/ é  * `, `  ‹›  */ é `),
+    (`   *  ‹› *\/ é  * `, `   ‹› */ é `),
+    (`   *   *‹›\/ é  * `, `    *‹›/ é `),
+    (`   *   *\/ ‹›é  * `, `    */ ‹›é `),
+    (`   *   *\/ é  ‹›* `, `    */ é‹› `),
+    (`   *   *\/ é  * ‹›`, `    */ é ‹›`),
+  )
+
+  expect split("  /******\n   * *\\/ *\n{row}\n   ******/").lines().last() == line
+}
+
+test "so it does on a line that the block shares, or that has a delimiter" {
+  expect split("/* a\nb */ /* c‹›d\ne */") == "/* a */\nb c‹›d\n/* e */"
+  expect split_in(:c, "/* a\nb */ // c‹›d") == "/* a */\nb c‹›d"
+  expect split(" ‹› /* a\nb */ c") == " ‹› a\n/* b */ c"
+  expect split("  /‹›** a\n   * b */") == "  ‹›a\n  /* b */"
+  expect split("/* a\n * b *‹›/ ") == "/* a */\nb‹› "
+  expect split("/* a\n * b */ ‹›") == "/* a */\nb ‹›"
 }
