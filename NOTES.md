@@ -75,4 +75,4 @@
 - After a split, a caret whose character is gone, such as one on a gutter, goes to where that was.
 - A block or a string that's left open into a piece has the call refused even if nothing ever closes it.
   If two blocks are split, the offset is that of the first whose piece would be misread.
-- A backslash may take in a piece if it takes in all of it, since its lines stay off.
+- A backslash may take in a piece's opener if all of the piece stays off, as one of a single line does.

@@ -9,6 +9,7 @@ import ./selections { Edit, Selection }
 import ./splices
 import ./syntaxes { Syntax }
 import ./tokens { Token, Tokens }
+import ./backslashes
 
 // A piece of the block that opens at this offset would be misread.
 pub data Misread { opener: Int }
@@ -90,23 +91,34 @@ fn Split.first_misread(self, syntax: Syntax, old_unclosed: Int?) -> Int? {
   found = tokens.find(syntax, text)
   lower_start = text.size - @lower.text.size
   if not @upper.is_read_at(syntax, text, found, 0) { return @upper.old_opener }
-  if not @lower.is_read_at(syntax, text, found, lower_start) { return @lower.old_opener }
-
-  // We pass over an opener that's never closed, but a compiler would read on into the piece. Only
-  // the first is reported, so one that was there already could hide one in the taken lines.
-  unclosed = try found.unclosed
-  is_left_open = @lower.comment is not none
-    and unclosed < lower_start
-    and (unclosed != old_unclosed or tokens.find(syntax, @taken).unclosed is not none)
-  if is_left_open { @lower.old_opener } else { none }
+  if @lower.comment is none { return none }
+  is_read = @lower.is_read_at(syntax, text, found, lower_start)
+    and not @leaves_open(syntax, old_unclosed, found.unclosed)
+  if is_read { none } else { @lower.old_opener }
 }
 
-// Whether the piece is read as one block that uncommenting undoes, if this side begins at `start`.
+// Whether the taken lines open something that's never closed, given the first such opener in the
+// old text and in the new. We pass over it, but a compiler would read on into the piece below.
+fn Split.leaves_open(self, syntax: Syntax, old_unclosed: Int?, unclosed: Int?) -> Bool {
+  if unclosed != old_unclosed and unclosed is some(at) and at < @upper.text.size + @taken.size {
+    return true
+  }
+
+  // That reading misses one that's behind an earlier one, or that a backslash lays bare.
+  may_be_hidden = unclosed is not none or syntax.backslash_continues
+  may_be_hidden and tokens.find(syntax, @taken, syntax.backslash_continues).unclosed is not none
+}
+
+// Whether the piece is read as one block that uncommenting undoes, and no backslash switches any of
+// it on. This side begins at `start` in the new text.
 fn Side.is_read_at(self, syntax: Syntax, text: Str, found: Tokens, start: Int) -> Bool {
   comment = @comment else return true
   span = Span { start: start + comment.start, end: start + comment.end }
   [token] = found.overlapping(span) else return false
   if token.span != span or token.kind is not :block(_) { return false }
+  if syntax.backslash_continues and not backslashes.read(syntax, text).agrees_on(text, span) {
+    return false
+  }
 
   restored = splices.apply(text, passages.switch_on(syntax, text, [token]))
   restored == "{text[..start]}{@plain}{text[start + @text.size..]}"

@@ -1,7 +1,7 @@
 // Switching on only the selected lines of a block.
 
 import commenting { Block, Quote, Syntax }
-import ./helpers { Language, parse, show, with_doc_blocks }
+import ./helpers { Language, continued, parse, show, with_doc_blocks }
 
 fn blocks_only(nests: Bool = false) -> Syntax {
   quotes = [Quote { mark: `"` }, Quote { mark: "'" }]
@@ -186,4 +186,23 @@ test "so it does on a line that the block shares, or that has a delimiter" {
   expect split("  /‹›** a\n   * b */") == "  ‹›a\n  /* b */"
   expect split("/* a\n * b *‹›/ ") == "/* a */\nb‹› "
   expect split("/* a\n * b */ ‹›") == "/* a */\nb ‹›"
+}
+
+test "a declared backslash can't take in a piece's opener and switch its lines on" {
+  marked = "/*\n‹›// a \\\nb\nc\n*/"
+  expect split_under(continued(:c), marked) fails :cannot_split(0)
+  expect split_in(:c, marked) == "‹›// a \\\n/*\nb\nc\n*/"
+  expect split_under(continued(:c), "/****\n * ‹›// a \\\n * b\n ****/") fails :cannot_split(0)
+  expect split_under(continued(:c), "// a \\\n/*\nb\nc\n‹›d\n*/") fails :cannot_split(7)
+}
+
+test "nor can it leave a string open into a piece" {
+  expect split_under(continued(:rust), "/*\n‹// a \\\n\"b\nc\"›\nd\n*/") fails :cannot_split(0)
+}
+
+test "it may take in a whole piece, and doesn't change which lines are taken" {
+  syntax = if each(false, true) { continued(:c) } else { Language.c.syntax() }
+  expect split_under(syntax, "/*\n‹›// a \\\nb\n*/") == "‹›// a \\\n/* b */"
+  expect split_under(syntax, "/*\n‹›// a \\\n\nb\nc\n*/") == "‹›// a \\\n\n/*\nb\nc\n*/"
+  expect split_under(syntax, "/*\n// a \\\n‹›b\nc\n*/") == "/* // a \\ */\n‹›b\n/* c */"
 }
