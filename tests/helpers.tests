@@ -62,7 +62,11 @@ pub fn show(changed: Edit) -> Text {
 pub fn commented(language: Language, marked: Str, style: Style? = none) -> Text {
   (text, selection) = parse(marked)
   changed = commenting.comment(language.syntax(), text, selection, style)
-  expect commenting.uncomment(language.syntax(), changed.text, changed.selection).text == text
+  for split in [false, true] {
+    expect commenting.uncomment(language.syntax(), changed.text, changed.selection, split).text
+      == text
+  }
+
   show(changed)
 }
 

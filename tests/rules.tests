@@ -68,6 +68,7 @@ fn check_comment(
   }
 
   expect commenting.uncomment(syntax, off.text, off.selection).text == text
+  expect commenting.uncomment(syntax, off.text, off.selection, split: true).text == text
   (first, last) = range_of(text, selection)
   if text[first..last].trim().is_empty() {
     expect off.text == text

@@ -59,6 +59,7 @@ test "a block with no line taken stays as it is" {
 test "blank lines stay outside a piece" {
   expect split("/* ‹it›'s\n\n   b;\n   c; */") == "‹it's›\n\n   /*\n   b;\n   c;\n   */"
   expect split("/*\n\na\n \n‹b›\n\n*/") == "\n/* a */\n \n‹b›\n"
+  expect split("/*\n'a\\\n\n‹b›\n*/") == "/* 'a\\ */\n\n‹b›"
 }
 
 test "code that shares a line with the block stays as it is" {
@@ -99,6 +100,7 @@ test "a piece gets the first declared block, and its escapes" {
 test "a byte order mark in a block stays with its line" {
   expect split("/*\n\u{feff}a\n‹b›\n*/") == "/* \u{feff}a */\n‹b›"
   expect split("x\n/*\n\u{feff}'a\\\n‹b›'\nc\n*/") == "x\n‹\u{feff}'a\\\nb'›\n/* c */"
+  expect split("/*\n\u{feff}‹a›\nb\n*/") == "‹\u{feff}a›\n/* b */"
   expect split("\u{feff}/*\na\n‹b›\n*/") == "\u{feff}/* a */\n‹b›"
 }
 
