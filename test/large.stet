@@ -7,6 +7,7 @@ const count = 100_000
 fn main() {
   try_round_trips()
   try_backslashes()
+  try_splits()
 }
 
 fn c_like(backslash_continues: Bool) -> Syntax {
@@ -72,4 +73,36 @@ fn try_backslashes() {
 
     Console.print("{name}: {text.size} bytes, 3 calls in {Clock.monotonic() - started}")
   }
+}
+
+// Each block has a line in its middle to switch on, between two copies of a sample.
+fn try_splits() {
+  syntax = c_like(backslash_continues: true)
+  samples: List<(Text, Text)> = [
+    ("ordinary code", "  total += price(\"a\"); /* why */ // note\n".repeat(count / 2)),
+    ("prose with closers", "It isn't \"closed by */ or by a quote.\n".repeat(count / 2)),
+    ("short lines", "a\n".repeat(count)),
+    ("chained blocks", "/* a\n*/ b ".repeat(count) + "\n"),
+  ]
+
+  for (name, half) in samples {
+    text = "{half}@\n{half}"
+    for style in [Style.block, :boxed] {
+      off = commenting.comment(syntax, text, Selection { anchor: 0, head: text.size }, style).text
+      piece = commenting.comment(syntax, half, Selection { anchor: 0, head: half.size }, style).text
+      middle = off.find('@') else panic("commenting keeps the middle line")
+
+      started = Clock.monotonic()
+      split =
+        commenting.toggle(syntax, off, Selection { anchor: middle, head: middle }, split: true)
+      if split.text != "{piece}@\n{piece}" { panic("{name} didn't split in the style {style}") }
+      Console.print("{name}, {style}: {off.size} bytes, split in {Clock.monotonic() - started}")
+    }
+  }
+
+  // Each line that's taken cuts another comment.
+  chain = "/* a\n*/ b ".repeat(count)
+  split =
+    commenting.toggle(syntax, "/*\n{chain}\nc\n*/", Selection { anchor: 3, head: 3 }, split: true)
+  if split.text != "{chain}\n/* c */" { panic("a chain of comments wasn't taken whole") }
 }
