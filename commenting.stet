@@ -22,6 +22,7 @@ import ./core/splices { Splice }
 import ./core/splitting
 import ./core/syntaxes
 import ./core/tokens { Token, Tokens }
+import ./core/pieces
 
 pub type Syntax = syntaxes.Syntax
 pub type Block = syntaxes.Block
@@ -143,6 +144,9 @@ pub fn comment(syntax: Syntax, text: Str, selection: Selection, style: Style? = 
       and is_commented(syntax, result.text, result.selection)
   }
 
+  // So they come off in the same way with `split`, by split_needs_a_cut_block.
+  claim if gets_markers and succeeds { not cuts_block(syntax, result.text, result.selection) }
+
   // It's refused for no other reasons than these, and :ambiguous.
   spec is_allowed =
     style is none or (style is some(wanted) and passages.is_declared(syntax, wanted))
@@ -177,18 +181,25 @@ pub fn uncomment(syntax: Syntax, text: Str, selection: Selection, split: Bool = 
     == (selection.fits(text)
       and (selection.is_blank(text) or is_commented(syntax, text, selection)))
 
+  // A refusal to split gives the opener of a block that's partly selected.
+  claim if fails :cannot_split(at) {
+    split
+      and splitting.is_cut_at(tokens.find(syntax, text), selections.span_of(text, selection), at)
+  }
+
   span = selected(text, selection)
   if span.is_empty() { return Edit { text, selection } }
 
   found = tokens.find(syntax, text)
   if not found.comment_out(text, span) { fail :not_commented }
-  if split {
+  comments = found.overlapping(span)
+  if split and comments.any(each => pieces.can_be_cut(each, span)) {
     return splitting.uncomment(syntax, text, found, selection, span) catch misread {
       fail :cannot_split(misread.opener)
     }
   }
 
-  changes = passages.switch_on(syntax, text, found.overlapping(span))
+  changes = passages.switch_on(syntax, text, comments)
   selections.change(text, selection, passages.whole_tokens(found, span), changes)
 }
 
@@ -255,6 +266,13 @@ fn without_backslashes(
   harmless
 }
 
+// Whether a selection has some of a block, but not all. Only claims call this.
+fn cuts_block(syntax: Syntax, text: Str, selection: Selection) -> Bool {
+  span = selected(text, selection) catch _ { return false }
+  not span.is_empty()
+    and tokens.find(syntax, text).overlapping(span).any(each => pieces.can_be_cut(each, span))
+}
+
 // The style that `comment` uses. Only claims call this.
 fn style_for(syntax: Syntax, text: Str, selection: Selection, wanted: Style?) -> Style? {
   span = selected(text, selection) catch _ { return none }
@@ -276,6 +294,12 @@ fn unchecked_comment(syntax: Syntax, text: Str, selection: Selection, wanted: St
 
   claim if gets_markers and succeeds and restores(syntax, result, text) returns is_restored {
     is_restored
+  }
+
+  claim if gets_markers
+      and succeeds
+      and cuts_block(syntax, result.text, result.selection) returns cuts {
+    not cuts
   }
 
   claim if succeeds and not selection.is_blank(text) and passages.is_sure_to_close(syntax, chosen) {
@@ -306,7 +330,8 @@ fn unchecked_comment(syntax: Syntax, text: Str, selection: Selection, wanted: St
   prove if gets_markers {
     selections.is_followed(text, selection, commented)
       and not commented.selection.is_blank(commented.text)
-      and if restores(syntax, commented, text) returns is_restored { is_restored }
+      and (if restores(syntax, commented, text) returns is_restored { is_restored })
+      and if cuts_block(syntax, commented.text, commented.selection) returns cuts { not cuts }
   } by {
     no_token_is_in_byte_order_mark(syntax, text, found)
     markers_are_undone(syntax, text, found, selection, passage, changes, commented)

@@ -102,19 +102,14 @@ pub fn unframe(open: Str, text: Str, indent: Span, inside: Span) -> List<Span> {
 
   claim are_parts_of(text, indent.union(inside), result)
 
-  var rows = lines.split(text, inside)
-  top = rows.remove(0)
+  all = lines.split(text, inside)
+  top = all[0]
   heading = top.of(text)
-  last = rows.remove(rows.size - 1)
-  bottom = last.of(text)
 
   // A rule that's set off by a space is only a border if there's one at the other end too.
-  is_ruled = are_rules(heading, bottom)
-  if not (is_ruled or lines.is_blank(bottom) or is_flourish(bottom.trim_start())) {
-    rows.push(Span { ..last, end: last.start + bottom.trim_suffix(" ").size })
-  }
-
-  if is_ruled { rows.retain(row => not is_rule(row.of(text).trim())) }
+  is_ruled = are_rules(heading, all[all.size - 1].of(text))
+  rows = without_rules(text, all[1..], is_ruled)
+  prove are_parts_of(text, inside, rows)
   drawn = rows.map(row => row.of(text))
   gutter = gutter_of(drawn, open, indent.of(text), is_ruled)
   edge = if is_ruled and gutter is some(left) { edge_facing(left, drawn, heading) } else { none }
@@ -125,6 +120,8 @@ pub fn unframe(open: Str, text: Str, indent: Span, inside: Span) -> List<Span> {
   }
 
   for row in rows {
+    invariant are_parts_of(text, indent.union(inside), parts)
+
     if gutter is some(left) {
       parts.extend(between_sides(text, row, indent, left, edge))
     } else {
@@ -137,6 +134,24 @@ pub fn unframe(open: Str, text: Str, indent: Span, inside: Span) -> List<Span> {
   // The comment's own last line has an ending.
   _ = parts.pop()
   parts
+}
+
+// The lines below an opener's, without any that are borders, or the padding before the closer.
+fn without_rules(text: Str, below: [Span], is_ruled: Bool) -> List<Span> {
+  proved require below.size > 0, every line in below { line.fits(text) }
+
+  claim every row in result {
+    row.fits(text) and any line in below { line.covers(row) }
+  }
+
+  var rows = below[..below.size - 1].filter(row => not (is_ruled and is_rule(row.of(text).trim())))
+  last = below[below.size - 1]
+  bottom = last.of(text)
+  if not (is_ruled or lines.is_blank(bottom) or is_flourish(bottom.trim_start())) {
+    rows.push(Span { ..last, end: last.start + bottom.trim_suffix(" ").size })
+  }
+
+  rows
 }
 
 fn are_rules(top: Str, bottom: Str) -> Bool {

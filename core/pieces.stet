@@ -16,8 +16,12 @@ pub data Piece { text: Text = "", old_opener: Int = 0, was_ruled: Bool = false }
 
 pub fn Piece.is_blank(self) -> Bool { lines.is_blank(@text) }
 
+pub spec fn Piece.is_from(self, block: Token, selected: Span) -> Bool {
+  lines.all_blank(@text) or (can_be_cut(block, selected) and @old_opener == block.span.start)
+}
+
 // `caret` is where the selection's head ends up in the block's uncommented text.
-pub data Cut { above: Piece = Piece {}, below: Piece = Piece {}, caret: Int = 0 }
+pub data Cut { above: Piece = Piece {}, below: Piece = Piece {}, caret: Size = 0 }
 
 // Only a block that's partly outside the selection can be split, or left as it is.
 pub fn can_be_cut(comment: Token, selected: Span) -> Bool {
@@ -28,6 +32,12 @@ pub fn can_be_cut(comment: Token, selected: Span) -> Bool {
 // What's left of a comment that the selection touches. Both pieces are blank if it comes off whole,
 // and there's no cut if it stays as it is.
 pub fn cut(syntax: Syntax, text: Str, comment: Token, selected: Span, head: Int) -> Cut? {
+  proved require comment.is_in(syntax, text), selected.fits(text), text.is_boundary(head)
+
+  claim if result is some(left) {
+    left.above.is_from(comment, selected) and left.below.is_from(comment, selected)
+  }
+
   :block(index) = comment.kind else return Cut {}
   if not can_be_cut(comment, selected) { return Cut {} }
 
@@ -53,27 +63,49 @@ pub fn cut(syntax: Syntax, text: Str, comment: Token, selected: Span, head: Int)
 
 // Whether some lines of a block are just its first, or just its last.
 fn is_delimiter_line(text: Str, block: Span, rows: Span) -> Bool {
+  proved require rows.fits(text)
+
   not lines.has_break(rows.of(text)) and (rows.start <= block.start or block.end <= rows.end)
 }
 
 // The lines that some words are on, and those of any comment or string that they'd cut. A byte
 // order mark inside a block is part of its line.
 fn whole_lines(syntax: Syntax, said: Str, words: Span) -> Span {
+  proved require words.fits(said)
+
+  claim result.fits(said) and result.covers(words)
+
   grown = passages.whole_lines(tokens.find(syntax, said), said, words)
   if grown.start == lines.first_start(said) { Span { ..grown, start: 0 } } else { grown }
 }
 
-// What a block says. Its `parts` are joined into `kept`, and `escapes` turn that into `text`.
-data Said { parts: List<Span>, kept: Text, escapes: List<Splice>, text: Text }
+// What a block says. Its `parts` of the source are joined into `kept`, and `escapes` turn that into
+// `text`.
+data Said { source: Str, parts: List<Span>, kept: Text, escapes: List<Splice>, text: Text }
+
+spec fn Said.is_valid(self) -> Bool {
+  (every part in @parts { part.fits(@source) })
+    and @kept == lines.joined(@source, @parts)
+    and splices.are_within(@kept, lines.all_of(@kept), @escapes)
+    and @text == splices.applied(@kept, @escapes)
+}
 
 fn Said.of(block: Block, source: Str, parts: [Span]) -> Said {
+  proved require block.is_valid(), every part in parts { part.fits(source) }
+
+  claim result.is_valid()
+
   kept = lines.join(source, parts)
   text = unprotect(block, kept)
   escapes = differences.rewrite(kept, Span { start: 0, end: kept.size }, text)
-  Said { parts, kept, escapes, text }
+  Said { source, parts, kept, escapes, text }
 }
 
-// Where an offset of the commented text ends up.
+// Where an offset of the source ends up.
 fn Said.place_of(self, at: Int) -> Int {
-  selections.moved_caret(@kept, lines.size_before(@parts, at), @kept.size, @escapes)
+  proved require @is_valid(), @source.is_boundary(at)
+
+  claim @text.is_boundary(result)
+
+  selections.moved_caret(@kept, lines.size_before(@source, @parts, at), @kept.size, @escapes)
 }

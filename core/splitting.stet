@@ -14,11 +14,34 @@ import ./backslashes
 // A piece of the block that opens at this offset would be misread.
 pub data Misread { opener: Int }
 
+// A block that's partly selected opens at the offset.
+pub spec fn is_cut_at(found: Tokens, selected: Span, opener: Int) -> Bool {
+  any block in found.all {
+    block.span.start == opener
+      and block.span.overlaps(selected)
+      and pieces.can_be_cut(block, selected)
+  }
+}
+
 // Uncomments the selection, which stands for `span` and is all in comments.
 pub fn uncomment(syntax: Syntax, text: Str, found: Tokens, selection: Selection, span: Span) -> Edit
     fails Misread {
-  var removed = List<Token>(), above = Piece {}, below = Piece {}, caret_in_block = 0
-  for comment in found.overlapping(span) {
+  proved require selection.fits(text), span.fits(text), tokens.are_in(syntax, text, found.all)
+  proved require every token in found.all {
+    not token.span.overlaps(span) or token.kind is not :string(_)
+  }
+
+  claim if succeeds { result.selection.fits(result.text) }
+  claim if fails misread { is_cut_at(found, span, misread.opener) }
+
+  touched = found.overlapping(span)
+  var removed = List<Token>(), above = Piece {}, below = Piece {}, caret_in_block: Size = 0
+  for i, comment in touched {
+    invariant tokens.are_comments(text, removed) and tokens.are_in(syntax, text, removed)
+    invariant every each in removed { i > 0 and each.span.end <= touched[i - 1].span.end }
+    invariant above.is_blank() or is_cut_at(found, span, above.old_opener)
+    invariant below.is_blank() or is_cut_at(found, span, below.old_opener)
+
     cut = pieces.cut(syntax, text, comment, span, selection.head) else continue
     if removed.is_empty() { above = cut.above }
     below = cut.below
@@ -35,6 +58,7 @@ pub fn uncomment(syntax: Syntax, text: Str, found: Tokens, selection: Selection,
 
   changed = splices.extent(passage, changes)
   said = splices.apply_within(text, changed, changes)
+  proof splices.keeps_both_sides(text, changed, changes)
   split = Split {
     upper: switch_off(syntax, text[..changed.start], above, ""),
     taken: said.trim_prefix(above.text).trim_suffix(below.text),
@@ -61,7 +85,23 @@ data Split { upper: Side, taken: Text, lower: Side }
 // that's the `comment`, unless it's blank.
 data Side { plain: Text, text: Text, comment: Span?, old_opener: Int }
 
+spec fn Side.fits(self) -> Bool {
+  @comment is none or (@comment is some(span) and span.fits(@text))
+}
+
 fn switch_off(syntax: Syntax, before: Str, piece: Piece, after: Str) -> Side fails Misread {
+  proved require lines.all_blank(piece.text) or syntax.blocks.size > 0
+
+  claim if succeeds {
+    result.fits()
+      and result.old_opener == piece.old_opener
+      and (result.comment is none) == lines.all_blank(piece.text)
+  }
+
+  claim if fails misread {
+    misread.opener == piece.old_opener and not lines.all_blank(piece.text)
+  }
+
   plain = "{before}{piece.text}{after}"
   old_opener = piece.old_opener
   if piece.is_blank() {
@@ -87,6 +127,12 @@ fn Split.text(self) -> Text { "{@upper.text}{@taken}{@lower.text}" }
 
 // The old opener of the first piece that would be misread, given what the old text left unclosed.
 fn Split.first_misread(self, syntax: Syntax, old_unclosed: Int?) -> Int? {
+  proved require @upper.fits(), @lower.fits()
+
+  claim if result is some(opener) {
+    any side in [@upper, @lower] { side.comment is not none and side.old_opener == opener }
+  }
+
   text = @text()
   found = tokens.find(syntax, text)
   lower_start = text.size - @lower.text.size
@@ -112,6 +158,11 @@ fn Split.leaves_open(self, syntax: Syntax, old_unclosed: Int?, unclosed: Int?) -
 // Whether the piece is read as one block that uncommenting undoes, and no backslash switches any of
 // it on. This side begins at `start` in the new text.
 fn Side.is_read_at(self, syntax: Syntax, text: Str, found: Tokens, start: Int) -> Bool {
+  proved require @fits(), tokens.are_in(syntax, text, found.all)
+  proved require text.is_boundary(start), text.is_boundary(start + @text.size)
+
+  claim result or @comment is not none
+
   comment = @comment else return true
   span = Span { start: start + comment.start, end: start + comment.end }
   [token] = found.overlapping(span) else return false
@@ -126,6 +177,10 @@ fn Side.is_read_at(self, syntax: Syntax, text: Str, found: Tokens, start: Int) -
 
 // Selects what was switched on, given where a caret would be if the pieces were uncommented too.
 fn Split.selected(self, selection: Selection, plain_caret: Int) -> Edit {
+  proved require 0 <= plain_caret <= 1 << 57
+
+  claim result.selection.fits(result.text)
+
   text = @text()
   on = Span { start: @upper.text.size, end: text.size - @lower.text.size }.trimmed(text)
   if selection.anchor != selection.head or lines.has_break(on.of(text)) {

@@ -1,5 +1,14 @@
 part of commenting
 
+// `split` makes no difference unless the selection has some of a block, but not all.
+pub proof fn split_needs_a_cut_block(syntax: Syntax, text: Str, selection: Selection) {
+  claim if not cuts_block(syntax, text, selection)
+      and (uncomment(syntax, text, selection) succeeds) {
+    (uncomment(syntax, text, selection, split: true) succeeds)
+      and uncomment(syntax, text, selection, split: true) == uncomment(syntax, text, selection)
+  }
+}
+
 proof fn no_token_is_in_byte_order_mark(syntax: Syntax, text: Str, found: Tokens) {
   require round_trip.has_plain_marker(syntax),
     reading.is_found_in(syntax, text, found),
@@ -29,6 +38,7 @@ proof fn markers_are_undone(
   claim selections.is_followed(text, selection, commented)
   claim not commented.selection.is_blank(commented.text)
   claim if restores(syntax, commented, text) returns is_restored { is_restored }
+  claim if cuts_block(syntax, commented.text, commented.selection) returns cuts { not cuts }
 
   marked = commented.text
   round_trip.marking_can_be_undone(syntax, text, passage, changes, marked)
@@ -60,6 +70,7 @@ proof fn uncommenting_unmarks(syntax: Syntax, commented: Edit, passage: Span, or
   )
 
   claim if restores(syntax, commented, original) returns is_restored { is_restored }
+  claim if cuts_block(syntax, commented.text, commented.selection) returns cuts { not cuts }
 
   if tokens.find(syntax, marked) returns found
       and selections.span_of(marked, commented.selection) returns span
