@@ -32,8 +32,8 @@ Each takes a syntax, a text and a selection. All but the first return the new `t
 |-|-|
 | `is_commented` | Says whether all that's selected, apart from blank space, is in comments. |
 | `comment` | Comments the selection out. It takes an optional style. Without one, whole lines get line markers and part of a line gets a block. |
-| `uncomment` | Removes one layer of commenting from each comment that's touched, with any border that it can tell from text. |
-| `toggle` | Uncomments a commented selection, and comments any other. It takes an optional style. |
+| `uncomment` | Removes one layer of commenting from each comment that's touched, with any border that it can tell from text. With `split: true`, it switches on only the selected lines of a block. |
+| `toggle` | Uncomments a commented selection, and comments any other. It takes an optional style, and `split`. |
 | `restyle` | Converts the comments in the selection to a style, and leaves the code between them alone. |
 
 A selection is two byte offsets, in either order, and a caret stands for its line. A call that can't
@@ -46,6 +46,40 @@ do its job fails with a `Problem`, such as `:not_commented`. commenting.stet lis
            two         * two *    # two #
            */          *******/   #######
 ```
+
+## Splitting a block
+`uncomment` and `toggle` switch a whole block on, unless you pass `split: true`. Then the lines above and
+below the selected ones stay off, as two pieces. The option changes neither commenting nor what counts as
+commented.
+
+```text
+Before     After toggle(c, text, caret_on_c, split: true)
+/*         /*
+a;         a;
+b;         b;
+c;         */
+d;         c;
+*/         /* d; */
+```
+
+- A block's *text lines* are those of which uncommenting leaves something nonblank. The selection takes each
+  on which it has anything nonblank of the block, even a gutter. If those cut a comment or a string in the
+  block's uncommented text, read by itself and ignoring `backslash_continues`, its lines are taken too.
+- The block comes off whole if all its text lines are taken, or if the whole selection is on its opener's or
+  closer's line and that's no text line. Otherwise, with none taken, it stays as it is.
+- Each block is judged by itself. Line comments, and boxes with a comment on each line, come off as usual.
+- A piece is written as `comment` would write it, in the first declared block, without the blank lines at its
+  ends. It's boxed if the old block loses a top and a bottom rule, unless the piece shares a line.
+- The new selection runs from the first nonblank character that's switched on to just after the last. A caret
+  that switches on one line stays a caret, with its character. Commenting again doesn't rejoin the pieces.
+
+If a piece would be misread, the whole call fails with `:cannot_split`, which gives the offset of the old
+block's opener. The known causes are:
+- A line that's switched on leaves a block or a string open into the piece below, even if nothing closes it.
+- Under `backslash_continues`, a backslash would take in a piece's opener and so switch its lines on. Or one
+  takes in an earlier opener, so that a compiler would read the piece as part of a string or another block.
+- An earlier block or string is never closed, and the split would close it around a piece's opener.
+- Commenting the piece would be ambiguous, for one of the causes below.
 
 ## Declaring a syntax
 New comments use the first line marker and the first block. The others are only recognized, so list
@@ -71,8 +105,9 @@ and putting `// a \` in a block would switch that line on.
 - Taking in a blank line or another line comment is harmless, and is allowed.
 
 ## Limits
-- What counts as commented, and uncommenting, ignore `backslash_continues`. A line that's taken in doesn't
-  count as commented, and uncommenting `// a \` switches that line on with no warning.
+- What counts as commented ignores `backslash_continues`, and so does uncommenting, except to check the
+  pieces of a split. A line that's taken in doesn't count as commented, and uncommenting `// a \` switches
+  that line on with no warning.
 - Only the selected part of a line counts, so `f(/* a */)` is commented if just the block is selected.
 - The package knows only what's declared, and that includes quotes. There's no way to declare regular
   expression literals, heredocs, line endings other than LF, CR LF and CR, or delimiters that have to start
@@ -81,8 +116,9 @@ and putting `// a \` in a block would switch that line on.
   makes a box of 200 MB.
 - An escape in a hand-written comment is undone like one of ours, so `/* a*\/b */` becomes `a*/b`.
 - Two touching comments that are undone in the order they were made may leave extra spaces.
-- Uncommenting part of a block switches the whole block on. In a box that has a comment on each line, only
-  the selected ones are looked at, so a caret on `# a #` gives `a #`.
+- In a box that has a comment on each line, only the selected ones are looked at, so a caret on `# a #`
+  gives `a #`, with or without `split`.
+- If the upper piece of a split holds an opener that it doesn't close, uncomment the lower piece first.
 - Decoration is told by the opener that was read. If `/**` is listed, its star is no longer decoration, so
   uncommenting keeps the last star of `/** a **/`, and stars above a row of `/* */`.
 - In a ruled block, bars down both sides are a border, so a table there loses its outer bars.
@@ -102,7 +138,7 @@ and putting `// a \` in a block would switch that line on.
 
 ## How sure it is
 **Proved,** for every text, selection and syntax, unless a limit is given. The claims are in
-commenting.stet, and on `find`, `protect` and `own_delimiters_decide` in core/.
+commenting.stet, and on `find`, `protect`, `own_delimiters_decide` and `split_needs_a_cut_block` in core/.
 - **A selection counts as commented** exactly when it isn't blank, and all of it that isn't blank is
   in the comments that were found. Each of those starts with a declared marker, and ends where its
   line or block does. They're the ones that reading from left to right gives, with empty comments
@@ -123,25 +159,32 @@ commenting.stet, and on `find`, `protect` and `own_delimiters_decide` in core/.
   exact text.** That's for a text whose blocks and strings are closed, and a syntax in which no opener
   or quote begins with a byte order mark, and none of those and no empty comment begins with the first
   line marker and a space. Under `backslash_continues` they may be refused, and the rest still holds.
+  It holds with or without `split`.
+- **`split` changes nothing** unless the selection has some of a block that was found, but not all.
 - **Escapes can be undone exactly,** unless one code begins another, as above.
 - **Refusals.** `uncomment` accepts every valid selection that's commented or blank, and no other.
-  `toggle` is refused only if `comment` is. Apart from `:ambiguous`, `comment` fails only for a bad
-  offset, a style that isn't declared, something unclosed, or `:continues_line`. That's only given under
-  `backslash_continues`, by `restyle` too, and there's a backslash at its offset.
+  The one exception is `:cannot_split`, which needs `split`, and gives the opener of a block that's partly
+  selected. `toggle` is refused only if the call that it stands for is. Apart from `:ambiguous`, `comment`
+  fails only for a bad offset, a style that isn't declared, something unclosed, or `:continues_line`. That's
+  only given under `backslash_continues`, by `restyle` too, and there's a backslash at its offset.
 - **A new selection** is always in the new text, and between characters.
 - **Every call ends, and no index, range or sum in this package can panic.** Two panics are written
   out, for a box or a text of more than 2^56 columns or bytes. Running out of memory isn't covered,
   and nor is a panic inside Stet's own libraries.
 
-**Checked on every call,** which fails with `:ambiguous` or `:continues_line` if the check does:
-- Uncommenting a new block or box, with the selection that was returned, gives back the exact text.
+**Checked on every call,** which fails with `:ambiguous`, `:continues_line` or `:cannot_split` if the
+check does:
+- Uncommenting a new block or box, with the selection that was returned, gives back the exact text. That
+  it does so with `split` too is only tested.
+- Each piece of a split is read as one block, and uncommenting it gives back exactly what was put in it.
+  No declared backslash switches any of it on.
 - `restyle` leaves the code between comments exactly as it was. It joins or splits no words or lines
   of code, and indents none differently.
 - Under `backslash_continues`, no backslash has `comment` switch code outside the new comment off or on,
   or has `restyle` switch any. The reading that heeds backslashes, which this uses, is only tested.
 
 That these checks pass isn't proved, and nor is anything else about the text that `restyle` writes, or
-that `uncomment` makes of a hand-written comment.
+that `uncomment` makes of a hand-written comment, or about which lines a split takes.
 
 **Tested** on generated texts in ten real syntaxes, against a separate plain reader:
 - The rules above, and that the first two checks refuse no text whose blocks and strings are closed.
@@ -155,9 +198,13 @@ that `uncomment` makes of a hand-written comment.
   restyling.
 - Code that was commented out by hand comes back, with its indentation and any operator that ends its
   lines, from among borders.
+- A split switches on the lines that it should and no others, places the selection as described, and is what
+  uncommenting the block and commenting the rest would give. Uncommenting its pieces gives the text of the
+  call without `split`. It's refused only if something is left open, or a backslash would switch a piece on.
 - Nothing in a string counts as commented, and an empty comment is read as one under rival openers.
 - In four of the syntaxes, `backslash_continues` changes what a call does just when code would be
   switched off or on.
 
-How a box looks, which other hand-written borders are removed, and which backslash a refusal gives, are
-tested by examples. Each call reads the whole text, and takes up to about a second on 4 MB.
+How a box looks, which other hand-written borders are removed, which of them split into boxes, and which
+backslash a refusal gives, are tested by examples. Each call reads the whole text, and takes up to about a
+second on 4 MB.
