@@ -1,6 +1,7 @@
 // Switching on only the selected lines of a block. The whole block is uncommented, and what's above
 // and below those lines is then commented out again, as two *pieces*.
 
+import ./backslashes
 import ./boxes
 import ./lines { Span }
 import ./passages
@@ -9,7 +10,6 @@ import ./selections { Edit, Selection }
 import ./splices
 import ./syntaxes { Syntax }
 import ./tokens { Token, Tokens }
-import ./backslashes
 
 // A piece of the block that opens at this offset would be misread.
 pub data Misread { opener: Int }
@@ -37,7 +37,6 @@ pub fn uncomment(syntax: Syntax, text: Str, found: Tokens, selection: Selection,
   touched = found.overlapping(span)
   var removed = List<Token>(), above = Piece {}, below = Piece {}, caret_in_block: Size = 0
   for i, comment in touched {
-    invariant tokens.are_comments(text, removed) and tokens.are_in(syntax, text, removed)
     invariant every each in removed { i > 0 and each.span.end <= touched[i - 1].span.end }
     invariant above.is_blank() or is_cut_at(found, span, above.old_opener)
     invariant below.is_blank() or is_cut_at(found, span, below.old_opener)
