@@ -200,7 +200,8 @@ that `uncomment` makes of a hand-written comment, or about which lines a split t
   lines, from among borders.
 - A split switches on the lines that it should and no others, places the selection as described, and is what
   uncommenting the block and commenting the rest would give. Uncommenting its pieces gives the text of the
-  call without `split`. It's refused only if something is left open, or a backslash would switch a piece on.
+  call without `split`. In a text whose blocks and strings are closed, it's refused only if what the block
+  says can leave one open, or a backslash would switch a piece on.
 - Nothing in a string counts as commented, and an empty comment is read as one under rival openers.
 - In four of the syntaxes, `backslash_continues` changes what a call does just when code would be
   switched off or on.

@@ -2,8 +2,9 @@
 
 import commenting { Block, Edit, Selection, Style, Syntax }
 import random { Rng }
+import ./clashes
 import ./helpers { Language, continued }
-import ./model { is_break, range_of, read_comments }
+import ./model { is_break, is_word, range_of, read_comments }
 import ./samples { pick, random_continued, random_selection, random_syntax, random_text }
 
 const texts_per_seed = 20
@@ -199,7 +200,7 @@ test "in any text, the pieces are off, and uncommenting them finishes the job" (
   for _ in 0..texts_per_seed { check_any_split(edit rng, syntax, may_clash: false) }
 }
 
-test "that's so under a made-up syntax too, or the split is refused" (seed: u64) {
+test "that's so under a made-up syntax too, where a clash may have it refused" (seed: u64) {
   var rng = random.new(seed)
   for _ in 0..5 * texts_per_seed {
     syntax = random_syntax(edit rng) catch _ { continue }
@@ -226,7 +227,10 @@ fn check_any_split(edit rng: Rng, syntax: Syntax, may_clash: Bool) {
   plain = commenting.uncomment(syntax, text, selection).text
   split = commenting.uncomment(syntax, text, selection, split: true) catch :cannot_split(at) {
     expect at == start
-    expect may_clash or can_leave_open(syntax, plain, head.size, plain.size - tail.size)
+    said = range(head.size, plain.size - tail.size)
+    expect can_leave_open(syntax, plain, said.anchor, said.head)
+      or (may_clash
+        and [Style.block, :boxed].any(style => clashes.has_any(syntax, plain, said, style)))
     return
   }
 
@@ -238,13 +242,17 @@ fn check_any_split(edit rng: Rng, syntax: Syntax, may_clash: Bool) {
   expect without_piece(syntax, upper, head.size, first) == plain
 }
 
-// Whether what a block said has an opener that it doesn't close, or ends one that's begun before
-// it.
+// Whether what a block said has an opener that it doesn't close, or runs into the code before it so
+// as to make an opener or spoil a line marker.
 fn can_leave_open(syntax: Syntax, plain: Str, start: Int, end: Int) -> Bool {
   reading = read_comments(syntax, plain)
   reading.is_broken
     or read_comments(syntax, plain[start..end]).is_broken
     or (reading.token_at[start] is some(opener) and opener < start)
+    or (is_word(plain, start - 1)
+      and syntax.line_markers.any(
+        marker => is_word(marker, 0) and plain[start..].starts_with(marker)
+      ))
 }
 
 // Checks that a range is blank or is one comment, and uncomments it.

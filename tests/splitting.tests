@@ -208,3 +208,9 @@ test "it may take in a whole piece, and doesn't change which lines are taken" {
   expect split_under(syntax, "/*\n‹›// a \\\n\nb\nc\n*/") == "‹›// a \\\n\n/*\nb\nc\n*/"
   expect split_under(syntax, "/*\n// a \\\n‹›b\nc\n*/") == "/* // a \\ */\n‹›b\n/* c */"
 }
+
+test "a taken line is read along with the code that it joins" {
+  syntax = Syntax.new(["REM"], blocks_only().blocks)
+  expect split_under(syntax, "a /*‹REM› /*\nb*/") == "a ‹REM /*›\n/* b */"
+  expect split_under(syntax, "a/*‹REM› /*\nb*/") fails :cannot_split(1)
+}
