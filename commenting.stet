@@ -325,6 +325,12 @@ fn unchecked_comment(syntax: Syntax, text: Str, selection: Selection, wanted: St
     fail :ambiguous
   }
 
+  // Without these steps, only the longer search proves that the selection ends up in one block.
+  prove selections.is_in(selection, text, passage)
+  prove if passages.is_sure_to_close(syntax, style) {
+    closing.can_enclose(syntax.blocks[0], text, passage)
+  }
+
   changes = passages.switch_off(syntax, style, text, passage)
   commented = selections.change(text, selection, passage, changes)
   prove if gets_markers {
