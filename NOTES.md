@@ -1,9 +1,7 @@
 # Notes
 
 ## Open questions about the spec
-- **Is a rule with words after it a top rule?** It's taken for one, since uncommenting takes it off. So a
-  block from `/***** Title` to a line of `*****/` splits into boxes. A piece that shares its line with code
-  is plain even then, as a box would take that code in.
+None.
 
 ## Rules that must always hold
 1. If I comment a passage and then uncomment it, I get back exactly the text that I had, with the
@@ -20,14 +18,18 @@
    new comment off or on, and restyling switches none at all.
 8. Splitting a block switches on the lines that are taken, and none of its others.
 9. Uncommenting each piece of a split block gives exactly the text that the call would have given without
-   the option. The lower piece goes first, since the upper one may hold an opener that's never closed.
+   the option, in either order. But if uncommenting the upper piece would leave a block or a string open
+   into the lower, it's enough that this holds with the lower one first.
+10. Tight line markers are only a preference. Declaring them never makes a call fail that succeeds without
+    them, and changes nothing about blocks, boxes, splitting a block, restyling or what counts as commented.
 
 ## Other rules that a user would notice
 - A line ends with LF, CR LF or CR, and nothing else. Added lines use the ending that's next to them.
 - Blank means spaces, tabs, form feeds and line endings. A byte order mark stays first in the file.
 - Commenting or uncommenting a blank selection changes nothing, and it doesn't count as commented.
 - Line markers and boxes take whole lines. Markers go in the column of the least indented line, with
-  a space after them, and blank lines get none.
+  a space after them unless they're tight, and blank lines get none.
+- The markers of one call are all tight or all have their space, since uncommenting treats them alike.
 - Commenting grows to take in any comment or string that the selection cuts.
 - Unless a block is split, the new selection covers the old one and all that changed, and keeps its
   direction. A caret stays a caret when one line changes and none is added. It stays with its character.
@@ -40,6 +42,9 @@
   code, such as `U+007D`.
 - Uncommenting leaves the space after the line markers if any of the lines has none, to keep their
   indentation in step. That goes for lines in a box too.
+- Where tight markers are preferred, uncommenting takes that space outside a box only if every line comment
+  there that says something has it, and one has something nonblank right after it. A marker with only blank
+  space after it has no say, and follows the others. By itself, it leaves that space.
 - A block or a string that's never closed is read as plain text, and no block can be put after it,
   though one that's there already can be split. Nor is a later opener of the same kind a comment. A string
   that can't span lines ends with its line.
@@ -72,6 +77,7 @@
   comments, if they end there. A new block can't start in a line that's taken in and end after it.
 - In splitting, blank space at a selection's ends doesn't count, so `/*` and its line ending are a
   selection on the opener's line. Code beside a delimiter doesn't make its line a text line.
+- A rule with words after it, as in `/***** Title`, is a top rule, so such a block can split into boxes.
 - After a split, a caret whose character is gone, such as one on a gutter, goes to where that was.
 - A block or a string that's left open into a piece has the call refused even if nothing ever closes it.
   If two blocks are split, the offset is that of the first whose piece would be misread.
