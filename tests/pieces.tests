@@ -240,6 +240,19 @@ fn check_any_split(edit rng: Rng, syntax: Syntax, may_clash: Bool) {
   last = max(split.selection.anchor, split.selection.head)
   upper = without_piece(syntax, split.text, last, split.text.size - tail.size)
   expect without_piece(syntax, upper, head.size, first) == plain
+
+  // The other order works too, unless the upper piece leaves something open into the lower.
+  lower = without_piece(syntax, split.text, head.size, first)
+  taken_end = lower.size - (split.text.size - last)
+  lower_start = lower.size - split.text[last..].trim_start().size
+  if not is_open_at(syntax, lower, lower_start) {
+    expect without_piece(syntax, lower, taken_end, lower.size - tail.size) == plain
+  }
+}
+
+fn is_open_at(syntax: Syntax, text: Str, at: Int) -> Bool {
+  read_comments(syntax, text[..at]).is_broken
+    or (read_comments(syntax, text).token_at.get(at) is some(some(opener)) and opener < at)
 }
 
 // Whether what a block said has an opener that it doesn't close, or runs into the code before it so

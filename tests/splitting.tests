@@ -147,6 +147,11 @@ test "so are those of any block that loses a rule at each end" {
   expect split(marked) == "/*****\n * a *\n *****/\n‹b›"
 }
 
+test "a rule with words after it is a top rule" {
+  expect split("/***** Title\n * ‹a›\n * b\n *****/")
+    == "/*********\n * Title *\n *********/\n‹a›\n/*****\n * b *\n *****/"
+}
+
 test "one rule isn't enough, and nor are rules that are text" {
   expect split(each("/*****\n * a\n * ‹b›\n */", "/**\n * a\n * ‹b›\n *****/")) == "/* a */\n‹b›"
   expect split("/*\n---\n‹a›\n---\n*/") == "/* --- */\n‹a›\n/* --- */"
