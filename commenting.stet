@@ -199,7 +199,7 @@ pub fn uncomment(syntax: Syntax, text: Str, selection: Selection, split: Bool = 
     }
   }
 
-  changes = passages.switch_on(syntax, text, comments)
+  changes = passages.switch_on(syntax, text, comments, syntax.tight_markers)
   selections.change(text, selection, passages.whole_tokens(found, span), changes)
 }
 

@@ -199,6 +199,14 @@ pub fn without_borders(syntax: Syntax, text: Str, stack: [Token]) -> List<Token>
   stack.filter(comment => not (has_box and is_border(syntax, text, comment)))
 }
 
+// Those of the comments that are above or below any box.
+pub fn without_box(syntax: Syntax, text: Str, stack: [Token]) -> List<Token> {
+  proved require every comment in stack { comment.is_in(syntax, text) }
+
+  (top, bottom) = find_in(syntax, text, stack) else return stack
+  stack[..top] + stack[bottom..]
+}
+
 // A border has no space after its marker, so a line of dashes that was commented out isn't one.
 fn is_border(syntax: Syntax, text: Str, comment: Token) -> Bool {
   proved require comment.is_in(syntax, text)

@@ -68,6 +68,17 @@ pub fn are_padded(text: Str, comments: [Token]) -> Bool {
   })
 }
 
+// The same where markers may be tight, so that a space after one may be indentation. It's padding
+// only if every comment that says something has it, and one is indented no further.
+pub fn are_clearly_padded(text: Str, comments: [Token]) -> Bool {
+  proved require every comment in comments { comment.fits(text) }
+
+  said = comments
+    .filter(comment => comment.kind == :line and not lines.is_blank(comment.body(text)))
+    .map(comment => comment.body(text))
+  said.all(body => body[0] == ' ') and said.any(body => not body[1].is_space())
+}
+
 // Removes a comment's marker, and the space after it if the markers are padded.
 pub fn remove(text: Str, comment: Token, is_padded: Bool) -> Splice {
   proved require comment.fits(text)

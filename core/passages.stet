@@ -128,8 +128,27 @@ pub fn switch_off(syntax: Syntax, style: Style, text: Str, passage: Span) -> Lis
   }
 }
 
+// Whether a space after a line marker comes off with it.
+data Padding { in_boxes: Bool, elsewhere: Bool }
+
+fn Padding.of(syntax: Syntax, text: Str, runs: [[Token]], may_be_tight: Bool) -> Padding {
+  proved require every run in runs { tokens.are_in(syntax, text, run) }
+
+  in_boxes =
+    runs.all(run => line_comments.are_padded(text, boxes.without_borders(syntax, text, run)))
+  if not may_be_tight { return Padding { in_boxes, elsewhere: in_boxes } }
+
+  unboxed = runs.flat_map(run => boxes.without_box(syntax, text, run))
+  Padding { in_boxes, elsewhere: line_comments.are_clearly_padded(text, unboxed) }
+}
+
 // Removes one layer of commenting from each of the comments.
-pub fn switch_on(syntax: Syntax, text: Str, comments: [Token]) -> List<Splice> {
+pub fn switch_on(
+  syntax: Syntax,
+  text: Str,
+  comments: [Token],
+  may_be_tight: Bool = false,
+) -> List<Splice> {
   proved require tokens.are_comments(text, comments),
     every comment in comments { comment.is_in(syntax, text) }
 
@@ -141,8 +160,7 @@ pub fn switch_on(syntax: Syntax, text: Str, comments: [Token]) -> List<Splice> {
 
   proof tokens.reaches_are_apart(text, comments)
   runs = group(text, comments, :alike)
-  is_padded =
-    runs.all(run => line_comments.are_padded(text, boxes.without_borders(syntax, text, run)))
+  padding = Padding.of(syntax, text, runs, may_be_tight)
   var changes = List<Splice>()
   for i, run in runs {
     invariant splices.are_within(text, reach, changes)
@@ -164,25 +182,25 @@ pub fn switch_on(syntax: Syntax, text: Str, comments: [Token]) -> List<Splice> {
       }
     }
 
-    changes.append(switch_on_stack(syntax, text, run, is_padded))
+    changes.append(switch_on_stack(syntax, text, run, padding))
   }
 
   changes
 }
 
 // A box comes off as a whole, and the comments above and below it one by one.
-fn switch_on_stack(syntax: Syntax, text: Str, stack: [Token], is_padded: Bool) -> List<Splice> {
+fn switch_on_stack(syntax: Syntax, text: Str, stack: [Token], padding: Padding) -> List<Splice> {
   proved require tokens.are_comments(text, stack), tokens.are_in(syntax, text, stack)
 
   claim splices.are_within(text, tokens.reach_of(text, stack), result)
-  claim if is_padded and tokens.are_padded_lines(text, stack) { unmark_all(result, stack) }
+  claim if padding.elsewhere and tokens.are_padded_lines(text, stack) { unmark_all(result, stack) }
 
   proof tokens.reaches_are_apart(text, stack)
-  (top, bottom) =
-    boxes.find_in(syntax, text, stack) else return switch_on_each(syntax, text, stack, is_padded)
-  above = switch_on_each(syntax, text, stack[..top], is_padded)
-  box = boxes.remove(syntax, text, stack[top..bottom], is_padded)
-  below = switch_on_each(syntax, text, stack[bottom..], is_padded)
+  (top, bottom) = boxes.find_in(syntax, text, stack)
+    else return switch_on_each(syntax, text, stack, padding.elsewhere)
+  above = switch_on_each(syntax, text, stack[..top], padding.elsewhere)
+  box = boxes.remove(syntax, text, stack[top..bottom], padding.in_boxes)
+  below = switch_on_each(syntax, text, stack[bottom..], padding.elsewhere)
   proof splices.stay_in_order(text, tokens.reach_of(text, stack), above, box, below)
   above + [box] + below
 }

@@ -50,7 +50,7 @@ pub fn uncomment(syntax: Syntax, text: Str, found: Tokens, selection: Selection,
 
   if removed.is_empty() { return Edit { text, selection } }
   passage = removed[0].span.union(removed[removed.size - 1].span)
-  changes = passages.switch_on(syntax, text, removed)
+  changes = passages.switch_on(syntax, text, removed, syntax.tight_markers)
   if above.is_blank() and below.is_blank() {
     return selections.change(text, selection, passage, changes)
   }

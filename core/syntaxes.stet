@@ -24,6 +24,7 @@ pub type Syntax {
   pub readonly quotes: List<Quote>,
   pub readonly tab_width: TabWidth,
   pub readonly backslash_continues: Bool,
+  pub readonly tight_markers: Bool,
 }
   claim @line_markers.size > 0 or @blocks.size > 0
   claim every marker in @line_markers { is_mark(marker) }
@@ -94,19 +95,21 @@ BadSyntax is Shown {
 // Declares a syntax. New comments use the first line marker and the first block, and the others
 // are only recognized. tab_width is for lining up the right edge of a box. backslash_continues
 // says that a line comment which ends in a backslash, or in one and blank space, takes in the next
-// line, as it does in C.
+// line, as it does in C. tight_markers prefers line markers with no space after them, as in
+// `#Port 22`.
 pub fn Syntax.new(
   take line_markers: List<Text> = [],
   take blocks: List<Block> = [],
   take quotes: List<Quote> = [],
   tab_width: TabWidth = 4,
   backslash_continues: Bool = false,
+  tight_markers: Bool = false,
 ) -> Syntax fails BadSyntax {
   if line_markers.is_empty() and blocks.is_empty() { fail :no_markers }
 
   check_openers(line_markers, blocks, quotes)
   for block in blocks { check_block(block) }
-  Syntax { line_markers, blocks, quotes, tab_width, backslash_continues }
+  Syntax { line_markers, blocks, quotes, tab_width, backslash_continues, tight_markers }
 }
 
 // The sequences that could end a comment, keep it from ending, or make it invalid.

@@ -35,6 +35,18 @@ pub fn continued(language: Language) -> Syntax {
   Syntax.new(plain.line_markers, plain.blocks, plain.quotes, backslash_continues: true)
 }
 
+// The same syntax, but it prefers tight line markers.
+pub fn tight(plain: Syntax) -> Syntax {
+  Syntax.new(
+    plain.line_markers,
+    plain.blocks,
+    plain.quotes,
+    plain.tab_width,
+    plain.backslash_continues,
+    tight_markers: true,
+  )
+}
+
 // C's syntax, with `/**` as a second block.
 pub fn with_doc_blocks(nests: Bool = false) -> Syntax {
   stars = Block { open: "/*", close: "*/", nests }

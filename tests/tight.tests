@@ -1,0 +1,66 @@
+// Syntaxes that prefer line markers with no space after them.
+
+import commenting { Block, Syntax }
+import ./helpers { parse, show, tight }
+
+fn hash() -> Syntax { Syntax.new(["#"]) }
+
+fn slashes() -> Syntax { Syntax.new(["//"], [Block { open: "/*", close: "*/" }]) }
+
+fn toggled_under(syntax: Syntax, marked: Str, split: Bool = false) -> Text {
+  (text, selection) = parse(marked)
+  show(commenting.toggle(syntax, text, selection, split: split))
+}
+
+fn toggled(marked: Str) -> Text { toggled_under(tight(hash()), marked) }
+
+test "a line that's switched on keeps its indentation" {
+  marked = "db:\n  host: x\n#  ‹›port: 5"
+  expect toggled(marked) == "db:\n  host: x\n  ‹›port: 5"
+  expect toggled_under(hash(), marked) == "db:\n  host: x\n ‹›port: 5"
+}
+
+test "the space is taken if every line has it, and one has no more" {
+  expect toggled("‹# Port 22›") == "‹Port 22›"
+  expect toggled("‹# a:\n#\n#   b: 1›") == "‹a:\n\n  b: 1›"
+}
+
+test "otherwise it's indentation" {
+  expect toggled("‹#  a\n#    b›") == "‹  a\n    b›"
+  expect toggled("‹#a\n# b›") == "‹a\n b›"
+  expect toggled("‹# a\n#\tb›") == "‹ a\n\tb›"
+  expect toggled("‹#  a\n# \tb›") == "‹  a\n \tb›"
+}
+
+test "all the selected line comments are judged together" {
+  expect toggled("‹#   a\n\n# b›") == "‹  a\n\nb›"
+  expect toggled_under(tight(slashes()), "‹// a\n/* b */ //c›") == "‹ a\nb c›"
+  expect toggled_under(tight(slashes()), "‹//  a\n/* b */›") == "‹  a\nb›"
+  expect toggled_under(tight(slashes()), "‹// a\n/*b*/›") == "‹a\nb›"
+}
+
+test "a marker with nothing nonblank after it has no say" {
+  expect toggled("‹# a\n#\t\n#  ›") == "‹a\n\t\n ›"
+  expect toggled("‹#  a\n# \n  #›") == "‹  a\n \n›"
+  expect toggled("‹# ›") == "‹ ›"
+}
+
+test "nor has a box, which comes off as it would without the declaration" {
+  box = "#####\n# b #\n#####"
+  expect toggled("#  a\n{box}\n#  c") == "‹  a\nb\n  c›"
+  expect toggled("#a\n{box}") == "‹a\n b›"
+  expect toggled("#-----\n#  b\n#-----") == "‹ b›"
+  expect toggled("# a\n#-----\n#b\n#-----") == "‹a\nb›"
+  expect toggled("#-----\n# a") == "‹-----\n a›"
+}
+
+test "line comments next to a block that's split come off in the same way" {
+  expect toggled_under(tight(slashes()), "‹//  a\n/* b›\nc */", split: true) == "  ‹a\nb›\n/* c */"
+}
+
+test "restyling ignores the declaration" {
+  (block, all) = parse("/* a */")
+  expect commenting.restyle(tight(slashes()), block, all, :line).text == "// a"
+  (line, caret) = parse("‹›//  a")
+  expect commenting.restyle(tight(slashes()), line, caret, :block).text == " /* a */"
+}
