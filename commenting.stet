@@ -120,13 +120,14 @@ pub fn toggle(
 }
 
 // Comments the selection out, even if it's commented already. With no style, whole lines get line
-// markers and anything less gets a block, as far as the syntax has them.
+// markers and anything less gets a block, as far as the syntax has them. Line markers are tight if
+// the syntax prefers that, and they can be.
 pub fn comment(syntax: Syntax, text: Str, selection: Selection, style: Style? = none) -> Edit
     fails Problem {
   claim terminates
   claim if succeeds { result.selection.fits(result.text) }
 
-  // This one holds because of the check below. The next says when that check is sure to pass.
+  // This one holds because it's checked. The next says when that check is sure to pass.
   claim if succeeds { restores(syntax, result, text) }
 
   spec chosen = style_for(syntax, text, selection, style)
@@ -164,11 +165,42 @@ pub fn comment(syntax: Syntax, text: Str, selection: Selection, style: Style? = 
     closing.is_in_one_block(syntax.blocks[0], text, selection, result.text)
   }
 
-  commented = unchecked_comment(syntax, text, selection, style)
+  span = selected(text, selection)
+  if style is some(wanted) and not passages.is_declared(syntax, wanted) {
+    fail :not_declared(wanted)
+  }
 
-  // A syntax can be declared in which, say, a marker and its padding spell another marker.
-  if not restores(syntax, commented, text) { fail :ambiguous }
-  commented
+  if span.is_empty() { return Edit { text, selection } }
+
+  found = tokens.find(syntax, text)
+  uncut = passages.whole_tokens(found, span)
+  used = style else passages.usual_style(syntax, text, uncut)
+  passage = if used == :block {
+    uncut.trimmed(text)
+  } else {
+    passages.whole_lines(found, text, uncut)
+  }
+
+  check_writable(syntax, used, found, passage)
+  if used == :block
+      and tokens.would_change_next(syntax, text, passage.end, syntax.blocks[0].close) {
+    fail :ambiguous
+  }
+
+  // Without these steps, only the longer search proves that the selection ends up in one block.
+  prove selections.is_in(selection, text, passage)
+  prove if passages.is_sure_to_close(syntax, used) {
+    closing.can_enclose(syntax.blocks[0], text, passage)
+  }
+
+  changes = passages.switch_off(syntax, used, text, passage)
+  if used == :line
+      and syntax.tight_markers
+      and comment_tightly(syntax, text, selection, passage, changes) is some(tight) {
+    return tight
+  }
+
+  checked_comment(syntax, text, selection, passage, changes)
 }
 
 // Removes one layer of commenting from each comment that the selection touches. With `split`, only
@@ -280,73 +312,40 @@ fn style_for(syntax: Syntax, text: Str, selection: Selection, wanted: Style?) ->
     else passages.usual_style(syntax, text, passages.whole_tokens(tokens.find(syntax, text), span))
 }
 
-fn unchecked_comment(syntax: Syntax, text: Str, selection: Selection, wanted: Style?) -> Edit
-    fails Problem {
-  spec chosen = style_for(syntax, text, selection, wanted)
-  spec gets_markers = chosen == :line
-    and round_trip.has_plain_marker(syntax)
-    and tokens.find(syntax, text).unclosed is none
+// Makes the changes with no space after their line markers, unless those would then be misread, as
+// a longer marker, a word or a box.
+fn comment_tightly(
+  syntax: Syntax,
+  text: Str,
+  selection: Selection,
+  passage: Span,
+  padded: [Splice],
+) -> Edit? {
+  proved require syntax.line_markers.size > 0, selection.fits(text), passage.fits(text)
+  proved require splices.are_within(text, passage, padded)
 
-  claim if gets_markers and not syntax.backslash_continues { succeeds }
-  claim if gets_markers and succeeds and not selection.is_blank(text) {
-    selections.is_followed(text, selection, result) and not result.selection.is_blank(result.text)
-  }
+  changes = line_comments.tighten(syntax.line_markers[0], padded)
+  checked_comment(syntax, text, selection, passage, changes) catch _ { return none }
+}
 
-  claim if gets_markers and succeeds and restores(syntax, result, text) returns is_restored {
-    is_restored
-  }
+// Makes the changes that comment a passage out, if they do no more than that and can be undone.
+fn checked_comment(
+  syntax: Syntax,
+  text: Str,
+  selection: Selection,
+  passage: Span,
+  changes: [Splice],
+) -> Edit fails Problem {
+  proved require selection.fits(text), passage.fits(text)
+  proved require splices.are_within(text, lines.all_of(text), changes)
 
-  claim if gets_markers
-      and succeeds
-      and cuts_block(syntax, result.text, result.selection) returns cuts {
-    not cuts
-  }
-
-  claim if succeeds and not selection.is_blank(text) and passages.is_sure_to_close(syntax, chosen) {
-    closing.is_in_one_block(syntax.blocks[0], text, selection, result.text)
-  }
-
-  span = selected(text, selection)
-  if wanted is some(style) and not passages.is_declared(syntax, style) { fail :not_declared(style) }
-  if span.is_empty() { return Edit { text, selection } }
-
-  found = tokens.find(syntax, text)
-  uncut = passages.whole_tokens(found, span)
-  style = wanted else passages.usual_style(syntax, text, uncut)
-  passage = if style == :block {
-    uncut.trimmed(text)
-  } else {
-    passages.whole_lines(found, text, uncut)
-  }
-
-  check_writable(syntax, style, found, passage)
-  if style == :block
-      and tokens.would_change_next(syntax, text, passage.end, syntax.blocks[0].close) {
-    fail :ambiguous
-  }
-
-  // Without these steps, only the longer search proves that the selection ends up in one block.
-  prove selections.is_in(selection, text, passage)
-  prove if passages.is_sure_to_close(syntax, style) {
-    closing.can_enclose(syntax.blocks[0], text, passage)
-  }
-
-  changes = passages.switch_off(syntax, style, text, passage)
   commented = selections.change(text, selection, passage, changes)
-  prove if gets_markers {
-    selections.is_followed(text, selection, commented)
-      and not commented.selection.is_blank(commented.text)
-      and (if restores(syntax, commented, text) returns is_restored { is_restored })
-      and if cuts_block(syntax, commented.text, commented.selection) returns cuts { not cuts }
-  } by {
-    no_token_is_in_byte_order_mark(syntax, text, found)
-    markers_are_undone(syntax, text, found, selection, passage, changes, commented)
-  }
-
   if syntax.backslash_continues {
     check_backslashes(syntax, text, splices.extent(passage, changes), commented.text)
   }
 
+  // A syntax can be declared in which, say, a marker and its padding spell another marker.
+  if not restores(syntax, commented, text) { fail :ambiguous }
   commented
 }
 

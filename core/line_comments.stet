@@ -38,6 +38,11 @@ pub fn write(
   changes
 }
 
+// The same markers in the same places, with no space after them.
+pub fn tighten(marker: Str, padded: [Splice]) -> List<Splice> {
+  padded.map(splice => Splice { span: splice.span, text: marker })
+}
+
 // The changes only insert the marker and a space, at most once on a line, and before all its ink.
 pub spec fn marks_each_line(marker: Str, text: Str, passage: Span, changes: [Splice]) -> Bool {
   (every splice in changes {

@@ -1,7 +1,7 @@
 // Syntaxes that prefer line markers with no space after them.
 
 import commenting { Block, Syntax }
-import ./helpers { parse, show, tight }
+import ./helpers { Language, continued, parse, show, tight }
 
 fn hash() -> Syntax { Syntax.new(["#"]) }
 
@@ -13,6 +13,63 @@ fn toggled_under(syntax: Syntax, marked: Str, split: Bool = false) -> Text {
 }
 
 fn toggled(marked: Str) -> Text { toggled_under(tight(hash()), marked) }
+
+test "a marker has no space after it, if that's declared" {
+  expect toggled("‹›Port 22") == "#‹›Port 22"
+  expect toggled("#‹›Port 22") == "‹›Port 22"
+  expect toggled_under(hash(), "‹›Port 22") == "# ‹›Port 22"
+}
+
+test "the markers go where padded ones would" {
+  ending = each("\n", "\r\n", "\r")
+  expect toggled("‹  db:\n    port: 5\n\n  log: on›".replace("\n", ending))
+    == "‹  #db:\n  #  port: 5\n\n  #log: on›".replace("\n", ending)
+  expect toggled("‹# The port{ending}Port 22›") == "‹## The port{ending}#Port 22›"
+  expect toggled("› a{ending}\tb‹") == "›# a{ending}#\tb‹"
+  expect toggled_under(tight(slashes()), "‹a();{ending}b();›") == "‹//a();{ending}//b();›"
+}
+
+test "blocks and boxes keep their padding" {
+  (text, all) = parse("a")
+  expect commenting.comment(each(hash(), tight(hash())), text, all, :boxed).text
+    == "#####\n# a #\n#####"
+  expect toggled_under(tight(slashes()), "f(‹a›)") == "f(‹/* a */›)"
+  expect toggled_under(tight(Language.css.syntax()), "a") == "‹/* a */›"
+}
+
+test "every marker keeps its space if one would be misread without it" {
+  (language, on, off) = each(
+    (Language.batch, "‹@cls\necho a›", "‹REM @cls\nREM echo a›"),
+    (Language.rust, "‹a\n// b›", "‹// a\n// // b›"),
+    (Language.lua, "‹a =\n[[b]]›", "‹-- a =\n-- [[b]]›"),
+    (Language.python, "‹----\na\n----›", "‹# ----\n# a\n# ----›"),
+  )
+
+  expect toggled_under(tight(language.syntax()), on) == off
+  expect toggled_under(tight(language.syntax()), off) == on
+}
+
+test "but only then" {
+  (language, on, off) = each(
+    (Language.batch, "‹@cls\n  echo a›", "‹REM@cls\nREM  echo a›"),
+    (Language.c, "‹a\n// b\n*c›", "‹//a\n//// b\n//*c›"),
+    (Language.lua, "‹[a]›", "‹--[a]›"),
+    (Language.python, "‹----\na\n\n----›", "‹#----\n#a\n\n#----›"),
+  )
+
+  expect toggled_under(tight(language.syntax()), on) == off
+  expect toggled_under(tight(language.syntax()), off) == on
+}
+
+test "a tight marker doesn't close a block that was left open" {
+  syntax = Syntax.new(["#"], [Block { open: "<#", close: "#>" }], tight_markers: true)
+  expect toggled_under(syntax, "<# a\n‹> b›") == "<# a\n‹# > b›"
+}
+
+test "a backslash is heeded as ever" {
+  expect toggled_under(tight(continued(:c)), "‹a \\›\nb") fails :continues_line(2)
+  expect toggled_under(tight(continued(:c)), "‹a \\\nb›") == "‹//a \\\n//b›"
+}
 
 test "a line that's switched on keeps its indentation" {
   marked = "db:\n  host: x\n#  ‹›port: 5"
