@@ -1,7 +1,10 @@
 # Notes
 
 ## Open questions about the spec
-None.
+- **What gives way if mixed indentation can't have tight markers?** With the markers `#` and `# a`, the text
+  ` a⏎⇥b` can only become `#  a⏎# ⇥b`, where the ticket's uncommenting would leave the spaces. To keep rules
+  1 and 10, they're taken if the blanks right after them differ, but only in a syntax with a marker, delimiter
+  or quote that has blank space after the first line marker's last byte.
 
 ## Rules that must always hold
 1. If I comment a passage and then uncomment it, I get back exactly the text that I had, with the

@@ -2,6 +2,7 @@
 
 import ./lines { Span }
 import ./splices { Splice }
+import ./syntaxes { Syntax }
 import ./tokens { Token }
 
 // Marks each nonblank line of a passage of whole lines. The markers all go in the column of the
@@ -75,13 +76,37 @@ pub fn are_padded(text: Str, comments: [Token]) -> Bool {
 
 // The same where markers may be tight, so that a space after one may be indentation. It's padding
 // only if every comment that says something has it, and one is indented no further.
-pub fn are_clearly_padded(text: Str, comments: [Token]) -> Bool {
+pub fn are_clearly_padded(syntax: Syntax, text: Str, comments: [Token]) -> Bool {
   proved require every comment in comments { comment.fits(text) }
 
   said = comments
     .filter(comment => comment.kind == :line and not lines.is_blank(comment.body(text)))
     .map(comment => comment.body(text))
-  said.all(body => body[0] == ' ') and said.any(body => not body[1].is_space())
+  if not said.all(body => body[0] == ' ') { return false }
+  if said.any(body => not body[1].is_space()) { return true }
+
+  // Lines that mix their indentation may have no least indented one. If they could need padded
+  // markers, those have to come off too.
+  said.any(body => body[1] != said[0][1]) and can_run_into_indent(syntax)
+}
+
+// Whether the end of a tight marker and the indentation after it could be part of a declared mark.
+fn can_run_into_indent(syntax: Syntax) -> Bool {
+  marker = syntax.line_markers.first() else return false
+  last = marker[marker.size - 1]
+  syntax.line_markers.any(mark => has_blank_after(mark, last))
+    or syntax.blocks.any(
+      block => has_blank_after(block.open, last) or has_blank_after(block.close, last)
+    )
+    or syntax.quotes.any(quote => has_blank_after(quote.mark, last))
+}
+
+fn has_blank_after(mark: Str, byte: u8) -> Bool {
+  for at in 1..mark.size {
+    if mark[at - 1] == byte and mark[at].is_space() { return true }
+  }
+
+  false
 }
 
 // Removes a comment's marker, and the space after it if the markers are padded.

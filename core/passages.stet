@@ -139,7 +139,7 @@ fn Padding.of(syntax: Syntax, text: Str, runs: [[Token]], may_be_tight: Bool) ->
   if not may_be_tight { return Padding { in_boxes, elsewhere: in_boxes } }
 
   unboxed = runs.flat_map(run => boxes.without_box(syntax, text, run))
-  Padding { in_boxes, elsewhere: line_comments.are_clearly_padded(text, unboxed) }
+  Padding { in_boxes, elsewhere: line_comments.are_clearly_padded(syntax, text, unboxed) }
 }
 
 // Removes one layer of commenting from each of the comments.

@@ -1,6 +1,6 @@
 // Syntaxes that prefer line markers with no space after them.
 
-import commenting { Block, Syntax }
+import commenting { Block, Quote, Syntax }
 import ./helpers { Language, continued, parse, show, tight }
 
 fn hash() -> Syntax { Syntax.new(["#"]) }
@@ -120,4 +120,17 @@ test "restyling ignores the declaration" {
   expect commenting.restyle(tight(slashes()), block, all, :line).text == "// a"
   (line, caret) = parse("‹›//  a")
   expect commenting.restyle(tight(slashes()), line, caret, :block).text == " /* a */"
+}
+
+test "mixed indentation comes back even if it would run into a tight marker" {
+  (syntax, before) = each(
+    (Syntax.new(["#", "# a"]), ""),
+    (Syntax.new(["#"], quotes: [Quote { mark: "#\tb" }]), ""),
+    (Syntax.new(["#"], [Block { open: "<", close: "# a" }]), "<\n"),
+  )
+
+  (on, off) = ("{before}‹ a\n\tb›", "{before}‹#  a\n# \tb›")
+  expect toggled_under(syntax, on) == off and toggled_under(tight(syntax), on) == off
+  expect toggled_under(tight(syntax), off) == on
+  expect toggled_under(tight(syntax), "‹#  a\n#    b›") == "‹  a\n    b›"
 }
