@@ -5,6 +5,9 @@
   ` a⏎⇥b` can only become `#  a⏎# ⇥b`, where the ticket's uncommenting would leave the spaces. To keep rules
   1 and 10, they're taken if the blanks right after them differ, but only in a syntax with a marker, delimiter
   or quote that has blank space after the first line marker's last byte.
+- **And if a space that's kept would have a split refused?** That takes a selected line comment that runs into
+  its neighbors, as `a /# / /*` does. Rules 9 and 10 then clash. The split is made as if tight markers weren't
+  declared, so there rule 9 holds of the call without that declaration.
 
 ## Rules that must always hold
 1. If I comment a passage and then uncomment it, I get back exactly the text that I had, with the

@@ -226,8 +226,15 @@ pub fn uncomment(syntax: Syntax, text: Str, selection: Selection, split: Bool = 
   if not found.comment_out(text, span) { fail :not_commented }
   comments = found.overlapping(span)
   if split and comments.any(each => pieces.can_be_cut(each, span)) {
-    return splitting.uncomment(syntax, text, found, selection, span) catch misread {
-      fail :cannot_split(misread.opener)
+    return splitting.uncomment(
+      syntax, text, found, selection, span, syntax.tight_markers,
+    ) catch misread {
+      if not syntax.tight_markers { fail :cannot_split(misread.opener) }
+
+      // A space that's kept can change how its line is read, and a preference mustn't stop a split.
+      splitting.uncomment(syntax, text, found, selection, span, may_be_tight: false) catch again {
+        fail :cannot_split(again.opener)
+      }
     }
   }
 

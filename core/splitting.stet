@@ -24,8 +24,14 @@ pub spec fn is_cut_at(found: Tokens, selected: Span, opener: Int) -> Bool {
 }
 
 // Uncomments the selection, which stands for `span` and is all in comments.
-pub fn uncomment(syntax: Syntax, text: Str, found: Tokens, selection: Selection, span: Span) -> Edit
-    fails Misread {
+pub fn uncomment(
+  syntax: Syntax,
+  text: Str,
+  found: Tokens,
+  selection: Selection,
+  span: Span,
+  may_be_tight: Bool,
+) -> Edit fails Misread {
   proved require selection.fits(text), span.fits(text), tokens.are_in(syntax, text, found.all)
   proved require every token in found.all {
     not token.span.overlaps(span) or token.kind is not :string(_)
@@ -50,7 +56,7 @@ pub fn uncomment(syntax: Syntax, text: Str, found: Tokens, selection: Selection,
 
   if removed.is_empty() { return Edit { text, selection } }
   passage = removed[0].span.union(removed[removed.size - 1].span)
-  changes = passages.switch_on(syntax, text, removed, syntax.tight_markers)
+  changes = passages.switch_on(syntax, text, removed, may_be_tight)
   if above.is_blank() and below.is_blank() {
     return selections.change(text, selection, passage, changes)
   }

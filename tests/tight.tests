@@ -115,6 +115,13 @@ test "line comments next to a block that's split come off in the same way" {
   expect toggled_under(tight(slashes()), "‹//  a\n/* b›\nc */", split: true) == "  ‹a\nb›\n/* c */"
 }
 
+test "unless the spaces that they'd keep would have the split refused" {
+  marked = "a /‹# / /*\n#\tb\n/* c›\nd */"
+  syntax = Syntax.new(["#", "//"], slashes().blocks, tight_markers: each(false, true))
+  expect toggled_under(syntax, marked, split: true) == "a /‹/ /*\n\tb\nc›\n/* d */"
+  expect toggled_under(syntax, "‹# /*\n/* c›\nd */", split: true) fails :cannot_split(5)
+}
+
 test "restyling ignores the declaration" {
   (block, all) = parse("/* a */")
   expect commenting.restyle(tight(slashes()), block, all, :line).text == "// a"
