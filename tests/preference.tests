@@ -1,0 +1,180 @@
+// Generated texts, under syntaxes that prefer tight line markers. A call does what it would without
+// that declaration, apart from the spaces after those markers.
+
+import commenting { Edit, Selection, Style, Syntax }
+import random { Rng }
+import ./helpers { Language, continued, tight }
+import ./model { is_blank, is_break, is_word, read_comments }
+import ./samples { pick, random_rivals, random_selection, random_syntax, random_text, styles_of }
+
+const texts_per_seed = 80
+const rule_marks = ascii_set("*-=#~_+/|%;")
+
+fn any_syntax(edit rng: Rng) -> Syntax {
+  language = Language.all[rng.below(Language.all.size)]
+  match rng.below(6) {
+    0 => random_syntax(edit rng)
+    1 => random_rivals(edit rng)
+    2 => Syntax.new(["#", "#{pick(edit rng, ["", " ", "\t", "  "])}a"])
+    3 => continued(language)
+    else => language.syntax()
+  }
+}
+
+// Lines that begin with what a tight marker could run into.
+fn random_starts(edit rng: Rng, syntax: Syntax) -> Text {
+  marks = syntax.line_markers + syntax.blocks.map(block => block.open)
+  lines = List.filled_by(1 + rng.below(4), _ => {
+    mark = pick(edit rng, marks)
+    tail = mark.last_bytes(rng.below(mark.size + 1))
+    pick(edit rng, ["", "", " ", "\t"]) + pick(edit rng, [tail, tail, "a", "----"])
+  })
+
+  lines.join("\n")
+}
+
+fn check_samples<E>(seed: u64, check: fn(Syntax, Str, Selection) fails E) {
+  var rng = random.new(seed)
+  for _ in 0..texts_per_seed {
+    syntax = any_syntax(edit rng) catch _ { continue }
+    text = if rng.below(2) == 0 {
+      random_starts(edit rng, syntax)
+    } else {
+      random_text(edit rng, syntax)
+    }
+
+    check(syntax, text, random_selection(edit rng, text))
+  }
+}
+
+test "commenting only leaves out the spaces, and keeps them only for a cause" (seed: u64) {
+  check_samples(seed, (syntax, text, selection) => {
+    for style in styles_of(syntax) { check_comment(syntax, text, selection, style) }
+  })
+}
+
+fn check_comment(syntax: Syntax, text: Str, selection: Selection, style: Style) {
+  padded = commenting.comment(syntax, text, selection, style) catch _ { return }
+  off = commenting.comment(tight(syntax), text, selection, style)
+  for split in [false, true] {
+    expect commenting.toggle(tight(syntax), off.text, off.selection, split: split).text == text
+  }
+
+  if style != :line or is_blank(text, selection) {
+    expect off == padded
+    return
+  }
+
+  reading = read_comments(syntax, text)
+  if reading.is_broken { return }
+  (start, end) = reading.passage(text, selection, takes_lines: true)
+  marked_end = end + padded.text.size - text.size
+  expected = without_spaces(syntax.line_markers[0], padded, start, marked_end)
+  tight_end = end + expected.text.size - text.size
+  if off == expected {
+    expect read_comments(syntax, off.text).comments_out(off.text, start, tight_end)
+  } else {
+    expect off == padded and is_misread(syntax, expected.text[start..tight_end])
+  }
+}
+
+// Deletes the space after the marker on each nonblank line of a range, as an editor would.
+fn without_spaces(marker: Str, padded: Edit, start: Int, end: Int) -> Edit {
+  var spaces = List<Int>(), at = start
+  for line in padded.text.bytes[start..end].split_where(is_break) {
+    if line.find_where(byte => not byte.is_space()) is some(column) {
+      spaces.push(at + column + marker.size)
+    }
+
+    at += line.size + 1
+  }
+
+  var text = padded.text
+  for space in reverse spaces { text = "{text[..space]}{text[space + 1..]}" }
+  Selection { anchor, head } = padded.selection
+  Edit {
+    text,
+    selection: Selection {
+      anchor: anchor - spaces.count(space => space < anchor),
+      head: head - spaces.count(space => space < head),
+    },
+  }
+}
+
+// Whether a tight marker on these lines is part of a word or a longer opener, or they make a box.
+fn is_misread(syntax: Syntax, marked: Str) -> Bool {
+  marker = syntax.line_markers[0]
+  openers = syntax.line_markers
+    + syntax.blocks.map(block => block.open)
+    + syntax.blocks.map(block => block.open + block.close)
+  var has_top = false, has_row = false
+  for indented in marked.replace("\r\n", "\n").split_in(ascii_set("\r\n")) {
+    line = indented.trim()
+    if is_word(line, marker.size - 1) and is_word(line, marker.size) { return true }
+    if openers.any(opener => opener.size > marker.size and line.starts_with(opener)) { return true }
+
+    words = line.trim_end_chars(rule_marks)
+    if line.is_empty() {
+      (has_top, has_row) = (false, false)
+    } else if words.size > marker.size or line.size - words.size < 4 {
+      has_row = has_top
+    } else if has_row {
+      return true
+    } else {
+      has_top = true
+    }
+  }
+
+  false
+}
+
+test "a space is taken just if every comment has it, and one has words right after it" (seed: u64) {
+  syntax = tight(each(Language.c, Language.python, Language.lua).syntax())
+  var rng = random.new(seed)
+  for _ in 0..texts_per_seed {
+    bodies = List.filled_by(1 + rng.below(4), _ => {
+      pick(edit rng, ["", " ", " ", " ", "  ", "\t", " \t", " \u{c}"])
+        + pick(edit rng, ["a", "é ", ""])
+    })
+
+    said = bodies.filter(body => body.trim() != "")
+    is_taken =
+      said.all(body => body.starts_with(" ")) and said.any(body => body == " {body.trim_start()}")
+    gap = pick(edit rng, ["\n", "\r\n", "\n\n"])
+    text = bodies.map(body => syntax.line_markers[0] + body).join(gap)
+    expect commenting.uncomment(syntax, text, Selection { anchor: 0, head: text.size }).text
+      == bodies.map(body => body.trim_prefix(if is_taken { " " } else { "" })).join(gap)
+  }
+}
+
+test "uncommenting and splitting differ only in spaces, and only for line comments" (seed: u64) {
+  split = each(false, true)
+  check_samples(seed, (syntax, text, selection) => {
+    undeclared = commenting.uncomment(syntax, text, selection, split) catch _ { return }
+    on = commenting.uncomment(tight(syntax), text, selection, split)
+    expect on.text.replace(" ", "") == undeclared.text.replace(" ", "")
+
+    reading = read_comments(syntax, text)
+    has_markers = reading.comments_in(text, selection).any(((start, _)) => {
+      syntax.line_markers.any(marker => text[start..].starts_with(marker))
+    })
+
+    if not reading.is_broken and not has_markers { expect on == undeclared }
+  })
+}
+
+test "restyling, and what counts as commented, don't differ at all" (seed: u64) {
+  check_samples(seed, (syntax, text, selection) => {
+    expect commenting.is_commented(tight(syntax), text, selection)
+      == commenting.is_commented(syntax, text, selection)
+    for style in Style.all {
+      undeclared = commenting.restyle(syntax, text, selection, style) catch problem {
+        expect commenting.restyle(tight(syntax), text, selection, style) fails same
+          and same == problem
+        continue
+      }
+
+      expect commenting.restyle(tight(syntax), text, selection, style) == undeclared
+    }
+  })
+}
