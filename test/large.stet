@@ -8,6 +8,7 @@ fn main() {
   try_round_trips()
   try_backslashes()
   try_splits()
+  try_tight_markers()
 }
 
 fn c_like(backslash_continues: Bool) -> Syntax {
@@ -105,4 +106,28 @@ fn try_splits() {
   split =
     commenting.toggle(syntax, "/*\n{chain}\nc\n*/", Selection { anchor: 3, head: 3 }, split: true)
   if split.text != "{chain}\n/* c */" { panic("a chain of comments wasn't taken whole") }
+}
+
+// In the last two texts, only the final line calls for spaces after the markers.
+fn try_tight_markers() {
+  syntax = Syntax.new(["//", "///"], tight_markers: true)
+  code = "total += price(\"a\"); /* why */ // a note\n".repeat(count)
+  samples: List<(Text, Text, Text)> = [
+    ("ordinary code", code, "//total"),
+    ("short paragraphs", "a\n\n".repeat(count), "//a"),
+    ("mixed indentation", " a\n".repeat(count) + "\tb", "// a"),
+    ("a longer marker", "{code}/a", "// total"),
+    ("a box", "----\n{code}----", "// ----"),
+  ]
+
+  for (name, text, start) in samples {
+    started = Clock.monotonic()
+    off = commenting.toggle(syntax, text, Selection { anchor: 0, head: text.size })
+    if not off.text.starts_with(start) { panic("{name} got the wrong markers") }
+    if commenting.toggle(syntax, off.text, off.selection).text != text {
+      panic("{name} didn't come back")
+    }
+
+    Console.print("{name}, tight: {text.size} bytes, 2 calls in {Clock.monotonic() - started}")
+  }
 }
