@@ -175,25 +175,17 @@ pub fn comment(syntax: Syntax, text: Str, selection: Selection, style: Style? = 
   found = tokens.find(syntax, text)
   uncut = passages.whole_tokens(found, span)
   used = style else passages.usual_style(syntax, text, uncut)
-  passage = if used == :block {
-    uncut.trimmed(text)
-  } else {
-    passages.whole_lines(found, text, uncut)
-  }
+  passage = passage_for(syntax, used, text, found, uncut)
 
-  check_writable(syntax, used, found, passage)
-  if used == :block
-      and tokens.would_change_next(syntax, text, passage.end, syntax.blocks[0].close) {
-    fail :ambiguous
-  }
-
-  // Without these steps, only the longer search proves that the selection ends up in one block.
+  // Without this step, only the longer search proves that the selection ends up in one block.
   prove selections.is_in(selection, text, passage)
-  prove if passages.is_sure_to_close(syntax, used) {
-    closing.can_enclose(syntax.blocks[0], text, passage)
-  }
 
   changes = passages.switch_off(syntax, used, text, passage)
+  prove if gets_markers { is_marking(syntax, true, text, selection, passage, changes) } by {
+    no_token_is_in_byte_order_mark(syntax, text, found)
+    prove reading.is_found_in(syntax, text, found) and found.is_clear_at(passage.start)
+  }
+
   if used == :line
       and syntax.tight_markers
       and comment_tightly(syntax, text, selection, passage, changes) is some(tight) {
@@ -319,6 +311,32 @@ fn style_for(syntax: Syntax, text: Str, selection: Selection, wanted: Style?) ->
     else passages.usual_style(syntax, text, passages.whole_tokens(tokens.find(syntax, text), span))
 }
 
+// What a comment of this style takes, given a span that cuts no comment or string.
+fn passage_for(syntax: Syntax, style: Style, text: Str, found: Tokens, uncut: Span) -> Span
+    fails Problem {
+  proved require passages.is_declared(syntax, style), tokens.are_apart(found.all)
+  proved require every token in found.all { token.fits(text) }
+  proved require uncut.fits(text), not uncut.is_empty(), lines.has_ink_at(text, uncut.start)
+
+  claim if succeeds and passages.is_sure_to_close(syntax, style) {
+    closing.can_enclose(syntax.blocks[0], text, result)
+  }
+
+  passage = if style == :block {
+    uncut.trimmed(text)
+  } else {
+    passages.whole_lines(found, text, uncut)
+  }
+
+  check_writable(syntax, style, found, passage)
+  if style == :block
+      and tokens.would_change_next(syntax, text, passage.end, syntax.blocks[0].close) {
+    fail :ambiguous
+  }
+
+  passage
+}
+
 // Makes the changes with no space after their line markers, unless those would then be misread, as
 // a longer marker, a word or a box.
 fn comment_tightly(
@@ -331,8 +349,29 @@ fn comment_tightly(
   proved require syntax.line_markers.size > 0, selection.fits(text), passage.fits(text)
   proved require splices.are_within(text, passage, padded)
 
+  spec gets_markers = is_marking(syntax, true, text, selection, passage, padded)
+
+  claim if result is some(tight) {
+    tight.selection.fits(tight.text)
+      and restores(syntax, tight, text)
+      and not cuts_block(syntax, tight.text, tight.selection)
+  }
+
+  claim if gets_markers and result is some(tight) {
+    selections.is_followed(text, selection, tight) and not tight.selection.is_blank(tight.text)
+  }
+
+  // Tight markers work wherever padded ones might not.
+  claim if gets_markers and not syntax.backslash_continues and result is none {
+    round_trip.is_sure_to_come_off(syntax, text, padded, true)
+  }
+
   changes = line_comments.tighten(syntax.line_markers[0], padded)
-  checked_comment(syntax, text, selection, passage, changes) catch _ { return none }
+  proof tightening_keeps_a_marking(syntax, text, selection, passage, padded, changes)
+  tight = checked_comment(syntax, text, selection, passage, changes) catch _ { return none }
+
+  // They have to come off in the same way with `split`.
+  if cuts_block(syntax, tight.text, tight.selection) { none } else { tight }
 }
 
 // Makes the changes that comment a passage out, if they do no more than that and can be undone.
@@ -346,7 +385,32 @@ fn checked_comment(
   proved require selection.fits(text), passage.fits(text)
   proved require splices.are_within(text, lines.all_of(text), changes)
 
+  claim if succeeds {
+    result.text == splices.applied(text, changes)
+      and result.selection.fits(result.text)
+      and restores(syntax, result, text)
+  }
+
+  claim if fails problem {
+    problem is :ambiguous
+      or (problem is :continues_line(at) and syntax.backslash_continues and text.get(at) == '\\')
+  }
+
+  spec is_padded = line_comments.add_padding(changes)
+  spec gets_markers = is_marking(syntax, is_padded, text, selection, passage, changes)
+  spec is_sure = round_trip.is_sure_to_come_off(syntax, text, changes, is_padded)
+
+  claim if gets_markers and is_sure and not syntax.backslash_continues { succeeds }
+  claim if gets_markers and succeeds {
+    selections.is_followed(text, selection, result) and not result.selection.is_blank(result.text)
+  }
+
+  claim if gets_markers and (is_sure or is_padded) and succeeds {
+    not cuts_block(syntax, result.text, result.selection)
+  }
+
   commented = selections.change(text, selection, passage, changes)
+  proof markers_are_undone(syntax, is_padded, text, selection, passage, changes, commented)
   if syntax.backslash_continues {
     check_backslashes(syntax, text, splices.extent(passage, changes), commented.text)
   }

@@ -178,7 +178,7 @@ pub fn find_in(syntax: Syntax, text: Str, stack: [Token]) -> (Int, Int)? {
   proved require every comment in stack { comment.is_in(syntax, text) }
 
   claim if result is some((top, bottom)) { 0 <= top < bottom <= stack.size }
-  claim if tokens.are_padded_lines(text, stack) { result is none }
+  claim if tokens.are_set_off(text, stack) { result is none }
 
   first = try stack.find_where(comment => is_border(syntax, text, comment))
   last = try stack.find_last_where(comment => is_border(syntax, text, comment))
@@ -203,6 +203,9 @@ pub fn without_borders(syntax: Syntax, text: Str, stack: [Token]) -> List<Token>
 pub fn without_box(syntax: Syntax, text: Str, stack: [Token]) -> List<Token> {
   proved require every comment in stack { comment.is_in(syntax, text) }
 
+  claim every comment in result { stack.has(comment) }
+  claim if tokens.are_set_off(text, stack) { result == stack }
+
   (top, bottom) = find_in(syntax, text, stack) else return stack
   stack[..top] + stack[bottom..]
 }
@@ -211,7 +214,7 @@ pub fn without_box(syntax: Syntax, text: Str, stack: [Token]) -> List<Token> {
 fn is_border(syntax: Syntax, text: Str, comment: Token) -> Bool {
   proved require comment.is_in(syntax, text)
 
-  claim if comment.is_padded_line(text) { not result }
+  claim if comment.is_set_off(text) { not result }
 
   if comment.kind is :block(index) {
     return borders.is_rule(inside_of(syntax.blocks[index], text, comment).of(text))

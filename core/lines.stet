@@ -211,6 +211,8 @@ pub spec fn line_end(text: [u8], at: Int) -> Int {
   if at >= text.size or has_break_at(text, at) { at } else { line_end(text, at + 1) }
 }
 
+pub spec fn rest_of_line(text: [u8], at: Int) -> [u8] { part_of(text, at, line_end(text, at)) }
+
 pub spec fn is_rest_of_line(text: [u8], start: Int, end: Int) -> Bool {
   0 <= start <= end <= text.size
     and (end == text.size or is_break(text[end]))
@@ -280,13 +282,20 @@ pub fn indent_of(line: Str) -> Str { line[..line.bytes.skip(0, spaces)] }
 pub fn common_indent(text: Str, lines: [Span]) -> Str {
   proved require every line in lines { line.fits(text) }
 
+  spec are_single = every line in lines { is_one_line(text, line) }
+
   claim all_blank(result)
   claim every line in lines { is_indented_by(text, line, result) }
+  claim if are_single and (any line in lines { line.has_ink(text) }) {
+    part_ways(text, lines, result.size)
+  }
 
   var common: Str? = none
   for i, line in lines {
     invariant if common is some(found) {
-      all_blank(found) and every done in lines[..i] { is_indented_by(text, done, found) }
+      all_blank(found)
+        and (not are_single or part_ways(text, lines[..i], found.size))
+        and every done in lines[..i] { is_indented_by(text, done, found) }
     } else {
       every done in lines[..i] { not done.has_ink(text) }
     }
@@ -297,6 +306,23 @@ pub fn common_indent(text: Str, lines: [Span]) -> Str {
   }
 
   common else ""
+}
+
+// The nonblank lines share no indentation in this column.
+pub spec fn part_ways(text: [u8], lines: [Span], column: Int) -> Bool {
+  any one in lines {
+    any other in lines {
+      one.has_ink(text)
+        and other.has_ink(text)
+        and share_no_blank(text, one.start + column, other.start + column)
+    }
+  }
+}
+
+pub spec fn share_no_blank(text: [u8], one: Int, other: Int) -> Bool {
+  0 <= one < text.size
+    and 0 <= other < text.size
+    and (not text[one].is_space() or text[one] != text[other])
 }
 
 pub spec fn is_indented_by(text: [u8], line: Span, indent: [u8]) -> Bool {

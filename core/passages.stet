@@ -111,7 +111,13 @@ pub fn switch_off(syntax: Syntax, style: Style, text: Str, passage: Span) -> Lis
   claim splices.are_within(text, passage.room(text), result)
   claim if style == :line {
     splices.are_within(text, passage, result)
-      and line_comments.marks_each_line(syntax.line_markers[0], text, passage, result)
+      and line_comments.marks_each_line(
+        line_comments.lead(syntax.line_markers[0], true),
+        text,
+        passage,
+        result,
+      )
+      and line_comments.follow_common_indent(text, result)
   }
 
   claim if is_sure_to_close(syntax, style)
@@ -134,12 +140,63 @@ data Padding { in_boxes: Bool, elsewhere: Bool }
 fn Padding.of(syntax: Syntax, text: Str, runs: [[Token]], may_be_tight: Bool) -> Padding {
   proved require every run in runs { tokens.are_in(syntax, text, run) }
 
+  claim every comments: [Token] {
+    is_padded = takes_space(syntax, text, comments, may_be_tight)
+    if are_runs_of(comments, runs) and line_comments.come_off_plainly(text, comments, is_padded) {
+      result.elsewhere == is_padded
+    }
+  }
+
   in_boxes =
     runs.all(run => line_comments.are_padded(text, boxes.without_borders(syntax, text, run)))
   if not may_be_tight { return Padding { in_boxes, elsewhere: in_boxes } }
 
-  unboxed = runs.flat_map(run => boxes.without_box(syntax, text, run))
+  unboxed = outside_boxes(syntax, text, runs)
+  prove every comments: [Token] {
+    if are_runs_of(comments, runs) and tokens.are_set_off(text, comments) {
+      takes_space(syntax, text, comments, true) == takes_space(syntax, text, unboxed, true)
+    }
+  } by {
+    prove every run in runs { tokens.are_set_off(text, run) }
+    line_comments.padding_ignores_order(syntax, text, comments, unboxed)
+  }
+
   Padding { in_boxes, elsewhere: line_comments.are_clearly_padded(syntax, text, unboxed) }
+}
+
+fn outside_boxes(syntax: Syntax, text: Str, runs: [[Token]]) -> List<Token> {
+  proved require every run in runs { tokens.are_in(syntax, text, run) }
+
+  spec are_set_off = every run in runs { tokens.are_set_off(text, run) }
+
+  claim every comment in result { comment.fits(text) }
+  claim if are_set_off { are_runs_of(result, runs) }
+
+  var outside = List<Token>()
+  for i, run in runs {
+    invariant if are_set_off { are_runs_of(outside, runs[..i]) }
+
+    outside.append(boxes.without_box(syntax, text, run))
+  }
+
+  outside
+}
+
+spec fn are_runs_of(comments: [Token], runs: [[Token]]) -> Bool {
+  (every run in runs {
+    every comment in run { comments.has(comment) }
+  })
+    and every comment in comments {
+      any run in runs { run.has(comment) }
+    }
+}
+
+// The same for line comments that are in no box, and that all have a space unless they may be
+// tight.
+pub spec fn takes_space(syntax: Syntax, text: Str, comments: [Token], may_be_tight: Bool) -> Bool {
+  opaque
+
+  not may_be_tight or line_comments.have_clear_padding(syntax, text, comments)
 }
 
 // Removes one layer of commenting from each of the comments.
@@ -153,10 +210,11 @@ pub fn switch_on(
     every comment in comments { comment.is_in(syntax, text) }
 
   spec reach = tokens.reach_of(text, comments)
-  spec is_plain = tokens.are_padded_lines(text, comments)
+  spec is_padded = takes_space(syntax, text, comments, may_be_tight)
+  spec is_plain = line_comments.come_off_plainly(text, comments, is_padded)
 
   claim splices.are_within(text, reach, result)
-  claim if is_plain { unmark_all(result, comments) }
+  claim if is_plain { unmark_all(result, comments, is_padded) }
 
   proof tokens.reaches_are_apart(text, comments)
   runs = group(text, comments, :alike)
@@ -170,14 +228,14 @@ pub fn switch_on(
 
     invariant if is_plain {
       every splice in changes {
-        any comment in comments { unmarks(splice, comment) }
+        any comment in comments { unmarks(splice, comment, is_padded) }
       }
     }
 
     invariant if is_plain {
       every done in 0..i {
         every comment in runs[done] {
-          any splice in changes { unmarks(splice, comment) }
+          any splice in changes { unmarks(splice, comment, is_padded) }
         }
       }
     }
@@ -193,7 +251,9 @@ fn switch_on_stack(syntax: Syntax, text: Str, stack: [Token], padding: Padding) 
   proved require tokens.are_comments(text, stack), tokens.are_in(syntax, text, stack)
 
   claim splices.are_within(text, tokens.reach_of(text, stack), result)
-  claim if padding.elsewhere and tokens.are_padded_lines(text, stack) { unmark_all(result, stack) }
+  claim if line_comments.come_off_plainly(text, stack, padding.elsewhere) {
+    unmark_all(result, stack, padding.elsewhere)
+  }
 
   proof tokens.reaches_are_apart(text, stack)
   (top, bottom) = boxes.find_in(syntax, text, stack)
@@ -208,11 +268,11 @@ fn switch_on_stack(syntax: Syntax, text: Str, stack: [Token], padding: Padding) 
 fn switch_on_each(syntax: Syntax, text: Str, comments: [Token], is_padded: Bool) -> List<Splice> {
   proved require tokens.are_comments(text, comments), tokens.are_in(syntax, text, comments)
 
-  spec is_plain = is_padded and tokens.are_padded_lines(text, comments)
+  spec is_plain = line_comments.come_off_plainly(text, comments, is_padded)
 
   claim splices.are_within(text, tokens.reach_of(text, comments), result)
   claim comments.size > 0 or result.size == 0
-  claim if is_plain { unmark_all(result, comments) }
+  claim if is_plain { unmark_all(result, comments, is_padded) }
 
   proof tokens.reaches_are_apart(text, comments)
   var changes = List<Splice>()

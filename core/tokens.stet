@@ -85,7 +85,20 @@ pub spec fn are_apart(tokens: [Token]) -> Bool {
   }
 }
 
-// A line comment as we write them, with a space after its marker.
+// A line comment with blank space after its marker, which can't be a border.
+pub spec fn Token.is_set_off(self, text: Str) -> Bool {
+  @kind == :line and @body_in(text).size > 0 and @body_in(text)[0].is_space()
+}
+
+pub spec fn are_set_off(text: Str, tokens: [Token]) -> Bool {
+  every token in tokens { token.is_set_off(text) }
+}
+
+pub spec fn Token.body_in(self, text: Str) -> [u8] {
+  lines.part_of(text, @span.start + @opener_size, @span.end)
+}
+
+// A line comment with a space after its marker.
 pub spec fn Token.is_padded_line(self, text: Str) -> Bool {
   @kind == :line
     and @span.start + @opener_size < @span.end
