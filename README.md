@@ -69,7 +69,8 @@ d;         c;
   closer's line and that's no text line. Otherwise, with none taken, it stays as it is.
 - Each block is judged by itself. Line comments, and boxes with a comment on each line, come off as usual.
 - A piece is written as `comment` would write it, in the first declared block, without the blank lines at its
-  ends. It's boxed if the old block loses a top and a bottom rule, unless the piece shares a line.
+  ends. It's boxed if the old block loses a top and a bottom rule, unless the piece shares a line. A top rule
+  may have words after it, as in `/***** Title`.
 - The new selection runs from the first nonblank character that's switched on to just after the last. A caret
   that switches on one line stays a caret, with its character. Commenting again doesn't rejoin the pieces.
 
@@ -95,6 +96,23 @@ listed.
 - `tab_width`, 4 by default, lines up the right edge of a box.
 - `backslash_continues: true` says that a line comment which ends in a backslash, with or without blank
   space after it, takes in the next line, as in C.
+- `tight_markers: true` prefers `#Port 22` to `# Port 22`. It does nothing if there's no line marker.
+
+## Tight line markers
+`tight_markers` is only a preference, and never makes a call fail. Blocks, boxes, splitting a block, restyling
+and what counts as commented are the same without it, so restyling still writes `// a`.
+- `comment` and `toggle` leave out the space after each line marker. If that couldn't be undone, all the markers
+  get their space. That's when one would run into a word (`REMecho`) or a longer mark (`--[[`), or the lines
+  would make a box.
+- `uncomment` looks at the selected line comments that have something nonblank after the marker, apart from any
+  box that comes off as one. It takes the space after the markers if every one of them has it, and in at least
+  one something nonblank comes next. Otherwise it stays as indentation, so `#  port: 5` gives `  port: 5`.
+
+So that no call fails, there are two rare cases in which the spaces come off as they would without the
+declaration. NOTES.md has an example of each.
+- Every marker has a space, the blanks right after those differ, and a declared marker, delimiter or quote has
+  blank space after the first line marker's last byte, as `# a` has after `#`.
+- A split in the same call would otherwise be refused.
 
 ## Backslashes
 Under `backslash_continues`, commenting out `#define A \` alone would switch off the line below it too,
@@ -118,7 +136,10 @@ and putting `// a \` in a block would switch that line on.
 - Two touching comments that are undone in the order they were made may leave extra spaces.
 - In a box that has a comment on each line, only the selected ones are looked at, so a caret on `# a #`
   gives `a #`, with or without `split`.
-- If the upper piece of a split holds an opener that it doesn't close, uncomment the lower piece first.
+- If uncommenting the upper piece of a split would leave a block or a string open into the lower, uncomment
+  the lower piece first. Otherwise either order works.
+- Under `tight_markers`, a lone `# a` gives `a`, even where its space was meant as indentation.
+- Restyling ignores `tight_markers`, so it takes the first space of `//  a` for padding.
 - Decoration is told by the opener that was read. If `/**` is listed, its star is no longer decoration, so
   uncommenting keeps the last star of `/** a **/`, and stars above a row of `/* */`.
 - In a ruled block, bars down both sides are a border, so a table there loses its outer bars.
@@ -159,7 +180,7 @@ commenting.stet, and on `find`, `protect`, `own_delimiters_decide` and `split_ne
   exact text.** That's for a text whose blocks and strings are closed, and a syntax in which no opener
   or quote begins with a byte order mark, and none of those and no empty comment begins with the first
   line marker and a space. Under `backslash_continues` they may be refused, and the rest still holds.
-  It holds with or without `split`.
+  It holds with or without `split` and `tight_markers`. Whether the markers are tight is only tested.
 - **`split` changes nothing** unless the selection has some of a block that was found, but not all.
 - **Escapes can be undone exactly,** unless one code begins another, as above.
 - **Refusals.** `uncomment` accepts every valid selection that's commented or blank, and no other.
@@ -176,6 +197,8 @@ commenting.stet, and on `find`, `protect`, `own_delimiters_decide` and `split_ne
 check does:
 - Uncommenting a new block or box, with the selection that was returned, gives back the exact text. That
   it does so with `split` too is only tested.
+- Uncommenting tight markers gives back the exact text, with or without `split`. If it wouldn't, they get their
+  spaces, in place of a failure.
 - Each piece of a split is read as one block, and uncommenting it gives back exactly what was put in it.
   No declared backslash switches any of it on.
 - `restyle` leaves the code between comments exactly as it was. It joins or splits no words or lines
@@ -199,9 +222,11 @@ that `uncomment` makes of a hand-written comment, or about which lines a split t
 - Code that was commented out by hand comes back, with its indentation and any operator that ends its
   lines, from among borders.
 - A split switches on the lines that it should and no others, places the selection as described, and is what
-  uncommenting the block and commenting the rest would give. Uncommenting its pieces gives the text of the
-  call without `split`. In a text whose blocks and strings are closed, it's refused only if what the block
-  says can leave one open, or a backslash would switch a piece on.
+  uncommenting the block and commenting the rest would give. Uncommenting its pieces, in either order that the
+  limits allow, gives the text of the call without `split`. In a text whose blocks and strings are closed, it's
+  refused only if what the block says can leave one open, or a backslash would switch a piece on.
+- `tight_markers` makes no call fail, under made-up syntaxes too. It changes only spaces, and only where line
+  markers go on or come off. They're left out and taken as described above.
 - Nothing in a string counts as commented, and an empty comment is read as one under rival openers.
 - In four of the syntaxes, `backslash_continues` changes what a call does just when code would be
   switched off or on.
