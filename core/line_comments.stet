@@ -35,8 +35,6 @@ pub fn write(
         changes,
       )
 
-    invariant marks_empty_lines or are_in_column(text, rows[..i], indent.size, changes)
-
     if not lines.is_blank(row.of(text)) {
       changes.push(splices.insert(row.start + indent.size, "{marker} "))
     } else if marks_empty_lines and row.is_empty() {

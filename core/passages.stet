@@ -173,11 +173,7 @@ fn outside_boxes(syntax: Syntax, text: Str, runs: [[Token]]) -> List<Token> {
   claim if are_set_off { are_runs_of(result, runs) }
 
   var outside = List<Token>()
-  for i, run in runs {
-    invariant if are_set_off { are_runs_of(outside, runs[..i]) }
-
-    outside.append(boxes.without_box(syntax, text, run))
-  }
+  for run in runs { outside.append(boxes.without_box(syntax, text, run)) }
 
   outside
 }

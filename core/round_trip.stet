@@ -216,7 +216,6 @@ pub proof fn marked_lines_are_read(
   } else {
     inside = at + syntax.line_markers[0].size
     first_line_is_marked(syntax.line_markers[0], is_padded, marked, at, end)
-    prove bodies(syntax.line_markers[0], marked, at, end)[0] == rest_of_line(marked, inside)
     marker_is_read(syntax, marked, at)
     marked_lines_are_read(syntax, is_padded, marked, found, line_end(marked, inside), end)
   }
@@ -273,7 +272,6 @@ proof fn marker_is_read(syntax: Syntax, marked: Str, at: Int) {
 
   // The marker is an opener here, and any longer one would begin with it and that blank.
   nothing_begins_with_blank(syntax, marked[inside])
-  prove appears_at(marked, marker.bytes + [marked[inside]], at)
   prove marked.bytes[at..at + marker.size] == marker
     and reading.is_opener(syntax, marked, at, marker.size)
 }
@@ -358,10 +356,6 @@ proof fn comments_go_on(
   } else {
     are_marked_lines(syntax, is_padded, marked, comments, at + 1, end)
   }
-
-  if lines.has_ink_at(marked, at) {
-    first_line_is_marked(syntax.line_markers[0], is_padded, marked, at, end)
-  }
 }
 
 pub proof fn comments_have_the_bodies(
@@ -378,11 +372,9 @@ pub proof fn comments_have_the_bodies(
   claim are_bodies_of(marked, comments, bodies(syntax.line_markers[0], marked, at, end))
 
   if at == end { return }
-  comments_go_on(syntax, is_padded, marked, comments, at, end)
   if marked[at].is_space() {
     comments_have_the_bodies(syntax, is_padded, marked, comments, at + 1, end)
   } else {
-    first_line_is_marked(syntax.line_markers[0], is_padded, marked, at, end)
     comments_have_the_bodies(syntax, is_padded, marked, comments[1..], comments[0].span.end, end)
   }
 }
@@ -426,12 +418,6 @@ pub proof fn padding_is_recognized(
   require comments.size > 0, every each in comments { each.kind == :line }
 
   claim passages.takes_space(syntax, marked, comments, syntax.tight_markers) == is_padded
-
-  prove every i, splice in changes {
-    line_comments.says_something(marked, comments[i])
-      and (not is_padded or comments[i].body_in(marked)[0] == ' ')
-      and comments[i].body_in(marked).get(padding(is_padded).size) == text[splice.span.start]
-  }
 }
 
 proof fn removals_keep_in_step(
