@@ -158,36 +158,46 @@ and putting `// a \` in a block would switch that line on.
   the other's, as U+1F60 begins U+1F600.
 
 ## How sure it is
-**Proved,** for every text, selection and syntax, unless a limit is given. The claims are in
-commenting.stet, and on `find`, `protect`, `own_delimiters_decide` and `split_needs_a_cut_block` in core/.
-- **A selection counts as commented** exactly when it isn't blank, and all of it that isn't blank is
-  in the comments that were found. Each of those starts with a declared marker, and ends where its
-  line or block does. They're the ones that reading from left to right gives, with empty comments
-  and continued strings, as far as the first block or string that's never closed. Which are found after
-  that is only tested, by examples.
-- **Nothing in the selection closes a new block early,** or keeps it open. One block takes the place
-  of all that was selected, and the text on each side is unchanged. That covers nested comments,
-  delimiters of one character, padding and boxes, in what `comment` and `toggle` return.
+**Proved,** for every text, selection and syntax, unless a limit is given. The claims are in commenting.stet,
+and on `find`, `protect`, `unprotecting_undoes_protecting`, `own_delimiters_decide` and `split_needs_a_cut_block`
+in core/.
+
+They're about the text as this package reads it, which isn't always as a compiler does. It knows only what's
+declared, and doesn't join `*\` to a `/` on the next line, as C does. Its words are ASCII letters, digits and `_`,
+so it finds the marker `REM` in `REMÉDIO`.
+
+- **A selection counts as commented** exactly when it isn't blank, and all of it that isn't blank is in comments.
+  Those are the comments that reading from left to right gives, as far as the first block or string that's never
+  closed. After that, each one that's found starts with a declared marker and ends where its line or block does,
+  but which are found is only tested, by examples.
+- **Nothing in the selection closes a new block early,** or keeps it open. When you comment with a block or a box
+  of one, that block takes the place of all that was selected, and the text on each side is unchanged. The blocks
+  that restyling and splitting write are left to the checks below.
   - It holds for delimiters that have no spaces, and for Django's. For a box, they mustn't be all
     stars, and an opener that nests mustn't start with one. `is_sure_to_close` has the exact condition.
   - The block may take more than was selected. How much more is only tested, as it is for line markers.
-  - It counts from the new opener. That this is read as an opener, and doesn't run into what's next
-    to it, is left to the check below.
-  - It counts the block's own delimiters. That's how the block is read, unless it nests and another's
-    empty comment could look like its opener, as `/**/` does in a `/**`. `is_neutral` has the exact
-    condition. That case, and a backslash that takes in the new opener, are left to the checks below.
-- **Line markers aren't refused, they switch off all that's selected, and uncommenting gives back the
-  exact text.** That's for a text whose blocks and strings are closed, and a syntax in which no opener
-  or quote begins with a byte order mark, and none of those and no empty comment begins with the first
-  line marker and a space. Under `backslash_continues` they may be refused, and the rest still holds.
-  It holds with or without `split` and `tight_markers`. Whether the markers are tight is only tested.
-- **`split` changes nothing** unless the selection has some of a block that was found, but not all.
+  - Three mishaps are left to the checks below: the new opener runs into what's next to it, a backslash takes
+    it in, or the block nests and another's empty comment looks like its opener, as `/**/` does in a `/**`.
+    `is_neutral` says when that last one can't happen.
+- **Line markers aren't refused, they switch off all that's selected, and uncommenting with the selection that
+  was returned gives back the exact text.** It holds with or without `split` and `tight_markers`.
+  - Nothing is proved about uncommenting any other selection. If you uncomment two tight passages at once, lines
+    such as `#---` and `///**` can be taken for a box's borders and lost. See REVIEWS.md.
+  - The text's blocks and strings have to be closed. No opener or quote may begin with a byte order mark, and none
+    of those and no empty comment may begin with the first line marker and a space.
+  - Under `backslash_continues` they may be refused, and the rest still holds.
+  - Whether the markers are tight is only tested.
+- **`split` changes nothing** unless a block is partly selected. Telling whether one is, here and below, is only
+  tested.
 - **Escapes can be undone exactly,** unless one code begins another, as above.
-- **Refusals.** `uncomment` accepts every valid selection that's commented or blank, and no other.
-  The one exception is `:cannot_split`, which needs `split`, and gives the opener of a block that's partly
-  selected. `toggle` is refused only if the call that it stands for is. Apart from `:ambiguous`, `comment`
-  fails only for a bad offset, a style that isn't declared, something unclosed, or `:continues_line`. That's
-  only given under `backslash_continues`, by `restyle` too, and there's a backslash at its offset.
+- **Refusals.**
+  - `uncomment` accepts every valid selection that's commented or blank, and no other. The one exception is
+    `:cannot_split`, which needs `split`, and gives the opener of a block that's partly selected.
+  - `toggle` is refused only if the call that it stands for is.
+  - `comment` gives `:bad_offset`, `:not_declared` and `:unclosed` only when that's so, and never gives
+    `:not_commented` or `:shares_line`. That it accepts an ordinary block or box is only tested.
+  - `comment` and `restyle` give `:continues_line` only under `backslash_continues`, and there's a backslash at
+    its offset.
 - **A new selection** is always in the new text, and between characters.
 - **Every call ends, and no index, range or sum in this package can panic.** Two panics are written
   out, for a box or a text of more than 2^56 columns or bytes. Running out of memory isn't covered,
@@ -197,8 +207,8 @@ commenting.stet, and on `find`, `protect`, `own_delimiters_decide` and `split_ne
 check does:
 - Uncommenting a new block or box, with the selection that was returned, gives back the exact text. That
   it does so with `split` too is only tested.
-- Uncommenting tight markers gives back the exact text, with or without `split`. If it wouldn't, they get their
-  spaces, in place of a failure.
+- Uncommenting tight markers, with the selection that was returned, gives back the exact text, with or without
+  `split`. If it wouldn't, they get their spaces, in place of a failure.
 - Each piece of a split is read as one block, and uncommenting it gives back exactly what was put in it.
   No declared backslash switches any of it on.
 - `restyle` leaves the code between comments exactly as it was. It joins or splits no words or lines
@@ -218,7 +228,7 @@ that `uncomment` makes of a hand-written comment, or about which lines a split t
   caret goes.
 - Restyling keeps what comments say and gives them the new style, and is refused only when it should
   be. Whole lines that were commented out, with no comment next to them, come back exactly after any
-  restyling.
+  restyling. That's without `tight_markers`, under which their indentation can change by a space.
 - Code that was commented out by hand comes back, with its indentation and any operator that ends its
   lines, from among borders.
 - A split switches on the lines that it should and no others, places the selection as described, and is what
