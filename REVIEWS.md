@@ -7,7 +7,8 @@ The notation is the ticket's: `‹›` is the selection, `⏎` is LF and `⇥` i
 **Tried,** through a caller that isn't committed:
 - About 290,000 random chains of comment, restyle and toggle, and splits at random carets, in 21 syntaxes, with and
   without tight markers. Only blank space ever came back changed, under tight markers (the first two gaps below).
-- 876 real C headers and Python files, commented, toggled back and restyled in each style. All came back exactly.
+- 876 real C headers and Python files, in each style. Each came back exactly from commenting, and restyling
+  dropped only marks that borders are made of.
 - About 100 cases by hand: text that looks like a border, a marker or an escape, passages that were commented
   separately, and most of README.md's limits.
 - 15 awkward shapes of text, at two sizes up to 12 MB. Time grew in step with size, and nothing panicked.
