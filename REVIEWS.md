@@ -60,3 +60,61 @@ Each follows from the ticket, README.md or NOTES.md, so none is counted as a bug
   unchanged, and gcc ends the comment at that `/`. Also, uncommenting `// a \` switches the next line on.
 - **As README.md says,** `/* a*\/b */` gives `a*/b`, a tight `# b` alone loses its indentation, and a 40 KB text can
   make a box of 200 MB.
+
+## 2027-01-08, a second review, at c13b56e
+The notation is as above. The code hasn't changed since that review, so its two bugs are still open.
+
+**Tried,** through a caller that isn't committed, in 52 syntaxes of real languages:
+- About 57,000 texts of up to three passages, each commented separately in a random style, and then restyled and
+  uncommented together. This found bug 1.
+- About 19,000 comments undone in other ways: from inside a block, a line at a time, after restyling part of a line,
+  or after a split. Only the space that NOTES.md gives a restyled line marker ever stayed.
+- 463 real C and C++ headers, with gcc as the judge. Restyling changed no code, and 2,763 random selections were
+  commented with no code around them changed. None of 2,588 splits was refused with `:cannot_split`.
+- Uncommenting 93,000 real comments in C, Go, JavaScript, Perl and Python. In a sample of those that lost marks, all
+  were borders.
+- About 90 cases by hand, and README.md's example as another project imports it.
+- 31 more awkward shapes of text, at 100 KB and 400 KB. No call took over 0.2 s, and nothing panicked.
+
+### Bugs
+**1. A line comment between two boxes is taken for a row of a box, and can lose the end of its code, with no warning.**
+Unlike the first bug above, this needs no tight markers.
+- With only the line marker `!`, as in Fortran, take `a = 1⏎print *⏎b = 2`. Comment the first line in the boxed style,
+  toggle the second and box the third. Now toggle all of this:
+  ```text
+  !********
+  ! a = 1 *
+  !********
+  ! print *
+  !********
+  ! b = 2 *
+  !********
+  ```
+  - Right: `a = 1⏎print *⏎b = 2`. SPEC.md says that commenting and then uncommenting restores the exact text, and the
+    package wrote all three comments. The middle one is in neither box.
+  - Got: `a = 1⏎print⏎b = 2`. Restyling to lines, with a caret on `a`, drops the star too.
+- In the same steps, `del *` becomes `del` under `REM`, and TeX's `\centering %` becomes `\centering` under `%`. It
+  takes no blank line between the boxes, and every line there has to end in a space and the marker or a box's star.
+- Under Ht, toggle `######⏎# DB #⏎######⏎#  port: 5⏎#######⏎# Log #⏎#######`.
+  - Right: `DB⏎  port: 5⏎Log`, since the ticket keeps that space outside a box. It's kept if the second box is left
+    out, or has a blank line above it.
+  - Got: `DB⏎ port: 5⏎Log`, which is the loss of indentation that the ticket set out to stop.
+
+**2. Restyling a block that starts after code puts the later line markers in column 0.** Nothing is lost, but the layout
+is spoiled, and it's common: 337 of 7,480 system headers have such a comment.
+- Under S, restyle `    x; /* a⏎       b */` to the line style.
+  - Right: a second marker that's indented, as in `    x; // a⏎       // b`. NOTES.md says that markers go in the column
+    of the least indented line, and no line here has less than four spaces. Without `x; `, both markers get four.
+  - Got: `    x; // a⏎//        b`.
+- If the words start below the opener, the markers of two equally indented lines don't line up either:
+  `    x; /*⏎        * a⏎        * b⏎        */` gives `    x; ⏎        // * a⏎//         * b⏎       `.
+
+### More gaps that could hurt a user, for the owner to decide
+All are in hand-written comments, and none gives a warning.
+- **Uncommenting can switch off code that wasn't selected.** Under S, `‹/* a(); // old */› b();` gives
+  `a(); // old b();`. The idiom `/*⏎‹›a⏎/**/⏎b();⏎/* c */` gives `a⏎/*⏎b();⏎/* c */`, where `b()` is now in a block.
+  Each is exactly one layer less, but no rule protects the neighbors in uncommenting, as rule 4 does in commenting.
+- **Text that starts and ends with a rule loses both.** In HTML, `<!-- ---⏎title: x⏎--- -->`, which is front matter
+  with a delimiter put at each end, gives `title: x`.
+- **A box with a title in its top rule keeps its edge.** Under S, `/***** Title *****⏎ * a();  *⏎ * b();  *⏎ *****/`
+  gives `Title *****⏎a();  *⏎b();  *`. Splitting counts that line as a top rule, so a piece gets a second edge.
