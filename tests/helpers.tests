@@ -29,6 +29,10 @@ pub fn Language.syntax(self) -> Syntax {
   }
 }
 
+pub fn hash() -> Syntax { Syntax.new(["#"]) }
+
+pub fn slashes() -> Syntax { Syntax.new(["//"], [Block { open: "/*", close: "*/" }]) }
+
 // The same syntax, but a backslash continues a line comment.
 pub fn continued(language: Language) -> Syntax {
   plain = language.syntax()
@@ -85,4 +89,14 @@ pub fn commented(language: Language, marked: Str, style: Style? = none) -> Text 
 pub fn uncommented(language: Language, marked: Str) -> Text {
   (text, selection) = parse(marked)
   show(commenting.uncomment(language.syntax(), text, selection))
+}
+
+pub fn after_toggle(syntax: Syntax, marked: Str) -> Text {
+  (text, selection) = parse(marked)
+  commenting.toggle(syntax, text, selection).text
+}
+
+pub fn after_restyle(syntax: Syntax, marked: Str, style: Style) -> Text {
+  (text, selection) = parse(marked)
+  commenting.restyle(syntax, text, selection, style).text
 }

@@ -1,11 +1,7 @@
 // Syntaxes that prefer line markers with no space after them.
 
 import commenting { Block, Quote, Syntax }
-import ./helpers { Language, continued, parse, show, tight }
-
-fn hash() -> Syntax { Syntax.new(["#"]) }
-
-fn slashes() -> Syntax { Syntax.new(["//"], [Block { open: "/*", close: "*/" }]) }
+import ./helpers { Language, continued, hash, parse, show, slashes, tight }
 
 fn toggled_under(syntax: Syntax, marked: Str, split: Bool = false) -> Text {
   (text, selection) = parse(marked)

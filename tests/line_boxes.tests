@@ -1,0 +1,29 @@
+// Which line comments make a box, and which are code that only looks like one.
+
+import ./helpers { after_restyle, after_toggle, hash, slashes, tight }
+
+test "borders make no box if a row between them has no space after its marker" {
+  syntax = each(hash(), tight(hash()))
+  expect after_toggle(syntax, "#---\n#a: 1\n#---\n#b: 2") == "---\na: 1\n---\nb: 2"
+  expect after_toggle(syntax, "#---\n# a\n#b\n#---") == "---\n a\nb\n---"
+  expect after_toggle(syntax, "#---\n# a\n#---") == "a"
+  expect after_toggle(syntax, "#---\n# a\n#\n#\tb\n#---") == "a\n\n\tb"
+}
+
+test "so such lines can have tight markers" {
+  expect after_toggle(tight(hash()), "---\na: 1\n---") == "#---\n#a: 1\n#---"
+}
+
+test "a line that holds a block's opener or closer is no border" {
+  syntax = each(slashes(), tight(slashes()))
+  expect after_toggle(syntax, "///*\n//old();\n//*/") == "/*\nold();\n*/"
+  expect after_toggle(syntax, "///*\n//  old();\n//*/") == "/*\n  old();\n*/"
+  expect after_toggle(syntax, "///**\n// * A\n// */\n///**\n// * B\n// */")
+    == "/**\n * A\n */\n/**\n * B\n */"
+  expect after_restyle(syntax, "///*\n//old();\n//*/\n//now();", :block)
+    == "/*\n/*\nold();\n*\\/\nnow();\n*/"
+}
+
+test "but its own marker doesn't count as part of one" {
+  expect after_toggle(each(slashes(), tight(slashes())), "//*****\n// a *\n//*****") == "a"
+}
