@@ -1,8 +1,8 @@
 // Code that a person or another editor commented out has to come back as it was, too.
 
-import commenting { Selection, Syntax }
+import commenting { Block, Selection, Syntax }
 import random { Rng }
-import ./helpers { Language }
+import ./helpers { Language, hash, slashes, tight }
 import ./samples { pick, styles_of }
 
 const passages_per_seed = 10
@@ -67,6 +67,38 @@ test "code comes back from line comments, whatever borders are among them" (seed
     }
 
     check_comes_back(edit rng, syntax, rows, code)
+  }
+}
+
+// Code with lines that are all marks: the ends of its own blocks, and rules such as YAML's `---`.
+// An unindented line follows each rule, or README.md says that it can't be told from a border.
+fn random_ruled_code(edit rng: Rng, syntax: Syntax) -> List<Text> {
+  var code = random_code(edit rng)
+  for _ in 0..=rng.below(4) {
+    rule = pick(edit rng, ["-", "=", "*", "#", "/"]).repeat(rng.below(6))
+    if rng.below(2) == 0 and rng.choice(syntax.blocks) is some(block) {
+      inside = random_code(edit rng).map(line => " {line}")
+      code.append([block.open + rule] + inside + [rule + block.close])
+    } else {
+      code.append(["{rule}---"] + random_code(edit rng))
+    }
+  }
+
+  code
+}
+
+test "no line is lost from code that has no space after its markers" (seed: u64) {
+  plain = each(
+    hash(),
+    slashes(),
+    Syntax.new(["//"], slashes().blocks + [Block { open: "/+", close: "+/", nests: true }]),
+    Syntax.new([";"], [Block { open: "#|", close: "|#", nests: true }]),
+  )
+
+  var rng = random.new(seed)
+  for syntax in [plain, tight(plain)] {
+    code = random_ruled_code(edit rng, syntax)
+    check_comes_back(edit rng, syntax, code.map(line => syntax.line_markers[0] + line), code)
   }
 }
 
