@@ -47,7 +47,7 @@
   Comments that nest properly are left as they are. A delimiter of one character is written as its
   code, such as `U+007D`.
 - Uncommenting leaves the space after the line markers if any of the lines has none, to keep their
-  indentation in step. That goes for lines in a box too.
+  indentation in step. That goes for the rows of a box that's uncommented with it too.
 - Where tight markers are preferred, uncommenting takes that space outside a box only if every line comment
   there that says something has it, and one has something nonblank right after it. A marker with only blank
   space after it has no say, and follows the others. By itself, it leaves that space.
@@ -62,6 +62,8 @@
 - A box keeps a line's trailing space after its right edge.
 - A box of line comments, or of a block on each line, is uncommented as a box only if both its borders
   are selected. A border has no space after its marker, so `# -----` and `/* ----- */` are text.
+- A line comment is no border if what follows its marker holds a declared block's opener or closer. Borders that
+  are line comments make no box if a row between them has something nonblank right after its marker.
 - A border is a rule, a gutter or an edge. A rule is a row of the marks `*-=#~_+/|%;`, next to a
   delimiter or a marker, or on a line of its own in a box. A gutter is one of those marks down the left
   of a block, under the opener's last mark and the same as it, or a star under any star of the declared

@@ -134,6 +134,9 @@ and putting `// a \` in a block would switch that line on.
   makes a box of 200 MB.
 - An escape in a hand-written comment is undone like one of ours, so `/* a*\/b */` becomes `a*/b`.
 - Two touching comments that are undone in the order they were made may leave extra spaces.
+- The text can't always tell a border from code. `#---` above and below `#a` is code, since `a` has no space
+  before it, and `///*` is code if `/*` is declared. But `#---` above and below `#  a` is a box, so uncommenting
+  or restyling drops both lines, even if they were YAML that was commented out in two steps.
 - In a box that has a comment on each line, only the selected ones are looked at, so a caret on `# a #`
   gives `a #`, with or without `split`.
 - If uncommenting the upper piece of a split would leave a block or a string open into the lower, uncomment
@@ -181,8 +184,8 @@ so it finds the marker `REM` in `REMÉDIO`.
     `is_neutral` says when that last one can't happen.
 - **Line markers aren't refused, they switch off all that's selected, and uncommenting with the selection that
   was returned gives back the exact text.** It holds with or without `split` and `tight_markers`.
-  - Nothing is proved about uncommenting any other selection. If you uncomment two tight passages at once, lines
-    such as `#---` and `///**` can be taken for a box's borders and lost. See REVIEWS.md.
+  - Nothing is proved about uncommenting any other selection. If you uncomment two tight passages at once, they can
+    make a box, as Limits says.
   - The text's blocks and strings have to be closed. No opener or quote may begin with a byte order mark, and none
     of those and no empty comment may begin with the first line marker and a space.
   - Under `backslash_continues` they may be refused, and the rest still holds.
@@ -230,7 +233,8 @@ that `uncomment` makes of a hand-written comment, or about which lines a split t
   be. Whole lines that were commented out, with no comment next to them, come back exactly after any
   restyling. That's without `tight_markers`, under which their indentation can change by a space.
 - Code that was commented out by hand comes back, with its indentation and any operator that ends its
-  lines, from among borders.
+  lines, from among borders. With no space after its markers, it keeps its own blocks, and each rule that has an
+  unindented line below it.
 - A split switches on the lines that it should and no others, places the selection as described, and is what
   uncommenting the block and commenting the rest would give. Uncommenting its pieces, in either order that the
   limits allow, gives the text of the call without `split`. In a text whose blocks and strings are closed, it's

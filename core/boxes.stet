@@ -4,6 +4,7 @@ import unicode
 import ./borders { Row }
 import ./closing
 import ./framing { all_filler }
+import ./line_comments
 import ./lines { Span }
 import ./protection { protect, unprotect }
 import ./splices { Splice }
@@ -182,21 +183,11 @@ pub fn find_in(syntax: Syntax, text: Str, stack: [Token]) -> (Int, Int)? {
 
   first = try stack.find_where(comment => is_border(syntax, text, comment))
   last = try stack.find_last_where(comment => is_border(syntax, text, comment))
-  if stack[first..last].all(comment => is_border(syntax, text, comment)) {
-    none
-  } else {
-    (first, last + 1)
-  }
-}
+  rows = stack[first..last].filter(comment => not is_border(syntax, text, comment))
 
-// Those of the comments that say something. A border that isn't part of a box is text.
-pub fn without_borders(syntax: Syntax, text: Str, stack: [Token]) -> List<Token> {
-  proved require every comment in stack { comment.is_in(syntax, text) }
-
-  claim every comment in result { stack.has(comment) }
-
-  has_box = find_in(syntax, text, stack) is not none
-  stack.filter(comment => not (has_box and is_border(syntax, text, comment)))
+  // A row with no space after its marker is likelier to be code, and then so are the borders.
+  if rows.is_empty() or not line_comments.are_padded(text, rows) { return none }
+  (first, last + 1)
 }
 
 // Those of the comments that are above or below any box.
@@ -222,7 +213,14 @@ fn is_border(syntax: Syntax, text: Str, comment: Token) -> Bool {
 
   drawn = comment.span.of(text).trim_end()
   rule_start = drawn.trim_end_chars(borders.rule_marks).size
-  rule_start <= comment.opener_size < drawn.size and drawn.size - rule_start >= shortest_rule
+  rule_start <= comment.opener_size < drawn.size
+    and drawn.size - rule_start >= shortest_rule
+    and not holds_delimiter(syntax, comment.body(text))
+}
+
+// A `/*` or a `*/` is all marks too, but code can't do without it.
+fn holds_delimiter(syntax: Syntax, body: Str) -> Bool {
+  syntax.blocks.any(block => body.contains(block.open) or body.contains(block.close))
 }
 
 // Replaces a box of several comments with what it says. Any borders inside it go too.

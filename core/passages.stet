@@ -147,11 +147,11 @@ fn Padding.of(syntax: Syntax, text: Str, runs: [[Token]], may_be_tight: Bool) ->
     }
   }
 
-  in_boxes =
-    runs.all(run => line_comments.are_padded(text, boxes.without_borders(syntax, text, run)))
+  // The rows of a box are all padded, so it's the other comments that decide.
+  unboxed = outside_boxes(syntax, text, runs)
+  in_boxes = line_comments.are_padded(text, unboxed)
   if not may_be_tight { return Padding { in_boxes, elsewhere: in_boxes } }
 
-  unboxed = outside_boxes(syntax, text, runs)
   prove every comments: [Token] {
     if are_runs_of(comments, runs) and tokens.are_set_off(text, comments) {
       takes_space(syntax, text, comments, true) == takes_space(syntax, text, unboxed, true)

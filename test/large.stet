@@ -117,7 +117,7 @@ fn try_tight_markers() {
     ("short paragraphs", "a\n\n".repeat(count), "//a"),
     ("mixed indentation", " a\n".repeat(count) + "\tb", "// a"),
     ("a longer marker", "{code}/a", "// total"),
-    ("a box", "----\n{code}----", "// ----"),
+    ("a box", "----\n{code.replace("total", "  total")}----", "// ----"),
   ]
 
   for (name, text, start) in samples {

@@ -58,6 +58,6 @@ test "text that looks like a border isn't lost" {
 }
 
 test "lines between borders keep their indentation in step" {
-  expect uncommented(:python, "#-----\n#if a:\n#    b\n#-----") == "‹if a:\n    b›"
+  expect uncommented(:python, "#-----\n#if a:\n#    b\n#-----") == "‹-----\nif a:\n    b\n-----›"
   expect uncommented(:python, "#if a:\n#-----\n#    b\n#-----") == "‹if a:\n    b›"
 }

@@ -3,6 +3,7 @@
 import commenting { Block, Selection, Syntax }
 import random { Rng }
 import ./helpers { Language, hash, slashes, tight }
+import ./model { boxes_among, is_border }
 import ./samples { pick, styles_of }
 
 const passages_per_seed = 10
@@ -33,6 +34,18 @@ fn with_borders(edit rng: Rng, rows: [Text], border: Str) -> List<Text> {
   bordered
 }
 
+// With no space after the markers, some borders make no box, and come back as code.
+fn outside_borders(syntax: Syntax, bodies: [Text]) -> List<Text> {
+  boxes = boxes_among(syntax, bodies)
+  var code = List<Text>()
+  for at, body in bodies {
+    is_in_box = boxes.any(((top, bottom)) => top <= at <= bottom)
+    if not (is_in_box and is_border(syntax, body)) { code.push(body) }
+  }
+
+  code
+}
+
 // The rows give the code when they're uncommented, either at once or after any restyling.
 fn check_comes_back(edit rng: Rng, syntax: Syntax, rows: [Text], code: [Text]) {
   margin = pick(edit rng, ["", "  ", "\t"])
@@ -60,6 +73,9 @@ test "code comes back from line comments, whatever borders are among them" (seed
     var rows = code.map(line => "{marker}{space}{line}")
     if rng.below(3) > 0 {
       rows = with_borders(edit rng, rows, marker + pick(edit rng, ["-", "=", "#"]).repeat(8))
+      if space.is_empty() {
+        code = outside_borders(syntax, rows.map(row => row[marker.size..]))
+      }
     } else if syntax.blocks.first() is some(block) {
       at = 1 + rng.below(rows.size)
       rows.insert(at, "{block.open} c {block.close}")

@@ -137,6 +137,31 @@ pub fn is_blank(text: Str, selection: Selection) -> Bool {
   text[start..end].trim().is_empty()
 }
 
+// The top and bottom of each box in a run of line comments, given what follows their markers, which
+// are all the syntax's first.
+pub fn boxes_among(syntax: Syntax, bodies: [Text]) -> List<(Int, Int)> {
+  borders = List.filled_by(bodies.size, at => at).filter(at => is_border(syntax, bodies[at]))
+  if borders.is_empty() { return [] }
+
+  candidates: List<(Int, Int)> = [(borders[0], borders[borders.size - 1])]
+  candidates.filter(((top, bottom)) => {
+    rows = bodies[top..bottom].filter(body => not is_border(syntax, body))
+    rows.size > 0 and rows.all(body => body.is_empty() or body[0].is_space())
+  })
+}
+
+const rule_marks = ascii_set("*-=#~_+/|%;")
+
+// It's all marks, and there are four of them with any that end the marker.
+pub fn is_border(syntax: Syntax, body: Str) -> Bool {
+  rule = body.trim_end()
+  line = syntax.line_markers[0] + rule
+  rule.size > 0
+    and rule.bytes.all(byte => rule_marks.has(byte))
+    and line.size - line.trim_end_chars(rule_marks).size >= 4
+    and syntax.blocks.all(block => not rule.contains(block.open) and not rule.contains(block.close))
+}
+
 pub fn is_break(byte: u8) -> Bool { byte == '\n' or byte == '\r' }
 
 fn is_token(text: [u8], at: Int, mark: Str) -> Bool {

@@ -4,11 +4,10 @@
 import commenting { Edit, Selection, Style, Syntax }
 import random { Rng }
 import ./helpers { Language, continued, tight }
-import ./model { is_blank, is_break, is_word, read_comments }
+import ./model { boxes_among, is_blank, is_break, is_word, read_comments }
 import ./samples { pick, random_rivals, random_selection, random_syntax, random_text, styles_of }
 
 const texts_per_seed = 80
-const rule_marks = ascii_set("*-=#~_+/|%;")
 
 fn any_syntax(edit rng: Rng) -> Syntax {
   language = Language.all[rng.below(Language.all.size)]
@@ -107,25 +106,20 @@ fn is_misread(syntax: Syntax, marked: Str) -> Bool {
   openers = syntax.line_markers
     + syntax.blocks.map(block => block.open)
     + syntax.blocks.map(block => block.open + block.close)
-  var has_top = false, has_row = false
+  var runs: List<List<Text>> = [[]]
   for indented in marked.replace("\r\n", "\n").split_in(ascii_set("\r\n")) {
     line = indented.trim()
     if is_word(line, marker.size - 1) and is_word(line, marker.size) { return true }
     if openers.any(opener => opener.size > marker.size and line.starts_with(opener)) { return true }
 
-    words = line.trim_end_chars(rule_marks)
-    if line.is_empty() {
-      (has_top, has_row) = (false, false)
-    } else if words.size > marker.size or line.size - words.size < 4 {
-      has_row = has_top
-    } else if has_row {
-      return true
+    if line.strip_prefix(marker) is some(body) {
+      runs[runs.size - 1].push(body)
     } else {
-      has_top = true
+      runs.push([])
     }
   }
 
-  false
+  runs.any(run => boxes_among(syntax, run).size > 0)
 }
 
 test "a space is taken just if every comment has it, and one has words right after it" (seed: u64) {

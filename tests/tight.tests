@@ -38,7 +38,7 @@ test "every marker keeps its space if one would be misread without it" {
     (Language.batch, "‹@cls\necho a›", "‹REM @cls\nREM echo a›"),
     (Language.rust, "‹a\n// b›", "‹// a\n// // b›"),
     (Language.lua, "‹a =\n[[b]]›", "‹-- a =\n-- [[b]]›"),
-    (Language.python, "‹----\na\n----›", "‹# ----\n# a\n# ----›"),
+    (Language.python, "‹----\n  a\n----›", "‹# ----\n#   a\n# ----›"),
   )
 
   expect toggled_under(tight(language.syntax()), on) == off
@@ -50,7 +50,9 @@ test "but only then" {
     (Language.batch, "‹@cls\n  echo a›", "‹REM@cls\nREM  echo a›"),
     (Language.c, "‹a\n// b\n*c›", "‹//a\n//// b\n//*c›"),
     (Language.lua, "‹[a]›", "‹--[a]›"),
+    (Language.python, "‹----\na\n----›", "‹#----\n#a\n#----›"),
     (Language.python, "‹----\na\n\n----›", "‹#----\n#a\n\n#----›"),
+    (Language.python, "‹----\n  a\n\n----›", "‹#----\n#  a\n\n#----›"),
   )
 
   expect toggled_under(tight(language.syntax()), on) == off
@@ -103,7 +105,7 @@ test "nor has a box, which comes off as it would without the declaration" {
   expect toggled("#  a\n{box}\n#  c") == "‹  a\nb\n  c›"
   expect toggled("#a\n{box}") == "‹a\n b›"
   expect toggled("#-----\n#  b\n#-----") == "‹ b›"
-  expect toggled("# a\n#-----\n#b\n#-----") == "‹a\nb›"
+  expect toggled("# a\n#-----\n#b\n#-----") == "‹ a\n-----\nb\n-----›"
   expect toggled("#-----\n# a") == "‹-----\n a›"
 }
 
