@@ -1,7 +1,9 @@
 // Syntaxes that prefer line markers with no space after them.
 
 import commenting { Block, Quote, Syntax }
-import ./helpers { Language, continued, hash, parse, show, slashes, tight }
+import ./helpers {
+  Language, after_restyle, after_toggle, continued, hash, parse, show, slashes, tight,
+}
 
 fn toggled_under(syntax: Syntax, marked: Str, split: Bool = false) -> Text {
   (text, selection) = parse(marked)
@@ -120,11 +122,47 @@ test "unless the spaces that they'd keep would have the split refused" {
   expect toggled_under(syntax, "‹# /*\n/* c›\nd */", split: true) fails :cannot_split(5)
 }
 
-test "restyling ignores the declaration" {
-  (block, all) = parse("/* a */")
-  expect commenting.restyle(tight(slashes()), block, all, :line).text == "// a"
-  (line, caret) = parse("‹›//  a")
-  expect commenting.restyle(tight(slashes()), line, caret, :block).text == " /* a */"
+test "restyling still writes the space" {
+  expect after_restyle(tight(slashes()), "/* a */", :line) == "// a"
+}
+
+test "restyling keeps a space that uncommenting would keep" {
+  syntax = tight(slashes())
+  expect after_restyle(syntax, "‹›//  a", :block) == "  /* a */"
+  expect after_toggle(syntax, after_restyle(syntax, "//a:\n\n//  b", :block)) == "a:\n\n  b"
+  expect after_restyle(syntax, "//  a\n/* b */", :line) == "//   a\n// b"
+
+  code = "def f():\n    a\n\n    b"
+  expect toggled(after_restyle(tight(hash()), after_toggle(tight(hash()), code), :boxed))
+    == "‹{code}›"
+}
+
+test "it takes one that would come off its run alone, or off all that's converted" {
+  text = "// Note\n\n//a:\n\n//  b"
+  expect after_restyle(tight(slashes()), text, :block) == "/* Note */\n\n/* a: */\n\n  /* b */"
+  expect after_restyle(slashes(), text, :block) == "/* Note */\n\n/* a: */\n\n /* b */"
+  expect after_restyle(tight(slashes()), "// a:\n\n//     b", :block) == "/* a: */\n\n    /* b */"
+}
+
+test "a comment after code has a say only if it's converted, and has no indentation to keep" {
+  syntax = tight(slashes())
+  expect after_restyle(syntax, "x // a\n//  b", :block) == "x /* a */\n /* b */"
+  expect after_restyle(syntax, "x // a\n//  b", :boxed) == "x // a\n  /*****\n   * b *\n   *****/"
+  expect after_restyle(each(syntax, slashes()), "x //  a", :block) == "x  /* a */"
+}
+
+test "nor has a comment that's left alone" {
+  expect after_restyle(tight(slashes()), "// a\n\n//  b\n/* c */", :line) == "// a\n\n//   b\n// c"
+
+  passed_over = "// a \\\nx\n"
+  expect after_restyle(tight(continued(:c)), "{passed_over}//  b", :block)
+    == "{passed_over}  /* b */"
+}
+
+test "the space is taken anyway if keeping it would have restyling refused" {
+  syntax = Syntax.new(["#"], [Block { open: "<", close: "*  b" }])
+  text = "#\ta\n# b"
+  expect after_restyle(tight(syntax), text, :boxed) == after_restyle(syntax, text, :boxed)
 }
 
 test "mixed indentation comes back even if it would run into a tight marker" {
