@@ -8,6 +8,7 @@ import ./model { boxes_among, is_blank, is_break, is_word, read_comments }
 import ./samples { pick, random_rivals, random_selection, random_syntax, random_text, styles_of }
 
 const texts_per_seed = 80
+const passages_per_seed = 10
 
 fn any_syntax(edit rng: Rng) -> Syntax {
   language = Language.all[rng.below(Language.all.size)]
@@ -131,13 +132,61 @@ test "a space is taken just if every comment has it, and one has words right aft
         + pick(edit rng, ["a", "é ", ""])
     })
 
-    said = bodies.filter(body => body.trim() != "")
-    is_taken =
-      said.all(body => body.starts_with(" ")) and said.any(body => body == " {body.trim_start()}")
+    is_taken = lose_their_space(bodies)
     gap = pick(edit rng, ["\n", "\r\n", "\n\n"])
     text = bodies.map(body => syntax.line_markers[0] + body).join(gap)
     expect commenting.uncomment(syntax, text, Selection { anchor: 0, head: text.size }).text
       == bodies.map(body => body.trim_prefix(if is_taken { " " } else { "" })).join(gap)
+  }
+}
+
+fn lose_their_space(bodies: [Text]) -> Bool {
+  said = bodies.filter(body => body.trim() != "")
+  said.all(body => body.starts_with(" ")) and said.any(body => body == " {body.trim_start()}")
+}
+
+// Paragraphs of code, with an empty line between each two.
+fn random_paragraphs(edit rng: Rng, indents: [Text]) -> List<List<Text>> {
+  List.filled_by(1 + rng.below(3), _ => {
+    List.filled_by(1 + rng.below(3), _ => {
+      pick(edit rng, indents) + pick(edit rng, ["a", "if b:", "é ", "@c", "/ d", "import *"])
+    })
+  })
+}
+
+fn text_of(paragraphs: [List<Text>]) -> Text {
+  paragraphs.map(lines => lines.join("\n")).join("\n\n")
+}
+
+// No two of these indents are one space apart, which README.md gives as the exception.
+test "code that's toggled off comes back with its indentation from blocks or boxes" (seed: u64) {
+  syntax = tight(each(Language.all).syntax())
+  var rng = random.new(seed)
+  for _ in 0..passages_per_seed {
+    text = text_of(random_paragraphs(edit rng, ["", "  ", "    ", "      ", "\t", "\t\t"]))
+    off = commenting.toggle(syntax, text, Selection { anchor: 0, head: text.size })
+    for style in styles_of(syntax).filter(style => style != :line) {
+      restyled = commenting.restyle(syntax, off.text, off.selection, style)
+      expect commenting.toggle(syntax, restyled.text, restyled.selection).text == text
+    }
+  }
+}
+
+test "restyling takes a space just if it would come off the run, or off them all" (seed: u64) {
+  syntax = tight(each(Language.c, Language.python, Language.lua).syntax())
+  var rng = random.new(seed)
+  for _ in 0..passages_per_seed {
+    runs = random_paragraphs(edit rng, [" ", " ", "  ", "  ", "   ", "\t", " \t"])
+    text = text_of(runs.map(run => run.map(body => syntax.line_markers[0] + body)))
+    said = text_of(runs.map(run => {
+      is_taken = lose_their_space(run) or lose_their_space(runs.flatten())
+      run.map(body => body.trim_prefix(if is_taken { " " } else { "" }))
+    }))
+
+    for style in styles_of(syntax).filter(style => style != :line) {
+      restyled = commenting.restyle(syntax, text, Selection { anchor: 0, head: text.size }, style)
+      expect commenting.uncomment(syntax, restyled.text, restyled.selection).text == said
+    }
   }
 }
 
