@@ -27,7 +27,10 @@
    the option, in either order. But if uncommenting the upper piece would leave a block or a string open
    into the lower, it's enough that this holds with the lower one first.
 10. Tight line markers are only a preference. Declaring them never makes a call fail that succeeds without
-    them, and changes nothing about blocks, boxes, splitting a block, restyling or what counts as commented.
+    them, and changes nothing about blocks, boxes, splitting a block or what counts as commented.
+11. If I toggle whole lines off, with no comment next to them, and restyle them all to blocks or boxes,
+    uncommenting gives back my indentation. Under tight markers there's one exception: a run whose least
+    indented line is just one space further in than the markers.
 
 ## Other rules that a user would notice
 - A line ends with LF, CR LF or CR, and nothing else. Added lines use the ending that's next to them.
@@ -78,6 +81,8 @@
 - A comment that shares its line can't be boxed, and becomes a line comment only if it's last there.
   Restyling passes over those, and fails if there are no others. A block that shares its line
   has the block style already, however it's decorated.
+- Under tight markers, the run that restyling judges by itself is all the comments on consecutive lines, even
+  with a block among them. A comment that's left alone or passed over has no say in the others' spaces.
 - If converting all the selected comments would have a backslash switch code, each is judged as if it
   were the only one converted. One that's empty or has the style already keeps the call from failing.
   If some share their lines and a backslash is in the way of the rest, the problem is the backslash.

@@ -99,20 +99,23 @@ listed.
 - `tight_markers: true` prefers `#Port 22` to `# Port 22`. It does nothing if there's no line marker.
 
 ## Tight line markers
-`tight_markers` is only a preference, and never makes a call fail. Blocks, boxes, splitting a block, restyling
-and what counts as commented are the same without it, so restyling still writes `// a`.
+`tight_markers` is only a preference, and never makes a call fail. Blocks, boxes, splitting a block and what
+counts as commented are the same without it.
 - `comment` and `toggle` leave out the space after each line marker. If that couldn't be undone, all the markers
   get their space. That's when one would run into a word (`REMecho`) or a longer mark (`--[[`), or the lines
   would make a box.
 - `uncomment` looks at the selected line comments that have something nonblank after the marker, apart from any
   box that comes off as one. It takes the space after the markers if every one of them has it, and in at least
   one something nonblank comes next. Otherwise it stays as indentation, so `#  port: 5` gives `  port: 5`.
+- `restyle` takes the space after the markers of a run of whole-line comments if `uncomment` would, either from
+  that run alone or from all the comments that the call converts. Otherwise it stays as indentation. A comment
+  that shares its line is converted as it is without the declaration, and restyling still writes `// a`.
 
 So that no call fails, there are two rare cases in which the spaces come off as they would without the
-declaration. NOTES.md has an example of each.
+declaration. NOTES.md has examples.
 - Every marker has a space, the blanks right after those differ, and a declared marker, delimiter or quote has
   blank space after the first line marker's last byte, as `# a` has after `#`.
-- A split in the same call would otherwise be refused.
+- A split or a restyling would otherwise be refused.
 
 ## Backslashes
 Under `backslash_continues`, commenting out `#define A \` alone would switch off the line below it too,
@@ -142,7 +145,9 @@ and putting `// a \` in a block would switch that line on.
 - If uncommenting the upper piece of a split would leave a block or a string open into the lower, uncomment
   the lower piece first. Otherwise either order works.
 - Under `tight_markers`, a lone `# a` gives `a`, even where its space was meant as indentation.
-- Restyling ignores `tight_markers`, so it takes the first space of `//  a` for padding.
+- For the same reason, code that's toggled off with tight markers and restyled to blocks or boxes comes back with
+  its indentation, with one exception. A run whose least indented line is just one space further in than the
+  markers loses that space, as `# b` does if a blank line parts it from `#a:`.
 - Decoration is told by the opener that was read. If `/**` is listed, its star is no longer decoration, so
   uncommenting keeps the last star of `/** a **/`, and stars above a row of `/* */`.
 - In a ruled block, bars down both sides are a border, so a table there loses its outer bars.
@@ -231,7 +236,7 @@ that `uncomment` makes of a hand-written comment, or about which lines a split t
   caret goes.
 - Restyling keeps what comments say and gives them the new style, and is refused only when it should
   be. Whole lines that were commented out, with no comment next to them, come back exactly after any
-  restyling. That's without `tight_markers`, under which their indentation can change by a space.
+  restyling. Under `tight_markers`, that's tested for restyling to blocks or boxes, outside the exception above.
 - Code that was commented out by hand comes back, with its indentation and any operator that ends its
   lines, from among borders. With no space after its markers, it keeps its own blocks, and each rule that has an
   unindented line below it.
@@ -239,8 +244,8 @@ that `uncomment` makes of a hand-written comment, or about which lines a split t
   uncommenting the block and commenting the rest would give. Uncommenting its pieces, in either order that the
   limits allow, gives the text of the call without `split`. In a text whose blocks and strings are closed, it's
   refused only if what the block says can leave one open, or a backslash would switch a piece on.
-- `tight_markers` makes no call fail, under made-up syntaxes too. It changes only spaces, and only where line
-  markers go on or come off. They're left out and taken as described above.
+- `tight_markers` makes no call fail, under made-up syntaxes too. It changes only spaces and the width of a
+  box, and only where line markers go on or come off. They're left out and taken as described above.
 - Nothing in a string counts as commented, and an empty comment is read as one under rival openers.
 - In four of the syntaxes, `backslash_continues` changes what a call does just when code would be
   switched off or on.

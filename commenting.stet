@@ -242,7 +242,7 @@ pub fn restyle(syntax: Syntax, text: Str, selection: Selection, style: Style) ->
   claim terminates
   claim if succeeds { result.selection.fits(result.text) }
 
-  // This holds because of the checks below. That they pass is only tested.
+  // This holds because `convert` checks it. That the check passes is only tested.
   claim if succeeds { code.is_same(syntax, text, result.text) }
   claim if fails :continues_line(at) { syntax.backslash_continues and text.get(at) == '\\' }
 
@@ -259,14 +259,11 @@ pub fn restyle(syntax: Syntax, text: Str, selection: Selection, style: Style) ->
   last = chosen.last() else fail :shares_line(first.span.start)
   check_writable(syntax, style, found, last.span)
 
-  restyled = restyling.convert(syntax, style, text, selection, chosen)
-  if code.is_same(syntax, text, restyled.text) { return restyled }
+  if restyling.convert(syntax, style, text, selection, chosen) is some(restyled) { return restyled }
   if not syntax.backslash_continues { fail :ambiguous }
 
   harmless = without_backslashes(syntax, style, text, found, chosen)
-  partly = restyling.convert(syntax, style, text, selection, harmless)
-  if not code.is_same(syntax, text, partly.text) { fail :ambiguous }
-  partly
+  restyling.convert(syntax, style, text, selection, harmless) else fail :ambiguous
 }
 
 // The paragraphs that have no backslash in the way of their conversion. There has to be one.

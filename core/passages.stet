@@ -292,6 +292,15 @@ pub fn has_box(syntax: Syntax, text: Str, comments: [Token]) -> Bool {
   group(text, comments, :alike).any(run => boxes.find_in(syntax, text, run) is not none)
 }
 
+// Those of the comments that are in no such box.
+pub fn without_boxes(syntax: Syntax, text: Str, comments: [Token]) -> List<Token> {
+  proved require tokens.are_comments(text, comments), tokens.are_in(syntax, text, comments)
+
+  claim every comment in result { comment.fits(text) }
+
+  outside_boxes(syntax, text, group(text, comments, :alike))
+}
+
 // Groups the comments that have consecutive lines to themselves.
 pub fn stacks(text: Str, comments: [Token]) -> List<[Token]> {
   proved require tokens.are_comments(text, comments)

@@ -5,6 +5,7 @@ part proofs/restyling
 
 import ./backslashes { Continued }
 import ./borders
+import ./code
 import ./line_comments
 import ./lines { Span }
 import ./passages { Style }
@@ -137,19 +138,60 @@ pub fn Paragraph.backslash_in_way(
   text.bytes[..last.span.end - closer_size].find_last('\\')
 }
 
+// Converts the paragraphs, unless that would change the code around them.
 pub fn convert(
   syntax: Syntax,
   style: Style,
   text: Str,
   selection: Selection,
   chosen: [Paragraph],
+) -> Edit? {
+  proved require passages.is_declared(syntax, style), selection.fits(text)
+  proved require are_in_order(chosen), every each in chosen { each.is_in(syntax, text) }
+
+  claim if result is some(restyled) {
+    restyled.selection.fits(restyled.text) and code.is_same(syntax, text, restyled.text)
+  }
+
+  // A space that's kept can complete a delimiter, and a preference mustn't stop a conversion.
+  if syntax.tight_markers and not are_clearly_padded(syntax, style, text, chosen) {
+    indented = converted(syntax, style, text, selection, chosen, may_be_tight: true)
+    if code.is_same(syntax, text, indented.text) { return indented }
+  }
+
+  restyled = converted(syntax, style, text, selection, chosen, may_be_tight: false)
+  if code.is_same(syntax, text, restyled.text) { restyled } else { none }
+}
+
+// Whether uncommenting all that's to be converted would take the space after its tight markers.
+fn are_clearly_padded(syntax: Syntax, style: Style, text: Str, chosen: [Paragraph]) -> Bool {
+  proved require every each in chosen { each.is_in(syntax, text) }
+
+  var unboxed = List<Token>()
+  for paragraph in chosen {
+    if paragraph.has_style(syntax, text, style) { continue }
+    unboxed.append(passages.without_boxes(syntax, text, paragraph.comments))
+  }
+
+  line_comments.are_clearly_padded(syntax, text, unboxed)
+}
+
+// If `may_be_tight` is true, each paragraph of whole lines keeps any space that uncommenting it
+// alone would.
+fn converted(
+  syntax: Syntax,
+  style: Style,
+  text: Str,
+  selection: Selection,
+  chosen: [Paragraph],
+  may_be_tight: Bool,
 ) -> Edit {
   proved require passages.is_declared(syntax, style), selection.fits(text)
   proved require are_in_order(chosen), every each in chosen { each.is_in(syntax, text) }
 
   claim result.selection.fits(result.text)
 
-  stripped = strip(syntax, style, text, chosen)
+  stripped = strip(syntax, style, text, chosen, may_be_tight)
   if stripped.bare.is_empty() { return Edit { text, selection } }
 
   Stripped { removals, bare, span } = stripped
@@ -166,7 +208,13 @@ data Bare { span: Span, stands_alone: Bool }
 // Some uncommented paragraphs, and the span of the original text from the first to the last.
 data Stripped { removals: List<Splice>, bare: List<Bare>, span: Span }
 
-fn strip(syntax: Syntax, style: Style, text: Str, chosen: [Paragraph]) -> Stripped {
+fn strip(
+  syntax: Syntax,
+  style: Style,
+  text: Str,
+  chosen: [Paragraph],
+  may_be_tight: Bool,
+) -> Stripped {
   proved require are_in_order(chosen), every each in chosen { each.is_in(syntax, text) }
 
   claim result.fits(text)
@@ -176,7 +224,9 @@ fn strip(syntax: Syntax, style: Style, text: Str, chosen: [Paragraph]) -> Stripp
     invariant every later in i..chosen.size { stripped.span.end <= chosen[later].span.start }
 
     if paragraph.has_style(syntax, text, style) { continue }
-    stripped.add(text, paragraph.span, passages.switch_on(syntax, text, paragraph.comments))
+    may_be_indented = may_be_tight and lines.stands_alone(text, paragraph.span)
+    changes = passages.switch_on(syntax, text, paragraph.comments, may_be_indented)
+    stripped.add(text, paragraph.span, changes)
   }
 
   stripped

@@ -197,27 +197,64 @@ test "uncommenting and splitting differ only in spaces, and only for line commen
     on = commenting.uncomment(tight(syntax), text, selection, split)
     expect on.text.replace(" ", "") == undeclared.text.replace(" ", "")
 
-    reading = read_comments(syntax, text)
-    has_markers = reading.comments_in(text, selection).any(((start, _)) => {
-      syntax.line_markers.any(marker => text[start..].starts_with(marker))
-    })
-
-    if not reading.is_broken and not has_markers { expect on == undeclared }
+    if has_no_markers(syntax, text, selection) { expect on == undeclared }
   })
 }
 
-test "restyling, and what counts as commented, don't differ at all" (seed: u64) {
+fn has_no_markers(syntax: Syntax, text: Str, selection: Selection) -> Bool {
+  reading = read_comments(syntax, text)
+  not reading.is_broken and not reading.comments_in(text, selection).any(((start, _)) => {
+    syntax.line_markers.any(marker => text[start..].starts_with(marker))
+  })
+}
+
+test "so does restyling, and what counts as commented doesn't differ at all" (seed: u64) {
   check_samples(seed, (syntax, text, selection) => {
     expect commenting.is_commented(tight(syntax), text, selection)
       == commenting.is_commented(syntax, text, selection)
-    for style in Style.all {
-      undeclared = commenting.restyle(syntax, text, selection, style) catch problem {
-        expect commenting.restyle(tight(syntax), text, selection, style) fails same
-          and same == problem
-        continue
-      }
-
-      expect commenting.restyle(tight(syntax), text, selection, style) == undeclared
-    }
+    for style in Style.all { check_restyle(syntax, text, selection, style) }
   })
+}
+
+fn check_restyle(syntax: Syntax, text: Str, selection: Selection, style: Style) {
+  declared = tight(syntax)
+
+  // A caret converts its neighbors too.
+  is_caret = selection.anchor == selection.head
+  reach = if is_caret { Selection { anchor: 0, head: text.size } } else { selection }
+  undeclared = commenting.restyle(syntax, text, selection, style) catch problem {
+    _ = commenting.restyle(declared, text, selection, style) catch same {
+      expect same == problem
+      return
+    }
+
+    // A space that's kept can break up what would have been misread.
+    expect problem is :ambiguous and not has_no_markers(syntax, text, reach)
+    return
+  }
+
+  restyled = commenting.restyle(declared, text, selection, style)
+  expect without_padding(syntax, style, restyled.text)
+    == without_padding(syntax, style, undeclared.text)
+
+  if has_no_markers(syntax, text, reach) { expect restyled == undeclared }
+}
+
+// A space can widen a box, and so its rules. It can also make an empty line a blank one, which gets
+// no marker.
+fn without_padding(syntax: Syntax, style: Style, text: Str) -> Text {
+  bare = text.replace(" ", "")
+  marker = syntax.line_markers.first() else return bare
+  match style {
+    :block => bare
+    :boxed if syntax.blocks.size > 0 => bare.replace("*", "")
+    :boxed => bare.replace("*", "").replace("{marker.char_list().last() else '*'}", "")
+    :line => bare.split_in(ascii_set("\r\n"))
+      .map(line => if line.trim() == "" or line.trim() == marker.replace(" ", "") {
+        ""
+      } else {
+        line
+      })
+      .join("\n")
+  }
 }
