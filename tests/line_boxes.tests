@@ -1,5 +1,6 @@
 // Which line comments make a box, and which are code that only looks like one.
 
+import commenting { Syntax }
 import ./helpers { after_restyle, after_toggle, hash, slashes, tight }
 
 test "borders make no box if a row between them has no space after its marker" {
@@ -26,4 +27,34 @@ test "a line that holds a block's opener or closer is no border" {
 
 test "but its own marker doesn't count as part of one" {
   expect after_toggle(each(slashes(), tight(slashes())), "//*****\n// a *\n//*****") == "a"
+}
+
+test "a comment between two boxes is in neither" {
+  fortran = Syntax.new(["!"])
+  text = "!********\n! a = 1 *\n!********\n! print *\n!********\n! b = 2 *\n!********"
+  expect after_toggle(fortran, text) == "a = 1\nprint *\nb = 2"
+  expect after_restyle(fortran, text, :line) == "! a = 1\n! print *\n! b = 2"
+  expect after_toggle(
+    tight(hash()),
+    "######\n# DB #\n######\n#  port: 5\n#######\n# Log #\n#######",
+  ) == "DB\n  port: 5\nLog"
+}
+
+test "each pair of borders is judged by itself" {
+  expect after_toggle(hash(), "#---\n# a *\n#---\n#***\n# b *\n#***") == "a *\nb"
+  expect after_toggle(hash(), "#---\n#a\n#---\n#####\n# b #\n#####") == "---\na\n---\n b"
+  expect after_toggle(hash(), "#---\n# a\n#---\n#b\n#---\n# c\n#---") == " a\nb\n c"
+}
+
+test "borders that don't pair up are one box with dividers" {
+  expect after_toggle(hash(), "#####\n# a #\n#####\n# b #\n#####") == "a\nb"
+  expect after_toggle(hash(), "#####\n#####\n# a #\n#####\n#####") == "a"
+  expect after_toggle(hash(), "#####\n# a #\n#####\n# b #\n#####\n#####") == "a\nb"
+  expect after_toggle(hash(), "#---\n# a\n#---\n#b\n#---") == "---\n a\n---\nb\n---"
+}
+
+test "a box with two dividers is read as two, unless it has a block on each line" {
+  expect after_toggle(hash(), "#####\n# a #\n#####\n# b #\n#####\n# c #\n#####") == "a\nb #\nc"
+  expect after_toggle(slashes(), "/*****/\n/* a */\n/*****/\n/* b   */\n/*****/\n/* c */\n/*****/")
+    == "a\nb\nc"
 }
