@@ -118,6 +118,30 @@ test "no line is lost from code that has no space after its markers" (seed: u64)
   }
 }
 
+// Each line may end in what a box's edge is made of. A tight comment is indented, since one with no
+// space after its marker has the boxes keep theirs.
+test "boxes and line comments that touch come back as they would apart" (seed: u64) {
+  marker = each("!", "#", "%", "REM", "//")
+  is_tight = each(false, true)
+  syntax = Syntax.new([marker], tight_markers: is_tight)
+  var rng = random.new(seed), rows = List<Text>(), code = List<Text>()
+  for _ in 0..=rng.below(5) {
+    end = pick(edit rng, ["", " *", " |", " {marker}"])
+    passage = random_code(edit rng).map(line => line + end)
+    if rng.below(2) == 0 {
+      text = passage.join("\n")
+      box = commenting.comment(syntax, text, Selection { anchor: 0, head: text.size }, :boxed).text
+      rows.append(box.lines().map(line => "{line}"))
+      code.append(passage)
+    } else {
+      rows.append(passage.map(line => "{marker}{if is_tight { "  " } else { " " }}{line}"))
+      code.append(passage.map(line => if is_tight { "  {line}" } else { line }))
+    }
+  }
+
+  check_comes_back(edit rng, syntax, rows, code)
+}
+
 // A mark that's in a comment's own markers could be its edge, or its end.
 fn random_operator(edit rng: Rng, syntax: Syntax) -> Char {
   marks = syntax.line_markers + syntax.blocks.map(block => block.open + block.close)
