@@ -67,6 +67,9 @@
   are selected. A border has no space after its marker, so `# -----` and `/* ----- */` are text.
 - A line comment is no border if what follows its marker holds a declared block's opener or closer. Borders that
   are line comments make no box if a row between them has something nonblank right after its marker.
+- If a run of line comments has an even number of borders, and pairing them from the top leaves a row in each
+  pair, each pair is judged by itself as a box, and comments between the pairs are outside any box. Otherwise
+  the borders are judged as one box with dividers. Only the selected borders count.
 - A border is a rule, a gutter or an edge. A rule is a row of the marks `*-=#~_+/|%;`, next to a
   delimiter or a marker, or on a line of its own in a box. A gutter is one of those marks down the left
   of a block, under the opener's last mark and the same as it, or a star under any star of the declared

@@ -140,6 +140,8 @@ and putting `// a \` in a block would switch that line on.
 - The text can't always tell a border from code. `#---` above and below `#a` is code, since `a` has no space
   before it, and `///*` is code if `/*` is declared. But `#---` above and below `#  a` is a box, so uncommenting
   or restyling drops both lines, even if they were YAML that was commented out in two steps.
+- Nor can it tell two boxes from one. Borders of line comments are paired from the top if that leaves none over
+  and a row in each pair, so a box with two dividers is read as two. The rows between those keep any edge.
 - In a box that has a comment on each line, only the selected ones are looked at, so a caret on `# a #`
   gives `a #`, with or without `split`.
 - If uncommenting the upper piece of a split would leave a block or a string open into the lower, uncomment
@@ -239,7 +241,7 @@ that `uncomment` makes of a hand-written comment, or about which lines a split t
   restyling. Under `tight_markers`, that's tested for restyling to blocks or boxes, outside the exception above.
 - Code that was commented out by hand comes back, with its indentation and any operator that ends its
   lines, from among borders. With no space after its markers, it keeps its own blocks, and each rule that has an
-  unindented line below it.
+  unindented line below it. Boxes and line comments that touch come back as they would apart.
 - A split switches on the lines that it should and no others, places the selection as described, and is what
   uncommenting the block and commenting the rest would give. Uncommenting its pieces, in either order that the
   limits allow, gives the text of the call without `split`. In a text whose blocks and strings are closed, it's

@@ -173,8 +173,25 @@ fn width_of(text: Str, tab_width: TabWidth) -> Size {
   width
 }
 
-// Which of these comments, each on the line below the last, make a box: from the first border to
-// the last.
+// Where to divide some comments, each on the line below the last, so that each part is judged as
+// one box. That's above each pair of borders but the first, if they're line comments and pair up.
+pub fn divisions_of(syntax: Syntax, text: Str, stack: [Token]) -> List<Int> {
+  proved require every comment in stack { comment.is_in(syntax, text) }
+
+  claim every at in result { 0 < at < stack.size }
+  claim every i in 1..result.size { result[i - 1] < result[i] }
+
+  var places = List<Int>()
+  for at, comment in stack {
+    if comment.kind == :line and is_border(syntax, text, comment) { places.push(at) }
+  }
+
+  pair_up = places.chunks(2).all(pair => pair is [top, bottom] and top + 1 < bottom)
+  if places.is_empty() or not pair_up { return [] }
+  List.filled_by(places.size / 2 - 1, i => places[2 * i + 2])
+}
+
+// Which of the comments in such a part make a box: from the first border to the last.
 pub fn find_in(syntax: Syntax, text: Str, stack: [Token]) -> (Int, Int)? {
   proved require every comment in stack { comment.is_in(syntax, text) }
 

@@ -213,7 +213,7 @@ pub fn switch_on(
   claim if is_plain { unmark_all(result, comments, is_padded) }
 
   proof tokens.reaches_are_apart(text, comments)
-  runs = group(text, comments, :alike)
+  runs = runs_of(syntax, text, comments)
   padding = Padding.of(syntax, text, runs, may_be_tight)
   var changes = List<Splice>()
   for i, run in runs {
@@ -289,7 +289,7 @@ fn switch_on_each(syntax: Syntax, text: Str, comments: [Token], is_padded: Bool)
 pub fn has_box(syntax: Syntax, text: Str, comments: [Token]) -> Bool {
   proved require tokens.are_comments(text, comments), tokens.are_in(syntax, text, comments)
 
-  group(text, comments, :alike).any(run => boxes.find_in(syntax, text, run) is not none)
+  runs_of(syntax, text, comments).any(run => boxes.find_in(syntax, text, run) is not none)
 }
 
 // Those of the comments that are in no such box.
@@ -298,7 +298,30 @@ pub fn without_boxes(syntax: Syntax, text: Str, comments: [Token]) -> List<Token
 
   claim every comment in result { comment.fits(text) }
 
-  outside_boxes(syntax, text, group(text, comments, :alike))
+  outside_boxes(syntax, text, runs_of(syntax, text, comments))
+}
+
+// Groups the comments so that each box is in a group of its own, with any comments next to it.
+fn runs_of(syntax: Syntax, text: Str, comments: [Token]) -> List<[Token]> {
+  proved require tokens.are_comments(text, comments), tokens.are_in(syntax, text, comments)
+
+  claim are_groups_of(comments, result)
+  claim every comment in comments {
+    any each in result { each.has(comment) }
+  }
+
+  var runs = List<[Token]>()
+  for stack in group(text, comments, :alike) {
+    var start = 0
+    for end in boxes.divisions_of(syntax, text, stack) {
+      runs.push(stack[start..end])
+      start = end
+    }
+
+    runs.push(stack[start..])
+  }
+
+  runs
 }
 
 // Groups the comments that have consecutive lines to themselves.

@@ -143,7 +143,10 @@ pub fn boxes_among(syntax: Syntax, bodies: [Text]) -> List<(Int, Int)> {
   borders = List.filled_by(bodies.size, at => at).filter(at => is_border(syntax, bodies[at]))
   if borders.is_empty() { return [] }
 
-  candidates: List<(Int, Int)> = [(borders[0], borders[borders.size - 1])]
+  pairs = List.filled_by(borders.size / 2, i => (borders[2 * i], borders[2 * i + 1]))
+  pair_up = borders.size % 2 == 0 and pairs.all(((top, bottom)) => bottom - top > 1)
+  whole: List<(Int, Int)> = [(borders[0], borders[borders.size - 1])]
+  candidates = if pair_up { pairs } else { whole }
   candidates.filter(((top, bottom)) => {
     rows = bodies[top..bottom].filter(body => not is_border(syntax, body))
     rows.size > 0 and rows.all(body => body.is_empty() or body[0].is_space())
