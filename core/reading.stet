@@ -2,6 +2,7 @@
 
 part proofs/reading
 
+import unicode
 import ./lines { part_of }
 import ./nesting { unread_among }
 import ./selections { Selection }
@@ -88,10 +89,44 @@ pub spec fn is_opener(syntax: Syntax, text: [u8], at: Int, size: Int) -> Bool {
 }
 
 pub spec fn splits_word(text: [u8], at: Int) -> Bool {
-  0 < at < text.size and is_in_words(text[at - 1]) and is_in_words(text[at])
+  is_in_word(text, at - 1) and is_in_word(text, at)
 }
 
-spec fn is_in_words(byte: u8) -> Bool { byte is 'a'..='z' | 'A'..='Z' | '0'..='9' | '_' }
+// The byte is one of a character that words are made of.
+pub spec fn is_in_word(text: [u8], at: Int) -> Bool {
+  opaque
+
+  claim if result { 0 <= at < text.size }
+  claim if 0 <= at < text.size and text[at] < 128 { result == is_in_words(Int(text[at])) }
+
+  word_character_size(text, at) > 0
+    or word_character_size(text, at - 1) > 1
+    or word_character_size(text, at - 2) > 2
+    or word_character_size(text, at - 3) > 3
+}
+
+// The size of such a character that starts here, or 0 if none does.
+pub spec fn word_character_size(text: [u8], at: Int) -> Int {
+  if 0 <= at < text.size and utf8_whole(text, at) and is_in_words(utf8_point(text, at)) {
+    utf8_width(text[at])
+  } else {
+    0
+  }
+}
+
+// Words are made of `_`, and the letters, accents and numbers of any script.
+pub spec fn is_in_words(code: Int) -> Bool {
+  if code < 128 { return code >= 0 and u8(code) is 'a'..='z' | 'A'..='Z' | '0'..='9' | '_' }
+  code != 0xfeff and is_letter_mark_or_number(code)
+}
+
+spec fn is_letter_mark_or_number(code: Int) -> Bool {
+  opaque
+
+  u32.of(code) is some(point)
+    and Char.of(point) is some(character)
+    and unicode.category(character).label[0] is 'L' | 'M' | 'N'
+}
 
 pub spec fn kind_of(syntax: Syntax, mark: [u8]) -> Kind? {
   if any marker in syntax.line_markers { marker == mark } { return :line }

@@ -2,6 +2,7 @@
 // compiler that's given the text.
 
 import commenting { Block, Quote, Selection, Syntax }
+import unicode
 
 pub data Reading {
   // For each byte, where the comment that it's in starts.
@@ -173,8 +174,12 @@ fn is_token(text: [u8], at: Int, mark: Str) -> Bool {
     and not (is_word(text, at + mark.size - 1) and is_word(text, at + mark.size))
 }
 
+// Whether a byte is part of `_`, or of a letter, an accent or a number.
 pub fn is_word(text: [u8], at: Int) -> Bool {
-  text.get(at) is some(byte) and byte is 'a'..='z' | 'A'..='Z' | '0'..='9' | '_'
+  byte = text.get(at) else return false
+  if byte is 0x80..=0xbf { return is_word(text, at - 1) }
+  (character, _) = text.decode_char(at) else return false
+  character == '_' or "LMN".contains(unicode.category(character).label[..1])
 }
 
 // The size of an empty comment here that's longer than the opener, and so wins over it.

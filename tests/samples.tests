@@ -10,6 +10,9 @@ const fillers: List<Text> = [
   "b c",
   "é",
   "日",
+  "\u{301}",
+  "𝐀",
+  "⍝",
   " ",
   "  ",
   "\t",
@@ -182,6 +185,6 @@ pub fn random_marks(edit rng: Rng) -> Text {
 }
 
 fn random_mark(edit rng: Rng) -> Text {
-  parts: List<Text> = ["*", "/", "-", "a", "«", "* *", "- /"]
+  parts: List<Text> = ["*", "/", "-", "a", "é", "«", "* *", "- /"]
   List.filled_by(1 + rng.below(3), _ => pick(edit rng, parts)).join("")
 }
