@@ -61,7 +61,7 @@
 - An empty comment wins over a shorter opener inside a block that nests, too. Nothing else of another
   kind of block counts there.
 - A marker or a delimiter that's a word, such as `REM` or `\fi`, has to be a whole word, in the case
-  that was declared.
+  that was declared. That's so even in a script that has no spaces, so `注释` doesn't begin with the marker `注`.
 - A box keeps a line's trailing space after its right edge.
 - A box of line comments, or of a block on each line, is uncommented as a box only if both its borders
   are selected. A border has no space after its marker, so `# -----` and `/* ----- */` are text.

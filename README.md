@@ -88,6 +88,10 @@ New comments use the first line marker and the first block. The others are only 
 comment wins over any opener that's shorter than it. So `/**/` is a whole comment, even if `/**` is
 listed.
 
+A marker or a delimiter that's a word has to be a whole one, so there's no `REM` in `REMÉDIO` or `ÉREM`. Words are
+made of `_`, and the letters, accents and numbers of any script, which are Unicode's categories L, M and N. No other
+character counts, so a symbol such as `⍝`, a dash or a byte order mark ends a word.
+
 - `Block { open, close }` also takes `nests: true`, `forbidden` for other sequences that a comment
   mustn't hold (`["--"]` in XML), and `escape` for when a delimiter has a backslash in it.
 - `Quote { mark }` also takes `spans_lines: true` and `backslash_escapes: false`. Declare your quotes,
@@ -173,8 +177,7 @@ and on `find`, `protect`, `unprotecting_undoes_protecting`, `own_delimiters_deci
 in core/.
 
 They're about the text as this package reads it, which isn't always as a compiler does. It knows only what's
-declared, and doesn't join `*\` to a `/` on the next line, as C does. Its words are ASCII letters, digits and `_`,
-so it finds the marker `REM` in `REMÉDIO`.
+declared, and doesn't join `*\` to a `/` on the next line, as C does. It takes Unicode's categories from Stet's tables.
 
 - **A selection counts as commented** exactly when it isn't blank, and all of it that isn't blank is in comments.
   Those are the comments that reading from left to right gives, as far as the first block or string that's never

@@ -116,7 +116,10 @@ pub spec fn word_character_size(text: [u8], at: Int) -> Int {
 
 // Words are made of `_`, and the letters, accents and numbers of any script.
 pub spec fn is_in_words(code: Int) -> Bool {
-  if code < 128 { return code >= 0 and u8(code) is 'a'..='z' | 'A'..='Z' | '0'..='9' | '_' }
+  if code < 128 {
+    return code >= 0 and u8(code) is 'a'..='z' | 'A'..='Z' | '0'..='9' | '_'
+  }
+
   code != 0xfeff and is_letter_mark_or_number(code)
 }
 

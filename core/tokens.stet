@@ -6,7 +6,7 @@ import ./lines { Span }
 import ./nesting
 import ./reading
 import ./syntaxes { Block, Quote, Syntax }
-import ./words { is_inside_word, is_word_byte }
+import ./words { has_word_at, is_inside_word }
 
 // A block and a string hold the position of their declaration in the syntax.
 pub type Kind = line | block(Int) | string(Int)
@@ -331,8 +331,8 @@ pub fn Tokens.comment_out(self, text: Str, span: Span) -> Bool {
 pub fn would_merge(syntax: Syntax, before: Str, opener: Str) -> Bool {
   proved require opener.size > 0
 
-  last = before.bytes.last() else return false
-  if is_word_byte(last) and is_word_byte(opener[0]) { return true }
+  if before.is_empty() { return false }
+  if has_word_at(before, before.size - 1) and has_word_at(opener, 0) { return true }
 
   for other in openers_of(syntax) {
     mark = other.mark.bytes
@@ -354,7 +354,7 @@ pub fn would_change_next(syntax: Syntax, text: Str, at: Int, closer: Str) -> Boo
 
   claim result or not nesting.runs_on(closer, text.bytes[at..])
 
-  if is_word_byte(closer[closer.size - 1]) { return at < text.size and is_word_byte(text[at]) }
+  if has_word_at(closer, closer.size - 1) { return has_word_at(text.bytes[at..], 0) }
   is_inside_word(text, at) and openers_of(syntax).any(each => text[at..].starts_with(each.mark))
 }
 
