@@ -1,5 +1,5 @@
 import commenting { Block, Style, Syntax }
-import ./helpers { Language, parse, show }
+import ./helpers { Language, after_restyle, parse, show, slashes }
 
 fn restyled(language: Language, marked: Str, style: Style) -> Text {
   (text, selection) = parse(marked)
@@ -62,6 +62,22 @@ test "code is never swallowed" {
   expect restyled(:c, "f(/* a */ b)", :line) fails :shares_line(2)
   expect restyled(:c, "a // b", :boxed) fails :shares_line(2)
   expect restyled(:c, "a /*\n‹// b›", :block) fails :unclosed(2)
+}
+
+test "below a block that starts after code, markers go in the column of the least indented line" {
+  (block, marked) = each(
+    ("    x; /* a\n       b */", "    x; // a\n       // b"),
+    ("    x; /* a\n       b\n         c */", "    x; // a\n       // b\n       //   c"),
+    ("x; /*\n  a\n  b */", "x; \n  // a\n  // b"),
+    ("x; /*\n    a\n  b */", "x; \n  //   a\n  // b"),
+    ("x; /* a\n\n\tb */", "x; // a\n\t//\n\t// b"),
+    ("  x/ /*  a\n  b */", "  x/ // a\n  // b"),
+    ("/* x */ /* a\n  b */", "/* x */ // a\n  // b"),
+  )
+
+  ending = each("\n", "\r\n", "\r")
+  expect after_restyle(slashes(), block.replace("\n", ending), :line)
+    == marked.replace("\n", ending)
 }
 
 test "a block that shares its line isn't a box, so its line endings stay in it" {
