@@ -4,7 +4,7 @@ import commenting { Edit, Selection, Style, Syntax }
 import random
 import ./helpers { Language }
 import ./model { is_blank, is_break, range_of, read_comments }
-import ./samples { random_selection, random_text, remarks_in, styles_of, texts_per_seed }
+import ./samples { pick, random_selection, random_text, remarks_in, styles_of, texts_per_seed }
 
 // Checks texts that a compiler could read, each with a selection that isn't blank.
 fn check_samples<E>(syntax: Syntax, seed: u64, check: fn(Str, Selection) fails E) {
@@ -74,6 +74,22 @@ test "each nonblank line gets a marker, in the column of the least indented one"
     expect commenting.comment(syntax, text, selection, :line).text
       == "{text[..start]}{with_markers(marker, text[start..end])}{text[end..]}"
   })
+}
+
+test "restyling puts the markers of a block's own lines where commenting would" (seed: u64) {
+  syntax = each(Language.c, Language.rust, Language.haskell, Language.lua).syntax()
+  (marker, block) = (syntax.line_markers[0], syntax.blocks[0])
+  var rng = random.new(seed)
+  ending = pick(edit rng, ["\n", "\r\n", "\r"])
+  indents: List<Text> = ["", "  ", "    ", "       ", "\t", "\t "]
+  code = pick(edit rng, indents) + pick(edit rng, ["x; ", "f(x)", "\"é\"\t"])
+  title = pick(edit rng, ["", " a", " é b"])
+  below = List.filled_by(1 + rng.below(4), _ => pick(edit rng, indents) + "c").join(ending)
+
+  text = "{code}{block.open}{title}{ending}{below} {block.close}"
+  first_line = if title.is_empty() { code } else { "{code}{marker}{title}" }
+  expect commenting.restyle(syntax, text, Selection { anchor: 0, head: text.size }, :line).text
+    == "{first_line}{ending}{with_markers(marker, below)}"
 }
 
 fn with_markers(marker: Str, passage: Str) -> Text {
