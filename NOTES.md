@@ -86,6 +86,8 @@
   has the block style already, however it's decorated.
 - Under tight markers, the run that restyling judges by itself is all the comments on consecutive lines, even
   with a block among them. A comment that's left alone or passed over has no say in the others' spaces.
+- When a block that starts after code or another comment becomes line comments, the markers on its later lines
+  go in the column of the least indented of those lines.
 - If converting all the selected comments would have a backslash switch code, each is judged as if it
   were the only one converted. One that's empty or has the style already keeps the call from failing.
   If some share their lines and a backslash is in the way of the rest, the problem is the backslash.

@@ -237,7 +237,7 @@ that `uncomment` makes of a hand-written comment, or about which lines a split t
 - Under made-up syntaxes, a call is `:ambiguous` only for the causes listed above, and no new block
   holds a forbidden sequence.
 - Toggling code off and on again gives back the text.
-- The style that's used when none is given, the markers' column, how far a block reaches, and where a
+- The style that's used when none is given, the markers' column in commenting and restyling, how far a block reaches, and where a
   caret goes.
 - Restyling keeps what comments say and gives them the new style, and is refused only when it should
   be. Whole lines that were commented out, with no comment next to them, come back exactly after any

@@ -279,7 +279,7 @@ fn rewrite_all(syntax: Syntax, style: Style, text: Str, bare: [Bare]) -> List<Sp
     // A new comment may take in blank space around its passage, but never its neighbor's.
     prove if i > 0 { previous.room(text).end <= passage.room(text).start }
 
-    additions.append(rewrite(syntax, style, text, passage, said.stands_alone))
+    additions.append(rewrite(syntax, style, text, passage))
     spec previous = passage
   }
 
@@ -294,13 +294,7 @@ fn Bare.passage(self, text: Str) -> Span {
   if @stands_alone { lines.around(text, @span) } else { @span.trimmed(text) }
 }
 
-fn rewrite(
-  syntax: Syntax,
-  style: Style,
-  text: Str,
-  passage: Span,
-  stands_alone: Bool,
-) -> List<Splice> {
+fn rewrite(syntax: Syntax, style: Style, text: Str, passage: Span) -> List<Splice> {
   proved require passages.is_declared(syntax, style), passage.fits(text)
 
   claim splices.are_within(text, passage.room(text), result)
@@ -309,9 +303,17 @@ fn rewrite(
 
   // Marking the empty lines keeps the comment in one paragraph.
   marker = syntax.line_markers[0]
-  var changes = line_comments.write(marker, text, passage, marks_empty_lines: true)
-  if not stands_alone and tokens.would_merge(syntax, text[..passage.start], marker) {
-    changes.insert(0, splices.insert(passage.start, " "))
+  if lines.indent_before(text, passage.start) is some(indent) {
+    whole = Span { ..passage, start: passage.start - indent.size }
+    return line_comments.write(marker, text, whole, marks_empty_lines: true)
+  }
+
+  // The first line has code before it, so it has no say in the column of the others.
+  space = if tokens.would_merge(syntax, text[..passage.start], marker) { " " } else { "" }
+  var changes: List<Splice> = [splices.insert(passage.start, "{space}{marker} ")]
+  if lines.split(text, passage).get(1) is some(second) {
+    below = Span { ..passage, start: second.start }
+    changes.append(line_comments.write(marker, text, below, marks_empty_lines: true))
   }
 
   changes
