@@ -183,6 +183,11 @@ pub fn divisions_of(syntax: Syntax, text: Str, stack: [Token]) -> List<Int> {
 
   var places = List<Int>()
   for at, comment in stack {
+    invariant every place in places { 0 <= place < at }
+    invariant every j in 0..places.size {
+      every i in 0..j { places[i] < places[j] }
+    }
+
     if comment.kind == :line and is_border(syntax, text, comment) { places.push(at) }
   }
 

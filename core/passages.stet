@@ -310,18 +310,54 @@ fn runs_of(syntax: Syntax, text: Str, comments: [Token]) -> List<[Token]> {
     any each in result { each.has(comment) }
   }
 
+  stacked = group(text, comments, :alike)
   var runs = List<[Token]>()
-  for stack in group(text, comments, :alike) {
-    var start = 0
-    for end in boxes.divisions_of(syntax, text, stack) {
-      runs.push(stack[start..end])
-      start = end
+  for i, stack in stacked {
+    invariant are_groups_of(comments, runs)
+    invariant every each in runs {
+      i > 0 and each[each.size - 1].span.end <= stacked[i - 1][stacked[i - 1].size - 1].span.end
     }
 
-    runs.push(stack[start..])
+    invariant every done in 0..i {
+      every comment in stacked[done] {
+        any each in runs { each.has(comment) }
+      }
+    }
+
+    runs.append(divided(stack, boxes.divisions_of(syntax, text, stack)))
   }
 
   runs
+}
+
+fn divided(stack: [Token], divisions: [Int]) -> List<[Token]> {
+  proved require stack.size > 0, tokens.are_apart(stack)
+  proved require every at in divisions { 0 < at < stack.size }
+  proved require every i in 1..divisions.size { divisions[i - 1] < divisions[i] }
+
+  claim are_groups_of(stack, result)
+  claim every comment in stack {
+    any each in result { each.has(comment) }
+  }
+
+  var parts = List<[Token]>(), start = 0
+  for i, end in divisions {
+    invariant start == if i == 0 { 0 } else { divisions[i - 1] }
+    invariant are_groups_of(stack, parts)
+    invariant every done in 0..start {
+      any each in parts { each.has(stack[done]) }
+    }
+
+    invariant every each in parts {
+      start > 0 and each[each.size - 1].span.end <= stack[start - 1].span.end
+    }
+
+    parts.push(stack[start..end])
+    start = end
+  }
+
+  parts.push(stack[start..])
+  parts
 }
 
 // Groups the comments that have consecutive lines to themselves.

@@ -114,7 +114,8 @@ pub spec fn word_character_size(text: [u8], at: Int) -> Int {
   }
 }
 
-// Words are made of `_`, and the letters, accents and numbers of any script.
+// Words are made of `_`, and the letters, accents and numbers of any script. A byte order mark is
+// none of those, so a marker can follow one.
 pub spec fn is_in_words(code: Int) -> Bool {
   if code < 128 {
     return code >= 0 and u8(code) is 'a'..='z' | 'A'..='Z' | '0'..='9' | '_'
@@ -123,7 +124,7 @@ pub spec fn is_in_words(code: Int) -> Bool {
   code != 0xfeff and is_letter_mark_or_number(code)
 }
 
-spec fn is_letter_mark_or_number(code: Int) -> Bool {
+pub spec fn is_letter_mark_or_number(code: Int) -> Bool {
   opaque
 
   u32.of(code) is some(point)

@@ -30,6 +30,12 @@ pub fn first_size(text: [u8]) -> Int {
   var size = 0
   loop {
     invariant 0 <= size <= text.size
+    invariant every at in 0..size { reading.is_in_word(text, at) }
+    invariant size == 0
+      or reading.word_character_size(text, size - 1) == 1
+      or reading.word_character_size(text, size - 2) == 2
+      or reading.word_character_size(text, size - 3) == 3
+      or reading.word_character_size(text, size - 4) == 4
     decreases text.size - size
 
     next = character_size(text, size)
@@ -48,6 +54,12 @@ fn character_size(text: [u8], at: Int) -> Int {
   }
 
   (character, size) = text.decode_char(at) else return 0
+  prove u32(character) == utf8_point(text, at)
+  prove u32(character) >= 128
+  prove Char.of(u32(character)) == character
+  prove reading.is_letter_mark_or_number(Int(u32(character)))
+    == (unicode.category(character).label[0] is 'L' | 'M' | 'N')
+  prove if u32(character) == 0xfeff { not reading.is_letter_mark_or_number(0xfeff) }
   if unicode.category(character).label[0] is 'L' | 'M' | 'N' { size } else { 0 }
 }
 
