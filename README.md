@@ -207,8 +207,8 @@ declared, and doesn't join `*\` to a `/` on the next line, as C does. It takes U
   - `uncomment` accepts every valid selection that's commented or blank, and no other. The one exception is
     `:cannot_split`, which needs `split`, and gives the opener of a block that's partly selected.
   - `toggle` is refused only if the call that it stands for is.
-  - `comment` gives `:bad_offset`, `:not_declared` and `:unclosed` only when that's so, and never gives
-    `:not_commented` or `:shares_line`. That it accepts an ordinary block or box is only tested.
+  - `comment` is refused only with `:bad_offset`, `:not_declared`, `:unclosed`, `:continues_line` or `:ambiguous`,
+    and with the first three only when that's so. That it accepts an ordinary block or box is only tested.
   - `comment` and `restyle` give `:continues_line` only under `backslash_continues`, and there's a backslash at
     its offset.
 - **A new selection** is always in the new text, and between characters.

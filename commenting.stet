@@ -148,14 +148,17 @@ pub fn comment(syntax: Syntax, text: Str, selection: Selection, style: Style? = 
   // So they come off in the same way with `split`, by split_needs_a_cut_block.
   claim if gets_markers and succeeds { not cuts_block(syntax, result.text, result.selection) }
 
-  // It's refused for no other reasons than these, and :ambiguous.
+  // It's refused for no other reasons than these, whatever problems are added for other calls.
+  claim if fails problem {
+    problem is :bad_offset(_) | :not_declared(_) | :unclosed(_) | :continues_line(_) | :ambiguous
+  }
+
   spec is_allowed =
     style is none or (style is some(wanted) and passages.is_declared(syntax, wanted))
   claim (fails :bad_offset(_)) == not selection.fits(text)
   claim (fails :not_declared(_)) == (selection.fits(text) and not is_allowed)
   claim if fails :unclosed(at) { style != :line and tokens.find(syntax, text).unclosed == at }
   claim if fails :continues_line(at) { syntax.backslash_continues and text.get(at) == '\\' }
-  claim not (fails :not_commented) and not (fails :shares_line(_))
   claim if selection.fits(text) and is_allowed and selection.is_blank(text) {
     succeeds and result.text == text and result.selection == selection
   }
