@@ -1,13 +1,7 @@
 # Notes
 
 ## Open questions about the spec
-- **What gives way if mixed indentation can't have tight markers?** With the markers `#` and `# a`, the text
-  ` a⏎⇥b` can only become `#  a⏎# ⇥b`, where the ticket's uncommenting would leave the spaces. To keep rules
-  1 and 10, they're taken if the blanks right after them differ, but only in a syntax with a marker, delimiter
-  or quote that has blank space after the first line marker's last byte.
-- **And if a space that's kept would have a split refused?** That takes a selected line comment that runs into
-  its neighbors, as `a /# / /*` does. Rules 9 and 10 then clash. The split is made as if tight markers weren't
-  declared, so there rule 9 holds of the call without that declaration.
+None.
 
 ## Rules that must always hold
 1. If I comment a passage and then uncomment it, I get back exactly the text that I had, with the
@@ -54,6 +48,12 @@
 - Where tight markers are preferred, uncommenting takes that space outside a box only if every line comment
   there that says something has it, and one has something nonblank right after it. A marker with only blank
   space after it has no say, and follows the others. By itself, it leaves that space.
+- With the markers `#` and `# a`, the text ` a⏎⇥b` can only become `#  a⏎# ⇥b`. So under tight markers the spaces
+  are also taken if the blanks right after them differ, but only in a syntax with a marker, delimiter or quote
+  that has blank space after the first line marker's last byte.
+- If a space that's kept would have a split refused, as `a /# / /*` can, the split is made as if tight markers
+  weren't declared, and rule 9 holds of the call without that declaration. Restyling gives way in the same way,
+  as when a box's gutter and a kept space would spell the closer `*  b`.
 - A block or a string that's never closed is read as plain text, and no block can be put after it,
   though one that's there already can be split. Nor is a later opener of the same kind a comment. A string
   that can't span lines ends with its line.
