@@ -9,6 +9,7 @@ fn main() {
   try_backslashes()
   try_splits()
   try_tight_markers()
+  try_restyling()
 }
 
 fn c_like(backslash_continues: Bool) -> Syntax {
@@ -25,6 +26,7 @@ fn try_round_trips() {
     ("unclosed openers", "// a\n" + "/* a\n".repeat(count)),
     ("chained blocks", "/* a\n*/ b ".repeat(count) + "// c"),
     ("borders", "//////\n".repeat(count) + "// a\n".repeat(count)),
+    ("a long word", "// a\n/* {"é日\u{301}".repeat(count * 5)} */"),
     ("boxes of blocks", "/*****/\n/* a */\n".repeat(count)),
     ("closers", "// " + "*/".repeat(count)),
     ("a continued string", "// a\n\"" + "// b\\\n".repeat(count) + "\""),
@@ -46,7 +48,8 @@ fn try_round_trips() {
 
     _ = commenting.restyle(syntax, text, all, :line)
     _ = commenting.restyle(syntax, text, all, :block)
-    _ = commenting.toggle(syntax, text, Selection { anchor: text.size / 2, head: text.size / 2 })
+    middle = text.first_bytes(text.size / 2).size
+    _ = commenting.toggle(syntax, text, Selection { anchor: middle, head: middle })
     Console.print("{name}: {text.size} bytes, 24 calls in {Clock.monotonic() - started}")
   }
 }
@@ -130,4 +133,31 @@ fn try_tight_markers() {
 
     Console.print("{name}, tight: {text.size} bytes, 2 calls in {Clock.monotonic() - started}")
   }
+}
+
+// Each text is restyled and then uncommented, under tight markers.
+fn try_restyling() {
+  syntax = Syntax.new(["//"], [Block { open: "/*", close: "*/" }], tight_markers: true)
+  samples: List<(Text, Text, Text)> = [
+    ("paragraphs", "//a:\n\n//  b\n\n", "a:\n\n  b\n\n"),
+    ("touching boxes", "//*****\n// a *\n//*****\n//  b *\n", "a\n  b *\n"),
+    ("documents", "//---\n//a: 1\n", "---\na: 1\n"),
+  ]
+
+  for (name, off, on) in samples {
+    started = Clock.monotonic()
+    text = off.repeat(count)
+    for style in Style.all {
+      restyled = commenting.restyle(syntax, text, Selection { anchor: 0, head: text.size }, style)
+      if commenting.toggle(syntax, restyled.text, restyled.selection).text != on.repeat(count) {
+        panic("{name} didn't come back from {style}")
+      }
+    }
+
+    Console.print("{name}, tight: {text.size} bytes, 6 calls in {Clock.monotonic() - started}")
+  }
+
+  trailing = "  x; /* a\n     b */\n".repeat(count)
+  marked = commenting.restyle(syntax, trailing, Selection { anchor: 0, head: trailing.size }, :line)
+  if marked.text != "  x; // a\n     // b\n".repeat(count) { panic("the markers are out of line") }
 }
