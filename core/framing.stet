@@ -168,11 +168,8 @@ proof fn reads_by_lines(block: Block, line: [u8], ending: [u8], rest: [u8], dept
 
   claim depth_after(block, line + ending + rest, depth) == depth_after(block, rest, between)
 
+  // No delimiter has a line ending in it, so the text can be read in two parts.
   closing.no_mark_crosses_a_break(block.close, line + (ending + rest), line.size)
-  if block.nests {
-    closing.no_mark_crosses_a_break(block.open, line + (ending + rest), line.size)
-  }
-
   closing.reads_in_two_parts(block, line, ending + rest, depth)
   closing.blanks_are_ignored(block, ending, rest, [], between)
 }

@@ -157,7 +157,6 @@ fn Padding.of(syntax: Syntax, text: Str, runs: [[Token]], may_be_tight: Bool) ->
       takes_space(syntax, text, comments, true) == takes_space(syntax, text, unboxed, true)
     }
   } by {
-    prove every run in runs { tokens.are_set_off(text, run) }
     line_comments.padding_ignores_order(syntax, text, comments, unboxed)
   }
 
@@ -343,14 +342,6 @@ fn divided(stack: [Token], divisions: [Int]) -> List<[Token]> {
   var parts = List<[Token]>(), start = 0
   for i, end in divisions {
     invariant start == if i == 0 { 0 } else { divisions[i - 1] }
-    invariant are_groups_of(stack, parts)
-    invariant every done in 0..start {
-      any each in parts { each.has(stack[done]) }
-    }
-
-    invariant every each in parts {
-      start > 0 and each[each.size - 1].span.end <= stack[start - 1].span.end
-    }
 
     parts.push(stack[start..end])
     start = end

@@ -124,7 +124,7 @@ pub spec fn is_in_words(code: Int) -> Bool {
   code != 0xfeff and is_letter_mark_or_number(code)
 }
 
-pub spec fn is_letter_mark_or_number(code: Int) -> Bool {
+spec fn is_letter_mark_or_number(code: Int) -> Bool {
   opaque
 
   u32.of(code) is some(point)

@@ -55,11 +55,6 @@ fn character_size(text: [u8], at: Int) -> Int {
 
   (character, size) = text.decode_char(at) else return 0
   prove u32(character) == utf8_point(text, at)
-  prove u32(character) >= 128
-  prove Char.of(u32(character)) == character
-  prove reading.is_letter_mark_or_number(Int(u32(character)))
-    == (unicode.category(character).label[0] is 'L' | 'M' | 'N')
-  prove if u32(character) == 0xfeff { not reading.is_letter_mark_or_number(0xfeff) }
   if unicode.category(character).label[0] is 'L' | 'M' | 'N' { size } else { 0 }
 }
 
