@@ -163,12 +163,27 @@ test "code that's toggled off comes back with its indentation from blocks or box
   syntax = tight(each(Language.all).syntax())
   var rng = random.new(seed)
   for _ in 0..passages_per_seed {
-    text = text_of(random_paragraphs(edit rng, ["", "  ", "    ", "      ", "\t", "\t\t"]))
-    off = commenting.toggle(syntax, text, Selection { anchor: 0, head: text.size })
-    for style in styles_of(syntax).filter(style => style != :line) {
-      restyled = commenting.restyle(syntax, off.text, off.selection, style)
-      expect commenting.toggle(syntax, restyled.text, restyled.selection).text == text
-    }
+    paragraphs = random_paragraphs(edit rng, ["", "  ", "    ", "      ", "\t", "\t\t"])
+    check_comes_back(syntax, text_of(paragraphs))
+  }
+}
+
+test "so does any other text, unless a run of it is indented by just one space" (seed: u64) {
+  syntax = tight(each(Language.all).syntax())
+  var rng = random.new(seed)
+  for _ in 0..passages_per_seed {
+    text = "a{random_text(edit rng, syntax)}b"
+    lines = text.replace("\r\n", "\n").split_in(ascii_set("\r\n")).map(line => "{line}")
+    if lines.split_where(line => line.trim() == "").any(run => lose_their_space(run)) { continue }
+    check_comes_back(syntax, text)
+  }
+}
+
+fn check_comes_back(syntax: Syntax, text: Str) {
+  off = commenting.toggle(syntax, text, Selection { anchor: 0, head: text.size })
+  for style in styles_of(syntax).filter(style => style != :line) {
+    restyled = commenting.restyle(syntax, off.text, off.selection, style)
+    expect commenting.toggle(syntax, restyled.text, restyled.selection).text == text
   }
 }
 
