@@ -154,6 +154,8 @@ and putting `// a \` in a block would switch that line on.
 - For the same reason, code that's toggled off with tight markers and restyled to blocks or boxes comes back with
   its indentation, with one exception. A run whose least indented line is just one space further in than the
   markers loses that space, as `# b` does if a blank line parts it from `#a:`.
+- Restyling to lines writes `// a` whatever the indentation. If that mixes tabs and spaces, so that no line is the
+  least indented, uncommenting under `tight_markers` then keeps the added space.
 - Decoration is told by the opener that was read. If `/**` is listed, its star is no longer decoration, so
   uncommenting keeps the last star of `/** a **/`, and stars above a row of `/* */`.
 - In a ruled block, bars down both sides are a border, so a table there loses its outer bars.
@@ -177,7 +179,8 @@ and on `find`, `protect`, `unprotecting_undoes_protecting`, `own_delimiters_deci
 in core/.
 
 They're about the text as this package reads it, which isn't always as a compiler does. It knows only what's
-declared, and doesn't join `*\` to a `/` on the next line, as C does. It takes Unicode's categories from Stet's tables.
+declared, and doesn't join `*\` to a `/` on the next line, as C does.
+Which characters are letters, accents and numbers is taken on trust from Stet's tables.
 
 - **A selection counts as commented** exactly when it isn't blank, and all of it that isn't blank is in comments.
   Those are the comments that reading from left to right gives, as far as the first block or string that's never
@@ -237,14 +240,16 @@ that `uncomment` makes of a hand-written comment, or about which lines a split t
 - Under made-up syntaxes, a call is `:ambiguous` only for the causes listed above, and no new block
   holds a forbidden sequence.
 - Toggling code off and on again gives back the text.
-- The style that's used when none is given, the markers' column in commenting and restyling, how far a block reaches, and where a
-  caret goes.
+- The style that's used when none is given, the markers' column in commenting and restyling, how far a block
+  reaches, and where a caret goes.
 - Restyling keeps what comments say and gives them the new style, and is refused only when it should
   be. Whole lines that were commented out, with no comment next to them, come back exactly after any
   restyling. Under `tight_markers`, that's tested for restyling to blocks or boxes, outside the exception above.
 - Code that was commented out by hand comes back, with its indentation and any operator that ends its
   lines, from among borders. With no space after its markers, it keeps its own blocks, and each rule that has an
-  unindented line below it. Boxes and line comments that touch come back as they would apart.
+  unindented line below it. Boxes and line comments that touch come back as they would apart, if every line
+  comment has a space after its marker.
+- Any letter or accent outside ASCII does just what an ASCII letter would, next to a marker or in one.
 - A split switches on the lines that it should and no others, places the selection as described, and is what
   uncommenting the block and commenting the rest would give. Uncommenting its pieces, in either order that the
   limits allow, gives the text of the call without `split`. In a text whose blocks and strings are closed, it's
