@@ -165,7 +165,7 @@ and putting `// a \` in a block would switch that line on.
 - A block or a string in the text is never closed, and the change would close it.
 - A block would cut a word next to a marker that's a word, as after `THEO` in `THEOREM`.
 - A closer that's a word, such as `\fi`, would run into a word after the selection.
-- A marker has a space in it that padding could supply, as the closer `end end` does.
+- A marker or an empty comment has a space in it that padding could supply, as the closer `end end` does.
 - A box's stars could spell a marker, an empty comment or a forbidden sequence, as with the closer `**`,
   or a second opener `/**` that nests differently.
 - The first block nests, and the selection has another's empty comment that looks like an opener and a

@@ -13,7 +13,9 @@ pub fn has_any(syntax: Syntax, text: Str, selection: Selection, style: Style) ->
 
   openers = syntax.line_markers + syntax.blocks.map(block => block.open)
   if style == :line or syntax.blocks.is_empty() {
-    return openers.any(opener => pads_to(syntax.line_markers[0], opener))
+    marker = syntax.line_markers[0]
+    return openers.any(opener => pads_to(marker, opener))
+      or syntax.blocks.any(block => "{block.open}{block.close}".starts_with("{marker} "))
   }
 
   block = syntax.blocks[0]

@@ -92,6 +92,12 @@ test "a comment that would be misread is refused" {
   expect commenting.comment(syntax, text, selection) fails :ambiguous
 }
 
+test "so is a line marker whose padding would complete an empty comment" {
+  (text, selection) = parse("**")
+  syntax = Syntax.new(["-*"], [Block { open: "-", close: "* **" }])
+  expect commenting.comment(syntax, text, selection) fails :ambiguous
+}
+
 test "a box isn't drawn if its stars would be forbidden" {
   syntax = Syntax.new(["#"], [Block { open: "<#", close: "#>", forbidden: [each("**", "a *")] }])
   (text, selection) = parse("# a")
