@@ -1,5 +1,5 @@
 import commenting { Block, Syntax }
-import ./helpers { Language, parse, uncommented }
+import ./helpers { Language, after_toggle, parse, slashes, uncommented }
 
 // The text that's left when all of a comment is uncommented.
 fn plain(language: Language, text: Str) -> Text {
@@ -34,6 +34,12 @@ test "what might be text is kept" {
   expect plain(:c, "/* if (a) \{\n  b;\n} */") == "if (a) \{\n  b;\n}"
   expect plain(:html, "<!-- Title\n===== -->") == "Title\n====="
   expect plain(:html, "<!-- To do:\n  - a\n  - b\n-->") == "To do:\n  - a\n  - b"
+}
+
+test "marks next to a block's delimiters, or down its left, can be taken for decoration" {
+  expect after_toggle(slashes(), "/*i ++;*/") == "i"
+  expect after_toggle(slashes(), "/* x = a\n * b; */") == "x = a\nb;"
+  expect plain(:html, "<!-- ---\ntitle: x\n--- -->") == "title: x"
 }
 
 test "a star that ends the code isn't decoration" {

@@ -1,4 +1,5 @@
-import ./helpers { commented, uncommented }
+import commenting { Syntax }
+import ./helpers { commented, hash, parse, uncommented }
 
 test "a box is drawn with block delimiters if there are any" {
   expect commented(:c, "  one\n\n    t‹wo */›\n", :boxed) == """
@@ -33,6 +34,13 @@ test "otherwise it's drawn with the line marker" {
 test "the edge lines up after tabs and wide characters" {
   expect commented(:python, "a\tb\n日本\ne\u{301}", :boxed)
     == "‹########\n# a\tb  #\n# 日本 #\n# e\u{301}    #\n########›"
+}
+
+test "a tab in a box is as wide as the syntax says" {
+  (text, all) = parse("a\tb\nc")
+  expect commenting.comment(Syntax.new(["#"], tab_width: 8), text, all, :boxed).text
+    == "###########\n# a\tb #\n# c       #\n###########"
+  expect commenting.comment(hash(), text, all, :boxed).text == "#######\n# a\tb #\n# c   #\n#######"
 }
 
 test "a box keeps trailing space and line endings" {

@@ -58,3 +58,13 @@ test "a box with two dividers is read as two, unless it has a block on each line
   expect after_toggle(slashes(), "/*****/\n/* a */\n/*****/\n/* b   */\n/*****/\n/* c */\n/*****/")
     == "a\nb\nc"
 }
+
+test "a box needs borders of four marks, and a row between them" {
+  expect after_toggle(hash(), "#--\n# a\n#--") == "--\n a\n--"
+  expect after_toggle(hash(), "#---\n#---") == "---\n---"
+}
+
+test "a block is no row of a box of line comments, but can be a box next to one" {
+  expect after_toggle(slashes(), "//-----\n/* a */\n//-----") == "-----\na\n-----"
+  expect after_toggle(slashes(), "/*****\n * a *\n *****/\n//-----\n// b\n//-----") == "a\nb"
+}

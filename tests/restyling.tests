@@ -26,6 +26,12 @@ test "each paragraph is converted by itself, and code is left alone" {
     == "‹/*\na\nb\n*/\n\n/* c */\nf(\"// d\") /* e */›"
 }
 
+test "line comments and a block on consecutive lines become one box" {
+  (text, selection) = parse("›// a\n/* b */\n// c‹")
+  expect show(commenting.restyle(slashes(), text, selection, :boxed))
+    == "›/*****\n * a *\n * b *\n * c *\n *****/‹"
+}
+
 test "a caret converts its whole paragraph" {
   expect restyled(:python, "#####\n# a‹› #\n#####\nb", :line) == "‹# a›\nb"
   expect restyled(:c, "// a‹›b", :block) == "/* a‹›b */"

@@ -1,7 +1,7 @@
 // Switching on only the selected lines of a block.
 
 import commenting { Block, Quote, Syntax }
-import ./helpers { Language, continued, parse, show, with_doc_blocks }
+import ./helpers { Language, continued, parse, show, slashes, with_doc_blocks }
 
 fn blocks_only(nests: Bool = false) -> Syntax {
   quotes = [Quote { mark: `"` }, Quote { mark: "'" }]
@@ -156,6 +156,11 @@ test "one rule isn't enough, and nor are rules that are text" {
   expect split(each("/*****\n * a\n * ‹b›\n */", "/**\n * a\n * ‹b›\n *****/")) == "/* a */\n‹b›"
   expect split("/*\n---\n‹a›\n---\n*/") == "/* --- */\n‹a›\n/* --- */"
   expect split("x /*---\n‹a›\nb\n ---*/") == "x /* --- */\n‹a›\n/* b */\n"
+}
+
+test "the style that's passed to toggle doesn't box a piece" {
+  (text, caret) = parse("/*\n‹›a\nb\n*/")
+  expect show(commenting.toggle(slashes(), text, caret, :boxed, split: true)) == "‹›a\n/* b */"
 }
 
 test "a piece that shares its line isn't boxed" {

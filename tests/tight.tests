@@ -115,6 +115,12 @@ test "line comments next to a block that's split come off in the same way" {
   expect toggled_under(tight(slashes()), "‹//  a\n/* b›\nc */", split: true) == "  ‹a\nb›\n/* c */"
 }
 
+test "a box among line comments that are next to a split block has no say in their spaces" {
+  marked = "‹//  a\n//-----\n// b\n//-----\n/* c›\nd */"
+  expect toggled_under(tight(slashes()), marked, split: true) == "  ‹a\nb\nc›\n/* d */"
+  expect toggled_under(slashes(), marked, split: true) == " ‹a\nb\nc›\n/* d */"
+}
+
 test "unless the spaces that they'd keep would have the split refused" {
   marked = "a /‹# / /*\n#\tb\n/* c›\nd */"
   syntax = Syntax.new(["#", "//"], slashes().blocks, tight_markers: each(false, true))

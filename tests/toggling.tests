@@ -1,5 +1,5 @@
-import commenting { Block, Selection, Syntax }
-import ./helpers { Language, commented, parse, show, uncommented }
+import commenting { Block, Selection, Style, Syntax }
+import ./helpers { Language, commented, hash, parse, show, slashes, uncommented }
 
 fn toggled(language: Language, marked: Str) -> Text {
   (text, selection) = parse(marked)
@@ -72,11 +72,29 @@ test "uncommenting takes one layer off each comment that's touched" {
   expect uncommented(:pascal, `(* a *) { b }`) == "‹a b›"
 }
 
+test "uncommenting a hand-written block can switch off the code beside it, or join two words" {
+  (marked, on) = each(("‹/* a(); // old */› b();", "‹a(); // old› b();"), ("int‹/**/›y", "int‹›y"))
+  (text, selection) = parse(marked)
+  expect show(commenting.toggle(slashes(), text, selection)) == on
+}
+
 test "code can't be uncommented" { expect uncommented(:c, "// a\nb") fails :not_commented }
 
 test "a style has to be declared" {
   expect commented(:python, "a", :block) fails :not_declared(:block)
   expect commented(:css, "a", :line) fails :not_declared(:line)
+}
+
+test "a bad offset is reported before an undeclared style, and the anchor before the head" {
+  (anchor, bad) = each((0, 1), (3, 3))
+  selection = Selection { anchor, head: 1 }
+  style = each(Style.all)
+  expect commenting.uncomment(hash(), "é", selection) fails :bad_offset(at) and at == bad
+  expect commenting.restyle(hash(), "é", selection, style) fails :bad_offset(at) and at == bad
+  for wanted in [some(style), none] {
+    expect commenting.comment(hash(), "é", selection, wanted) fails :bad_offset(at) and at == bad
+    expect commenting.toggle(hash(), "é", selection, wanted) fails :bad_offset(at) and at == bad
+  }
 }
 
 test "a block can't follow an unclosed one, but can hold it" {
