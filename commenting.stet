@@ -8,12 +8,13 @@ must only panic explicitly
 part core/proofs/commenting
 
 import ./core/backslashes
-import ./core/boxes
+import ./core/box_drawing
 import ./core/closing
 import ./core/code
 import ./core/line_comments
 import ./core/lines { Span }
 import ./core/passages
+import ./core/pieces
 import ./core/reading
 import ./core/restyling { Paragraph }
 import ./core/round_trip
@@ -22,7 +23,6 @@ import ./core/splices { Splice }
 import ./core/splitting
 import ./core/syntaxes
 import ./core/tokens { Token, Tokens }
-import ./core/pieces
 
 pub type Syntax = syntaxes.Syntax
 pub type Block = syntaxes.Block
@@ -433,7 +433,9 @@ fn check_writable(syntax: Syntax, style: Style, found: Tokens, passage: Span) fa
     fail :unclosed(at)
   }
 
-  if style == :boxed and syntax.blocks.first() is some(block) and boxes.could_be_forbidden(block) {
+  if style == :boxed
+      and syntax.blocks.first() is some(block)
+      and box_drawing.could_be_forbidden(block) {
     fail :ambiguous
   }
 }

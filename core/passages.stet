@@ -1,6 +1,7 @@
 // Switching a passage off or on, in whichever style it takes.
 
 import ./block_comments
+import ./box_drawing
 import ./boxes
 import ./closing
 import ./framing
@@ -129,8 +130,8 @@ pub fn switch_off(syntax: Syntax, style: Style, text: Str, passage: Span) -> Lis
     :line => line_comments.write(syntax.line_markers[0], text, passage)
     :block => block_comments.write(syntax, syntax.blocks[0], text, passage)
     :boxed if uses_block(syntax, style) =>
-      boxes.write_block(syntax.blocks[0], syntax.tab_width, text, passage)
-    :boxed => boxes.write_lines(syntax.line_markers[0], syntax.tab_width, text, passage)
+      box_drawing.write_block(syntax.blocks[0], syntax.tab_width, text, passage)
+    :boxed => box_drawing.write_lines(syntax.line_markers[0], syntax.tab_width, text, passage)
   }
 }
 

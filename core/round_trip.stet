@@ -1,6 +1,5 @@
 // Why line markers can always be taken off again. None of this runs.
 
-import ./closing
 import ./line_comments { lead, marks_each_line, may_run_into_indent, padding, unmark_all }
 import ./lines { Span, line_end, rest_of_line }
 import ./passages

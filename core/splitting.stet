@@ -2,7 +2,7 @@
 // and below those lines is then commented out again, as two *pieces*.
 
 import ./backslashes
-import ./boxes
+import ./box_drawing
 import ./lines { Span }
 import ./passages
 import ./pieces { Piece }
@@ -117,7 +117,7 @@ fn switch_off(syntax: Syntax, before: Str, piece: Piece, after: Str) -> Side fai
 
   // A box takes whole lines, so it would take in any code that shares one.
   changes = if piece.was_ruled and lines.stands_alone(plain, words) {
-    if boxes.could_be_forbidden(syntax.blocks[0]) { fail Misread { opener: old_opener } }
+    if box_drawing.could_be_forbidden(syntax.blocks[0]) { fail Misread { opener: old_opener } }
     passages.switch_off(syntax, :boxed, plain, lines.around(plain, words))
   } else {
     passages.switch_off(syntax, :block, plain, words)

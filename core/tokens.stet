@@ -5,7 +5,7 @@ part proofs/tokens
 import ./lines { Span }
 import ./nesting
 import ./reading
-import ./syntaxes { Block, Quote, Syntax }
+import ./syntaxes { Quote, Syntax }
 import ./words { has_word_at, is_inside_word }
 
 // A block and a string hold the position of their declaration in the syntax.

@@ -1,6 +1,6 @@
 // What an editor does most, tried on generated texts: toggling, with no style and often at a caret.
 
-import commenting { Edit, Selection, Style, Syntax }
+import commenting { Edit, Selection, Syntax }
 import random
 import ./helpers { Language }
 import ./model { is_blank, is_break, range_of, read_comments }
