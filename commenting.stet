@@ -21,6 +21,8 @@ import ./core/round_trip
 import ./core/selections
 import ./core/splices { Splice }
 import ./core/splitting
+import ./core/styles
+import ./core/switching
 import ./core/syntaxes
 import ./core/tokens { Token, Tokens }
 
@@ -31,7 +33,7 @@ pub type TabWidth = syntaxes.TabWidth
 pub type BadSyntax = syntaxes.BadSyntax
 pub type Selection = selections.Selection
 pub type Edit = selections.Edit
-pub type Style = passages.Style
+pub type Style = styles.Style
 
 pub type Problem =
   // An end of the selection is outside the text, or inside a character.
@@ -153,8 +155,7 @@ pub fn comment(syntax: Syntax, text: Str, selection: Selection, style: Style? = 
     problem is :bad_offset(_) | :not_declared(_) | :unclosed(_) | :continues_line(_) | :ambiguous
   }
 
-  spec is_allowed =
-    style is none or (style is some(wanted) and passages.is_declared(syntax, wanted))
+  spec is_allowed = style is none or (style is some(wanted) and styles.is_declared(syntax, wanted))
   claim (fails :bad_offset(_)) == not selection.fits(text)
   claim (fails :not_declared(_)) == (selection.fits(text) and not is_allowed)
   claim if fails :unclosed(at) { style != :line and tokens.find(syntax, text).unclosed == at }
@@ -164,26 +165,24 @@ pub fn comment(syntax: Syntax, text: Str, selection: Selection, style: Style? = 
   }
 
   // Nothing in the selection closes a new block early, or keeps it open.
-  claim if succeeds and not selection.is_blank(text) and passages.is_sure_to_close(syntax, chosen) {
+  claim if succeeds and not selection.is_blank(text) and styles.is_sure_to_close(syntax, chosen) {
     closing.is_in_one_block(syntax.blocks[0], text, selection, result.text)
   }
 
   span = selected(text, selection)
-  if style is some(wanted) and not passages.is_declared(syntax, wanted) {
-    fail :not_declared(wanted)
-  }
+  if style is some(wanted) and not styles.is_declared(syntax, wanted) { fail :not_declared(wanted) }
 
   if span.is_empty() { return Edit { text, selection } }
 
   found = tokens.find(syntax, text)
   uncut = passages.whole_tokens(found, span)
-  used = style else passages.usual_style(syntax, text, uncut)
+  used = style else styles.usual_for(syntax, text, uncut)
   passage = passage_for(syntax, used, text, found, uncut)
 
   // Without this step, only the longer search proves that the selection ends up in one block.
   prove selections.is_in(selection, text, passage)
 
-  changes = passages.switch_off(syntax, used, text, passage)
+  changes = switching.switch_off(syntax, used, text, passage)
   prove if gets_markers { is_marking(syntax, true, text, selection, passage, changes) } by {
     no_token_is_in_byte_order_mark(syntax, text, found)
     prove reading.is_found_in(syntax, text, found) and found.is_clear_at(passage.start)
@@ -233,7 +232,7 @@ pub fn uncomment(syntax: Syntax, text: Str, selection: Selection, split: Bool = 
     }
   }
 
-  changes = passages.switch_on(syntax, text, comments, syntax.tight_markers)
+  changes = switching.switch_on(syntax, text, comments, syntax.tight_markers)
   selections.change(text, selection, passages.whole_tokens(found, span), changes)
 }
 
@@ -250,7 +249,7 @@ pub fn restyle(syntax: Syntax, text: Str, selection: Selection, style: Style) ->
   claim if fails :continues_line(at) { syntax.backslash_continues and text.get(at) == '\\' }
 
   span = selected(text, selection)
-  if not passages.is_declared(syntax, style) { fail :not_declared(style) }
+  if not styles.is_declared(syntax, style) { fail :not_declared(style) }
   if span.is_empty() { fail :not_commented }
 
   found = tokens.find(syntax, text)
@@ -307,18 +306,17 @@ fn cuts_block(syntax: Syntax, text: Str, selection: Selection) -> Bool {
 // The style that `comment` uses. Only claims call this.
 fn style_for(syntax: Syntax, text: Str, selection: Selection, wanted: Style?) -> Style? {
   span = selected(text, selection) catch _ { return none }
-  wanted
-    else passages.usual_style(syntax, text, passages.whole_tokens(tokens.find(syntax, text), span))
+  wanted else styles.usual_for(syntax, text, passages.whole_tokens(tokens.find(syntax, text), span))
 }
 
 // What a comment of this style takes, given a span that cuts no comment or string.
 fn passage_for(syntax: Syntax, style: Style, text: Str, found: Tokens, uncut: Span) -> Span
     fails Problem {
-  proved require passages.is_declared(syntax, style), tokens.are_apart(found.all)
+  proved require styles.is_declared(syntax, style), tokens.are_apart(found.all)
   proved require every token in found.all { token.fits(text) }
   proved require uncut.fits(text), not uncut.is_empty(), lines.has_ink_at(text, uncut.start)
 
-  claim if succeeds and passages.is_sure_to_close(syntax, style) {
+  claim if succeeds and styles.is_sure_to_close(syntax, style) {
     closing.can_enclose(syntax.blocks[0], text, result)
   }
 
@@ -429,7 +427,7 @@ fn check_backslashes(syntax: Syntax, text: Str, passage: Span, commented: Str) f
 }
 
 fn check_writable(syntax: Syntax, style: Style, found: Tokens, passage: Span) fails Problem {
-  if passages.uses_block(syntax, style) and found.unclosed is some(at) and at < passage.start {
+  if styles.uses_block(syntax, style) and found.unclosed is some(at) and at < passage.start {
     fail :unclosed(at)
   }
 

@@ -8,9 +8,10 @@ import ./borders
 import ./code
 import ./line_comments
 import ./lines { Span }
-import ./passages { Style }
 import ./selections { Edit, Selection }
 import ./splices { Splice }
+import ./styles { Style }
+import ./switching
 import ./syntaxes { Syntax }
 import ./tokens { Token, Tokens }
 
@@ -65,7 +66,7 @@ fn paragraphs(text: Str, found: [Token]) -> List<Paragraph> {
   claim are_made_of(text, found, result)
 
   comments = found.filter(token => token.kind is not :string(_))
-  passages.stacks(text, comments).map(stack => {
+  switching.stacks(text, comments).map(stack => {
     Paragraph { span: stack[0].span.union(stack[stack.size - 1].span), comments: stack }
   })
 }
@@ -87,7 +88,7 @@ pub fn Paragraph.can_take(self, text: Str, style: Style) -> Bool {
 fn Paragraph.has_style(self, syntax: Syntax, text: Str, style: Style) -> Bool {
   proved require @is_in(syntax, text)
 
-  if passages.has_box(syntax, text, @comments) { return false }
+  if switching.has_box(syntax, text, @comments) { return false }
   match style {
     :line => @comments.all(each => each.kind == :line)
     :block => @comments.all(each => {
@@ -114,7 +115,7 @@ pub fn Paragraph.backslash_in_way(
   claim if result is some(at) { text.get(at) == '\\' }
 
   if @has_style(syntax, text, style) { return none }
-  changes = passages.switch_on(syntax, text, @comments)
+  changes = switching.switch_on(syntax, text, @comments)
   said = splices.apply_within(text, splices.extent(@span, changes), changes)
   if lines.is_blank(said) { return none }
 
@@ -122,7 +123,7 @@ pub fn Paragraph.backslash_in_way(
   if not continued.agrees_on(text, @span) { return continued.last_before(@span.end) }
 
   // It would do the same to a new block of several lines.
-  is_tall = passages.uses_block(syntax, style) and (style == :boxed or lines.has_break(said))
+  is_tall = styles.uses_block(syntax, style) and (style == :boxed or lines.has_break(said))
   if is_tall and continued.takes_in(@span.start) { return continued.last_before(@span.start) }
 
   // A paragraph that changes style is last on its line. If it ends in CR, that would join an LF.
@@ -146,7 +147,7 @@ pub fn convert(
   selection: Selection,
   chosen: [Paragraph],
 ) -> Edit? {
-  proved require passages.is_declared(syntax, style), selection.fits(text)
+  proved require styles.is_declared(syntax, style), selection.fits(text)
   proved require are_in_order(chosen), every each in chosen { each.is_in(syntax, text) }
 
   claim if result is some(restyled) {
@@ -170,7 +171,7 @@ fn are_clearly_padded(syntax: Syntax, style: Style, text: Str, chosen: [Paragrap
   var unboxed = List<Token>()
   for paragraph in chosen {
     if paragraph.has_style(syntax, text, style) { continue }
-    unboxed.append(passages.without_boxes(syntax, text, paragraph.comments))
+    unboxed.append(switching.without_boxes(syntax, text, paragraph.comments))
   }
 
   line_comments.are_clearly_padded(syntax, text, unboxed)
@@ -186,7 +187,7 @@ fn converted(
   chosen: [Paragraph],
   may_be_tight: Bool,
 ) -> Edit {
-  proved require passages.is_declared(syntax, style), selection.fits(text)
+  proved require styles.is_declared(syntax, style), selection.fits(text)
   proved require are_in_order(chosen), every each in chosen { each.is_in(syntax, text) }
 
   claim result.selection.fits(result.text)
@@ -225,7 +226,7 @@ fn strip(
 
     if paragraph.has_style(syntax, text, style) { continue }
     may_be_indented = may_be_tight and lines.stands_alone(text, paragraph.span)
-    changes = passages.switch_on(syntax, text, paragraph.comments, may_be_indented)
+    changes = switching.switch_on(syntax, text, paragraph.comments, may_be_indented)
     stripped.add(text, paragraph.span, changes)
   }
 
@@ -264,7 +265,7 @@ fn Stripped.add(edit self, text: Str, paragraph: Span, take changes: List<Splice
 fn Stripped.plain_end(self) -> Int { @bare.last()?.span.end else 0 }
 
 fn rewrite_all(syntax: Syntax, style: Style, text: Str, bare: [Bare]) -> List<Splice> {
-  proved require passages.is_declared(syntax, style), are_parted(text, bare)
+  proved require styles.is_declared(syntax, style), are_parted(text, bare)
 
   claim splices.are_within(text, lines.all_of(text), result)
 
@@ -295,11 +296,11 @@ fn Bare.passage(self, text: Str) -> Span {
 }
 
 fn rewrite(syntax: Syntax, style: Style, text: Str, passage: Span) -> List<Splice> {
-  proved require passages.is_declared(syntax, style), passage.fits(text)
+  proved require styles.is_declared(syntax, style), passage.fits(text)
 
   claim splices.are_within(text, passage.room(text), result)
 
-  if style != :line { return passages.switch_off(syntax, style, text, passage) }
+  if style != :line { return switching.switch_off(syntax, style, text, passage) }
 
   // Marking the empty lines keeps the comment in one paragraph.
   marker = syntax.line_markers[0]

@@ -2,9 +2,9 @@
 
 import ./line_comments { lead, marks_each_line, may_run_into_indent, padding, unmark_all }
 import ./lines { Span, line_end, rest_of_line }
-import ./passages
 import ./reading { is_found_in }
 import ./splices { Splice, applied_between }
+import ./switching
 import ./syntaxes { Syntax, is_mark }
 import ./tokens { Token, Tokens }
 
@@ -416,7 +416,7 @@ pub proof fn padding_is_recognized(
   require are_bodies_for(text, changes, is_padded, all), are_bodies_of(marked, comments, all)
   require comments.size > 0, every each in comments { each.kind == :line }
 
-  claim passages.takes_space(syntax, marked, comments, syntax.tight_markers) == is_padded
+  claim switching.takes_space(syntax, marked, comments, syntax.tight_markers) == is_padded
 }
 
 proof fn removals_keep_in_step(

@@ -4,10 +4,10 @@
 import ./backslashes
 import ./box_drawing
 import ./lines { Span }
-import ./passages
 import ./pieces { Piece }
 import ./selections { Edit, Selection }
 import ./splices
+import ./switching
 import ./syntaxes { Syntax }
 import ./tokens { Token, Tokens }
 
@@ -56,7 +56,7 @@ pub fn uncomment(
 
   if removed.is_empty() { return Edit { text, selection } }
   passage = removed[0].span.union(removed[removed.size - 1].span)
-  changes = passages.switch_on(syntax, text, removed, may_be_tight)
+  changes = switching.switch_on(syntax, text, removed, may_be_tight)
   if above.is_blank() and below.is_blank() {
     return selections.change(text, selection, passage, changes)
   }
@@ -118,9 +118,9 @@ fn switch_off(syntax: Syntax, before: Str, piece: Piece, after: Str) -> Side fai
   // A box takes whole lines, so it would take in any code that shares one.
   changes = if piece.was_ruled and lines.stands_alone(plain, words) {
     if box_drawing.could_be_forbidden(syntax.blocks[0]) { fail Misread { opener: old_opener } }
-    passages.switch_off(syntax, :boxed, plain, lines.around(plain, words))
+    switching.switch_off(syntax, :boxed, plain, lines.around(plain, words))
   } else {
-    passages.switch_off(syntax, :block, plain, words)
+    switching.switch_off(syntax, :block, plain, words)
   }
 
   off = selections.change(plain, Selection { anchor: words.start, head: words.end }, words, changes)
@@ -176,7 +176,7 @@ fn Side.is_read_at(self, syntax: Syntax, text: Str, found: Tokens, start: Int) -
     return false
   }
 
-  restored = splices.apply(text, passages.switch_on(syntax, text, [token]))
+  restored = splices.apply(text, switching.switch_on(syntax, text, [token]))
   restored == "{text[..start]}{@plain}{text[start + @text.size..]}"
 }
 
