@@ -5,6 +5,7 @@ import ./borders { Row }
 import ./line_comments
 import ./lines { Span }
 import ./protection { unprotect }
+import ./runs
 import ./splices { Splice }
 import ./syntaxes { Block, Syntax }
 import ./tokens { Token }
@@ -12,54 +13,121 @@ import ./tokens { Token }
 // A shorter border of line markers could be an empty comment, such as `///`.
 pub const shortest_rule = 4
 
-// Where to divide some comments, each on the line below the last, so that each part is judged as
-// one box. That's above each pair of borders but the first, if they're line comments and pair up.
-pub fn divisions_of(syntax: Syntax, text: Str, stack: [Token]) -> List<Int> {
-  proved require every comment in stack { comment.is_in(syntax, text) }
+// A box is the comments from `start` up to `end` in a list. A section is the rows between two of
+// its borders.
+pub data Box { start: Int, end: Int, sections: List<[Token]> }
 
-  claim every at in result { 0 < at < stack.size }
-  claim every i in 1..result.size { result[i - 1] < result[i] }
+pub spec fn Box.is_among(self, comments: [Token]) -> Bool {
+  0 <= @start < @end <= comments.size and every section in @sections {
+    section.size > 0 and every row in section { comments.has(row) }
+  }
+}
 
-  var places = List<Int>()
-  for at, comment in stack {
-    invariant every place in places { 0 <= place < at }
-    invariant every j in 0..places.size {
-      every i in 0..j { places[i] < places[j] }
-    }
+pub spec fn are_among(comments: [Token], boxes: [Box]) -> Bool {
+  (every box in boxes { box.is_among(comments) }) and every j in 0..boxes.size {
+    every i in 0..j { boxes[i].end <= boxes[j].start }
+  }
+}
 
-    if comment.kind == :line and is_border(syntax, text, comment) { places.push(at) }
+// The boxes that some comments make, from the top down.
+pub fn find(syntax: Syntax, text: Str, comments: [Token]) -> List<Box> {
+  proved require tokens.are_in(syntax, text, comments)
+
+  claim are_among(comments, result)
+  claim if tokens.are_set_off(text, comments) { result.is_empty() }
+
+  // These borders are joined to the current comment by lines that could all be in one box.
+  var boxes = List<Box>(), joined = List<Int>()
+  for at, comment in comments {
+    invariant are_among(comments, boxes) and are_rising(joined, at)
+    invariant every box in boxes { box.end <= (joined.first() else at) }
+    invariant if tokens.are_set_off(text, comments) { boxes.is_empty() and joined.is_empty() }
+
+    if is_border(syntax, text, comment) { joined.push(at) }
+    if joined.is_empty() { continue }
+    if comments.get(at + 1) is some(next) and could_share_box(text, comment, next) { continue }
+
+    boxes.append(boxes_between(text, comments, joined))
+    joined.clear()
   }
 
-  pair_up = places.chunks(2).all(pair => pair is [top, bottom] and top + 1 < bottom)
-  if places.is_empty() or not pair_up { return [] }
-  List.filled_by(places.size / 2 - 1, i => places[2 * i + 2])
+  boxes
 }
 
-// Which of the comments in such a part make a box: from the first border to the last.
-pub fn find_in(syntax: Syntax, text: Str, stack: [Token]) -> (Int, Int)? {
-  proved require every comment in stack { comment.is_in(syntax, text) }
+// Those of the comments that are in none of their boxes.
+pub fn unboxed(comments: [Token], boxes: [Box]) -> List<Token> {
+  proved require are_among(comments, boxes)
 
-  claim if result is some((top, bottom)) { 0 <= top < bottom <= stack.size }
-  claim if tokens.are_set_off(text, stack) { result is none }
+  claim every comment in result { comments.has(comment) }
+  claim if boxes.is_empty() { result == comments }
 
-  first = try stack.find_where(comment => is_border(syntax, text, comment))
-  last = try stack.find_last_where(comment => is_border(syntax, text, comment))
-  rows = stack[first..last].filter(comment => not is_border(syntax, text, comment))
+  var outside = List<Token>(), done = 0
+  for i, box in boxes {
+    invariant done == if i == 0 { 0 } else { boxes[i - 1].end }
+
+    outside.extend(comments[done..box.start])
+    done = box.end
+  }
+
+  outside.extend(comments[done..])
+  outside
+}
+
+// They're positions before `end`, in order.
+spec fn are_rising(places: [Int], end: Int) -> Bool {
+  (every at in places { 0 <= at < end }) and every j in 0..places.size {
+    every i in 0..j { places[i] < places[j] }
+  }
+}
+
+fn could_share_box(text: Str, upper: Token, lower: Token) -> Bool {
+  proved require upper.fits(text), lower.fits(text), upper.span.end <= lower.span.start
+
+  upper.kind == lower.kind
+    and not lines.has_break(upper.span.of(text))
+    and not lines.has_break(lower.span.of(text))
+    and runs.are_consecutive(text, upper, lower)
+}
+
+// Borders that are line comments are paired from the top, if that leaves none over and a row in
+// each pair. Any others are judged as one box with dividers.
+fn boxes_between(text: Str, comments: [Token], places: [Int]) -> List<Box> {
+  proved require places.size > 0, are_rising(places, comments.size)
+  proved require every comment in comments { comment.fits(text) }
+
+  claim are_among(comments, result)
+  claim every box in result {
+    places[0] <= box.start and box.end <= places[places.size - 1] + 1
+  }
+
+  pair_up = comments[places[0]].kind == :line
+    and places.chunks(2).all(pair => pair is [top, bottom] and top + 1 < bottom)
+
+  candidates: List<Box> = if pair_up {
+    List.filled_by(places.size / 2, i => Box.with_borders(comments, places[2 * i..2 * i + 2]))
+  } else {
+    [Box.with_borders(comments, places)]
+  }
 
   // A row with no space after its marker is likelier to be code, and then so are the borders.
-  if rows.is_empty() or not line_comments.are_padded(text, rows) { return none }
-  (first, last + 1)
+  candidates.filter(box => {
+    not box.sections.is_empty() and box.sections.all(rows => line_comments.are_padded(text, rows))
+  })
 }
 
-// Those of the comments that are above or below any box.
-pub fn without_box(syntax: Syntax, text: Str, stack: [Token]) -> List<Token> {
-  proved require every comment in stack { comment.is_in(syntax, text) }
+fn Box.with_borders(comments: [Token], places: [Int]) -> Box {
+  proved require places.size > 0, are_rising(places, comments.size)
 
-  claim every comment in result { stack.has(comment) }
-  claim if tokens.are_set_off(text, stack) { result == stack }
+  claim result.is_among(comments)
+  claim result.start == places[0] and result.end == places[places.size - 1] + 1
 
-  (top, bottom) = find_in(syntax, text, stack) else return stack
-  stack[..top] + stack[bottom..]
+  var sections = List<[Token]>()
+  for i in 1..places.size {
+    rows = comments[places[i - 1] + 1..places[i]]
+    if not rows.is_empty() { sections.push(rows) }
+  }
+
+  Box { start: places[0], end: places[places.size - 1] + 1, sections }
 }
 
 // A border has no space after its marker, so a line of dashes that was commented out isn't one.
@@ -84,21 +152,20 @@ fn holds_delimiter(syntax: Syntax, body: Str) -> Bool {
   syntax.blocks.any(block => body.contains(block.open) or body.contains(block.close))
 }
 
-// Replaces a box of several comments with what it says. Any borders inside it go too.
-pub fn remove(syntax: Syntax, text: Str, box: [Token], is_padded: Bool) -> Splice {
-  proved require box.size > 0, every comment in box { comment.is_in(syntax, text) }
+// Replaces a box with what it says. Its dividers go too.
+pub fn remove(syntax: Syntax, text: Str, comments: [Token], box: Box, is_padded: Bool) -> Splice {
+  proved require box.is_among(comments), every comment in comments { comment.is_in(syntax, text) }
 
-  claim result.span == tokens.reach_of(text, box)
+  claim result.span == tokens.reach_of(text, comments[box.start..box.end])
 
+  (top, bottom) = (comments[box.start], comments[box.end - 1])
   var said = List<Row>()
-  for section in box.chunks_by(comment => is_border(syntax, text, comment)) {
-    if is_border(syntax, text, section[0]) { continue }
-
+  for section in box.sections {
     var rows = section.map(comment => {
       Row { text: comment.body(text), ending: lines.ending_near(text, comment.span.end) }
     })
 
-    edge = edge_of(rows.map(row => row.text[..]), box[0].span.of(text), section[0].opener(text))
+    edge = edge_of(rows.map(row => row.text[..]), top.span.of(text), section[0].opener(text))
     for i, edit row in rows {
       row.text = line_in(syntax, text, section[i], edge, is_padded)
     }
@@ -106,8 +173,8 @@ pub fn remove(syntax: Syntax, text: Str, box: [Token], is_padded: Bool) -> Splic
     said.append(rows)
   }
 
-  start = box[0].span.start - indent_of(text, box[0]).size
-  Splice { span: Span { start, end: box[box.size - 1].span.end }, text: borders.join(said) }
+  start = top.span.start - indent_of(text, top).size
+  Splice { span: Span { start, end: bottom.span.end }, text: borders.join(said) }
 }
 
 // The line that a row of a box stands for. If the row is a block, its closer is the edge.

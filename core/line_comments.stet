@@ -187,12 +187,6 @@ pub spec fn says_something(text: Str, comment: Token) -> Bool {
   comment.kind == :line and not lines.all_blank(comment.body_in(text))
 }
 
-pub proof fn padding_ignores_order(syntax: Syntax, text: Str, one: [Token], other: [Token]) {
-  require (every each in one { other.has(each) }), every each in other { one.has(each) }
-
-  claim have_clear_padding(syntax, text, one) == have_clear_padding(syntax, text, other)
-}
-
 // Whether the end of a tight marker and the indentation after it could be part of a declared mark.
 fn can_run_into_indent(syntax: Syntax) -> Bool {
   claim result == may_run_into_indent(syntax)

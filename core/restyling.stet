@@ -5,9 +5,11 @@ part proofs/restyling
 
 import ./backslashes { Continued }
 import ./borders
+import ./boxes
 import ./code
 import ./line_comments
 import ./lines { Span }
+import ./runs
 import ./selections { Edit, Selection }
 import ./splices { Splice }
 import ./styles { Style }
@@ -66,8 +68,8 @@ fn paragraphs(text: Str, found: [Token]) -> List<Paragraph> {
   claim are_made_of(text, found, result)
 
   comments = found.filter(token => token.kind is not :string(_))
-  switching.stacks(text, comments).map(stack => {
-    Paragraph { span: stack[0].span.union(stack[stack.size - 1].span), comments: stack }
+  runs.group(text, comments).map(run => {
+    Paragraph { span: run[0].span.union(run[run.size - 1].span), comments: run }
   })
 }
 
@@ -88,7 +90,7 @@ pub fn Paragraph.can_take(self, text: Str, style: Style) -> Bool {
 fn Paragraph.has_style(self, syntax: Syntax, text: Str, style: Style) -> Bool {
   proved require @is_in(syntax, text)
 
-  if switching.has_box(syntax, text, @comments) { return false }
+  if not boxes.find(syntax, text, @comments).is_empty() { return false }
   match style {
     :line => @comments.all(each => each.kind == :line)
     :block => @comments.all(each => {
@@ -171,7 +173,8 @@ fn are_clearly_padded(syntax: Syntax, style: Style, text: Str, chosen: [Paragrap
   var unboxed = List<Token>()
   for paragraph in chosen {
     if paragraph.has_style(syntax, text, style) { continue }
-    unboxed.append(switching.without_boxes(syntax, text, paragraph.comments))
+    found = boxes.find(syntax, text, paragraph.comments)
+    unboxed.append(boxes.unboxed(paragraph.comments, found))
   }
 
   line_comments.are_clearly_padded(syntax, text, unboxed)
