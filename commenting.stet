@@ -16,8 +16,9 @@ import ./core/lines { Span }
 import ./core/passages
 import ./core/pieces
 import ./core/reading
-import ./core/restyling { Paragraph }
+import ./core/restyling
 import ./core/round_trip
+import ./core/runs { Run }
 import ./core/selections
 import ./core/splices { Splice }
 import ./core/splitting
@@ -254,7 +255,7 @@ pub fn restyle(syntax: Syntax, text: Str, selection: Selection, style: Style) ->
 
   found = tokens.find(syntax, text)
   candidates = if selection.anchor == selection.head { found.all } else { found.overlapping(span) }
-  touched = restyling.paragraphs_in(text, candidates, span)
+  touched = runs.overlapping(text, candidates, span)
   prove every each in touched { tokens.are_in(syntax, text, each.comments) }
   first = touched.first() else fail :not_commented
   chosen = restyling.able_to_take(text, style, touched)
@@ -268,28 +269,30 @@ pub fn restyle(syntax: Syntax, text: Str, selection: Selection, style: Style) ->
   restyling.convert(syntax, style, text, selection, harmless) else fail :ambiguous
 }
 
-// The paragraphs that have no backslash in the way of their conversion. There has to be one.
+// The runs that have no backslash in the way of their conversion. There has to be one.
 fn without_backslashes(
   syntax: Syntax,
   style: Style,
   text: Str,
   found: Tokens,
-  all: [Paragraph],
-) -> List<Paragraph> fails Problem {
+  all: [Run],
+) -> List<Run> fails Problem {
   proved require tokens.are_in(syntax, text, found.all)
-  proved require restyling.are_in_order(all), every each in all { each.is_in(syntax, text) }
+  proved require runs.are_in_order(all), every each in all { each.is_in(syntax, text) }
 
   claim if succeeds {
-    restyling.are_in_order(result) and every each in result { all.has(each) }
+    runs.are_in_order(result) and every each in result { all.has(each) }
   }
 
   claim if fails problem { problem is :continues_line(at) and text.get(at) == '\\' }
 
   continued = backslashes.read(syntax, text)
-  harmless =
-    all.filter(each => each.backslash_in_way(syntax, style, text, found, continued) is none)
+  harmless = all.filter(
+    each => restyling.backslash_in_way(syntax, style, text, each, found, continued) is none
+  )
   if harmless.is_empty()
-      and all.first()?.backslash_in_way(syntax, style, text, found, continued) is some(at) {
+      and all.first() is some(first)
+      and restyling.backslash_in_way(syntax, style, text, first, found, continued) is some(at) {
     fail :continues_line(at)
   }
 

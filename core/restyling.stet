@@ -9,7 +9,7 @@ import ./boxes
 import ./code
 import ./line_comments
 import ./lines { Span }
-import ./runs
+import ./runs { Run }
 import ./selections { Edit, Selection }
 import ./splices { Splice }
 import ./styles { Style }
@@ -17,83 +17,35 @@ import ./switching
 import ./syntaxes { Syntax }
 import ./tokens { Token, Tokens }
 
-// Comments on consecutive lines of their own, which a reader takes for one. A comment that shares
-// its line is a paragraph by itself.
-pub data Paragraph { span: Span, comments: List<Token> }
+pub fn able_to_take(text: Str, style: Style, all: [Run]) -> List<Run> {
+  proved require runs.are_in_order(all), every each in all { each.span.fits(text) }
 
-pub spec fn Paragraph.fits(self, text: Str) -> Bool {
-  @comments.size > 0
-    and tokens.are_comments(text, @comments)
-    and @span.start == @comments[0].span.start
-    and @span.end == @comments[@comments.size - 1].span.end
-    and @span.fits(text)
-}
+  claim runs.are_in_order(result) and every each in result { all.has(each) }
 
-pub spec fn Paragraph.is_in(self, syntax: Syntax, text: Str) -> Bool {
-  @fits(text) and tokens.are_in(syntax, text, @comments)
-}
-
-pub spec fn are_in_order(all: [Paragraph]) -> Bool {
-  every j in 0..all.size {
-    every i in 0..j { all[i].span.end <= all[j].span.start }
-  }
-}
-
-// The paragraphs that have a byte in the span.
-pub fn paragraphs_in(text: Str, found: [Token], span: Span) -> List<Paragraph> {
-  proved require tokens.are_apart(found), every token in found { token.fits(text) }
-
-  claim are_made_of(text, found, result)
-
-  paragraphs(text, found).filter(each => each.span.overlaps(span))
-}
-
-pub fn able_to_take(text: Str, style: Style, all: [Paragraph]) -> List<Paragraph> {
-  proved require are_in_order(all), every each in all { each.span.fits(text) }
-
-  claim are_in_order(result) and every each in result { all.has(each) }
-
-  all.filter(each => each.can_take(text, style))
-}
-
-spec fn are_made_of(text: Str, found: [Token], all: [Paragraph]) -> Bool {
-  are_in_order(all) and every each in all {
-    each.fits(text) and every comment in each.comments { found.has(comment) }
-  }
-}
-
-fn paragraphs(text: Str, found: [Token]) -> List<Paragraph> {
-  proved require tokens.are_apart(found), every token in found { token.fits(text) }
-
-  claim are_made_of(text, found, result)
-
-  comments = found.filter(token => token.kind is not :string(_))
-  runs.group(text, comments).map(run => {
-    Paragraph { span: run[0].span.union(run[run.size - 1].span), comments: run }
-  })
+  all.filter(each => can_take(text, each, style))
 }
 
 // A line marker would take in the rest of its line, and a box needs lines of its own.
-pub fn Paragraph.can_take(self, text: Str, style: Style) -> Bool {
-  proved require @span.fits(text)
+fn can_take(text: Str, run: Run, style: Style) -> Bool {
+  proved require run.span.fits(text)
 
   match style {
-    :line => lines.is_last_on_line(text, @span.end)
+    :line => lines.is_last_on_line(text, run.span.end)
     :block => true
-    :boxed => lines.stands_alone(text, @span)
+    :boxed => lines.stands_alone(text, run.span)
   }
 }
 
-// Such a paragraph is left alone, so that a `///` or a `/**` keeps its meaning. A box is always
+// Such a run is left alone, so that a `///` or a `/**` keeps its meaning. A box is always
 // redrawn, which lines up its edge after an edit. A block that shares its line isn't a box, and
 // rewriting it could move a line ending out of it and into the code.
-fn Paragraph.has_style(self, syntax: Syntax, text: Str, style: Style) -> Bool {
-  proved require @is_in(syntax, text)
+fn has_style(syntax: Syntax, text: Str, run: Run, style: Style) -> Bool {
+  proved require run.is_in(syntax, text)
 
-  if not boxes.find(syntax, text, @comments).is_empty() { return false }
+  if not boxes.find(syntax, text, run.comments).is_empty() { return false }
   match style {
-    :line => @comments.all(each => each.kind == :line)
-    :block => @comments.all(each => {
+    :line => run.comments.all(each => each.kind == :line)
+    :block => run.comments.all(each => {
       body = each.body(text)
       top = body[..lines.end_of(body, 0)]
       is_ruled = lines.has_break(body) and borders.is_rule(top.trim())
@@ -103,54 +55,56 @@ fn Paragraph.has_style(self, syntax: Syntax, text: Str, style: Style) -> Bool {
   }
 }
 
-// The backslash that would switch code off or on, if this paragraph alone were converted.
-pub fn Paragraph.backslash_in_way(
-  self,
+// The backslash that would switch code off or on, if this run alone were converted.
+pub fn backslash_in_way(
   syntax: Syntax,
   style: Style,
   text: Str,
+  run: Run,
   found: Tokens,
   continued: Continued,
 ) -> Int? {
-  proved require @is_in(syntax, text), tokens.are_in(syntax, text, found.all), continued.fits(text)
+  proved require run.is_in(syntax, text),
+    tokens.are_in(syntax, text, found.all),
+    continued.fits(text)
 
   claim if result is some(at) { text.get(at) == '\\' }
 
-  if @has_style(syntax, text, style) { return none }
-  changes = switching.switch_on(syntax, text, @comments)
-  said = splices.apply_within(text, splices.extent(@span, changes), changes)
+  if has_style(syntax, text, run, style) { return none }
+  changes = switching.switch_on(syntax, text, run.comments)
+  said = splices.apply_within(text, splices.extent(run.span, changes), changes)
   if lines.is_blank(said) { return none }
 
-  // An earlier backslash has taken in an opener, so a compiler reads this paragraph differently.
-  if not continued.agrees_on(text, @span) { return continued.last_before(@span.end) }
+  // An earlier backslash has taken in an opener, so a compiler reads this run differently.
+  if not continued.agrees_on(text, run.span) { return continued.last_before(run.span.end) }
 
   // It would do the same to a new block of several lines.
   is_tall = styles.uses_block(syntax, style) and (style == :boxed or lines.has_break(said))
-  if is_tall and continued.takes_in(@span.start) { return continued.last_before(@span.start) }
+  if is_tall and continued.takes_in(run.span.start) { return continued.last_before(run.span.start) }
 
-  // A paragraph that changes style is last on its line. If it ends in CR, that would join an LF.
-  end = lines.end_of(text, @span.end)
-  words = if text[@span.end..].starts_with("\n") { said.trim_suffix("\r") } else { said[..] }
+  // A run that changes style is last on its line. If it ends in CR, that would join an LF.
+  end = lines.end_of(text, run.span.end)
+  words = if text[run.span.end..].starts_with("\n") { said.trim_suffix("\r") } else { said[..] }
   will_continue = style == :line and lines.final_backslash(words, words.size) is not none
   if will_continue == continued.takes_in(end) or backslashes.can_take_next(found, text, end) {
     return none
   }
 
-  last = @comments[@comments.size - 1]
+  last = run.comments[run.comments.size - 1]
   closer_size = if last.kind is :block(index) { syntax.blocks[index].close.size } else { 0 }
   text.bytes[..last.span.end - closer_size].find_last('\\')
 }
 
-// Converts the paragraphs, unless that would change the code around them.
+// Converts the runs, unless that would change the code around them.
 pub fn convert(
   syntax: Syntax,
   style: Style,
   text: Str,
   selection: Selection,
-  chosen: [Paragraph],
+  chosen: [Run],
 ) -> Edit? {
   proved require styles.is_declared(syntax, style), selection.fits(text)
-  proved require are_in_order(chosen), every each in chosen { each.is_in(syntax, text) }
+  proved require runs.are_in_order(chosen), every each in chosen { each.is_in(syntax, text) }
 
   claim if result is some(restyled) {
     restyled.selection.fits(restyled.text) and code.is_same(syntax, text, restyled.text)
@@ -167,31 +121,31 @@ pub fn convert(
 }
 
 // Whether uncommenting all that's to be converted would take the space after its tight markers.
-fn are_clearly_padded(syntax: Syntax, style: Style, text: Str, chosen: [Paragraph]) -> Bool {
+fn are_clearly_padded(syntax: Syntax, style: Style, text: Str, chosen: [Run]) -> Bool {
   proved require every each in chosen { each.is_in(syntax, text) }
 
   var unboxed = List<Token>()
-  for paragraph in chosen {
-    if paragraph.has_style(syntax, text, style) { continue }
-    found = boxes.find(syntax, text, paragraph.comments)
-    unboxed.append(boxes.unboxed(paragraph.comments, found))
+  for run in chosen {
+    if has_style(syntax, text, run, style) { continue }
+    found = boxes.find(syntax, text, run.comments)
+    unboxed.append(boxes.unboxed(run.comments, found))
   }
 
   line_comments.are_clearly_padded(syntax, text, unboxed)
 }
 
-// If `may_be_tight` is true, each paragraph of whole lines keeps any space that uncommenting it
+// If `may_be_tight` is true, each run of whole lines keeps any space that uncommenting it
 // alone would.
 fn converted(
   syntax: Syntax,
   style: Style,
   text: Str,
   selection: Selection,
-  chosen: [Paragraph],
+  chosen: [Run],
   may_be_tight: Bool,
 ) -> Edit {
   proved require styles.is_declared(syntax, style), selection.fits(text)
-  proved require are_in_order(chosen), every each in chosen { each.is_in(syntax, text) }
+  proved require runs.are_in_order(chosen), every each in chosen { each.is_in(syntax, text) }
 
   claim result.selection.fits(result.text)
 
@@ -206,54 +160,47 @@ fn converted(
   selections.change(plain.text, plain.selection, plain_span, additions)
 }
 
-// What a paragraph says, as a span of the text that the removals leave.
+// What a run says, as a span of the text that the removals leave.
 data Bare { span: Span, stands_alone: Bool }
 
-// Some uncommented paragraphs, and the span of the original text from the first to the last.
+// Some uncommented runs, and the span of the original text from the first to the last.
 data Stripped { removals: List<Splice>, bare: List<Bare>, span: Span }
 
-fn strip(
-  syntax: Syntax,
-  style: Style,
-  text: Str,
-  chosen: [Paragraph],
-  may_be_tight: Bool,
-) -> Stripped {
-  proved require are_in_order(chosen), every each in chosen { each.is_in(syntax, text) }
+fn strip(syntax: Syntax, style: Style, text: Str, chosen: [Run], may_be_tight: Bool) -> Stripped {
+  proved require runs.are_in_order(chosen), every each in chosen { each.is_in(syntax, text) }
 
   claim result.fits(text)
 
   var stripped = Stripped { removals: [], bare: [], span: Span { start: 0, end: 0 } }
-  for i, paragraph in chosen {
+  for i, run in chosen {
     invariant every later in i..chosen.size { stripped.span.end <= chosen[later].span.start }
 
-    if paragraph.has_style(syntax, text, style) { continue }
-    may_be_indented = may_be_tight and lines.stands_alone(text, paragraph.span)
-    changes = switching.switch_on(syntax, text, paragraph.comments, may_be_indented)
-    stripped.add(text, paragraph.span, changes)
+    if has_style(syntax, text, run, style) { continue }
+    may_be_indented = may_be_tight and lines.stands_alone(text, run.span)
+    changes = switching.switch_on(syntax, text, run.comments, may_be_indented)
+    stripped.add(text, run.span, changes)
   }
 
   stripped
 }
 
-// Adds the next paragraph, unless it says nothing.
-fn Stripped.add(edit self, text: Str, paragraph: Span, take changes: List<Splice>) {
-  proved require @fits(text), @span.end <= paragraph.start < paragraph.end, paragraph.fits(text)
-  proved require lines.has_ink_at(text, paragraph.start),
-    tokens.can_end_comment(text, paragraph.end)
+// Adds the next run, unless it says nothing.
+fn Stripped.add(edit self, text: Str, run: Span, take changes: List<Splice>) {
+  proved require @fits(text), @span.end <= run.start < run.end, run.fits(text)
+  proved require lines.has_ink_at(text, run.start), tokens.can_end_comment(text, run.end)
   proved require splices.are_within(
     text,
-    Span { ..paragraph, start: lines.spaces_start(text, paragraph.start) },
+    Span { ..run, start: lines.spaces_start(text, run.start) },
     changes,
   )
 
   claim @fits(text)
 
-  span = splices.extent(paragraph, changes)
+  span = splices.extent(run, changes)
   said = splices.apply_within(text, span, changes)
   if lines.is_blank(said) { return }
 
-  stands_alone = lines.stands_alone(text, paragraph)
+  stands_alone = lines.stands_alone(text, run)
 
   start = @plain_end() + (span.start - @span.end)
   end = Size.of(start + said.size) else panic("an uncommented text fits in memory")
@@ -305,7 +252,7 @@ fn rewrite(syntax: Syntax, style: Style, text: Str, passage: Span) -> List<Splic
 
   if style != :line { return switching.switch_off(syntax, style, text, passage) }
 
-  // Marking the empty lines keeps the comment in one paragraph.
+  // Marking the empty lines keeps the comment in one run.
   marker = syntax.line_markers[0]
   if lines.indent_before(text, passage.start) is some(indent) {
     whole = Span { ..passage, start: passage.start - indent.size }

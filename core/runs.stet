@@ -2,9 +2,56 @@
 // which a reader takes for one. A comment that shares its line is a run by itself.
 
 import ./lines { Span }
+import ./syntaxes { Syntax }
 import ./tokens { Token }
 
-pub fn group(text: Str, comments: [Token]) -> List<[Token]> {
+pub data Run { span: Span, comments: List<Token> }
+
+pub spec fn Run.fits(self, text: Str) -> Bool {
+  @comments.size > 0
+    and tokens.are_comments(text, @comments)
+    and @span.start == @comments[0].span.start
+    and @span.end == @comments[@comments.size - 1].span.end
+    and @span.fits(text)
+}
+
+pub spec fn Run.is_in(self, syntax: Syntax, text: Str) -> Bool {
+  @fits(text) and tokens.are_in(syntax, text, @comments)
+}
+
+pub spec fn are_in_order(all: [Run]) -> Bool {
+  every j in 0..all.size {
+    every i in 0..j { all[i].span.end <= all[j].span.start }
+  }
+}
+
+// The runs that have a byte in the span.
+pub fn overlapping(text: Str, found: [Token], span: Span) -> List<Run> {
+  proved require tokens.are_apart(found), every token in found { token.fits(text) }
+
+  claim are_made_of(text, found, result)
+
+  all_in(text, found).filter(each => each.span.overlaps(span))
+}
+
+spec fn are_made_of(text: Str, found: [Token], all: [Run]) -> Bool {
+  are_in_order(all) and every each in all {
+    each.fits(text) and every comment in each.comments { found.has(comment) }
+  }
+}
+
+fn all_in(text: Str, found: [Token]) -> List<Run> {
+  proved require tokens.are_apart(found), every token in found { token.fits(text) }
+
+  claim are_made_of(text, found, result)
+
+  comments = found.filter(token => token.kind is not :string(_))
+  group(text, comments).map(each => {
+    Run { span: each[0].span.union(each[each.size - 1].span), comments: each }
+  })
+}
+
+fn group(text: Str, comments: [Token]) -> List<[Token]> {
   proved require tokens.are_comments(text, comments)
 
   claim are_groups_of(comments, result)
@@ -33,7 +80,7 @@ pub fn group(text: Str, comments: [Token]) -> List<[Token]> {
   groups
 }
 
-pub spec fn are_groups_of(comments: [Token], groups: [[Token]]) -> Bool {
+spec fn are_groups_of(comments: [Token], groups: [[Token]]) -> Bool {
   (every each in groups {
     each.size > 0 and tokens.are_apart(each) and every comment in each { comments.has(comment) }
   })

@@ -91,13 +91,13 @@ test "restyling converts the comments that switch no code off or on, and no othe
   })
 }
 
-// Converts each paragraph that's harmless by itself, or returns none if none is.
+// Converts each run that's harmless by itself, or returns none if none is.
 fn one_by_one(syntax: Syntax, text: Str, selection: Selection, style: Style) -> Text? {
   var converted: Text? = none
-  for paragraph in reverse paragraphs_in(syntax, text, selection) {
-    alone = commenting.restyle(syntax, text, paragraph, style) catch :shares_line(_) { continue }
+  for run in reverse runs_in(syntax, text, selection) {
+    alone = commenting.restyle(syntax, text, run, style) catch :shares_line(_) { continue }
     if code_of(syntax, alone.text) == code_of(syntax, text) {
-      converted = commenting.restyle(syntax, converted else text, paragraph, style).text
+      converted = commenting.restyle(syntax, converted else text, run, style).text
     }
   }
 
@@ -105,11 +105,11 @@ fn one_by_one(syntax: Syntax, text: Str, selection: Selection, style: Style) -> 
 }
 
 // The comments that are selected, with those on consecutive lines of their own taken as one.
-fn paragraphs_in(syntax: Syntax, text: Str, selection: Selection) -> List<Selection> {
+fn runs_in(syntax: Syntax, text: Str, selection: Selection) -> List<Selection> {
   reading = read_comments(syntax, text)
   is_caret = selection.anchor == selection.head
   candidates = if is_caret { Selection { anchor: 0, head: text.size } } else { selection }
-  var paragraphs = List<Selection>(), was_alone = false
+  var runs = List<Selection>(), was_alone = false
   for (start, end) in reading.comments_in(text, candidates) {
     before = text[..start].trim_prefix("\u{feff}").bytes.split_where(is_break)
     is_alone = before[before.size - 1].trim().is_empty()
@@ -117,18 +117,18 @@ fn paragraphs_in(syntax: Syntax, text: Str, selection: Selection) -> List<Select
 
     if was_alone
         and is_alone
-        and edit paragraphs.last() is some(last)
+        and edit runs.last() is some(last)
         and is_one_ending(text[last.head..start]) {
       last.head = end
     } else {
-      paragraphs.push(Selection { anchor: start, head: end })
+      runs.push(Selection { anchor: start, head: end })
     }
 
     was_alone = is_alone
   }
 
   touched = reading.comments_in(text, selection)
-  paragraphs.filter(each => touched.any(((start, _)) => each.anchor <= start < each.head))
+  runs.filter(each => touched.any(((start, _)) => each.anchor <= start < each.head))
 }
 
 fn is_one_ending(gap: Str) -> Bool {

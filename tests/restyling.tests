@@ -21,7 +21,7 @@ test "each style converts to each other" {
   expect restyled(:c, sample(from), to) == sample(to)
 }
 
-test "each paragraph is converted by itself, and code is left alone" {
+test "each run is converted by itself, and code is left alone" {
   expect restyled(:c, "// a\n// b\n\n// c\nf(\"// d\") // e", :block)
     == "‹/*\na\nb\n*/\n\n/* c */\nf(\"// d\") /* e */›"
 }
@@ -32,7 +32,7 @@ test "line comments and a block on consecutive lines become one box" {
     == "›/*****\n * a *\n * b *\n * c *\n *****/‹"
 }
 
-test "a caret converts its whole paragraph" {
+test "a caret converts its whole run" {
   expect restyled(:python, "#####\n# a‹› #\n#####\nb", :line) == "‹# a›\nb"
   expect restyled(:c, "// a‹›b", :block) == "/* a‹›b */"
 }
