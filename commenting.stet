@@ -18,7 +18,7 @@ import ./core/pieces
 import ./core/reading
 import ./core/restyling
 import ./core/round_trip
-import ./core/runs { Run }
+import ./core/runs
 import ./core/selections
 import ./core/splices { Splice }
 import ./core/splitting
@@ -221,19 +221,12 @@ pub fn uncomment(syntax: Syntax, text: Str, selection: Selection, split: Bool = 
   if not found.comment_out(text, span) { fail :not_commented }
   comments = found.overlapping(span)
   if split and comments.any(each => pieces.can_be_cut(each, span)) {
-    return splitting.uncomment(
-      syntax, text, found, selection, span, syntax.tight_markers,
-    ) catch misread {
-      if not syntax.tight_markers { fail :cannot_split(misread.opener) }
-
-      // A space that's kept can change how its line is read, and a preference mustn't stop a split.
-      splitting.uncomment(syntax, text, found, selection, span, may_be_tight: false) catch again {
-        fail :cannot_split(again.opener)
-      }
+    return splitting.uncomment(syntax, text, found, selection, span) catch misread {
+      fail :cannot_split(misread.opener)
     }
   }
 
-  changes = switching.switch_on(syntax, text, comments, syntax.tight_markers)
+  changes = switching.switch_on(syntax, text, comments)
   selections.change(text, selection, passages.whole_tokens(found, span), changes)
 }
 
@@ -262,41 +255,15 @@ pub fn restyle(syntax: Syntax, text: Str, selection: Selection, style: Style) ->
   last = chosen.last() else fail :shares_line(first.span.start)
   check_writable(syntax, style, found, last.span)
 
-  if restyling.convert(syntax, style, text, selection, chosen) is some(restyled) { return restyled }
-  if not syntax.backslash_continues { fail :ambiguous }
+  restyling.convert(syntax, style, text, selection, chosen) catch _ {
+    if not syntax.backslash_continues { fail :ambiguous }
 
-  harmless = without_backslashes(syntax, style, text, found, chosen)
-  restyling.convert(syntax, style, text, selection, harmless) else fail :ambiguous
-}
+    harmless = restyling.clear_of_backslashes(syntax, style, text, found, chosen) catch backslash {
+      fail :continues_line(backslash.at)
+    }
 
-// The runs that have no backslash in the way of their conversion. There has to be one.
-fn without_backslashes(
-  syntax: Syntax,
-  style: Style,
-  text: Str,
-  found: Tokens,
-  all: [Run],
-) -> List<Run> fails Problem {
-  proved require tokens.are_in(syntax, text, found.all)
-  proved require runs.are_in_order(all), every each in all { each.is_in(syntax, text) }
-
-  claim if succeeds {
-    runs.are_in_order(result) and every each in result { all.has(each) }
+    restyling.convert(syntax, style, text, selection, harmless) catch _ { fail :ambiguous }
   }
-
-  claim if fails problem { problem is :continues_line(at) and text.get(at) == '\\' }
-
-  continued = backslashes.read(syntax, text)
-  harmless = all.filter(
-    each => restyling.backslash_in_way(syntax, style, text, each, found, continued) is none
-  )
-  if harmless.is_empty()
-      and all.first() is some(first)
-      and restyling.backslash_in_way(syntax, style, text, first, found, continued) is some(at) {
-    fail :continues_line(at)
-  }
-
-  harmless
 }
 
 // Whether a selection has some of a block, but not all. Only claims call this.

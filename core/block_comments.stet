@@ -33,7 +33,7 @@ fn write_fenced(block: Block, text: Str, passage: Span) -> List<Splice> {
 
   indent = lines.common_indent(text, lines.split(text, passage))
   ending = lines.ending_near(text, passage.start)
-  enclose(block, text, passage, Padding { margin: indent, left: ending, right: "{ending}{indent}" })
+  enclose(block, text, passage, Blanks { margin: indent, left: ending, right: "{ending}{indent}" })
 }
 
 // If the opener needs a space before it, a second space after it records that one was added.
@@ -44,19 +44,19 @@ fn write_inline(syntax: Syntax, block: Block, text: Str, passage: Span) -> List<
 
   needs_space = tokens.would_merge(syntax, text[..passage.start], block.open)
   (margin, left) = if needs_space { (" ", "  ") } else { ("", " ") }
-  enclose(block, text, passage, Padding { margin, left, right: " " })
+  enclose(block, text, passage, Blanks { margin, left, right: " " })
 }
 
 // The blank space before an opener, after it, and before the closer.
-data Padding { margin: Text, left: Text, right: Text }
+data Blanks { margin: Text, left: Text, right: Text }
 
-fn enclose(block: Block, text: Str, passage: Span, padding: Padding) -> List<Splice> {
-  proved require block.is_valid(), passage.fits(text), padding.right.size > 0
-  proved require all_blank(padding.margin), all_blank(padding.left), all_blank(padding.right)
+fn enclose(block: Block, text: Str, passage: Span, blanks: Blanks) -> List<Splice> {
+  proved require block.is_valid(), passage.fits(text), blanks.right.size > 0
+  proved require all_blank(blanks.margin), all_blank(blanks.left), all_blank(blanks.right)
 
   claim makes_one_block(block, text, passage, result) and splices.are_within(text, passage, result)
 
-  Padding { margin, left, right } = padding
+  Blanks { margin, left, right } = blanks
   body = protect(block, passage.of(text))
   opening = splices.insert(passage.start, "{margin}{block.open}{left}")
   escapes = differences.rewrite(text, passage, body)

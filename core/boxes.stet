@@ -2,8 +2,8 @@
 // left to borders.stet, and box_drawing.stet draws both kinds.
 
 import ./borders { Row }
-import ./line_comments
 import ./lines { Span }
+import ./padding
 import ./protection { unprotect }
 import ./runs
 import ./splices { Splice }
@@ -111,7 +111,7 @@ fn boxes_between(text: Str, comments: [Token], places: [Int]) -> List<Box> {
 
   // A row with no space after its marker is likelier to be code, and then so are the borders.
   candidates.filter(box => {
-    not box.sections.is_empty() and box.sections.all(rows => line_comments.are_padded(text, rows))
+    not box.sections.is_empty() and box.sections.all(rows => padding.none_is_tight(text, rows))
   })
 }
 

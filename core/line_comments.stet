@@ -1,6 +1,7 @@
 // Adding and removing line markers.
 
 import ./lines { Span }
+import ./padding
 import ./splices { Splice }
 import ./syntaxes { Syntax }
 import ./tokens { Token }
@@ -95,9 +96,9 @@ pub spec fn is_tightened(marker: Str, padded: [Splice], tight: [Splice]) -> Bool
 }
 
 // What's put on each line: the marker, and any space after it.
-pub spec fn lead(marker: [u8], is_padded: Bool) -> [u8] { marker + padding(is_padded) }
+pub spec fn lead(marker: [u8], is_padded: Bool) -> [u8] { marker + space_if(is_padded) }
 
-pub spec fn padding(is_padded: Bool) -> [u8] {
+pub spec fn space_if(is_padded: Bool) -> [u8] {
   if is_padded { [' '] } else { [] }
 }
 
@@ -114,115 +115,6 @@ pub spec fn marks_each_line(mark: [u8], text: Str, passage: Span, changes: [Spli
         splice.span.start <= at and not lines.has_break_in(text, splice.span.start, at)
       }
     }
-}
-
-// Whether each line marker is followed by a space, or by nothing. If one isn't, the others keep
-// their spaces, since taking them would change how the lines are indented.
-// allow(slow-guard): it goes through the comments anyway.
-pub fn are_padded(text: Str, comments: [Token]) -> Bool {
-  proved require every comment in comments { comment.fits(text) }
-  require comments.all(comment => comment.belongs_to(text))
-
-  claim if tokens.are_padded_lines(text, comments) { result }
-
-  comments.all(comment => {
-    body = comment.body(text)
-    comment.kind != :line or body.is_empty() or body[0].is_space()
-  })
-}
-
-// The same where markers may be tight, so that a space after one may be indentation. It's padding
-// only if every comment that says something has it, and one is indented no further.
-pub fn are_clearly_padded(syntax: Syntax, text: Str, comments: [Token]) -> Bool {
-  proved require every comment in comments { comment.fits(text) }
-
-  claim result == have_clear_padding(syntax, text, comments)
-
-  said = nonblank_bodies(text, comments)
-  if not said.all(body => body[0] == ' ') { return false }
-  if said.any(body => not body[1].is_space()) { return true }
-
-  // Lines that mix their indentation may have no least indented one. If they could need padded
-  // markers, those have to come off too.
-  said.any(body => body[1] != said[0][1]) and can_run_into_indent(syntax)
-}
-
-pub spec fn have_clear_padding(syntax: Syntax, text: Str, comments: [Token]) -> Bool {
-  (every each in comments {
-    not says_something(text, each) or each.body_in(text)[0] == ' '
-  })
-    and ((any each in comments {
-      says_something(text, each) and lines.has_ink_at(each.body_in(text), 1)
-    })
-      or (may_run_into_indent(syntax) and any one in comments {
-        any other in comments {
-          says_something(text, one)
-            and says_something(text, other)
-            and one.body_in(text).get(1) != other.body_in(text).get(1)
-        }
-      }))
-}
-
-fn nonblank_bodies(text: Str, comments: [Token]) -> List<Str> {
-  proved require every comment in comments { comment.fits(text) }
-
-  claim every body in result {
-    any each in comments { says_something(text, each) and body == each.body_in(text) }
-  }
-
-  claim every each in comments {
-    not says_something(text, each) or any body in result { body == each.body_in(text) }
-  }
-
-  var said = List<Str>()
-  for comment in comments {
-    body = comment.body(text)
-    if comment.kind == :line and not lines.is_blank(body) { said.push(body) }
-  }
-
-  said
-}
-
-pub spec fn says_something(text: Str, comment: Token) -> Bool {
-  comment.kind == :line and not lines.all_blank(comment.body_in(text))
-}
-
-// Whether the end of a tight marker and the indentation after it could be part of a declared mark.
-fn can_run_into_indent(syntax: Syntax) -> Bool {
-  claim result == may_run_into_indent(syntax)
-
-  marker = syntax.line_markers.first() else return false
-  last = marker[marker.size - 1]
-  syntax.line_markers.any(mark => has_blank_after(mark, last))
-    or syntax.blocks.any(
-      block => has_blank_after(block.open, last) or has_blank_after(block.close, last)
-    )
-    or syntax.quotes.any(quote => has_blank_after(quote.mark, last))
-}
-
-pub spec fn may_run_into_indent(syntax: Syntax) -> Bool {
-  opaque
-
-  last = syntax.line_markers.first()?.bytes.last() else return false
-  (any mark in syntax.line_markers { is_blank_after(mark, last) })
-    or (any block in syntax.blocks {
-      is_blank_after(block.open, last) or is_blank_after(block.close, last)
-    })
-    or any quote in syntax.quotes { is_blank_after(quote.mark, last) }
-}
-
-pub spec fn is_blank_after(mark: [u8], byte: u8) -> Bool {
-  any at in 1..mark.size { mark[at - 1] == byte and mark[at].is_space() }
-}
-
-fn has_blank_after(mark: Str, byte: u8) -> Bool {
-  claim result == is_blank_after(mark, byte)
-
-  for at in 1..mark.size {
-    if mark[at - 1] == byte and mark[at].is_space() { return true }
-  }
-
-  false
 }
 
 // Removes a comment's marker, and the space after it if the markers are padded.

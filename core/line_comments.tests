@@ -1,3 +1,4 @@
+import ./padding
 import ./syntaxes { Syntax }
 
 fn marked(text: Str) -> Text {
@@ -6,7 +7,7 @@ fn marked(text: Str) -> Text {
 
 fn unmarked(text: Str) -> Text {
   comments = tokens.find(Syntax.new(["#"]), text).all
-  is_padded = are_padded(text, comments)
+  is_padded = padding.none_is_tight(text, comments)
   splices.apply(text, comments.map(comment => remove(text, comment, is_padded)))
 }
 

@@ -9,6 +9,7 @@ import ./boxes
 import ./code
 import ./line_comments
 import ./lines { Span }
+import ./padding { Padding }
 import ./runs { Run }
 import ./selections { Edit, Selection }
 import ./splices { Splice }
@@ -55,8 +56,41 @@ fn has_style(syntax: Syntax, text: Str, run: Run, style: Style) -> Bool {
   }
 }
 
+// The backslash at this offset would switch code off or on.
+pub data InTheWay { at: Int }
+
+// The runs that have no backslash in the way of their conversion. There has to be one.
+pub fn clear_of_backslashes(
+  syntax: Syntax,
+  style: Style,
+  text: Str,
+  found: Tokens,
+  all: [Run],
+) -> List<Run> fails InTheWay {
+  proved require tokens.are_in(syntax, text, found.all)
+  proved require runs.are_in_order(all), every each in all { each.is_in(syntax, text) }
+
+  claim if succeeds {
+    runs.are_in_order(result) and every each in result { all.has(each) }
+  }
+
+  claim if fails backslash { text.get(backslash.at) == '\\' }
+
+  // A preference for tight markers mustn't change which runs are passed over.
+  untight = syntax.without_tight_markers()
+  continued = backslashes.read(syntax, text)
+  clear = all.filter(each => backslash_in_way(untight, style, text, each, found, continued) is none)
+  if clear.is_empty()
+      and all.first() is some(first)
+      and backslash_in_way(untight, style, text, first, found, continued) is some(at) {
+    fail InTheWay { at }
+  }
+
+  clear
+}
+
 // The backslash that would switch code off or on, if this run alone were converted.
-pub fn backslash_in_way(
+fn backslash_in_way(
   syntax: Syntax,
   style: Style,
   text: Str,
@@ -95,61 +129,58 @@ pub fn backslash_in_way(
   text.bytes[..last.span.end - closer_size].find_last('\\')
 }
 
-// Converts the runs, unless that would change the code around them.
-pub fn convert(
-  syntax: Syntax,
-  style: Style,
-  text: Str,
-  selection: Selection,
-  chosen: [Run],
-) -> Edit? {
+// The conversion would change the code around the comments.
+pub data ChangesCode {}
+
+pub fn convert(syntax: Syntax, style: Style, text: Str, selection: Selection, chosen: [Run]) -> Edit
+    fails ChangesCode {
   proved require styles.is_declared(syntax, style), selection.fits(text)
   proved require runs.are_in_order(chosen), every each in chosen { each.is_in(syntax, text) }
 
-  claim if result is some(restyled) {
-    restyled.selection.fits(restyled.text) and code.is_same(syntax, text, restyled.text)
+  claim if succeeds {
+    result.selection.fits(result.text) and code.is_same(syntax, text, result.text)
   }
 
-  // A space that's kept can complete a delimiter, and a preference mustn't stop a conversion.
-  if syntax.tight_markers and not are_clearly_padded(syntax, style, text, chosen) {
-    indented = converted(syntax, style, text, selection, chosen, may_be_tight: true)
-    if code.is_same(syntax, text, indented.text) { return indented }
-  }
+  // Each run's spaces are judged by themselves, unless they'd come off all the runs together.
+  is_all_padded = syntax.tight_markers
+    and Padding.of(syntax, text, unboxed_in(syntax, style, text, chosen)).elsewhere
+  preferred = if is_all_padded { syntax.without_tight_markers() } else { syntax }
 
-  restyled = converted(syntax, style, text, selection, chosen, may_be_tight: false)
-  if code.is_same(syntax, text, restyled.text) { restyled } else { none }
+  padding.with_fallback(preferred, tried => {
+    restyled = strip_and_rewrite(tried, style, text, selection, chosen)
+    if not code.is_same(syntax, text, restyled.text) { fail ChangesCode {} }
+    restyled
+  })
 }
 
-// Whether uncommenting all that's to be converted would take the space after its tight markers.
-fn are_clearly_padded(syntax: Syntax, style: Style, text: Str, chosen: [Run]) -> Bool {
+// The comments that are to be converted, and are in no box.
+fn unboxed_in(syntax: Syntax, style: Style, text: Str, chosen: [Run]) -> List<Token> {
   proved require every each in chosen { each.is_in(syntax, text) }
+
+  claim every comment in result { comment.fits(text) }
 
   var unboxed = List<Token>()
   for run in chosen {
     if has_style(syntax, text, run, style) { continue }
-    found = boxes.find(syntax, text, run.comments)
-    unboxed.append(boxes.unboxed(run.comments, found))
+    unboxed.append(boxes.unboxed(run.comments, boxes.find(syntax, text, run.comments)))
   }
 
-  line_comments.are_clearly_padded(syntax, text, unboxed)
+  unboxed
 }
 
-// If `may_be_tight` is true, each run of whole lines keeps any space that uncommenting it
-// alone would.
-fn converted(
+fn strip_and_rewrite(
   syntax: Syntax,
   style: Style,
   text: Str,
   selection: Selection,
   chosen: [Run],
-  may_be_tight: Bool,
 ) -> Edit {
   proved require styles.is_declared(syntax, style), selection.fits(text)
   proved require runs.are_in_order(chosen), every each in chosen { each.is_in(syntax, text) }
 
   claim result.selection.fits(result.text)
 
-  stripped = strip(syntax, style, text, chosen, may_be_tight)
+  stripped = strip(syntax, style, text, chosen)
   if stripped.bare.is_empty() { return Edit { text, selection } }
 
   Stripped { removals, bare, span } = stripped
@@ -166,18 +197,25 @@ data Bare { span: Span, stands_alone: Bool }
 // Some uncommented runs, and the span of the original text from the first to the last.
 data Stripped { removals: List<Splice>, bare: List<Bare>, span: Span }
 
-fn strip(syntax: Syntax, style: Style, text: Str, chosen: [Run], may_be_tight: Bool) -> Stripped {
+fn strip(syntax: Syntax, style: Style, text: Str, chosen: [Run]) -> Stripped {
   proved require runs.are_in_order(chosen), every each in chosen { each.is_in(syntax, text) }
 
   claim result.fits(text)
 
+  untight = syntax.without_tight_markers()
   var stripped = Stripped { removals: [], bare: [], span: Span { start: 0, end: 0 } }
   for i, run in chosen {
     invariant every later in i..chosen.size { stripped.span.end <= chosen[later].span.start }
 
     if has_style(syntax, text, run, style) { continue }
-    may_be_indented = may_be_tight and lines.stands_alone(text, run.span)
-    changes = switching.switch_on(syntax, text, run.comments, may_be_indented)
+
+    // A comment that shares its line has no indentation to keep.
+    changes = if lines.stands_alone(text, run.span) {
+      switching.switch_on(syntax, text, run.comments)
+    } else {
+      switching.switch_on(untight, text, run.comments)
+    }
+
     stripped.add(text, run.span, changes)
   }
 

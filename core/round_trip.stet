@@ -1,10 +1,10 @@
 // Why line markers can always be taken off again. None of this runs.
 
-import ./line_comments { lead, marks_each_line, may_run_into_indent, padding, unmark_all }
+import ./line_comments { lead, marks_each_line, space_if, unmark_all }
 import ./lines { Span, line_end, rest_of_line }
+import ./padding { may_run_into_indent }
 import ./reading { is_found_in }
 import ./splices { Splice, applied_between }
-import ./switching
 import ./syntaxes { Syntax, is_mark }
 import ./tokens { Token, Tokens }
 
@@ -57,7 +57,7 @@ pub spec fn bodies(marker: [u8], text: [u8], at: Int, end: Int) -> [[u8]] {
 // Each is the rest of a line that the changes mark, after any padding.
 pub spec fn are_bodies_for(text: Str, changes: [Splice], is_padded: Bool, all: [[u8]]) -> Bool {
   all.size == changes.size and every i in 0..all.size {
-    all[i] == padding(is_padded) + rest_of_line(text, changes[i].span.start)
+    all[i] == space_if(is_padded) + rest_of_line(text, changes[i].span.start)
   }
 }
 
@@ -184,7 +184,7 @@ proof fn line_is_unmarked(
   claim appears_at(marked, mark, at) and line_end(marked, start) == end
   claim marked[start..end] == words and marked[end..] == later
   claim line_end(marked, at + marker.size) == end
-    and rest_of_line(marked, at + marker.size) == padding(is_padded) + words
+    and rest_of_line(marked, at + marker.size) == space_if(is_padded) + words
 }
 
 // From a place that the reading reaches, all the ink of marked lines is in line comments.
@@ -416,7 +416,7 @@ pub proof fn padding_is_recognized(
   require are_bodies_for(text, changes, is_padded, all), are_bodies_of(marked, comments, all)
   require comments.size > 0, every each in comments { each.kind == :line }
 
-  claim switching.takes_space(syntax, marked, comments, syntax.tight_markers) == is_padded
+  claim padding.takes_space(syntax, marked, comments) == is_padded
 }
 
 proof fn removals_keep_in_step(

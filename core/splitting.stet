@@ -4,6 +4,7 @@
 import ./backslashes
 import ./box_drawing
 import ./lines { Span }
+import ./padding
 import ./pieces { Piece }
 import ./selections { Edit, Selection }
 import ./splices
@@ -24,13 +25,25 @@ pub spec fn is_cut_at(found: Tokens, selected: Span, opener: Int) -> Bool {
 }
 
 // Uncomments the selection, which stands for `span` and is all in comments.
-pub fn uncomment(
+pub fn uncomment(syntax: Syntax, text: Str, found: Tokens, selection: Selection, span: Span) -> Edit
+    fails Misread {
+  proved require selection.fits(text), span.fits(text), tokens.are_in(syntax, text, found.all)
+  proved require every token in found.all {
+    not token.span.overlaps(span) or token.kind is not :string(_)
+  }
+
+  claim if succeeds { result.selection.fits(result.text) }
+  claim if fails misread { is_cut_at(found, span, misread.opener) }
+
+  padding.with_fallback(syntax, tried => switch_on_selected(tried, text, found, selection, span))
+}
+
+fn switch_on_selected(
   syntax: Syntax,
   text: Str,
   found: Tokens,
   selection: Selection,
   span: Span,
-  may_be_tight: Bool,
 ) -> Edit fails Misread {
   proved require selection.fits(text), span.fits(text), tokens.are_in(syntax, text, found.all)
   proved require every token in found.all {
@@ -56,7 +69,7 @@ pub fn uncomment(
 
   if removed.is_empty() { return Edit { text, selection } }
   passage = removed[0].span.union(removed[removed.size - 1].span)
-  changes = switching.switch_on(syntax, text, removed, may_be_tight)
+  changes = switching.switch_on(syntax, text, removed)
   if above.is_blank() and below.is_blank() {
     return selections.change(text, selection, passage, changes)
   }

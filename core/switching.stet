@@ -6,6 +6,7 @@ import ./boxes
 import ./closing
 import ./line_comments { unmark_all }
 import ./lines { Span }
+import ./padding { Padding }
 import ./splices { Splice }
 import ./styles { Style }
 import ./syntaxes { Syntax }
@@ -41,44 +42,13 @@ pub fn switch_off(syntax: Syntax, style: Style, text: Str, passage: Span) -> Lis
   }
 }
 
-// Whether a space after a line marker comes off with it.
-data Padding { in_boxes: Bool, elsewhere: Bool }
-
-fn Padding.of(syntax: Syntax, text: Str, unboxed: [Token], may_be_tight: Bool) -> Padding {
-  proved require every comment in unboxed { comment.fits(text) }
-
-  spec is_padded = takes_space(syntax, text, unboxed, may_be_tight)
-
-  claim if line_comments.come_off_plainly(text, unboxed, is_padded) {
-    result.elsewhere == is_padded
-  }
-
-  // The rows of a box are all padded, so it's the other comments that decide.
-  in_boxes = line_comments.are_padded(text, unboxed)
-  if not may_be_tight { return Padding { in_boxes, elsewhere: in_boxes } }
-  Padding { in_boxes, elsewhere: line_comments.are_clearly_padded(syntax, text, unboxed) }
-}
-
-// The same for line comments that are in no box, and that all have a space unless they may be
-// tight.
-pub spec fn takes_space(syntax: Syntax, text: Str, comments: [Token], may_be_tight: Bool) -> Bool {
-  opaque
-
-  not may_be_tight or line_comments.have_clear_padding(syntax, text, comments)
-}
-
 // Removes one layer of commenting. A box comes off as a whole, and the other comments one by one.
-pub fn switch_on(
-  syntax: Syntax,
-  text: Str,
-  comments: [Token],
-  may_be_tight: Bool = false,
-) -> List<Splice> {
+pub fn switch_on(syntax: Syntax, text: Str, comments: [Token]) -> List<Splice> {
   proved require tokens.are_comments(text, comments),
     every comment in comments { comment.is_in(syntax, text) }
 
   spec reach = tokens.reach_of(text, comments)
-  spec is_padded = takes_space(syntax, text, comments, may_be_tight)
+  spec is_padded = padding.takes_space(syntax, text, comments)
   spec is_plain = line_comments.come_off_plainly(text, comments, is_padded)
 
   claim splices.are_within(text, reach, result)
@@ -86,19 +56,19 @@ pub fn switch_on(
 
   proof tokens.reaches_are_apart(text, comments)
   found = boxes.find(syntax, text, comments)
-  padding = Padding.of(syntax, text, boxes.unboxed(comments, found), may_be_tight)
+  Padding { in_boxes, elsewhere } = Padding.of(syntax, text, boxes.unboxed(comments, found))
   var changes = List<Splice>(), done = 0
   for i, box in found {
     invariant done == if i == 0 { 0 } else { found[i - 1].end }
     invariant splices.are_within(text, reach, changes)
     invariant every splice in changes { i > 0 and splice.span.end <= comments[done - 1].span.end }
 
-    changes.append(switch_on_each(syntax, text, comments[done..box.start], padding.elsewhere))
-    changes.push(boxes.remove(syntax, text, comments, box, padding.in_boxes))
+    changes.append(switch_on_each(syntax, text, comments[done..box.start], elsewhere))
+    changes.push(boxes.remove(syntax, text, comments, box, in_boxes))
     done = box.end
   }
 
-  changes.append(switch_on_each(syntax, text, comments[done..], padding.elsewhere))
+  changes.append(switch_on_each(syntax, text, comments[done..], elsewhere))
   changes
 }
 

@@ -112,6 +112,12 @@ pub fn Syntax.new(
   Syntax { line_markers, blocks, quotes, tab_width, backslash_continues, tight_markers }
 }
 
+internal fn Syntax.without_tight_markers(self) -> Syntax {
+  claim identical(result.line_markers, @line_markers) and identical(result.blocks, @blocks)
+
+  Syntax { ..self, tight_markers: false }
+}
+
 // The sequences that could end a comment, keep it from ending, or make it invalid.
 pub fn Block.hazards(self) -> List<Text> {
   claim result == @hazard_list()

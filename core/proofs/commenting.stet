@@ -164,8 +164,7 @@ proof fn uncommenting_unmarks(
     }
 
     prove reading.is_all_comments(found, marked, commented.selection)
-    if is_sure
-        and switching.switch_on(syntax, marked, comments, syntax.tight_markers) returns removals {
+    if is_sure and switching.switch_on(syntax, marked, comments) returns removals {
       round_trip.comments_have_the_bodies(syntax, is_padded, marked, comments, start, end)
       round_trip.padding_is_recognized(
         syntax, is_padded, original, changes, marked, comments, bodies,
