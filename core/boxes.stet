@@ -47,7 +47,7 @@ pub fn find(syntax: Syntax, text: Str, comments: [Token]) -> List<Box> {
     if joined.is_empty() { continue }
     if comments.get(at + 1) is some(next) and could_share_box(text, comment, next) { continue }
 
-    boxes.append(boxes_between(text, comments, joined))
+    boxes.append(boxes_at(text, comments, joined))
     joined.clear()
   }
 
@@ -89,9 +89,9 @@ fn could_share_box(text: Str, upper: Token, lower: Token) -> Bool {
     and runs.are_consecutive(text, upper, lower)
 }
 
-// Borders that are line comments are paired from the top, if that leaves none over and a row in
-// each pair. Any others are judged as one box with dividers.
-fn boxes_between(text: Str, comments: [Token], places: [Int]) -> List<Box> {
+// The boxes that the borders at some places make. Line comments are paired from the top, if that
+// leaves none over and a row in each pair. Otherwise the borders are one box with dividers.
+fn boxes_at(text: Str, comments: [Token], places: [Int]) -> List<Box> {
   proved require places.size > 0, are_rising(places, comments.size)
   proved require every comment in comments { comment.fits(text) }
 
@@ -100,19 +100,13 @@ fn boxes_between(text: Str, comments: [Token], places: [Int]) -> List<Box> {
     places[0] <= box.start and box.end <= places[places.size - 1] + 1
   }
 
-  pair_up = comments[places[0]].kind == :line
-    and places.chunks(2).all(pair => pair is [top, bottom] and top + 1 < bottom)
-
-  candidates: List<Box> = if pair_up {
-    List.filled_by(places.size / 2, i => Box.with_borders(comments, places[2 * i..2 * i + 2]))
-  } else {
-    [Box.with_borders(comments, places)]
+  if comments[places[0]].kind == :line and places.size % 2 == 0 {
+    pairs = List.filled_by(places.size / 2, i => Box.with_borders(comments, places[2 * i..][..2]))
+    if pairs.all(pair => pair.has_rows()) { return pairs.filter(pair => pair.is_padded(text)) }
   }
 
-  // A row with no space after its marker is likelier to be code, and then so are the borders.
-  candidates.filter(box => {
-    not box.sections.is_empty() and box.sections.all(rows => padding.none_is_tight(text, rows))
-  })
+  whole = Box.with_borders(comments, places)
+  if whole.has_rows() and whole.is_padded(text) { [whole] } else { [] }
 }
 
 fn Box.with_borders(comments: [Token], places: [Int]) -> Box {
@@ -128,6 +122,17 @@ fn Box.with_borders(comments: [Token], places: [Int]) -> Box {
   }
 
   Box { start: places[0], end: places[places.size - 1] + 1, sections }
+}
+
+fn Box.has_rows(self) -> Bool { not @sections.is_empty() }
+
+// A row with no space after its marker is likelier to be code, and then so are the borders.
+fn Box.is_padded(self, text: Str) -> Bool {
+  proved require every section in @sections {
+    every row in section { row.fits(text) }
+  }
+
+  @sections.all(rows => padding.none_is_tight(text, rows))
 }
 
 // A border has no space after its marker, so a line of dashes that was commented out isn't one.

@@ -15,20 +15,6 @@ pub proof fn surround_a_span(text: Str, span: Span, first: Splice, middle: [Spli
       + text.bytes[last.span.end..]
 }
 
-pub proof fn stay_in_order(
-  text: Str,
-  span: Span,
-  above: [Splice],
-  middle: Splice,
-  below: [Splice],
-) {
-  require middle.span.fits(text), span.covers(middle.span)
-  require are_within(text, Span { ..span, end: middle.span.start }, above)
-  require are_within(text, Span { ..span, start: middle.span.end }, below)
-
-  claim are_within(text, span, above + [middle] + below)
-}
-
 pub proof fn applies_in_two_parts(
   text: Str,
   span: Span,
