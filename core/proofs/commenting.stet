@@ -9,6 +9,12 @@ pub proof fn split_needs_a_cut_block(syntax: Syntax, text: Str, selection: Selec
   }
 }
 
+// The style that `comment` uses. Only claims call this.
+fn style_for(syntax: Syntax, text: Str, selection: Selection, wanted: Style?) -> Style? {
+  span = selected(text, selection) catch _ { return none }
+  wanted else styles.usual_for(syntax, text, passages.whole_tokens(tokens.find(syntax, text), span))
+}
+
 proof fn no_token_is_in_byte_order_mark(syntax: Syntax, text: Str, found: Tokens) {
   require round_trip.has_plain_marker(syntax),
     reading.is_found_in(syntax, text, found),
