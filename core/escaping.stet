@@ -57,22 +57,6 @@ fn starts_with_skipping(text: [Char], sequence: [Char], escape: Char) -> Bool {
   rest.is_empty()
 }
 
-// Whatever the text and the sequences are, removing the escapes gives the text back.
-pub proof fn removing_undoes_adding(escaping: Escaping, text: [Char]) {
-  claim escaping.remove(escaping.add(text)) == text
-
-  round_trip(escaping, text)
-}
-
-// No sequence of two or more characters is left anywhere in an escaped text.
-pub proof fn no_sequence_is_left(escaping: Escaping, text: [Char], sequence: List<Char>, at: Size) {
-  require escaping.sequences.has(sequence), sequence.size >= 2, not sequence.has(escaping.escape)
-
-  claim not appears(escaping.add(text), sequence, at)
-
-  never_appears(escaping, text, sequence, at)
-}
-
 pub spec fn appears(text: [Char], sequence: [Char], at: Int) -> Bool {
   0 <= at and at + sequence.size <= text.size and text[at..at + sequence.size] == sequence
 }
@@ -124,6 +108,7 @@ proof fn beginning_is_kept(escaping: Escaping, text: [Char]) {
   }
 }
 
+// Whatever the text and the sequences are, removing the escapes gives the text back.
 pub proof fn round_trip(escaping: Escaping, text: [Char]) {
   claim escaping.removed(escaping.added(text)) == text
 
@@ -141,6 +126,7 @@ proof fn appearing_is_spelling(text: [Char], sequence: [Char], escape: Char) {
   if sequence.size > 0 { appearing_is_spelling(text[1..], sequence[1..], escape) }
 }
 
+// No sequence of two or more characters is left anywhere in an escaped text.
 pub proof fn never_appears(escaping: Escaping, text: [Char], sequence: List<Char>, at: Int) {
   require escaping.sequences.has(sequence), sequence.size >= 2, not sequence.has(escaping.escape)
 
