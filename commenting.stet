@@ -9,15 +9,15 @@ part core/checks, core/proofs/commenting
 
 import ./core/backslashes
 import ./core/box_drawing
-import ./core/closing
 import ./core/code
 import ./core/line_comments
 import ./core/lines { Span }
 import ./core/passages
 import ./core/pieces
-import ./core/reading
+import ./core/proofs/closing
+import ./core/proofs/reading
+import ./core/proofs/round_trip
 import ./core/restyling
-import ./core/round_trip
 import ./core/runs
 import ./core/selections
 import ./core/splices { Splice }

@@ -1,9 +1,9 @@
 // Adding and removing block delimiters.
 
 import ./borders
-import ./closing
 import ./differences
 import ./lines { Span, all_blank }
+import ./proofs/closing
 import ./protection { protect, unprotect }
 import ./splices { Splice }
 import ./syntaxes { Block, Syntax }

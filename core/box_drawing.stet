@@ -3,9 +3,9 @@
 import unicode
 import ./borders { Row }
 import ./boxes { shortest_rule }
-import ./closing
-import ./framing { all_filler }
 import ./lines { Span }
+import ./proofs/closing
+import ./proofs/framing { all_filler }
 import ./protection { protect }
 import ./splices { Splice }
 import ./syntaxes { Block, TabWidth }

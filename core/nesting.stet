@@ -1,6 +1,6 @@
 // Where a block comment ends.
 
-import ./reading { splits_word }
+import ./proofs/reading { splits_word }
 import ./syntaxes { Block }
 import ./words
 

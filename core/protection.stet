@@ -2,9 +2,9 @@
 
 part proofs/protection
 
-import ./closing
 import ./escaping { Escaping, appears }
 import ./nesting
+import ./proofs/closing
 import ./spelling { Spelling }
 import ./syntaxes { Block }
 

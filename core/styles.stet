@@ -1,8 +1,8 @@
 // The styles of comment, and which of them a syntax can write.
 
-import ./closing
-import ./framing
 import ./lines { Span }
+import ./proofs/closing
+import ./proofs/framing
 import ./syntaxes { Block, Syntax }
 
 pub type Style = line | block | boxed

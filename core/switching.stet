@@ -3,10 +3,10 @@
 import ./block_comments
 import ./box_drawing
 import ./boxes
-import ./closing
 import ./line_comments { unmark_all }
 import ./lines { Span }
 import ./padding { Padding }
+import ./proofs/closing
 import ./splices { Splice }
 import ./styles { Style }
 import ./syntaxes { Syntax }

@@ -4,7 +4,7 @@ part proofs/tokens
 
 import ./lines { Span }
 import ./nesting
-import ./reading
+import ./proofs/reading
 import ./syntaxes { Quote, Syntax }
 import ./words { has_word_at, is_inside_word }
 

@@ -2,7 +2,7 @@
 // comment, and `\fill` doesn't close a block that `\fi` would.
 
 import unicode
-import ./reading { splits_word }
+import ./proofs/reading { splits_word }
 
 // Whether the byte at an offset is part of a word.
 pub fn has_word_at(text: [u8], at: Int) -> Bool {

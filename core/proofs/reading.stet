@@ -1,222 +1,183 @@
-// Changing a text from the start of a line on doesn't change how the lines before it are read.
+// What it means to read a text correctly, from left to right. None of this runs.
 
-part of reading
+part earlier_lines
 
-pub spec fn is_found_in(syntax: Syntax, text: Str, found: Tokens) -> Bool {
-  tokens.are_in(syntax, text, found.all) and is_reading(syntax, text, found, text.size)
+import unicode
+import ../lines { part_of }
+import ../nesting { unread_among }
+import ../selections { Selection }
+import ../syntaxes { Quote, Syntax }
+import ../tokens { Kind, Token, Tokens }
+import ../words
+
+// `found` has exactly the comments and strings that begin before `end`, or before the first that's
+// never closed.
+pub spec fn is_reading(syntax: Syntax, text: [u8], found: Tokens, end: Int) -> Bool {
+  limit = found.unclosed else end
+  (every token in found.all { token.span.start >= limit or is_read(syntax, text, token) })
+    and (every at in 0..limit { opener_size(syntax, text, at) == 0 or found.has_token_at(at) })
+    and (found.unclosed is none
+      or (0 <= limit < end and is_unclosed(syntax, text, limit) and not found.has_token_at(limit)))
 }
 
-pub spec fn has_opener_that_begins(syntax: Syntax, start: [u8]) -> Bool {
-  (any marker in syntax.line_markers { appears_at(marker, start, 0) })
-    or (any block in syntax.blocks { appears_at(block.open, start, 0) })
-    or any quote in syntax.quotes { appears_at(quote.mark, start, 0) }
-}
-
-// The texts are the same up to `cut`, which is where a line starts.
-pub spec fn share_lines(syntax: Syntax, text: Str, other: Str, cut: Int) -> Bool {
-  0 <= cut < min(text.size, other.size)
-    and text.bytes[..cut] == other.bytes[..cut]
-    and lines.is_line_start(text, cut)
-    and lines.is_line_start(other, cut)
-    and not has_opener_that_begins(syntax, "\u{feff}")
-}
-
-pub proof fn earlier_lines_read_alike(
-  syntax: Syntax,
-  text: Str,
-  found: Tokens,
-  other: Str,
-  other_found: Tokens,
-  cut: Int,
-  at: Int,
-) {
-  require is_found_in(syntax, text, found), is_found_in(syntax, other, other_found)
-  require share_lines(syntax, text, other, cut), found.is_clear_at(cut)
-  require not lines.has_break_at(text, cut)
-  require 0 <= at <= cut, found.is_clear_at(at), other_found.is_clear_at(at)
-  decreases cut - at
-
-  claim other_found.is_clear_at(cut)
-
-  if at == cut { return }
-  opener_is_shared(syntax, text, other, cut, at)
-  reading_goes_on(syntax, text, found, at)
-  if opener_size(syntax, text, at) == 0 {
-    earlier_lines_read_alike(syntax, text, found, other, other_found, cut, at + 1)
-  } else if token_end(syntax, text, at) is some(end) {
-    end_is_shared(syntax, text, other, cut, at)
-    earlier_lines_read_alike(syntax, text, found, other, other_found, cut, end)
+// Something is selected, and all of it that isn't blank is in the comments that were found.
+pub spec fn is_all_comments(found: Tokens, text: Str, selection: Selection) -> Bool {
+  not selection.is_blank(text) and every at in 0..text.size {
+    if selection.has_ink_at(text, at) { found.has_comment_at(at) }
   }
 }
 
-// One step of a reading, from a place that it's known to reach.
-pub proof fn reading_goes_on(syntax: Syntax, text: Str, found: Tokens, at: Int) {
-  require is_found_in(syntax, text, found), 0 <= at < text.size, found.is_clear_at(at)
+pub spec fn is_read(syntax: Syntax, text: [u8], token: Token) -> Bool {
+  token.opener_size == opener_size(syntax, text, token.span.start)
+    and kind_at(syntax, text, token.span.start) == token.kind
+    and token_end(syntax, text, token.span.start) == token.span.end
+}
 
-  claim if opener_size(syntax, text, at) == 0 {
-    found.is_clear_at(at + 1) and not found.has_token_at(at)
-  } else if token_end(syntax, text, at) is some(end) {
-    found.is_clear_at(end) and any token in found.all {
-      token.span.start == at and token.span.end == end and is_read(syntax, text, token)
-    }
+pub spec fn is_unclosed(syntax: Syntax, text: [u8], at: Int) -> Bool {
+  opener_size(syntax, text, at) > 0 and token_end(syntax, text, at) is none
+}
+
+// The size of the opener that's read at a place, or 0 if there's none.
+pub spec fn opener_size(syntax: Syntax, text: [u8], at: Int) -> Int {
+  opaque
+
+  claim result == 0 or is_opener(syntax, text, at, result)
+  claim every size in 1..=text.size {
+    if is_opener(syntax, text, at, size) { not wins_over(syntax, text, at, size, result) }
+  }
+
+  strongest(syntax, text, at, text.size)
+}
+
+spec fn strongest(syntax: Syntax, text: [u8], at: Int, most: Int) -> Int {
+  claim result == 0 or (result <= most and is_opener(syntax, text, at, result))
+  claim every size in 1..=most {
+    if is_opener(syntax, text, at, size) { not wins_over(syntax, text, at, size, result) }
+  }
+
+  if most <= 0 { return 0 }
+  best = strongest(syntax, text, at, most - 1)
+  if is_opener(syntax, text, at, most) and wins_over(syntax, text, at, most, best) {
+    most
   } else {
-    found.unclosed == at
+    best
   }
 }
 
-// An opener's bytes are those of a declared mark.
-pub proof fn opener_is_a_mark(syntax: Syntax, text: Str, at: Int, start: [u8]) {
-  require opener_size(syntax, text, at) > 0
-
-  spec mark = text.bytes[at..at + opener_size(syntax, text, at)]
-
-  claim syntaxes.is_mark(mark) and is_utf8(mark) and appears_at(text, mark, at)
-  claim if appears_at(mark, start, 0) { has_opener_that_begins(syntax, start) }
+// The longer opener wins, but one that's followed at once by its closer wins over any that's
+// shorter than the two together.
+pub spec fn wins_over(syntax: Syntax, text: [u8], at: Int, size: Int, other: Int) -> Bool {
+  lead = strength(syntax, text, at, size) - strength(syntax, text, at, other)
+  lead > 0 or (lead == 0 and size > other)
 }
 
-proof fn opener_is_shared(syntax: Syntax, text: Str, other: Str, cut: Int, at: Int) {
-  require share_lines(syntax, text, other, cut), 0 <= at < cut
+pub spec fn strength(syntax: Syntax, text: [u8], at: Int, size: Int) -> Int {
+  if kind_of(syntax, part_of(text, at, at + size)) is some(:block(index))
+      and syntax.blocks.get(index) is some(block)
+      and nesting.begins_empty(part_of(text, at, text.size), block) {
+    return size + block.close.size
+  }
 
-  spec size = opener_size(syntax, text, at)
-
-  claim size == opener_size(syntax, other, at)
-  claim size == 0 or (at + size < cut and lines.has_break_at(text, cut - 1))
-
-  winner_is_a_rival(syntax, text, other, cut, at)
-  winner_is_a_rival(syntax, other, text, cut, at)
+  size
 }
 
-// The opener that's read in one text is in the other too, and is as strong there.
-proof fn winner_is_a_rival(syntax: Syntax, text: Str, other: Str, cut: Int, at: Int) {
-  require share_lines(syntax, text, other, cut), 0 <= at < cut
+pub spec fn is_opener(syntax: Syntax, text: [u8], at: Int, size: Int) -> Bool {
+  0 <= at < at + size <= text.size
+    and kind_of(syntax, text[at..at + size]) is not none
+    and not splits_word(text, at)
+    and not splits_word(text, at + size)
+}
 
-  spec size = opener_size(syntax, text, at)
+pub spec fn splits_word(text: [u8], at: Int) -> Bool {
+  is_in_word(text, at - 1) and is_in_word(text, at)
+}
 
-  claim size == 0 or (at + size < cut and lines.has_break_at(text, cut - 1))
-  claim size == 0 or is_opener(syntax, other, at, size)
-  claim strength(syntax, other, at, size) == strength(syntax, text, at, size) >= size
-  claim size > 0 or strength(syntax, text, at, size) == 0
+// The byte is one of a character that words are made of.
+pub spec fn is_in_word(text: [u8], at: Int) -> Bool {
+  opaque
 
-  if size == 0 { return }
-  mark = text.bytes[at..at + size]
-  opener_is_a_mark(syntax, text, at, "\u{feff}")
-  if kind_of(syntax, mark) is some(:block(index)) {
-    empty_is_shared(syntax.blocks[index], text.bytes[at..], other.bytes[at..], cut - at)
+  claim if result { 0 <= at < text.size }
+  claim if 0 <= at < text.size and text[at] < 128 { result == is_in_words(Int(text[at])) }
+
+  word_character_size(text, at) > 0
+    or word_character_size(text, at - 1) > 1
+    or word_character_size(text, at - 2) > 2
+    or word_character_size(text, at - 3) > 3
+}
+
+// The size of such a character that starts here, or 0 if none does.
+pub spec fn word_character_size(text: [u8], at: Int) -> Int {
+  if 0 <= at < text.size and utf8_whole(text, at) and is_in_words(utf8_point(text, at)) {
+    utf8_width(text[at])
+  } else {
+    0
   }
 }
 
-// The bytes are the same up to `cut`, which is just after a line ending.
-spec fn share_start(text: [u8], other: [u8], cut: Int) -> Bool {
-  0 < cut <= min(text.size, other.size)
-    and text[..cut] == other[..cut]
-    and lines.has_break_at(text, cut - 1)
+// Words are made of `_`, and the letters, accents and numbers of any script. A byte order mark is
+// none of those, so a marker can follow one.
+pub spec fn is_in_words(code: Int) -> Bool {
+  if code < 128 {
+    return code >= 0 and u8(code) is 'a'..='z' | 'A'..='Z' | '0'..='9' | '_'
+  }
+
+  code != 0xfeff and is_letter_mark_or_number(code)
 }
 
-proof fn mark_is_shared(mark: [u8], text: [u8], other: [u8], cut: Int) {
-  require syntaxes.is_mark(mark), share_start(text, other, cut)
+spec fn is_letter_mark_or_number(code: Int) -> Bool {
+  opaque
 
-  claim nesting.begins(text, mark) == nesting.begins(other, mark)
-  claim if nesting.begins(text, mark) { mark.size < cut }
+  u32.of(code) is some(point)
+    and Char.of(point) is some(character)
+    and unicode.category(character).label[0] is 'L' | 'M' | 'N'
 }
 
-proof fn empty_is_shared(block: syntaxes.Block, text: [u8], other: [u8], cut: Int) {
-  require block.is_valid(), share_start(text, other, cut)
-
-  claim nesting.begins_empty(text, block) == nesting.begins_empty(other, block)
-  claim if nesting.begins_empty(text, block) { block.open.size + block.close.size < cut }
+pub spec fn kind_of(syntax: Syntax, mark: [u8]) -> Kind? {
+  if any marker in syntax.line_markers { marker == mark } { return :line }
+  if syntax.blocks.find_where(block => block.open == mark) is some(index) { return :block(index) }
+  :string(try syntax.quotes.find_where(quote => quote.mark == mark))
 }
 
-proof fn longest_empty_is_shared(blocks: [syntaxes.Block], text: [u8], other: [u8], cut: Int) {
-  require share_start(text, other, cut), every block in blocks { block.is_valid() }
-
-  claim nesting.longest_empty(blocks, other) == nesting.longest_empty(blocks, text) < cut
-
-  last = blocks.last() else return
-  empty_is_shared(last, text, other, cut)
-  longest_empty_is_shared(blocks[..blocks.size - 1], text, other, cut)
+pub spec fn kind_at(syntax: Syntax, text: [u8], at: Int) -> Kind? {
+  kind_of(syntax, part_of(text, at, at + opener_size(syntax, text, at)))
 }
 
-proof fn end_is_shared(syntax: Syntax, text: Str, other: Str, cut: Int, at: Int) {
-  require share_lines(syntax, text, other, cut), lines.has_break_at(text, cut - 1)
-  require 0 <= at < at + opener_size(syntax, text, at) < cut
-  require opener_size(syntax, other, at) == opener_size(syntax, text, at)
-  require token_end(syntax, text, at) is some(end) and end <= cut
-  require not lines.has_break_at(text, cut)
+pub spec fn token_end(syntax: Syntax, text: [u8], at: Int) -> Int? {
+  opaque
 
-  claim token_end(syntax, other, at) == token_end(syntax, text, at)
+  end_of_kind(syntax, try kind_at(syntax, text, at), text, at + opener_size(syntax, text, at))
+}
 
-  inside = at + opener_size(syntax, text, at)
-  kind = kind_at(syntax, text, at) else return
+pub spec fn end_of_kind(syntax: Syntax, kind: Kind, text: [u8], inside: Int) -> Int? {
   match kind {
-    :line => {}
-    :block(index) => block_end_is_shared(
-      syntax.blocks,
-      syntax.blocks[index],
-      text.bytes[inside..],
-      other.bytes[inside..],
-      cut - inside,
-      1,
-    )
-    :string(index) => quote_end_is_shared(syntax.quotes[index], text, other, cut, inside, false)
+    :line => lines.line_end(text, inside)
+    :block(index) => {
+      block = try syntax.blocks.get(index)
+      text.size - (try unread_among(syntax.blocks, block, part_of(text, inside, text.size), 1))
+    }
+    :string(index) => quote_end(try syntax.quotes.get(index), text, inside, false)
   }
 }
 
-proof fn block_end_is_shared(
-  declared: [syntaxes.Block],
-  block: syntaxes.Block,
-  text: [u8],
-  other: [u8],
-  cut: Int,
-  depth: Int,
-) {
-  require block.is_valid(),
-    share_start(text, other, cut),
-    every each in declared { each.is_valid() }
-  decreases cut
+pub spec fn quote_end(quote: Quote, text: [u8], at: Int, is_escaped: Bool) -> Int? {
+  decreases text.size - at
 
-  claim if unread_among(declared, block, text, depth) is some(left) and text.size - left <= cut {
-    unread_among(declared, block, other, depth) == other.size - (text.size - left)
+  claim if result is some(end) { not quote.spans_lines or end >= at + quote.mark.size }
+  claim if result is some(end) and 0 <= at < text.size and not lines.is_break(text[at]) {
+    quote.mark.size == 0 or end > at
   }
 
-  if depth <= 0 { return }
-  mark_is_shared(block.close, text, other, cut)
-  mark_is_shared(block.open, text, other, cut)
-  longest_empty_is_shared(declared, text, other, cut)
-  prove words.step(text) == words.step(other) <= cut
-  empty = nesting.longest_empty(declared, text)
-  (step, next) = if nesting.begins(text, block.close) {
-    (block.close.size, depth - 1)
-  } else if not (block.nests and nesting.begins(text, block.open)) {
-    (words.step(text), depth)
-  } else if empty > block.open.size {
-    (empty, depth)
-  } else {
-    (block.open.size, depth + 1)
+  claim if result is some(end) and 0 <= at <= text.size { end >= at }
+
+  if at < 0 or at >= text.size {
+    return if quote.spans_lines { none } else { text.size }
   }
 
-  if step < cut {
-    block_end_is_shared(declared, block, text[step..], other[step..], cut - step, next)
-  }
-}
-
-proof fn quote_end_is_shared(
-  quote: Quote,
-  text: [u8],
-  other: [u8],
-  cut: Int,
-  at: Int,
-  is_escaped: Bool,
-) {
-  require syntaxes.is_mark(quote.mark), 0 <= at < cut < min(text.size, other.size)
-  require share_start(text, other, cut), not lines.has_break_at(text, cut)
-  decreases cut - at
-
-  claim if quote_end(quote, text, at, is_escaped) is some(end) and end <= cut {
-    quote_end(quote, other, at, is_escaped) == end
+  if is_escaped {
+    return quote_end(quote, text, at + 1, appears_at(text, "\r\n", at))
   }
 
-  if at + 1 < cut {
-    quote_end_is_shared(quote, text, other, cut, at + 1, false)
-    quote_end_is_shared(quote, text, other, cut, at + 1, true)
-  }
+  if lines.is_break(text[at]) and not quote.spans_lines { return at }
+  if appears_at(text, quote.mark, at) { return at + quote.mark.size }
+  quote_end(quote, text, at + 1, quote.backslash_escapes and text[at] == '\\')
 }

@@ -1,12 +1,12 @@
 // Why line markers can always be taken off again. None of this runs.
 
-import ./line_comments { lead, marks_each_line, space_if, unmark_all }
-import ./lines { Span, line_end, rest_of_line }
-import ./padding { may_run_into_indent }
+import ../line_comments { lead, marks_each_line, space_if, unmark_all }
+import ../lines { Span, line_end, rest_of_line }
+import ../padding { may_run_into_indent }
+import ../splices { Splice, applied_between }
+import ../syntaxes { Syntax, is_mark }
+import ../tokens { Token, Tokens }
 import ./reading { is_found_in }
-import ./splices { Splice, applied_between }
-import ./syntaxes { Syntax, is_mark }
-import ./tokens { Token, Tokens }
 
 // No opener begins with a byte order mark, and no opener or empty comment begins with the first
 // line marker and a space.

@@ -1,10 +1,10 @@
 // Why a box of stars doesn't close its block early. None of this runs.
 
-import ./borders { Row, have_endings, joined }
+import ../borders { Row, have_endings, joined }
+import ../lines { all_blank, is_ending }
+import ../nesting
+import ../syntaxes { Block }
 import ./closing { depth_after, is_balanced }
-import ./lines { all_blank, is_ending }
-import ./nesting
-import ./syntaxes { Block }
 
 const blanks = ascii_set(" \t\n\r\u{c}")
 

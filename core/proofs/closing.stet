@@ -1,11 +1,11 @@
 // What it means for a new block not to close early, and why it doesn't. None of this runs.
 
-import ./lines { Span, all_blank }
-import ./nesting { begins, runs_on, unread, unread_among }
+import ../lines { Span, all_blank }
+import ../nesting { begins, runs_on, unread, unread_among }
+import ../selections { Selection }
+import ../syntaxes { Block }
+import ../words
 import ./reading { splits_word }
-import ./selections { Selection }
-import ./syntaxes { Block }
-import ./words
 
 // One block comment has taken the place of all that was selected, and the rest is unchanged.
 pub spec fn is_in_one_block(block: Block, text: Str, selection: Selection, changed: Str) -> Bool {
