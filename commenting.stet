@@ -11,7 +11,7 @@ import ./core/backslashes
 import ./core/box_drawing
 import ./core/code
 import ./core/line_comments
-import ./core/lines { Span }
+import ./core/lines
 import ./core/passages
 import ./core/pieces
 import ./core/proofs/closing
@@ -20,6 +20,7 @@ import ./core/proofs/round_trip
 import ./core/restyling
 import ./core/runs
 import ./core/selections
+import ./core/spans { Span }
 import ./core/splices { Splice }
 import ./core/splitting
 import ./core/styles

@@ -1,6 +1,7 @@
 // Finding out whether a backslash that continues a line comment would switch code off or on.
 
-import ./lines { Span }
+import ./lines
+import ./spans { Span }
 import ./syntaxes { Syntax }
 import ./tokens { Tokens }
 

@@ -2,9 +2,11 @@
 
 import ./borders
 import ./differences
-import ./lines { Span, all_blank }
+import ./excerpts
+import ./lines { all_blank }
 import ./proofs/closing
 import ./protection { protect, unprotect }
+import ./spans { Span }
 import ./splices { Splice }
 import ./syntaxes { Block, Syntax }
 import ./tokens
@@ -98,7 +100,7 @@ pub fn remove(syntax: Syntax, block: Block, text: Str, comment: Span) -> List<Sp
 
   Contents { outer, parts, .. } = contents_of(syntax, block, text, comment)
   if parts is [body] { return unwrap(block, text, outer, body) }
-  [Splice { span: outer, text: unprotect(block, lines.join(text, parts)) }]
+  [Splice { span: outer, text: unprotect(block, excerpts.join(text, parts)) }]
 }
 
 // Uncommenting a block replaces `outer` with these parts of it, and undoes their escapes. `inside`
@@ -112,7 +114,7 @@ pub fn contents_of(syntax: Syntax, block: Block, text: Str, comment: Span) -> Co
 
   claim result.outer.fits(text) and result.inside.fits(text)
   claim Span { ..comment, start: lines.spaces_start(text, comment.start) }.covers(result.outer)
-  claim lines.are_parts_of(text, result.outer, result.parts)
+  claim excerpts.are_parts_of(text, result.outer, result.parts)
 
   proof utf8_match(text, block.close, comment.end - block.close.size)
   inside = Span { start: comment.start + block.open.size, end: comment.end - block.close.size }

@@ -2,7 +2,9 @@
 // is a column of marks down the left, and an *edge* is one down the right. When in doubt, a mark is
 // kept as text, since a stray star is easier to notice than a lost one.
 
-import ./lines { Span, are_parts_of, part_of }
+import ./excerpts { are_parts_of }
+import ./lines
+import ./spans { Span, part_of }
 
 pub const rule_marks = ascii_set("*-=#~_+/|%;")
 
@@ -165,8 +167,8 @@ pub fn loses_rules(text: Str, inside: Span, kept: [Span]) -> Bool {
 
   first = kept.first_where(part => part.start >= inside.start) else return false
   last = kept[kept.size - 1]
-  top = lines.between(inside.start, min(lines.end_of(text, inside.start), first.start))
-  bottom = lines.between(max(lines.start_of(text, inside.end), last.end), inside.end)
+  top = spans.between(inside.start, min(lines.end_of(text, inside.start), first.start))
+  bottom = spans.between(max(lines.start_of(text, inside.end), last.end), inside.end)
   are_rules(top.of(text), bottom.of(text))
 }
 

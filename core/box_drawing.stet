@@ -3,10 +3,11 @@
 import unicode
 import ./borders { Row }
 import ./boxes { shortest_rule }
-import ./lines { Span }
+import ./lines
 import ./proofs/closing
 import ./proofs/framing { all_filler }
 import ./protection { protect }
+import ./spans { Span }
 import ./splices { Splice }
 import ./syntaxes { Block, TabWidth }
 

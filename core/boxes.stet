@@ -2,10 +2,11 @@
 // left to borders.stet, and box_drawing.stet draws both kinds.
 
 import ./borders { Row }
-import ./lines { Span }
+import ./lines
 import ./padding
 import ./protection { unprotect }
 import ./runs
+import ./spans { Span }
 import ./splices { Splice }
 import ./syntaxes { Block, Syntax }
 import ./tokens { Token }

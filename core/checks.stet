@@ -81,7 +81,7 @@ fn checked_comment(
   changes: [Splice],
 ) -> Edit fails Problem {
   proved require selection.fits(text), passage.fits(text)
-  proved require splices.are_within(text, lines.all_of(text), changes)
+  proved require splices.are_within(text, spans.all_of(text), changes)
 
   claim if succeeds {
     result.text == splices.applied(text, changes)

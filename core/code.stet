@@ -1,6 +1,6 @@
 // Comparing the code of two texts, whatever their comments are.
 
-import ./lines { Span }
+import ./spans { Span }
 import ./syntaxes { Syntax }
 import ./tokens
 

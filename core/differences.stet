@@ -1,7 +1,7 @@
 // Protecting a text, or undoing that, as one small change for each escape or code. A caret between
 // two of them then stays with its character.
 
-import ./lines { Span }
+import ./spans { Span }
 import ./spelling { Spelling }
 import ./splices { Splice, applied_between, are_within }
 

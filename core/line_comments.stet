@@ -1,7 +1,8 @@
 // Adding and removing line markers.
 
-import ./lines { Span }
+import ./lines
 import ./padding
+import ./spans { Span }
 import ./splices { Splice }
 import ./syntaxes { Syntax }
 import ./tokens { Token }

@@ -1,125 +1,15 @@
 // Finding lines and blank space. A line ends with LF, CR LF or CR, since any of them ends a line
 // comment in some language.
 
-// A range of byte offsets.
-pub data Span { start: Int, end: Int }
+import ./spans { Span, part_of }
 
 const spaces = ascii_set(" \t\u{c}")
 const breaks = ascii_set("\r\n")
 const byte_order_mark = "\u{feff}"
 
-pub fn Span.of(self, text: Str) -> Str {
-  proved require @fits(text)
-
-  text[@start..@end]
-}
-
-// Whether the span is a range of whole characters in the text.
-pub spec fn Span.fits(self, text: [u8]) -> Bool {
-  @start <= @end and text.is_boundary(@start) and text.is_boundary(@end)
-}
-
-// The same, for a `require` that runs. Tests aren't proved, and may pair a span with another text.
-pub fn Span.belongs_to(self, text: Str) -> Bool { text.slice(@start, @end) is not none }
-
-pub spec fn Span.has(self, at: Int) -> Bool { @start <= at < @end }
-
-pub spec fn Span.covers(self, other: Span) -> Bool { @start <= other.start and other.end <= @end }
-
-pub spec fn Span.has_ink(self, text: [u8]) -> Bool {
-  any at in @start..@end { has_ink_at(text, at) }
-}
-
-pub spec fn Span.has_ink_of(self, other: Span, text: [u8]) -> Bool {
-  every at in other.start..other.end { @has(at) or not has_ink_at(text, at) }
-}
-
-pub spec fn Span.is_trimmed(self, text: [u8]) -> Bool {
-  @start == @end or (has_ink_at(text, @start) and has_ink_at(text, @end - 1))
-}
-
 // Ink is any byte that isn't blank.
 pub spec fn has_ink_at(text: [u8], at: Int) -> Bool {
   0 <= at < text.size and not text[at].is_space()
-}
-
-pub fn Span.is_empty(self) -> Bool { @start == @end }
-
-pub fn Span.overlaps(self, other: Span) -> Bool { @start < other.end and other.start < @end }
-
-pub fn Span.union(self, other: Span) -> Span {
-  Span { start: min(@start, other.start), end: max(@end, other.end) }
-}
-
-pub fn between(one: Int, other: Int) -> Span {
-  Span { start: min(one, other), end: max(one, other) }
-}
-
-// The span without the blank space and line endings at its edges.
-pub fn Span.trimmed(self, text: Str) -> Span {
-  proved require @fits(text)
-
-  claim result.fits(text) and result.is_trimmed(text) and @covers(result)
-  claim every at in @start..@end { result.has(at) or text[at].is_space() }
-
-  rest = @of(text).trim_start()
-  start = @end - rest.size
-  Span { start, end: start + rest.trim_end().size }
-}
-
-pub spec fn part_of(text: [u8], start: Int, end: Int) -> [u8] {
-  if 0 <= start <= end <= text.size { text[start..end] } else { [] }
-}
-
-pub spec fn are_parts_of(text: Str, whole: Span, parts: [Span]) -> Bool {
-  every part in parts { part.fits(text) and whole.covers(part) }
-}
-
-pub fn join(text: Str, parts: [Span]) -> Text {
-  proved require every part in parts { part.fits(text) }
-
-  claim result == joined(text, parts)
-
-  var whole = ""
-  for part in parts { whole.add(part.of(text)) }
-  whole
-}
-
-pub spec fn joined(text: [u8], parts: [Span]) -> [u8] {
-  last = parts.last() else return []
-  joined(text, parts[..parts.size - 1]) + part_of(text, last.start, last.end)
-}
-
-// How much of the joined parts comes before an offset of the text that they're from.
-pub fn size_before(text: Str, parts: [Span], at: Int) -> Int {
-  proved require text.is_boundary(at), every part in parts { part.fits(text) }
-  proved require joined(text, parts).size <= 1 << 56
-
-  claim joined(text, parts).is_boundary(result)
-
-  var size = 0
-  for i, part in parts {
-    invariant size == joined(text, parts[..i]).size
-
-    proof joining_keeps_boundaries(text, parts, i)
-    if at < part.end { return size + max(at - part.start, 0) }
-    size += part.of(text).size
-  }
-
-  size
-}
-
-proof fn joining_keeps_boundaries(text: Str, parts: [Span], i: Int) {
-  require 0 <= i < parts.size, every part in parts { part.fits(text) }
-  decreases parts.size
-
-  claim every at in parts[i].start..=parts[i].end {
-    if text.is_boundary(at) {
-      joined(text, parts).is_boundary(joined(text, parts[..i]).size + at - parts[i].start)
-    }
-  }
-
-  if i < parts.size - 1 { joining_keeps_boundaries(text, parts[..parts.size - 1], i) }
 }
 
 pub spec fn all_blank(text: [u8]) -> Bool {
@@ -350,12 +240,6 @@ pub spec fn spaces_start(text: Str, at: Int) -> Int {
   if 0 <= at <= text.size { text.bytes[..at].skip_back(spaces) } else { at }
 }
 
-// All that commenting a passage may change: it, the spaces before it, and any that end its line.
-pub spec fn Span.room(self, text: Str) -> Span {
-  end = if ends_its_line(text, @end) { spaces_end(text, @end) } else { @end }
-  Span { start: spaces_start(text, @start), end }
-}
-
 pub spec fn starts_its_line(text: Str, at: Int) -> Bool {
   margin = spaces_start(text, at)
   margin == 0 or margin == first_start(text) or has_break_at(text, margin - 1)
@@ -365,10 +249,6 @@ pub spec fn ends_its_line(text: Str, at: Int) -> Bool { is_line_end(text, spaces
 
 pub spec fn spaces_end(text: Str, at: Int) -> Int {
   if 0 <= at <= text.size { text.bytes.skip(at, spaces) } else { at }
-}
-
-pub spec fn Span.is_whole_lines(self, text: Str) -> Bool {
-  @fits(text) and is_line_start(text, @start) and is_line_end(text, @end)
 }
 
 pub spec fn is_line_start(text: Str, at: Int) -> Bool {
@@ -382,8 +262,6 @@ pub spec fn has_break_at(text: [u8], at: Int) -> Bool { 0 <= at < text.size and 
 pub spec fn has_break_in(text: [u8], start: Int, end: Int) -> Bool {
   any at in start..end { has_break_at(text, at) }
 }
-
-pub spec fn all_of(text: Str) -> Span { Span { start: 0, end: text.size } }
 
 pub spec fn are_spaces(text: [u8], start: Int, end: Int) -> Bool {
   0 <= start <= end <= text.size

@@ -1,6 +1,7 @@
 // Growing a selection into the passage that a new comment takes.
 
-import ./lines { Span }
+import ./lines
+import ./spans { Span }
 import ./tokens { Tokens }
 
 // Grows a span until it cuts no comment or string in two, since half of one would be left as code.

@@ -3,10 +3,12 @@
 import ./block_comments
 import ./borders
 import ./differences
-import ./lines { Span }
+import ./excerpts
+import ./lines
 import ./passages
 import ./protection { unprotect }
 import ./selections
+import ./spans { Span }
 import ./splices { Splice }
 import ./syntaxes { Block, Syntax }
 import ./tokens { Token }
@@ -45,7 +47,7 @@ pub fn cut(syntax: Syntax, text: Str, comment: Token, selected: Span, head: Int)
   contents = block_comments.contents_of(syntax, block, text, comment.span)
   said = Said.of(block, text, contents.parts)
   rows = lines.around(text, selected)
-  words = lines.between(said.place_of(rows.start), said.place_of(rows.end)).trimmed(said.text)
+  words = spans.between(said.place_of(rows.start), said.place_of(rows.end)).trimmed(said.text)
   if words.is_empty() {
     comes_off = lines.is_blank(said.text) or is_delimiter_line(text, comment.span, rows)
     return if comes_off { Cut {} } else { none }
@@ -85,8 +87,8 @@ data Said { source: Str, parts: List<Span>, kept: Text, escapes: List<Splice>, t
 
 spec fn Said.is_valid(self) -> Bool {
   (every part in @parts { part.fits(@source) })
-    and @kept == lines.joined(@source, @parts)
-    and splices.are_within(@kept, lines.all_of(@kept), @escapes)
+    and @kept == excerpts.joined(@source, @parts)
+    and splices.are_within(@kept, spans.all_of(@kept), @escapes)
     and @text == splices.applied(@kept, @escapes)
 }
 
@@ -95,7 +97,7 @@ fn Said.of(block: Block, source: Str, parts: [Span]) -> Said {
 
   claim result.is_valid()
 
-  kept = lines.join(source, parts)
+  kept = excerpts.join(source, parts)
   text = unprotect(block, kept)
   escapes = differences.rewrite(kept, Span { start: 0, end: kept.size }, text)
   Said { source, parts, kept, escapes, text }
@@ -107,5 +109,5 @@ fn Said.place_of(self, at: Int) -> Int {
 
   claim @text.is_boundary(result)
 
-  selections.moved_caret(@kept, lines.size_before(@source, @parts, at), @kept.size, @escapes)
+  selections.moved_caret(@kept, excerpts.size_before(@source, @parts, at), @kept.size, @escapes)
 }

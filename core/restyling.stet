@@ -8,10 +8,11 @@ import ./borders
 import ./boxes
 import ./code
 import ./line_comments
-import ./lines { Span }
+import ./lines
 import ./padding { Padding }
 import ./runs { Run }
 import ./selections { Edit, Selection }
+import ./spans { Span }
 import ./splices { Splice }
 import ./styles { Style }
 import ./switching
@@ -255,7 +256,7 @@ fn Stripped.plain_end(self) -> Int { @bare.last()?.span.end else 0 }
 fn rewrite_all(syntax: Syntax, style: Style, text: Str, bare: [Bare]) -> List<Splice> {
   proved require styles.is_declared(syntax, style), are_parted(text, bare)
 
-  claim splices.are_within(text, lines.all_of(text), result)
+  claim splices.are_within(text, spans.all_of(text), result)
 
   spec var previous = Span { start: 0, end: 0 }
   var additions = List<Splice>()

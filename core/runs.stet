@@ -1,7 +1,8 @@
 // Grouping comments into runs. A *run* is the comments that have consecutive lines to themselves,
 // which a reader takes for one. A comment that shares its line is a run by itself.
 
-import ./lines { Span }
+import ./lines
+import ./spans { Span }
 import ./syntaxes { Syntax }
 import ./tokens { Token }
 

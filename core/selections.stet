@@ -2,7 +2,8 @@
 
 part proofs/selections
 
-import ./lines { Span }
+import ./lines
+import ./spans { Span }
 import ./splices { Splice }
 
 // Two byte offsets into a text, in either order. If they're equal it's a caret, which stands for
@@ -95,7 +96,7 @@ pub fn span_of(text: Str, selection: Selection) -> Span {
 // that the opposite call undoes them. A caret stays a caret if its line is enough for that.
 pub fn change(text: Str, selection: Selection, passage: Span, changes: [Splice]) -> Edit {
   proved require selection.fits(text), passage.fits(text)
-  proved require splices.are_within(text, lines.all_of(text), changes)
+  proved require splices.are_within(text, spans.all_of(text), changes)
 
   claim result.text == splices.applied(text, changes) and result.selection.fits(result.text)
 
@@ -129,7 +130,7 @@ pub fn change(text: Str, selection: Selection, passage: Span, changes: [Splice])
 
 // A caret stays with the passage, so it goes after an opener and before a closer.
 pub fn moved_caret(text: Str, caret: Int, passage_end: Int, changes: [Splice]) -> Int {
-  proved require text.is_boundary(caret), splices.are_within(text, lines.all_of(text), changes)
+  proved require text.is_boundary(caret), splices.are_within(text, spans.all_of(text), changes)
   proved require splices.applied(text, changes).size <= 1 << 57
 
   claim splices.applied(text, changes).is_boundary(result)

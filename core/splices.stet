@@ -2,7 +2,7 @@
 
 part proofs/splices
 
-import ./lines { Span, part_of }
+import ./spans { Span, part_of }
 
 // Replaces a span. The splices in a list are in order, and don't overlap.
 pub data Splice { span: Span, text: Text }
@@ -41,7 +41,7 @@ pub fn extent(span: Span, splices: [Splice]) -> Span {
 
 // allow(slow-guard): it goes through the splices anyway.
 pub fn apply(text: Str, splices: [Splice]) -> Text {
-  proved require are_within(text, lines.all_of(text), splices)
+  proved require are_within(text, spans.all_of(text), splices)
   require splices.all(splice => splice.span.belongs_to(text))
 
   claim result == applied(text, splices)

@@ -3,10 +3,11 @@
 
 import ./backslashes
 import ./box_drawing
-import ./lines { Span }
+import ./lines
 import ./padding
 import ./pieces { Piece }
 import ./selections { Edit, Selection }
+import ./spans { Span }
 import ./splices
 import ./switching
 import ./syntaxes { Syntax }
@@ -137,7 +138,7 @@ fn switch_off(syntax: Syntax, before: Str, piece: Piece, after: Str) -> Side fai
   }
 
   off = selections.change(plain, Selection { anchor: words.start, head: words.end }, words, changes)
-  comment = lines.between(off.selection.anchor, off.selection.head).trimmed(off.text)
+  comment = spans.between(off.selection.anchor, off.selection.head).trimmed(off.text)
   Side { plain, text: off.text, comment, old_opener }
 }
 

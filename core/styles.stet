@@ -1,8 +1,9 @@
 // The styles of comment, and which of them a syntax can write.
 
-import ./lines { Span }
+import ./lines
 import ./proofs/closing
 import ./proofs/framing
+import ./spans { Span }
 import ./syntaxes { Block, Syntax }
 
 pub type Style = line | block | boxed

@@ -4,9 +4,9 @@ import ./block_comments
 import ./box_drawing
 import ./boxes
 import ./line_comments { unmark_all }
-import ./lines { Span }
 import ./padding { Padding }
 import ./proofs/closing
+import ./spans { Span }
 import ./splices { Splice }
 import ./styles { Style }
 import ./syntaxes { Syntax }

@@ -2,9 +2,10 @@
 
 part proofs/tokens
 
-import ./lines { Span }
+import ./lines
 import ./nesting
 import ./proofs/reading
+import ./spans { Span }
 import ./syntaxes { Quote, Syntax }
 import ./words { has_word_at, is_inside_word }
 
@@ -95,7 +96,7 @@ pub spec fn are_set_off(text: Str, tokens: [Token]) -> Bool {
 }
 
 pub spec fn Token.body_in(self, text: Str) -> [u8] {
-  lines.part_of(text, @span.start + @opener_size, @span.end)
+  spans.part_of(text, @span.start + @opener_size, @span.end)
 }
 
 // A line comment with a space after its marker.

@@ -1,8 +1,9 @@
 // What it means for a new block not to close early, and why it doesn't. None of this runs.
 
-import ../lines { Span, all_blank }
+import ../lines { all_blank }
 import ../nesting { begins, runs_on, unread, unread_among }
 import ../selections { Selection }
+import ../spans { Span }
 import ../syntaxes { Block }
 import ../words
 import ./reading { splits_word }
@@ -106,7 +107,7 @@ pub spec fn can_be_padded(block: Block) -> Bool {
 
 // A block can be padded, and can end with the passage.
 pub spec fn can_enclose(block: Block, text: [u8], passage: Span) -> Bool {
-  can_be_padded(block) and not runs_on(block.close, lines.part_of(text, passage.end, text.size))
+  can_be_padded(block) and not runs_on(block.close, spans.part_of(text, passage.end, text.size))
 }
 
 spec fn has_blank_before(mark: [u8], closer: [u8]) -> Bool {

@@ -82,7 +82,7 @@ proof fn markers_are_undone(
 ) {
   require selection.fits(text),
     passage.fits(text),
-    splices.are_within(text, lines.all_of(text), changes)
+    splices.are_within(text, spans.all_of(text), changes)
   require commented == selections.change(text, selection, passage, changes)
 
   spec gets_markers = is_marking(syntax, is_padded, text, selection, passage, changes)
@@ -176,7 +176,7 @@ proof fn uncommenting_unmarks(
         syntax, is_padded, original, changes, marked, comments, bodies,
       )
       round_trip.removals_unmark(syntax, is_padded, marked, comments, removals, start, end)
-      splices.applies_in_two_parts(marked, lines.all_of(marked), start, [], removals)
+      splices.applies_in_two_parts(marked, spans.all_of(marked), start, [], removals)
       prove splices.applied(marked, removals) == original
     }
   }

@@ -3,9 +3,10 @@
 part earlier_lines
 
 import unicode
-import ../lines { part_of }
+import ../lines
 import ../nesting { unread_among }
 import ../selections { Selection }
+import ../spans { part_of }
 import ../syntaxes { Quote, Syntax }
 import ../tokens { Kind, Token, Tokens }
 import ../words

@@ -1,8 +1,9 @@
 // Why line markers can always be taken off again. None of this runs.
 
 import ../line_comments { lead, marks_each_line, space_if, unmark_all }
-import ../lines { Span, line_end, rest_of_line }
+import ../lines { line_end, rest_of_line }
 import ../padding { may_run_into_indent }
+import ../spans { Span }
 import ../splices { Splice, applied_between }
 import ../syntaxes { Syntax, is_mark }
 import ../tokens { Token, Tokens }
@@ -94,7 +95,7 @@ pub proof fn marking_can_be_undone(
   claim marked.size > text.size and lines.first_start(marked) == lines.first_start(text)
   claim reading.share_lines(syntax, text, marked, passage.start)
 
-  splices.applies_in_two_parts(text, lines.all_of(text), passage.start, [], changes)
+  splices.applies_in_two_parts(text, spans.all_of(text), passage.start, [], changes)
   rest_is_unmarked(marker, is_padded, text, passage, changes, marked, passage.start)
   if passage.start == 0 {
     prove marked[0].is_space() or appears_at(marked, marker, 0)
@@ -298,7 +299,7 @@ pub proof fn removals_unmark(
 ) {
   require are_marked_lines(syntax, is_padded, marked, comments, at, end)
   require unmark_all(removals, comments, is_padded),
-    splices.are_within(marked, lines.all_of(marked), removals)
+    splices.are_within(marked, spans.all_of(marked), removals)
   decreases end - at
 
   claim unmarked(lead(syntax.line_markers[0], is_padded), marked, at, end)
@@ -429,7 +430,7 @@ proof fn removals_keep_in_step(
     tokens.are_apart(comments),
     every each in comments { each.opener_size > 0 }
   require unmark_all(removals, comments, is_padded),
-    splices.are_within(marked, lines.all_of(marked), removals)
+    splices.are_within(marked, spans.all_of(marked), removals)
 
   claim removals.size > 0 and line_comments.unmarks(removals[0], comments[0], is_padded)
   claim unmark_all(removals[1..], comments[1..], is_padded)

@@ -49,7 +49,7 @@ pub proof fn gives_whole_characters(text: Str, span: Span, splices: [Splice]) {
 
 // A place between characters, after the first `count` splices, is between characters afterward too.
 pub proof fn keeps_a_boundary(text: Str, splices: [Splice], count: Int, at: Int) {
-  require are_within(text, lines.all_of(text), splices),
+  require are_within(text, spans.all_of(text), splices),
     0 <= count <= splices.size,
     text.is_boundary(at)
   require reached(0, splices[..count]) <= at,
