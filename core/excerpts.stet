@@ -24,7 +24,7 @@ pub spec fn joined(text: [u8], parts: [Span]) -> [u8] {
 // How much of the joined parts comes before an offset of the text that they're from.
 pub fn size_before(text: Str, parts: [Span], at: Int) -> Int {
   proved require text.is_boundary(at), every part in parts { part.fits(text) }
-  proved require joined(text, parts).size <= 1 << 56
+  proved require joined(text, parts).size <= spans.largest_text
 
   claim joined(text, parts).is_boundary(result)
 

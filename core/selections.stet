@@ -131,7 +131,7 @@ pub fn change(text: Str, selection: Selection, passage: Span, changes: [Splice])
 // A caret stays with the passage, so it goes after an opener and before a closer.
 pub fn moved_caret(text: Str, caret: Int, passage_end: Int, changes: [Splice]) -> Int {
   proved require text.is_boundary(caret), splices.are_within(text, spans.all_of(text), changes)
-  proved require splices.applied(text, changes).size <= 1 << 57
+  proved require splices.applied(text, changes).size <= spans.largest_offset
 
   claim splices.applied(text, changes).is_boundary(result)
   claim result >= min(caret, changes.first()?.span.start else caret)

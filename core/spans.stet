@@ -2,6 +2,13 @@
 
 import ./lines { has_ink_at }
 
+// No text can be larger. Saying so lets the prover show that a sum of offsets doesn't overflow.
+pub const largest_text: Int = Size.largest()
+
+// A split works out where a caret would be if all of its block were uncommented. That text is never
+// built, so all that's known is that it's no larger than the old text and what the block says.
+pub const largest_offset = 2 * largest_text
+
 // A range of byte offsets.
 pub data Span { start: Int, end: Int }
 

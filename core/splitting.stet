@@ -196,7 +196,7 @@ fn Side.is_read_at(self, syntax: Syntax, text: Str, found: Tokens, start: Int) -
 
 // Selects what was switched on, given where a caret would be if the pieces were uncommented too.
 fn Split.selected(self, selection: Selection, plain_caret: Int) -> Edit {
-  proved require 0 <= plain_caret <= 1 << 57
+  proved require 0 <= plain_caret <= spans.largest_offset
 
   claim result.selection.fits(result.text)
 

@@ -6,7 +6,7 @@ spec fn Stripped.fits(self, text: Str) -> Bool {
   @span.fits(text)
     and splices.are_within(text, Span { start: 0, end: @span.end }, @removals)
     and are_parted(@plain(text), @bare)
-    and @plain(text).size == @plain_end() <= 1 << 56
+    and @plain(text).size == @plain_end() <= spans.largest_text
     and if @bare.last() is some(last) {
       @span.start == @bare[0].span.start <= last.span.end
         and @span.end > 0
