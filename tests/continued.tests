@@ -35,8 +35,7 @@ fn code_of(syntax: Syntax, text: Str) -> List<u8>? {
 }
 
 test "commenting is refused just when it would switch other code off or on" (seed: u64) {
-  language = each(languages)
-  syntax = language.syntax()
+  syntax = each(languages).syntax()
   check_samples(syntax, seed, (text, selection, style) => {
     (start, end) = read_comments(syntax, text).passage(text, selection, style != :block)
     before = read_comments(syntax, text, continues: true)
@@ -44,27 +43,21 @@ test "commenting is refused just when it would switch other code off or on" (see
     is_harmless = code_of(syntax, undeclared.text)
       == before.code(text, 0, start) + before.code(text, end, text.size)
 
-    off = commenting.comment(
-      continued(language),
-      text,
-      selection,
-      style,
-    ) catch :continues_line(at) {
+    off = commenting.comment(continued(syntax), text, selection, style) catch :continues_line(at) {
       expect not is_harmless and text[at..].cut_in(ascii_set("\r\n")).0.trim_end() == `\`
       return
     }
 
     expect is_harmless and off == undeclared
-    expect commenting.uncomment(continued(language), off.text, off.selection).text == text
+    expect commenting.uncomment(continued(syntax), off.text, off.selection).text == text
   })
 }
 
 test "restyling converts the comments that switch no code off or on, and no others" (seed: u64) {
-  language = each(languages)
-  syntax = language.syntax()
+  syntax = each(languages).syntax()
   check_samples(syntax, seed, (text, selection, style) => {
     undeclared = commenting.restyle(syntax, text, selection, style) catch problem {
-      expect commenting.restyle(continued(language), text, selection, style) fails same
+      expect commenting.restyle(continued(syntax), text, selection, style) fails same
         and same == problem
       return
     }
@@ -77,7 +70,7 @@ test "restyling converts the comments that switch no code off or on, and no othe
     }
 
     restyled = commenting.restyle(
-      continued(language),
+      continued(syntax),
       text,
       selection,
       style,

@@ -1,17 +1,7 @@
 // An opener that's followed at once by its closer, where a longer opener is declared too.
 
 import commenting { Block, Syntax }
-import ./helpers { parse, show, with_doc_blocks }
-
-fn is_commented(syntax: Syntax, marked: Str) -> Bool {
-  (text, selection) = parse(marked)
-  commenting.is_commented(syntax, text, selection)
-}
-
-fn toggled(syntax: Syntax, marked: Str) -> Text {
-  (text, selection) = parse(marked)
-  show(commenting.toggle(syntax, text, selection))
-}
+import ./helpers { is_commented, toggled, with_doc_blocks }
 
 test "code after an empty comment is code" {
   syntax = with_doc_blocks(nests: each(false, true))

@@ -1,41 +1,76 @@
-// Some real syntaxes, and a way to write a selection into a text: ‹ is its anchor and › its head.
+// Syntaxes to test with, and the package's calls on a *marked* text, in which ‹ is the selection's
+// anchor and › its head.
 
 import commenting { Block, Edit, Quote, Selection, Style, Syntax }
 
+const stars = Block { open: "/*", close: "*/" }
+const double = Quote { mark: `"` }
+const single = Quote { mark: "'" }
+
+pub fn c() -> Syntax { Syntax.new(["//"], [stars], [double, single]) }
+
+pub fn rust() -> Syntax {
+  Syntax.new(
+    ["//", "///"],
+    [Block { ..stars, nests: true }],
+    [Quote { ..double, spans_lines: true }],
+  )
+}
+
+pub fn css() -> Syntax { Syntax.new(blocks: [stars]) }
+
+pub fn python() -> Syntax {
+  Syntax.new(["#"], quotes: [double, Quote { mark: "'''", spans_lines: true }])
+}
+
+pub fn haskell() -> Syntax {
+  Syntax.new(["--"], [Block { open: `{-`, close: "-}", nests: true }])
+}
+
+pub fn html() -> Syntax {
+  Syntax.new(blocks: [Block { open: "<!--", close: "-->", forbidden: ["--"] }])
+}
+
+pub fn lua() -> Syntax {
+  Syntax.new(["--"], [Block { open: "--[[", close: "]]" }], [double])
+}
+
+pub fn pascal() -> Syntax {
+  Syntax.new(blocks: [Block { open: `{`, close: "}" }, Block { open: "(*", close: "*)" }], quotes: [
+    Quote { ..single, backslash_escapes: false },
+  ])
+}
+
+pub fn batch() -> Syntax { Syntax.new(["REM", "::"]) }
+
+pub fn django() -> Syntax {
+  Syntax.new(blocks: [Block { open: `{% comment %}`, close: `{% endcomment %}` }])
+}
+
+// The real syntaxes above, for a test that tries each of them.
 pub type Language = c | rust | css | python | haskell | html | lua | pascal | batch | django
 
 pub fn Language.syntax(self) -> Syntax {
-  stars = Block { open: "/*", close: "*/" }
-  double = Quote { mark: `"` }
-  single = Quote { mark: "'" }
   match self {
-    :c => Syntax.new(["//"], [stars], [double, single])
-    :rust => Syntax.new(
-      ["//", "///"],
-      [Block { ..stars, nests: true }],
-      [Quote { ..double, spans_lines: true }],
-    )
-    :css => Syntax.new(blocks: [stars])
-    :python => Syntax.new(["#"], quotes: [double, Quote { mark: "'''", spans_lines: true }])
-    :haskell => Syntax.new(["--"], [Block { open: `{-`, close: "-}", nests: true }])
-    :html => Syntax.new(blocks: [Block { open: "<!--", close: "-->", forbidden: ["--"] }])
-    :lua => Syntax.new(["--"], [Block { open: "--[[", close: "]]" }], [double])
-    :pascal => Syntax.new(
-      blocks: [Block { open: `{`, close: "}" }, Block { open: "(*", close: "*)" }],
-      quotes: [Quote { ..single, backslash_escapes: false }],
-    )
-    :batch => Syntax.new(["REM", "::"])
-    :django => Syntax.new(blocks: [Block { open: `{% comment %}`, close: `{% endcomment %}` }])
+    :c => c()
+    :rust => rust()
+    :css => css()
+    :python => python()
+    :haskell => haskell()
+    :html => html()
+    :lua => lua()
+    :pascal => pascal()
+    :batch => batch()
+    :django => django()
   }
 }
 
 pub fn hash() -> Syntax { Syntax.new(["#"]) }
 
-pub fn slashes() -> Syntax { Syntax.new(["//"], [Block { open: "/*", close: "*/" }]) }
+pub fn slashes() -> Syntax { Syntax.new(["//"], [stars]) }
 
 // The same syntax, but a backslash continues a line comment.
-pub fn continued(language: Language) -> Syntax {
-  plain = language.syntax()
+pub fn continued(plain: Syntax) -> Syntax {
   Syntax.new(plain.line_markers, plain.blocks, plain.quotes, backslash_continues: true)
 }
 
@@ -53,8 +88,8 @@ pub fn tight(plain: Syntax) -> Syntax {
 
 // C's syntax, with `/**` as a second block.
 pub fn with_doc_blocks(nests: Bool = false) -> Syntax {
-  stars = Block { open: "/*", close: "*/", nests }
-  Syntax.new(["//"], [stars, Block { ..stars, open: "/**" }], [Quote { mark: `"` }])
+  block = Block { ..stars, nests }
+  Syntax.new(["//"], [block, Block { ..block, open: "/**" }], [double])
 }
 
 // A text with no marks is all selected.
@@ -66,7 +101,7 @@ pub fn parse(marked: Str) -> (Text, Selection) {
   (text, selection)
 }
 
-pub fn show(changed: Edit) -> Text {
+fn show(changed: Edit) -> Text {
   Selection { anchor, head } = changed.selection
   var marked = changed.text
   marked.insert(max(anchor, head), if anchor <= head { "›" } else { "‹" })
@@ -74,29 +109,52 @@ pub fn show(changed: Edit) -> Text {
   marked
 }
 
-// Also checks that uncommenting gives the text back.
-pub fn commented(language: Language, marked: Str, style: Style? = none) -> Text {
+fn unmarked(marked: Str) -> Text { parse(marked).0 }
+
+// Each call below takes a syntax and a marked text. One whose name ends in `_text` returns the new
+// text alone, and the others mark the new selection in it.
+
+pub fn is_commented(syntax: Syntax, marked: Str) -> Bool {
   (text, selection) = parse(marked)
-  changed = commenting.comment(language.syntax(), text, selection, style)
+  commenting.is_commented(syntax, text, selection)
+}
+
+// Also checks that uncommenting gives the text back.
+pub fn commented(syntax: Syntax, marked: Str, style: Style? = none) -> Text {
+  (text, selection) = parse(marked)
+  off = commenting.comment(syntax, text, selection, style)
   for split in [false, true] {
-    expect commenting.uncomment(language.syntax(), changed.text, changed.selection, split).text
-      == text
+    expect commenting.uncomment(syntax, off.text, off.selection, split).text == text
   }
 
-  show(changed)
+  show(off)
 }
 
-pub fn uncommented(language: Language, marked: Str) -> Text {
-  (text, selection) = parse(marked)
-  show(commenting.uncomment(language.syntax(), text, selection))
+pub fn commented_text(syntax: Syntax, marked: Str, style: Style? = none) -> Text {
+  unmarked(commented(syntax, marked, style))
 }
 
-pub fn after_toggle(syntax: Syntax, marked: Str) -> Text {
+pub fn uncommented(syntax: Syntax, marked: Str) -> Text {
   (text, selection) = parse(marked)
-  commenting.toggle(syntax, text, selection).text
+  show(commenting.uncomment(syntax, text, selection))
 }
 
-pub fn after_restyle(syntax: Syntax, marked: Str, style: Style) -> Text {
+pub fn uncommented_text(syntax: Syntax, marked: Str) -> Text {
+  unmarked(uncommented(syntax, marked))
+}
+
+pub fn toggled(syntax: Syntax, marked: Str, style: Style? = none, split: Bool = false) -> Text {
   (text, selection) = parse(marked)
-  commenting.restyle(syntax, text, selection, style).text
+  show(commenting.toggle(syntax, text, selection, style, split))
+}
+
+pub fn toggled_text(syntax: Syntax, marked: Str) -> Text { unmarked(toggled(syntax, marked)) }
+
+pub fn restyled(syntax: Syntax, marked: Str, style: Style) -> Text {
+  (text, selection) = parse(marked)
+  show(commenting.restyle(syntax, text, selection, style))
+}
+
+pub fn restyled_text(syntax: Syntax, marked: Str, style: Style) -> Text {
+  unmarked(restyled(syntax, marked, style))
 }

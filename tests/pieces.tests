@@ -121,8 +121,7 @@ fn letters_after(text: Str, at: Int) -> List<u8> {
 }
 
 test "a backslash has a split refused just when a compiler would see other code" (seed: u64) {
-  language = each(Language.c, Language.rust, Language.lua)
-  syntax = language.syntax()
+  syntax = each(Language.c, Language.rust, Language.lua).syntax()
   var rng = random.new(seed)
   for _ in 0..texts_per_seed {
     sample = Sample.of(edit rng, syntax, "a\n{random_continued(edit rng, syntax)}b")
@@ -130,11 +129,11 @@ test "a backslash has a split refused just when a compiler would see other code"
     (expected, some(on)) = sample.split_slowly(syntax, selection) else continue
     reading = read_comments(syntax, expected, continues: true)
     if reading.code(expected, on.head, expected.size).is_empty() {
-      expect commenting.toggle(continued(language), sample.text, selection, split: true).text
+      expect commenting.toggle(continued(syntax), sample.text, selection, split: true).text
         == expected
     } else {
       expect commenting.toggle(
-        continued(language),
+        continued(syntax),
         sample.text,
         selection,
         split: true,

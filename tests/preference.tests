@@ -16,7 +16,7 @@ fn any_syntax(edit rng: Rng) -> Syntax {
     0 => random_syntax(edit rng)
     1 => random_rivals(edit rng)
     2 => Syntax.new(["#", "#{pick(edit rng, ["", " ", "\t", "  "])}a"])
-    3 => continued(language)
+    3 => continued(language.syntax())
     else => language.syntax()
   }
 }

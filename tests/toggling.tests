@@ -1,88 +1,85 @@
 import commenting { Block, Selection, Style, Syntax }
-import ./helpers { Language, commented, hash, parse, show, slashes, uncommented }
-
-fn toggled(language: Language, marked: Str) -> Text {
-  (text, selection) = parse(marked)
-  show(commenting.toggle(language.syntax(), text, selection))
+import ./helpers {
+  c, commented, css, django, hash, html, lua, parse, pascal, python, rust, slashes, toggled,
+  uncommented,
 }
 
 test "toggling twice gives back the text and the selection" {
-  (language, off, on) = each(
-    (Language.c, "a\n‹  b\n  // c\n›d", "a\n‹  // b\n  // // c\n›d"),
-    (Language.c, "f(›a /* b */‹)", `f(›/* a /* b *\/ */‹)`),
-    (Language.rust, "f(‹a /* b */›)", "f(‹/* a /* b */ */›)"),
-    (Language.css, "‹a\nb›", "‹/*\na\nb\n*/›"),
-    (Language.python, "  a‹›b", "  # a‹›b"),
-    (Language.python, "‹›  a", "‹›  # a"),
-    (Language.python, "‹\u{feff}a›", "‹\u{feff}# a›"),
-    (Language.css, "‹›a", "/* ‹›a */"),
-    (Language.html, "é‹›", "<!-- é‹› -->"),
-    (Language.lua, "a-‹b[c[1]]›", `a-‹ --[[  b[c[1]\] ]]›`),
-    (Language.pascal, `‹a { b }›`, `‹{ a { b U+007D }›`),
-    (Language.django, `‹{% if a %}›`, `‹{% comment %} {% if a %} {% endcomment %}›`),
+  (syntax, off, on) = each(
+    (c(), "a\n‹  b\n  // c\n›d", "a\n‹  // b\n  // // c\n›d"),
+    (c(), "f(›a /* b */‹)", `f(›/* a /* b *\/ */‹)`),
+    (rust(), "f(‹a /* b */›)", "f(‹/* a /* b */ */›)"),
+    (css(), "‹a\nb›", "‹/*\na\nb\n*/›"),
+    (python(), "  a‹›b", "  # a‹›b"),
+    (python(), "‹›  a", "‹›  # a"),
+    (python(), "‹\u{feff}a›", "‹\u{feff}# a›"),
+    (css(), "‹›a", "/* ‹›a */"),
+    (html(), "é‹›", "<!-- é‹› -->"),
+    (lua(), "a-‹b[c[1]]›", `a-‹ --[[  b[c[1]\] ]]›`),
+    (pascal(), `‹a { b }›`, `‹{ a { b U+007D }›`),
+    (django(), `‹{% if a %}›`, `‹{% comment %} {% if a %} {% endcomment %}›`),
   )
 
-  expect toggled(language, off) == on
-  expect toggled(language, on) == off
+  expect toggled(syntax, off) == on
+  expect toggled(syntax, on) == off
 }
 
 test "a caret between two escapes stays with its character" {
-  (language, off, on) = each(
-    (Language.css, "/* a */ b‹› /* c */", `/* /* a *\/ b‹› /* c *\/ */`),
-    (Language.pascal, `{ a } b‹› { c }`, `{ { a U+007D b‹› { c U+007D }`),
+  (syntax, off, on) = each(
+    (css(), "/* a */ b‹› /* c */", `/* /* a *\/ b‹› /* c *\/ */`),
+    (pascal(), `{ a } b‹› { c }`, `{ { a U+007D b‹› { c U+007D }`),
   )
 
-  expect toggled(language, off) == on
-  expect toggled(language, on) == off
+  expect toggled(syntax, off) == on
+  expect toggled(syntax, on) == off
 }
 
 test "a blank selection is left alone" {
   marked = each("‹›", "a\n‹›\nb", "a‹ \n ›b")
-  expect toggled(:c, marked) == marked and uncommented(:c, marked) == marked
+  expect toggled(c(), marked) == marked and uncommented(c(), marked) == marked
 }
 
 test "line markers take whole lines" {
-  expect commented(:python, "a‹b\nc›d\ne") == "‹# ab\n# cd›\ne"
-  expect commented(:c, "a‹\nb\n›c", :line) == "a‹\n// b\n›c"
+  expect commented(python(), "a‹b\nc›d\ne") == "‹# ab\n# cd›\ne"
+  expect commented(c(), "a‹\nb\n›c", :line) == "a‹\n// b\n›c"
 }
 
 test "a selection grows so as not to cut a comment or a string" {
-  expect commented(:c, "a ‹b /* c› */ d") == `a ‹/* b /* c *\/ */› d`
-  expect commented(:c, `f("a ‹b›")`) == `f(‹/* "a b" */›)`
-  expect commented(:c, "a // ‹b\nc› d") == "a ‹/* // b\nc */› d"
-  expect commented(:c, "a /*\n*/ b /*\n*/ c‹›", :line) == "‹// a /*\n// */ b /*\n// */ c›"
+  expect commented(c(), "a ‹b /* c› */ d") == `a ‹/* b /* c *\/ */› d`
+  expect commented(c(), `f("a ‹b›")`) == `f(‹/* "a b" */›)`
+  expect commented(c(), "a // ‹b\nc› d") == "a ‹/* // b\nc */› d"
+  expect commented(c(), "a /*\n*/ b /*\n*/ c‹›", :line) == "‹// a /*\n// */ b /*\n// */ c›"
 }
 
 test "a continued string is switched off whole" {
   off = "‹# s = \"a\\\n# # b\"›"
-  expect toggled(:python, "s = \"a\\\n‹# b\"›") == off
-  expect toggled(:python, off) == "‹s = \"a\\\n# b\"›"
-  expect commented(:c, "f(‹\"a›\\\r\nb\")") == "f(‹/* \"a\\\r\nb\" */›)"
+  expect toggled(python(), "s = \"a\\\n‹# b\"›") == off
+  expect toggled(python(), off) == "‹s = \"a\\\n# b\"›"
+  expect commented(c(), "f(‹\"a›\\\r\nb\")") == "f(‹/* \"a\\\r\nb\" */›)"
 }
 
 test "a block leaves out the blank line that an unclosed string is continued into" {
-  expect commented(:c, "‹\"a›\\\nb\\\r", :block) == "‹/*\n\"a\\\nb\\\n*/›\r"
-  expect commented(:c, "‹\"a›\\\n\nb", :block) == "‹/* \"a\\ */›\n\nb"
+  expect commented(c(), "‹\"a›\\\nb\\\r", :block) == "‹/*\n\"a\\\nb\\\n*/›\r"
+  expect commented(c(), "‹\"a›\\\n\nb", :block) == "‹/* \"a\\ */›\n\nb"
 }
 
 test "uncommenting takes one layer off each comment that's touched" {
-  expect uncommented(:c, "/*\na\n‹›b\n*/") == "‹a\nb›"
-  expect uncommented(:rust, "/* a ‹/* b */› */") == "‹a /* b */›"
-  expect uncommented(:rust, "/// a\n/* b */ /* c */\n// d") == "‹a\nb c\nd›"
-  expect uncommented(:pascal, `(* a *) { b }`) == "‹a b›"
+  expect uncommented(c(), "/*\na\n‹›b\n*/") == "‹a\nb›"
+  expect uncommented(rust(), "/* a ‹/* b */› */") == "‹a /* b */›"
+  expect uncommented(rust(), "/// a\n/* b */ /* c */\n// d") == "‹a\nb c\nd›"
+  expect uncommented(pascal(), `(* a *) { b }`) == "‹a b›"
 }
 
 test "uncommenting a hand-written block can switch off the code beside it, or join two words" {
-  (marked, on) = each(("‹/* a(); // old */› b();", "‹a(); // old› b();"), ("int‹/**/›y", "int‹›y"))
-  (text, selection) = parse(marked)
-  expect show(commenting.toggle(slashes(), text, selection)) == on
+  expect toggled(slashes(), "‹/* a(); // old */› b();") == "‹a(); // old› b();"
+  expect toggled(slashes(), "int‹/**/›y") == "int‹›y"
 }
 
-test "code can't be uncommented" { expect uncommented(:c, "// a\nb") fails :not_commented }
+test "code can't be uncommented" { expect uncommented(c(), "// a\nb") fails :not_commented }
 
 test "a style has to be declared" {
-  expect commented(:python, "a", :block) fails :not_declared(:block)
-  expect commented(:css, "a", :line) fails :not_declared(:line)
+  expect commented(python(), "a", :block) fails :not_declared(:block)
+  expect commented(css(), "a", :line) fails :not_declared(:line)
 }
 
 test "a bad offset is reported before an undeclared style, and the anchor before the head" {
@@ -98,10 +95,10 @@ test "a bad offset is reported before an undeclared style, and the anchor before
 }
 
 test "a block can't follow an unclosed one, but can hold it" {
-  expect commented(:c, "a /* b ‹c›") fails :unclosed(2)
-  expect commented(:rust, `"‹a \›"`) fails :unclosed(0)
-  expect commented(:c, "a /* b\n‹c›") == "a /* b\n‹// c›"
-  expect commented(:rust, "a ‹/* b›") == `a ‹/* /\* b */›`
+  expect commented(c(), "a /* b ‹c›") fails :unclosed(2)
+  expect commented(rust(), `"‹a \›"`) fails :unclosed(0)
+  expect commented(c(), "a /* b\n‹c›") == "a /* b\n‹// c›"
+  expect commented(rust(), "a ‹/* b›") == `a ‹/* /\* b */›`
 }
 
 test "a comment that would be misread is refused" {
