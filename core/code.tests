@@ -11,7 +11,7 @@ test "comments that end their lines may change" {
   expect is_same_c("a /* x */ /*\ny */", "a /* x */ \n// y")
 }
 
-test "any other change is seen" {
+test "a change to the code, its lines or its indentation is seen" {
   (before, after) = each(
     ("a b", "ab"),
     ("a/* x */b", "ab"),

@@ -22,7 +22,7 @@ test "a syntax that doesn't declare the backslash gets no refusal" {
   expect toggled_and_back(c(), "‹#define A \\›\n  1\n") == "// #define A \\\n  1\n"
 }
 
-test "it may take in its own lines, a blank line or another comment" {
+test "a new comment may take in its own lines, a blank line or another comment" {
   syntax = continued(c())
   expect toggled_and_back(syntax, "‹#define A \\\n  1›\nint x;")
     == "// #define A \\\n//   1\nint x;"
@@ -30,7 +30,7 @@ test "it may take in its own lines, a blank line or another comment" {
   expect toggled_and_back(syntax, "‹a \\›{next}") == "// a \\{next}"
 }
 
-test "it may not take in the start of a longer block" {
+test "a new comment may not take in the start of a longer block" {
   expect commented_text(continued(c()), "‹a \\›\n/* b\nc */", :line) fails :continues_line(2)
 }
 
@@ -83,7 +83,7 @@ test "restyling passes over a comment that would switch code on" {
   expect restyled_text(syntax, "a // b \\\n‹// c\n// d›", :block) fails :continues_line(7)
 }
 
-test "restyling passes over one that a compiler reads differently, since an opener was taken in" {
+test "restyling passes over a comment that a compiler misreads, since an opener was taken in" {
   syntax = continued(c())
   expect restyled_text(syntax, "// a \\\n/* b\nc */", :line) fails :continues_line(5)
   expect restyled_text(syntax, "// a \\\n/* b\nc */‹// d›", :block) fails :continues_line(5)

@@ -43,7 +43,7 @@ test "a star that ends the code isn't decoration" {
   expect uncommented_text(c(), each("/*char **/", "/* char **/")) == "char *"
 }
 
-test "a star that matches the rest of the decoration is" {
+test "a star that matches the rest of the decoration goes with it" {
   expect uncommented_text(python(), "#*****\n# a  *\n#*****") == "a"
   expect uncommented_text(c(), each("/*-----*\n * a   *\n *-----*/", "/** a **/", "/*** a ***/"))
     == "a"
@@ -77,7 +77,7 @@ test "a gutter of stars may hang under any star of the opener" {
   expect commenting.restyle(syntax, text, all, :line).text == "{indent}// a\n{indent}// b"
 }
 
-test "other stars are still text under such an opener" {
+test "a star that hangs under no star of a longer opener is text" {
   (open, comment, said) = each(
     ("/*!", "/*!\n  * a\n */", "  * a"),
     ("/**", "/**\n* a\n */", "* a"),

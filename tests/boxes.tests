@@ -26,12 +26,12 @@ test "a box is drawn with block delimiters if there are any" {
     """
 }
 
-test "otherwise it's drawn with the line marker" {
+test "a box is drawn with the line marker if there are no blocks" {
   expect commented(python(), "one‹›", :boxed) == "‹#######\n# one #\n#######›"
   expect commented(batch(), "one", :boxed) == "‹REM******\nREM one *\nREM******›"
 }
 
-test "the edge lines up after tabs and wide characters" {
+test "a box's edge lines up after tabs and wide characters" {
   expect commented(python(), "a\tb\n日本\ne\u{301}", :boxed)
     == "‹########\n# a\tb  #\n# 日本 #\n# e\u{301}    #\n########›"
 }
@@ -53,7 +53,7 @@ test "a box of line comments is uncommented whole if both borders are selected" 
   expect uncommented(python(), "#----\n# a") == "‹----\n a›"
 }
 
-test "so is a box that has a block on each line" {
+test "a box that has a block on each line is uncommented whole if both borders are selected" {
   expect uncommented(c(), "/*********/\n/* one   */\n/*   two */\n/*********/") == "‹one\n  two›"
   expect uncommented(c(), "/*****/\n‹/* a */›\n/*****/") == "/*****/\n‹a›\n/*****/"
   expect uncommented(c(), "/* --- */\n/* a */\n/* --- */") == "‹---\na\n---›"

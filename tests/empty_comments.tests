@@ -10,7 +10,7 @@ test "code after an empty comment is code" {
   expect toggled(syntax, "‹/**/›a") == "‹›a"
 }
 
-test "the longer opener still begins any other comment" {
+test "the longer opener begins any comment that isn't empty" {
   expect is_commented(with_doc_blocks(), "/** ‹int x;› /* b */")
   expect toggled(with_doc_blocks(), "/** a */") == "‹a›"
 }

@@ -11,7 +11,7 @@ test "borders make no box if a row between them has no space after its marker" {
   expect toggled_text(syntax, "#---\n# a\n#\n#\tb\n#---") == "a\n\n\tb"
 }
 
-test "so such lines can have tight markers" {
+test "rules around unindented code can have tight markers, since they make no box" {
   expect toggled_text(tight(hash()), "---\na: 1\n---") == "#---\n#a: 1\n#---"
 }
 
@@ -25,7 +25,7 @@ test "a line that holds a block's opener or closer is no border" {
     == "/*\n/*\nold();\n*\\/\nnow();\n*/"
 }
 
-test "but its own marker doesn't count as part of one" {
+test "a border's own marker doesn't count as part of a block's opener" {
   expect toggled_text(each(slashes(), tight(slashes())), "//*****\n// a *\n//*****") == "a"
 }
 

@@ -199,7 +199,7 @@ test "in any text, the pieces are off, and uncommenting them finishes the job" (
   for _ in 0..texts_per_seed { check_any_split(edit rng, syntax, may_clash: false) }
 }
 
-test "that's so under a made-up syntax too, where a clash may have it refused" (seed: u64) {
+test "under a made-up syntax, a split's pieces are off unless a clash has it refused" (seed: u64) {
   var rng = random.new(seed)
   for _ in 0..5 * texts_per_seed {
     syntax = random_syntax(edit rng) catch _ { continue }

@@ -47,7 +47,7 @@ fn check_samples<E>(seed: u64, check: fn(Syntax, Str, Selection) fails E) {
   }
 }
 
-test "commenting only leaves out the spaces, and keeps them only for a cause" (seed: u64) {
+test "tight markers only leave out their spaces, and keep them only for a cause" (seed: u64) {
   check_samples(seed, (syntax, text, selection) => {
     for style in styles_of(syntax) { check_comment(syntax, text, selection, style) }
   })
@@ -168,7 +168,7 @@ test "code that's toggled off comes back with its indentation from blocks or box
   }
 }
 
-test "so does any other text, unless a run of it is indented by just one space" (seed: u64) {
+test "any text comes back from blocks or boxes, unless a run is indented by one space" (seed: u64) {
   syntax = tight(each(Language.all).syntax())
   var rng = random.new(seed)
   for _ in 0..passages_per_seed {
@@ -205,7 +205,7 @@ test "restyling takes a space just if it would come off the run, or off them all
   }
 }
 
-test "uncommenting and splitting differ only in spaces, and only for line comments" (seed: u64) {
+test "tight markers change only line comments' spaces in uncommenting and splitting" (seed: u64) {
   split = each(false, true)
   check_samples(seed, (syntax, text, selection) => {
     undeclared = commenting.uncomment(syntax, text, selection, split) catch _ { return }
@@ -223,7 +223,7 @@ fn has_no_markers(syntax: Syntax, text: Str, selection: Selection) -> Bool {
   })
 }
 
-test "so does restyling, and what counts as commented doesn't differ at all" (seed: u64) {
+test "tight markers change only spaces in restyling, and not what counts as commented" (seed: u64) {
   check_samples(seed, (syntax, text, selection) => {
     expect commenting.is_commented(tight(syntax), text, selection)
       == commenting.is_commented(syntax, text, selection)

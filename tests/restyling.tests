@@ -85,7 +85,7 @@ test "a block that shares its line isn't a box, so its line endings stay in it" 
   expect restyled(c(), marked, :block) == marked
 }
 
-test "there has to be a comment, and a way to write the style" {
+test "restyling needs a comment, and a way to write the style" {
   expect restyled(c(), each("a", "", `"// a"`), :block) fails :not_commented
   expect restyled(python(), "# a", :block) fails :not_declared(:block)
 }

@@ -10,7 +10,7 @@ fn blocks_only(nests: Bool = false) -> Syntax {
 
 fn split(syntax: Syntax, marked: Str) -> Text { toggled(syntax, marked, split: true) }
 
-test "the lines above and below stay off" {
+test "the lines above and below the selected ones stay off" {
   ending = each("\n", "\r\n", "\r")
   expect split(blocks_only(), "p \{\n  /*\n  a;\n  b;\n  ‹›c;\n  d;\n  */\n}".replace("\n", ending))
     == "p \{\n  /*\n  a;\n  b;\n  */\n  ‹›c;\n  /* d; */\n}".replace("\n", ending)
@@ -29,7 +29,7 @@ test "a block comes off whole if all its text lines are taken" {
   expect split(blocks_only(), "/**\n *‹›\n */") == "‹›"
 }
 
-test "so it does from a delimiter's line that has no text" {
+test "a block comes off whole from a delimiter's line that has no text" {
   expect split(blocks_only(), "p \{\n  /*‹›\n  a;\n  b;\n  c;\n  d;\n  */\n}")
     == "p \{\n‹  a;\n  b;\n  c;\n  d;›\n}"
   marked = each("‹/*\n›a\nb\n*/", "/*\na\nb\n‹›*/", "/****‹›\n * a\n * b\n ***/")
@@ -77,14 +77,14 @@ test "each selected block is judged by itself" {
   expect split(blocks_only(), "/* a\nb */ ‹›/*\nc\nd */") == "/* a */\n‹b \nc\nd›"
 }
 
-test "line comments, and boxes with a comment on each line, come off as ever" {
+test "line comments, and boxes with a comment on each line, come off as without a split" {
   expect split(python(), "#####\n# ‹a› #\n# b #\n#####") == "#####\n‹a #›\n# b #\n#####"
   expect split(blocks_only(), "/*****/\n/* ‹a› */\n/* b */\n/*****/")
     == "/*****/\n‹a›\n/* b */\n/*****/"
   expect split(blocks_only(), "/***‹**/\n/* a */\n/*****/\n/* b›\nc */") == "‹a\nb›\n/* c */"
 }
 
-test "the selection keeps its direction" {
+test "a split keeps the selection's direction" {
   expect split(blocks_only(), "/*\na\n  b›c\nd‹e \nf\n*/") == "/* a */\n  ›bc\nde‹ \n/* f */"
 }
 
@@ -109,7 +109,7 @@ test "a line can't leave a block or a string open into the piece below" {
   expect split(c(), "‹// /* a\n/* b›\nc */") fails :cannot_split(8)
 }
 
-test "that's so even if nothing closes it" {
+test "a block or a string that's left open into a piece is refused even if nothing closes it" {
   expect split(rust(), "x\n/*\n‹a› {each(`"`, `/\*`)} b\nc\n*/") fails :cannot_split(2)
   expect split(pascal(), "\{\n‹a› (* b\nc\n}") fails :cannot_split(0)
 }
@@ -134,7 +134,7 @@ test "the pieces of a box are boxes" {
   expect split(blocks_only(), unchanged) == unchanged
 }
 
-test "so are those of any block that loses a rule at each end" {
+test "the pieces of any block that loses a rule at each end are boxes" {
   marked = each(
     "/* =====\n * a\n * ‹b›\n * ===== */",
     "/*---+\n | a |\n +---+\n | ‹b› |\n +---*/",
@@ -150,7 +150,7 @@ test "a rule with words after it is a top rule" {
     == "/*********\n * Title *\n *********/\n‹a›\n/*****\n * b *\n *****/"
 }
 
-test "one rule isn't enough, and nor are rules that are text" {
+test "pieces aren't boxed for just one rule, or for rules that are text" {
   expect split(blocks_only(), each("/*****\n * a\n * ‹b›\n */", "/**\n * a\n * ‹b›\n *****/"))
     == "/* a */\n‹b›"
   expect split(blocks_only(), "/*\n---\n‹a›\n---\n*/") == "/* --- */\n‹a›\n/* --- */"
@@ -170,7 +170,7 @@ test "a piece isn't boxed in stars that are forbidden" {
   expect split(syntax, "<#---\na\n‹b›\n---#>") fails :cannot_split(0)
 }
 
-test "commenting the line again doesn't rejoin the pieces" {
+test "commenting a line that was split out doesn't rejoin the pieces" {
   expect split(blocks_only(), "p \{\n  /*\n  a;\n  b;\n  */\n  ‹›c;\n  /* d; */\n}")
     == "p \{\n  /*\n  a;\n  b;\n  */\n  /* ‹›c; */\n  /* d; */\n}"
 }
@@ -189,7 +189,7 @@ test "a caret stays with its character, or goes to where that was" {
   expect split(blocks_only(), "  /******\n   * *\\/ *\n{row}\n   ******/").lines().last() == line
 }
 
-test "so it does on a line that the block shares, or that has a delimiter" {
+test "a caret stays with its character on a line that a split block shares, or a delimiter's" {
   expect split(blocks_only(), "/* a\nb */ /* c‹›d\ne */") == "/* a */\nb c‹›d\n/* e */"
   expect split(c(), "/* a\nb */ // c‹›d") == "/* a */\nb c‹›d"
   expect split(blocks_only(), " ‹› /* a\nb */ c") == " ‹› a\n/* b */ c"
@@ -206,11 +206,11 @@ test "a declared backslash can't take in a piece's opener and switch its lines o
   expect split(continued(c()), "// a \\\n/*\nb\nc\n‹›d\n*/") fails :cannot_split(7)
 }
 
-test "nor can it leave a string open into a piece" {
+test "a declared backslash can't leave a string open into a piece" {
   expect split(continued(rust()), "/*\n‹// a \\\n\"b\nc\"›\nd\n*/") fails :cannot_split(0)
 }
 
-test "it may take in a whole piece, and doesn't change which lines are taken" {
+test "a declared backslash may take in a whole piece, and doesn't change which lines are taken" {
   syntax = if each(false, true) { continued(c()) } else { c() }
   expect split(syntax, "/*\n‹›// a \\\nb\n*/") == "‹›// a \\\n/* b */"
   expect split(syntax, "/*\n‹›// a \\\n\nb\nc\n*/") == "‹›// a \\\n\n/*\nb\nc\n*/"

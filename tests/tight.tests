@@ -12,7 +12,7 @@ test "a marker has no space after it, if that's declared" {
   expect toggled(hash(), "‹›Port 22") == "# ‹›Port 22"
 }
 
-test "the markers go where padded ones would" {
+test "tight markers go where padded ones would" {
   ending = each("\n", "\r\n", "\r")
   expect toggled(tight(hash()), "‹  db:\n    port: 5\n\n  log: on›".replace("\n", ending))
     == "‹  #db:\n  #  port: 5\n\n  #log: on›".replace("\n", ending)
@@ -41,7 +41,7 @@ test "every marker keeps its space if one would be misread without it" {
   expect toggled(tight(syntax), off) == on
 }
 
-test "but only then" {
+test "markers are tight if none would be misread without its space" {
   (syntax, on, off) = each(
     (batch(), "‹@cls\n  echo a›", "‹REM@cls\nREM  echo a›"),
     (c(), "‹a\n// b\n*c›", "‹//a\n//// b\n//*c›"),
@@ -60,7 +60,7 @@ test "a tight marker doesn't close a block that was left open" {
   expect toggled(syntax, "<# a\n‹> b›") == "<# a\n‹# > b›"
 }
 
-test "a backslash is heeded as ever" {
+test "a backslash continues a tight comment as it does a padded one" {
   expect toggled(tight(continued(c())), "‹a \\›\nb") fails :continues_line(2)
   expect toggled(tight(continued(c())), "‹a \\\nb›") == "‹//a \\\n//b›"
 }
@@ -76,7 +76,7 @@ test "the space is taken if every line has it, and one has no more" {
   expect toggled(tight(hash()), "‹# a:\n#\n#   b: 1›") == "‹a:\n\n  b: 1›"
 }
 
-test "otherwise it's indentation" {
+test "the space stays as indentation if a line lacks it, or every line has more" {
   expect toggled(tight(hash()), "‹#  a\n#    b›") == "‹  a\n    b›"
   expect toggled(tight(hash()), "‹#a\n# b›") == "‹a\n b›"
   expect toggled(tight(hash()), "‹# a\n#\tb›") == "‹ a\n\tb›"
@@ -90,13 +90,13 @@ test "all the selected line comments are judged together" {
   expect toggled(tight(slashes()), "‹// a\n/*b*/›") == "‹a\nb›"
 }
 
-test "a marker with nothing nonblank after it has no say" {
+test "a marker with nothing nonblank after it has no say in the others' spaces" {
   expect toggled(tight(hash()), "‹# a\n#\t\n#  ›") == "‹a\n\t\n ›"
   expect toggled(tight(hash()), "‹#  a\n# \n  #›") == "‹  a\n \n›"
   expect toggled(tight(hash()), "‹# ›") == "‹ ›"
 }
 
-test "nor has a box, which comes off as it would without the declaration" {
+test "a box has no say in the spaces outside it, and comes off as without tight markers" {
   box = "#####\n# b #\n#####"
   expect toggled(tight(hash()), "#  a\n{box}\n#  c") == "‹  a\nb\n  c›"
   expect toggled(tight(hash()), "#a\n{box}") == "‹a\n b›"
@@ -105,7 +105,7 @@ test "nor has a box, which comes off as it would without the declaration" {
   expect toggled(tight(hash()), "#-----\n# a") == "‹-----\n a›"
 }
 
-test "line comments next to a block that's split come off in the same way" {
+test "line comments next to a block that's split keep their indentation" {
   expect toggled(tight(slashes()), "‹//  a\n/* b›\nc */", split: true) == "  ‹a\nb›\n/* c */"
 }
 
@@ -115,14 +115,14 @@ test "a box among line comments that are next to a split block has no say in the
   expect toggled(slashes(), marked, split: true) == " ‹a\nb\nc›\n/* d */"
 }
 
-test "unless the spaces that they'd keep would have the split refused" {
+test "the spaces are taken anyway if keeping them would have a split refused" {
   marked = "a /‹# / /*\n#\tb\n/* c›\nd */"
   syntax = Syntax.new(["#", "//"], slashes().blocks, tight_markers: each(false, true))
   expect toggled(syntax, marked, split: true) == "a /‹/ /*\n\tb\nc›\n/* d */"
   expect toggled(syntax, "‹# /*\n/* c›\nd */", split: true) fails :cannot_split(5)
 }
 
-test "restyling still writes the space" {
+test "restyling writes a space after each marker, even if they're tight" {
   expect restyled_text(tight(slashes()), "/* a */", :line) == "// a"
 }
 
@@ -137,7 +137,7 @@ test "restyling keeps a space that uncommenting would keep" {
   expect toggled(tight(hash()), boxed) == "‹{code}›"
 }
 
-test "it takes one that would come off its run alone, or off all that's converted" {
+test "restyling takes a space that would come off its run alone, or off all that's converted" {
   text = "// Note\n\n//a:\n\n//  b"
   expect restyled_text(tight(slashes()), text, :block) == "/* Note */\n\n/* a: */\n\n  /* b */"
   expect restyled_text(slashes(), text, :block) == "/* Note */\n\n/* a: */\n\n /* b */"
@@ -151,7 +151,7 @@ test "a comment after code has a say only if it's converted, and has no indentat
   expect restyled_text(each(syntax, slashes()), "x //  a", :block) == "x  /* a */"
 }
 
-test "nor has a comment that's left alone" {
+test "a comment that restyling leaves alone has no say in the others' spaces" {
   expect restyled_text(tight(slashes()), "// a\n\n//  b\n/* c */", :line) == "// a\n\n//   b\n// c"
 
   passed_over = "// a \\\nx\n"

@@ -107,7 +107,7 @@ test "a comment that would be misread is refused" {
   expect commenting.comment(syntax, text, selection) fails :ambiguous
 }
 
-test "so is a line marker whose padding would complete an empty comment" {
+test "a line marker is refused if its padding would complete an empty comment" {
   (text, selection) = parse("**")
   syntax = Syntax.new(["-*"], [Block { open: "-", close: "* **" }])
   expect commenting.comment(syntax, text, selection) fails :ambiguous

@@ -17,11 +17,11 @@ test "a letter or an accent next to a marker belongs to its word" {
   )
 }
 
-test "so a tight marker gets its space before one" {
+test "a tight marker that's a word gets its space before a letter outside ASCII" {
   expect toggled_text(Syntax.new(["REM"], tight_markers: true), "área = 1") == "REM área = 1"
 }
 
-test "a marker in another script is a word too" {
+test "a marker in a script other than Latin has to be a whole word" {
   expect toggled_text(Syntax.new(["ПРИМ"]), "ПРИМЕР") == "ПРИМ ПРИМЕР"
   expect toggled_text(Syntax.new(["ПРИМ"]), "ПРИМ ЕР") == "ЕР"
 }
@@ -33,7 +33,7 @@ test "a byte order mark or a symbol is no part of a word" {
   expect toggled_text(Syntax.new(["⍝"]), "⍝é") == "é"
 }
 
-test "a block's delimiters are whole words in the same way" {
+test "a block's delimiters that are words have to be whole, in any script" {
   syntax = Syntax.new(blocks: [Block { open: "begin", close: "end" }])
   expect toggled_text(syntax, "begin éend endé end") == "éend endé"
   expect toggled_text(syntax, "é‹(a)›") == "é begin  (a) end"
