@@ -5,16 +5,14 @@ import commenting { Selection, Style, Syntax }
 import random
 import ./helpers { Language, continued }
 import ./model { is_blank, is_break, read_comments }
-import ./samples { random_continued, random_selection, random_text, styles_of }
-
-const texts_per_seed = 20
+import ./samples { random_continued, random_selection, random_text, some_samples, styles_of }
 
 const languages: List<Language> = [:c, :rust, :python, :lua]
 
 // Checks texts whose blocks and strings are closed, each with a selection that isn't blank.
-fn check_samples<E>(syntax: Syntax, seed: u64, check: fn(Str, Selection, Style) fails E) {
+fn check_continued_texts<E>(syntax: Syntax, seed: u64, check: fn(Str, Selection, Style) fails E) {
   var rng = random.new(seed)
-  for _ in 0..texts_per_seed {
+  for _ in 0..some_samples {
     text = if rng.below(4) == 0 {
       random_text(edit rng, syntax).replace("\n", "\\\n")
     } else {
@@ -36,7 +34,7 @@ fn code_of(syntax: Syntax, text: Str) -> List<u8>? {
 
 test "commenting is refused just when it would switch other code off or on" (seed: u64) {
   syntax = each(languages).syntax()
-  check_samples(syntax, seed, (text, selection, style) => {
+  check_continued_texts(syntax, seed, (text, selection, style) => {
     (start, end) = read_comments(syntax, text).passage(text, selection, style != :block)
     before = read_comments(syntax, text, continues: true)
     undeclared = commenting.comment(syntax, text, selection, style)
@@ -55,7 +53,7 @@ test "commenting is refused just when it would switch other code off or on" (see
 
 test "restyling converts the comments that switch no code off or on, and no others" (seed: u64) {
   syntax = each(languages).syntax()
-  check_samples(syntax, seed, (text, selection, style) => {
+  check_continued_texts(syntax, seed, (text, selection, style) => {
     undeclared = commenting.restyle(syntax, text, selection, style) catch problem {
       expect commenting.restyle(continued(syntax), text, selection, style) fails same
         and same == problem

@@ -4,12 +4,12 @@ import commenting { Edit, Selection, Syntax }
 import random
 import ./helpers { Language }
 import ./model { is_blank, is_break, range_of, read_comments }
-import ./samples { pick, random_selection, random_text, remarks_in, styles_of, texts_per_seed }
+import ./samples { many_samples, pick, random_selection, random_text, remarks_in, styles_of }
 
 // Checks texts that a compiler could read, each with a selection that isn't blank.
-fn check_samples<E>(syntax: Syntax, seed: u64, check: fn(Str, Selection) fails E) {
+fn check_readable_texts<E>(syntax: Syntax, seed: u64, check: fn(Str, Selection) fails E) {
   var rng = random.new(seed)
-  for _ in 0..texts_per_seed {
+  for _ in 0..many_samples {
     text = random_text(edit rng, syntax)
     selection = random_selection(edit rng, text)
     if read_comments(syntax, text).is_broken or is_blank(text, selection) { continue }
@@ -19,7 +19,7 @@ fn check_samples<E>(syntax: Syntax, seed: u64, check: fn(Str, Selection) fails E
 
 test "toggling switches code off and back on, and switches a comment on" (seed: u64) {
   syntax = each(Language.all).syntax()
-  check_samples(syntax, seed, (text, selection) => {
+  check_readable_texts(syntax, seed, (text, selection) => {
     (start, end) = range_of(text, selection)
     is_commented = read_comments(syntax, text).comments_out(text, start, end)
     for style in styles_of(syntax).map(style => some(style)) + [none] {
@@ -36,7 +36,7 @@ test "toggling switches code off and back on, and switches a comment on" (seed: 
 
 test "uncommenting keeps what a comment says, and leaves other lines alone" (seed: u64) {
   syntax = each(Language.all).syntax()
-  check_samples(syntax, seed, (text, selection) => {
+  check_readable_texts(syntax, seed, (text, selection) => {
     reading = read_comments(syntax, text)
     (first, last) = range_of(text, selection)
     if not reading.comments_out(text, first, last) {
@@ -55,7 +55,7 @@ test "uncommenting keeps what a comment says, and leaves other lines alone" (see
 
 test "with no style, whole lines get line markers and anything less gets a block" (seed: u64) {
   syntax = each(Language.all).syntax()
-  check_samples(syntax, seed, (text, selection) => {
+  check_readable_texts(syntax, seed, (text, selection) => {
     reading = read_comments(syntax, text)
     (start, end) = reading.passage(text, selection, takes_lines: false)
     (first, last) = reading.passage(text, selection, takes_lines: true)
@@ -69,7 +69,7 @@ test "with no style, whole lines get line markers and anything less gets a block
 test "each nonblank line gets a marker, in the column of the least indented one" (seed: u64) {
   syntax = each(Language.all).syntax()
   marker = syntax.line_markers.first() else return
-  check_samples(syntax, seed, (text, selection) => {
+  check_readable_texts(syntax, seed, (text, selection) => {
     (start, end) = read_comments(syntax, text).passage(text, selection, takes_lines: true)
     expect commenting.comment(syntax, text, selection, :line).text
       == "{text[..start]}{with_markers(marker, text[start..end])}{text[end..]}"
@@ -114,7 +114,7 @@ fn with_markers(marker: Str, passage: Str) -> Text {
 
 test "a block or a box takes what the selection grows to, and no more" (seed: u64) {
   syntax = each(Language.all).syntax()
-  check_samples(syntax, seed, (text, selection) => {
+  check_readable_texts(syntax, seed, (text, selection) => {
     for style in styles_of(syntax).filter(style => style != :line) {
       before = read_comments(syntax, text)
       (start, end) = before.passage(text, selection, takes_lines: style == :boxed)
@@ -128,7 +128,7 @@ test "a block or a box takes what the selection grows to, and no more" (seed: u6
 
 test "a caret stays with its character, as long as only its line changes" (seed: u64) {
   syntax = each(Language.all).syntax()
-  check_samples(syntax, seed, (sample, selection) => {
+  check_readable_texts(syntax, seed, (sample, selection) => {
     at = selection.head
     text = "{sample[..at]}@{sample[at..]}"
     if read_comments(syntax, text).is_broken { return }

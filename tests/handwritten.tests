@@ -4,9 +4,7 @@ import commenting { Block, Selection, Syntax }
 import random { Rng }
 import ./helpers { Language, hash, slashes, tight }
 import ./model { boxes_among, is_border }
-import ./samples { pick, styles_of }
-
-const passages_per_seed = 10
+import ./samples { few_samples, pick, styles_of }
 
 const statements: List<Text> = ["a", "if b:", "f(x, y)", "é = 1", "import *", "char **", "a*"]
 
@@ -64,7 +62,7 @@ test "code comes back from line comments, whatever borders are among them" (seed
   syntax = each(Language.all).syntax()
   marker = syntax.line_markers.first() else return
   var rng = random.new(seed)
-  for _ in 0..passages_per_seed {
+  for _ in 0..few_samples {
     var code = random_code(edit rng)
     space = pick(edit rng, ["", " "])
 
@@ -152,7 +150,7 @@ fn random_operator(edit rng: Rng, syntax: Syntax) -> Char {
 test "an operator that ends every line comes back from between plain dividers" (seed: u64) {
   syntax = each(Language.all).syntax()
   var rng = random.new(seed)
-  for _ in 0..passages_per_seed {
+  for _ in 0..few_samples {
     operator = random_operator(edit rng, syntax)
     code = random_code(edit rng).map(line => "{line} {operator}")
     rule = pick(edit rng, ["-", "=", "#", "~"]).repeat(8)
@@ -173,7 +171,7 @@ test "code comes back from a block that isn't drawn in stars" (seed: u64) {
   syntax = each(Language.all).syntax()
   block = syntax.blocks.first() else return
   var rng = random.new(seed)
-  for _ in 0..passages_per_seed {
+  for _ in 0..few_samples {
     code = random_code(edit rng)
     rule = pick(edit rng, ["-----", "====="])
     ruled = [block.open + rule] + code.map(line => " * {line}") + [" *{rule}{block.close}"]
@@ -194,7 +192,7 @@ test "code comes back from a block on each line, whatever borders are among them
   syntax = each(Language.all).syntax()
   block = syntax.blocks.first() else return
   var rng = random.new(seed)
-  for _ in 0..passages_per_seed {
+  for _ in 0..few_samples {
     code = random_code(edit rng)
     border = block.open + pick(edit rng, ["*", "=", "#"]).repeat(8) + block.close
     rows = code.map(line => "{block.open} {line} {block.close}")

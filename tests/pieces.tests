@@ -5,9 +5,9 @@ import random { Rng }
 import ./clashes
 import ./helpers { Language, continued }
 import ./model { is_break, is_word, range_of, read_comments }
-import ./samples { pick, random_continued, random_selection, random_syntax, random_text }
-
-const texts_per_seed = 20
+import ./samples {
+  pick, random_continued, random_selection, random_syntax, random_text, some_samples,
+}
 
 fn range(start: Int, end: Int) -> Selection { Selection { anchor: start, head: end } }
 
@@ -82,7 +82,7 @@ test "a split is what uncommenting the block and commenting the rest would give"
   syntax = each(Language.all).syntax()
   if syntax.blocks.is_empty() { return }
   var rng = random.new(seed)
-  for _ in 0..texts_per_seed {
+  for _ in 0..some_samples {
     said = "  a\n{random_text(edit rng, syntax)}b".replace("\u{feff}", "")
     if read_comments(syntax, said).is_broken { continue }
     sample = Sample.of(edit rng, syntax, said)
@@ -123,7 +123,7 @@ fn letters_after(text: Str, at: Int) -> List<u8> {
 test "a backslash has a split refused just when a compiler would see other code" (seed: u64) {
   syntax = each(Language.c, Language.rust, Language.lua).syntax()
   var rng = random.new(seed)
-  for _ in 0..texts_per_seed {
+  for _ in 0..some_samples {
     sample = Sample.of(edit rng, syntax, "a\n{random_continued(edit rng, syntax)}b")
     selection = random_selection(edit rng, sample.text)
     (expected, some(on)) = sample.split_slowly(syntax, selection) else continue
@@ -161,7 +161,7 @@ test "the selected lines of hand-written blocks are switched on, and no others" 
   syntax = each(Language.all).syntax()
   if syntax.blocks.is_empty() { return }
   var rng = random.new(seed)
-  for _ in 0..texts_per_seed {
+  for _ in 0..some_samples {
     blocks = List.filled_by(1 + rng.below(3), _ => {
       random_block(edit rng, syntax.blocks[rng.below(syntax.blocks.size)]) + "\n"
     })
@@ -196,12 +196,12 @@ fn which_go_on(blocks: [Text], selection: Selection) -> List<Bool> {
 test "in any text, the pieces are off, and uncommenting them finishes the job" (seed: u64) {
   syntax = each(Language.all).syntax()
   var rng = random.new(seed)
-  for _ in 0..texts_per_seed { check_any_split(edit rng, syntax, may_clash: false) }
+  for _ in 0..some_samples { check_any_split(edit rng, syntax, may_clash: false) }
 }
 
 test "under a made-up syntax, a split's pieces are off unless a clash has it refused" (seed: u64) {
   var rng = random.new(seed)
-  for _ in 0..5 * texts_per_seed {
+  for _ in 0..5 * some_samples {
     syntax = random_syntax(edit rng) catch _ { continue }
     check_any_split(edit rng, syntax, may_clash: true)
   }

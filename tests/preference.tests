@@ -5,10 +5,10 @@ import commenting { Edit, Selection, Style, Syntax }
 import random { Rng }
 import ./helpers { Language, continued, tight }
 import ./model { boxes_among, is_blank, is_break, is_word, read_comments }
-import ./samples { pick, random_rivals, random_selection, random_syntax, random_text, styles_of }
-
-const texts_per_seed = 80
-const passages_per_seed = 10
+import ./samples {
+  few_samples, many_samples, pick, random_rivals, random_selection, random_syntax, random_text,
+  styles_of,
+}
 
 fn any_syntax(edit rng: Rng) -> Syntax {
   language = Language.all[rng.below(Language.all.size)]
@@ -33,9 +33,10 @@ fn random_starts(edit rng: Rng, syntax: Syntax) -> Text {
   lines.join("\n")
 }
 
-fn check_samples<E>(seed: u64, check: fn(Syntax, Str, Selection) fails E) {
+// Checks a text and a selection under each of many syntaxes, which may be real or made up.
+fn check_under_any_syntax<E>(seed: u64, check: fn(Syntax, Str, Selection) fails E) {
   var rng = random.new(seed)
-  for _ in 0..texts_per_seed {
+  for _ in 0..many_samples {
     syntax = any_syntax(edit rng) catch _ { continue }
     text = if rng.below(2) == 0 {
       random_starts(edit rng, syntax)
@@ -48,12 +49,12 @@ fn check_samples<E>(seed: u64, check: fn(Syntax, Str, Selection) fails E) {
 }
 
 test "tight markers only leave out their spaces, and keep them only for a cause" (seed: u64) {
-  check_samples(seed, (syntax, text, selection) => {
-    for style in styles_of(syntax) { check_comment(syntax, text, selection, style) }
+  check_under_any_syntax(seed, (syntax, text, selection) => {
+    for style in styles_of(syntax) { check_tight_comment(syntax, text, selection, style) }
   })
 }
 
-fn check_comment(syntax: Syntax, text: Str, selection: Selection, style: Style) {
+fn check_tight_comment(syntax: Syntax, text: Str, selection: Selection, style: Style) {
   padded = commenting.comment(syntax, text, selection, style) catch _ { return }
   off = commenting.comment(tight(syntax), text, selection, style)
   for split in [false, true] {
@@ -126,7 +127,7 @@ fn is_misread(syntax: Syntax, marked: Str) -> Bool {
 test "a space is taken just if every comment has it, and one has words right after it" (seed: u64) {
   syntax = tight(each(Language.c, Language.python, Language.lua).syntax())
   var rng = random.new(seed)
-  for _ in 0..texts_per_seed {
+  for _ in 0..many_samples {
     bodies = List.filled_by(1 + rng.below(4), _ => {
       pick(edit rng, ["", " ", " ", " ", "  ", "\t", " \t", " \u{c}"])
         + pick(edit rng, ["a", "é ", ""])
@@ -162,24 +163,24 @@ fn text_of(paragraphs: [List<Text>]) -> Text {
 test "code that's toggled off comes back with its indentation from blocks or boxes" (seed: u64) {
   syntax = tight(each(Language.all).syntax())
   var rng = random.new(seed)
-  for _ in 0..passages_per_seed {
+  for _ in 0..few_samples {
     paragraphs = random_paragraphs(edit rng, ["", "  ", "    ", "      ", "\t", "\t\t"])
-    check_comes_back(syntax, text_of(paragraphs))
+    check_keeps_indentation(syntax, text_of(paragraphs))
   }
 }
 
 test "any text comes back from blocks or boxes, unless a run is indented by one space" (seed: u64) {
   syntax = tight(each(Language.all).syntax())
   var rng = random.new(seed)
-  for _ in 0..passages_per_seed {
+  for _ in 0..few_samples {
     text = "a{random_text(edit rng, syntax)}b"
     lines = text.replace("\r\n", "\n").split_in(ascii_set("\r\n")).map(line => "{line}")
     if lines.split_where(line => line.trim() == "").any(run => lose_their_space(run)) { continue }
-    check_comes_back(syntax, text)
+    check_keeps_indentation(syntax, text)
   }
 }
 
-fn check_comes_back(syntax: Syntax, text: Str) {
+fn check_keeps_indentation(syntax: Syntax, text: Str) {
   off = commenting.toggle(syntax, text, Selection { anchor: 0, head: text.size })
   for style in styles_of(syntax).filter(style => style != :line) {
     restyled = commenting.restyle(syntax, off.text, off.selection, style)
@@ -190,7 +191,7 @@ fn check_comes_back(syntax: Syntax, text: Str) {
 test "restyling takes a space just if it would come off the run, or off them all" (seed: u64) {
   syntax = tight(each(Language.c, Language.python, Language.lua).syntax())
   var rng = random.new(seed)
-  for _ in 0..passages_per_seed {
+  for _ in 0..few_samples {
     runs = random_paragraphs(edit rng, [" ", " ", "  ", "  ", "   ", "\t", " \t"])
     text = text_of(runs.map(run => run.map(body => syntax.line_markers[0] + body)))
     said = text_of(runs.map(run => {
@@ -207,7 +208,7 @@ test "restyling takes a space just if it would come off the run, or off them all
 
 test "tight markers change only line comments' spaces in uncommenting and splitting" (seed: u64) {
   split = each(false, true)
-  check_samples(seed, (syntax, text, selection) => {
+  check_under_any_syntax(seed, (syntax, text, selection) => {
     undeclared = commenting.uncomment(syntax, text, selection, split) catch _ { return }
     on = commenting.uncomment(tight(syntax), text, selection, split)
     expect on.text.replace(" ", "") == undeclared.text.replace(" ", "")
@@ -224,14 +225,14 @@ fn has_no_markers(syntax: Syntax, text: Str, selection: Selection) -> Bool {
 }
 
 test "tight markers change only spaces in restyling, and not what counts as commented" (seed: u64) {
-  check_samples(seed, (syntax, text, selection) => {
+  check_under_any_syntax(seed, (syntax, text, selection) => {
     expect commenting.is_commented(tight(syntax), text, selection)
       == commenting.is_commented(syntax, text, selection)
-    for style in Style.all { check_restyle(syntax, text, selection, style) }
+    for style in Style.all { check_tight_restyle(syntax, text, selection, style) }
   })
 }
 
-fn check_restyle(syntax: Syntax, text: Str, selection: Selection, style: Style) {
+fn check_tight_restyle(syntax: Syntax, text: Str, selection: Selection, style: Style) {
   declared = tight(syntax)
 
   // A caret converts its neighbors too.

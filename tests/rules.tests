@@ -6,14 +6,14 @@ import ./clashes
 import ./helpers { Language, with_doc_blocks }
 import ./model { range_of, read_comments }
 import ./samples {
-  random_marks, random_rivals, random_selection, random_string, random_syntax, random_text,
-  remarks_in, styles_of, texts_per_seed,
+  many_samples, random_marks, random_rivals, random_selection, random_string, random_syntax,
+  random_text, remarks_in, styles_of,
 }
 
 test "a selection is commented exactly when every nonblank line of it is" (seed: u64) {
   syntax = each(Language.all).syntax()
   var rng = random.new(seed)
-  for _ in 0..texts_per_seed {
+  for _ in 0..many_samples {
     text = random_text(edit rng, syntax)
     check_is_commented(syntax, text, random_selection(edit rng, text))
   }
@@ -45,7 +45,7 @@ test "nothing in a string is taken for a comment, and what follows it is" (seed:
 test "commenting switches off the selection and no more, and can be undone" (seed: u64) {
   syntax = each(Language.all).syntax()
   var rng = random.new(seed)
-  for _ in 0..texts_per_seed {
+  for _ in 0..many_samples {
     text = random_text(edit rng, syntax)
     selection = random_selection(edit rng, text)
     check_comment(syntax, text, selection, none)
@@ -103,7 +103,7 @@ fn check_comment(
 test "restyling changes neither the code nor what the comments say" (seed: u64) {
   syntax = each(Language.all).syntax()
   var rng = random.new(seed)
-  for _ in 0..texts_per_seed {
+  for _ in 0..many_samples {
     text = random_text(edit rng, syntax)
     selection = random_selection(edit rng, text)
     for style in styles_of(syntax) { check_restyle(syntax, text, selection, style) }
@@ -157,7 +157,7 @@ test "a passage that was commented out comes back after any restyling" (seed: u6
   syntax = each(Language.all).syntax()
   styles = styles_of(syntax)
   var rng = random.new(seed)
-  for _ in 0..texts_per_seed {
+  for _ in 0..many_samples {
     text = "a{random_text(edit rng, syntax)}b"
     all = Selection { anchor: 0, head: text.size }
     var off = commenting.comment(syntax, text, all, styles[rng.below(styles.size)])
@@ -181,7 +181,7 @@ fn has_blank_line(text: Str) -> Bool {
 
 test "under a made-up syntax, a call keeps the rules, and is refused only for a clash" (seed: u64) {
   var rng = random.new(seed)
-  for _ in 0..texts_per_seed {
+  for _ in 0..many_samples {
     syntax = random_syntax(edit rng) catch _ { continue }
     text = if rng.below(2) == 0 { random_marks(edit rng) } else { random_text(edit rng, syntax) }
     selection = random_selection(edit rng, text)
@@ -196,7 +196,7 @@ test "under a made-up syntax, a call keeps the rules, and is refused only for a 
 
 test "an empty comment is read as one, whatever opener begins like it" (seed: u64) {
   var rng = random.new(seed)
-  for _ in 0..texts_per_seed {
+  for _ in 0..many_samples {
     syntax = random_rivals(edit rng) catch _ { continue }
     text = with_empty_comment(edit rng, syntax)
     for at in 0..text.size {
@@ -210,7 +210,7 @@ test "an empty comment is read as one, whatever opener begins like it" (seed: u6
 test "every call keeps the rules when `/**` is declared" (seed: u64) {
   syntax = with_doc_blocks()
   var rng = random.new(seed)
-  for _ in 0..texts_per_seed {
+  for _ in 0..many_samples {
     text = with_empty_comment(edit rng, syntax)
     selection = random_selection(edit rng, text)
     check_is_commented(syntax, text, selection)
@@ -230,7 +230,7 @@ fn with_empty_comment(edit rng: Rng, syntax: Syntax) -> Text {
 
 test "a new block holds nothing that's forbidden, however it came to be written" (seed: u64) {
   var rng = random.new(seed)
-  for _ in 0..texts_per_seed {
+  for _ in 0..many_samples {
     syntax = random_syntax(edit rng) catch _ { continue }
     block = syntax.blocks.first() else continue
     text = "b{random_marks(edit rng)}b".replace("\r", "").replace("\n", "\nb")

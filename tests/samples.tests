@@ -3,7 +3,10 @@
 import commenting { Block, Quote, Selection, Style, Syntax }
 import random { Rng }
 
-pub const texts_per_seed = 80
+// How many samples a test tries for each seed. It tries fewer if each takes more work to check.
+pub const many_samples = 80
+pub const some_samples = 20
+pub const few_samples = 10
 
 const fillers: List<Text> = [
   "a",
