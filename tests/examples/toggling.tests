@@ -1,5 +1,5 @@
 import commenting { Block, Selection, Style, Syntax }
-import ./helpers {
+import ../helpers {
   c, commented, css, django, hash, html, lua, parse, pascal, python, rust, slashes, toggled,
   uncommented,
 }

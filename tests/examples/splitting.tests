@@ -1,7 +1,7 @@
 // Switching on only the selected lines of a block.
 
 import commenting { Block, Quote, Syntax }
-import ./helpers { c, continued, parse, pascal, python, rust, slashes, toggled, with_doc_blocks }
+import ../helpers { c, continued, parse, pascal, python, rust, slashes, toggled, with_doc_blocks }
 
 fn blocks_only(nests: Bool = false) -> Syntax {
   quotes = [Quote { mark: `"` }, Quote { mark: "'" }]

@@ -2,10 +2,10 @@
 
 import commenting { Block, Edit, Selection, Style, Syntax }
 import random { Rng }
-import ./clashes
-import ./helpers { Language, continued }
-import ./model { is_break, is_word, range_of, read_comments }
-import ./samples {
+import ../clashes
+import ../helpers { Language, continued }
+import ../model { is_break, is_word, range_of, read_comments }
+import ../samples {
   pick, random_continued, random_selection, random_syntax, random_text, some_samples,
 }
 

@@ -1,5 +1,5 @@
 import commenting { Block, Style, Syntax }
-import ./helpers { c, parse, python, restyled, restyled_text, rust, slashes }
+import ../helpers { c, parse, python, restyled, restyled_text, rust, slashes }
 
 fn sample(style: Style) -> Str {
   match style {

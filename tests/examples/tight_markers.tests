@@ -1,7 +1,7 @@
 // Syntaxes that prefer line markers with no space after them.
 
 import commenting { Block, Quote, Syntax }
-import ./helpers {
+import ../helpers {
   batch, c, continued, css, hash, lua, parse, python, restyled_text, rust, slashes, tight, toggled,
   toggled_text,
 }

@@ -1,5 +1,5 @@
 import commenting { Selection }
-import ./helpers { batch, c, is_commented, lua, pascal, python, rust }
+import ../helpers { batch, c, is_commented, lua, pascal, python, rust }
 
 test "every nonblank line has to be commented" {
   expect is_commented(c(), "// a\n\n \t\n  /* b\n  c */ // d\n")

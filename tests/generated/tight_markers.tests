@@ -3,9 +3,9 @@
 
 import commenting { Edit, Selection, Style, Syntax }
 import random { Rng }
-import ./helpers { Language, continued, tight }
-import ./model { boxes_among, is_blank, is_break, is_word, read_comments }
-import ./samples {
+import ../helpers { Language, continued, tight }
+import ../model { boxes_among, is_blank, is_break, is_word, read_comments }
+import ../samples {
   few_samples, many_samples, pick, random_rivals, random_selection, random_syntax, random_text,
   styles_of,
 }

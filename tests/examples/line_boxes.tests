@@ -1,7 +1,7 @@
 // Which line comments make a box, and which are code that only looks like one.
 
 import commenting { Syntax }
-import ./helpers { hash, restyled_text, slashes, tight, toggled_text }
+import ../helpers { hash, restyled_text, slashes, tight, toggled_text }
 
 test "borders make no box if a row between them has no space after its marker" {
   syntax = each(hash(), tight(hash()))

@@ -1,5 +1,5 @@
 import commenting { Block, Syntax }
-import ./helpers { c, haskell, html, parse, python, slashes, toggled_text, uncommented_text }
+import ../helpers { c, haskell, html, parse, python, slashes, toggled_text, uncommented_text }
 
 test "a block's decoration goes with its delimiters" {
   (syntax, comment) = each(

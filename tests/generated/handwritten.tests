@@ -2,9 +2,9 @@
 
 import commenting { Block, Selection, Syntax }
 import random { Rng }
-import ./helpers { Language, hash, slashes, tight }
-import ./model { boxes_among, is_border }
-import ./samples { few_samples, pick, styles_of }
+import ../helpers { Language, hash, slashes, tight }
+import ../model { boxes_among, is_border }
+import ../samples { few_samples, pick, styles_of }
 
 const statements: List<Text> = ["a", "if b:", "f(x, y)", "é = 1", "import *", "char **", "a*"]
 

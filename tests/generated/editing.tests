@@ -2,9 +2,9 @@
 
 import commenting { Edit, Selection, Syntax }
 import random
-import ./helpers { Language }
-import ./model { is_blank, is_break, range_of, read_comments }
-import ./samples { many_samples, pick, random_selection, random_text, remarks_in, styles_of }
+import ../helpers { Language }
+import ../model { is_blank, is_break, range_of, read_comments }
+import ../samples { many_samples, pick, random_selection, random_text, remarks_in, styles_of }
 
 // Checks texts that a compiler could read, each with a selection that isn't blank.
 fn check_readable_texts<E>(syntax: Syntax, seed: u64, check: fn(Str, Selection) fails E) {

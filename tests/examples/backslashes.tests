@@ -1,7 +1,7 @@
 // A backslash that continues a line comment.
 
 import commenting { Block, Style, Syntax }
-import ./helpers { c, commented_text, continued, parse, python, restyled_text, rust }
+import ../helpers { c, commented_text, continued, parse, python, restyled_text, rust }
 
 // The text that toggling gives. Also checks that toggling again gives the first text back.
 fn toggled_and_back(syntax: Syntax, marked: Str, style: Style? = none) -> Text {

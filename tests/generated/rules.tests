@@ -2,10 +2,10 @@
 
 import commenting { Block, Selection, Style, Syntax }
 import random { Rng }
-import ./clashes
-import ./helpers { Language, with_doc_blocks }
-import ./model { range_of, read_comments }
-import ./samples {
+import ../clashes
+import ../helpers { Language, with_doc_blocks }
+import ../model { range_of, read_comments }
+import ../samples {
   many_samples, random_marks, random_rivals, random_selection, random_string, random_syntax,
   random_text, remarks_in, styles_of,
 }

@@ -1,5 +1,5 @@
 import commenting { Syntax }
-import ./helpers { batch, c, commented, commented_text, hash, html, python, uncommented }
+import ../helpers { batch, c, commented, commented_text, hash, html, python, uncommented }
 
 test "a box is drawn with block delimiters if there are any" {
   expect commented(c(), "  one\n\n    t‹wo */›\n", :boxed) == """

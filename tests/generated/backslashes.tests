@@ -3,9 +3,9 @@
 
 import commenting { Selection, Style, Syntax }
 import random
-import ./helpers { Language, continued }
-import ./model { is_blank, is_break, read_comments }
-import ./samples { random_continued, random_selection, random_text, some_samples, styles_of }
+import ../helpers { Language, continued }
+import ../model { is_blank, is_break, read_comments }
+import ../samples { random_continued, random_selection, random_text, some_samples, styles_of }
 
 const languages: List<Language> = [:c, :rust, :python, :lua]
 

@@ -1,7 +1,7 @@
 // An opener that's followed at once by its closer, where a longer opener is declared too.
 
 import commenting { Block, Syntax }
-import ./helpers { is_commented, toggled, with_doc_blocks }
+import ../helpers { is_commented, toggled, with_doc_blocks }
 
 test "code after an empty comment is code" {
   syntax = with_doc_blocks(nests: each(false, true))
