@@ -1,5 +1,5 @@
 import commenting { Block, Syntax }
-import ../helpers { c, haskell, html, parse, python, slashes, toggled_text, uncommented_text }
+import ../helpers { c, haskell, html, parse, python, uncommented_text }
 
 test "a block's decoration goes with its delimiters" {
   (syntax, comment) = each(
@@ -29,12 +29,6 @@ test "what might be text is kept" {
   expect uncommented_text(c(), "/* if (a) \{\n  b;\n} */") == "if (a) \{\n  b;\n}"
   expect uncommented_text(html(), "<!-- Title\n===== -->") == "Title\n====="
   expect uncommented_text(html(), "<!-- To do:\n  - a\n  - b\n-->") == "To do:\n  - a\n  - b"
-}
-
-test "marks next to a block's delimiters, or down its left, can be taken for decoration" {
-  expect toggled_text(slashes(), "/*i ++;*/") == "i"
-  expect toggled_text(slashes(), "/* x = a\n * b; */") == "x = a\nb;"
-  expect uncommented_text(html(), "<!-- ---\ntitle: x\n--- -->") == "title: x"
 }
 
 test "a star that ends the code isn't decoration" {

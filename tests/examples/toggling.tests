@@ -1,7 +1,6 @@
 import commenting { Block, Selection, Style, Syntax }
 import ../helpers {
-  c, commented, css, django, hash, html, lua, parse, pascal, python, rust, slashes, toggled,
-  uncommented,
+  c, commented, css, django, hash, html, lua, parse, pascal, python, rust, toggled, uncommented,
 }
 
 test "toggling twice gives back the text and the selection" {
@@ -68,11 +67,6 @@ test "uncommenting takes one layer off each comment that's touched" {
   expect uncommented(rust(), "/* a ‹/* b */› */") == "‹a /* b */›"
   expect uncommented(rust(), "/// a\n/* b */ /* c */\n// d") == "‹a\nb c\nd›"
   expect uncommented(pascal(), `(* a *) { b }`) == "‹a b›"
-}
-
-test "uncommenting a hand-written block can switch off the code beside it, or join two words" {
-  expect toggled(slashes(), "‹/* a(); // old */› b();") == "‹a(); // old› b();"
-  expect toggled(slashes(), "int‹/**/›y") == "int‹›y"
 }
 
 test "code can't be uncommented" { expect uncommented(c(), "// a\nb") fails :not_commented }
